@@ -1,0 +1,51 @@
+// Rectangles, and the spans that they cover on each axis. Most of the package works on one axis at
+// a time.
+
+// x grows to the right and y grows downward, in whatever unit the caller likes.
+pub data Rect { x: Int, y: Int, width: Int, height: Int }
+
+pub type Axis = horizontal | vertical
+
+// A stretch of one axis.
+pub data Span { start: Int, end: Int }
+
+pub fn Axis.other(self) -> Axis {
+  match self {
+    :horizontal => :vertical
+    :vertical => :horizontal
+  }
+}
+
+pub fn Rect.new(x: Int, y: Int, width: Int, height: Int) -> Rect { Rect { x, y, width, height } }
+
+pub fn Rect.of_spans(horizontal: Span, vertical: Span) -> Rect {
+  Rect(horizontal.start, vertical.start, horizontal.size(), vertical.size())
+}
+
+pub fn Rect.along(self, axis: Axis) -> Span {
+  match axis {
+    :horizontal => Span { start: @x, end: @x + @width }
+    :vertical => Span { start: @y, end: @y + @height }
+  }
+}
+
+pub fn Rect.contains(self, inner: Rect) -> Bool {
+  @along(:horizontal).contains(inner.along(:horizontal))
+    and @along(:vertical).contains(inner.along(:vertical))
+}
+
+// The smallest rectangle that contains both.
+pub fn Rect.hull(self, other: Rect) -> Rect {
+  Rect.of_spans(
+    @along(:horizontal).hull(other.along(:horizontal)),
+    @along(:vertical).hull(other.along(:vertical)),
+  )
+}
+
+pub fn Span.size(self) -> Int { @end - @start }
+
+pub fn Span.contains(self, inner: Span) -> Bool { @start <= inner.start and inner.end <= @end }
+
+pub fn Span.hull(self, other: Span) -> Span {
+  Span { start: min(@start, other.start), end: max(@end, other.end) }
+}
