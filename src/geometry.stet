@@ -49,3 +49,11 @@ pub fn Span.contains(self, inner: Span) -> Bool { @start <= inner.start and inne
 pub fn Span.hull(self, other: Span) -> Span {
   Span { start: min(@start, other.start), end: max(@end, other.end) }
 }
+
+// Whether two hand-placed positions or lengths could both be within the tolerance of one value.
+pub fn are_alike(a: Int, b: Int, tolerance: Int) -> Bool { (a - b).abs() <= 2 * tolerance }
+
+pub fn are_all_alike(values: [Int], tolerance: Int) -> Bool {
+  low = values.min() else return true
+  values.all(value => are_alike(value, low, tolerance))
+}

@@ -64,3 +64,12 @@ fn shaved(span: Span, tolerance: Int) -> Span {
   depth = min(tolerance, max(span.size() - 1, 0) / 2)
   Span { start: span.start + depth, end: span.end - depth }
 }
+
+// What some boxes cover on an axis, as they were drawn.
+pub fn Sketch.extent(self, boxes: [Int], axis: Axis) -> Span {
+  require not boxes.is_empty()
+
+  var extent = @drawn[boxes[0]].along(axis)
+  for box in boxes { extent = extent.hull(@drawn[box].along(axis)) }
+  extent
+}

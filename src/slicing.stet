@@ -1,0 +1,55 @@
+// Finds the empty bands that run right through a set of boxes.
+import ./geometry { Axis, are_alike }
+import ./nesting { Sketch }
+
+// A cut falls just before the box at position `at`. Its gap is the width of the band as drawn,
+// which is negative where the two sides overlap sloppily.
+pub data Cut { at: Int, gap: Int }
+
+// Some boxes in their order along an axis, and the places where they're cut into strips.
+pub data Slicing { axis: Axis, boxes: List<Int>, cuts: List<Cut> }
+
+// Makes every cut that misses all the boxes' cores.
+pub fn Slicing.new(sketch: Sketch, unsorted: [Int], axis: Axis) -> Slicing {
+  boxes = unsorted.sorted_by(box => {
+    core = sketch.cores[box].along(axis)
+    (core.start, core.end, box)
+  })
+
+  // For each position, where the first of the boxes from there on starts.
+  var next_starts = boxes.map(box => sketch.drawn[box].along(axis).start)
+  for at in reverse 1..boxes.size {
+    next_starts[at - 1] = min(next_starts[at - 1], next_starts[at])
+  }
+
+  var cuts = List<Cut>(), core_end = Int.min_value(), drawn_end = Int.min_value()
+  for at, box in boxes {
+    core = sketch.cores[box].along(axis)
+    if at > 0 and core_end <= core.start { cuts.push(Cut { at, gap: next_starts[at] - drawn_end }) }
+    core_end = max(core_end, core.end)
+    drawn_end = max(drawn_end, sketch.drawn[box].along(axis).end)
+  }
+
+  Slicing { axis, boxes, cuts }
+}
+
+pub fn Slicing.widest_gap(self) -> Int? { @cuts.map(cut => cut.gap).max() }
+
+// Keeps the cuts that are about as wide as the widest, so that boxes which are closer stay
+// together.
+pub fn Slicing.at_widest(self, tolerance: Int) -> Slicing {
+  widest = @widest_gap() else return self
+  Slicing { ..self, cuts: @cuts.filter(cut => are_alike(cut.gap, widest, tolerance)) }
+}
+
+// The boxes between one cut and the next.
+pub fn Slicing.strips(self) -> List<List<Int>> {
+  var strips = List<List<Int>>(), from = 0
+  for cut in @cuts {
+    strips.push(copy @boxes[from..cut.at])
+    from = cut.at
+  }
+
+  strips.push(copy @boxes[from..])
+  strips
+}

@@ -1,0 +1,66 @@
+// Decides the shape of the tree: what's grouped with what, and how.
+import ./nesting { Sketch }
+import ./slicing { Slicing }
+
+pub type Kind =
+  // The root. Its one child is all that was drawn, if anything was.
+  | frame
+  // One of the caller's boxes, by its position in their list. Its one child, if it has one, is all
+  // that's inside it.
+  | box(Int)
+  // Two or more children, from left to right.
+  | row
+  // Two or more children, from top to bottom.
+  | column
+  // Two or more boxes that no straight cut separates, in the caller's order.
+  | rigid
+
+// A node before it has been measured. Its children are positions in the list of branches.
+pub data Branch { kind: Kind, children: List<Int> = [] }
+
+// A branch's kind, and the boxes that make up each of its children.
+data Division { kind: Kind, parts: List<List<Int>> }
+
+// Returns the branches in reading order, with the frame first and each parent before its children.
+// It keeps its own stack, since a sketch can be nested deeper than calls can.
+pub fn build(sketch: Sketch) -> List<Branch> {
+  var branches: List<Branch> = [Branch { kind: :frame }]
+  var pending = List<(Int, List<Int>)>()
+  if not sketch.outermost.is_empty() { pending.push((0, sketch.outermost)) }
+
+  while pending.pop() is some((parent, boxes)) {
+    Division { kind, parts } = divide(sketch, boxes)
+    id = branches.size
+    branches[parent].children.push(id)
+    branches.push(Branch { kind })
+    for part in reverse parts { pending.push((id, part)) }
+  }
+
+  branches
+}
+
+fn divide(sketch: Sketch, boxes: [Int]) -> Division {
+  if boxes is [box] {
+    contents = sketch.contents[box]
+    return Division { kind: :box(box), parts: if contents.is_empty() { [] } else { [contents] } }
+  }
+
+  across = Slicing(sketch, boxes, :horizontal)
+  down = Slicing(sketch, boxes, :vertical)
+  if across.cuts.is_empty() and down.cuts.is_empty() {
+    return Division { kind: :rigid, parts: boxes.sorted().map(box => [box]) }
+  }
+
+  if is_row(across, down) {
+    Division { kind: :row, parts: across.at_widest(sketch.tolerance).strips() }
+  } else {
+    Division { kind: :column, parts: down.at_widest(sketch.tolerance).strips() }
+  }
+}
+
+// The wider band wins. A tie goes to the column, since pages are read from the top down.
+fn is_row(across: Slicing, down: Slicing) -> Bool {
+  gap_across = across.widest_gap() else return false
+  gap_down = down.widest_gap() else return true
+  gap_across > gap_down
+}

@@ -1,0 +1,50 @@
+import ./geometry { Rect }
+import ./sketches { shape }
+
+expect shape([], 2) == ""
+expect shape([Rect(5, 5, 10, 10)], 2) == "0"
+
+test "rows and columns are in reading order, whatever the order of the input" {
+  expect shape([Rect(60, 0, 20, 20), Rect(0, 1, 20, 20), Rect(31, 0, 20, 20)], 1) == "row(1 2 0)"
+  expect shape([Rect(0, 30, 20, 20), Rect(0, 0, 20, 20)], 1) == "column(1 0)"
+}
+
+test "a page is cut along its empty bands, inside boxes too" {
+  header = Rect(0, 0, 400, 40)
+  sidebar = Rect(0, 50, 100, 250)
+  body = Rect(110, 50, 290, 250)
+  expect shape([header, sidebar, body, Rect(5, 5, 30, 30), Rect(365, 5, 30, 30)], 2)
+    == "column(0[row(3 4)] row(1 2))"
+}
+
+test "boxes that are closer together are grouped first" {
+  boxes = [0, 100, 124, 149].map(x => Rect(x, 0, 20, 20))
+  expect shape(boxes, 1) == "row(0 row(1 2 3))"
+  expect shape(boxes, 0) == "row(0 row(row(1 2) 3))"
+}
+
+test "where both axes can be cut, the wider band wins" {
+  expect shape([Rect(0, 0, 10, 10), Rect(40, 15, 10, 10)], 0) == "row(0 1)"
+  expect shape([Rect(0, 0, 10, 10), Rect(15, 40, 10, 10)], 0) == "column(0 1)"
+}
+
+test "a cut may shave the tolerance off each side, and no more" {
+  expect shape([Rect(0, 0, 50, 50), Rect(46, 0, 50, 50)], 2) == "row(0 1)"
+  expect shape([Rect(0, 0, 50, 50), Rect(45, 0, 50, 50)], 2) == "rigid(0 1)"
+}
+
+test "a cut doesn't shave a box down past what's inside it" {
+  expect shape([Rect(0, 0, 50, 50), Rect(46, 0, 60, 50), Rect(49, 9, 1, 1)], 2) == "rigid(0[2] 1)"
+}
+
+test "a pinwheel is rigid though nothing in it overlaps, and its neighbor stays out of it" {
+  boxes = [
+    Rect(0, 0, 60, 30),
+    Rect(70, 0, 30, 60),
+    Rect(40, 70, 60, 30),
+    Rect(0, 40, 30, 60),
+    Rect(120, 0, 30, 100),
+  ]
+
+  expect shape(boxes, 1) == "row(rigid(0 1 2 3) 4)"
+}
