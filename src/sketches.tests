@@ -15,6 +15,12 @@ fn shape_of(branches: [Branch], id: Int) -> Text {
     :box(box) => if inside.is_empty() { "{box}" } else { "{box}[{inside}]" }
     :row => "row({inside})"
     :column => "column({inside})"
+    :grid(columns) => "grid{columns}({inside})"
     :rigid => "rigid({inside})"
   }
+}
+
+// Tiles of 40 by 30 with gaps of 10, a row at a time, starting from the corner at x and y.
+pub fn tiles(count: Int, columns: Int, x: Int = 0, y: Int = 0) -> List<Rect> {
+  List.filled_by(count, i => Rect(x + 50 * (i % columns), y + 40 * (i / columns), 40, 30))
 }

@@ -1,4 +1,5 @@
 // Decides the shape of the tree: what's grouped with what, and how.
+import ./grids
 import ./nesting { Sketch }
 import ./slicing { Slicing }
 
@@ -12,6 +13,8 @@ pub type Kind =
   | row
   // Two or more children, from top to bottom.
   | column
+  // At least two rows of cells, a row at a time, with this many columns. The last may be short.
+  | grid(Int)
   // Two or more boxes that no straight cut separates, in the caller's order.
   | rigid
 
@@ -51,16 +54,29 @@ fn divide(sketch: Sketch, boxes: [Int]) -> Division {
     return Division { kind: :rigid, parts: boxes.sorted().map(box => [box]) }
   }
 
-  if is_row(across, down) {
-    Division { kind: :row, parts: across.at_widest(sketch.tolerance).strips() }
+  if grids.recognize(sketch, across, down) is some(grid) {
+    return Division { kind: :grid(grid.columns), parts: grid.cells }
+  }
+
+  if is_row(sketch, across, down) {
+    Division { kind: :row, parts: stack_parts(sketch, across) }
   } else {
-    Division { kind: :column, parts: down.at_widest(sketch.tolerance).strips() }
+    Division { kind: :column, parts: stack_parts(sketch, down) }
   }
 }
 
-// The wider band wins. A tie goes to the column, since pages are read from the top down.
-fn is_row(across: Slicing, down: Slicing) -> Bool {
+// The axis that keeps more boxes in grids wins, and then the one with the wider band. A tie goes to
+// the column, since pages are read from the top down.
+fn is_row(sketch: Sketch, across: Slicing, down: Slicing) -> Bool {
   gap_across = across.widest_gap() else return false
   gap_down = down.widest_gap() else return true
-  gap_across > gap_down
+  (grids.boxes_in_grids(sketch, across), gap_across)
+    > (grids.boxes_in_grids(sketch, down), gap_down)
+}
+
+// Grids are looked for twice, since rows whose cells have several boxes, such as a picture and its
+// caption, only repeat once the narrow cuts are gone.
+fn stack_parts(sketch: Sketch, slicing: Slicing) -> List<List<Int>> {
+  widest = grids.around_grids(sketch, slicing).at_widest(sketch.tolerance)
+  grids.around_grids(sketch, widest).strips()
 }

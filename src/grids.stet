@@ -1,0 +1,131 @@
+// Recognizes grids, both where one is all there is and where it sits among other things.
+import ./geometry { Axis, Span, are_alike, are_all_alike }
+import ./nesting { Sketch }
+import ./slicing { Slicing }
+
+// The boxes of each cell, a row at a time. The last row may be short.
+pub data Grid { columns: Int, cells: List<List<Int>> }
+
+// Returns the grid that the widest cuts on both axes make, if its cells line up and repeat.
+pub fn recognize(sketch: Sketch, across: Slicing, down: Slicing) -> Grid? {
+  if across.cuts.is_empty() or down.cuts.is_empty() { return none }
+
+  // Two grids side by side aren't one grid of two columns, though a sudoku is a grid of grids.
+  if is_clumped(sketch, across) != is_clumped(sketch, down) { return none }
+
+  columns = across.at_widest(sketch.tolerance).strips()
+  rows = down.at_widest(sketch.tolerance).strips()
+  cells = try cells_of(columns, rows)
+  for column in 0..columns.size {
+    var spans = List<Span>()
+    for at in column..cells.size by columns.size {
+      spans.push(sketch.extent(cells[at], :horizontal))
+    }
+
+    if not line_up(spans, sketch.tolerance) { return none }
+  }
+
+  for row in cells.chunks(columns.size) {
+    if not line_up(row.map(cell => sketch.extent(cell, :vertical)), sketch.tolerance) {
+      return none
+    }
+  }
+
+  // With a corner missing, it takes more evidence to tell a grid from a chance arrangement.
+  repeats = if cells.size == columns.size * rows.size {
+    are_same_size(sketch, columns, :horizontal) or are_same_size(sketch, rows, :vertical)
+  } else {
+    are_same_size(sketch, cells, :horizontal) and are_same_size(sketch, cells, :vertical)
+  }
+
+  if repeats { Grid { columns: columns.size, cells } } else { none }
+}
+
+// Returns none if a cell is empty, unless it's at the end of the last row.
+fn cells_of(columns: [List<Int>], rows: [List<Int>]) -> List<List<Int>>? {
+  var column_of = Map<Int, Int>()
+  for column, boxes in columns {
+    for box in boxes { column_of[box] = column }
+  }
+
+  var cells = List<List<Int>>()
+  for row, boxes in rows {
+    for box in boxes.sorted_by(box => column_of[box]) {
+      at = row * columns.size + column_of[box]
+      if at > cells.size { return none }
+      if at == cells.size { cells.push([]) }
+      cells[at].push(box)
+    }
+  }
+
+  cells
+}
+
+// Whether the strips are all one size, but some are set further apart than others.
+fn is_clumped(sketch: Sketch, slicing: Slicing) -> Bool {
+  not are_all_alike(slicing.cuts.map(cut => cut.gap), sketch.tolerance)
+    and are_same_size(sketch, slicing.strips(), slicing.axis)
+}
+
+fn are_same_size(sketch: Sketch, parts: [List<Int>], axis: Axis) -> Bool {
+  are_all_alike(parts.map(part => sketch.extent(part, axis).size()), sketch.tolerance)
+}
+
+// Whether the spans share their starts, their ends or their middles.
+fn line_up(spans: [Span], tolerance: Int) -> Bool {
+  are_all_alike(spans.map(span => span.start), tolerance)
+    or are_all_alike(spans.map(span => span.end), tolerance)
+    or are_all_alike(spans.map(span => span.start + span.size() / 2), tolerance)
+}
+
+// For each cut, whether the strip after it repeats the one before, as the rows of a grid do.
+pub fn repeats(sketch: Sketch, slicing: Slicing) -> List<Bool> {
+  strips = slicing.strips()
+  List.filled_by(
+    slicing.cuts.size,
+    at => is_repeat(sketch, strips[at], strips[at + 1], slicing.axis),
+  )
+}
+
+// Leaves out the cuts that would go through a grid, so that it stays in one piece while a title or
+// a sidebar is cut from it. If that would leave no cut, they all stay.
+pub fn around_grids(sketch: Sketch, take slicing: Slicing) -> Slicing {
+  is_inside = repeats(sketch, slicing)
+  outside = List.filled_by(slicing.cuts.size, at => at).filter(at => not is_inside[at])
+  if outside.is_empty() { return slicing }
+  Slicing { ..slicing, cuts: outside.map(at => slicing.cuts[at]) }
+}
+
+// Whether `next` is as thick as `strip` and has cells in the same places, though it may stop early.
+fn is_repeat(sketch: Sketch, strip: [Int], next: [Int], axis: Axis) -> Bool {
+  tolerance = sketch.tolerance
+  if strip.size < 2 { return false }
+  if not are_alike(sketch.extent(strip, axis).size(), sketch.extent(next, axis).size(), tolerance) {
+    return false
+  }
+
+  cells = cell_spans(sketch, strip, axis.other())
+  next_cells = cell_spans(sketch, next, axis.other())
+  if cells.size < 2 or next_cells.size > cells.size { return false }
+  for at, cell in next_cells {
+    if not are_alike(cell.start, cells[at].start, tolerance) { return false }
+    if not are_alike(cell.end, cells[at].end, tolerance) { return false }
+  }
+
+  true
+}
+
+fn cell_spans(sketch: Sketch, strip: [Int], axis: Axis) -> List<Span> {
+  Slicing(sketch, strip, axis).strips().map(cell => sketch.extent(cell, axis))
+}
+
+// How many boxes are in strips that repeat a neighbor or are repeated by one.
+pub fn boxes_in_grids(sketch: Sketch, slicing: Slicing) -> Int {
+  is_inside = repeats(sketch, slicing)
+  var count = 0
+  for at, strip in slicing.strips() {
+    if is_inside.get(at - 1) == true or is_inside.get(at) == true { count += strip.size }
+  }
+
+  count
+}
