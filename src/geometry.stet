@@ -57,3 +57,10 @@ pub fn are_all_alike(values: [Int], tolerance: Int) -> Bool {
   low = values.min() else return true
   values.all(value => are_alike(value, low, tolerance))
 }
+
+// The lower of the two middle values if there's an even number, so it's always one of the values.
+pub fn median(values: [Int]) -> Int {
+  require not values.is_empty()
+
+  values.sorted()[(values.size - 1) / 2]
+}
