@@ -104,10 +104,12 @@ pub fn Solver.pin(edit self, edge: Int, position: Int) -> Int {
 }
 
 // Uses up what freedom is left to put the edges near where they were drawn, and returns their
-// positions. Edges that move as one go where most of them would like to.
+// positions. Edges that move as one go where most of them would like to. An edge that was
+// added later gets its way first.
 pub fn Solver.finish(take self) -> List<Int> {
   leaders = @ties.labels(@edges.size)
-  for _, tied in List.filled_by(@edges.size, edge => edge).group_by(edge => leaders[edge]) {
+  latest_first = List.filled_by(@edges.size, edge => edge).reversed()
+  for _, tied in latest_first.group_by(edge => leaders[edge]) {
     shift = median(tied.map(edge => @edges[edge].drawn - @edges[edge].position))
     _ = @pin(tied[0], @edges[tied[0]].position + shift)
   }

@@ -1,4 +1,5 @@
 // Decides the shape of the tree: what's grouped with what, and how.
+import ./geometry { Axis }
 import ./grids
 import ./nesting { Sketch }
 import ./slicing { Slicing }
@@ -79,4 +80,19 @@ fn is_row(sketch: Sketch, across: Slicing, down: Slicing) -> Bool {
 fn stack_parts(sketch: Sketch, slicing: Slicing) -> List<List<Int>> {
   widest = grids.around_grids(sketch, slicing).at_widest(sketch.tolerance)
   grids.around_grids(sketch, widest).strips()
+}
+
+// A branch's children by the track that they're in on an axis. Tracks lie one after another, so a
+// row has one for each child from left to right, and just one from top to bottom.
+pub fn Branch.tracks(self, axis: Axis) -> List<List<Int>> {
+  match (@kind, axis) {
+    (:row, :horizontal) | (:column, :vertical) => @children.map(child => [child])
+    (:grid(columns), :vertical) => @children.chunks(columns).map(row => row.list())
+    (:grid(columns), :horizontal) => {
+      var tracks = List.filled(columns, List<Int>())
+      for at, child in @children { tracks[at % columns].push(child) }
+      tracks
+    }
+    else => if @children.is_empty() { [] } else { [@children] }
+  }
 }

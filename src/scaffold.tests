@@ -1,0 +1,40 @@
+import ./geometry { Rect }
+import ./nesting
+import ./tree
+
+// Where the boxes go from left to right, in reading order, with nothing guessed.
+fn placed(drawn: [Rect], tolerance: Int) -> List<(Int, Int)> {
+  sketch = nesting.nest(drawn, tolerance)
+  branches = tree.build(sketch)
+  spans = Scaffold(sketch, branches, Span { start: 0, end: 200 }, :horizontal).finish()
+  var boxes = List<(Int, Int)>()
+  for id, span in spans {
+    if branches[id].kind is :box(_) { boxes.push((span.start, span.end)) }
+  }
+
+  boxes
+}
+
+test "boxes that already make their tree true don't move" {
+  expect placed([Rect(0, 0, 50, 50), Rect(61, 0, 49, 50), Rect(9, 9, 9, 9)], 3)
+    == [(0, 50), (9, 18), (61, 110)]
+}
+
+test "a sloppy overlap is taken out" {
+  expect placed([Rect(0, 0, 50, 50), Rect(46, 0, 50, 50)], 2) == [(0, 48), (48, 96)]
+}
+
+test "a box that pokes out of its parent is brought in" {
+  expect placed([Rect(10, 0, 50, 50), Rect(8, 9, 20, 20)], 2) == [(10, 60), (10, 28)]
+}
+
+test "a rigid group keeps its shape, and its neighbor gives way" {
+  expect placed([Rect(0, 0, 30, 30), Rect(20, 20, 30, 30), Rect(48, 0, 40, 50)], 2)
+    == [(0, 30), (20, 50), (50, 88)]
+}
+
+test "rigid groups that overlap each other sloppily are shaved" {
+  pair = [Rect(0, 0, 30, 30), Rect(20, 20, 30, 30)]
+  expect placed(pair + pair.map(rect => Rect { ..rect, x: rect.x + 48 }), 2)
+    == [(0, 30), (20, 50), (50, 78), (68, 98)]
+}
