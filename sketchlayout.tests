@@ -1,0 +1,18 @@
+const page = Rect(0, 0, 400, 300)
+
+expect infer([], page, 2).tidied() == []
+
+test "sloppy gaps come out equal" {
+  boxes = [Rect(130, 50, 50, 40), Rect(9, 50, 50, 40), Rect(69, 50, 50, 40), Rect(189, 50, 50, 40)]
+  tidied = infer(boxes, page, 2).tidied().sorted_by(rect => rect.x)
+  for at in 1..4 {
+    expect tidied[at].x - tidied[at - 1].x - tidied[at - 1].width == 10
+  }
+}
+
+test "bad numbers are refused" {
+  expect infer([page, Rect(0, 0, -1, 5)], page, 2) fails :box(1)
+  expect infer([Rect(Int.min_value(), 0, 5, 5)], page, 2) fails :box(0)
+  expect infer([], Rect(0, 0, 5, max_magnitude + 1), 2) fails :frame
+  expect infer([], page, each(-1, max_magnitude + 1)) fails :tolerance
+}

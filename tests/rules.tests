@@ -1,0 +1,183 @@
+// The rules of NOTES.md, checked on random sketches through the package's public names. The checks
+// are slow and plain, and share no code with the package.
+import random
+import sketchlayout { Layout, Rect, infer, max_magnitude }
+
+// Start and end, from left to right or from top to bottom.
+fn span(rect: Rect, is_vertical: Bool) -> (Int, Int) {
+  if is_vertical { (rect.y, rect.y + rect.height) } else { (rect.x, rect.x + rect.width) }
+}
+
+fn boxes_under(layout: Layout, id: Int) -> List<Int> {
+  below = layout.nodes[id].children.flat_map(child => boxes_under(layout, child))
+  if layout.nodes[id].kind is :box(box) { [box] + below } else { below }
+}
+
+// What the boxes under some nodes cover.
+fn cover(layout: Layout, rects: [Rect], ids: [Int], is_vertical: Bool) -> (Int, Int) {
+  spans = ids.flat_map(id => boxes_under(layout, id)).map(box => span(rects[box], is_vertical))
+  (spans.map(each => each.0).sorted()[0], spans.map(each => each.1).sorted()[spans.size - 1])
+}
+
+// The bands that can be seen between a node's children.
+fn visible_gaps(layout: Layout, rects: [Rect], id: Int, is_vertical: Bool) -> List<Int> {
+  node = layout.nodes[id]
+  var lanes = Map<Int, List<Int>>()
+  for at, child in node.children {
+    lane = match node.kind {
+      :row => if is_vertical { 0 } else { at }
+      :column => if is_vertical { at } else { 0 }
+      :grid(columns) => if is_vertical { at / columns } else { at % columns }
+      else => 0
+    }
+
+    lanes.get_or_insert(lane, []).push(child)
+  }
+
+  covers = lanes.values().map(ids => cover(layout, rects, ids, is_vertical))
+  List.filled_by(max(covers.size - 1, 0), at => covers[at + 1].0 - covers[at].1)
+}
+
+// The rules that hold at every size.
+fn check_arrangement(layout: Layout, drawn: [Rect], rects: [Rect]) {
+  expect rects.size == drawn.size
+  for box, rect in rects {
+    expect rect.width.sign() == drawn[box].width.sign()
+    expect rect.height.sign() == drawn[box].height.sign()
+  }
+
+  for id, node in layout.nodes {
+    for is_vertical in [false, true] {
+      expect visible_gaps(layout, rects, id, is_vertical).all(gap => gap >= 0)
+      if node.kind is :box(box) {
+        expect cover(layout, rects, [id], is_vertical) == span(rects[box], is_vertical)
+      }
+    }
+  }
+}
+
+// Whether some line, at an edge of one of the rectangles, has them on both sides and crosses none.
+fn can_be_cut(rects: [Rect]) -> Bool {
+  [false, true].any(is_vertical => {
+    spans = rects.map(rect => span(rect, is_vertical))
+    spans.any(((_, line)) => {
+      0 < spans.count(each => each.1 <= line) < spans.size
+        and spans.all(each => each.1 <= line or each.0 >= line)
+    })
+  })
+}
+
+// Whether the two overlap by more than sloppiness explains.
+fn are_entangled(a: Rect, b: Rect, tolerance: Int) -> Bool {
+  [false, true].all(is_vertical => {
+    (first, second) = (span(a, is_vertical), span(b, is_vertical))
+    min(first.1, second.1) - max(first.0, second.0) > 2 * tolerance
+  })
+}
+
+fn check_rigid_groups(layout: Layout, drawn: [Rect], tolerance: Int) {
+  for id, node in layout.nodes {
+    if node.kind is :rigid {
+      // What's nested in a member goes with it, even a line that lies on its edge.
+      expect not can_be_cut(node.children.map(child => drawn[boxes_under(layout, child)[0]]))
+    } else {
+      parts = node.children.map(child => boxes_under(layout, child))
+      for at, part in parts {
+        for other in parts[..at].flatten() {
+          expect not part.any(box => are_entangled(drawn[box], drawn[other], tolerance))
+        }
+      }
+    }
+  }
+}
+
+fn check_rules(drawn: [Rect], frame: Rect, tolerance: Int) {
+  layout = infer(drawn, frame, tolerance)
+  expect boxes_under(layout, 0).sorted() == List.filled_by(drawn.size, box => box)
+
+  tidied = layout.tidied()
+  for box, rect in tidied {
+    for is_vertical in [false, true] {
+      (before, after) = (span(drawn[box], is_vertical), span(rect, is_vertical))
+      expect (after.0 - before.0).abs() <= tolerance and (after.1 - before.1).abs() <= tolerance
+    }
+
+    if frame.contains(drawn[box]) { expect frame.contains(rect) }
+  }
+
+  check_rigid_groups(layout, drawn, tolerance)
+  check_arrangement(layout, drawn, tidied)
+}
+
+type Small = Int where 0 <= it <= 24
+type Jumble = List<(Small, Small, Small, Small)> where it.size <= 12
+
+test "the rules hold for a jumble of small boxes" (jumble: Jumble, tolerance: Small) {
+  drawn = jumble.map(((x, y, width, height)) => Rect(2 * x - 4, 2 * y - 4, width, height))
+  check_rules(drawn, Rect(0, 0, 50, 50), tolerance / 4)
+}
+
+// Fills an area with boxes, nested boxes, grids and overlapping pairs.
+fn fill(edit rng: random.Rng, area: Rect, depth: Int, edit boxes: List<Rect>) {
+  match if depth == 0 { rng.below(3) } else { 2 + rng.below(5) } {
+    0 => boxes.push(area)
+    1 => boxes.push(Rect { ..area, width: rng.below(area.width + 1) })
+    2 => {
+      boxes.push(Rect { ..area, width: area.width * 2 / 3, height: area.height * 2 / 3 })
+      boxes.push(
+        Rect(area.x + area.width / 2, area.y + area.height / 2, area.width / 2, area.height / 2)
+      )
+    }
+    3 => {
+      boxes.push(area)
+      inset = rng.below(min(area.width, area.height) / 4 + 1)
+      inside = Rect(area.x + inset, area.y + inset, area.width - 2 * inset, area.height - 2 * inset)
+      fill(edit rng, inside, depth - 1, edit boxes)
+    }
+    else => {
+      (columns, rows, gap) = (1 + rng.below(4), 1 + rng.below(3), rng.below(30))
+      (width, height) = ((area.width + gap) / columns - gap, (area.height + gap) / rows - gap)
+      if min(width, height) < 0 { return }
+      for at in 0..columns * rows - rng.below(2) {
+        x = area.x + (at % columns) * (width + gap)
+        y = area.y + (at / columns) * (height + gap)
+        fill(edit rng, Rect(x, y, width, height), rng.below(depth), edit boxes)
+      }
+    }
+  }
+}
+
+fn sloppy_page(edit rng: random.Rng, noise: Int) -> List<Rect> {
+  var boxes = List<Rect>()
+  fill(edit rng, Rect(10, 10, 380, 280), 3, edit boxes)
+  for edit box in boxes {
+    off = List.filled_by(4, _ => rng.below(2 * noise + 1) - noise)
+    box = Rect(
+      box.x + off[0],
+      box.y + off[1],
+      max(box.width + off[2], 0),
+      max(box.height + off[3], 0),
+    )
+  }
+
+  rng.shuffle(edit boxes)
+  boxes
+}
+
+test "the rules hold for a sloppy page" (seed: u64) {
+  var rng = random.new(seed)
+  noise = rng.below(4)
+  drawn = sloppy_page(edit rng, noise)
+  check_rules(drawn, Rect(0, 0, 400, 300), rng.below(7))
+}
+
+test "the rules hold at the largest numbers" (seed: u64) {
+  var rng = random.new(seed)
+  sizes = [0, 1, max_magnitude / 3, max_magnitude - 1, max_magnitude]
+  rects = List.filled_by(7, _ => {
+    (x, y) = (sizes[rng.below(5)] - sizes[rng.below(5)], sizes[rng.below(5)] - sizes[rng.below(5)])
+    Rect(x, y, sizes[rng.below(5)], sizes[rng.below(5)])
+  })
+
+  check_rules(rects[1..], rects[0], sizes[rng.below(5)])
+}
