@@ -57,14 +57,15 @@ pub fn infer(boxes: [Rect], frame: Rect, tolerance: Int) -> Layout fails Invalid
 
   sketch = nesting.nest(boxes, tolerance)
   branches = tree.build(sketch)
-  across = tidying.tidy(Scaffold(sketch, branches, frame.along(:horizontal), :horizontal))
-  down = tidying.tidy(Scaffold(sketch, branches, frame.along(:vertical), :vertical))
+  rects = tidying.tidy(
+    Scaffold(sketch, branches, frame.along(:horizontal), :horizontal),
+    Scaffold(sketch, branches, frame.along(:vertical), :vertical),
+  )
 
   var nodes = List<Node>(), node_of_box = List.filled(boxes.size, 0)
   for id, branch in branches {
     if branch.kind is :box(box) { node_of_box[box] = id }
-    rect = Rect.of_spans(across[id], down[id])
-    nodes.push(Node { kind: branch.kind, children: branch.children, rect })
+    nodes.push(Node { kind: branch.kind, children: branch.children, rect: rects[id] })
   }
 
   Layout { nodes, node_of_box }

@@ -64,3 +64,13 @@ pub fn median(values: [Int]) -> Int {
 
   values.sorted()[(values.size - 1) / 2]
 }
+
+// Like `median`, but between two middle values it goes as near to the mean as it can.
+pub fn middle(values: [Int]) -> Int {
+  require not values.is_empty()
+
+  sorted = values.sorted()
+  (low, high) = (sorted[(sorted.size - 1) / 2], sorted[sorted.size / 2])
+  total = values.sum(value => i128(value - low))
+  (low + Int((total + (values.size - 1) / 2) / values.size)).clamp(low, high)
+}

@@ -1,19 +1,185 @@
 // Guesses what the sketch was meant to be, and asks the solver for each guess in turn. One that
 // would move an edge too far is dropped, so the guesses that matter most come first.
-import ./geometry { Span, median }
-import ./scaffold { Scaffold }
+import ./geometry { Rect, Span, are_alike, are_all_alike, middle }
+import ./scaffold { Part, Scaffold }
+import ./solver { Measure }
+import ./usual { UsualLengths }
 
 // Returns where each branch ends up.
-pub fn tidy(take scaffold: Scaffold) -> List<Span> {
-  equalize_gaps(edit scaffold)
+pub fn tidy(take across: Scaffold, take down: Scaffold) -> List<Rect> {
+  // Both axes share their spaces, so that a padding is the same all round. They don't share their
+  // sizes, since one box's width says nothing about another's height.
+  spaces = UsualLengths(drawn_spaces(across) + drawn_spaces(down), across.tolerance)
+  horizontal = tidy_axis(across, spaces)
+  vertical = tidy_axis(down, spaces)
+  List.filled_by(horizontal.size, id => Rect.of_spans(horizontal[id], vertical[id]))
+}
+
+fn tidy_axis(take scaffold: Scaffold, spaces: UsualLengths) -> List<Span> {
+  sizes = UsualLengths(drawn_sizes(scaffold), scaffold.tolerance)
+  seats = seats_in(scaffold)
+  equalize_gaps(edit scaffold, spaces)
+  align_flush(edit scaffold, seats)
+  equalize_tracks(edit scaffold, sizes)
+
+  // From the outside in, what fills its track takes its size from the padding, and the rest keep
+  // their own sizes and are centered afterward.
+  for seat in seats {
+    if seat.alignment is :padded { center(edit scaffold, seat, spaces.snap(seat.margin)) }
+    part = scaffold.parts[seat.part]
+    if part.kind is :box(_) { snap(edit scaffold, part.ends.size(), sizes) }
+  }
+
+  for seat in seats {
+    if seat.alignment is :centered { center(edit scaffold, seat, seat.margin) }
+  }
+
+  snap_spaces(edit scaffold, seats, spaces)
   scaffold.finish()
 }
 
-// A group was cut only where the gaps were alike, so all of its gaps are meant to be equal.
-fn equalize_gaps(edit scaffold: Scaffold) {
-  for part in scaffold.parts {
-    gaps = part.gaps()
-    if gaps.size < 2 { continue }
-    _ = scaffold.solver.equalize(gaps, median(gaps.map(gap => scaffold.solver.drawn_length(gap))))
+// How a part seems meant to sit in its track.
+type Alignment =
+  | flush_both
+  | flush_start
+  | flush_end
+  // It takes up most of the track, with the same margin on each side.
+  | padded
+  | centered
+  | near_start
+  | near_end
+
+// A part's place in its track. `margin` is the drawn one that its alignment is about.
+data Seat { part: Int, before: Measure, after: Measure, alignment: Alignment, margin: Int }
+
+// The seats from the outside in. The members of a rigid group have none, since they can't move.
+fn seats_in(scaffold: Scaffold) -> List<Seat> {
+  var seats = List<Seat>()
+  for parent in scaffold.parts {
+    if parent.kind is :rigid { continue }
+
+    // A small padding inside a box is more likely meant than a small step between neighbors.
+    flush = if parent.kind is :frame | :box(_) {
+      scaffold.tolerance
+    } else {
+      2 * scaffold.tolerance
+    }
+
+    for track in parent.tracks {
+      for part in track.members {
+        before = track.margin_before(scaffold.parts[part])
+        after = track.margin_after(scaffold.parts[part])
+        (alignment, margin) = guess_alignment(
+          scaffold.solver.drawn_length(before),
+          scaffold.parts[part].ends.drawn.size(),
+          scaffold.solver.drawn_length(after),
+          flush,
+          scaffold.tolerance,
+        )
+
+        seats.push(Seat { part, before, after, alignment, margin })
+      }
+    }
   }
+
+  seats
+}
+
+// Margins of up to `flush` may be meant as none at all. Where a part could be either flush or
+// centered, it's whichever takes the smaller move.
+fn guess_alignment(
+  before: Int,
+  size: Int,
+  after: Int,
+  flush: Int,
+  tolerance: Int,
+) -> (Alignment, Int) {
+  near = min(before, after)
+  if max(before.abs(), after.abs()) <= flush { return (:flush_both, 0) }
+  if are_alike(before, after, tolerance) and (before - after).abs() < 2 * near.abs() {
+    return (if size >= 2 * (before + after) { :padded } else { :centered }, (before + after) / 2)
+  }
+
+  if before.abs() <= flush { return (:flush_start, 0) }
+  if after.abs() <= flush { return (:flush_end, 0) }
+  (if before <= after { :near_start } else { :near_end }, near)
+}
+
+fn drawn_sizes(scaffold: Scaffold) -> List<Int> {
+  scaffold.parts.filter_map(part => if part.kind is :box(_) {
+    part.ends.drawn.size()
+  } else {
+    none
+  })
+}
+
+// The gaps, and the margins that hold a part in place.
+fn drawn_spaces(scaffold: Scaffold) -> List<Int> {
+  var spaces = scaffold.parts.flat_map(part => drawn_lengths(scaffold, part.gaps()))
+  for seat in seats_in(scaffold) {
+    if seat.alignment is :padded | :near_start | :near_end { spaces.push(seat.margin) }
+  }
+
+  spaces
+}
+
+fn drawn_lengths(scaffold: Scaffold, measures: [Measure]) -> List<Int> {
+  measures.map(measure => scaffold.solver.drawn_length(measure))
+}
+
+// A group was cut only where the gaps were alike, so all of its gaps are meant to be equal.
+fn equalize_gaps(edit scaffold: Scaffold, spaces: UsualLengths) {
+  for id in 0..scaffold.parts.size { equalize(edit scaffold, scaffold.parts[id].gaps(), spaces) }
+}
+
+fn align_flush(edit scaffold: Scaffold, seats: [Seat]) {
+  for seat in seats {
+    if seat.alignment is :flush_both | :flush_start { _ = scaffold.solver.fix(seat.before, 0) }
+    if seat.alignment is :flush_both | :flush_end { _ = scaffold.solver.fix(seat.after, 0) }
+  }
+}
+
+// Gives one size to the tracks of a group that are about the same size.
+fn equalize_tracks(edit scaffold: Scaffold, usual: UsualLengths) {
+  for id in 0..scaffold.parts.size {
+    sizes = scaffold.parts[id].tracks.map(track => track.ends.size())
+    if are_all_alike(drawn_lengths(scaffold, sizes), scaffold.tolerance) {
+      equalize(edit scaffold, sizes, usual)
+    } else {
+      sets = sizes.group_by(size => usual.snap(scaffold.solver.drawn_length(size)))
+      for _, set in sets { equalize(edit scaffold, set, usual) }
+    }
+  }
+}
+
+// What's usual elsewhere only counts if it's in the range of these measures. A length from outside
+// it would use up the tolerance that the next guesses need.
+fn equalize(edit scaffold: Scaffold, measures: [Measure], usual: UsualLengths) {
+  if measures.size < 2 { return }
+
+  drawn = drawn_lengths(scaffold, measures)
+  own = middle(drawn)
+  common = usual.snap(own)
+  is_in_range = drawn.any(length => length <= common) and drawn.any(length => length >= common)
+  _ = scaffold.solver.equalize(measures, if is_in_range { common } else { own })
+}
+
+// An odd amount of room can't be split evenly, and then the spare unit goes after the part.
+fn center(edit scaffold: Scaffold, seat: Seat, margin: Int) {
+  if scaffold.solver.equalize([seat.before, seat.after], margin) { return }
+  _ = scaffold.solver.equalize([seat.before, Measure { ..seat.after, extra: 1 }], margin)
+}
+
+// Brings the gaps and margins that are still free to their usual lengths.
+fn snap_spaces(edit scaffold: Scaffold, seats: [Seat], spaces: UsualLengths) {
+  for gap in scaffold.parts.flat_map(part => part.gaps()) { snap(edit scaffold, gap, spaces) }
+
+  for seat in seats {
+    if seat.alignment is :near_start { snap(edit scaffold, seat.before, spaces) }
+    if seat.alignment is :near_end { snap(edit scaffold, seat.after, spaces) }
+  }
+}
+
+fn snap(edit scaffold: Scaffold, measure: Measure, usual: UsualLengths) {
+  scaffold.solver.settle(measure, usual.snap(scaffold.solver.drawn_length(measure)))
 }
