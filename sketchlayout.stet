@@ -3,16 +3,23 @@
 
 pub module
 
+import ./src/anchoring
 import ./src/geometry
 import ./src/nesting
+import ./src/nodes
+import ./src/outline
 import ./src/scaffold { Scaffold }
 import ./src/tidying
-import ./src/tree
+import ./src/tree { Branch }
 
 pub type Rect = geometry.Rect
 pub type Axis = geometry.Axis
 pub type Span = geometry.Span
+pub type Node = nodes.Node
 pub type Kind = tree.Kind
+pub type Placement = nodes.Placement
+pub type Anchor = nodes.Anchor
+pub type Track = nodes.Track
 
 // No coordinate, size or tolerance may be further from 0 than this, which leaves the arithmetic
 // room not to overflow. It's more than a double can count exactly.
@@ -33,14 +40,6 @@ InvalidInput is Shown {
   }
 }
 
-pub data Node {
-  kind: Kind,
-  // Positions in the layout's `nodes`.
-  children: List<Int>,
-  // Where it is once it's tidied, in the same coordinates as the input.
-  rect: Rect,
-}
-
 pub type Layout {
   // The tree, in reading order. The frame is first, and each node comes before its children.
   pub readonly nodes: List<Node>,
@@ -57,22 +56,29 @@ pub fn infer(boxes: [Rect], frame: Rect, tolerance: Int) -> Layout fails Invalid
 
   sketch = nesting.nest(boxes, tolerance)
   branches = tree.build(sketch)
-  rects = tidying.tidy(
+  (across, down) = tidying.tidy(
     Scaffold(sketch, branches, frame.along(:horizontal), :horizontal),
     Scaffold(sketch, branches, frame.along(:vertical), :vertical),
   )
 
-  var nodes = List<Node>(), node_of_box = List.filled(boxes.size, 0)
-  for id, branch in branches {
-    if branch.kind is :box(box) { node_of_box[box] = id }
-    nodes.push(Node { kind: branch.kind, children: branch.children, rect: rects[id] })
+  horizontal = anchoring.place_all(branches, across, :horizontal, tolerance)
+  vertical = anchoring.place_all(branches, down, :vertical, tolerance)
+
+  var layout = Layout { nodes: [], node_of_box: List.filled(boxes.size, 0) }
+  for id, Branch { kind, children } in branches {
+    if kind is :box(box) { layout.node_of_box[box] = id }
+    layout.nodes.push(Node { kind, children, horizontal: horizontal[id], vertical: vertical[id] })
   }
 
-  Layout { nodes, node_of_box }
+  layout
 }
 
 // The boxes at the original size, in the order that they were given.
-pub fn Layout.tidied(self) -> List<Rect> { @node_of_box.map(id => @nodes[id].rect) }
+pub fn Layout.tidied(self) -> List<Rect> { @node_of_box.map(id => @nodes[id].rect()) }
+
+// The tree as text, with a line for each node: its kind, its size, its horizontal and vertical
+// anchors, and its gaps.
+pub fn Layout.outline(self) -> Text { outline.write(@nodes) }
 
 fn is_valid_size(size: Int) -> Bool { 0 <= size <= max_magnitude }
 

@@ -1,18 +1,16 @@
 // Guesses what the sketch was meant to be, and asks the solver for each guess in turn. One that
 // would move an edge too far is dropped, so the guesses that matter most come first.
-import ./geometry { Rect, Span, are_alike, are_all_alike, middle }
+import ./geometry { Span, are_alike, are_all_alike, middle }
 import ./scaffold { Part, Scaffold }
 import ./solver { Measure }
 import ./usual { UsualLengths }
 
-// Returns where each branch ends up.
-pub fn tidy(take across: Scaffold, take down: Scaffold) -> List<Rect> {
+// Returns where each branch ends up on each axis.
+pub fn tidy(take across: Scaffold, take down: Scaffold) -> (List<Span>, List<Span>) {
   // Both axes share their spaces, so that a padding is the same all round. They don't share their
   // sizes, since one box's width says nothing about another's height.
   spaces = UsualLengths(drawn_spaces(across) + drawn_spaces(down), across.tolerance)
-  horizontal = tidy_axis(across, spaces)
-  vertical = tidy_axis(down, spaces)
-  List.filled_by(horizontal.size, id => Rect.of_spans(horizontal[id], vertical[id]))
+  (tidy_axis(across, spaces), tidy_axis(down, spaces))
 }
 
 fn tidy_axis(take scaffold: Scaffold, spaces: UsualLengths) -> List<Span> {

@@ -48,7 +48,15 @@ fn check_arrangement(layout: Layout, drawn: [Rect], rects: [Rect]) {
 
   for id, node in layout.nodes {
     for is_vertical in [false, true] {
-      expect visible_gaps(layout, rects, id, is_vertical).all(gap => gap >= 0)
+      gaps = visible_gaps(layout, rects, id, is_vertical)
+      expect gaps.all(gap => gap >= 0)
+
+      placement = if is_vertical { node.vertical } else { node.horizontal }
+      if placement.gap is some(judged) {
+        expect gaps.all(gap => gap == gaps[0])
+        expect gaps[0] == judged or placement.spreads
+      }
+
       if node.kind is :box(box) {
         expect cover(layout, rects, [id], is_vertical) == span(rects[box], is_vertical)
       }

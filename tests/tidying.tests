@@ -1,7 +1,7 @@
 import random
 import sketchlayout { Rect, infer }
 
-const page = Rect(0, 0, 400, 300)
+import ./samples { dashboard, page }
 
 fn tidied(boxes: [Rect], tolerance: Int) -> List<Rect> { infer(boxes, page, tolerance).tidied() }
 
@@ -41,18 +41,6 @@ test "rigid groups move as wholes to even out their gaps" {
 test "hairlines keep their thickness, even if that leaves their gaps uneven" {
   lines = [10, 20, 30, 40, 50, 62, 74, 86, 98].map(y => Rect(20, y, 100, 1))
   expect tidied(lines, 1).all(rect => rect.height == 1)
-}
-
-// A header with a logo and three buttons, a sidebar, and six cards with a picture and a caption.
-fn dashboard() -> List<Rect> {
-  var boxes: List<Rect> = [Rect(0, 0, 400, 48), Rect(12, 12, 60, 24), Rect(0, 60, 76, 240)]
-  for x in [300, 332, 364] { boxes.push(Rect(x, 12, 24, 24)) }
-  for at in 0..6 {
-    (x, y) = (88 + 108 * (at % 3), 60 + 126 * (at / 3))
-    boxes.extend([Rect(x, y, 96, 114), Rect(x + 8, y + 8, 80, 72), Rect(x + 8, y + 88, 50, 18)])
-  }
-
-  boxes
 }
 
 test "what's already tidy stays as it is" {

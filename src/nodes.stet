@@ -1,0 +1,83 @@
+// The inferred tree, as callers see it.
+import ./geometry { Axis, Rect, Span }
+import ./tree { Kind }
+
+pub data Node {
+  kind: Kind,
+  // Positions in the layout's `nodes`.
+  children: List<Int>,
+  horizontal: Placement,
+  vertical: Placement,
+}
+
+// What a node does when its track changes size. One that's pinned or centered keeps its own size,
+// unless the track gets too small for it.
+pub type Anchor =
+  // Pinned to the left or the top.
+  | start
+  | center
+  // Pinned to the right or the bottom.
+  | end
+  // Keeps both of its margins.
+  | stretch
+  // Keeps both of its margins too, but its track never grows, so neither does it.
+  | fixed
+
+// A node on one axis.
+pub data Placement {
+  // Where it is once it's tidied, in the same coordinates as the input.
+  span: Span,
+  anchor: Anchor = :fixed,
+  // Its margins in its parent's track. Only the frame's child can have a negative one.
+  before: Int = 0,
+  after: Int = 0,
+  // How small a refit can make it.
+  min_size: Int,
+  // Where its children sit, in order. A row has a track for each child from left to right, and one
+  // for them all from top to bottom. A grid's tracks are its columns or its rows.
+  tracks: List<Track> = [],
+  // The gap between its tracks, if it has several and the gaps were judged equal.
+  gap: Int? = none,
+  // Whether extra room goes to the gaps, and not to the tracks.
+  spreads: Bool = false,
+}
+
+pub data Track {
+  span: Span,
+  // The children that sit in it, as positions in the layout's `nodes`.
+  members: List<Int>,
+  min_size: Int,
+  // Whether it shares in extra room. If the gaps spread, that's only what they can't share evenly.
+  grows: Bool,
+}
+
+// Where it is once it's tidied.
+pub fn Node.rect(self) -> Rect { Rect.of_spans(@horizontal.span, @vertical.span) }
+
+pub fn Node.along(self, axis: Axis) -> read Placement {
+  match axis {
+    :horizontal => @horizontal
+    :vertical => @vertical
+  }
+}
+
+// How much of its track a node leaves free, however tight that gets. It's negative for a node that
+// bleeds over the frame's edge.
+internal fn Placement.kept_margins(self) -> Int {
+  match @anchor {
+    :start => @before + min(@after, 0)
+    :center => min(@before + @after, 0)
+    :end => @after + min(@before, 0)
+    :stretch | :fixed => @before + @after
+  }
+}
+
+internal fn gaps_between(tracks: [Track]) -> List<Int> {
+  List.filled_by(max(tracks.size - 1, 0), at => tracks[at + 1].span.start - tracks[at].span.end)
+}
+
+// How much can be taken from each gap that spreads. A tenth stays, so that its sides don't merge.
+internal fn gap_give(tracks: [Track]) -> Int {
+  narrowest = gaps_between(tracks).min() else return 0
+  narrowest - narrowest.ceil_div(10)
+}
