@@ -4,6 +4,7 @@
 pub module
 
 import ./src/anchoring
+import ./src/fitting
 import ./src/geometry
 import ./src/nesting
 import ./src/nodes
@@ -75,6 +76,21 @@ pub fn infer(boxes: [Rect], frame: Rect, tolerance: Int) -> Layout fails Invalid
 
 // The boxes at the original size, in the order that they were given.
 pub fn Layout.tidied(self) -> List<Rect> { @node_of_box.map(id => @nodes[id].rect()) }
+
+// The boxes in a frame of another size whose top left corner is the same, in the order that they
+// were given. Below `minimum_size`, they run past the frame's right or bottom edge.
+pub fn Layout.refit(self, width: Int, height: Int) -> List<Rect> fails InvalidInput {
+  if not is_valid_size(width) or not is_valid_size(height) { fail :frame }
+
+  across = fitting.fit(@nodes, :horizontal, width)
+  down = fitting.fit(@nodes, :vertical, height)
+  @node_of_box.map(id => Rect.of_spans(across[id], down[id]))
+}
+
+// The width and height below which a refit can squeeze the boxes no further.
+pub fn Layout.minimum_size(self) -> (Int, Int) {
+  (@nodes[0].horizontal.min_size, @nodes[0].vertical.min_size)
+}
 
 // The tree as text, with a line for each node: its kind, its size, its horizontal and vertical
 // anchors, and its gaps.

@@ -14,5 +14,7 @@ test "bad numbers are refused" {
   expect infer([page, Rect(0, 0, -1, 5)], page, 2) fails :box(1)
   expect infer([Rect(Int.min_value(), 0, 5, 5)], page, 2) fails :box(0)
   expect infer([], Rect(0, 0, 5, max_magnitude + 1), 2) fails :frame
+  expect infer([], page, 2).refit(-1, 5) fails :frame
+  expect infer([], page, 2).refit(5, max_magnitude + 1) fails :frame
   expect infer([], page, each(-1, max_magnitude + 1)) fails :tolerance
 }

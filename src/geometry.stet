@@ -44,6 +44,10 @@ pub fn Rect.hull(self, other: Rect) -> Rect {
 
 pub fn Span.size(self) -> Int { @end - @start }
 
+pub fn Span.shifted(self, distance: Int) -> Span {
+  Span { start: @start + distance, end: @end + distance }
+}
+
 pub fn Span.contains(self, inner: Span) -> Bool { @start <= inner.start and inner.end <= @end }
 
 pub fn Span.hull(self, other: Span) -> Span {

@@ -115,6 +115,36 @@ fn check_rules(drawn: [Rect], frame: Rect, tolerance: Int) {
 
   check_rigid_groups(layout, drawn, tolerance)
   check_arrangement(layout, drawn, tidied)
+  expect layout.refit(frame.width, frame.height) == tidied
+
+  (min_width, min_height) = layout.minimum_size()
+  expect min_width <= frame.width and min_height <= frame.height
+  expect layout.refit(0, 0) == layout.refit(min_width, min_height)
+  for (width, height) in [
+    (min_width, (min_height + frame.height) / 2),
+    ((min_width + frame.width) / 2, min_height),
+    (max(frame.width - 1, min_width), min(frame.height + 1, max_magnitude)),
+    (min(frame.width * 2 + 7, max_magnitude), max_magnitude),
+  ] {
+    check_refit(layout, drawn, frame, Rect { ..frame, width, height })
+  }
+}
+
+fn check_refit(layout: Layout, drawn: [Rect], frame: Rect, new_frame: Rect) {
+  tidied = layout.tidied()
+  rects = layout.refit(new_frame.width, new_frame.height)
+  check_arrangement(layout, drawn, rects)
+  if tidied.all(rect => frame.contains(rect)) { expect rects.all(rect => new_frame.contains(rect)) }
+
+  for id, node in layout.nodes {
+    if node.kind is not :rigid { continue }
+    members = boxes_under(layout, id)
+    (right, down) =
+      (rects[members[0]].x - tidied[members[0]].x, rects[members[0]].y - tidied[members[0]].y)
+    for box in members {
+      expect rects[box] == Rect { ..tidied[box], x: tidied[box].x + right, y: tidied[box].y + down }
+    }
+  }
 }
 
 type Small = Int where 0 <= it <= 24

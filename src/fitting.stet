@@ -1,0 +1,111 @@
+// Lays the tree out again on one axis, for a frame of another size.
+import ./geometry { Axis, Span }
+import ./nodes { Node, Placement, Track, gap_give, gaps_between }
+
+// Returns each node's span. A frame that's too small is treated as the smallest that works.
+pub fn fit(nodes: [Node], axis: Axis, frame_size: Int) -> List<Span> {
+  var spans = nodes.map(node => node.along(axis).span)
+  spans[0].end = spans[0].start + max(frame_size, nodes[0].along(axis).min_size)
+  for id, node in nodes {
+    parent = node.along(axis)
+    for at, room in fit_tracks(parent, spans[id]) {
+      track = parent.tracks[at]
+      for member in track.members { spans[member] = seat(nodes[member].along(axis), track, room) }
+    }
+  }
+
+  spans
+}
+
+// Where a node goes when its track is given `room`.
+fn seat(node: Placement, track: Track, room: Span) -> Span {
+  if room.size() == track.span.size() { return node.span.shifted(room.start - track.span.start) }
+
+  available = room.size() - node.kept_margins()
+  size = if node.anchor is :stretch { available } else { min(available, node.span.size()) }
+  start = match node.anchor {
+    :start | :stretch | :fixed => room.start + node.before
+    :center => room.start + (room.size() - size).floor_div(2)
+    :end => room.end - node.after - size
+  }
+
+  Span { start, end: start + size }
+}
+
+// Where a node's tracks go when it's given `room`. Every gap changes by the same amount, which is
+// what keeps equal gaps equal.
+fn fit_tracks(node: Placement, room: Span) -> List<Span> {
+  tracks = node.tracks
+  if room.size() == node.span.size() {
+    return tracks.map(track => track.span.shifted(room.start - node.span.start))
+  }
+
+  if tracks.is_empty() { return [] }
+
+  gaps = gaps_between(tracks)
+  change = room.size() - node.span.size()
+  gap_change = if node.spreads { max(change.floor_div(gaps.size), -gap_give(tracks)) } else { 0 }
+  rest = change - gap_change * gaps.size
+  sizes = if rest < 0 { shrunk(tracks, -rest) } else { grown(tracks, rest) }
+
+  // What neither the gaps nor the tracks took is split between the two ends.
+  unused = rest - (sizes.sum() - tracks.sum(track => track.span.size()))
+  line_up(room.start + unused / 2, sizes, gaps.map(gap => gap + gap_change))
+}
+
+fn line_up(start: Int, sizes: [Int], gaps: [Int]) -> List<Span> {
+  require sizes.size == gaps.size + 1
+
+  var spans: List<Span> = [Span { start, end: start + sizes[0] }]
+  for at, gap in gaps {
+    next = spans[at].end + gap
+    spans.push(Span { start: next, end: next + sizes[at + 1] })
+  }
+
+  spans
+}
+
+// The tracks that grow share `extra` in proportion to their sizes.
+fn grown(tracks: [Track], extra: Int) -> List<Int> {
+  // An empty frame has to grow too.
+  weights = tracks.map(track => if track.grows { max(track.span.size(), 1) } else { 0 })
+  var sizes = tracks.map(track => track.span.size())
+  if weights.sum() > 0 {
+    for at, part in share(extra, weights) { sizes[at] += part }
+  }
+
+  sizes
+}
+
+// The tracks that grow give way first, down to half their size. After that they all do.
+fn shrunk(tracks: [Track], shortage: Int) -> List<Int> {
+  var sizes = tracks.map(track => track.span.size())
+  gives = tracks.map(track => {
+    size = track.span.size()
+    if track.grows { min(size / 2, size - track.min_size) } else { 0 }
+  })
+
+  first = min(shortage, gives.sum())
+  for at, part in share(first, gives) { sizes[at] -= part }
+
+  spare = List.filled_by(tracks.size, at => sizes[at] - tracks[at].min_size)
+  for at, part in share(shortage - first, spare) { sizes[at] -= part }
+  sizes
+}
+
+// Splits an amount in proportion to some weights. Rounding the running total, and not each part,
+// makes the parts add up exactly.
+fn share(amount: Int, weights: [Int]) -> List<Int> {
+  if amount == 0 { return List.filled(weights.size, 0) }
+
+  total = weights.sum()
+  var parts = List<Int>(), weight_so_far = 0, given = 0
+  for weight in weights {
+    weight_so_far += weight
+    due = amount.mul_div(weight_so_far, total, :floor) else panic("some weight isn't 0")
+    parts.push(due - given)
+    given = due
+  }
+
+  parts
+}
