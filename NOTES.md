@@ -5,7 +5,7 @@
   "exactly equal". A caller with fractions picks a finer unit, such as a hundredth of a pixel.
 - **What does "moves" measure?** Here, each of a box's four edges by itself. So a width can change
   by up to twice the tolerance.
-- **May a cut pass through a sloppy overlap?** Here it may shave up to the tolerance off each box.
+- **May a cut pass through a sloppy overlap?** Here it may, if the overlap is within the tolerance.
   Otherwise two cells that overlap by one pixel would freeze into a rigid group.
 - **What if the new frame is too small?** Here the boxes keep their smallest arrangement and run
   past the frame's right or bottom edge. They never pile up.

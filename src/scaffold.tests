@@ -21,7 +21,7 @@ test "boxes that already make their tree true don't move" {
 }
 
 test "a sloppy overlap is taken out" {
-  expect placed([Rect(0, 0, 50, 50), Rect(46, 0, 50, 50)], 2) == [(0, 48), (48, 96)]
+  expect placed([Rect(0, 0, 50, 50), Rect(48, 0, 50, 50)], 2) == [(0, 50), (50, 98)]
 }
 
 test "a box that pokes out of its parent is brought in" {

@@ -9,7 +9,9 @@ pub data Cut { at: Int, gap: Int }
 // Some boxes in their order along an axis, and the places where they're cut into strips.
 pub data Slicing { axis: Axis, boxes: List<Int>, cuts: List<Cut> }
 
-// Makes every cut that misses all the boxes' cores.
+// Makes every cut that misses all the boxes' cores. Sides that overlap by more than the tolerance
+// were meant to, as a badge overlaps an avatar, so they aren't cut even if they could be pulled
+// apart.
 pub fn Slicing.new(sketch: Sketch, unsorted: [Int], axis: Axis) -> Slicing {
   boxes = unsorted.sorted_by(box => {
     core = sketch.cores[box].along(axis)
@@ -25,7 +27,10 @@ pub fn Slicing.new(sketch: Sketch, unsorted: [Int], axis: Axis) -> Slicing {
   var cuts = List<Cut>(), core_end = Int.min_value(), drawn_end = Int.min_value()
   for at, box in boxes {
     core = sketch.cores[box].along(axis)
-    if at > 0 and core_end <= core.start { cuts.push(Cut { at, gap: next_starts[at] - drawn_end }) }
+    if at > 0 and core_end <= core.start and drawn_end <= next_starts[at] + sketch.tolerance {
+      cuts.push(Cut { at, gap: next_starts[at] - drawn_end })
+    }
+
     core_end = max(core_end, core.end)
     drawn_end = max(drawn_end, sketch.drawn[box].along(axis).end)
   }

@@ -28,13 +28,15 @@ test "where both axes can be cut, the wider band wins" {
   expect shape([Rect(0, 0, 10, 10), Rect(15, 40, 10, 10)], 0) == "column(0 1)"
 }
 
-test "a cut may shave the tolerance off each side, and no more" {
-  expect shape([Rect(0, 0, 50, 50), Rect(46, 0, 50, 50)], 2) == "row(0 1)"
-  expect shape([Rect(0, 0, 50, 50), Rect(45, 0, 50, 50)], 2) == "rigid(0 1)"
+test "a cut may go through an overlap of up to the tolerance, and no more" {
+  expect shape([Rect(0, 0, 50, 50), Rect(48, 0, 50, 50)], 2) == "row(0 1)"
+  expect shape([Rect(0, 0, 50, 50), Rect(47, 0, 50, 50)], 2) == "rigid(0 1)"
 }
 
 test "a cut doesn't shave a box down past what's inside it" {
-  expect shape([Rect(0, 0, 50, 50), Rect(46, 0, 60, 50), Rect(49, 9, 1, 1)], 2) == "rigid(0[2] 1)"
+  boxes = [Rect(0, 0, 50, 50), Rect(48, 40, 3, 50)]
+  expect shape(boxes, 2) == "row(0 1)"
+  expect shape(boxes + [Rect(49, 9, 1, 1)], 2) == "rigid(0[2] 1)"
 }
 
 test "a pinwheel is rigid though nothing in it overlaps, and its neighbor stays out of it" {
