@@ -150,8 +150,8 @@ fn equalize_tracks(edit scaffold: Scaffold, usual: UsualLengths) {
   }
 }
 
-// What's usual elsewhere only counts if it's in the range of these measures. A length from outside
-// it would use up the tolerance that the next guesses need.
+// What's usual elsewhere only counts if it's in the range of these measures, and the differences
+// don't add up to much. Otherwise it would use up the tolerance that the next guesses need.
 fn equalize(edit scaffold: Scaffold, measures: [Measure], usual: UsualLengths) {
   if measures.size < 2 { return }
 
@@ -159,7 +159,8 @@ fn equalize(edit scaffold: Scaffold, measures: [Measure], usual: UsualLengths) {
   own = middle(drawn)
   common = usual.snap(own)
   is_in_range = drawn.any(length => length <= common) and drawn.any(length => length >= common)
-  _ = scaffold.solver.equalize(measures, if is_in_range { common } else { own })
+  is_near = (common - own).abs() <= scaffold.tolerance / measures.size
+  _ = scaffold.solver.equalize(measures, if is_in_range and is_near { common } else { own })
 }
 
 // An odd amount of room can't be split evenly, and then the spare unit goes after the part.

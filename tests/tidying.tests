@@ -33,6 +33,12 @@ test "the same thing in several cards ends up the same" {
   expect tidied(cards + icons, 2) == cards + [32, 152, 272].map(x => Rect(x, 32, 24, 24))
 }
 
+test "a row isn't squeezed to match a size that's usual elsewhere" {
+  row = [Rect(20, 20, 52, 30), Rect(82, 20, 52, 30), Rect(144, 20, 50, 30)]
+  others = [100, 150, 200, 250].map(y => Rect(300, y, 50, 40))
+  expect tidied(row + others, 2)[..3] == [20, 82, 144].map(x => Rect(x, 20, 52, 30))
+}
+
 test "rigid groups move as wholes to even out their gaps" {
   boxes = [20, 81, 140].flat_map(x => [Rect(x, 30, 40, 40), Rect(x + 30, 20, 20, 20)])
   expect tidied(boxes, 2).map(rect => rect.x) == [20, 50, 80, 110, 140, 170]
