@@ -80,24 +80,39 @@ fn grown(tracks: [Track], extra: Int) -> List<Int> {
 // The tracks that grow give way first, down to half their size. After that they all do.
 fn shrunk(tracks: [Track], shortage: Int) -> List<Int> {
   var sizes = tracks.map(track => track.span.size())
-  gives = tracks.map(track => {
+  halves = tracks.map(track => {
     size = track.span.size()
-    if track.grows { min(size / 2, size - track.min_size) } else { 0 }
+    if track.grows { max(size - size / 2, track.min_size) } else { size }
   })
 
-  first = min(shortage, gives.sum())
-  for at, part in share(first, gives) { sizes[at] -= part }
+  left = squeeze(edit sizes, halves, shortage)
+  if squeeze(edit sizes, tracks.map(track => track.min_size), left) > 0 {
+    panic("a node is never given less than its smallest size")
+  }
 
-  spare = List.filled_by(tracks.size, at => sizes[at] - tracks[at].min_size)
-  for at, part in share(shortage - first, spare) { sizes[at] -= part }
   sizes
+}
+
+// Takes `amount` from the sizes in proportion, so that equal tracks stay level until one reaches
+// its floor. Returns what's still to be taken when they all have.
+fn squeeze(edit sizes: List<Int>, floors: [Int], amount: Int) -> Int {
+  var left = amount
+  while left > 0 {
+    weights = List.filled_by(sizes.size, at => if sizes[at] > floors[at] { sizes[at] } else { 0 })
+    if weights.sum() == 0 { break }
+    for at, part in share(left, weights) {
+      taken = min(part, sizes[at] - floors[at])
+      sizes[at] -= taken
+      left -= taken
+    }
+  }
+
+  left
 }
 
 // Splits an amount in proportion to some weights. Rounding the running total, and not each part,
 // makes the parts add up exactly.
 fn share(amount: Int, weights: [Int]) -> List<Int> {
-  if amount == 0 { return List.filled(weights.size, 0) }
-
   total = weights.sum()
   var parts = List<Int>(), weight_so_far = 0, given = 0
   for weight in weights {

@@ -32,7 +32,13 @@ test "a sidebar keeps its width until the main panel has lost half of its own" {
   panels = [Rect(0, 0, 90, 300), Rect(100, 0, 300, 300)]
   expect across(panels, 1000) == [(0, 90), (100, 900)]
   expect across(panels, 250) == [(0, 90), (100, 150)]
-  expect across(panels, 130) == [(0, 46), (56, 74)]
+  expect across(panels, 130) == [(0, 45), (55, 75)]
+}
+
+test "equal cards shrink together, though only one has padding to keep" {
+  boxes = [Rect(0, 0, 195, 300), Rect(205, 0, 195, 300), Rect(20, 20, 155, 260)]
+  expect across(boxes, 110) == [(0, 50), (60, 50), (20, 10)]
+  expect across(boxes, 70) == [(0, 41), (51, 19), (20, 1)]
 }
 
 test "icons that are spread along a bar stay spread, and keep their size" {
