@@ -146,20 +146,23 @@ fn Solver.try_link(self, edit trial: Trial, from: Int, link: Link) {
       fail Conflict { excess: rise, slope: push.slope - start.slope }
     }
 
-    excess = push.position - @edges[edge].range.end
-    if excess > 0 { fail Conflict { excess, slope: push.slope } }
-
     trial.pushes[edge] = push
     @follow(trial, push, @links[edge], edit steps)
     if trial.links.get(edge) is some(links) { @follow(trial, push, links, edit steps) }
   }
 }
 
+// A push out of range fails here, and not when its turn comes, since a track can have thousands of
+// members to go through.
 fn Solver.follow(self, trial: Trial, from: Push, links: [Link], edit steps: Heap<Step>) {
   for link in links {
     push = Push { position: from.position + link.distance, slope: from.slope + link.slope }
     rise = push.position - @place_in(trial, link.to).position
-    if rise > 0 { steps.push(Step { edge: link.to, push, rise }, rises_more) }
+    if rise <= 0 { continue }
+
+    excess = push.position - @edges[link.to].range.end
+    if excess > 0 { fail Conflict { excess, slope: push.slope } }
+    steps.push(Step { edge: link.to, push, rise }, rises_more)
   }
 }
 

@@ -1,0 +1,56 @@
+// Runs large sketches of several shapes through the package, and says how long each took.
+import random
+import sketchlayout { Rect }
+
+const count = 20_000
+const frame = Rect(0, 0, 10_000_000, 10_000_000)
+
+fn jittered(boxes: [Rect], noise: Int) -> List<Rect> {
+  var rng = random.new(1)
+  boxes.map(box => {
+    off = List.filled_by(4, _ => rng.below(2 * noise + 1) - noise)
+    Rect(box.x + off[0], box.y + off[1], box.width - off[0] + off[2], box.height - off[1] + off[3])
+  })
+}
+
+fn card(at: Int) -> List<Rect> {
+  (x, y) = (120 * (at % 80), 140 * (at / 80))
+  [Rect(x, y, 100, 120), Rect(x + 8, y + 8, 84, 70), Rect(x + 8, y + 90, 50, 20)]
+}
+
+fn scatter(side: Int) -> List<Rect> {
+  var rng = random.new(2)
+  List.filled_by(count, _ => Rect(rng.below(side), rng.below(side), rng.below(60), rng.below(60)))
+}
+
+fn run(name: Str, boxes: [Rect], tolerance: Int) {
+  started = Clock.monotonic()
+  layout = sketchlayout.infer(boxes, frame, tolerance)
+  inferred = Clock.monotonic()
+  rects = layout.refit(frame.width / 300, frame.height * 2)
+  if rects.size != boxes.size { panic("{name}: a box was lost") }
+  Console.print("{name}: infer {inferred - started}, refit {Clock.monotonic() - inferred}")
+}
+
+fn main() {
+  run("cards", jittered(List.filled_by(count / 3, card).flatten(), 1), 2)
+  run("one list", jittered(List.filled_by(count, at => Rect(0, 30 * at, 200, 20)), 1), 2)
+  run(
+    "one list, in a fine unit",
+    jittered(List.filled_by(count, at => Rect(0, 3000 * at, 20000, 2000)), 100),
+    200,
+  )
+  run(
+    "too sloppy a list",
+    jittered(List.filled_by(count, at => Rect(0, 3000 * at, 20000, 2000)), 200),
+    200,
+  )
+  run("thin scatter", scatter(100_000), 3)
+  run("thick scatter", scatter(2_000), 3)
+  run(
+    "each inside the last",
+    List.filled_by(count, at => Rect(at, at, 2 * (count - at), 2 * (count - at))),
+    2,
+  )
+  run("ever wider gaps", List.filled_by(count / 10, at => Rect(at * (at + 20), 0, 10, 10)), 0)
+}
