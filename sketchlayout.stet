@@ -51,6 +51,35 @@ pub type Layout {
 // Works out how the boxes were meant to relate. `tolerance` is how far an edge may be from where it
 // was meant to be, and no edge is moved further than that.
 pub fn infer(boxes: [Rect], frame: Rect, tolerance: Int) -> Layout fails InvalidInput {
+  // Any sketch whose numbers are in range is accepted.
+  claim succeeds
+    == (0 <= tolerance <= max_magnitude
+      and is_in_range(frame)
+      and boxes.all(box => is_in_range(box)))
+
+  // The nodes are one tree: each but the frame is a child just once, of a node that's before it.
+  claim if succeeds {
+    result.nodes.size >= 1
+      and result.nodes[0].kind is :frame
+      and (every id, node in result.nodes {
+        every child in node.children { id < child < result.nodes.size }
+      })
+      and every id in 1..result.nodes.size {
+        result.nodes.sum(node => node.children.count_of(id)) == 1
+      }
+  }
+
+  // Each box has one node, and no other. This holds because it's checked on every call.
+  claim if succeeds {
+    result.node_of_box.size == boxes.size
+      and (every box, id in result.node_of_box {
+        0 <= id < result.nodes.size and result.nodes[id].kind == :box(box)
+      })
+      and every id, node in result.nodes {
+        if node.kind is :box(box) { 0 <= box < boxes.size and result.node_of_box[box] == id }
+      }
+  }
+
   if not is_valid_size(tolerance) { fail :tolerance }
   if not is_valid_rect(frame) { fail :frame }
   if boxes.find_where(box => not is_valid_rect(box)) is some(box) { fail :box(box) }
@@ -65,13 +94,12 @@ pub fn infer(boxes: [Rect], frame: Rect, tolerance: Int) -> Layout fails Invalid
   horizontal = anchoring.place_all(branches, across, :horizontal, tolerance)
   vertical = anchoring.place_all(branches, down, :vertical, tolerance)
 
-  var layout = Layout { nodes: [], node_of_box: List.filled(boxes.size, 0) }
-  for id, Branch { kind, children } in branches {
-    if kind is :box(box) { layout.node_of_box[box] = id }
-    layout.nodes.push(Node { kind, children, horizontal: horizontal[id], vertical: vertical[id] })
-  }
+  placed = List.filled_by(branches.size, id => {
+    Branch { kind, children } = branches[id]
+    Node { kind, children, horizontal: horizontal[id], vertical: vertical[id] }
+  })
 
-  layout
+  Layout { nodes: placed, node_of_box: tree.locate_boxes(branches, boxes.size) }
 }
 
 // The boxes at the original size, in the order that they were given.
@@ -103,4 +131,10 @@ fn is_valid_rect(rect: Rect) -> Bool {
     and -max_magnitude <= rect.y <= max_magnitude
     and is_valid_size(rect.width)
     and is_valid_size(rect.height)
+}
+
+spec fn is_in_range(rect: Rect) -> Bool {
+  max(rect.x.abs(), rect.y.abs()) <= max_magnitude
+    and max(rect.width, rect.height) <= max_magnitude
+    and min(rect.width, rect.height) >= 0
 }

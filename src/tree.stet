@@ -28,11 +28,29 @@ data Division { kind: Kind, parts: List<List<Int>> }
 // Returns the branches in reading order, with the frame first and each parent before its children.
 // It keeps its own stack, since a sketch can be nested deeper than calls can.
 pub fn build(sketch: Sketch) -> List<Branch> {
+  // It's a tree: every branch but the frame is a child just once, of a branch that comes before it.
+  claim result.size >= 1 and result[0].kind is :frame
+  claim every id, branch in result {
+    every child in branch.children { id < child < result.size }
+  }
+
+  claim every id in 1..result.size { result.sum(branch => branch.children.count_of(id)) == 1 }
+
   var branches: List<Branch> = [Branch { kind: :frame }]
   var pending = List<(Int, List<Int>)>()
   if not sketch.outermost.is_empty() { pending.push((0, sketch.outermost)) }
 
   while pending.pop() is some((parent, boxes)) {
+    invariant branches.size >= 1 and branches[0].kind is :frame
+    invariant every id, branch in branches {
+      every child in branch.children { id < child < branches.size }
+    }
+
+    invariant every id: Int {
+      branches.sum(branch => branch.children.count_of(id))
+        == if 1 <= id < branches.size { 1 } else { 0 }
+    }
+
     Division { kind, parts } = divide(sketch, boxes)
     id = branches.size
     branches[parent].children.push(id)
@@ -41,6 +59,29 @@ pub fn build(sketch: Sketch) -> List<Branch> {
   }
 
   branches
+}
+
+// Returns the branch of each box. It panics rather than let a tree out that has lost or repeated
+// one.
+pub fn locate_boxes(branches: [Branch], count: Size) -> List<Int> {
+  claim result.size == count
+  claim every box, id in result { 0 <= id < branches.size and branches[id].kind == :box(box) }
+  claim every id, branch in branches {
+    if branch.kind is :box(box) { 0 <= box < count and result[box] == id }
+  }
+
+  var found = List<Int?>.filled(count, none)
+  for id, branch in branches {
+    invariant every earlier in 0..id {
+      if branches[earlier].kind is :box(box) { 0 <= box < count and found[box] == earlier }
+    }
+
+    :box(box) = branch.kind else continue
+    if found[box] is not none { panic("no box is in the tree twice") }
+    found[box] = id
+  }
+
+  found.map(id => id else panic("every box is in the tree"))
 }
 
 fn divide(sketch: Sketch, boxes: [Int]) -> Division {
