@@ -80,6 +80,11 @@ pub fn infer(boxes: [Rect], frame: Rect, tolerance: Int) -> Layout fails Invalid
       }
   }
 
+  // No edge of any box moves by more than the tolerance.
+  claim if succeeds and result.tidied() returns rects {
+    rects.size == boxes.size and every box, rect in rects { is_near(rect, boxes[box], tolerance) }
+  }
+
   if not is_valid_size(tolerance) { fail :tolerance }
   if not is_valid_rect(frame) { fail :frame }
   if boxes.find_where(box => not is_valid_rect(box)) is some(box) { fail :box(box) }
@@ -137,4 +142,11 @@ spec fn is_in_range(rect: Rect) -> Bool {
   max(rect.x.abs(), rect.y.abs()) <= max_magnitude
     and max(rect.width, rect.height) <= max_magnitude
     and min(rect.width, rect.height) >= 0
+}
+
+spec fn is_near(a: Rect, b: Rect, tolerance: Int) -> Bool {
+  (a.x - b.x).abs() <= tolerance
+    and (a.y - b.y).abs() <= tolerance
+    and (a.x + a.width - b.x - b.width).abs() <= tolerance
+    and (a.y + a.height - b.y - b.height).abs() <= tolerance
 }

@@ -5,12 +5,18 @@ import ./tree { Branch }
 
 // Returns a placement for each branch.
 pub fn place_all(branches: [Branch], spans: [Span], axis: Axis, tolerance: Int) -> List<Placement> {
+  claim has_spans(result, spans)
+
   borders_gap = bordering_gaps(branches, axis)
   var placements = spans.map(span => Placement { span, min_size: span.size() })
   var can_resize = List.filled(branches.size, false)
   for id, branch in reverse branches {
+    invariant has_spans(placements, spans)
+
     var tracks = List<Track>()
     for members in branch.tracks(axis) {
+      invariant has_spans(placements, spans)
+
       span = if branch.kind is :frame | :box(_) { spans[id] } else { hull_of(members, spans) }
       for member in members {
         edit placement = placements[member]
@@ -37,6 +43,10 @@ pub fn place_all(branches: [Branch], spans: [Span], axis: Axis, tolerance: Int) 
   }
 
   placements
+}
+
+pub spec fn has_spans(placements: [Placement], spans: [Span]) -> Bool {
+  placements.size == spans.size and every id, span in spans { placements[id].span == span }
 }
 
 // What would stretch, or has no room to move, is called fixed if its track doesn't grow.

@@ -19,6 +19,8 @@ pub data Sketch {
 // Puts each box in the smallest larger box that contains its core. Of two that are the same size,
 // the later one goes inside, as it would be painted on top.
 pub fn nest(drawn: [Rect], tolerance: Int) -> Sketch {
+  claim result.drawn == drawn and result.tolerance == tolerance
+
   all = List.filled_by(drawn.size, box => box)
   by_left = all.sorted_by(box => drawn[box].x)
   by_top = all.sorted_by(box => drawn[box].y)

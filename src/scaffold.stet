@@ -2,7 +2,7 @@
 // Unlike the guesses of tidying.stet, these always hold.
 import ./geometry { Axis, Span, are_alike, median }
 import ./nesting { Sketch }
-import ./solver { Measure, Solver }
+import ./solver { Measure, Solver, is_within }
 import ./tree { Branch, Kind }
 
 // The solver's two edges for a branch or a track, and where they were drawn.
@@ -15,6 +15,16 @@ pub data Part { kind: Kind, ends: Ends, tracks: List<Track> }
 
 // There's a part for each branch, in the same order.
 pub data Scaffold { solver: Solver, parts: List<Part>, tolerance: Int }
+
+// Wherever the solver puts these edges, they're within the tolerance of `drawn`.
+pub spec fn Ends.stay_near(self, drawn: Span, tolerance: Int, ranges: [Span]) -> Bool {
+  0 <= @start < ranges.size
+    and 0 <= @end < ranges.size
+    and drawn.start - tolerance <= ranges[@start].start
+    and ranges[@start].end <= drawn.start + tolerance
+    and drawn.end - tolerance <= ranges[@end].start
+    and ranges[@end].end <= drawn.end + tolerance
+}
 
 pub fn Ends.size(self) -> Measure { Measure { from: @start, to: @end } }
 
@@ -33,12 +43,36 @@ pub fn Part.gaps(self) -> List<Measure> {
 }
 
 pub fn Scaffold.new(sketch: Sketch, branches: [Branch], frame: Span, axis: Axis) -> Scaffold {
+  claim result.parts.size == branches.size
+  claim every id, branch in branches {
+    if branch.kind is :box(box) {
+      0 <= box < sketch.drawn.size
+        and result.parts[id].ends.stay_near(
+          sketch.drawn[box].along(axis),
+          sketch.tolerance,
+          result.solver.ranges,
+        )
+    }
+  }
+
   var solver = Solver()
   frame_ends = add_ends(edit solver, frame, frame, 0)
 
   // Each part is replaced before its parent reads it.
   var parts = List.filled(branches.size, Part { kind: :frame, ends: frame_ends, tracks: [] })
   for id, branch in reverse branches {
+    invariant parts.size == branches.size
+    invariant every done in id..branches.size {
+      if branches[done].kind is :box(box) {
+        0 <= box < sketch.drawn.size
+          and parts[done].ends.stay_near(
+            sketch.drawn[box].along(axis),
+            sketch.tolerance,
+            solver.ranges,
+          )
+      }
+    }
+
     lineups = branch.tracks(axis)
     match branch.kind {
       // Nothing has to be inside the frame, since a picture may bleed over its edge.
@@ -79,6 +113,9 @@ fn add_ends(edit solver: Solver, drawn: Span, typical: Span, tolerance: Int) -> 
 
 // A box doesn't leave the frame, and doesn't vanish. One with no size is a line, and stays one.
 fn add_box(edit solver: Solver, drawn: Span, frame: Span, tolerance: Int) -> Ends {
+  claim (old solver.ranges).is_prefix_of(solver.ranges)
+  claim result.stay_near(drawn, tolerance, solver.ranges)
+
   var starts = around(drawn.start, tolerance), ends = around(drawn.end, tolerance)
   if drawn.start >= frame.start { starts.start = max(starts.start, frame.start) }
   if drawn.end <= frame.end { ends.end = min(ends.end, frame.end) }
@@ -101,8 +138,12 @@ fn add_group(
   parts: [Part],
   tolerance: Int,
 ) -> Part {
+  claim (old solver.ranges).is_prefix_of(solver.ranges)
+
   var tracks = List<Track>()
   for members in lineups {
+    invariant (old solver.ranges).is_prefix_of(solver.ranges)
+
     ends = add_track(edit solver, members.map(member => parts[member].ends), tolerance)
     if tracks.last() is some(last) { insist(solver.keep_apart(last.ends.end, ends.start, 0)) }
     tracks.push(Track { ends, members })
@@ -115,6 +156,8 @@ fn add_group(
 }
 
 fn add_track(edit solver: Solver, members: [Ends], tolerance: Int) -> Ends {
+  claim (old solver.ranges).is_prefix_of(solver.ranges)
+
   if members is [only] { return only }
 
   var drawn = members[0].drawn
@@ -194,8 +237,18 @@ fn tie_to_one(edit solver: Solver, from: Int, choices: [Int]) -> Bool {
   false
 }
 
+// Whether each part's span has its ends in their ranges.
+pub spec fn Scaffold.allows(self, spans: [Span]) -> Bool {
+  spans.size == @parts.size and every id, part in @parts {
+    is_within(@solver.ranges, part.ends.start, spans[id].start)
+      and is_within(@solver.ranges, part.ends.end, spans[id].end)
+  }
+}
+
 // Where each branch ends up.
 pub fn Scaffold.finish(take self) -> List<Span> {
+  claim (old self).allows(result)
+
   Scaffold { solver, parts, .. } = take self
   positions = solver.finish()
   parts.map(part => Span { start: positions[part.ends.start], end: positions[part.ends.end] })

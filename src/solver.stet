@@ -13,8 +13,6 @@ import ./geometry { Span, median }
 // measures are given one length, this one is `extra` longer than that.
 pub data Measure { from: Int, to: Int, extra: Int = 0 }
 
-data Edge { drawn: Int, range: Span, position: Int }
-
 // While a length is on trial, `slope` is how much the distance would grow if that were 1 longer.
 data Link { to: Int, distance: Int, slope: Int = 0 }
 
@@ -22,11 +20,21 @@ data Link { to: Int, distance: Int, slope: Int = 0 }
 const origin = 0
 
 pub type Solver {
-  edges: List<Edge>,
+  // For each edge: where it was drawn, where it may go, and where it is now.
+  drawn: List<Int>,
+  pub readonly ranges: List<Span>,
+  positions: List<Int>,
   // The links that start at each edge.
   links: List<List<Link>>,
   // Edges whose distance from each other is settled, so that they move as one.
   ties: UnionFind,
+}
+  // No rule takes an edge out of its range.
+  claim @positions.size == @ranges.size
+  claim every edge, position in @positions { is_within(@ranges, edge, position) }
+
+pub spec fn is_within(ranges: [Span], edge: Int, position: Int) -> Bool {
+  0 <= edge < ranges.size and ranges[edge].start <= position <= ranges[edge].end
 }
 
 // Where a trial pushes an edge, and how much further it would if the length were 1 longer.
@@ -35,25 +43,37 @@ data Push { position: Int, slope: Int }
 // Links that are being tried, and their effect. The solver itself is only changed if they all hold.
 type Trial { links: Map<Int, List<Link>> = Map(), pushes: Map<Int, Push> = Map() }
 
+spec fn Trial.is_within(self, ranges: [Span]) -> Bool {
+  every edge, push in @pushes { is_within(ranges, edge, push.position) }
+}
+
 // A trial pushed an edge too far by `excess`, which would grow by `slope` with a length 1 longer.
 data Conflict { excess: Int, slope: Int }
 
 pub fn Solver.new() -> Solver {
-  edge = Edge { drawn: 0, range: Span { start: 0, end: 0 }, position: 0 }
-  Solver { edges: [edge], links: [[]], ties: UnionFind.new() }
+  Solver {
+    drawn: [0],
+    ranges: [Span { start: 0, end: 0 }],
+    positions: [0],
+    links: [[]],
+    ties: UnionFind.new(),
+  }
 }
 
 // Adds an edge that can go anywhere in `range`, including its ends, and is best left at `drawn`.
 pub fn Solver.add_edge(edit self, drawn: Int, range: Span) -> Int {
   require range.start <= range.end
+  claim result == old @ranges.size and @ranges == old @ranges + [range]
 
-  @edges.push(Edge { drawn, range, position: range.start })
+  @drawn.push(drawn)
+  @ranges.push(range)
+  @positions.push(range.start)
   @links.push([])
-  @edges.size - 1
+  @ranges.size - 1
 }
 
 pub fn Solver.drawn_length(self, measure: Measure) -> Int {
-  @edges[measure.to].drawn - @edges[measure.from].drawn - measure.extra
+  @drawn[measure.to] - @drawn[measure.from] - measure.extra
 }
 
 // Keeps `to` at least `distance` past `from`, or returns false if it can't.
@@ -100,24 +120,29 @@ pub fn Solver.settle(edit self, measure: Measure, preferred: Int) {
 // Holds an edge as near to `position` as it can be, and returns where that is.
 pub fn Solver.pin(edit self, edge: Int, position: Int) -> Int {
   @settle(Measure { from: origin, to: edge }, position)
-  @edges[edge].position
+  @positions[edge]
 }
 
 // Uses up what freedom is left to put the edges near where they were drawn, and returns their
 // positions. Edges that move as one go where most of them would like to. An edge that was
 // added later gets its way first.
 pub fn Solver.finish(take self) -> List<Int> {
-  leaders = @ties.labels(@edges.size)
-  latest_first = List.filled_by(@edges.size, edge => edge).reversed()
+  claim result.size == old @ranges.size
+  claim every edge, position in result { is_within(old @ranges, edge, position) }
+
+  leaders = @ties.labels(@ranges.size)
+  latest_first = List.filled_by(@ranges.size, edge => edge).reversed()
   for _, tied in latest_first.group_by(edge => leaders[edge]) {
-    shift = median(tied.map(edge => @edges[edge].drawn - @edges[edge].position))
-    _ = @pin(tied[0], @edges[tied[0]].position + shift)
+    shift = median(tied.map(edge => @drawn[edge] - @positions[edge]))
+    _ = @pin(tied[0], @positions[tied[0]] + shift)
   }
 
-  @edges.map(edge => edge.position)
+  @positions
 }
 
 fn Solver.try_length(self, measures: [Measure], length: Int) -> Trial {
+  claim if succeeds { result.is_within(@ranges) }
+
   var trial = Trial {}
   for measure in measures {
     distance = length + measure.extra
@@ -131,16 +156,26 @@ fn Solver.try_length(self, measures: [Measure], length: Int) -> Trial {
 // An edge that a link has to push, and by how much.
 data Step { edge: Int, push: Push, rise: Int }
 
+spec fn are_within(steps: Heap<Step>, ranges: [Span]) -> Bool {
+  every step in steps.items() { is_within(ranges, step.edge, step.push.position) }
+}
+
 fn rises_more(a: Step, b: Step) -> Bool { a.rise > b.rise }
 
 // Adds a link to the trial and follows its effect. A push only gets smaller as it's passed on, so
 // taking the largest first moves each edge once, as in Dijkstra's algorithm.
 fn Solver.try_link(self, edit trial: Trial, from: Int, link: Link) {
+  proved require trial.is_within(@ranges)
+  claim trial.is_within(@ranges)
+
   trial.links.get_or_insert(from, []).push(link)
   start = @place_in(trial, from)
   var steps = Heap<Step>()
   @follow(trial, start, [link], edit steps)
   while steps.pop(rises_more) is some(Step { edge, push, rise }) {
+    invariant are_within(steps, @ranges)
+    invariant trial.is_within(@ranges)
+
     if push.position <= @place_in(trial, edge).position { continue }
     if edge == from {
       fail Conflict { excess: rise, slope: push.slope - start.slope }
@@ -155,23 +190,30 @@ fn Solver.try_link(self, edit trial: Trial, from: Int, link: Link) {
 // A push out of range fails here, and not when its turn comes, since a track can have thousands of
 // members to go through.
 fn Solver.follow(self, trial: Trial, from: Push, links: [Link], edit steps: Heap<Step>) {
+  proved require trial.is_within(@ranges)
+  claim if are_within(old steps, @ranges) { are_within(steps, @ranges) }
+
   for link in links {
+    invariant if are_within(old steps, @ranges) { are_within(steps, @ranges) }
+
     push = Push { position: from.position + link.distance, slope: from.slope + link.slope }
     rise = push.position - @place_in(trial, link.to).position
     if rise <= 0 { continue }
 
-    excess = push.position - @edges[link.to].range.end
+    excess = push.position - @ranges[link.to].end
     if excess > 0 { fail Conflict { excess, slope: push.slope } }
     steps.push(Step { edge: link.to, push, rise }, rises_more)
   }
 }
 
 fn Solver.place_in(self, trial: Trial, edge: Int) -> Push {
-  trial.pushes.get(edge) else Push { position: @edges[edge].position, slope: 0 }
+  trial.pushes.get(edge) else Push { position: @positions[edge], slope: 0 }
 }
 
 fn Solver.accept(edit self, trial: Trial) {
-  for edge, push in trial.pushes { @edges[edge].position = push.position }
+  proved require trial.is_within(@ranges)
+
+  for edge, push in trial.pushes { @positions[edge] = push.position }
   for from, links in trial.links {
     for link in links {
       @links[from].push(Link { ..link, slope: 0 })

@@ -7,6 +7,8 @@ import ./usual { UsualLengths }
 
 // Returns where each branch ends up on each axis.
 pub fn tidy(take across: Scaffold, take down: Scaffold) -> (List<Span>, List<Span>) {
+  claim (old across).allows(result.0) and (old down).allows(result.1)
+
   // Both axes share their spaces, so that a padding is the same all round. They don't share their
   // sizes, since one box's width says nothing about another's height.
   spaces = UsualLengths(drawn_spaces(across) + drawn_spaces(down), across.tolerance)
@@ -14,6 +16,8 @@ pub fn tidy(take across: Scaffold, take down: Scaffold) -> (List<Span>, List<Spa
 }
 
 fn tidy_axis(take scaffold: Scaffold, spaces: UsualLengths) -> List<Span> {
+  claim (old scaffold).allows(result)
+
   sizes = UsualLengths(drawn_sizes(scaffold), scaffold.tolerance)
   seats = seats_in(scaffold)
   equalize_gaps(edit scaffold, spaces)
