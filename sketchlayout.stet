@@ -85,6 +85,15 @@ pub fn infer(boxes: [Rect], frame: Rect, tolerance: Int) -> Layout fails Invalid
     rects.size == boxes.size and every box, rect in rects { is_near(rect, boxes[box], tolerance) }
   }
 
+  // Where a node has a gap, its tracks are exactly that far apart.
+  claim if succeeds {
+    every node in result.nodes {
+      node.horizontal.has_its_gap() and node.vertical.has_its_gap()
+    }
+  }
+
+  claim if succeeds { result.nodes[0].rect() == frame }
+
   if not is_valid_size(tolerance) { fail :tolerance }
   if not is_valid_rect(frame) { fail :frame }
   if boxes.find_where(box => not is_valid_rect(box)) is some(box) { fail :box(box) }
@@ -113,6 +122,13 @@ pub fn Layout.tidied(self) -> List<Rect> { @node_of_box.map(id => @nodes[id].rec
 // The boxes in a frame of another size whose top left corner is the same, in the order that they
 // were given. Below `minimum_size`, they run past the frame's right or bottom edge.
 pub fn Layout.refit(self, width: Int, height: Int) -> List<Rect> fails InvalidInput {
+  claim succeeds == (0 <= width <= max_magnitude and 0 <= height <= max_magnitude)
+
+  // At the original size, it's the tidied sketch.
+  claim if succeeds and width == @nodes[0].rect().width and height == @nodes[0].rect().height {
+    if @tidied() returns rects { result == rects }
+  }
+
   if not is_valid_size(width) or not is_valid_size(height) { fail :frame }
 
   across = fitting.fit(@nodes, :horizontal, width)

@@ -5,17 +5,23 @@ import ./tree { Branch }
 
 // Returns a placement for each branch.
 pub fn place_all(branches: [Branch], spans: [Span], axis: Axis, tolerance: Int) -> List<Placement> {
+  require spans.size == branches.size
   claim has_spans(result, spans)
+  claim every placement in result { placement.has_its_gap() }
 
   borders_gap = bordering_gaps(branches, axis)
   var placements = spans.map(span => Placement { span, min_size: span.size() })
   var can_resize = List.filled(branches.size, false)
   for id, branch in reverse branches {
     invariant has_spans(placements, spans)
+    invariant every placement in placements { placement.has_its_gap() }
+    invariant every earlier in 0..id { placements[earlier].gap is none }
 
     var tracks = List<Track>()
     for members in branch.tracks(axis) {
       invariant has_spans(placements, spans)
+      invariant every placement in placements { placement.has_its_gap() }
+      invariant every earlier in 0..=id { placements[earlier].gap is none }
 
       span = if branch.kind is :frame | :box(_) { spans[id] } else { hull_of(members, spans) }
       for member in members {
@@ -128,6 +134,8 @@ fn open_box(edit placement: Placement, smallest: Int) -> Bool {
 // Decides where a group's extra room goes, and returns whether it can change size at all. It goes
 // to the large tracks, unless the gaps take up a quarter of the group or no large track can grow.
 fn open_group(edit placement: Placement, borders_gap: Bool) -> Bool {
+  claim if (old placement).gap is none { placement.has_its_gap() }
+
   gaps = gaps_between(placement.tracks)
   if are_all_alike(gaps, 0) { placement.gap = gaps.first() }
 

@@ -4,7 +4,14 @@ import ./nodes { Node, Placement, Track, gap_give, gaps_between }
 
 // Returns each node's span. A frame that's too small is treated as the smallest that works.
 pub fn fit(nodes: [Node], axis: Axis, frame_size: Int) -> List<Span> {
+  require not nodes.is_empty()
+  claim if frame_size == nodes[0].along(axis).span.size() {
+    result == nodes.map(node => node.along(axis).span)
+  }
+
   var spans = nodes.map(node => node.along(axis).span)
+  if frame_size == spans[0].size() { return spans }
+
   spans[0].end = spans[0].start + max(frame_size, nodes[0].along(axis).min_size)
   for id, node in nodes {
     parent = node.along(axis)
@@ -35,6 +42,13 @@ fn seat(node: Placement, track: Track, room: Span) -> Span {
 // Where a node's tracks go when it's given `room`. Every gap changes by the same amount, which is
 // what keeps equal gaps equal.
 fn fit_tracks(node: Placement, room: Span) -> List<Span> {
+  claim result.size == node.tracks.size
+  claim if node.gap is not none and node.has_its_gap() {
+    every at in 1..result.size {
+      result[at].start - result[at - 1].end == result[1].start - result[0].end
+    }
+  }
+
   tracks = node.tracks
   if room.size() == node.span.size() {
     return tracks.map(track => track.span.shifted(room.start - node.span.start))
@@ -55,6 +69,8 @@ fn fit_tracks(node: Placement, room: Span) -> List<Span> {
 
 fn line_up(start: Int, sizes: [Int], gaps: [Int]) -> List<Span> {
   require sizes.size == gaps.size + 1
+  claim result.size == sizes.size
+  claim every at, gap in gaps { result[at + 1].start - result[at].end == gap }
 
   var spans: List<Span> = [Span { start, end: start + sizes[0] }]
   for at, gap in gaps {

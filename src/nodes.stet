@@ -61,6 +61,15 @@ pub fn Node.along(self, axis: Axis) -> read Placement {
   }
 }
 
+// Whether the tracks are all `gap` apart, if it says that they are.
+pub spec fn Placement.has_its_gap(self) -> Bool {
+  if @gap is some(gap) {
+    every at in 1..@tracks.size { @tracks[at].span.start - @tracks[at - 1].span.end == gap }
+  } else {
+    true
+  }
+}
+
 // How much of its track a node leaves free, however tight that gets. It's negative for a node that
 // bleeds over the frame's edge.
 internal fn Placement.kept_margins(self) -> Int {

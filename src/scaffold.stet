@@ -45,6 +45,12 @@ pub fn Part.gaps(self) -> List<Measure> {
 pub fn Scaffold.new(sketch: Sketch, branches: [Branch], frame: Span, axis: Axis) -> Scaffold {
   claim result.parts.size == branches.size
   claim every id, branch in branches {
+    if branch.kind is :frame {
+      result.parts[id].ends.stay_near(frame, 0, result.solver.ranges)
+    }
+  }
+
+  claim every id, branch in branches {
     if branch.kind is :box(box) {
       0 <= box < sketch.drawn.size
         and result.parts[id].ends.stay_near(
@@ -62,6 +68,10 @@ pub fn Scaffold.new(sketch: Sketch, branches: [Branch], frame: Span, axis: Axis)
   var parts = List.filled(branches.size, Part { kind: :frame, ends: frame_ends, tracks: [] })
   for id, branch in reverse branches {
     invariant parts.size == branches.size
+    invariant every other, part in parts {
+      if branches[other].kind is :frame { part.ends.stay_near(frame, 0, solver.ranges) }
+    }
+
     invariant every done in id..branches.size {
       if branches[done].kind is :box(box) {
         0 <= box < sketch.drawn.size
