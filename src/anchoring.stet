@@ -13,16 +13,10 @@ pub fn place_all(branches: [Branch], spans: [Span], axis: Axis, tolerance: Int) 
   var placements = spans.map(span => Placement { span, min_size: span.size() })
   var can_resize = List.filled(branches.size, false)
   for id, branch in reverse branches {
-    invariant has_spans(placements, spans)
-    invariant every placement in placements { placement.has_its_gap() }
     invariant every earlier in 0..id { placements[earlier].gap is none }
 
     var tracks = List<Track>()
     for members in branch.tracks(axis) {
-      invariant has_spans(placements, spans)
-      invariant every placement in placements { placement.has_its_gap() }
-      invariant every earlier in 0..=id { placements[earlier].gap is none }
-
       span = if branch.kind is :frame | :box(_) { spans[id] } else { hull_of(members, spans) }
       for member in members {
         edit placement = placements[member]

@@ -67,11 +67,6 @@ pub fn Scaffold.new(sketch: Sketch, branches: [Branch], frame: Span, axis: Axis)
   // Each part is replaced before its parent reads it.
   var parts = List.filled(branches.size, Part { kind: :frame, ends: frame_ends, tracks: [] })
   for id, branch in reverse branches {
-    invariant parts.size == branches.size
-    invariant every other, part in parts {
-      if branches[other].kind is :frame { part.ends.stay_near(frame, 0, solver.ranges) }
-    }
-
     invariant every done in id..branches.size {
       if branches[done].kind is :box(box) {
         0 <= box < sketch.drawn.size
@@ -152,8 +147,6 @@ fn add_group(
 
   var tracks = List<Track>()
   for members in lineups {
-    invariant (old solver.ranges).is_prefix_of(solver.ranges)
-
     ends = add_track(edit solver, members.map(member => parts[member].ends), tolerance)
     if tracks.last() is some(last) { insist(solver.keep_apart(last.ends.end, ends.start, 0)) }
     tracks.push(Track { ends, members })

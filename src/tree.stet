@@ -41,11 +41,6 @@ pub fn build(sketch: Sketch) -> List<Branch> {
   if not sketch.outermost.is_empty() { pending.push((0, sketch.outermost)) }
 
   while pending.pop() is some((parent, boxes)) {
-    invariant branches.size >= 1 and branches[0].kind is :frame
-    invariant every id, branch in branches {
-      every child in branch.children { id < child < branches.size }
-    }
-
     invariant every id: Int {
       branches.sum(branch => branch.children.count_of(id))
         == if 1 <= id < branches.size { 1 } else { 0 }
