@@ -92,6 +92,7 @@ pub fn infer(boxes: [Rect], frame: Rect, tolerance: Int) -> Layout fails Invalid
     }
   }
 
+  // The frame itself doesn't move.
   claim if succeeds { result.nodes[0].rect() == frame }
 
   if not is_valid_size(tolerance) { fail :tolerance }
@@ -125,8 +126,8 @@ pub fn Layout.refit(self, width: Int, height: Int) -> List<Rect> fails InvalidIn
   claim succeeds == (0 <= width <= max_magnitude and 0 <= height <= max_magnitude)
 
   // At the original size, it's the tidied sketch.
-  claim if succeeds and width == @nodes[0].rect().width and height == @nodes[0].rect().height {
-    if @tidied() returns rects { result == rects }
+  claim if succeeds and @tidied() returns rects and @nodes[0].rect() returns frame {
+    if width == frame.width and height == frame.height { result == rects }
   }
 
   if not is_valid_size(width) or not is_valid_size(height) { fail :frame }
