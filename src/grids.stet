@@ -107,6 +107,12 @@ fn is_repeat(sketch: Sketch, strip: [Int], next: [Int], axis: Axis) -> Bool {
   cells = cell_spans(sketch, strip, axis.other())
   next_cells = cell_spans(sketch, next, axis.other())
   if cells.size < 2 or next_cells.size > cells.size { return false }
+
+  // As in `recognize`, a missing cell takes more evidence.
+  if next_cells.size < cells.size and not are_all_alike(cells.map(cell => cell.size()), tolerance) {
+    return false
+  }
+
   for at, cell in next_cells {
     if not are_alike(cell.start, cells[at].start, tolerance) { return false }
     if not are_alike(cell.end, cells[at].end, tolerance) { return false }

@@ -47,6 +47,10 @@ test "four panels in which nothing repeats aren't a grid" {
   expect shape(boxes, 1) == "column(row(0 1) row(2 3))"
 }
 
+test "a button under one of three cards doesn't make a grid with the next card" {
+  expect shape(tiles(3, 3) + [Rect(50, 50, 40, 12)], 1) == "column(row(0 1 2) 3)"
+}
+
 test "two grids side by side stay two" {
   expect shape(tiles(4, 2) + tiles(4, 2, x: 130), 1) == "row(grid2(0 1 2 3) grid2(4 5 6 7))"
 }
