@@ -13,9 +13,45 @@
 ## Rules that must always hold
 1. Every box that I pass in is in the tree exactly once.
 2. At the original size, no edge of any box moves by more than my tolerance.
-3. Boxes that no straight cut can separate stay together, and a resize never changes their sizes
-   or their distances from each other.
+3. Boxes that no straight cut can separate stay together, and a resize never changes their sizes or
+   their distances from each other.
 4. Gaps that the tree calls equal are exactly equal, at every frame size.
 5. At every size, a box stays inside the box that it's nested in, and boxes that a cut separated
    stay in order and don't overlap.
 6. No box vanishes or turns inside out.
+
+## Other rules
+Nesting and cutting:
+- A box may poke out of its parent by the tolerance, and is then brought in. Of two identical boxes,
+  the later one is inside.
+- A box with no width or height is a line, and stays one. One that's no thicker than the tolerance
+  keeps its thickness when it's tidied, if it can.
+- A box may lie partly or wholly outside the frame. One that was inside isn't tidied out of it.
+- Lengths are alike if they differ by up to twice the tolerance. A group is cut only at the bands
+  that are like its widest, so closer boxes form an inner group.
+- Where both axes can be cut, the one that keeps more boxes in grids wins, then the wider band, and
+  then the column.
+- A grid has at least two rows and two columns, and either its columns or its rows are alike in
+  size. Its last row may be short if all its cells are alike. A refit never changes its number of
+  columns.
+- A rigid group is tidied as a whole, and keeps its drawn shape unless a sloppy overlap with another
+  rigid group, or with a parent that can't give way, has to be shaved off. What's nested in its
+  members is still tidied.
+
+Tidying:
+- A margin within the tolerance of 0 becomes 0. Between neighbors, edges up to twice that apart are
+  lined up.
+- Sizes, gaps and margins that recur across the sketch are drawn toward one value, even if each was
+  exact.
+- Centering in an odd amount of room may leave one more unit after the box than before it.
+
+Refitting:
+- A node stretches if it comes within a tenth of both sides of its track, or is centered and fills
+  two thirds of it. Otherwise it's centered, or pinned to the nearer side.
+- Extra room goes to the gaps if they make up a quarter of the group, or if no large track can grow.
+  Otherwise it goes to the tracks that are at least two thirds the size of the largest.
+- Units that the gaps can't share evenly are left at the group's ends. If that would change a gap
+  next to the group, its tracks take them.
+- In a smaller frame, gaps that spread shrink to a tenth, growing tracks to a half, and then all
+  tracks as far as they can, down to boxes of one unit. Padding, pinned margins and other gaps stay.
+- Text isn't known about, so nothing wraps, and nothing keeps its proportions but a rigid group.

@@ -18,3 +18,16 @@ test "bad numbers are refused" {
   expect infer([], page, 2).refit(5, max_magnitude + 1) fails :frame
   expect infer([], page, each(-1, max_magnitude + 1)) fails :tolerance
 }
+
+test "the README's example" {
+  boxes = [
+    Rect(20, 21, 112, 99),
+    Rect(143, 20, 112, 100),
+    Rect(268, 20, 112, 100),
+    Rect(161, 140, 80, 30),
+  ]
+  layout = infer(boxes, page, 2)
+  expect layout.tidied()
+    == [20, 144, 268].map(x => Rect(x, 20, 112, 100)) + [Rect(160, 140, 80, 30)]
+  expect layout.refit(700, 300)[3] == Rect(310, 140, 80, 30)
+}
