@@ -31,3 +31,6 @@ test "the README's example" {
     == [20, 144, 268].map(x => Rect(x, 20, 112, 100)) + [Rect(160, 140, 80, 30)]
   expect layout.refit(700, 300)[3] == Rect(310, 140, 80, 30)
 }
+
+expect "{InvalidInput.box(3)}"
+  == "box 3 has a negative size, or a number beyond 10,000,000,000,000,000"

@@ -28,6 +28,7 @@ test "a rigid group that fills the frame is centered, since it can't stretch" {
 test "gaps that can't be evened out within the tolerance aren't called equal" {
   lines = [10, 20, 30, 40, 50, 62, 74, 86, 98].map(y => Rect(20, y, 100, 1))
   expect infer(lines, page, 1).nodes[1].vertical.gap is none
+  expect infer(lines, page, 1).outline().contains("gap uneven")
   expect infer(lines, page, 2).nodes[1].vertical.gap == 10
 }
 
