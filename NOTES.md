@@ -1,18 +1,12 @@
 # Notes
 
 ## Open questions about the spec
-- **Are coordinates whole numbers?** The spec doesn't say. They are here, since floats can't be
-  "exactly equal". A caller with fractions picks a finer unit, such as a hundredth of a pixel.
-- **What does "moves" measure?** Here, each of a box's four edges by itself. So a width can change
-  by up to twice the tolerance.
-- **May a cut pass through a sloppy overlap?** Here it may, if the overlap is within the tolerance.
-  Otherwise two cells that overlap by one pixel would freeze into a rigid group.
-- **What if the new frame is too small?** Here the boxes keep their smallest arrangement and run
-  past the frame's right or bottom edge. They never pile up.
+None.
 
 ## Rules that must always hold
 1. Every box that I pass in is in the tree exactly once.
-2. At the original size, no edge of any box moves by more than my tolerance.
+2. At the original size, no edge of any box moves by more than my tolerance. Each of the four edges
+   is measured by itself, so a width can change by up to twice the tolerance.
 3. Boxes that no straight cut can separate stay together, and a resize never changes their sizes or
    their distances from each other.
 4. Gaps that the tree calls equal are exactly equal, at every frame size.
@@ -21,6 +15,8 @@
 6. No box vanishes or turns inside out.
 
 ## Other rules
+Coordinates are whole numbers. A caller with fractions picks a finer unit.
+
 Nesting and cutting:
 - A box may poke out of its parent by the tolerance, and is then brought in. Of two identical boxes,
   the later one is inside.
@@ -29,6 +25,7 @@ Nesting and cutting:
 - A box may lie partly or wholly outside the frame. One that was inside isn't tidied out of it.
 - Lengths are alike if they differ by up to twice the tolerance. A group is cut only at the bands
   that are like its widest, so closer boxes form an inner group.
+- A cut may pass through an overlap that's within the tolerance, so those boxes aren't a rigid group.
 - Where both axes can be cut, the one that keeps more boxes in grids wins, then the wider band, and
   then the column.
 - A grid has at least two rows and two columns, and either its columns or its rows are alike in
@@ -54,4 +51,6 @@ Refitting:
   next to the group, its tracks take them.
 - In a smaller frame, gaps that spread shrink to a tenth, growing tracks to a half, and then all
   tracks as far as they can, down to boxes of one unit. Padding, pinned margins and other gaps stay.
+- In a frame below the minimum size, the boxes keep their smallest arrangement and run past its right
+  or bottom edge. They never pile up.
 - Text isn't known about, so nothing wraps, and nothing keeps its proportions but a rigid group.
