@@ -1,4 +1,5 @@
-import sketchlayout { Anchor, Layout, Rect, infer }
+import random
+import sketchlayout { Anchor, Axis, Layout, Rect, infer }
 
 // The horizontal anchors of the first few boxes.
 fn anchors(layout: Layout, count: Int) -> List<Anchor> {
@@ -48,4 +49,57 @@ test "a screen refits around a banner, or slides that overhang both sides" {
   expect layout.refit(800, 800)[..3]
     == [Rect(0, 0, 800, 56), Rect(370, 268, 60, 12), Rect(724, 296, 60, 32)]
   expect anchors(layout, 3) == [:stretch, :center, :end]
+}
+
+// One box, a box with another inside, a rigid pair, some cards, or cards with rigid badges.
+fn strip(edit rng: random.Rng, left: Int, right: Int, y: Int) -> List<Rect> {
+  width = right - left
+  step = (width + 8) / 3
+  cards = [left, left + step, left + 2 * step].map(x => Rect(x, y, width - 2 * step, 100))
+  match rng.below(5) {
+    0 => [Rect(left, y, width, 100)]
+    1 => [Rect(left, y, width, 100), Rect(left + 20, y + 20, width - 40, 60)]
+    2 => [Rect(left, y, width - 10, 60), Rect(left + 10, y + 40, width - 10, 60)]
+    3 => cards
+    else => {
+      cards.flat_map(card => {
+        [Rect { ..card, width: card.width - 4 }, Rect(card.x + card.width - 8, y, 8, 8)]
+      })
+    }
+  }
+}
+
+fn turned(rect: Rect, is_turned: Bool) -> Rect {
+  if is_turned { Rect(rect.y, rect.x, rect.height, rect.width) } else { rect }
+}
+
+test "beside an overhang, boxes refit just as they do beside a box that fits" (seed: u64) {
+  var rng = random.new(seed)
+  var others: List<Rect> = [Rect(0, 0, 400, 40)]
+  for y in [56, 112, 168] {
+    x = rng.below(200)
+    others.push(
+      Rect(x, y, if rng.below(3) == 0 { 400 - 2 * x } else { 1 + rng.below(400 - x) }, 40)
+    )
+  }
+
+  (past_left, past_right, margin) = (-1 - rng.below(300), 401 + rng.below(300), rng.below(340))
+  (left, right) = each((margin, past_right), (past_left, 400 - margin), (past_left, past_right))
+  overhanging = strip(edit rng, left, right, 224)
+
+  is_turned = each(false, true)
+  frame = Rect(0, 0, 400, 400)
+  layout = infer((others + overhanging).map(rect => turned(rect, is_turned)), frame, 0)
+  plain = infer((others + [Rect(0, 224, 400, 100)]).map(rect => turned(rect, is_turned)), frame, 0)
+  axis: Axis = if is_turned { :vertical } else { :horizontal }
+  for box in 0..others.size {
+    expect layout.nodes[layout.node_of_box[box]].along(axis).anchor
+      == plain.nodes[plain.node_of_box[box]].along(axis).anchor
+  }
+
+  for size in [0, rng.below(400), 400 + rng.below(800)] {
+    new_frame = turned(Rect(0, 0, size, 400), is_turned)
+    expect layout.refit(new_frame.width, new_frame.height)[..others.size]
+      == plain.refit(new_frame.width, new_frame.height)[..others.size]
+  }
 }

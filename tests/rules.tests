@@ -19,8 +19,8 @@ fn cover(layout: Layout, rects: [Rect], ids: [Int], is_vertical: Bool) -> (Int, 
   (spans.map(each => each.0).sorted()[0], spans.map(each => each.1).sorted()[spans.size - 1])
 }
 
-// The bands that can be seen between a node's children.
-fn visible_gaps(layout: Layout, rects: [Rect], id: Int, is_vertical: Bool) -> List<Int> {
+// A node's children, in the sets that the tree puts one after another on an axis.
+fn lanes_of(layout: Layout, id: Int, is_vertical: Bool) -> List<List<Int>> {
   node = layout.nodes[id]
   var lanes = Map<Int, List<Int>>()
   for at, child in node.children {
@@ -34,7 +34,12 @@ fn visible_gaps(layout: Layout, rects: [Rect], id: Int, is_vertical: Bool) -> Li
     lanes.get_or_insert(lane, []).push(child)
   }
 
-  covers = lanes.values().map(ids => cover(layout, rects, ids, is_vertical))
+  lanes.values()
+}
+
+// The bands that can be seen between a node's children.
+fn visible_gaps(layout: Layout, rects: [Rect], id: Int, is_vertical: Bool) -> List<Int> {
+  covers = lanes_of(layout, id, is_vertical).map(ids => cover(layout, rects, ids, is_vertical))
   List.filled_by(max(covers.size - 1, 0), at => covers[at + 1].0 - covers[at].1)
 }
 
@@ -130,11 +135,40 @@ fn check_rules(drawn: [Rect], frame: Rect, tolerance: Int) {
   }
 }
 
+fn is_inside(rect: Rect, frame: Rect, is_vertical: Bool) -> Bool {
+  (inner, outer) = (span(rect, is_vertical), span(frame, is_vertical))
+  outer.0 <= inner.0 and inner.1 <= outer.1
+}
+
+// The boxes that overhang on an axis, and those that go with one.
+fn may_cross_edge(layout: Layout, frame: Rect, is_vertical: Bool) -> Set<Int> {
+  overhangs = layout.tidied().map(rect => not is_inside(rect, frame, is_vertical))
+  var boxes = Set<Int>()
+  for id, node in layout.nodes {
+    under = boxes_under(layout, id)
+    if not under.any(box => overhangs[box]) { continue }
+    if node.kind is :box(_) | :rigid { boxes.extend(under) }
+    for lane in lanes_of(layout, id, is_vertical) {
+      in_lane = lane.flat_map(child => boxes_under(layout, child))
+      if in_lane.any(box => overhangs[box]) {
+        boxes.extend(under.filter(box => not in_lane.has(box)))
+      }
+    }
+  }
+
+  boxes
+}
+
 fn check_refit(layout: Layout, drawn: [Rect], frame: Rect, new_frame: Rect) {
   tidied = layout.tidied()
   rects = layout.refit(new_frame.width, new_frame.height)
   check_arrangement(layout, drawn, rects)
-  if tidied.all(rect => frame.contains(rect)) { expect rects.all(rect => new_frame.contains(rect)) }
+  for is_vertical in [false, true] {
+    excused = may_cross_edge(layout, frame, is_vertical)
+    for box, rect in rects {
+      expect excused.has(box) or is_inside(rect, new_frame, is_vertical)
+    }
+  }
 
   for id, node in layout.nodes {
     if node.kind is not :rigid { continue }
@@ -207,6 +241,15 @@ test "the rules hold for a sloppy page" (seed: u64) {
   noise = rng.below(4)
   drawn = sloppy_page(edit rng, noise)
   check_rules(drawn, Rect(0, 0, 400, 300), rng.below(7))
+}
+
+test "the rules hold for a page that runs past its frame" (seed: u64) {
+  var rng = random.new(seed)
+  noise = rng.below(4)
+  drawn = sloppy_page(edit rng, noise)
+  crops = List.filled_by(4, _ => rng.below(2) * rng.below(120))
+  frame = Rect(crops[0], crops[1], 400 - crops[0] - crops[2], 300 - crops[1] - crops[3])
+  check_rules(drawn, frame, rng.below(7))
 }
 
 test "the rules hold at the largest numbers" (seed: u64) {
