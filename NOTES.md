@@ -1,7 +1,10 @@
 # Notes
 
 ## Open questions about the spec
-None.
+- **Should a header refit when the tree puts it before an overhanging card?** If a card lies wholly
+  past the edge, and the gap before it is wider than those between the screen's rows, the tree is a
+  row of the screen and that card. The whole screen then goes with the card, and may cross the edge.
+  To avoid that, the tree's shape or the rule on what goes with an overhang would have to change.
 
 ## Rules that must always hold
 1. Every box that I pass in is in the tree exactly once.
@@ -13,6 +16,8 @@ None.
 5. At every size, a box stays inside the box that it's nested in, and boxes that a cut separated
    stay in order and don't overlap.
 6. No box vanishes or turns inside out.
+7. At or above the minimum size, a box that was inside the frame on an axis stays inside on that
+   axis, unless it goes with an overhanging box, as README.md defines that.
 
 ## Other rules
 Coordinates are whole numbers. A caller with fractions picks a finer unit.
@@ -45,8 +50,12 @@ Tidying:
 Refitting:
 - A node stretches if it comes within a tenth of both sides of its track, or is centered and fills
   two thirds of it. Otherwise it's centered, or pinned to the nearer side.
+- A box that doesn't go with an overhang is measured against only the part of its track that's inside
+  the frame. A group that holds such a box and crosses the edge stretches if what's inside fills two
+  thirds of its room, and is otherwise pinned to that edge.
 - Extra room goes to the gaps if they make up a quarter of the group, or if no large track can grow.
-  Otherwise it goes to the tracks that are at least two thirds the size of the largest.
+  Otherwise it goes to the tracks that are at least two thirds the size of the largest. A track
+  that crosses the frame's edge counts at its full size here, so that equal cards stay equal.
 - Units that the gaps can't share evenly are left at the group's ends. If that would change a gap
   next to the group, its tracks take them.
 - In a smaller frame, gaps that spread shrink to a tenth, growing tracks to a half, and then all

@@ -44,7 +44,7 @@ demo/main.stet is a larger example. Build it with `stet build demo/main.stet -o 
 | `infer(boxes, frame, tolerance)` | A `Layout`. It fails with `InvalidInput` for a negative size or tolerance, or a number beyond 10^16. |
 | `layout.tidied()` | The boxes at the original size, in the order that you gave them. |
 | `layout.refit(width, height)` | The same for another frame size. It fails for a size that `infer` would refuse. |
-| `layout.minimum_size()` | The width and height below which the boxes overrun the frame. |
+| `layout.minimum_size()` | The width and height below which boxes that should stay in the frame overrun it. |
 | `layout.nodes` | The tree as a list, with the frame first. Each node has a `kind`, `children`, a `rect()`, and a `horizontal` and `vertical` placement with its anchor, margins, tracks and gap (src/nodes.stet). |
 | `layout.node_of_box` | Where each of your boxes is in `nodes`. |
 | `layout.outline()` | The tree as text. |
@@ -66,6 +66,18 @@ NOTES.md has the thresholds. A page of 20,000 boxes takes about 0.1 s to infer a
 The time can grow with the square of the count if thousands of boxes overlap or the tree is
 thousands of levels deep.
 
+## Boxes that run past the frame
+A box overhangs if, once it's tidied, it lies partly or wholly past the frame's edge. Some boxes go
+with it: those nested in it, those in a rigid group with it, and those that the tree puts before or
+after it on that axis, such as a carousel's other cards. They may cross the edge in a refit.
+
+Their rule is that **the overhang is a negative margin.** They're pinned, centered or stretched with
+that margin, so a carousel that stretches and ends 237 past the edge still does in a wider frame.
+Where they can't shrink enough for the boxes beside them, they run further past the edge.
+
+Every other box is anchored to just the part of its track that's inside the frame, which is the
+track's `room`. At or above the minimum size, it stays inside the frame.
+
 ## What's proved, checked and tested
 Proved, for every call that returns:
 - No edge of a tidied box is further than the tolerance from where you drew it, and a refit to the
@@ -81,5 +93,7 @@ Checked on every call: each box is in the tree exactly once.
 Only tested, on examples and random sketches:
 - Boxes that no cut separates form a rigid group, which a refit only moves.
 - At every size, boxes stay inside their parents, stay in order across a cut, and don't vanish.
+- At or above the minimum size, a box stays in the frame unless it overhangs or goes with one that
+  does.
 - The guesses: what counts as a grid, which gaps are judged equal, and each anchor.
 - That a call ends and doesn't panic.

@@ -1,6 +1,7 @@
 // Guesses, from the tidied spans on one axis, how each node is meant to respond to a resize.
 import ./geometry { Axis, Span, are_alike, are_all_alike }
 import ./nodes { Anchor, Placement, Track, gap_give, gaps_between }
+import ./overhang { Overhang }
 import ./tree { Branch }
 
 // Returns a placement for each branch.
@@ -10,6 +11,7 @@ pub fn place_all(branches: [Branch], spans: [Span], axis: Axis, tolerance: Int) 
   claim every placement in result { placement.has_its_gap() }
 
   borders_gap = bordering_gaps(branches, axis)
+  overhangs = overhang.find(branches, spans, axis)
   var placements = spans.map(span => Placement { span, min_size: span.size() })
   var can_resize = List.filled(branches.size, false)
   for id, branch in reverse branches {
@@ -18,16 +20,19 @@ pub fn place_all(branches: [Branch], spans: [Span], axis: Axis, tolerance: Int) 
     var tracks = List<Track>()
     for members in branch.tracks(axis) {
       span = if branch.kind is :frame | :box(_) { spans[id] } else { hull_of(members, spans) }
+      room = if overhangs[id] is :partial { span.intersection(spans[0]) } else { span }
       for member in members {
         edit placement = placements[member]
-        placement.before = placement.span.start - span.start
-        placement.after = span.end - placement.span.end
-        if branch.kind is not :rigid {
+        placement.before = placement.span.start - room.start
+        placement.after = room.end - placement.span.end
+        if overhangs[member] is :partial {
+          placement.anchor = anchor_at_edge(placement, can_resize[member])
+        } else if branch.kind is not :rigid {
           placement.anchor = guess_anchor(placement, can_resize[member], tolerance)
         }
       }
 
-      tracks.push(track_of(span, members, placements))
+      tracks.push(track_of(span, room, members, placements, overhangs, borders_gap[members[0]]))
     }
 
     edit placement = placements[id]
@@ -99,18 +104,47 @@ fn guess_anchor(placement: Placement, can_resize: Bool, tolerance: Int) -> Ancho
   }
 }
 
+// A group whose room is cut off by the frame's edge has to follow that edge. It stretches if the
+// part that's inside takes up two thirds of its own room, and is otherwise pinned to that side.
+fn anchor_at_edge(placement: Placement, can_resize: Bool) -> Anchor {
+  (before, after) = (placement.before, placement.after)
+  inside = placement.span.size() + min(before, 0) + min(after, 0)
+  if can_resize and inside >= 2 * max(before, after) {
+    :stretch
+  } else if before < 0 {
+    :start
+  } else {
+    :end
+  }
+}
+
 // A track can only grow if some member follows each of its ends. Otherwise the gap that's seen next
 // to it would be wider than the others.
-fn track_of(span: Span, members: [Int], placements: [Placement]) -> Track {
-  var min_size = 0, holds_start = false, holds_end = false
+fn track_of(
+  span: Span,
+  room: Span,
+  members: [Int],
+  placements: [Placement],
+  overhangs: [Overhang],
+  borders_gap: Bool,
+) -> Track {
+  // If the frame's edge cuts the track, only an end that has a gap next to it needs following.
+  is_cut = room != span
+  var holds_start = room.start > span.start or (is_cut and not borders_gap)
+  var holds_end = room.end < span.end or (is_cut and not borders_gap)
+  var min_room = 0
   for member in members {
     placement = placements[member]
-    min_size = max(min_size, placement.min_size + placement.kept_margins())
     if placement.before == 0 and placement.anchor is :start | :stretch { holds_start = true }
     if placement.after == 0 and placement.anchor is :end | :stretch { holds_end = true }
+
+    // What may cross the edge doesn't stop the boxes beside it from shrinking.
+    if is_cut and overhangs[member] is :whole { continue }
+    min_room = max(min_room, placement.min_room())
   }
 
-  Track { span, members, min_size, grows: holds_start and holds_end }
+  min_size = min_room + span.size() - room.size()
+  Track { span, room, members, min_size, grows: holds_start and holds_end }
 }
 
 // The frame and a box have edges of their own, so they can always change size.

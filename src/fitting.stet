@@ -15,8 +15,9 @@ pub fn fit(nodes: [Node], axis: Axis, frame_size: Int) -> List<Span> {
   spans[0].end = spans[0].start + max(frame_size, nodes[0].along(axis).min_size)
   for id, node in nodes {
     parent = node.along(axis)
-    for at, room in fit_tracks(parent, spans[id]) {
+    for at, span in fit_tracks(parent, spans[id]) {
       track = parent.tracks[at]
+      room = room_in(track, span)
       for member in track.members { spans[member] = seat(nodes[member].along(axis), track, room) }
     }
   }
@@ -24,10 +25,19 @@ pub fn fit(nodes: [Node], axis: Axis, frame_size: Int) -> List<Span> {
   spans
 }
 
-// Where a node goes when its track is given `room`.
-fn seat(node: Placement, track: Track, room: Span) -> Span {
-  if room.size() == track.span.size() { return node.span.shifted(room.start - track.span.start) }
+// Where a track's room is when the track is given `span`. As much of it is cut off as before.
+fn room_in(track: Track, span: Span) -> Span {
+  Span {
+    start: span.start + (track.room.start - track.span.start),
+    end: span.end - (track.span.end - track.room.end),
+  }
+}
 
+// Where a node goes when its track's room becomes `given`.
+fn seat(node: Placement, track: Track, given: Span) -> Span {
+  if given.size() == track.room.size() { return node.span.shifted(given.start - track.room.start) }
+
+  room = widened_for(node, given)
   available = room.size() - node.kept_margins()
   size = if node.anchor is :stretch { available } else { min(available, node.span.size()) }
   start = match node.anchor {
@@ -37,6 +47,22 @@ fn seat(node: Placement, track: Track, room: Span) -> Span {
   }
 
   Span { start, end: start + size }
+}
+
+// A room can be too small for a node that overhangs it, which then takes what it lacks from beyond
+// the frame's edge. If it overhangs both edges, its anchor says which.
+fn widened_for(node: Placement, room: Span) -> Span {
+  shortage = node.min_room() - room.size()
+  if shortage <= 0 { return room }
+
+  past_start = match (node.before < 0, node.after < 0, node.anchor) {
+    (false, false, _) => panic("a node that's inside its room always has enough")
+    (false, true, _) | (true, true, :start) => 0
+    (true, false, _) | (true, true, :end) => shortage
+    (true, true, :center | :stretch | :fixed) => shortage / 2
+  }
+
+  Span { start: room.start, end: room.end + shortage }.shifted(-past_start)
 }
 
 // Where a node's tracks go when it's given `room`. Every gap changes by the same amount, which is

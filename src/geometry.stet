@@ -54,6 +54,13 @@ pub fn Span.hull(self, other: Span) -> Span {
   Span { start: min(@start, other.start), end: max(@end, other.end) }
 }
 
+// The part that's in both of two spans that meet.
+internal fn Span.intersection(self, other: Span) -> Span {
+  require @start <= other.end and other.start <= @end
+
+  Span { start: max(@start, other.start), end: min(@end, other.end) }
+}
+
 // Whether two hand-placed positions or lengths could both be within the tolerance of one value.
 pub fn are_alike(a: Int, b: Int, tolerance: Int) -> Bool { (a - b).abs() <= 2 * tolerance }
 

@@ -11,7 +11,8 @@ pub data Node {
 }
 
 // What a node does when its track changes size. One that's pinned or centered keeps its own size,
-// unless the track gets too small for it.
+// unless the track gets too small for it. One that overhangs the frame and can't shrink any more
+// runs further past the edge.
 pub type Anchor =
   // Pinned to the left or the top.
   | start
@@ -28,7 +29,7 @@ pub data Placement {
   // Where it is once it's tidied, in the same coordinates as the input.
   span: Span,
   anchor: Anchor = :fixed,
-  // Its margins in its parent's track. Only the frame's child can have a negative one.
+  // Its margins in its track's room. One is negative where the node overhangs that room.
   before: Int = 0,
   after: Int = 0,
   // How small a refit can make it.
@@ -44,6 +45,9 @@ pub data Placement {
 
 pub data Track {
   span: Span,
+  // What its members are anchored to. That's its whole span, unless it crosses the frame's edge and
+  // has boxes that must stay inside. Then it's just the part that's inside.
+  room: Span,
   // The children that sit in it, as positions in the layout's `nodes`.
   members: List<Int>,
   min_size: Int,
@@ -80,6 +84,9 @@ internal fn Placement.kept_margins(self) -> Int {
     :stretch | :fixed => @before + @after
   }
 }
+
+// The smallest room in which a node can keep to its anchor.
+internal fn Placement.min_room(self) -> Int { @min_size + @kept_margins() }
 
 internal fn gaps_between(tracks: [Track]) -> List<Int> {
   List.filled_by(max(tracks.size - 1, 0), at => tracks[at + 1].span.start - tracks[at].span.end)

@@ -45,6 +45,11 @@ fn main() {
     jittered(List.filled_by(count, at => Rect(0, 3000 * at, 20000, 2000)), 200),
     200,
   )
+  run(
+    "one list, half past the edge",
+    List.filled_by(count, at => Rect(-5 * (at % 2), 30 * at, 200, 20)),
+    2,
+  )
   run("thin scatter", scatter(100_000), 3)
   run("thick scatter", scatter(2_000), 3)
   run(
