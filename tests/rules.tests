@@ -104,6 +104,99 @@ fn check_rigid_groups(layout: Layout, drawn: [Rect], tolerance: Int) {
   }
 }
 
+fn are_alike(values: [Int], tolerance: Int) -> Bool {
+  values.all(a => values.all(b => a - b <= 2 * tolerance))
+}
+
+// Whether boxes that run along an axis share both of their side edges.
+fn line_up(rects: [Rect], is_vertical: Bool, tolerance: Int) -> Bool {
+  sides = rects.map(rect => span(rect, not is_vertical))
+  are_alike(sides.map(each => each.0), tolerance)
+    and are_alike(sides.map(each => each.1), tolerance)
+}
+
+fn gap_between(a: Rect, b: Rect, is_vertical: Bool) -> Int {
+  span(b, is_vertical).0 - span(a, is_vertical).1
+}
+
+fn is_before(a: Rect, b: Rect, is_vertical: Bool, tolerance: Int) -> Bool {
+  span(a, is_vertical).0 < span(b, is_vertical).0 and gap_between(a, b, is_vertical) >= -tolerance
+}
+
+// The first box after this one that lines up with it, if there's no box between them.
+fn next_after(box: Int, siblings: [Int], drawn: [Rect], is_vertical: Bool, tolerance: Int) -> Int? {
+  later = siblings.filter(other => is_before(drawn[box], drawn[other], is_vertical, tolerance))
+  lined_up = later.filter(other => line_up([drawn[box], drawn[other]], is_vertical, tolerance))
+  next = try lined_up.min_by(other => (span(drawn[other], is_vertical).0, other))
+  for other in later.map(other => drawn[other]) {
+    is_beside = [drawn[box], drawn[next]].any(end => {
+      is_before(end, other, not is_vertical, tolerance)
+        or is_before(other, end, not is_vertical, tolerance)
+    })
+
+    if is_before(other, drawn[next], is_vertical, tolerance) and not is_beside { return none }
+  }
+
+  next
+}
+
+// Three boxes that are a list. A longer list is cut at only some gaps just if one of these is.
+data Trio { boxes: [Int; 3], is_vertical: Bool }
+
+fn trios_among(siblings: [Int], drawn: [Rect], tolerance: Int) -> List<Trio> {
+  [false, true].flat_map(is_vertical => siblings.filter_map(first => {
+    second = try next_after(first, siblings, drawn, is_vertical, tolerance)
+    third = try next_after(second, siblings, drawn, is_vertical, tolerance)
+    rects = [drawn[first], drawn[second], drawn[third]]
+    gaps = [0, 1].map(at => gap_between(rects[at], rects[at + 1], is_vertical))
+    is_list = are_alike(gaps, tolerance) and line_up(rects, is_vertical, tolerance)
+    if is_list { Trio { boxes: [first, second, third], is_vertical } } else { none }
+  }))
+}
+
+// The boxes that a node is made of, without what's nested in them.
+fn members_of(layout: Layout, id: Int) -> List<Int> {
+  if layout.nodes[id].kind is :box(box) { return [box] }
+  layout.nodes[id].children.flat_map(child => members_of(layout, child))
+}
+
+fn cuts_just_one_gap(layout: Layout, id: Int, trio: Trio) -> Bool {
+  lanes = lanes_of(layout, id, trio.is_vertical)
+    .map(ids => ids.flat_map(child => members_of(layout, child)))
+  places = trio.boxes.filter_map(box => lanes.find_where(lane => lane.has(box)))
+  places is [first, second, third] and (first == second) != (second == third)
+}
+
+// A group is cut at only some of a list's gaps only if it has no band but the gaps of lists.
+fn check_lists(layout: Layout, drawn: [Rect], tolerance: Int) {
+  var trios = List.filled(layout.nodes.size, List<Trio>())
+  for id, node in layout.nodes {
+    for child in node.children {
+      trios[child] = if node.kind is :frame | :box(_) {
+        trios_among(members_of(layout, child), drawn, tolerance)
+      } else {
+        trios[id]
+      }
+    }
+
+    members = members_of(layout, id)
+    nearby = trios[id].filter(trio => members.has(trio.boxes[1]))
+    if not nearby.any(trio => cuts_just_one_gap(layout, id, trio)) { continue }
+
+    for is_vertical in [false, true] {
+      spans = members.map(box => span(drawn[box], is_vertical))
+      for (_, line) in spans {
+        is_band =
+          spans.any(each => each.0 > line) and spans.all(each => each.1 <= line or each.0 > line)
+        expect not is_band or nearby.any(trio => {
+          trio.is_vertical == is_vertical
+            and trio.boxes.count(box => span(drawn[box], is_vertical).0 > line) is 1 | 2
+        })
+      }
+    }
+  }
+}
+
 fn check_rules(drawn: [Rect], frame: Rect, tolerance: Int) {
   layout = infer(drawn, frame, tolerance)
   expect boxes_under(layout, 0).sorted() == List.filled_by(drawn.size, box => box)
@@ -119,6 +212,7 @@ fn check_rules(drawn: [Rect], frame: Rect, tolerance: Int) {
   }
 
   check_rigid_groups(layout, drawn, tolerance)
+  check_lists(layout, drawn, tolerance)
   check_arrangement(layout, drawn, tidied)
   expect layout.refit(frame.width, frame.height) == tidied
 
@@ -250,6 +344,38 @@ test "the rules hold for a page that runs past its frame" (seed: u64) {
   crops = List.filled_by(4, _ => rng.below(2) * rng.below(120))
   frame = Rect(crops[0], crops[1], 400 - crops[0] - crops[2], 300 - crops[1] - crops[3])
   check_rules(drawn, frame, rng.below(7))
+}
+
+// Three to six boxes from top to bottom, whose edges stray by up to the noise.
+fn sloppy_list(edit rng: random.Rng, x: Int, noise: Int) -> List<Rect> {
+  (gap, variety) = (rng.below(30), rng.below(2) * 40)
+  var boxes = List<Rect>(), y = rng.below(2) * rng.below(100)
+  for _ in 0..3 + rng.below(4) {
+    off = List.filled_by(3, _ => rng.below(noise + 1))
+    height = 30 + rng.below(variety + 1)
+    boxes.push(Rect(x + off[0], y + off[1], 80 - off[0] + off[2], height))
+    y += height + gap
+  }
+
+  boxes
+}
+
+test "the rules hold for lists among boxes that close or narrow their gaps" (seed: u64) {
+  var rng = random.new(seed)
+  noise = rng.below(4)
+  var drawn = List<Rect>()
+  for at in 0..1 + rng.below(3) {
+    x = 100 * at + rng.below(15)
+    drawn.extend(sloppy_list(edit rng, x, noise))
+  }
+
+  for _ in 0..rng.below(4) {
+    drawn.push(Rect(rng.below(400), rng.below(400), rng.below(100), rng.below(200)))
+  }
+
+  rng.shuffle(edit drawn)
+  turned = drawn.map(box => Rect(box.y, box.x, box.height, box.width))
+  check_rules(each(drawn, turned), Rect(0, 0, 400, 400), rng.below(5))
 }
 
 test "the rules hold at the largest numbers" (seed: u64) {
