@@ -1,23 +1,22 @@
 # Notes
 
 ## Open questions about the spec
-- **Should a header refit when the tree puts it before an overhanging card?** If a card lies wholly
-  past the edge, and the gap before it is wider than those between the screen's rows, the tree is a
-  row of the screen and that card. The whole screen then goes with the card, and may cross the edge.
-  To avoid that, the tree's shape or the rule on what goes with an overhang would have to change.
+None.
 
 ## Rules that must always hold
 1. Every box that I pass in is in the tree exactly once.
 2. At the original size, no edge of any box moves by more than my tolerance. Each of the four edges
    is measured by itself, so a width can change by up to twice the tolerance.
 3. Boxes that no straight cut can separate stay together, and a resize never changes their sizes or
-   their distances from each other.
+   their distances from each other. No other boxes form a rigid group.
 4. Gaps that the tree calls equal are exactly equal, at every frame size.
 5. At every size, a box stays inside the box that it's nested in, and boxes that a cut separated
    stay in order and don't overlap.
 6. No box vanishes or turns inside out.
 7. At or above the minimum size, a box that was inside the frame on an axis stays inside on that
    axis, unless it goes with an overhanging box, as README.md defines that.
+8. A list, as README.md defines that, is cut at only some of its gaps only where no other band can
+   be cut. Where the usual cut splits no list, lists change nothing.
 
 ## Other rules
 Coordinates are whole numbers. A caller with fractions picks a finer unit.
@@ -33,6 +32,10 @@ Nesting and cutting:
 - A cut may pass through an overlap that's within the tolerance, so those boxes aren't a rigid group.
 - Where both axes can be cut, the one that keeps more boxes in grids wins, then the wider band, and
   then the column.
+- The next box in a list is the first that's after the last and lines up with it. A box that lies in
+  the gap between them, such as a heading, ends the list. One that's off to the side doesn't, nor
+  does one that reaches out of the gap, such as a floating button.
+- A list that has been split still counts in each part, with just the gaps that are in that part.
 - A grid has at least two rows and two columns, and either its columns or its rows are alike in
   size. Its last row may be short if all its cells are alike. A refit never changes its number of
   columns.

@@ -56,15 +56,32 @@ move. Set it to about twice as far as your edges stray, to leave room for the co
 ## How it guesses
 1. Each box goes in the smallest box that contains it.
 2. Boxes with the same parent are cut along their widest empty bands, into a row, a column, or a
-   grid if the cells line up and repeat. What can't be cut is a rigid group.
+   grid if the cells line up and repeat. A list is kept together. What can't be cut is a rigid group.
 3. Gaps, edges, sizes and margins that are nearly equal are made equal, in that order. A guess that
    would move any edge too far is dropped, and a group whose gaps can't be evened has no `gap`.
 4. On each axis, a node is pinned to the start or the end, centered, stretched or fixed. A group's
    extra room goes to its large tracks, or to its gaps if those are wide.
 
 NOTES.md has the thresholds. A page of 20,000 boxes takes about 0.1 s to infer and 3 ms to refit.
-The time can grow with the square of the count if thousands of boxes overlap or the tree is
-thousands of levels deep.
+The time can grow with the square of the count if thousands of boxes overlap, a group has thousands
+of sloppy rows of several boxes, or the tree is thousands of levels deep. It can grow with the cube
+if one group has hundreds of lists that all have different gaps and all have to be split.
+
+## Lists
+A list is three or more boxes with the same parent, each next after the last on one axis, whose gaps
+are alike and whose two side edges line up, all to within twice the tolerance. The boxes' lengths
+may differ. A feed's posts are a list, and so are a carousel's cards.
+
+**A row, a column or a grid is cut at all of a list's gaps or at none of them.** If the usual cut
+would go through only some, as when a sidebar closes the others, it's chosen again from the other
+bands on either axis, and again if that would split another list. If no band is left, the usual cut
+stands, so a list never makes a rigid group.
+
+Two lists that share a gap count as one. Two that share just one box, as when one starts where the
+other ends or they cross, are each judged by themselves.
+
+The limit is that boxes which aren't a list can still be split in this way, such as chat bubbles of
+different widths, posts with uneven gaps, or posts that are each several boxes with none around them.
 
 ## Boxes that run past the frame
 A box overhangs if, once it's tidied, it lies partly or wholly past the frame's edge. Some boxes go
@@ -92,6 +109,7 @@ Checked on every call: each box is in the tree exactly once.
 
 Only tested, on examples and random sketches:
 - Boxes that no cut separates form a rigid group, which a refit only moves.
+- A list is cut at all of its gaps or at none, unless no other band is left.
 - At every size, boxes stay inside their parents, stay in order across a cut, and don't vanish.
 - At or above the minimum size, a box stays in the frame unless it overhangs or goes with one that
   does.

@@ -1,8 +1,9 @@
 // Decides the shape of the tree: what's grouped with what, and how.
 import ./geometry { Axis }
 import ./grids
+import ./lists { Lists }
 import ./nesting { Sketch }
-import ./slicing { Slicing }
+import ./slicing { Cut, Slicing }
 
 pub type Kind =
   // The root. Its one child is all that was drawn, if anything was.
@@ -22,8 +23,10 @@ pub type Kind =
 // A node before it has been measured. Its children are positions in the list of branches.
 pub data Branch { kind: Kind, children: List<Int> = [] }
 
-// A branch's kind, and the boxes that make up each of its children.
-data Division { kind: Kind, parts: List<List<Int>> }
+// A branch's kind, the boxes that make up each of its children, and the cuts between them.
+data Division { kind: Kind, parts: List<List<Int>>, across: List<Cut> = [], down: List<Cut> = [] }
+
+data ListsByAxis { across: Lists, down: Lists }
 
 // Returns the branches in reading order, with the frame first and each parent before its children.
 // It keeps its own stack, since a sketch can be nested deeper than calls can.
@@ -36,6 +39,7 @@ pub fn build(sketch: Sketch) -> List<Branch> {
 
   claim every id in 1..result.size { result.sum(branch => branch.children.count_of(id)) == 1 }
 
+  lists = ListsByAxis { across: Lists(sketch, :horizontal), down: Lists(sketch, :vertical) }
   var branches: List<Branch> = [Branch { kind: :frame }]
   var pending = List<(Int, List<Int>)>()
   if not sketch.outermost.is_empty() { pending.push((0, sketch.outermost)) }
@@ -46,7 +50,7 @@ pub fn build(sketch: Sketch) -> List<Branch> {
         == if 1 <= id < branches.size { 1 } else { 0 }
     }
 
-    Division { kind, parts } = divide(sketch, boxes)
+    Division { kind, parts, .. } = divide(sketch, lists, boxes)
     id = branches.size
     branches[parent].children.push(id)
     branches.push(Branch { kind })
@@ -79,7 +83,7 @@ pub fn locate_boxes(branches: [Branch], count: Size) -> List<Int> {
   found.map(id => id else panic("every box is in the tree"))
 }
 
-fn divide(sketch: Sketch, boxes: [Int]) -> Division {
+fn divide(sketch: Sketch, lists: ListsByAxis, boxes: [Int]) -> Division {
   if boxes is [box] {
     contents = sketch.contents[box]
     return Division { kind: :box(box), parts: if contents.is_empty() { [] } else { [contents] } }
@@ -91,14 +95,56 @@ fn divide(sketch: Sketch, boxes: [Int]) -> Division {
     return Division { kind: :rigid, parts: boxes.sorted().map(box => [box]) }
   }
 
+  cut_around_lists(sketch, lists, across, down)
+}
+
+// Makes the usual cut, unless it would go through only some of a list's gaps. Then it chooses again
+// without that list's gaps, and so on. If the bands run out, the usual cut stands.
+fn cut_around_lists(
+  sketch: Sketch,
+  lists: ListsByAxis,
+  take across: Slicing,
+  take down: Slicing,
+) -> Division {
+  usual = choose_cut(sketch, across, down)
+  if not close_split_lists(lists, usual, edit across, edit down) { return usual }
+
+  while not across.cuts.is_empty() or not down.cuts.is_empty() {
+    other = choose_cut(sketch, across, down)
+    if not close_split_lists(lists, other, edit across, edit down) { return other }
+  }
+
+  usual
+}
+
+// Removes the bands of the lists that a division would split, and returns whether there are any.
+fn close_split_lists(
+  lists: ListsByAxis,
+  division: Division,
+  edit across: Slicing,
+  edit down: Slicing,
+) -> Bool {
+  is_split_across = lists.across.close_if_split(edit across, division.across)
+  is_split_down = lists.down.close_if_split(edit down, division.down)
+  is_split_across or is_split_down
+}
+
+fn choose_cut(sketch: Sketch, across: Slicing, down: Slicing) -> Division {
   if grids.recognize(sketch, across, down) is some(grid) {
-    return Division { kind: :grid(grid.columns), parts: grid.cells }
+    return Division {
+      kind: :grid(grid.columns),
+      parts: grid.cells,
+      across: across.at_widest(sketch.tolerance).cuts,
+      down: down.at_widest(sketch.tolerance).cuts,
+    }
   }
 
   if is_row(sketch, across, down) {
-    Division { kind: :row, parts: stack_parts(sketch, across) }
+    row = as_stack(sketch, across)
+    Division { kind: :row, parts: row.strips(), across: row.cuts }
   } else {
-    Division { kind: :column, parts: stack_parts(sketch, down) }
+    column = as_stack(sketch, down)
+    Division { kind: :column, parts: column.strips(), down: column.cuts }
   }
 }
 
@@ -113,9 +159,9 @@ fn is_row(sketch: Sketch, across: Slicing, down: Slicing) -> Bool {
 
 // Grids are looked for twice, since rows whose cells have several boxes, such as a picture and its
 // caption, only repeat once the narrow cuts are gone.
-fn stack_parts(sketch: Sketch, slicing: Slicing) -> List<List<Int>> {
+fn as_stack(sketch: Sketch, slicing: Slicing) -> Slicing {
   widest = grids.around_grids(sketch, slicing).at_widest(sketch.tolerance)
-  grids.around_grids(sketch, widest).strips()
+  grids.around_grids(sketch, widest)
 }
 
 // A branch's children by the track that they're in on an axis. Tracks lie one after another, so a

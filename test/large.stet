@@ -18,6 +18,16 @@ fn card(at: Int) -> List<Rect> {
   [Rect(x, y, 100, 120), Rect(x + 8, y + 8, 84, 70), Rect(x + 8, y + 90, 50, 20)]
 }
 
+fn shelf(at: Int) -> List<Rect> {
+  cards = List.filled_by(5, card => Rect(16 + 152 * card, 236 * at + 32, 140, 180))
+  [Rect(16, 236 * at, 200, 24), Rect(299, 236 * at, 60, 24)] + cards
+}
+
+// Only every other cell of a row lines up, so a whole column starts in each gap between them.
+fn table_cell(at: Int) -> Rect {
+  Rect(60 * (at % 5), 40 * (at / 5), 50, 20 + 10 * (at % 5 % 2))
+}
+
 fn scatter(side: Int) -> List<Rect> {
   var rng = random.new(2)
   List.filled_by(count, _ => Rect(rng.below(side), rng.below(side), rng.below(60), rng.below(60)))
@@ -50,6 +60,13 @@ fn main() {
     List.filled_by(count, at => Rect(-5 * (at % 2), 30 * at, 200, 20)),
     2,
   )
+  run(
+    "a feed beside a short sidebar",
+    jittered([Rect(0, 0, 100, 300)] + List.filled_by(count, at => Rect(105, 30 * at, 200, 20)), 1),
+    2,
+  )
+  run("shelves", List.filled_by(count / 7, shelf).flatten(), 2)
+  run("a tall table", List.filled_by(count, table_cell), 2)
   run("thin scatter", scatter(100_000), 3)
   run("thick scatter", scatter(2_000), 3)
   run(
