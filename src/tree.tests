@@ -1,3 +1,6 @@
+import random
+
+import ../tests/rules { page_of_lists, trios_among }
 import ./geometry { Rect }
 import ./sketches { shape }
 
@@ -49,4 +52,24 @@ test "a pinwheel is rigid though nothing in it overlaps, and its neighbor stays 
   ]
 
   expect shape(boxes, 1) == "row(rigid(0 1 2 3) 4)"
+}
+
+test "lists change nothing where the usual cut splits none" (seed: u64) {
+  var rng = random.new(seed)
+  drawn = page_of_lists(edit rng)
+  sketch = nesting.nest(drawn, rng.below(5))
+  across = Slicing(sketch, sketch.outermost, :horizontal)
+  down = Slicing(sketch, sketch.outermost, :vertical)
+  if across.cuts.is_empty() and down.cuts.is_empty() { return }
+
+  usual = choose_cut(sketch, across, down)
+  columns = Slicing { ..across, cuts: usual.across }.strips()
+  rows = Slicing { ..down, cuts: usual.down }.strips()
+  for trio in trios_among(sketch.outermost, drawn, sketch.tolerance) {
+    strips = if trio.is_vertical { rows } else { columns }
+    if strips.any(strip => trio.boxes.count(box => strip.has(box)) == 2) { return }
+  }
+
+  lists = ListsByAxis { across: Lists(sketch, :horizontal), down: Lists(sketch, :vertical) }
+  expect divide(sketch, lists, sketch.outermost) == usual
 }

@@ -140,10 +140,10 @@ fn next_after(box: Int, siblings: [Int], drawn: [Rect], is_vertical: Bool, toler
   next
 }
 
-// Three boxes that are a list. A longer list is cut at only some gaps just if one of these is.
-data Trio { boxes: [Int; 3], is_vertical: Bool }
+// Three boxes that are a list. A longer list is checked three boxes at a time.
+pub data Trio { boxes: [Int; 3], is_vertical: Bool }
 
-fn trios_among(siblings: [Int], drawn: [Rect], tolerance: Int) -> List<Trio> {
+pub fn trios_among(siblings: [Int], drawn: [Rect], tolerance: Int) -> List<Trio> {
   [false, true].flat_map(is_vertical => siblings.filter_map(first => {
     second = try next_after(first, siblings, drawn, is_vertical, tolerance)
     third = try next_after(second, siblings, drawn, is_vertical, tolerance)
@@ -360,8 +360,8 @@ fn sloppy_list(edit rng: random.Rng, x: Int, noise: Int) -> List<Rect> {
   boxes
 }
 
-test "the rules hold for lists among boxes that close or narrow their gaps" (seed: u64) {
-  var rng = random.new(seed)
+// Lists on either axis, among boxes that close or narrow their gaps.
+pub fn page_of_lists(edit rng: random.Rng) -> List<Rect> {
   noise = rng.below(4)
   var drawn = List<Rect>()
   for at in 0..1 + rng.below(3) {
@@ -375,7 +375,13 @@ test "the rules hold for lists among boxes that close or narrow their gaps" (see
 
   rng.shuffle(edit drawn)
   turned = drawn.map(box => Rect(box.y, box.x, box.height, box.width))
-  check_rules(each(drawn, turned), Rect(0, 0, 400, 400), rng.below(5))
+  each(drawn, turned)
+}
+
+test "the rules hold for lists among boxes that close or narrow their gaps" (seed: u64) {
+  var rng = random.new(seed)
+  drawn = page_of_lists(edit rng)
+  check_rules(drawn, Rect(0, 0, 400, 400), rng.below(5))
 }
 
 test "the rules hold at the largest numbers" (seed: u64) {
