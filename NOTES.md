@@ -35,6 +35,8 @@ Nesting and cutting:
 - The next box in a list is the first that's after the last and lines up with it. A box that lies in
   the gap between them, such as a heading, ends the list. One that's off to the side doesn't, nor
   does one that reaches out of the gap, such as a floating button.
+- If the second choice of cut would split a list too, the lists that can't be cut at every gap are
+  all left out before any that can.
 - A list that has been split still counts in each part, with just the gaps that are in that part.
 - A grid has at least two rows and two columns, and either its columns or its rows are alike in
   size. Its last row may be short if all its cells are alike. A refit never changes its number of

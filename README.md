@@ -64,8 +64,7 @@ move. Set it to about twice as far as your edges stray, to leave room for the co
 
 NOTES.md has the thresholds. A page of 20,000 boxes takes about 0.1 s to infer and 3 ms to refit.
 The time can grow with the square of the count if thousands of boxes overlap, a group has thousands
-of sloppy rows of several boxes, or the tree is thousands of levels deep. It can grow with the cube
-if one group has hundreds of lists that all have different gaps and all have to be split.
+of rows of several boxes (above all sloppy ones), or the tree is thousands of levels deep.
 
 ## Lists
 A list is three or more boxes with the same parent, each next after the last on one axis, whose gaps

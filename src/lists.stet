@@ -1,23 +1,29 @@
 // Finds lists, such as a feed's posts or a carousel's cards, and the cuts that would split one.
-import ./geometry { Axis, Rect, are_alike }
+import ./geometry { Axis, Rect, are_alike, are_all_alike }
 import ./nesting { Sketch }
 import ./slicing { Cut, Slicing }
 
-// The lists that run along one axis. Each of their boxes but the last has a link.
-pub type Lists { links: List<Link?> }
+// For each axis, a link from every box that's in a list to the next one, if there is one.
+pub type Lists { links: List<List<Link?>>, tolerance: Int }
 
-// `list` is a number that all the links of one list share.
-data Link { next: Int, list: Int }
+data Link { next: Int, list: ListId }
+
+// A list is named by its axis and the box before its last.
+pub type ListId = (Axis, Int)
+
+pub fn Lists.new(sketch: Sketch) -> Lists {
+  links = Axis.all.map(axis => {
+    var found = List<Link?>.filled(sketch.drawn.size, none)
+    link(sketch, sketch.outermost, axis, edit found)
+    for siblings in sketch.contents { link(sketch, siblings, axis, edit found) }
+    found
+  })
+
+  Lists { links, tolerance: sketch.tolerance }
+}
 
 // Boxes are tried three at a time, so lists that share a gap become one. No cut could go through
 // just one of them without splitting the other.
-pub fn Lists.new(sketch: Sketch, axis: Axis) -> Lists {
-  var links = List<Link?>.filled(sketch.drawn.size, none)
-  link(sketch, sketch.outermost, axis, edit links)
-  for siblings in sketch.contents { link(sketch, siblings, axis, edit links) }
-  Lists { links }
-}
-
 fn link(sketch: Sketch, siblings: [Int], axis: Axis, edit links: List<Link?>) {
   if siblings.size < 3 { return }
 
@@ -36,7 +42,7 @@ fn link(sketch: Sketch, siblings: [Int], axis: Axis, edit links: List<Link?>) {
       continue
     }
 
-    list = links[boxes[second]]?.list else boxes[second]
+    list = links[boxes[second]]?.list else (axis, boxes[second])
     links[boxes[first]] = Link { next: boxes[second], list }
     links[boxes[second]] = Link { next: boxes[third], list }
   }
@@ -105,40 +111,53 @@ fn line_up(a: Rect, b: Rect, axis: Axis, tolerance: Int) -> Bool {
 
 // One of a list's gaps, between the boxes at two positions in a slicing. It can hold several bands,
 // if there are small boxes beside it.
-data Gap { list: Int, from: Int, to: Int }
+data Gap { list: ListId, from: Int, to: Int }
 
-// Removes from the slicing every cut through a list that `chosen` would cut at only some of its
-// gaps. Returns whether there's such a list, and then some of `chosen` is among what's removed.
-pub fn Lists.close_if_split(self, edit slicing: Slicing, chosen: [Cut]) -> Bool {
-  if chosen.is_empty() { return false }
+// The lists that `chosen`, which are among the slicing's cuts, would cut at only some gaps.
+pub fn Lists.split_by(self, slicing: Slicing, chosen: [Cut]) -> Set<ListId> {
+  if chosen.is_empty() or chosen.size == slicing.boxes.size - 1 { return Set() }
 
-  gaps = @gaps_in(slicing)
-  var cut = Set<Int>(), uncut = Set<Int>()
-  for gap in gaps {
-    (first, end) = gap.cuts_among(chosen)
-    if first < end { cut.add(gap.list) } else { uncut.add(gap.list) }
+  var cut = Set<ListId>(), uncut = Set<ListId>()
+  for gap in @gaps_in(slicing) {
+    if gap.cuts_among(chosen).is_empty() { uncut.add(gap.list) } else { cut.add(gap.list) }
   }
 
-  split = cut.intersection(uncut)
+  cut.intersection(uncut)
+}
+
+// The lists that any cut through them would split, since a gap has no band or the bands are unlike.
+pub fn Lists.uneven_in(self, slicing: Slicing) -> Set<ListId> {
+  var uneven = Set<ListId>()
+  for list, gaps in @gaps_in(slicing).group_by(gap => gap.list) {
+    widths = gaps.filter_map(gap => gap.cuts_among(slicing.cuts).map(cut => cut.gap).max())
+    if 0 < widths.size < gaps.size or not are_all_alike(widths, @tolerance) { uneven.add(list) }
+  }
+
+  uneven
+}
+
+// Removes every cut that goes through one of these lists.
+pub fn Lists.close(self, edit slicing: Slicing, lists: Set<ListId>) {
+  if lists.is_empty() { return }
+
   var closed = Set<Int>()
-  for gap in gaps {
-    if not split.has(gap.list) { continue }
-    (first, end) = gap.cuts_among(slicing.cuts)
-    for band in slicing.cuts[first..end] { closed.add(band.at) }
+  for gap in @gaps_in(slicing) {
+    if not lists.has(gap.list) { continue }
+    for cut in gap.cuts_among(slicing.cuts) { closed.add(cut.at) }
   }
 
-  slicing.cuts.retain(band => not closed.has(band.at))
-  not split.is_empty()
+  slicing.cuts.retain(cut => not closed.has(cut.at))
 }
 
 // The gaps that have both of their boxes in the slicing.
 fn Lists.gaps_in(self, slicing: Slicing) -> List<Gap> {
-  if slicing.boxes.all(box => @links[box] is none) { return [] }
+  links = @links[Int(slicing.axis)]
+  if slicing.boxes.all(box => links[box] is none) { return [] }
 
   var positions = Map<Int, Int>()
   for at, box in slicing.boxes { positions[box] = at }
   positions.filter_map((box, at) => {
-    Link { next, list } = try @links[box]
+    Link { next, list } = try links[box]
     next_at = try positions.get(next)
 
     // A slicing is in the order of the cores, which can differ for tiny boxes.
@@ -146,7 +165,7 @@ fn Lists.gaps_in(self, slicing: Slicing) -> List<Gap> {
   })
 }
 
-// Where the cuts that go through this gap start and end.
-fn Gap.cuts_among(self, cuts: [Cut]) -> (Int, Int) {
-  (cuts.partition_point(cut => cut.at <= @from), cuts.partition_point(cut => cut.at <= @to))
+// The cuts that go through this gap.
+fn Gap.cuts_among(self, cuts: [Cut]) -> [Cut] {
+  cuts[cuts.partition_point(cut => cut.at <= @from)..cuts.partition_point(cut => cut.at <= @to)]
 }

@@ -59,3 +59,7 @@ test "a sloppy list isn't split by a gap that's like only some of its own" {
   label = Rect(-33, 0, 20, 10)
   expect shape([label] + spaced([11, 9, 11]), 1) == "row(0 row(1 2 3 4))"
 }
+
+test "a list that can be cut at every gap is, though two that can't have wider bands" {
+  expect shape(spaced([24, 27, 30, 50, 54, 58, 27, 24]), 2).ends_with(" 6) 7 8)")
+}

@@ -26,8 +26,6 @@ pub data Branch { kind: Kind, children: List<Int> = [] }
 // A branch's kind, the boxes that make up each of its children, and the cuts between them.
 data Division { kind: Kind, parts: List<List<Int>>, across: List<Cut> = [], down: List<Cut> = [] }
 
-data ListsByAxis { across: Lists, down: Lists }
-
 // Returns the branches in reading order, with the frame first and each parent before its children.
 // It keeps its own stack, since a sketch can be nested deeper than calls can.
 pub fn build(sketch: Sketch) -> List<Branch> {
@@ -39,7 +37,7 @@ pub fn build(sketch: Sketch) -> List<Branch> {
 
   claim every id in 1..result.size { result.sum(branch => branch.children.count_of(id)) == 1 }
 
-  lists = ListsByAxis { across: Lists(sketch, :horizontal), down: Lists(sketch, :vertical) }
+  lists = Lists(sketch)
   var branches: List<Branch> = [Branch { kind: :frame }]
   var pending = List<(Int, List<Int>)>()
   if not sketch.outermost.is_empty() { pending.push((0, sketch.outermost)) }
@@ -83,7 +81,7 @@ pub fn locate_boxes(branches: [Branch], count: Size) -> List<Int> {
   found.map(id => id else panic("every box is in the tree"))
 }
 
-fn divide(sketch: Sketch, lists: ListsByAxis, boxes: [Int]) -> Division {
+fn divide(sketch: Sketch, lists: Lists, boxes: [Int]) -> Division {
   if boxes is [box] {
     contents = sketch.contents[box]
     return Division { kind: :box(box), parts: if contents.is_empty() { [] } else { [contents] } }
@@ -102,31 +100,28 @@ fn divide(sketch: Sketch, lists: ListsByAxis, boxes: [Int]) -> Division {
 // without that list's gaps, and so on. If the bands run out, the usual cut stands.
 fn cut_around_lists(
   sketch: Sketch,
-  lists: ListsByAxis,
+  lists: Lists,
   take across: Slicing,
   take down: Slicing,
 ) -> Division {
   usual = choose_cut(sketch, across, down)
-  if not close_split_lists(lists, usual, edit across, edit down) { return usual }
+  var to_close = lists.split_by(across, usual.across).union(lists.split_by(down, usual.down))
+  if to_close.is_empty() { return usual }
 
-  while not across.cuts.is_empty() or not down.cuts.is_empty() {
+  loop {
+    lists.close(edit across, to_close)
+    lists.close(edit down, to_close)
+    if across.cuts.is_empty() and down.cuts.is_empty() { return usual }
+
     other = choose_cut(sketch, across, down)
-    if not close_split_lists(lists, other, edit across, edit down) { return other }
+    split = lists.split_by(across, other.across).union(lists.split_by(down, other.down))
+    if split.is_empty() { return other }
+
+    // Lists that can't be cut at every gap go first. Met one at a time, each would cost another
+    // choice, and its wider bands could split, and so close, a list that can be.
+    uneven = lists.uneven_in(across).union(lists.uneven_in(down))
+    to_close = if uneven.is_empty() { split } else { uneven }
   }
-
-  usual
-}
-
-// Removes the bands of the lists that a division would split, and returns whether there are any.
-fn close_split_lists(
-  lists: ListsByAxis,
-  division: Division,
-  edit across: Slicing,
-  edit down: Slicing,
-) -> Bool {
-  is_split_across = lists.across.close_if_split(edit across, division.across)
-  is_split_down = lists.down.close_if_split(edit down, division.down)
-  is_split_across or is_split_down
 }
 
 fn choose_cut(sketch: Sketch, across: Slicing, down: Slicing) -> Division {

@@ -70,6 +70,5 @@ test "lists change nothing where the usual cut splits none" (seed: u64) {
     if strips.any(strip => trio.boxes.count(box => strip.has(box)) == 2) { return }
   }
 
-  lists = ListsByAxis { across: Lists(sketch, :horizontal), down: Lists(sketch, :vertical) }
-  expect divide(sketch, lists, sketch.outermost) == usual
+  expect divide(sketch, Lists(sketch), sketch.outermost) == usual
 }
