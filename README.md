@@ -56,7 +56,8 @@ move. Set it to about twice as far as your edges stray, to leave room for the co
 ## How it guesses
 1. Each box goes in the smallest box that contains it.
 2. Boxes with the same parent are cut along their widest empty bands, into a row, a column, or a
-   grid if the cells line up and repeat. A list is kept together. What can't be cut is a rigid group.
+   grid if the cells line up and repeat. A list is cut at all of its gaps or at none. What can't be
+   cut is a rigid group.
 3. Gaps, edges, sizes and margins that are nearly equal are made equal, in that order. A guess that
    would move any edge too far is dropped, and a group whose gaps can't be evened has no `gap`.
 4. On each axis, a node is pinned to the start or the end, centered, stretched or fixed. A group's
@@ -80,7 +81,7 @@ Two lists that share a gap count as one. Two that share just one box, as when on
 other ends or they cross, are each judged by themselves.
 
 The limit is that boxes which aren't a list can still be split in this way, such as chat bubbles of
-different widths, posts with uneven gaps, or posts that are each several boxes with none around them.
+different widths, posts with uneven gaps, or posts that are each several loose boxes.
 
 ## Boxes that run past the frame
 A box overhangs if, once it's tidied, it lies partly or wholly past the frame's edge. Some boxes go
