@@ -41,9 +41,10 @@ Nesting and cutting:
 - A grid has at least two rows and two columns, and either its columns or its rows are alike in
   size. Its last row may be short if all its cells are alike. A refit never changes its number of
   columns.
-- A rigid group is tidied as a whole, and keeps its drawn shape unless a sloppy overlap with another
-  rigid group, or with a parent that can't give way, has to be shaved off. What's nested in its
-  members is still tidied.
+- A rigid group is tidied as a whole. It keeps its drawn shape on an axis unless no moves within the
+  tolerance can clear a sloppy overlap, with a neighbor or a parent, while the groups that kept their
+  shapes still do. Outer and earlier groups come first. Otherwise its rim gives way, by as little as
+  it can. What's nested in its members is still tidied.
 
 Tidying:
 - A margin within the tolerance of 0 becomes 0. Between neighbors, edges up to twice that apart are

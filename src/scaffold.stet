@@ -186,25 +186,32 @@ fn keep_inside(edit solver: Solver, outer: Ends, inner: Ends) {
   insist(solver.keep_apart(inner.end, outer.end, 0))
 }
 
-// Lets each rigid group move only as a whole. It keeps the shape that it was drawn in, unless a cut
-// or a parent has to shave it, so the shapes come from pinning them all in a copy of the solver.
+// Lets each rigid group move only as a whole. Every group that can keep its drawn shape gets it
+// before any is shaved, since one that's shaved takes all the room that it can.
 fn Scaffold.freeze_rigid_groups(edit self) {
-  if not @parts.any(part => part.kind is :rigid) { return }
-
-  var rehearsal = copy @solver
+  var to_shave = List<Measure>()
   for part in @parts {
     if part.kind is not :rigid { continue }
 
-    var pinned = List<(Int, Int)>()
-    for member in part.tracks[0].members {
-      ends = @parts[member].ends
-      pinned.push((ends.start, rehearsal.pin(ends.start, ends.drawn.start)))
-      pinned.push((ends.end, rehearsal.pin(ends.end, ends.drawn.end)))
-    }
-
-    (from, origin) = pinned[0]
-    for (to, position) in pinned { insist(@solver.fix(Measure { from, to }, position - origin)) }
+    shape = shape_of(part, @parts)
+    if not @solver.fix_all(shape, 0) { to_shave.extend(shape) }
   }
+
+  for measure in to_shave { @solver.settle(measure, 0) }
+}
+
+// A measure to each edge of a group's members, which is 0 if the group has its drawn shape. They go
+// from the middle outward, so that what has to give way is the rim.
+fn shape_of(group: Part, parts: [Part]) -> List<Measure> {
+  var edges = group.tracks[0].members.flat_map(member => {
+    ends = parts[member].ends
+    [(ends.start, ends.drawn.start), (ends.end, ends.drawn.end)]
+  })
+
+  middle = group.ends.drawn.start + group.ends.drawn.size() / 2
+  edges.sort_by_int(((_, drawn)) => (drawn - middle).abs())
+  (from, origin) = edges[0]
+  edges[1..].map(((to, drawn)) => Measure { from, to, extra: drawn - origin })
 }
 
 // A box that's no thicker than the tolerance is a rule or a tick, which one more unit would spoil.

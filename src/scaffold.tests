@@ -33,8 +33,17 @@ test "a rigid group keeps its shape, and its neighbor gives way" {
     == [(0, 30), (20, 50), (50, 88)]
 }
 
-test "rigid groups that overlap each other sloppily are shaved" {
-  pair = [Rect(0, 0, 30, 30), Rect(20, 20, 30, 30)]
-  expect placed(pair + pair.map(rect => Rect { ..rect, x: rect.x + 48 }), 2)
-    == [(0, 30), (20, 50), (50, 78), (68, 98)]
+// Rigid pairs that are 50 wide, with their left edges at these places.
+fn pairs(lefts: [Int]) -> List<Rect> {
+  lefts.flat_map(x => [Rect(x, 0, 30, 30), Rect(x + 20, 20, 30, 30)])
+}
+
+test "rigid groups that overlap each other sloppily move apart" {
+  expect placed(pairs([0, 48]), 2) == [(0, 30), (20, 50), (50, 80), (70, 100)]
+}
+
+test "one that has too little room is shaved at its rim, by just what it lacks" {
+  // The third can't start more than 2 past where it was drawn.
+  expect placed(pairs([0, 48, 96]), 2)[2..] == [(50, 80), (70, 98), (98, 128), (118, 148)]
+  expect placed(pairs([0, 48, 97]), 2)[2..] == [(50, 80), (70, 99), (99, 129), (119, 149)]
 }

@@ -85,8 +85,11 @@ pub fn Solver.keep_apart(edit self, from: Int, to: Int, distance: Int) -> Bool {
 }
 
 // Gives the measure exactly this length, or returns false if it can't have it.
-pub fn Solver.fix(edit self, measure: Measure, length: Int) -> Bool {
-  trial = @try_length([measure], length) catch _ { return false }
+pub fn Solver.fix(edit self, measure: Measure, length: Int) -> Bool { @fix_all([measure], length) }
+
+// Gives all the measures exactly this length, or returns false if they can't all have it.
+pub fn Solver.fix_all(edit self, measures: [Measure], length: Int) -> Bool {
+  trial = @try_length(measures, length) catch _ { return false }
   @accept(trial)
   true
 }
@@ -117,12 +120,6 @@ pub fn Solver.settle(edit self, measure: Measure, preferred: Int) {
   if not @equalize([measure], preferred) { panic("a measure can keep the length that it has") }
 }
 
-// Holds an edge as near to `position` as it can be, and returns where that is.
-pub fn Solver.pin(edit self, edge: Int, position: Int) -> Int {
-  @settle(Measure { from: origin, to: edge }, position)
-  @positions[edge]
-}
-
 // Uses up what freedom is left to put the edges near where they were drawn, and returns their
 // positions. Edges that move as one go where most of them would like to. An edge that was
 // added later gets its way first.
@@ -134,7 +131,7 @@ pub fn Solver.finish(take self) -> List<Int> {
   latest_first = List.filled_by(@ranges.size, edge => edge).reversed()
   for _, tied in latest_first.group_by(edge => leaders[edge]) {
     shift = median(tied.map(edge => @drawn[edge] - @positions[edge]))
-    _ = @pin(tied[0], @positions[tied[0]] + shift)
+    @settle(Measure { from: origin, to: tied[0] }, @positions[tied[0]] + shift)
   }
 
   @positions

@@ -4,23 +4,23 @@ import random
 import sketchlayout { Layout, Rect, infer, max_magnitude }
 
 // Start and end, from left to right or from top to bottom.
-fn span(rect: Rect, is_vertical: Bool) -> (Int, Int) {
+pub fn span(rect: Rect, is_vertical: Bool) -> (Int, Int) {
   if is_vertical { (rect.y, rect.y + rect.height) } else { (rect.x, rect.x + rect.width) }
 }
 
-fn boxes_under(layout: Layout, id: Int) -> List<Int> {
+pub fn boxes_under(layout: Layout, id: Int) -> List<Int> {
   below = layout.nodes[id].children.flat_map(child => boxes_under(layout, child))
   if layout.nodes[id].kind is :box(box) { [box] + below } else { below }
 }
 
 // What the boxes under some nodes cover.
-fn cover(layout: Layout, rects: [Rect], ids: [Int], is_vertical: Bool) -> (Int, Int) {
+pub fn cover(layout: Layout, rects: [Rect], ids: [Int], is_vertical: Bool) -> (Int, Int) {
   spans = ids.flat_map(id => boxes_under(layout, id)).map(box => span(rects[box], is_vertical))
   (spans.map(each => each.0).sorted()[0], spans.map(each => each.1).sorted()[spans.size - 1])
 }
 
 // A node's children, in the sets that the tree puts one after another on an axis.
-fn lanes_of(layout: Layout, id: Int, is_vertical: Bool) -> List<List<Int>> {
+pub fn lanes_of(layout: Layout, id: Int, is_vertical: Bool) -> List<List<Int>> {
   node = layout.nodes[id]
   var lanes = Map<Int, List<Int>>()
   for at, child in node.children {
@@ -38,7 +38,7 @@ fn lanes_of(layout: Layout, id: Int, is_vertical: Bool) -> List<List<Int>> {
 }
 
 // The bands that can be seen between a node's children.
-fn visible_gaps(layout: Layout, rects: [Rect], id: Int, is_vertical: Bool) -> List<Int> {
+pub fn visible_gaps(layout: Layout, rects: [Rect], id: Int, is_vertical: Bool) -> List<Int> {
   covers = lanes_of(layout, id, is_vertical).map(ids => cover(layout, rects, ids, is_vertical))
   List.filled_by(max(covers.size - 1, 0), at => covers[at + 1].0 - covers[at].1)
 }
@@ -155,7 +155,7 @@ pub fn trios_among(siblings: [Int], drawn: [Rect], tolerance: Int) -> List<Trio>
 }
 
 // The boxes that a node is made of, without what's nested in them.
-fn members_of(layout: Layout, id: Int) -> List<Int> {
+pub fn members_of(layout: Layout, id: Int) -> List<Int> {
   if layout.nodes[id].kind is :box(box) { return [box] }
   layout.nodes[id].children.flat_map(child => members_of(layout, child))
 }
@@ -313,7 +313,7 @@ fn fill(edit rng: random.Rng, area: Rect, depth: Int, edit boxes: List<Rect>) {
   }
 }
 
-fn sloppy_page(edit rng: random.Rng, noise: Int) -> List<Rect> {
+pub fn sloppy_page(edit rng: random.Rng, noise: Int) -> List<Rect> {
   var boxes = List<Rect>()
   fill(edit rng, Rect(10, 10, 380, 280), 3, edit boxes)
   for edit box in boxes {

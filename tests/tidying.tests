@@ -44,6 +44,14 @@ test "rigid groups move as wholes to even out their gaps" {
   expect tidied(boxes, 2).map(rect => rect.x) == [20, 50, 80, 110, 140, 170]
 }
 
+test "a rigid group moves into its card, whether or not the card is in one too" {
+  boxes: List<Rect> = [Rect(20, 20, 200, 100), Rect(30, 18, 40, 40), Rect(50, 18, 40, 40)]
+  badge: List<Rect> = [Rect(205, 5, 30, 30)]
+  rects = infer(boxes + badge[..each(0, 1)], Rect(0, 0, 300, 200), 2).tidied()
+  expect rects[1..3].all(rect => rect.width == 40 and rect.height == 40 and rect.y == rects[0].y)
+  expect rects[2].x - rects[1].x == 20
+}
+
 test "hairlines keep their thickness, even if that leaves their gaps uneven" {
   lines = [10, 20, 30, 40, 50, 62, 74, 86, 98].map(y => Rect(20, y, 100, 1))
   expect tidied(lines, 1).all(rect => rect.height == 1)

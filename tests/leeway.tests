@@ -1,0 +1,161 @@
+// What tidying gives up on, it has to give up on: a slow model that shares no code with the package
+// looks for an arrangement that would have done better.
+import random
+import sketchlayout { Layout, Rect, infer }
+
+import ./rules { boxes_under, lanes_of, members_of, sloppy_page, span }
+
+// Box n has the edges 2n and 2n + 1.
+data Rule { from: Int, to: Int, at_least: Int }
+
+// Where the edges on one axis may go.
+data Leeway { lows: List<Int>, highs: List<Int>, rules: List<Rule> = [] }
+
+fn Leeway.keep_apart(edit self, from: Int, to: Int, at_least: Int) {
+  @rules.push(Rule { from, to, at_least })
+}
+
+fn Leeway.fix(edit self, from: Int, to: Int, distance: Int) {
+  @keep_apart(from, to, distance)
+  @keep_apart(to, from, -distance)
+}
+
+// Pushes edges up from their lowest places until no rule is broken, or one has gone too far.
+fn Leeway.is_possible(self) -> Bool {
+  var places = copy @lows
+  loop {
+    var is_settled = true
+    for rule in @rules {
+      if places[rule.to] >= places[rule.from] + rule.at_least { continue }
+      places[rule.to] = places[rule.from] + rule.at_least
+      if places[rule.to] > @highs[rule.to] { return false }
+      is_settled = false
+    }
+
+    if is_settled { return true }
+  }
+}
+
+fn edges_of(rects: [Rect], is_vertical: Bool) -> List<Int> {
+  rects.flat_map(rect => [span(rect, is_vertical).0, span(rect, is_vertical).1])
+}
+
+// A node's boxes, without what's nested in them, in the sets that lie one after another.
+fn boxes_by_lane(layout: Layout, id: Int, is_vertical: Bool) -> List<List<Int>> {
+  lanes_of(layout, id, is_vertical).map(ids => ids.flat_map(child => members_of(layout, child)))
+}
+
+data Sketch { drawn: List<Rect>, frame: Rect, tolerance: Int }
+
+// Every arrangement that makes the tree true within the tolerance.
+fn leeway_of(sketch: Sketch, layout: Layout, is_vertical: Bool) -> Leeway {
+  edges = edges_of(sketch.drawn, is_vertical)
+  (first, last) = span(sketch.frame, is_vertical)
+  var leeway = Leeway {
+    lows: edges.map(edge => edge - sketch.tolerance),
+    highs: edges.map(edge => edge + sketch.tolerance),
+  }
+
+  for box in 0..sketch.drawn.size {
+    (start, end) = (2 * box, 2 * box + 1)
+    if edges[start] >= first { leeway.lows[start] = max(leeway.lows[start], first) }
+    if edges[end] <= last { leeway.highs[end] = min(leeway.highs[end], last) }
+    if edges[start] == edges[end] {
+      leeway.fix(start, end, 0)
+    } else {
+      leeway.keep_apart(start, end, 1)
+    }
+
+    for inner in boxes_under(layout, layout.node_of_box[box]) {
+      leeway.keep_apart(start, 2 * inner, 0)
+      leeway.keep_apart(2 * inner + 1, end, 0)
+    }
+  }
+
+  for id in 0..layout.nodes.size {
+    lanes = boxes_by_lane(layout, id, is_vertical)
+    for at in 1..lanes.size {
+      for before in lanes[at - 1] {
+        for after in lanes[at] { leeway.keep_apart(2 * before + 1, 2 * after, 0) }
+      }
+    }
+  }
+
+  leeway
+}
+
+fn rigid_groups(layout: Layout) -> List<List<Int>> {
+  layout.nodes
+    .filter(node => node.kind is :rigid)
+    .map(node => node.children.flat_map(child => members_of(layout, child)))
+}
+
+// How far each edge of some boxes is from the first.
+fn shape_of(boxes: [Int], edges: [Int]) -> List<Int> {
+  boxes.flat_map(box => [2 * box, 2 * box + 1]).map(edge => edges[edge] - edges[2 * boxes[0]])
+}
+
+fn Leeway.keep_shape(edit self, boxes: [Int], edges: [Int]) {
+  for edge in boxes.flat_map(box => [2 * box, 2 * box + 1]) {
+    @fix(2 * boxes[0], edge, edges[edge] - edges[2 * boxes[0]])
+  }
+}
+
+// A group loses its drawn shape only if it can't have it while the groups that kept theirs do.
+fn check_shapes(sketch: Sketch) {
+  layout = infer(sketch.drawn, sketch.frame, sketch.tolerance)
+  for is_vertical in [false, true] {
+    drawn = edges_of(sketch.drawn, is_vertical)
+    tidied = edges_of(layout.tidied(), is_vertical)
+    groups = rigid_groups(layout)
+    kept = groups.filter(boxes => shape_of(boxes, tidied) == shape_of(boxes, drawn))
+
+    var leeway = leeway_of(sketch, layout, is_vertical)
+    for boxes in kept { leeway.keep_shape(boxes, drawn) }
+    expect leeway.is_possible()
+
+    for shaved in groups.filter(boxes => not kept.has(boxes)) {
+      var better = copy leeway
+      better.keep_shape(shaved, drawn)
+      expect not better.is_possible()
+    }
+  }
+}
+
+// Overlapping pairs in a row, each about touching the last. Some are a card and its badge, with
+// another such row poking out of the card.
+fn crowd(edit rng: random.Rng, area: Rect, depth: Int, edit boxes: List<Rect>) {
+  count = 1 + rng.below(3)
+  width = area.width / count
+  for at in 0..count {
+    off = List.filled_by(4, _ => rng.below(4) - 1)
+    (x, y) = (area.x + at * width - off[0], area.y - off[1])
+    card = Rect(x, y, width * 7 / 8, area.height * 7 / 8)
+    (right, bottom) = (area.x + (at + 1) * width + off[2], area.y + area.height + off[3])
+    boxes.push(card)
+    boxes.push(Rect(right - width / 3, bottom - area.height / 3, width / 3, area.height / 3))
+    if depth > 0 and rng.below(2) == 0 {
+      crowd(
+        edit rng,
+        Rect { ..card, height: card.height - rng.below(2) * 30 },
+        depth - 1,
+        edit boxes,
+      )
+    }
+  }
+}
+
+test "a rigid group in a crowd keeps its drawn shape unless it can't" (seed: u64) {
+  var rng = random.new(seed), drawn = List<Rect>()
+  crowd(edit rng, Rect(0, 0, 900, 300), 2, edit drawn)
+  margin = rng.below(2) * 20
+  frame = Rect(-margin, -margin, 900 + 2 * margin, 300 + 2 * margin)
+  check_shapes(Sketch { drawn, frame, tolerance: rng.below(5) })
+}
+
+test "a rigid group in a sloppy page keeps its drawn shape unless it can't" (seed: u64) {
+  var rng = random.new(seed)
+  noise = rng.below(4)
+  drawn = sloppy_page(edit rng, noise)
+  check_shapes(Sketch { drawn, frame: Rect(0, 0, 400, 300), tolerance: rng.below(7) })
+}
