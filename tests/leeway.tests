@@ -159,3 +159,102 @@ test "a rigid group in a sloppy page keeps its drawn shape unless it can't" (see
   drawn = sloppy_page(edit rng, noise)
   check_shapes(Sketch { drawn, frame: Rect(0, 0, 400, 300), tolerance: rng.below(7) })
 }
+
+// One edge for each end of a lane. The boxes that were tidied to that end are kept at it.
+fn Leeway.keep_ends(edit self, lane: [Int], tidied: [Int]) -> (Int, Int) {
+  (starts, ends) = (lane.map(box => 2 * box), lane.map(box => 2 * box + 1))
+  first = starts.min_by(edge => tidied[edge]) else panic("a lane has a box")
+  last = ends.max_by(edge => tidied[edge]) else panic("a lane has a box")
+  for edge in starts {
+    if tidied[edge] == tidied[first] { @fix(first, edge, 0) } else { @keep_apart(first, edge, 0) }
+  }
+
+  for edge in ends {
+    if tidied[edge] == tidied[last] { @fix(edge, last, 0) } else { @keep_apart(edge, last, 0) }
+  }
+
+  (first, last)
+}
+
+// A group's gaps are left uneven only if they can't be evened without undoing what comes first:
+// rigid shapes, hairlines, which boxes are outermost, and the gaps of the groups before it.
+fn check_gaps(sketch: Sketch) {
+  layout = infer(sketch.drawn, sketch.frame, sketch.tolerance)
+  for is_vertical in [false, true] {
+    drawn = edges_of(sketch.drawn, is_vertical)
+    tidied = edges_of(layout.tidied(), is_vertical)
+    var leeway = leeway_of(sketch, layout, is_vertical)
+    for boxes in rigid_groups(layout) { leeway.keep_shape(boxes, tidied) }
+    for box in 0..sketch.drawn.size {
+      if drawn[2 * box + 1] - drawn[2 * box] <= sketch.tolerance {
+        leeway.keep_shape([box], tidied)
+      }
+    }
+
+    var groups = List<List<(Int, Int)>>()
+    for id in 0..layout.nodes.size {
+      var lanes = List<(Int, Int)>()
+      for lane in boxes_by_lane(layout, id, is_vertical) {
+        lanes.push(leeway.keep_ends(lane, tidied))
+      }
+
+      groups.push(List.filled_by(max(lanes.size - 1, 0), at => (lanes[at].1, lanes[at + 1].0)))
+    }
+
+    for id, gaps in groups {
+      node = layout.nodes[id]
+      widths = gaps.map(((from, to)) => tidied[to] - tidied[from])
+      is_even = widths.all(width => width == widths[0])
+      placement = if is_vertical { node.vertical } else { node.horizontal }
+      expect placement.gap == if is_even { widths.first() } else { none }
+      if gaps.size < 2 { continue }
+
+      if is_even {
+        for (from, to) in gaps { leeway.fix(from, to, widths[0]) }
+        continue
+      }
+
+      for width in widths[0] - 4 * sketch.tolerance..=widths[0] + 4 * sketch.tolerance {
+        var better = copy leeway
+        for (from, to) in gaps { better.fix(from, to, width) }
+        expect not better.is_possible()
+      }
+    }
+  }
+}
+
+// A row whose gaps drift, and whose items leave little to take that up: lines, hairlines, rigid
+// pairs, and sometimes a box or a row of its own.
+fn stiff_row(edit rng: random.Rng, left: Int, gap: Int, edit boxes: List<Rect>) -> Int {
+  var x = left
+  for at in 0..3 + rng.below(6) {
+    if at > 0 { x += gap + (at / 3 % 2) * rng.below(5) }
+    match rng.below(8) {
+      0 if gap > 10 => x = stiff_row(edit rng, x, 3, edit boxes)
+      1 | 2 => {
+        boxes.extend([Rect(x, 10, 20, 30), Rect(x + 10, 25, 20, 30)])
+        x += 30
+      }
+      kind => {
+        width = if kind == 3 { 20 } else { rng.below(2) }
+        boxes.push(Rect(x, 10, width, 45))
+        x += width
+      }
+    }
+  }
+
+  x
+}
+
+test "a stiff row's gaps are evened unless they can't be" (seed: u64) {
+  var rng = random.new(seed), drawn = List<Rect>()
+  right = stiff_row(edit rng, 0, 20, edit drawn)
+  check_gaps(Sketch { drawn, frame: Rect(0, 0, right, 60), tolerance: 1 + rng.below(2) })
+}
+
+test "a sloppy page's gaps are evened unless they can't be" (seed: u64) {
+  var rng = random.new(seed)
+  noise = rng.below(4)
+  drawn = sloppy_page(edit rng, noise)
+  check_gaps(Sketch { drawn, frame: Rect(0, 0, 400, 300), tolerance: rng.below(7) })
+}

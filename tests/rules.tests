@@ -14,7 +14,7 @@ pub fn boxes_under(layout: Layout, id: Int) -> List<Int> {
 }
 
 // What the boxes under some nodes cover.
-pub fn cover(layout: Layout, rects: [Rect], ids: [Int], is_vertical: Bool) -> (Int, Int) {
+fn cover(layout: Layout, rects: [Rect], ids: [Int], is_vertical: Bool) -> (Int, Int) {
   spans = ids.flat_map(id => boxes_under(layout, id)).map(box => span(rects[box], is_vertical))
   (spans.map(each => each.0).sorted()[0], spans.map(each => each.1).sorted()[spans.size - 1])
 }
@@ -38,7 +38,7 @@ pub fn lanes_of(layout: Layout, id: Int, is_vertical: Bool) -> List<List<Int>> {
 }
 
 // The bands that can be seen between a node's children.
-pub fn visible_gaps(layout: Layout, rects: [Rect], id: Int, is_vertical: Bool) -> List<Int> {
+fn visible_gaps(layout: Layout, rects: [Rect], id: Int, is_vertical: Bool) -> List<Int> {
   covers = lanes_of(layout, id, is_vertical).map(ids => cover(layout, rects, ids, is_vertical))
   List.filled_by(max(covers.size - 1, 0), at => covers[at + 1].0 - covers[at].1)
 }
