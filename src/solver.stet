@@ -5,6 +5,8 @@
 // Every rule is made of links of the form "b is at least this far past a". Each edge is kept at the
 // lowest position that the links allow, so a new link only ever pushes edges up, and it can hold
 // unless it pushes one out of its range or pushes its own start.
+part proofs/solver
+
 import graph { UnionFind }
 
 import ./geometry { Span, median }
@@ -32,6 +34,60 @@ pub type Solver {
   // No rule takes an edge out of its range.
   claim @positions.size == @ranges.size
   claim every edge, position in @positions { is_within(@ranges, edge, position) }
+  claim @links.size == @ranges.size
+  claim every links in @links {
+    every link in links { 0 <= link.to < @ranges.size and link.slope == 0 }
+  }
+  // The positions keep every rule, and are the lowest that do.
+  claim are_kept(@links, Arrangement { edges: @positions })
+  claim every other: Arrangement {
+    if other.is_within(@ranges) and are_kept(@links, other) {
+      every edge, position in @positions { position <= other.at(edge) }
+    }
+  }
+
+// Any choice of a position for each edge.
+pub spec data Arrangement { edges: [Int] }
+
+pub spec fn Arrangement.at(self, edge: Int) -> Int { @edges.get(edge) else 0 }
+
+pub spec fn Arrangement.length(self, measure: Measure) -> Int {
+  @at(measure.to) - @at(measure.from) - measure.extra
+}
+
+pub spec fn Arrangement.gives(self, measures: [Measure], length: Int) -> Bool {
+  every measure in measures { @length(measure) == length }
+}
+
+pub spec fn Arrangement.evens(self, measures: [Measure]) -> Bool {
+  measures.is_empty() or @gives(measures, @length(measures[0]))
+}
+
+spec fn Arrangement.is_within(self, ranges: [Span]) -> Bool {
+  every edge, range in ranges { range.start <= @at(edge) <= range.end }
+}
+
+spec fn are_kept(links: [List<Link>], arrangement: Arrangement) -> Bool {
+  every from, outgoing in links {
+    every link in outgoing {
+      arrangement.at(link.to) >= arrangement.at(from) + link.distance
+    }
+  }
+}
+
+// Whether an arrangement has each edge in its range, and keeps all the rules so far.
+pub spec fn Solver.allows(self, arrangement: Arrangement) -> Bool {
+  opaque
+
+  arrangement.is_within(@ranges) and are_kept(@links, arrangement)
+}
+
+// Whether it still has every rule that it had.
+pub spec fn Solver.narrows(self, earlier: Solver) -> Bool {
+  every arrangement: Arrangement {
+    if @allows(arrangement) { earlier.allows(arrangement) }
+  }
+}
 
 pub spec fn is_within(ranges: [Span], edge: Int, position: Int) -> Bool {
   0 <= edge < ranges.size and ranges[edge].start <= position <= ranges[edge].end
@@ -42,10 +98,6 @@ data Push { position: Int, slope: Int }
 
 // Links that are being tried, and their effect. The solver itself is only changed if they all hold.
 type Trial { links: Map<Int, List<Link>> = Map(), pushes: Map<Int, Push> = Map() }
-
-spec fn Trial.is_within(self, ranges: [Span]) -> Bool {
-  every edge, push in @pushes { is_within(ranges, edge, push.position) }
-}
 
 // A trial pushed an edge too far by `excess`, which would grow by `slope` with a length 1 longer.
 data Conflict { excess: Int, slope: Int }
@@ -64,6 +116,9 @@ pub fn Solver.new() -> Solver {
 pub fn Solver.add_edge(edit self, drawn: Int, range: Span) -> Int {
   require range.start <= range.end
   claim result == old @ranges.size and @ranges == old @ranges + [range]
+  claim every way: Arrangement {
+    @allows(way) == ((old self).allows(way) and range.start <= way.at(result) <= range.end)
+  }
 
   @drawn.push(drawn)
   @ranges.push(range)
@@ -78,8 +133,23 @@ pub fn Solver.drawn_length(self, measure: Measure) -> Int {
 
 // Keeps `to` at least `distance` past `from`, or returns false if it can't.
 pub fn Solver.keep_apart(edit self, from: Int, to: Int, distance: Int) -> Bool {
+  claim every way: Arrangement {
+    is_kept = way.at(to) >= way.at(from) + distance
+    @allows(way) == ((old self).allows(way) and is_kept == result)
+  }
+
+  claim if not result { identical(self, old self) }
+
   var trial = Trial {}
-  @try_link(edit trial, from, Link { to, distance }) catch _ { return false }
+  @try_link(edit trial, from, Link { to, distance }) catch _conflict {
+    prove every arrangement: Arrangement {
+      not Rival { arrangement, longer: 0 }.clears(_conflict)
+        and (not @allows(arrangement) or not Rival { arrangement, longer: 0 }.keeps_all(trial))
+    }
+
+    return false
+  }
+
   @accept(trial)
   true
 }
@@ -89,7 +159,21 @@ pub fn Solver.fix(edit self, measure: Measure, length: Int) -> Bool { @fix_all([
 
 // Gives all the measures exactly this length, or returns false if they can't all have it.
 pub fn Solver.fix_all(edit self, measures: [Measure], length: Int) -> Bool {
-  trial = @try_length(measures, length) catch _ { return false }
+  claim every way: Arrangement {
+    @allows(way) == ((old self).allows(way) and way.gives(measures, length) == result)
+  }
+
+  claim if not result { identical(self, old self) }
+
+  trial = @try_length(measures, length) catch _conflict {
+    prove every arrangement: Arrangement {
+      not Rival { arrangement, longer: 0 }.clears(_conflict)
+        and (not @allows(arrangement) or not arrangement.gives(measures, length))
+    }
+
+    return false
+  }
+
   @accept(trial)
   true
 }
@@ -97,9 +181,40 @@ pub fn Solver.fix_all(edit self, measures: [Measure], length: Int) -> Bool {
 // Gives all the measures one length, as near to `preferred` as can be, or returns false if there's
 // none that they can all have.
 pub fn Solver.equalize(edit self, measures: [Measure], preferred: Int) -> Bool {
+  claim @narrows(old self)
+  claim terminates
+  claim every way: Arrangement {
+    if @allows(way) { way.evens(measures) == result }
+  }
+
+  claim if not result { identical(self, old self) }
+
   var length = preferred
   loop {
+    // The length only ever moves away from the preferred one.
+    decreases (1 << 64) - (length - preferred).abs()
+    invariant identical(self, old self)
+    invariant every way: Arrangement {
+      if @allows(way) and way.evens(measures) and not measures.is_empty() {
+        (length <= preferred or way.length(measures[0]) >= length)
+          and (length >= preferred or way.length(measures[0]) <= length)
+      }
+    }
+
     trial = @try_length(measures, length) catch conflict {
+      prove not measures.is_empty() by {
+        prove @allows(Arrangement { edges: @positions })
+        prove not Rival { arrangement: Arrangement { edges: @positions }, longer: 0 }.clears(
+          conflict
+        )
+      }
+
+      prove every arrangement: Arrangement {
+        if @allows(arrangement) and arrangement.evens(measures) {
+          Rival { arrangement, longer: arrangement.length(measures[0]) - length }.clears(conflict)
+        }
+      }
+
       // A conflict rules out every length on one side of the one that would just clear it. So if it
       // points back toward the lengths that were ruled out before, there's none left.
       if conflict.slope == 0 or conflict.slope.sign() == (length - preferred).sign() {
@@ -117,7 +232,12 @@ pub fn Solver.equalize(edit self, measures: [Measure], preferred: Int) -> Bool {
 
 // Gives one measure the length nearest to `preferred` that it can have.
 pub fn Solver.settle(edit self, measure: Measure, preferred: Int) {
-  if not @equalize([measure], preferred) { panic("a measure can keep the length that it has") }
+  claim @narrows(old self)
+
+  is_settled = @equalize([measure], preferred)
+
+  // A measure can always keep the length that it has.
+  prove is_settled by { prove @allows(Arrangement { edges: @positions }) }
 }
 
 // Uses up what freedom is left to put the edges near where they were drawn, and returns their
@@ -126,22 +246,47 @@ pub fn Solver.settle(edit self, measure: Measure, preferred: Int) {
 pub fn Solver.finish(take self) -> List<Int> {
   claim result.size == old @ranges.size
   claim every edge, position in result { is_within(old @ranges, edge, position) }
+  claim (old self).allows(Arrangement { edges: result })
 
   leaders = @ties.labels(@ranges.size)
   latest_first = List.filled_by(@ranges.size, edge => edge).reversed()
   for _, tied in latest_first.group_by(edge => leaders[edge]) {
+    invariant @narrows(old self)
+
     shift = median(tied.map(edge => @drawn[edge] - @positions[edge]))
     @settle(Measure { from: origin, to: tied[0] }, @positions[tied[0]] + shift)
   }
 
+  prove @allows(Arrangement { edges: @positions })
   @positions
 }
 
 fn Solver.try_length(self, measures: [Measure], length: Int) -> Trial {
-  claim if succeeds { result.is_within(@ranges) }
+  claim if succeeds {
+    result.is_within(@ranges) and @will_settle(result, []) and @is_forced(result)
+  }
+
+  claim if succeeds {
+    every rival: Rival {
+      rival.keeps_all(result) == rival.arrangement.gives(measures, length + rival.longer)
+    }
+  }
+
+  claim if fails conflict {
+    conflict.excess > 0 and every rival: Rival {
+      if @allows(rival.arrangement) and rival.arrangement.gives(measures, length + rival.longer) {
+        rival.clears(conflict)
+      }
+    }
+  }
 
   var trial = Trial {}
-  for measure in measures {
+  for at, measure in measures {
+    invariant trial.is_within(@ranges), @will_settle(trial, []), @is_forced(trial)
+    invariant every rival: Rival {
+      rival.keeps_all(trial) == rival.arrangement.gives(measures[..at], length + rival.longer)
+    }
+
     distance = length + measure.extra
     @try_link(edit trial, measure.from, Link { to: measure.to, distance, slope: 1 })
     @try_link(edit trial, measure.to, Link { to: measure.from, distance: -distance, slope: -1 })
@@ -153,46 +298,130 @@ fn Solver.try_length(self, measures: [Measure], length: Int) -> Trial {
 // An edge that a link has to push, and by how much.
 data Step { edge: Int, push: Push, rise: Int }
 
-spec fn are_within(steps: Heap<Step>, ranges: [Span]) -> Bool {
-  every step in steps.items() { is_within(ranges, step.edge, step.push.position) }
-}
-
 fn rises_more(a: Step, b: Step) -> Bool { a.rise > b.rise }
 
 // Adds a link to the trial and follows its effect. A push only gets smaller as it's passed on, so
 // taking the largest first moves each edge once, as in Dijkstra's algorithm.
 fn Solver.try_link(self, edit trial: Trial, from: Int, link: Link) {
-  proved require trial.is_within(@ranges)
-  claim trial.is_within(@ranges)
+  require 0 <= from < @ranges.size and 0 <= link.to < @ranges.size
+  proved require trial.is_within(@ranges), @will_settle(trial, []), @is_forced(trial)
+  claim every rival: Rival {
+    rival.keeps_all(trial) == (rival.keeps_all(old trial) and rival.keeps(from, link))
+  }
 
+  claim if succeeds {
+    trial.is_within(@ranges) and @will_settle(trial, []) and @is_forced(trial)
+  }
+
+  claim if fails conflict {
+    conflict.excess > 0 and every rival: Rival {
+      if @allows(rival.arrangement) and rival.keeps_all(trial) { rival.clears(conflict) }
+    }
+  }
+
+  spec before = trial
   trial.links.get_or_insert(from, []).push(link)
+  prove trial.links_from(from) == before.links_from(from) + [link]
+  prove every rival: Rival {
+    rival.keeps_all(trial) == (rival.keeps_all(before) and rival.keeps(from, link))
+  }
+
   start = @place_in(trial, from)
+  prove every rival: Rival {
+    if @allows(rival.arrangement) and rival.keeps_all(trial) { rival.lead(from, start) >= 0 }
+  }
+
   var steps = Heap<Step>()
   @follow(trial, start, [link], edit steps)
-  while steps.pop(rises_more) is some(Step { edge, push, rise }) {
-    invariant are_within(steps, @ranges)
-    invariant trial.is_within(@ranges)
+  spec tried = trial
+  spec var queued = steps.items()
+  while steps.pop(rises_more) is some(step) {
+    decreases (trial.headroom(@positions, @ranges), steps.items().size)
+    invariant queued == steps.items(), identical(trial.links, tried.links)
+    invariant are_within(queued, @ranges), trial.is_within(@ranges)
+    invariant @will_settle(trial, queued)
+    invariant trial.position(@positions, from) == start.position
+    invariant every each in queued {
+      if each.edge == from { each.rise == each.push.position - start.position }
+    }
 
-    if push.position <= @place_in(trial, edge).position { continue }
+    invariant every rival: Rival {
+      if @allows(rival.arrangement) and rival.keeps_all(tried) {
+        rival.is_ahead_of(trial) and rival.leads_by(queued, rival.lead(from, start))
+      }
+    }
+
+    Step { edge, push, rise } = step
+    spec (earlier, left) = (trial, steps.items())
+    prove queued.has(step), every each in queued { each == step or left.has(each) }
+    prove every each in left { queued.has(each) }
+    prove every rival: Rival {
+      if @allows(rival.arrangement) and rival.keeps_all(tried) {
+        rival.lead(edge, push) >= rival.lead(from, start) >= 0
+          and rival.leads_by(left, rival.lead(from, start))
+          and (every next in @links[edge] { rival.keeps(edge, next) })
+          and every next in trial.links_from(edge) { rival.keeps(edge, next) }
+      }
+    }
+
+    if push.position <= @place_in(trial, edge).position {
+      proof step_is_taken(self, earlier, trial, queued, step, left)
+      spec queued = left
+      continue
+    }
+
     if edge == from {
       fail Conflict { excess: rise, slope: push.slope - start.slope }
     }
 
     trial.pushes[edge] = push
+    proof push_uses_headroom(earlier, trial, @positions, @ranges, edge)
     @follow(trial, push, @links[edge], edit steps)
     if trial.links.get(edge) is some(links) { @follow(trial, push, links, edit steps) }
+    proof step_is_taken(self, earlier, trial, queued, step, steps.items())
+    spec queued = steps.items()
   }
 }
 
 // A push out of range fails here, and not when its turn comes, since a track can have thousands of
 // members to go through.
 fn Solver.follow(self, trial: Trial, from: Push, links: [Link], edit steps: Heap<Step>) {
-  proved require trial.is_within(@ranges)
-  claim if are_within(old steps, @ranges) { are_within(steps, @ranges) }
+  proved require trial.is_within(@ranges), end_within(links, @ranges.size)
+  claim every step in old steps.items() { steps.items().has(step) }
+  claim every step in steps.items() {
+    (old steps.items()).has(step)
+      or (is_within(@ranges, step.edge, step.push.position)
+        and step.rise == step.push.position - trial.position(@positions, step.edge))
+  }
+
+  claim every rival: Rival {
+    every edge in 0..@ranges.size {
+      if every link in links { rival.keeps(edge, link) } {
+        every step in steps.items() {
+          (old steps.items()).has(step)
+            or rival.lead(step.edge, step.push) >= rival.lead(edge, from)
+        }
+      }
+    }
+  }
+
+  claim if succeeds {
+    trial.will_meet(@positions, steps.items(), from.position, links)
+  }
+
+  claim if fails conflict {
+    conflict.excess > 0 and every rival: Rival {
+      every edge in 0..@ranges.size {
+        if @allows(rival.arrangement)
+            and rival.lead(edge, from) >= 0
+            and every link in links { rival.keeps(edge, link) } {
+          rival.clears(conflict)
+        }
+      }
+    }
+  }
 
   for link in links {
-    invariant if are_within(old steps, @ranges) { are_within(steps, @ranges) }
-
     push = Push { position: from.position + link.distance, slope: from.slope + link.slope }
     rise = push.position - @place_in(trial, link.to).position
     if rise <= 0 { continue }
@@ -208,15 +437,40 @@ fn Solver.place_in(self, trial: Trial, edge: Int) -> Push {
 }
 
 fn Solver.accept(edit self, trial: Trial) {
-  proved require trial.is_within(@ranges)
+  proved require trial.is_within(@ranges), @will_settle(trial, []), @is_forced(trial)
+  claim every arrangement: Arrangement {
+    @allows(arrangement)
+      == ((old self).allows(arrangement) and Rival { arrangement, longer: 0 }.keeps_all(trial))
+  }
 
-  for edge, push in trial.pushes { @positions[edge] = push.position }
+  spec was = self
+  for edge, push in trial.pushes {
+    invariant @positions.size == was.positions.size
+    invariant every each, position in @positions {
+      position
+        == if _rest.has(each) { was.positions[each] } else { trial.position(was.positions, each) }
+    }
+
+    @positions[edge] = push.position
+  }
+
   for from, links in trial.links {
-    for link in links {
+    invariant @links.size == was.links.size
+    invariant every each, outgoing in @links {
+      outgoing
+        == was.links[each] + if _rest.has(each) { [] } else { settled(trial.links_from(each)) }
+    }
+
+    spec before = @links
+    for at, link in links {
+      invariant @links == before.with_item_at(from, before[from] + settled(links[..at]))
+
       @links[from].push(Link { ..link, slope: 0 })
 
       // Only the links of a length have a slope, and they come in pairs that hold both ways.
       if link.slope != 0 { _ = @ties.union(from, link.to) }
     }
   }
+
+  proof trial_is_accepted(was, trial, @positions, @links)
 }
