@@ -90,6 +90,8 @@ pub fn repeats(sketch: Sketch, slicing: Slicing) -> List<Bool> {
 // Leaves out the cuts that would go through a grid, so that it stays in one piece while a title or
 // a sidebar is cut from it. If that would leave no cut, they all stay.
 pub fn around_grids(sketch: Sketch, take slicing: Slicing) -> Slicing {
+  claim result.is_part_of(slicing) and result.cuts.is_empty() == slicing.cuts.is_empty()
+
   is_inside = repeats(sketch, slicing)
   outside = List.filled_by(slicing.cuts.size, at => at).filter(at => not is_inside[at])
   if outside.is_empty() { return slicing }

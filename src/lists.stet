@@ -1,7 +1,7 @@
 // Finds lists, such as a feed's posts or a carousel's cards, and the cuts that would split one.
 import ./geometry { Axis, Rect, are_alike, are_all_alike }
 import ./nesting { Sketch }
-import ./slicing { Cut, Slicing }
+import ./slicing { Cut, Slicing, are_in_order }
 
 // For each axis, a link from every box that's in a list to the next one, if there is one.
 pub type Lists { links: List<List<Link?>>, tolerance: Int }
@@ -113,12 +113,30 @@ fn line_up(a: Rect, b: Rect, axis: Axis, tolerance: Int) -> Bool {
 // if there are small boxes beside it.
 data Gap { list: ListId, from: Int, to: Int }
 
+spec fn Gap.is_cut_by(self, cuts: [Cut]) -> Bool {
+  any cut in cuts { @from < cut.at <= @to }
+}
+
+// Whether one of the slicing's cuts goes through a list.
+pub spec fn Lists.is_cut_in(self, slicing: Slicing, list: ListId) -> Bool {
+  @gaps_in(slicing) returns _
+    and any gap in @gaps_in(slicing) { gap.list == list and gap.is_cut_by(slicing.cuts) }
+}
+
 // The lists that `chosen`, which are among the slicing's cuts, would cut at only some gaps.
 pub fn Lists.split_by(self, slicing: Slicing, chosen: [Cut]) -> Set<ListId> {
+  claim if slicing.offers(chosen) {
+    every list in result { @is_cut_in(slicing, list) }
+  }
+
   if chosen.is_empty() or chosen.size == slicing.boxes.size - 1 { return Set() }
 
   var cut = Set<ListId>(), uncut = Set<ListId>()
   for gap in @gaps_in(slicing) {
+    invariant if slicing.offers(chosen) {
+      every list in cut { @is_cut_in(slicing, list) }
+    }
+
     if gap.cuts_among(chosen).is_empty() { uncut.add(gap.list) } else { cut.add(gap.list) }
   }
 
@@ -127,6 +145,10 @@ pub fn Lists.split_by(self, slicing: Slicing, chosen: [Cut]) -> Set<ListId> {
 
 // The lists that any cut through them would split, since a gap has no band or the bands are unlike.
 pub fn Lists.uneven_in(self, slicing: Slicing) -> Set<ListId> {
+  claim if slicing.is_in_order() {
+    every list in result { @is_cut_in(slicing, list) }
+  }
+
   var uneven = Set<ListId>()
   for list, gaps in @gaps_in(slicing).group_by(gap => gap.list) {
     widths = gaps.filter_map(gap => gap.cuts_among(slicing.cuts).map(cut => cut.gap).max())
@@ -138,12 +160,23 @@ pub fn Lists.uneven_in(self, slicing: Slicing) -> Set<ListId> {
 
 // Removes every cut that goes through one of these lists.
 pub fn Lists.close(self, edit slicing: Slicing, lists: Set<ListId>) {
+  claim slicing.is_part_of(old slicing) and slicing.cuts.size <= old slicing.cuts.size
+  claim if (old slicing).is_in_order() and any list in lists { @is_cut_in(old slicing, list) } {
+    slicing.cuts.size < old slicing.cuts.size
+  }
+
   if lists.is_empty() { return }
 
   var closed = Set<Int>()
-  for gap in @gaps_in(slicing) {
+  gaps = @gaps_in(slicing)
+  for done, gap in gaps {
+    invariant if slicing.is_in_order()
+        and gaps[..done].any(each => lists.has(each.list) and each.is_cut_by(slicing.cuts)) {
+      any cut in slicing.cuts { closed.has(cut.at) }
+    }
+
     if not lists.has(gap.list) { continue }
-    for cut in gap.cuts_among(slicing.cuts) { closed.add(cut.at) }
+    closed.extend(gap.cuts_among(slicing.cuts).map(cut => cut.at))
   }
 
   slicing.cuts.retain(cut => not closed.has(cut.at))
@@ -167,5 +200,10 @@ fn Lists.gaps_in(self, slicing: Slicing) -> List<Gap> {
 
 // The cuts that go through this gap.
 fn Gap.cuts_among(self, cuts: [Cut]) -> [Cut] {
+  claim if are_in_order(cuts) {
+    (every cut in result { cuts.has(cut) and @from < cut.at <= @to })
+      and result.is_empty() != @is_cut_by(cuts)
+  }
+
   cuts[cuts.partition_point(cut => cut.at <= @from)..cuts.partition_point(cut => cut.at <= @to)]
 }

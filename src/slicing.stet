@@ -9,10 +9,33 @@ pub data Cut { at: Int, gap: Int }
 // Some boxes in their order along an axis, and the places where they're cut into strips.
 pub data Slicing { axis: Axis, boxes: List<Int>, cuts: List<Cut> }
 
+pub spec fn are_in_order(cuts: [Cut]) -> Bool {
+  every later in 0..cuts.size {
+    every earlier in 0..later { cuts[earlier].at < cuts[later].at }
+  }
+}
+
+// Whether the cuts are in order, and each has boxes on both sides.
+pub spec fn Slicing.is_in_order(self) -> Bool {
+  are_in_order(@cuts) and every cut in @cuts { 0 < cut.at < @boxes.size }
+}
+
+// Whether these are some of its cuts, in order.
+pub spec fn Slicing.offers(self, chosen: [Cut]) -> Bool {
+  are_in_order(chosen) and every cut in chosen { @cuts.has(cut) }
+}
+
+// Whether it's the same as `wider` but for leaving out some cuts.
+pub spec fn Slicing.is_part_of(self, wider: Slicing) -> Bool {
+  @axis == wider.axis and @boxes == wider.boxes and (not wider.is_in_order() or wider.offers(@cuts))
+}
+
 // Makes every cut that misses all the boxes' cores. Sides that overlap by more than the tolerance
 // were meant to, as a badge overlaps an avatar, so they aren't cut even if they could be pulled
 // apart.
 pub fn Slicing.new(sketch: Sketch, unsorted: [Int], axis: Axis) -> Slicing {
+  claim result.axis == axis and is_permutation(result.boxes, unsorted) and result.is_in_order()
+
   boxes = unsorted.sorted_by(box => {
     core = sketch.cores[box].along(axis)
     (core.start, core.end, box)
@@ -43,6 +66,9 @@ pub fn Slicing.widest_gap(self) -> Int? { @cuts.map(cut => cut.gap).max() }
 // Keeps the cuts that are about as wide as the widest, so that boxes which are closer stay
 // together.
 pub fn Slicing.at_widest(self, tolerance: Int) -> Slicing {
+  claim result.is_part_of(self)
+  claim if tolerance >= 0 { result.cuts.is_empty() == @cuts.is_empty() }
+
   widest = @widest_gap() else return self
   Slicing { ..self, cuts: @cuts.filter(cut => are_alike(cut.gap, widest, tolerance)) }
 }

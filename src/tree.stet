@@ -104,11 +104,23 @@ fn cut_around_lists(
   take across: Slicing,
   take down: Slicing,
 ) -> Division {
+  proved require across.is_in_order(), down.is_in_order()
+  claim terminates
+
   usual = choose_cut(sketch, across, down)
   var to_close = lists.split_by(across, usual.across).union(lists.split_by(down, usual.down))
   if to_close.is_empty() { return usual }
 
   loop {
+    // Each pass closes at least one band.
+    decreases across.cuts.size + down.cuts.size
+    invariant across.is_in_order(), down.is_in_order()
+    invariant not to_close.is_empty()
+    invariant every list in to_close {
+      lists.is_cut_in(across, list) or lists.is_cut_in(down, list)
+    }
+
+    prove to_close.has(to_close.keys()[0])
     lists.close(edit across, to_close)
     lists.close(edit down, to_close)
     if across.cuts.is_empty() and down.cuts.is_empty() { return usual }
@@ -125,6 +137,9 @@ fn cut_around_lists(
 }
 
 fn choose_cut(sketch: Sketch, across: Slicing, down: Slicing) -> Division {
+  proved require across.is_in_order(), down.is_in_order()
+  claim across.offers(result.across) and down.offers(result.down)
+
   if grids.recognize(sketch, across, down) is some(grid) {
     return Division {
       kind: :grid(grid.columns),
