@@ -69,7 +69,7 @@ pub fn infer(boxes: [Rect], frame: Rect, tolerance: Int) -> Layout fails Invalid
       }
   }
 
-  // Each box has one node, and no other. This holds because it's checked on every call.
+  // Each box has one node, and no other.
   claim if succeeds {
     result.node_of_box.size == boxes.size
       and (every box, id in result.node_of_box {

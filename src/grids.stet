@@ -1,13 +1,17 @@
 // Recognizes grids, both where one is all there is and where it sits among other things.
 import ./geometry { Axis, Span, are_alike, are_all_alike }
 import ./nesting { Sketch }
-import ./slicing { Slicing }
+import ./slicing { Slicing, share_out }
 
 // The boxes of each cell, a row at a time. The last row may be short.
 pub data Grid { columns: Int, cells: List<List<Int>> }
 
 // Returns the grid that the widest cuts on both axes make, if its cells line up and repeat.
 pub fn recognize(sketch: Sketch, across: Slicing, down: Slicing) -> Grid? {
+  claim if down.is_in_order() and result is some(grid) {
+    share_out(grid.cells, down.boxes) and 2 <= grid.columns < grid.cells.size
+  }
+
   if across.cuts.is_empty() or down.cuts.is_empty() { return none }
 
   // Two grids side by side aren't one grid of two columns, though a sudoku is a grid of grids.
@@ -43,14 +47,48 @@ pub fn recognize(sketch: Sketch, across: Slicing, down: Slicing) -> Grid? {
 
 // Returns none if a cell is empty, unless it's at the end of the last row.
 fn cells_of(columns: [List<Int>], rows: [List<Int>]) -> List<List<Int>>? {
+  claim if result is some(cells) {
+    (every cell in cells { not cell.is_empty() })
+      and cells.sum(cell => cell.size) == rows.sum(row => row.size)
+      and (every box: Int {
+        cells.sum(cell => cell.count_of(box)) == rows.sum(row => row.count_of(box))
+      })
+      and (rows.size < 2 or rows[1].is_empty() or cells.size > columns.size)
+  }
+
   var column_of = Map<Int, Int>()
   for column, boxes in columns {
-    for box in boxes { column_of[box] = column }
+    invariant every _, found in column_of { 0 <= found < columns.size }
+
+    for box in boxes {
+      invariant every _, found in column_of { 0 <= found < columns.size }
+
+      column_of[box] = column
+    }
   }
 
   var cells = List<List<Int>>()
   for row, boxes in rows {
-    for box in boxes.sorted_by(box => column_of[box]) {
+    invariant every cell in cells { not cell.is_empty() }
+    invariant cells.sum(cell => cell.size) == rows[..row].sum(each => each.size)
+    invariant every box: Int {
+      cells.sum(cell => cell.count_of(box)) == rows[..row].sum(each => each.count_of(box))
+    }
+
+    invariant row < 2 or rows[1].is_empty() or cells.size > columns.size
+
+    spec before = cells
+    sorted = boxes.sorted_by(box => column_of[box])
+    for done, box in sorted {
+      invariant every cell in cells { not cell.is_empty() }
+      invariant cells.sum(cell => cell.size) == before.sum(cell => cell.size) + done
+      invariant every each: Int {
+        cells.sum(cell => cell.count_of(each))
+          == before.sum(cell => cell.count_of(each)) + sorted[..done].count_of(each)
+      }
+
+      invariant cells.size >= before.size and (row != 1 or done == 0 or cells.size > columns.size)
+
       at = row * columns.size + column_of[box]
       if at > cells.size { return none }
       if at == cells.size { cells.push([]) }

@@ -3,22 +3,41 @@ import ./geometry { Axis, Rect, Span }
 
 // The caller's boxes, with what's known about them before any cut is made. A box is named by its
 // position in `drawn`.
-pub data Sketch {
-  drawn: List<Rect>,
-  tolerance: Int,
+pub type Sketch {
+  pub readonly drawn: List<Rect>,
+  pub readonly tolerance: Int,
   // A box's core is what's left when as much as possible is shaved off it: up to the tolerance on
   // each side, but never its middle, nor the core of anything inside it. Nesting and cutting only
   // look at cores. So however sloppy the sketch, there's a way to make the tree true within the
   // tolerance, which is to shrink every box to its core.
-  cores: List<Rect>,
+  pub readonly cores: List<Rect>,
   // The boxes that are directly inside each box.
-  contents: List<List<Int>>,
-  outermost: List<Int>,
+  pub readonly contents: List<List<Int>>,
+  pub readonly outermost: List<Int>,
+  // The box that each is directly inside, or -1, and its place in order of size.
+  pub readonly parents: ProofOnly<List<Int>>,
+  pub readonly ranks: ProofOnly<List<Int>>,
+}
+  claim @tolerance >= 0
+  claim @drawn.size == @cores.size == @contents.size == @parents.size == @ranks.size
+  // Each box is listed just once, and no box is inside itself, however indirectly.
+  claim every box: Int { @outermost.count_of(box) == Int(@parents.get(box) == -1) }
+  claim lists_each_once(@contents, @parents)
+  claim every box, parent in @parents {
+    @ranks[box] < @drawn.size
+      and (parent == -1 or (0 <= parent < @ranks.size and @ranks[box] < @ranks[parent]))
+  }
+
+pub spec fn lists_each_once(contents: [List<Int>], parents: [Int]) -> Bool {
+  every parent, boxes in contents {
+    every box: Int { boxes.count_of(box) == Int(parents.get(box) == parent) }
+  }
 }
 
 // Puts each box in the smallest larger box that contains its core. Of two that are the same size,
 // the later one goes inside, as it would be painted on top.
 pub fn nest(drawn: [Rect], tolerance: Int) -> Sketch {
+  proved require tolerance >= 0
   claim result.drawn == drawn and result.tolerance == tolerance
 
   all = List.filled_by(drawn.size, box => box)
@@ -28,15 +47,28 @@ pub fn nest(drawn: [Rect], tolerance: Int) -> Sketch {
   var cores = drawn.map(rect => core_of(rect, tolerance))
   var contents = List.filled(drawn.size, List<Int>())
   var needs_parent = List.filled(drawn.size, false)
-  for parent in all.sorted_by(box => (drawn[box].width + drawn[box].height, -box)) {
+  by_size = all.sorted_by(box => (drawn[box].width + drawn[box].height, -box))
+  prove every box in 0..drawn.size { all[box] == box and by_size.has(box) }
+  spec ranks = all.map(box => by_size.find(box) else 0)
+  prove every box, rank in ranks { 0 <= rank < drawn.size and by_size[rank] == box }
+  prove every rank, box in by_size { 0 <= box < drawn.size and ranks[box] == rank }
+  spec var parents = all.map(_ => -1)
+  for rank, parent in by_size {
+    invariant is_nested_up_to(rank, ranks, parents, needs_parent),
+      lists_each_once(contents, parents)
+
     // Either list has every box that could be inside, so the shorter will do.
     across = starting_in(drawn[parent], by_left, :horizontal, drawn, tolerance)
     down = starting_in(drawn[parent], by_top, :vertical, drawn, tolerance)
     candidates = if across.size < down.size { across } else { down }
     for box in candidates {
+      invariant is_nested_up_to(rank, ranks, parents, needs_parent),
+        lists_each_once(contents, parents)
+
       if needs_parent[box] and drawn[parent].contains(cores[box]) {
         needs_parent[box] = false
         contents[parent].push(box)
+        spec parents = parents.with_item_at(box, parent)
         cores[parent] = cores[parent].hull(cores[box])
       }
     }
@@ -44,7 +76,26 @@ pub fn nest(drawn: [Rect], tolerance: Int) -> Sketch {
     needs_parent[parent] = true
   }
 
-  Sketch { drawn, tolerance, cores, contents, outermost: all.filter(box => needs_parent[box]) }
+  outermost = all.filter(box => needs_parent[box])
+  prove every box: Int { all.count_of(box) == Int(0 <= box < drawn.size) }
+  Sketch {
+    drawn,
+    tolerance,
+    cores,
+    contents,
+    outermost,
+    parents: proof_only(parents),
+    ranks: proof_only(ranks),
+  }
+}
+
+// Whether each of the smallest boxes is in a larger one or still needs a parent.
+spec fn is_nested_up_to(count: Int, ranks: [Int], parents: [Int], needs_parent: [Bool]) -> Bool {
+  ranks.size == parents.size == needs_parent.size and every box, parent in parents {
+    needs_parent[box] == (ranks[box] < count and parent == -1)
+      and (parent == -1
+        or (0 <= parent < ranks.size and ranks[box] < ranks[parent] and ranks[box] < count))
+  }
 }
 
 // The part of `sorted` whose boxes start inside `outer` on this axis, or sloppily just before it.

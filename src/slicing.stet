@@ -73,14 +73,33 @@ pub fn Slicing.at_widest(self, tolerance: Int) -> Slicing {
   Slicing { ..self, cuts: @cuts.filter(cut => are_alike(cut.gap, widest, tolerance)) }
 }
 
+// Whether the parts have each of the boxes just once between them, and none is empty.
+pub spec fn share_out(parts: [List<Int>], boxes: [Int]) -> Bool {
+  (every part in parts { not part.is_empty() })
+    and parts.sum(part => part.size) == boxes.size
+    and every box: Int { parts.sum(part => part.count_of(box)) == boxes.count_of(box) }
+}
+
 // The boxes between one cut and the next.
 pub fn Slicing.strips(self) -> List<List<Int>> {
+  claim result.size == @cuts.size + 1
+  claim if @is_in_order() and not @boxes.is_empty() { share_out(result, @boxes) }
+
   var strips = List<List<Int>>(), from = 0
-  for cut in @cuts {
+  for done, cut in @cuts {
+    invariant strips.size == done and from == if done == 0 { 0 } else { @cuts[done - 1].at }
+    invariant 0 <= from <= @boxes.size
+    invariant if @is_in_order() { share_out(strips, @boxes[..from]) }
+
+    prove if from <= cut.at <= @boxes.size {
+      @boxes[..cut.at] == @boxes[..from] + @boxes[from..cut.at]
+    }
+
     strips.push(copy @boxes[from..cut.at])
     from = cut.at
   }
 
+  prove @boxes == @boxes[..from] + @boxes[from..]
   strips.push(copy @boxes[from..])
   strips
 }

@@ -1,9 +1,11 @@
 // Decides the shape of the tree: what's grouped with what, and how.
+part proofs/tree
+
 import ./geometry { Axis }
 import ./grids
 import ./lists { Lists }
 import ./nesting { Sketch }
-import ./slicing { Cut, Slicing }
+import ./slicing { Cut, Slicing, share_out }
 
 pub type Kind =
   // The root. Its one child is all that was drawn, if anything was.
@@ -26,6 +28,18 @@ pub data Branch { kind: Kind, children: List<Int> = [] }
 // A branch's kind, the boxes that make up each of its children, and the cuts between them.
 data Division { kind: Kind, parts: List<List<Int>>, across: List<Cut> = [], down: List<Cut> = [] }
 
+// Whether these parts are what a branch of this kind can make of its boxes.
+pub spec fn divides(kind: Kind, sketch: Sketch, boxes: [Int], parts: [List<Int>]) -> Bool {
+  match kind {
+    :frame => false
+    :box(box) => boxes == [box]
+      and sketch.contents.get(box) is some(inside)
+      and parts == if inside.is_empty() { [] } else { [inside] }
+    :grid(columns) => share_out(parts, boxes) and 2 <= columns < parts.size
+    :row | :column | :rigid => share_out(parts, boxes) and parts.size >= 2
+  }
+}
+
 // Returns the branches in reading order, with the frame first and each parent before its children.
 // It keeps its own stack, since a sketch can be nested deeper than calls can.
 pub fn build(sketch: Sketch) -> List<Branch> {
@@ -37,12 +51,28 @@ pub fn build(sketch: Sketch) -> List<Branch> {
 
   claim every id in 1..result.size { result.sum(branch => branch.children.count_of(id)) == 1 }
 
+  // Each box has one branch, and no other.
+  claim has_each_box_once(result, sketch.drawn.size)
+  claim terminates
+
   lists = Lists(sketch)
   var branches: List<Branch> = [Branch { kind: :frame }]
   var pending = List<(Int, List<Int>)>()
+  spec var homes = sketch.drawn.map(_ => 0)
   if not sketch.outermost.is_empty() { pending.push((0, sketch.outermost)) }
 
   while pending.pop() is some((parent, boxes)) {
+    decreases (homes.count(home => home == 0), pending.sum(entry => 2 * entry.1.size - 1))
+    invariant every entry in pending { not entry.1.is_empty() }
+    invariant homes.size == sketch.drawn.size and is_counted(sketch, homes, pending)
+    invariant every box, home in homes {
+      home == 0 or (0 < home < branches.size and branches[home].kind == :box(box))
+    }
+
+    invariant every id, branch in branches {
+      if branch.kind is :box(box) { id > 0 and homes.get(box) == id }
+    }
+
     invariant every id: Int {
       branches.sum(branch => branch.children.count_of(id))
         == if 1 <= id < branches.size { 1 } else { 0 }
@@ -52,36 +82,72 @@ pub fn build(sketch: Sketch) -> List<Branch> {
     id = branches.size
     branches[parent].children.push(id)
     branches.push(Branch { kind })
-    for part in reverse parts { pending.push((id, part)) }
+    spec (waiting, had) = (pending, homes)
+    for at, part in reverse parts {
+      invariant every entry in pending { not entry.1.is_empty() }
+      invariant pending.sum(entry => 2 * entry.1.size - 1)
+        == waiting.sum(entry => 2 * entry.1.size - 1)
+          + 2 * parts[at..].sum(each => each.size)
+          - (parts.size - at)
+      invariant every box: Int {
+        pending.sum(entry => entry.1.count_of(box))
+          == waiting.sum(entry => entry.1.count_of(box))
+            + parts[at..].sum(each => each.count_of(box))
+      }
+
+      pending.push((id, part))
+    }
+
+    prove if kind is :box(box) { homes[box] == 0 } by {
+      prove waiting.sum(entry => entry.1.count_of(boxes[0])) >= 0
+    }
+
+    spec homes = if kind is :box(box) { homes.with_item_at(box, id) } else { homes }
   }
+
+  prove every box in 0..homes.size { homes[box] > 0 } by { has_a_home(sketch, homes, box) }
+  prove every box in 0..homes.size { branches[homes[box]].kind == :box(box) }
 
   branches
 }
 
-// Returns the branch of each box. It panics rather than let a tree out that has lost or repeated
-// one.
+pub spec fn has_each_box_once(branches: [Branch], count: Int) -> Bool {
+  (every box in 0..count {
+    any branch in branches { branch.kind is :box(found) and found == box }
+  })
+    and every id, branch in branches {
+      if branch.kind is :box(box) {
+        0 <= box < count and every other in 0..id { branches[other].kind != branch.kind }
+      }
+    }
+}
+
+// Returns the branch of each box.
 pub fn locate_boxes(branches: [Branch], count: Size) -> List<Int> {
+  proved require has_each_box_once(branches, count)
+  claim never panics
   claim result.size == count
   claim every box, id in result { 0 <= id < branches.size and branches[id].kind == :box(box) }
   claim every id, branch in branches {
     if branch.kind is :box(box) { 0 <= box < count and result[box] == id }
   }
 
-  var found = List<Int?>.filled(count, none)
+  var found = List.filled(count, 0)
   for id, branch in branches {
     invariant every earlier in 0..id {
-      if branches[earlier].kind is :box(box) { 0 <= box < count and found[box] == earlier }
+      if branches[earlier].kind is :box(box) { found[box] == earlier }
     }
 
-    :box(box) = branch.kind else continue
-    if found[box] is not none { panic("no box is in the tree twice") }
-    found[box] = id
+    if branch.kind is :box(box) { found[box] = id }
   }
 
-  found.map(id => id else panic("every box is in the tree"))
+  found
 }
 
 fn divide(sketch: Sketch, lists: Lists, boxes: [Int]) -> Division {
+  proved require not boxes.is_empty()
+  claim divides(result.kind, sketch, boxes, result.parts)
+
   if boxes is [box] {
     contents = sketch.contents[box]
     return Division { kind: :box(box), parts: if contents.is_empty() { [] } else { [contents] } }
@@ -90,6 +156,7 @@ fn divide(sketch: Sketch, lists: Lists, boxes: [Int]) -> Division {
   across = Slicing(sketch, boxes, :horizontal)
   down = Slicing(sketch, boxes, :vertical)
   if across.cuts.is_empty() and down.cuts.is_empty() {
+    proof singles_share_out(boxes.sorted())
     return Division { kind: :rigid, parts: boxes.sorted().map(box => [box]) }
   }
 
@@ -104,7 +171,9 @@ fn cut_around_lists(
   take across: Slicing,
   take down: Slicing,
 ) -> Division {
-  proved require across.is_in_order(), down.is_in_order()
+  proved require can_be_cut(across, down)
+  claim result.kind is :row | :column | :grid(_)
+    and divides(result.kind, sketch, across.boxes, result.parts)
   claim terminates
 
   usual = choose_cut(sketch, across, down)
@@ -114,7 +183,7 @@ fn cut_around_lists(
   loop {
     // Each pass closes at least one band.
     decreases across.cuts.size + down.cuts.size
-    invariant across.is_in_order(), down.is_in_order()
+    invariant across.is_part_of(old across), down.is_part_of(old down)
     invariant not to_close.is_empty()
     invariant every list in to_close {
       lists.is_cut_in(across, list) or lists.is_cut_in(down, list)
@@ -137,7 +206,9 @@ fn cut_around_lists(
 }
 
 fn choose_cut(sketch: Sketch, across: Slicing, down: Slicing) -> Division {
-  proved require across.is_in_order(), down.is_in_order()
+  proved require can_be_cut(across, down)
+  claim result.kind is :row | :column | :grid(_)
+    and divides(result.kind, sketch, across.boxes, result.parts)
   claim across.offers(result.across) and down.offers(result.down)
 
   if grids.recognize(sketch, across, down) is some(grid) {

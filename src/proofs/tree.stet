@@ -1,0 +1,34 @@
+// What's true of the tree while it's being built.
+part of tree
+
+// Whether a box's turn has come, because it's outermost or its parent has a branch.
+spec fn is_due(sketch: Sketch, homes: [Int], box: Int) -> Bool {
+  sketch.parents.get(box) is some(parent) and (parent == -1 or (homes.get(parent) else 0) > 0)
+}
+
+// A box that's due is waiting just once or has a branch, and any other has neither.
+spec fn is_counted(sketch: Sketch, homes: [Int], pending: [(Int, List<Int>)]) -> Bool {
+  every box: Int {
+    pending.sum(entry => entry.1.count_of(box)) + Int((homes.get(box) else 0) > 0)
+      == Int(is_due(sketch, homes, box))
+  }
+}
+
+// When nothing is waiting, each box has a branch, since its parent has.
+proof fn has_a_home(sketch: Sketch, homes: [Int], box: Int) {
+  require 0 <= box < homes.size == sketch.drawn.size, is_counted(sketch, homes, [])
+  decreases sketch.drawn.size - sketch.ranks[box]
+  claim homes[box] > 0
+
+  if sketch.parents[box] >= 0 { has_a_home(sketch, homes, sketch.parents[box]) }
+}
+
+// Whether these are the same boxes on each axis, with a cut on at least one.
+spec fn can_be_cut(across: Slicing, down: Slicing) -> Bool {
+  across.is_in_order()
+    and down.is_in_order()
+    and is_permutation(across.boxes, down.boxes)
+    and not (across.cuts.is_empty() and down.cuts.is_empty())
+}
+
+proof fn singles_share_out(boxes: [Int]) { claim share_out(boxes.map(box => [box]), boxes) }
