@@ -110,7 +110,7 @@ pub fn infer(boxes: [Rect], frame: Rect, tolerance: Int) -> Layout fails Invalid
   vertical = anchoring.place_all(branches, down, :vertical, tolerance)
 
   placed = List.filled_by(branches.size, id => {
-    Branch { kind, children } = branches[id]
+    Branch { kind, children, boxes: _ } = branches[id]
     Node { kind, children, horizontal: horizontal[id], vertical: vertical[id] }
   })
 

@@ -29,6 +29,22 @@ pub fn Rect.along(self, axis: Axis) -> Span {
   }
 }
 
+// A rectangle's edges for claims, where they can't overflow.
+pub spec fn start_of(rect: Rect, axis: Axis) -> Int {
+  if axis is :horizontal { rect.x } else { rect.y }
+}
+
+pub spec fn end_of(rect: Rect, axis: Axis) -> Int {
+  if axis is :horizontal { rect.x + rect.width } else { rect.y + rect.height }
+}
+
+pub spec fn is_inside(inner: Rect, outer: Rect) -> Bool {
+  outer.x <= inner.x
+    and outer.y <= inner.y
+    and inner.x + inner.width <= outer.x + outer.width
+    and inner.y + inner.height <= outer.y + outer.height
+}
+
 pub fn Rect.contains(self, inner: Rect) -> Bool {
   @along(:horizontal).contains(inner.along(:horizontal))
     and @along(:vertical).contains(inner.along(:vertical))

@@ -1,15 +1,35 @@
 // Recognizes grids, both where one is all there is and where it sits among other things.
 import ./geometry { Axis, Span, are_alike, are_all_alike }
 import ./nesting { Sketch }
-import ./slicing { Slicing, share_out }
+import ./slicing { Slicing, all_come_before, come_in_turn, share_out }
 
 // The boxes of each cell, a row at a time. The last row may be short.
 pub data Grid { columns: Int, cells: List<List<Int>> }
+
+// Whether the cores in each cell come before those in every later column and every later row.
+pub spec fn are_cut_apart(
+  sketch: Sketch,
+  cells: [List<Int>],
+  columns: Int,
+  across: Axis,
+  down: Axis,
+) -> Bool {
+  columns > 0 and every a, first in cells {
+    every b, second in cells {
+      (a % columns >= b % columns or all_come_before(sketch, first, second, across))
+        and (a / columns >= b / columns or all_come_before(sketch, first, second, down))
+    }
+  }
+}
 
 // Returns the grid that the widest cuts on both axes make, if its cells line up and repeat.
 pub fn recognize(sketch: Sketch, across: Slicing, down: Slicing) -> Grid? {
   claim if down.is_in_order() and result is some(grid) {
     share_out(grid.cells, down.boxes) and 2 <= grid.columns < grid.cells.size
+  }
+
+  claim if across.is_clean(sketch) and down.is_clean(sketch) and result is some(grid) {
+    are_cut_apart(sketch, grid.cells, grid.columns, across.axis, down.axis)
   }
 
   if across.cuts.is_empty() or down.cuts.is_empty() { return none }
@@ -20,6 +40,12 @@ pub fn recognize(sketch: Sketch, across: Slicing, down: Slicing) -> Grid? {
   columns = across.at_widest(sketch.tolerance).strips()
   rows = down.at_widest(sketch.tolerance).strips()
   cells = try cells_of(columns, rows)
+  proof if across.is_clean(sketch) and down.is_clean(sketch) {
+    prove across.at_widest(sketch.tolerance).is_clean(sketch)
+    prove down.at_widest(sketch.tolerance).is_clean(sketch)
+    strips_cut_cells_apart(sketch, cells, columns, rows, across.axis, down.axis)
+  }
+
   for column in 0..columns.size {
     var spans = List<Span>()
     for at in column..cells.size by columns.size {
@@ -45,8 +71,37 @@ pub fn recognize(sketch: Sketch, across: Slicing, down: Slicing) -> Grid? {
   if repeats { Grid { columns: columns.size, cells } } else { none }
 }
 
+// Whether each cell's boxes are in its column and its row.
+spec fn are_in_place(cells: [List<Int>], columns: [List<Int>], rows: [List<Int>]) -> Bool {
+  every at, cell in cells {
+    every box in cell { is_in_place(box, at, columns, rows) }
+  }
+}
+
+spec fn is_in_place(box: Int, at: Int, columns: [List<Int>], rows: [List<Int>]) -> Bool {
+  not columns.is_empty()
+    and columns.get(at % columns.size) is some(column)
+    and column.has(box)
+    and rows.get(at / columns.size) is some(row)
+    and row.has(box)
+}
+
+proof fn strips_cut_cells_apart(
+  sketch: Sketch,
+  cells: [List<Int>],
+  columns: [List<Int>],
+  rows: [List<Int>],
+  across: Axis,
+  down: Axis,
+) {
+  require not columns.is_empty(), are_in_place(cells, columns, rows)
+  require come_in_turn(sketch, columns, across), come_in_turn(sketch, rows, down)
+  claim are_cut_apart(sketch, cells, columns.size, across, down)
+}
+
 // Returns none if a cell is empty, unless it's at the end of the last row.
 fn cells_of(columns: [List<Int>], rows: [List<Int>]) -> List<List<Int>>? {
+  claim if result is some(cells) { are_in_place(cells, columns, rows) }
   claim if result is some(cells) {
     (every cell in cells { not cell.is_empty() })
       and cells.sum(cell => cell.size) == rows.sum(row => row.size)
@@ -58,10 +113,14 @@ fn cells_of(columns: [List<Int>], rows: [List<Int>]) -> List<List<Int>>? {
 
   var column_of = Map<Int, Int>()
   for column, boxes in columns {
-    invariant every _, found in column_of { 0 <= found < columns.size }
+    invariant every each, found in column_of {
+      0 <= found < columns.size and columns[found].has(each)
+    }
 
     for box in boxes {
-      invariant every _, found in column_of { 0 <= found < columns.size }
+      invariant every each, found in column_of {
+        0 <= found < columns.size and columns[found].has(each)
+      }
 
       column_of[box] = column
     }
@@ -69,7 +128,7 @@ fn cells_of(columns: [List<Int>], rows: [List<Int>]) -> List<List<Int>>? {
 
   var cells = List<List<Int>>()
   for row, boxes in rows {
-    invariant every cell in cells { not cell.is_empty() }
+    invariant are_in_place(cells, columns, rows), every cell in cells { not cell.is_empty() }
     invariant cells.sum(cell => cell.size) == rows[..row].sum(each => each.size)
     invariant every box: Int {
       cells.sum(cell => cell.count_of(box)) == rows[..row].sum(each => each.count_of(box))
@@ -80,7 +139,7 @@ fn cells_of(columns: [List<Int>], rows: [List<Int>]) -> List<List<Int>>? {
     spec before = cells
     sorted = boxes.sorted_by(box => column_of[box])
     for done, box in sorted {
-      invariant every cell in cells { not cell.is_empty() }
+      invariant are_in_place(cells, columns, rows), every cell in cells { not cell.is_empty() }
       invariant cells.sum(cell => cell.size) == before.sum(cell => cell.size) + done
       invariant every each: Int {
         cells.sum(cell => cell.count_of(each))
@@ -90,6 +149,8 @@ fn cells_of(columns: [List<Int>], rows: [List<Int>]) -> List<List<Int>>? {
       invariant cells.size >= before.size and (row != 1 or done == 0 or cells.size > columns.size)
 
       at = row * columns.size + column_of[box]
+      prove at / columns.size == row and at % columns.size == column_of[box]
+      prove is_in_place(box, at, columns, rows)
       if at > cells.size { return none }
       if at == cells.size { cells.push([]) }
       cells[at].push(box)

@@ -1,5 +1,5 @@
 // Finds which box is inside which.
-import ./geometry { Axis, Rect, Span }
+import ./geometry { Axis, Rect, Span, end_of, is_inside, start_of }
 
 // The caller's boxes, with what's known about them before any cut is made. A box is named by its
 // position in `drawn`.
@@ -27,6 +27,7 @@ pub type Sketch {
     @ranks[box] < @drawn.size
       and (parent == -1 or (0 <= parent < @ranks.size and @ranks[box] < @ranks[parent]))
   }
+  claim are_cores(@cores, @drawn, @tolerance) and nest_in(@cores, @parents)
 
 pub spec fn lists_each_once(contents: [List<Int>], parents: [Int]) -> Bool {
   every parent, boxes in contents {
@@ -34,10 +35,37 @@ pub spec fn lists_each_once(contents: [List<Int>], parents: [Int]) -> Bool {
   }
 }
 
+pub spec fn is_core(core: Rect, drawn: Rect, tolerance: Int) -> Bool {
+  core.width.sign() == drawn.width.sign() >= 0
+    and core.height.sign() == drawn.height.sign() >= 0
+    and 0 <= core.x - drawn.x <= tolerance
+    and 0 <= core.y - drawn.y <= tolerance
+    and 0 <= end_of(drawn, :horizontal) - end_of(core, :horizontal) <= tolerance
+    and 0 <= end_of(drawn, :vertical) - end_of(core, :vertical) <= tolerance
+}
+
+pub spec fn are_cores(cores: [Rect], drawn: [Rect], tolerance: Int) -> Bool {
+  cores.size == drawn.size and every box, core in cores { is_core(core, drawn[box], tolerance) }
+}
+
+// Whether each core is inside its parent's.
+pub spec fn nest_in(cores: [Rect], parents: [Int]) -> Bool {
+  cores.size == parents.size and every box, parent in parents {
+    if cores.get(parent) is some(outer) { is_inside(cores[box], outer) }
+  }
+}
+
+// Whether the first box's core ends no later than the second's starts.
+pub spec fn Sketch.is_before(self, first: Int, second: Int, axis: Axis) -> Bool {
+  @cores.get(first) is some(a)
+    and @cores.get(second) is some(b)
+    and end_of(a, axis) <= start_of(b, axis)
+}
+
 // Puts each box in the smallest larger box that contains its core. Of two that are the same size,
 // the later one goes inside, as it would be painted on top.
 pub fn nest(drawn: [Rect], tolerance: Int) -> Sketch {
-  proved require tolerance >= 0
+  proved require tolerance >= 0, every rect in drawn { rect.width >= 0 and rect.height >= 0 }
   claim result.drawn == drawn and result.tolerance == tolerance
 
   all = List.filled_by(drawn.size, box => box)
@@ -56,6 +84,7 @@ pub fn nest(drawn: [Rect], tolerance: Int) -> Sketch {
   for rank, parent in by_size {
     invariant is_nested_up_to(rank, ranks, parents, needs_parent),
       lists_each_once(contents, parents)
+    invariant are_cores(cores, drawn, tolerance), nest_in(cores, parents)
 
     // Either list has every box that could be inside, so the shorter will do.
     across = starting_in(drawn[parent], by_left, :horizontal, drawn, tolerance)
@@ -64,6 +93,7 @@ pub fn nest(drawn: [Rect], tolerance: Int) -> Sketch {
     for box in candidates {
       invariant is_nested_up_to(rank, ranks, parents, needs_parent),
         lists_each_once(contents, parents)
+      invariant are_cores(cores, drawn, tolerance), nest_in(cores, parents)
 
       if needs_parent[box] and drawn[parent].contains(cores[box]) {
         needs_parent[box] = false

@@ -1,5 +1,5 @@
 // Finds the empty bands that run right through a set of boxes.
-import ./geometry { Axis, are_alike }
+import ./geometry { Axis, are_alike, end_of, start_of }
 import ./nesting { Sketch }
 
 // A cut falls just before the box at position `at`. Its gap is the width of the band as drawn,
@@ -20,6 +20,15 @@ pub spec fn Slicing.is_in_order(self) -> Bool {
   are_in_order(@cuts) and every cut in @cuts { 0 < cut.at < @boxes.size }
 }
 
+// Whether each cut misses every core.
+pub spec fn Slicing.is_clean(self, sketch: Sketch) -> Bool {
+  @is_in_order() and every cut in @cuts {
+    every before in 0..cut.at {
+      every after in cut.at..@boxes.size { sketch.is_before(@boxes[before], @boxes[after], @axis) }
+    }
+  }
+}
+
 // Whether these are some of its cuts, in order.
 pub spec fn Slicing.offers(self, chosen: [Cut]) -> Bool {
   are_in_order(chosen) and every cut in chosen { @cuts.has(cut) }
@@ -34,7 +43,7 @@ pub spec fn Slicing.is_part_of(self, wider: Slicing) -> Bool {
 // were meant to, as a badge overlaps an avatar, so they aren't cut even if they could be pulled
 // apart.
 pub fn Slicing.new(sketch: Sketch, unsorted: [Int], axis: Axis) -> Slicing {
-  claim result.axis == axis and is_permutation(result.boxes, unsorted) and result.is_in_order()
+  claim result.axis == axis and is_permutation(result.boxes, unsorted) and result.is_clean(sketch)
 
   boxes = unsorted.sorted_by(box => {
     core = sketch.cores[box].along(axis)
@@ -47,8 +56,19 @@ pub fn Slicing.new(sketch: Sketch, unsorted: [Int], axis: Axis) -> Slicing {
     next_starts[at - 1] = min(next_starts[at - 1], next_starts[at])
   }
 
+  prove every box in boxes { 0 <= box < sketch.cores.size }
+  prove every later in 0..boxes.size {
+    every earlier in 0..later {
+      start_of(sketch.cores[boxes[earlier]], axis) <= start_of(sketch.cores[boxes[later]], axis)
+    }
+  }
+
   var cuts = List<Cut>(), core_end = Int.min_value(), drawn_end = Int.min_value()
   for at, box in boxes {
+    invariant every cut in cuts { cut.at < at }
+    invariant Slicing { axis, boxes, cuts }.is_clean(sketch)
+    invariant every before in 0..at { end_of(sketch.cores[boxes[before]], axis) <= core_end }
+
     core = sketch.cores[box].along(axis)
     if at > 0 and core_end <= core.start and drawn_end <= next_starts[at] + sketch.tolerance {
       cuts.push(Cut { at, gap: next_starts[at] - drawn_end })
@@ -80,15 +100,43 @@ pub spec fn share_out(parts: [List<Int>], boxes: [Int]) -> Bool {
     and every box: Int { parts.sum(part => part.count_of(box)) == boxes.count_of(box) }
 }
 
+// Whether the cores of each part all come before those of every later one.
+pub spec fn come_in_turn(sketch: Sketch, parts: [List<Int>], axis: Axis) -> Bool {
+  every later in 0..parts.size {
+    every earlier in 0..later { all_come_before(sketch, parts[earlier], parts[later], axis) }
+  }
+}
+
+pub spec fn all_come_before(sketch: Sketch, firsts: [Int], seconds: [Int], axis: Axis) -> Bool {
+  every first in firsts {
+    every second in seconds { sketch.is_before(first, second, axis) }
+  }
+}
+
+spec fn Slicing.start_of_strip(self, strip: Int) -> Int {
+  if strip <= 0 { 0 } else if strip <= @cuts.size { @cuts[strip - 1].at } else { @boxes.size }
+}
+
+spec fn Slicing.has_strips(self, strips: [List<Int>]) -> Bool {
+  every at, strip in strips {
+    (from, to) = (@start_of_strip(at), @start_of_strip(at + 1))
+    0 <= from <= to <= @boxes.size and strip == @boxes[from..to]
+  }
+}
+
 // The boxes between one cut and the next.
 pub fn Slicing.strips(self) -> List<List<Int>> {
   claim result.size == @cuts.size + 1
   claim if @is_in_order() and not @boxes.is_empty() { share_out(result, @boxes) }
+  claim @has_strips(result)
+  claim every sketch: Sketch {
+    if @is_clean(sketch) { come_in_turn(sketch, result, @axis) }
+  }
 
   var strips = List<List<Int>>(), from = 0
   for done, cut in @cuts {
     invariant strips.size == done and from == if done == 0 { 0 } else { @cuts[done - 1].at }
-    invariant 0 <= from <= @boxes.size
+    invariant 0 <= from <= @boxes.size and @has_strips(strips)
     invariant if @is_in_order() { share_out(strips, @boxes[..from]) }
 
     prove if from <= cut.at <= @boxes.size {

@@ -5,7 +5,7 @@ import ./geometry { Axis }
 import ./grids
 import ./lists { Lists }
 import ./nesting { Sketch }
-import ./slicing { Cut, Slicing, share_out }
+import ./slicing { Cut, Slicing, all_come_before, share_out }
 
 pub type Kind =
   // The root. Its one child is all that was drawn, if anything was.
@@ -23,10 +23,25 @@ pub type Kind =
   | rigid
 
 // A node before it has been measured. Its children are positions in the list of branches.
-pub data Branch { kind: Kind, children: List<Int> = [] }
+pub data Branch {
+  kind: Kind,
+  children: List<Int> = [],
+  // The boxes that it's made of, without what's nested in them.
+  boxes: ProofOnly<List<Int>> = proof_only([]),
+}
 
 // A branch's kind, the boxes that make up each of its children, and the cuts between them.
 data Division { kind: Kind, parts: List<List<Int>>, across: List<Cut> = [], down: List<Cut> = [] }
+
+// Which track the child at this position is in. Tracks lie one after another on the axis.
+pub spec fn lane_of(kind: Kind, axis: Axis, at: Int) -> Int {
+  match (kind, axis) {
+    (:row, :horizontal) | (:column, :vertical) => at
+    (:grid(columns), :horizontal) if columns > 0 => at % columns
+    (:grid(columns), :vertical) if columns > 0 => at / columns
+    else => 0
+  }
+}
 
 // Whether these parts are what a branch of this kind can make of its boxes.
 pub spec fn divides(kind: Kind, sketch: Sketch, boxes: [Int], parts: [List<Int>]) -> Bool {
@@ -35,8 +50,47 @@ pub spec fn divides(kind: Kind, sketch: Sketch, boxes: [Int], parts: [List<Int>]
     :box(box) => boxes == [box]
       and sketch.contents.get(box) is some(inside)
       and parts == if inside.is_empty() { [] } else { [inside] }
-    :grid(columns) => share_out(parts, boxes) and 2 <= columns < parts.size
-    :row | :column | :rigid => share_out(parts, boxes) and parts.size >= 2
+    :rigid => share_out(parts, boxes) and parts.size >= 2 and every part in parts { part.size == 1 }
+    :row | :column | :grid(_) => share_out(parts, boxes)
+      and parts.size >= 2
+      and (if kind is :grid(columns) { 2 <= columns < parts.size } else { true })
+      and miss_the_cores(kind, sketch, parts, :horizontal)
+      and miss_the_cores(kind, sketch, parts, :vertical)
+  }
+}
+
+// Whether the cuts between a group's tracks miss the cores of its boxes.
+pub spec fn miss_the_cores(kind: Kind, sketch: Sketch, parts: [List<Int>], axis: Axis) -> Bool {
+  every a, first in parts {
+    every b, second in parts {
+      if lane_of(kind, axis, a) < lane_of(kind, axis, b) {
+        all_come_before(sketch, first, second, axis)
+      }
+    }
+  }
+}
+
+// Whether the frame is first, and no branch has two parents or comes before its own.
+pub spec fn is_tree(branches: [Branch]) -> Bool {
+  not branches.is_empty() and every id, branch in branches {
+    (branch.kind is :frame) == (id == 0)
+      and (every at, child in branch.children {
+        id < child < branches.size
+          and (every earlier in 0..at { branch.children[earlier] < child })
+          and every other in 0..id { not branches[other].children.has(child) }
+      })
+  }
+}
+
+// The boxes of each of a branch's children.
+pub spec fn parts_of(branches: [Branch], branch: Branch) -> [List<Int>] {
+  branch.children.map(child => if branches.get(child) is some(found) { found.boxes } else { [] })
+}
+
+// Whether it's a tree in which each branch divides its boxes among its children.
+pub spec fn is_cut_from(branches: [Branch], sketch: Sketch) -> Bool {
+  is_tree(branches) and every id, branch in branches {
+    id == 0 or divides(branch.kind, sketch, branch.boxes, parts_of(branches, branch))
   }
 }
 
@@ -53,17 +107,22 @@ pub fn build(sketch: Sketch) -> List<Branch> {
 
   // Each box has one branch, and no other.
   claim has_each_box_once(result, sketch.drawn.size)
+  claim is_cut_from(result, sketch)
   claim terminates
 
   lists = Lists(sketch)
   var branches: List<Branch> = [Branch { kind: :frame }]
   var pending = List<(Int, List<Int>)>()
   spec var homes = sketch.drawn.map(_ => 0)
+  spec var plans: [[List<Int>]] = [[]]
   if not sketch.outermost.is_empty() { pending.push((0, sketch.outermost)) }
 
+  spec var queued = pending
   while pending.pop() is some((parent, boxes)) {
     decreases (homes.count(home => home == 0), pending.sum(entry => 2 * entry.1.size - 1))
-    invariant every entry in pending { not entry.1.is_empty() }
+    invariant is_tree(branches),
+      every entry in pending { 0 <= entry.0 < branches.size and not entry.1.is_empty() }
+    invariant queued == pending, follows_plans(sketch, branches, plans, pending)
     invariant homes.size == sketch.drawn.size and is_counted(sketch, homes, pending)
     invariant every box, home in homes {
       home == 0 or (0 < home < branches.size and branches[home].kind == :box(box))
@@ -80,11 +139,17 @@ pub fn build(sketch: Sketch) -> List<Branch> {
 
     Division { kind, parts, .. } = divide(sketch, lists, boxes)
     id = branches.size
+    spec earlier = branches
     branches[parent].children.push(id)
-    branches.push(Branch { kind })
-    spec (waiting, had) = (pending, homes)
+    branches.push(Branch { kind, boxes: proof_only(boxes) })
+    spec waiting = pending
+    proof owes_nothing_to(waiting, id)
     for at, part in reverse parts {
-      invariant every entry in pending { not entry.1.is_empty() }
+      invariant every entry in pending { 0 <= entry.0 <= id and not entry.1.is_empty() }
+      invariant every other in 0..=id {
+        owed_to(pending, other) == if other == id { parts[at..] } else { owed_to(waiting, other) }
+      }
+
       invariant pending.sum(entry => 2 * entry.1.size - 1)
         == waiting.sum(entry => 2 * entry.1.size - 1)
           + 2 * parts[at..].sum(each => each.size)
@@ -98,6 +163,18 @@ pub fn build(sketch: Sketch) -> List<Branch> {
       pending.push((id, part))
     }
 
+    prove every other in 0..id {
+      owed_to(queued, other)
+        == (if other == parent { [boxes] } else { [] }) + owed_to(pending, other)
+    }
+
+    prove every other in 0..id {
+      parts_of(branches, branches[other])
+        == parts_of(earlier, earlier[other]) + if other == parent { [boxes] } else { [] }
+    }
+
+    spec plans = plans + [parts]
+    spec queued = pending
     prove if kind is :box(box) { homes[box] == 0 } by {
       prove waiting.sum(entry => entry.1.count_of(boxes[0])) >= 0
     }
@@ -171,7 +248,7 @@ fn cut_around_lists(
   take across: Slicing,
   take down: Slicing,
 ) -> Division {
-  proved require can_be_cut(across, down)
+  proved require can_be_cut(sketch, across, down)
   claim result.kind is :row | :column | :grid(_)
     and divides(result.kind, sketch, across.boxes, result.parts)
   claim terminates
@@ -206,12 +283,15 @@ fn cut_around_lists(
 }
 
 fn choose_cut(sketch: Sketch, across: Slicing, down: Slicing) -> Division {
-  proved require can_be_cut(across, down)
+  proved require can_be_cut(sketch, across, down)
   claim result.kind is :row | :column | :grid(_)
     and divides(result.kind, sketch, across.boxes, result.parts)
   claim across.offers(result.across) and down.offers(result.down)
 
   if grids.recognize(sketch, across, down) is some(grid) {
+    prove share_out(grid.cells, across.boxes)
+    prove miss_the_cores(:grid(grid.columns), sketch, grid.cells, :horizontal)
+    prove miss_the_cores(:grid(grid.columns), sketch, grid.cells, :vertical)
     return Division {
       kind: :grid(grid.columns),
       parts: grid.cells,
@@ -222,9 +302,11 @@ fn choose_cut(sketch: Sketch, across: Slicing, down: Slicing) -> Division {
 
   if is_row(sketch, across, down) {
     row = as_stack(sketch, across)
+    prove row.is_clean(sketch) and not row.cuts.is_empty()
     Division { kind: :row, parts: row.strips(), across: row.cuts }
   } else {
     column = as_stack(sketch, down)
+    prove column.is_clean(sketch) and not column.cuts.is_empty()
     Division { kind: :column, parts: column.strips(), down: column.cuts }
   }
 }
@@ -232,6 +314,12 @@ fn choose_cut(sketch: Sketch, across: Slicing, down: Slicing) -> Division {
 // The axis that keeps more boxes in grids wins, and then the one with the wider band. A tie goes to
 // the column, since pages are read from the top down.
 fn is_row(sketch: Sketch, across: Slicing, down: Slicing) -> Bool {
+  claim if result {
+    not across.cuts.is_empty()
+  } else {
+    across.cuts.is_empty() or not down.cuts.is_empty()
+  }
+
   gap_across = across.widest_gap() else return false
   gap_down = down.widest_gap() else return true
   (grids.boxes_in_grids(sketch, across), gap_across)
@@ -241,19 +329,46 @@ fn is_row(sketch: Sketch, across: Slicing, down: Slicing) -> Bool {
 // Grids are looked for twice, since rows whose cells have several boxes, such as a picture and its
 // caption, only repeat once the narrow cuts are gone.
 fn as_stack(sketch: Sketch, slicing: Slicing) -> Slicing {
+  claim result.is_part_of(slicing) and result.cuts.is_empty() == slicing.cuts.is_empty()
+
   widest = grids.around_grids(sketch, slicing).at_widest(sketch.tolerance)
   grids.around_grids(sketch, widest)
+}
+
+// Whether these are a branch's children, by the track that each is in.
+pub spec fn Branch.has_tracks(self, axis: Axis, tracks: [List<Int>]) -> Bool {
+  (every at, child in @children {
+    tracks.get(lane_of(@kind, axis, at)) is some(track) and track.has(child)
+  })
+    and every lane, track in tracks {
+      not track.is_empty() and every member in track {
+        any at, child in @children { child == member and lane_of(@kind, axis, at) == lane }
+      }
+    }
 }
 
 // A branch's children by the track that they're in on an axis. Tracks lie one after another, so a
 // row has one for each child from left to right, and just one from top to bottom.
 pub fn Branch.tracks(self, axis: Axis) -> List<List<Int>> {
+  claim (@kind is :grid(count) and count <= 0) or @has_tracks(axis, result)
+
   match (@kind, axis) {
     (:row, :horizontal) | (:column, :vertical) => @children.map(child => [child])
-    (:grid(columns), :vertical) => @children.chunks(columns).map(row => row.list())
-    (:grid(columns), :horizontal) => {
-      var tracks = List.filled(columns, List<Int>())
-      for at, child in @children { tracks[at % columns].push(child) }
+    (:grid(columns), _) => {
+      is_across = axis is :horizontal
+      var tracks = List<List<Int>>()
+      for at, child in @children {
+        spec done = Branch { kind: @kind, children: @children[..at] }
+
+        invariant columns <= 0
+          or tracks.size == if is_across { min(at, columns) } else { at.ceil_div(columns) }
+        invariant columns <= 0 or done.has_tracks(axis, tracks)
+
+        lane = if is_across { at % columns } else { at / columns }
+        if lane == tracks.size { tracks.push([]) }
+        tracks[lane].push(child)
+      }
+
       tracks
     }
     else => if @children.is_empty() { [] } else { [@children] }

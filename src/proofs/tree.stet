@@ -24,11 +24,38 @@ proof fn has_a_home(sketch: Sketch, homes: [Int], box: Int) {
 }
 
 // Whether these are the same boxes on each axis, with a cut on at least one.
-spec fn can_be_cut(across: Slicing, down: Slicing) -> Bool {
-  across.is_in_order()
-    and down.is_in_order()
+spec fn can_be_cut(sketch: Sketch, across: Slicing, down: Slicing) -> Bool {
+  across.axis is :horizontal
+    and down.axis is :vertical
+    and across.is_clean(sketch)
+    and down.is_clean(sketch)
     and is_permutation(across.boxes, down.boxes)
     and not (across.cuts.is_empty() and down.cuts.is_empty())
 }
 
 proof fn singles_share_out(boxes: [Int]) { claim share_out(boxes.map(box => [box]), boxes) }
+
+// The parts that are still to be made into children of this branch, in their order.
+spec fn owed_to(pending: [(Int, List<Int>)], id: Int) -> [List<Int>] {
+  (parent, boxes) = pending.last() else return []
+  rest = owed_to(pending[..pending.size - 1], id)
+  if parent == id { [boxes] + rest } else { rest }
+}
+
+proof fn owes_nothing_to(pending: [(Int, List<Int>)], id: Int) {
+  require every entry in pending { entry.0 != id }
+  claim owed_to(pending, id).is_empty()
+}
+
+// Whether each branch has, or is still owed, the parts that it was divided into.
+spec fn follows_plans(
+  sketch: Sketch,
+  branches: [Branch],
+  plans: [[List<Int>]],
+  pending: [(Int, List<Int>)],
+) -> Bool {
+  plans.size == branches.size and every id in 1..branches.size {
+    divides(branches[id].kind, sketch, branches[id].boxes, plans[id])
+      and plans[id] == parts_of(branches, branches[id]) + owed_to(pending, id)
+  }
+}
