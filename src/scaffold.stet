@@ -1,9 +1,12 @@
 // Gives every branch and track its edges on one axis, under the rules that make the tree true.
 // Unlike the guesses of tidying.stet, these always hold.
-import ./geometry { Axis, Span, are_alike, median }
+part proofs/scaffold
+
+import ./geometry { Axis, Span, are_alike, end_of, median, start_of }
 import ./nesting { Sketch }
-import ./solver { Measure, Solver, is_within }
-import ./tree { Branch, Kind }
+import ./slicing { all_come_before }
+import ./solver { Arrangement, Measure, Constraint, Solver, is_allowed_too }
+import ./tree { Branch, Kind, is_cut_from, is_true_of, lane_of, parts_of }
 
 // The solver's two edges for a branch or a track, and where they were drawn.
 pub data Ends { start: Int, end: Int, drawn: Span }
@@ -16,15 +19,17 @@ pub data Part { kind: Kind, ends: Ends, tracks: List<Track> }
 // There's a part for each branch, in the same order.
 pub data Scaffold { solver: Solver, parts: List<Part>, tolerance: Int }
 
-// Wherever the solver puts these edges, they're within the tolerance of `drawn`.
-pub spec fn Ends.stay_near(self, drawn: Span, tolerance: Int, ranges: [Span]) -> Bool {
-  0 <= @start < ranges.size
-    and 0 <= @end < ranges.size
-    and drawn.start - tolerance <= ranges[@start].start
-    and ranges[@start].end <= drawn.start + tolerance
-    and drawn.end - tolerance <= ranges[@end].start
-    and ranges[@end].end <= drawn.end + tolerance
+// The rules while they're being added.
+data Draft {
+  solver: Solver,
+  // The tracks that have edges of their own, with the inner ones first.
+  loose: List<Loose>,
+  // Where each edge would be if every box were shrunk to its core.
+  shrunk: ProofOnly<List<Int>>,
 }
+
+// A track whose ends aren't tied to any of its members yet.
+data Loose { ends: Ends, members: List<Ends> }
 
 pub fn Ends.size(self) -> Measure { Measure { from: @start, to: @end } }
 
@@ -43,112 +48,274 @@ pub fn Part.gaps(self) -> List<Measure> {
 }
 
 pub fn Scaffold.new(sketch: Sketch, branches: [Branch], frame: Span, axis: Axis) -> Scaffold {
-  claim result.parts.size == branches.size
-  claim every id, branch in branches {
-    if branch.kind is :frame {
-      result.parts[id].ends.stay_near(frame, 0, result.solver.ranges)
+  proved require is_cut_from(branches, sketch), frame.start <= frame.end
+
+  // Whatever tidying does, the tree is true, and each box is where it may be.
+  claim every spans: List<Span> {
+    if result.allows(spans) {
+      is_true_of(branches, spans, axis) and spans[0] == frame and every id, branch in branches {
+        if branch.kind is :box(box) {
+          may_be_at(sketch, box, frame, axis, spans[id].start, spans[id].end)
+        }
+      }
     }
   }
 
-  claim every id, branch in branches {
-    if branch.kind is :box(box) {
-      0 <= box < sketch.drawn.size
-        and result.parts[id].ends.stay_near(
-          sketch.drawn[box].along(axis),
-          sketch.tolerance,
-          result.solver.ranges,
-        )
+  var draft = Draft { solver: Solver(), loose: [], shrunk: proof_only([0]) }
+  parts = add_parts(edit draft, sketch, branches, frame, axis)
+  freeze_rigid_groups(edit draft, parts)
+  keep_hairlines(edit draft, parts, sketch.tolerance)
+  Scaffold { solver: tighten_tracks(draft), parts, tolerance: sketch.tolerance }
+}
+
+// Whether a box may be tidied to this stretch of an axis. It doesn't go far, leave the frame or
+// vanish, and one with no size is a line, and stays one.
+pub spec fn may_be_at(
+  sketch: Sketch,
+  box: Int,
+  frame: Span,
+  axis: Axis,
+  start: Int,
+  end: Int,
+) -> Bool {
+  sketch.drawn.get(box) is some(drawn)
+    and (start - start_of(drawn, axis)).abs() <= sketch.tolerance
+    and (end - end_of(drawn, axis)).abs() <= sketch.tolerance
+    and (start_of(drawn, axis) < frame.start or start >= frame.start)
+    and (end_of(drawn, axis) > frame.end or end <= frame.end)
+    and (end - start).sign() == (end_of(drawn, axis) - start_of(drawn, axis)).sign()
+}
+
+fn add_parts(
+  edit draft: Draft,
+  sketch: Sketch,
+  branches: [Branch],
+  frame: Span,
+  axis: Axis,
+) -> List<Part> {
+  proved require draft.is_sound(), draft.can_shrink()
+  proved require is_cut_from(branches, sketch), frame.start <= frame.end
+  claim draft.is_sound() and draft.has_firm_boxes(result) and result.size == branches.size
+  claim every way: Arrangement {
+    if draft.allows(way) {
+      every id in 0..branches.size {
+        is_true(sketch, branches[id], frame, axis, result[id].ends, result, way)
+      }
     }
   }
 
-  var solver = Solver()
-  frame_ends = add_ends(edit solver, frame, frame, 0)
+  frame_ends = add_ends(
+    edit draft,
+    frame,
+    frame,
+    around(frame.start, 0),
+    around(frame.end, 0),
+    proof_only(frame),
+  )
 
   // Each part is replaced before its parent reads it.
   var parts = List.filled(branches.size, Part { kind: :frame, ends: frame_ends, tracks: [] })
+  spec start = draft
   for id, branch in reverse branches {
-    invariant every done in id..branches.size {
-      if branches[done].kind is :box(box) {
-        0 <= box < sketch.drawn.size
-          and parts[done].ends.stay_near(
-            sketch.drawn[box].along(axis),
-            sketch.tolerance,
-            solver.ranges,
-          )
+    invariant draft.is_sound(), draft.can_shrink(), draft.extends(start)
+    invariant parts.size == branches.size, draft.has_firm_boxes(parts)
+    invariant every undone in 0..id { parts[undone].kind is :frame }
+    invariant every done in max(id, 1)..branches.size {
+      parts[done].kind == branches[done].kind
+        and draft.knows(parts[done].ends, sketch.tolerance)
+        and draft.shrinks_within(parts[done].ends, sketch, branches[done].boxes, axis)
+    }
+
+    invariant every way: Arrangement {
+      if draft.allows(way) {
+        every done in id..branches.size {
+          is_true(sketch, branches[done], frame, axis, parts[done].ends, parts, way)
+        }
       }
     }
 
     lineups = branch.tracks(axis)
-    match branch.kind {
+    spec (earlier, was) = (draft, parts)
+    part = match branch.kind {
       // Nothing has to be inside the frame, since a picture may bleed over its edge.
-      :frame => parts[id].tracks = lineups.map(members => Track { ends: frame_ends, members })
+      :frame => Part {
+        kind: :frame,
+        ends: frame_ends,
+        tracks: lineups.map(members => Track { ends: frame_ends, members }),
+      }
       :box(box) => {
-        ends = add_box(edit solver, sketch.drawn[box].along(axis), frame, sketch.tolerance)
-        for child in branch.children { keep_inside(edit solver, ends, parts[child].ends) }
-        tracks = lineups.map(members => Track { ends, members })
-        parts[id] = Part { kind: branch.kind, ends, tracks }
+        ends = add_box(edit draft, sketch, box, frame, axis)
+        spec boxed = draft
+        proof contents_shrink_within(sketch, branches, id, box)
+        for at, child in branch.children {
+          invariant draft.is_sound(), draft.can_shrink(), draft.keeps_edges_of(boxed)
+          invariant every way: Arrangement {
+            if draft.allows(way) {
+              every done in 0..at { encloses(ends, parts[branch.children[done]].ends, way) }
+            }
+          }
+
+          keep_inside(edit draft, ends, parts[child].ends)
+        }
+
+        Part { kind: branch.kind, ends, tracks: lineups.map(members => Track { ends, members }) }
       }
       :row | :column | :grid(_) | :rigid => {
-        parts[id] = add_group(edit solver, branch.kind, lineups, parts, sketch.tolerance)
+        proof group_is_cut_cleanly(sketch, branches, id, axis, lineups)
+        add_group(edit draft, branch.kind, lineups, parts, sketch.tolerance)
       }
+    }
+
+    prove draft.extends(earlier)
+    prove every way: Arrangement {
+      if draft.allows(way) { is_true(sketch, branch, frame, axis, part.ends, parts, way) }
+    }
+
+    prove id == 0 or draft.shrinks_within(part.ends, sketch, branch.boxes, axis)
+    parts[id] = part
+  }
+
+  parts
+}
+
+// Keeps `to` at least `distance` past `from`. The solver can't refuse, since the rules that are
+// added this way all hold if each box is shrunk to its core.
+fn insist(edit draft: Draft, from: Int, to: Int, distance: Int) {
+  proved require draft.is_sound(), draft.can_shrink()
+  proved require draft.core(to) >= draft.core(from) + distance
+  proved require draft.may_have(Constraint { from, to, distance })
+  claim draft.is_sound() and draft.can_shrink() and draft.keeps_edges_of(old draft)
+  claim every rule: Constraint {
+    if draft.solver.has(rule) {
+      (old draft).solver.has(rule) or rule == Constraint { from, to, distance }
     }
   }
 
-  var scaffold = Scaffold { solver, parts, tolerance: sketch.tolerance }
-  scaffold.freeze_rigid_groups()
-  scaffold.keep_hairlines()
-  scaffold.tighten_tracks()
-  scaffold
-}
+  claim every way: Arrangement {
+    if draft.solver.allows(way) { way.at(to) >= way.at(from) + distance }
+  }
 
-// The rules that are added this way all hold if each box is shrunk to its core.
-fn insist(holds: Bool) {
-  if not holds { panic("the tree can be made true within the tolerance") }
+  _ = draft.solver.keep_apart(from, to, distance)
 }
 
 fn around(position: Int, tolerance: Int) -> Span {
   Span { start: position - tolerance, end: position + tolerance }
 }
 
-fn add_ends(edit solver: Solver, drawn: Span, typical: Span, tolerance: Int) -> Ends {
-  start = solver.add_edge(typical.start, around(drawn.start, tolerance))
-  end = solver.add_edge(typical.end, around(drawn.end, tolerance))
+// Adds two edges that are best left at `typical`, and may go anywhere in `starts` and `ends`.
+fn add_ends(
+  edit draft: Draft,
+  drawn: Span,
+  typical: Span,
+  starts: Span,
+  ends: Span,
+  core: ProofOnly<Span>,
+) -> Ends {
+  proved require draft.is_sound(), draft.can_shrink()
+  proved require starts.start <= core.start <= starts.end, ends.start <= core.end <= ends.end
+  spec count = old draft.solver.ranges.size
+  claim draft.is_sound() and draft.can_shrink() and draft.extends(old draft)
+  claim result.start == count and result.end == count + 1 and result.drawn == drawn
+  claim draft.solver.ranges == old draft.solver.ranges + [starts, ends]
+  claim draft.shrunk == old draft.shrunk + [core.start, core.end] and draft.loose == old draft.loose
+  claim every rule: Constraint {
+    if draft.solver.has(rule) { rule.from < count and rule.to < count }
+  }
+
+  claim every way: Arrangement {
+    if draft.solver.allows(way) {
+      starts.start <= way.at(count) <= starts.end and ends.start <= way.at(count + 1) <= ends.end
+    }
+  }
+
+  proof is_allowed_too(draft.solver, draft.cores(), Arrangement {
+    edges: draft.shrunk + [core.start, core.end],
+  })
+
+  start = draft.solver.add_edge(typical.start, starts)
+  end = draft.solver.add_edge(typical.end, ends)
+  draft.shrunk = proof_only(draft.shrunk + [core.start, core.end])
   Ends { start, end, drawn }
 }
 
-// A box doesn't leave the frame, and doesn't vanish. One with no size is a line, and stays one.
-fn add_box(edit solver: Solver, drawn: Span, frame: Span, tolerance: Int) -> Ends {
-  claim (old solver.ranges).is_prefix_of(solver.ranges)
-  claim result.stay_near(drawn, tolerance, solver.ranges)
+fn add_box(edit draft: Draft, sketch: Sketch, box: Int, frame: Span, axis: Axis) -> Ends {
+  proved require draft.is_sound(), draft.can_shrink(), 0 <= box < sketch.drawn.size
+  claim draft.is_sound() and draft.can_shrink() and draft.extends(old draft)
+  claim draft.knows(result, sketch.tolerance)
+    and draft.is_firm(result.start)
+    and draft.is_firm(result.end)
+  claim draft.core(result.start) == start_of(sketch.cores[box], axis)
+    and draft.core(result.end) == end_of(sketch.cores[box], axis)
+  claim every way: Arrangement {
+    if draft.allows(way) {
+      may_be_at(sketch, box, frame, axis, way.at(result.start), way.at(result.end))
+    }
+  }
 
-  var starts = around(drawn.start, tolerance), ends = around(drawn.end, tolerance)
+  drawn = sketch.drawn[box].along(axis)
+  var starts = around(drawn.start, sketch.tolerance), ends = around(drawn.end, sketch.tolerance)
   if drawn.start >= frame.start { starts.start = max(starts.start, frame.start) }
   if drawn.end <= frame.end { ends.end = min(ends.end, frame.end) }
 
-  start = solver.add_edge(drawn.start, starts)
-  end = solver.add_edge(drawn.end, ends)
+  edges =
+    add_ends(edit draft, drawn, drawn, starts, ends, proof_only(sketch.cores[box].along(axis)))
   if drawn.size() == 0 {
-    insist(solver.fix(Measure { from: start, to: end }, 0))
+    _ = draft.solver.fix(edges.size(), 0)
   } else {
-    insist(solver.keep_apart(start, end, 1))
+    insist(edit draft, edges.start, edges.end, 1)
   }
 
-  Ends { start, end, drawn }
+  edges
 }
 
 fn add_group(
-  edit solver: Solver,
+  edit draft: Draft,
   kind: Kind,
   lineups: [List<Int>],
   parts: [Part],
   tolerance: Int,
 ) -> Part {
-  claim (old solver.ranges).is_prefix_of(solver.ranges)
+  proved require draft.is_sound(), draft.can_shrink(), tolerance >= 0, not lineups.is_empty()
+  proved require every members in lineups {
+    not members.is_empty() and every member in members {
+      0 <= member < parts.size and draft.knows(parts[member].ends, tolerance)
+    }
+  }
+
+  proved require come_in_turn(lineups, parts, draft.cores())
+  claim draft.is_sound() and draft.can_shrink() and draft.extends(old draft)
+  claim result.kind == kind
+    and result.tracks.size == lineups.size
+    and result.tracks[0].members == lineups[0]
+  claim draft.knows(result.ends, tolerance)
+    and is_just_around(result.ends, lineups, parts, draft.cores())
+  claim every way: Arrangement {
+    if draft.allows(way) {
+      is_just_around(result.ends, lineups, parts, way)
+        and come_in_turn(lineups, parts, way)
+        and every members in lineups {
+          every member in members { encloses(result.ends, parts[member].ends, way) }
+        }
+    }
+  }
 
   var tracks = List<Track>()
-  for members in lineups {
-    ends = add_track(edit solver, members.map(member => parts[member].ends), tolerance)
-    if tracks.last() is some(last) { insist(solver.keep_apart(last.ends.end, ends.start, 0)) }
+  for at, members in lineups {
+    invariant draft.is_sound(), draft.can_shrink(), draft.extends(old draft), tracks.size == at
+    invariant every done, track in tracks {
+      track.members == lineups[done]
+        and draft.knows(track.ends, tolerance)
+        and track.hugs(parts, draft.cores())
+    }
+
+    invariant every way: Arrangement {
+      if draft.allows(way) { are_true(tracks, parts, way) }
+    }
+
+    spec earlier = draft
+    ends = add_track(edit draft, members.map(member => parts[member].ends), tolerance)
+    if tracks.last() is some(last) { insist(edit draft, last.ends.end, ends.start, 0) }
+    prove draft.extends(earlier)
     tracks.push(Track { ends, members })
   }
 
@@ -158,13 +325,27 @@ fn add_group(
   Part { kind, ends: Ends { start: first.start, end: last.end, drawn }, tracks }
 }
 
-fn add_track(edit solver: Solver, members: [Ends], tolerance: Int) -> Ends {
-  claim (old solver.ranges).is_prefix_of(solver.ranges)
+fn add_track(edit draft: Draft, members: [Ends], tolerance: Int) -> Ends {
+  proved require draft.is_sound(), draft.can_shrink(), tolerance >= 0, not members.is_empty()
+  proved require every member in members { draft.knows(member, tolerance) }
+  claim draft.is_sound() and draft.can_shrink() and draft.extends(old draft)
+  claim draft.knows(result, tolerance) and touches(result, members, draft.cores())
+  claim every way: Arrangement {
+    if draft.allows(way) {
+      touches(result, members, way) and every member in members { encloses(result, member, way) }
+    }
+  }
 
   if members is [only] { return only }
 
   var drawn = members[0].drawn
-  for member in members { drawn = drawn.hull(member.drawn) }
+  for at, member in members {
+    invariant (any each in members { each.drawn.start == drawn.start })
+      and any each in members { each.drawn.end == drawn.end }
+    invariant every done in 0..at { drawn.contains(members[done].drawn) }
+
+    drawn = drawn.hull(member.drawn)
+  }
 
   // Measuring to the outermost member would make every sloppy track too wide, and its gaps narrow.
   typical = Span {
@@ -172,8 +353,30 @@ fn add_track(edit solver: Solver, members: [Ends], tolerance: Int) -> Ends {
     end: typical_near(drawn.end, members.map(member => member.drawn.end), tolerance),
   }
 
-  ends = add_ends(edit solver, drawn, typical, tolerance)
-  for member in members { keep_inside(edit solver, ends, member) }
+  spec core = draft.core_around(members)
+  ends = add_ends(
+    edit draft,
+    drawn,
+    typical,
+    around(drawn.start, tolerance),
+    around(drawn.end, tolerance),
+    proof_only(core),
+  )
+  spec added = draft
+  for at, member in members {
+    invariant draft.is_sound(), draft.can_shrink(), draft.keeps_edges_of(added)
+    invariant Loose { ends, members }.start_is_free(draft.solver),
+      Loose { ends, members }.end_is_free(draft.solver)
+    invariant every way: Arrangement {
+      if draft.solver.allows(way) {
+        every done in 0..at { encloses(ends, members[done], way) }
+      }
+    }
+
+    keep_inside(edit draft, ends, member)
+  }
+
+  draft.loose.push(Loose { ends, members })
   ends
 }
 
@@ -181,28 +384,57 @@ fn typical_near(outermost: Int, positions: [Int], tolerance: Int) -> Int {
   median(positions.filter(position => are_alike(position, outermost, tolerance)))
 }
 
-fn keep_inside(edit solver: Solver, outer: Ends, inner: Ends) {
-  insist(solver.keep_apart(outer.start, inner.start, 0))
-  insist(solver.keep_apart(inner.end, outer.end, 0))
+fn keep_inside(edit draft: Draft, outer: Ends, inner: Ends) {
+  proved require draft.is_sound(), draft.can_shrink(), encloses(outer, inner, draft.cores())
+  proved require draft.is_firm(outer.start), draft.is_firm(outer.end), inner.face_outward()
+  claim draft.is_sound() and draft.can_shrink() and draft.keeps_edges_of(old draft)
+  claim every rule: Constraint {
+    if draft.solver.has(rule) {
+      (old draft).solver.has(rule)
+        or rule == Constraint { from: outer.start, to: inner.start, distance: 0 }
+        or rule == Constraint { from: inner.end, to: outer.end, distance: 0 }
+    }
+  }
+
+  claim every way: Arrangement {
+    if draft.solver.allows(way) { encloses(outer, inner, way) }
+  }
+
+  insist(edit draft, outer.start, inner.start, 0)
+  insist(edit draft, inner.end, outer.end, 0)
 }
 
 // Lets each rigid group move only as a whole. Every group that can keep its drawn shape gets it
 // before any is shaved, since one that's shaved takes all the room that it can.
-fn Scaffold.freeze_rigid_groups(edit self) {
+fn freeze_rigid_groups(edit draft: Draft, parts: [Part]) {
+  proved require draft.is_sound(), draft.has_firm_boxes(parts)
+  claim draft.is_sound() and draft.keeps_edges_of(old draft)
+
   var to_shave = List<Measure>()
-  for part in @parts {
+  for part in parts {
+    invariant draft.is_sound(), draft.keeps_edges_of(old draft), draft.are_firm(to_shave)
+
     if part.kind is not :rigid { continue }
 
-    shape = shape_of(part, @parts)
-    if not @solver.fix_all(shape, 0) { to_shave.extend(shape) }
+    shape = shape_of(part, parts)
+    prove draft.are_firm(shape)
+    if not draft.solver.fix_all(shape, 0) { to_shave.extend(shape) }
   }
 
-  for measure in to_shave { @solver.settle(measure, 0) }
+  for measure in to_shave {
+    invariant draft.is_sound(), draft.keeps_edges_of(old draft)
+
+    draft.solver.settle(measure, 0)
+  }
 }
 
 // A measure to each edge of a group's members, which is 0 if the group has its drawn shape. They go
 // from the middle outward, so that what has to give way is the rim.
 fn shape_of(group: Part, parts: [Part]) -> List<Measure> {
+  claim every measure in result {
+    group.has_edge(parts, measure.from) and group.has_edge(parts, measure.to)
+  }
+
   var edges = group.tracks[0].members.flat_map(member => {
     ends = parts[member].ends
     [(ends.start, ends.drawn.start), (ends.end, ends.drawn.end)]
@@ -210,49 +442,115 @@ fn shape_of(group: Part, parts: [Part]) -> List<Measure> {
 
   middle = group.ends.drawn.start + group.ends.drawn.size() / 2
   edges.sort_by_int(((_, drawn)) => (drawn - middle).abs())
+  prove every edge in edges { group.has_edge(parts, edge.0) }
   (from, origin) = edges[0]
   edges[1..].map(((to, drawn)) => Measure { from, to, extra: drawn - origin })
 }
 
 // A box that's no thicker than the tolerance is a rule or a tick, which one more unit would spoil.
-fn Scaffold.keep_hairlines(edit self) {
-  for part in @parts {
+fn keep_hairlines(edit draft: Draft, parts: [Part], tolerance: Int) {
+  proved require draft.is_sound(), draft.has_firm_boxes(parts)
+  claim draft.is_sound() and draft.keeps_edges_of(old draft)
+
+  for part in parts {
+    invariant draft.is_sound(), draft.keeps_edges_of(old draft)
+
     thickness = part.ends.drawn.size()
-    if part.kind is :box(_) and thickness <= @tolerance {
-      @solver.settle(part.ends.size(), thickness)
+    if part.kind is :box(_) and thickness <= tolerance {
+      draft.solver.settle(part.ends.size(), thickness)
     }
   }
 }
 
 // Ties each end of a track to one of its members, so that a gap between tracks is one that can be
 // seen between boxes. With the inner tracks done first, whichever member is outermost now would do.
-fn Scaffold.tighten_tracks(edit self) {
-  for part in reverse @parts {
-    if part.kind is :frame | :box(_) { continue }
-    for track in part.tracks {
-      members = track.members.map(member => @parts[member].ends)
-      firsts = members.sorted_by(ends => ends.drawn.start)
-      lasts = members.sorted_by(ends => -ends.drawn.end)
-      insist(tie_to_one(edit @solver, track.ends.start, firsts.map(ends => ends.start)))
-      insist(tie_to_one(edit @solver, track.ends.end, lasts.map(ends => ends.end)))
+fn tighten_tracks(take draft: Draft) -> Solver {
+  proved require draft.is_sound()
+  claim every way: Arrangement {
+    if result.allows(way) { draft.allows(way) }
+  }
+
+  spec was = draft
+  Draft { solver: untied, loose, shrunk: _ } = take draft
+  var solver = untied
+  for at, track in loose {
+    invariant solver.narrows(was.solver), solver.ranges == was.solver.ranges
+    invariant every later in at..loose.size {
+      loose[later].start_is_free(solver) and loose[later].end_is_free(solver)
+    }
+
+    invariant every way: Arrangement {
+      if solver.allows(way) {
+        every done in 0..at { touches(loose[done].ends, loose[done].members, way) }
+      }
+    }
+
+    firsts = track.members.sorted_by(ends => ends.drawn.start).map(ends => ends.start)
+    lasts = track.members.sorted_by(ends => -ends.drawn.end).map(ends => ends.end)
+    prove every member in track.members { firsts.has(member.start) and lasts.has(member.end) }
+    prove every edge in firsts {
+      any member in track.members { member.start == edge }
+    }
+
+    prove every edge in lasts {
+      any member in track.members { member.end == edge }
+    }
+
+    proof start_can_be_tied(solver, track)
+    tie_to_one(edit solver, track.ends.start, firsts)
+    proof end_can_be_tied(solver, track)
+    tie_to_one(edit solver, track.ends.end, lasts)
+  }
+
+  solver
+}
+
+fn tie_to_one(edit solver: Solver, from: Int, choices: [Int]) {
+  proved require any way: Arrangement {
+    solver.allows(way) and any to in choices { way.at(to) == way.at(from) }
+  }
+
+  claim solver.narrows(old solver)
+  claim every way: Arrangement {
+    if solver.allows(way) {
+      any to in choices { way.at(to) == way.at(from) }
     }
   }
-}
 
-fn tie_to_one(edit solver: Solver, from: Int, choices: [Int]) -> Bool {
-  for to in choices {
-    if from == to or solver.fix(Measure { from, to }, 0) { return true }
+  claim every rule: Constraint {
+    if solver.has(rule) {
+      (old solver).has(rule)
+        or (rule.from == from and choices.has(rule.to))
+        or (rule.to == from and choices.has(rule.from))
+    }
   }
 
-  false
+  for at, to in choices {
+    invariant identical(solver, old solver)
+    invariant every way: Arrangement {
+      if solver.allows(way) {
+        every done in 0..at { way.at(choices[done]) != way.at(from) }
+      }
+    }
+
+    if solver.fix(Measure { from, to }, 0) { return }
+  }
 }
 
-// Whether each part's span has its ends in their ranges.
+// Whether the parts could end up at these spans without breaking any rule.
 pub spec fn Scaffold.allows(self, spans: [Span]) -> Bool {
-  spans.size == @parts.size and every id, part in @parts {
-    is_within(@solver.ranges, part.ends.start, spans[id].start)
-      and is_within(@solver.ranges, part.ends.end, spans[id].end)
+  any way: Arrangement { @solver.allows(way) and are_placed_by(@parts, way, spans) }
+}
+
+pub spec fn are_placed_by(parts: [Part], way: Arrangement, spans: [Span]) -> Bool {
+  spans.size == parts.size and every id, part in parts {
+    spans[id].start == way.at(part.ends.start) and spans[id].end == way.at(part.ends.end)
   }
+}
+
+// Whether it has only gained rules.
+pub spec fn Scaffold.narrows(self, earlier: Scaffold) -> Bool {
+  @solver.narrows(earlier.solver) and @parts == earlier.parts
 }
 
 // Where each branch ends up.

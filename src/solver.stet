@@ -82,6 +82,63 @@ pub spec fn Solver.allows(self, arrangement: Arrangement) -> Bool {
   arrangement.is_within(@ranges) and are_kept(@links, arrangement)
 }
 
+// The arrangement that it has now.
+pub spec fn Solver.lowest(self) -> Arrangement {
+  claim @allows(result) and result.edges.size == @ranges.size
+  claim every edge, range in @ranges { range.start <= result.at(edge) <= range.end }
+
+  Arrangement { edges: @positions }
+}
+
+// That `to` is at least `distance` past `from`.
+pub spec data Constraint { from: Int, to: Int, distance: Int }
+
+pub spec fn Constraint.is_about(self, measures: [Measure]) -> Bool {
+  any measure in measures {
+    (@from == measure.from and @to == measure.to) or (@from == measure.to and @to == measure.from)
+  }
+}
+
+pub spec fn Solver.has(self, rule: Constraint) -> Bool {
+  opaque
+
+  claim if result {
+    0 <= rule.from < @ranges.size and 0 <= rule.to < @ranges.size
+  }
+
+  @links.get(rule.from) is some(links) and has_link(links, rule)
+}
+
+// An arrangement is allowed if it's in range, and does as well by each rule as one that is.
+pub proof fn is_allowed_too(solver: Solver, allowed: Arrangement, other: Arrangement) {
+  require solver.allows(allowed)
+  require every edge, range in solver.ranges {
+    other.at(edge) == allowed.at(edge) or range.start <= other.at(edge) <= range.end
+  }
+
+  require every rule: Constraint {
+    if solver.has(rule) {
+      other.at(rule.to) - other.at(rule.from)
+        >= min(rule.distance, allowed.at(rule.to) - allowed.at(rule.from))
+    }
+  }
+
+  claim solver.allows(other)
+
+  prove every from, links in solver.links {
+    every link in links {
+      solver.has(Constraint { from, to: link.to, distance: link.distance })
+    }
+  }
+}
+
+// Whether it has no new rule, except between the two edges of one of these measures.
+pub spec fn Solver.adds_only(self, measures: [Measure], earlier: Solver) -> Bool {
+  every rule: Constraint {
+    if @has(rule) { earlier.has(rule) or rule.is_about(measures) }
+  }
+}
+
 // Whether it still has every rule that it had.
 pub spec fn Solver.narrows(self, earlier: Solver) -> Bool {
   every arrangement: Arrangement {
@@ -103,6 +160,8 @@ type Trial { links: Map<Int, List<Link>> = Map(), pushes: Map<Int, Push> = Map()
 data Conflict { excess: Int, slope: Int }
 
 pub fn Solver.new() -> Solver {
+  claim result.ranges.size == 1 and result.allows(Arrangement { edges: [0] })
+
   Solver {
     drawn: [0],
     ranges: [Span { start: 0, end: 0 }],
@@ -116,6 +175,7 @@ pub fn Solver.new() -> Solver {
 pub fn Solver.add_edge(edit self, drawn: Int, range: Span) -> Int {
   require range.start <= range.end
   claim result == old @ranges.size and @ranges == old @ranges + [range]
+  claim every rule: Constraint { @has(rule) == (old self).has(rule) }
   claim every way: Arrangement {
     @allows(way) == ((old self).allows(way) and range.start <= way.at(result) <= range.end)
   }
@@ -133,6 +193,12 @@ pub fn Solver.drawn_length(self, measure: Measure) -> Int {
 
 // Keeps `to` at least `distance` past `from`, or returns false if it can't.
 pub fn Solver.keep_apart(edit self, from: Int, to: Int, distance: Int) -> Bool {
+  claim every rule: Constraint {
+    if @has(rule) {
+      (old self).has(rule) or rule == Constraint { from, to, distance }
+    }
+  }
+
   claim every way: Arrangement {
     is_kept = way.at(to) >= way.at(from) + distance
     @allows(way) == ((old self).allows(way) and is_kept == result)
@@ -159,6 +225,7 @@ pub fn Solver.fix(edit self, measure: Measure, length: Int) -> Bool { @fix_all([
 
 // Gives all the measures exactly this length, or returns false if they can't all have it.
 pub fn Solver.fix_all(edit self, measures: [Measure], length: Int) -> Bool {
+  claim @adds_only(measures, old self)
   claim every way: Arrangement {
     @allows(way) == ((old self).allows(way) and way.gives(measures, length) == result)
   }
@@ -181,7 +248,7 @@ pub fn Solver.fix_all(edit self, measures: [Measure], length: Int) -> Bool {
 // Gives all the measures one length, as near to `preferred` as can be, or returns false if there's
 // none that they can all have.
 pub fn Solver.equalize(edit self, measures: [Measure], preferred: Int) -> Bool {
-  claim @narrows(old self)
+  claim @narrows(old self) and @adds_only(measures, old self)
   claim terminates
   claim every way: Arrangement {
     if @allows(way) { way.evens(measures) == result }
@@ -203,10 +270,8 @@ pub fn Solver.equalize(edit self, measures: [Measure], preferred: Int) -> Bool {
 
     trial = @try_length(measures, length) catch conflict {
       prove not measures.is_empty() by {
-        prove @allows(Arrangement { edges: @positions })
-        prove not Rival { arrangement: Arrangement { edges: @positions }, longer: 0 }.clears(
-          conflict
-        )
+        prove @allows(@lowest())
+        prove not Rival { arrangement: @lowest(), longer: 0 }.clears(conflict)
       }
 
       prove every arrangement: Arrangement {
@@ -232,12 +297,12 @@ pub fn Solver.equalize(edit self, measures: [Measure], preferred: Int) -> Bool {
 
 // Gives one measure the length nearest to `preferred` that it can have.
 pub fn Solver.settle(edit self, measure: Measure, preferred: Int) {
-  claim @narrows(old self)
+  claim @narrows(old self) and @adds_only([measure], old self)
 
   is_settled = @equalize([measure], preferred)
 
   // A measure can always keep the length that it has.
-  prove is_settled by { prove @allows(Arrangement { edges: @positions }) }
+  prove is_settled by { prove @allows(@lowest()) }
 }
 
 // Uses up what freedom is left to put the edges near where they were drawn, and returns their
@@ -257,11 +322,17 @@ pub fn Solver.finish(take self) -> List<Int> {
     @settle(Measure { from: origin, to: tied[0] }, @positions[tied[0]] + shift)
   }
 
-  prove @allows(Arrangement { edges: @positions })
+  prove @allows(@lowest())
   @positions
 }
 
 fn Solver.try_length(self, measures: [Measure], length: Int) -> Trial {
+  claim if succeeds {
+    every rule: Constraint {
+      if result.has(rule) { rule.is_about(measures) }
+    }
+  }
+
   claim if succeeds {
     result.is_within(@ranges) and @will_settle(result, []) and @is_forced(result)
   }
@@ -282,6 +353,10 @@ fn Solver.try_length(self, measures: [Measure], length: Int) -> Trial {
 
   var trial = Trial {}
   for at, measure in measures {
+    invariant every rule: Constraint {
+      if trial.has(rule) { rule.is_about(measures) }
+    }
+
     invariant trial.is_within(@ranges), @will_settle(trial, []), @is_forced(trial)
     invariant every rival: Rival {
       rival.keeps_all(trial) == rival.arrangement.gives(measures[..at], length + rival.longer)
@@ -305,6 +380,12 @@ fn rises_more(a: Step, b: Step) -> Bool { a.rise > b.rise }
 fn Solver.try_link(self, edit trial: Trial, from: Int, link: Link) {
   require 0 <= from < @ranges.size and 0 <= link.to < @ranges.size
   proved require trial.is_within(@ranges), @will_settle(trial, []), @is_forced(trial)
+  claim every rule: Constraint {
+    if trial.has(rule) {
+      (old trial).has(rule) or rule == Constraint { from, to: link.to, distance: link.distance }
+    }
+  }
+
   claim every rival: Rival {
     rival.keeps_all(trial) == (rival.keeps_all(old trial) and rival.keeps(from, link))
   }
@@ -438,6 +519,10 @@ fn Solver.place_in(self, trial: Trial, edge: Int) -> Push {
 
 fn Solver.accept(edit self, trial: Trial) {
   proved require trial.is_within(@ranges), @will_settle(trial, []), @is_forced(trial)
+  claim every rule: Constraint {
+    if @has(rule) { (old self).has(rule) or trial.has(rule) }
+  }
+
   claim every arrangement: Arrangement {
     @allows(arrangement)
       == ((old self).allows(arrangement) and Rival { arrangement, longer: 0 }.keeps_all(trial))

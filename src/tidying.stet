@@ -27,16 +27,21 @@ fn tidy_axis(take scaffold: Scaffold, spaces: UsualLengths) -> List<Span> {
   // From the outside in, what fills its track takes its size from the padding, and the rest keep
   // their own sizes and are centered afterward.
   for seat in seats {
+    invariant scaffold.narrows(old scaffold)
+
     if seat.alignment is :padded { center(edit scaffold, seat, spaces.snap(seat.margin)) }
     part = scaffold.parts[seat.part]
     if part.kind is :box(_) { snap(edit scaffold, part.ends.size(), sizes) }
   }
 
   for seat in seats {
+    invariant scaffold.narrows(old scaffold)
+
     if seat.alignment is :centered { center(edit scaffold, seat, seat.margin) }
   }
 
   snap_spaces(edit scaffold, seats, spaces)
+  prove scaffold.narrows(old scaffold)
   scaffold.finish()
 }
 
@@ -131,10 +136,14 @@ fn drawn_lengths(scaffold: Scaffold, measures: [Measure]) -> List<Int> {
 
 // A group was cut only where the gaps were alike, so all of its gaps are meant to be equal.
 fn equalize_gaps(edit scaffold: Scaffold, spaces: UsualLengths) {
+  claim scaffold.narrows(old scaffold)
+
   for id in 0..scaffold.parts.size { equalize(edit scaffold, scaffold.parts[id].gaps(), spaces) }
 }
 
 fn align_flush(edit scaffold: Scaffold, seats: [Seat]) {
+  claim scaffold.narrows(old scaffold)
+
   for seat in seats {
     if seat.alignment is :flush_both | :flush_start { _ = scaffold.solver.fix(seat.before, 0) }
     if seat.alignment is :flush_both | :flush_end { _ = scaffold.solver.fix(seat.after, 0) }
@@ -143,6 +152,8 @@ fn align_flush(edit scaffold: Scaffold, seats: [Seat]) {
 
 // Gives one size to the tracks of a group that are about the same size.
 fn equalize_tracks(edit scaffold: Scaffold, usual: UsualLengths) {
+  claim scaffold.narrows(old scaffold)
+
   for id in 0..scaffold.parts.size {
     sizes = scaffold.parts[id].tracks.map(track => track.ends.size())
     if are_all_alike(drawn_lengths(scaffold, sizes), scaffold.tolerance) {
@@ -157,6 +168,8 @@ fn equalize_tracks(edit scaffold: Scaffold, usual: UsualLengths) {
 // What's usual elsewhere only counts if it's in the range of these measures, and the differences
 // don't add up to much. Otherwise it would use up the tolerance that the next guesses need.
 fn equalize(edit scaffold: Scaffold, measures: [Measure], usual: UsualLengths) {
+  claim scaffold.narrows(old scaffold)
+
   if measures.size < 2 { return }
 
   drawn = drawn_lengths(scaffold, measures)
@@ -169,12 +182,16 @@ fn equalize(edit scaffold: Scaffold, measures: [Measure], usual: UsualLengths) {
 
 // An odd amount of room can't be split evenly, and then the spare unit goes after the part.
 fn center(edit scaffold: Scaffold, seat: Seat, margin: Int) {
+  claim scaffold.narrows(old scaffold)
+
   if scaffold.solver.equalize([seat.before, seat.after], margin) { return }
   _ = scaffold.solver.equalize([seat.before, Measure { ..seat.after, extra: 1 }], margin)
 }
 
 // Brings the gaps and margins that are still free to their usual lengths.
 fn snap_spaces(edit scaffold: Scaffold, seats: [Seat], spaces: UsualLengths) {
+  claim scaffold.narrows(old scaffold)
+
   for gap in scaffold.parts.flat_map(part => part.gaps()) { snap(edit scaffold, gap, spaces) }
 
   for seat in seats {
@@ -184,5 +201,7 @@ fn snap_spaces(edit scaffold: Scaffold, seats: [Seat], spaces: UsualLengths) {
 }
 
 fn snap(edit scaffold: Scaffold, measure: Measure, usual: UsualLengths) {
+  claim scaffold.narrows(old scaffold)
+
   scaffold.solver.settle(measure, usual.snap(scaffold.solver.drawn_length(measure)))
 }

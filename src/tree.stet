@@ -1,7 +1,7 @@
 // Decides the shape of the tree: what's grouped with what, and how.
 part proofs/tree
 
-import ./geometry { Axis }
+import ./geometry { Axis, Span }
 import ./grids
 import ./lists { Lists }
 import ./nesting { Sketch }
@@ -373,4 +373,28 @@ pub fn Branch.tracks(self, axis: Axis) -> List<List<Int>> {
     }
     else => if @children.is_empty() { [] } else { [@children] }
   }
+}
+
+// Whether these spans make a branch true on an axis: its children are inside it, unless it's the
+// frame, and keep to the order of their tracks. A group is no larger than its children.
+pub spec fn Branch.is_true_of(self, own: Span, spans: [Span], axis: Axis) -> Bool {
+  own.start <= own.end
+    and (every child in @children {
+      0 <= child < spans.size and (@kind is :frame or own.contains(spans[child]))
+    })
+    and (every a, first in @children {
+      every b, second in @children {
+        if lane_of(@kind, axis, a) < lane_of(@kind, axis, b) {
+          spans[first].end <= spans[second].start
+        }
+      }
+    })
+    and (@kind is :frame | :box(_)
+      or ((any child in @children { spans[child].start == own.start })
+        and any child in @children { spans[child].end == own.end }))
+}
+
+pub spec fn is_true_of(branches: [Branch], spans: [Span], axis: Axis) -> Bool {
+  spans.size == branches.size
+    and every id, branch in branches { branch.is_true_of(spans[id], spans, axis) }
 }

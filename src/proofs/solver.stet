@@ -10,6 +10,12 @@ spec fn Trial.links_from(self, edge: Int) -> [Link] {
   if @links.get(edge) is some(links) { links } else { [] }
 }
 
+spec fn has_link(links: [Link], rule: Constraint) -> Bool {
+  any link in links { link.to == rule.to and link.distance == rule.distance }
+}
+
+spec fn Trial.has(self, rule: Constraint) -> Bool { has_link(@links_from(rule.from), rule) }
+
 spec fn Trial.position(self, positions: [Int], edge: Int) -> Int {
   if @pushes.get(edge) is some(push) { push.position } else { positions.get(edge) else 0 }
 }
