@@ -41,7 +41,21 @@ pub fn Track.margin_after(self, member: Part) -> Measure {
   Measure { from: member.ends.end, to: @ends.end }
 }
 
+// The gap before one of its tracks.
+pub spec fn Part.gap(self, at: Int, way: Arrangement) -> Int {
+  if 0 < at < @tracks.size {
+    way.at(@tracks[at].ends.start) - way.at(@tracks[at - 1].ends.end)
+  } else {
+    0
+  }
+}
+
 pub fn Part.gaps(self) -> List<Measure> {
+  claim result.size == max(@tracks.size - 1, 0)
+  claim every way: Arrangement {
+    every at, gap in result { way.length(gap) == @gap(at + 1, way) }
+  }
+
   List.filled_by(max(@tracks.size - 1, 0), at => {
     Measure { from: @tracks[at].ends.end, to: @tracks[at + 1].ends.start }
   })
@@ -61,8 +75,27 @@ pub fn Scaffold.new(sketch: Sketch, branches: [Branch], frame: Span, axis: Axis)
     }
   }
 
+  // A group's tracks are just around their members, so the gaps between them can be seen.
+  claim every way: Arrangement {
+    if result.solver.allows(way) { have_true_tracks(result.parts, way) }
+  }
+
+  claim every id, branch in branches {
+    branch.has_tracks(axis, result.parts[id].tracks.map(track => track.members))
+  }
+
   var draft = Draft { solver: Solver(), loose: [], shrunk: proof_only([0]) }
   parts = add_parts(edit draft, sketch, branches, frame, axis)
+  prove every id, branch in branches {
+    draft.has_part(sketch, branch, frame, axis, parts[id], parts)
+  }
+
+  prove every way: Arrangement {
+    if draft.allows(way) {
+      every id, branch in branches { is_true(sketch, branch, frame, axis, parts[id], parts, way) }
+    }
+  }
+
   freeze_rigid_groups(edit draft, parts)
   keep_hairlines(edit draft, parts, sketch.tolerance)
   Scaffold { solver: tighten_tracks(draft), parts, tolerance: sketch.tolerance }
@@ -95,87 +128,133 @@ fn add_parts(
 ) -> List<Part> {
   proved require draft.is_sound(), draft.can_shrink()
   proved require is_cut_from(branches, sketch), frame.start <= frame.end
-  claim draft.is_sound() and draft.has_firm_boxes(result) and result.size == branches.size
-  claim every way: Arrangement {
-    if draft.allows(way) {
-      every id in 0..branches.size {
-        is_true(sketch, branches[id], frame, axis, result[id].ends, result, way)
-      }
-    }
+  claim draft.is_sound() and result.size == branches.size
+  claim every id, branch in branches {
+    draft.has_part(sketch, branch, frame, axis, result[id], result)
   }
 
-  frame_ends = add_ends(
-    edit draft,
-    frame,
-    frame,
-    around(frame.start, 0),
-    around(frame.end, 0),
-    proof_only(frame),
-  )
+  (starts, ends) = (around(frame.start, 0), around(frame.end, 0))
+  frame_ends = add_ends(edit draft, frame, frame, starts, ends, proof_only(frame))
 
   // Each part is replaced before its parent reads it.
   var parts = List.filled(branches.size, Part { kind: :frame, ends: frame_ends, tracks: [] })
-  spec start = draft
+  spec framed = draft
   for id, branch in reverse branches {
-    invariant draft.is_sound(), draft.can_shrink(), draft.extends(start)
-    invariant parts.size == branches.size, draft.has_firm_boxes(parts)
-    invariant every undone in 0..id { parts[undone].kind is :frame }
-    invariant every done in max(id, 1)..branches.size {
-      parts[done].kind == branches[done].kind
-        and draft.knows(parts[done].ends, sketch.tolerance)
-        and draft.shrinks_within(parts[done].ends, sketch, branches[done].boxes, axis)
+    invariant draft.is_sound(),
+      draft.can_shrink(),
+      draft.extends(framed),
+      parts.size == branches.size
+    invariant every done in id..branches.size {
+      draft.has_part(sketch, branches[done], frame, axis, parts[done], parts)
     }
 
-    invariant every way: Arrangement {
-      if draft.allows(way) {
-        every done in id..branches.size {
-          is_true(sketch, branches[done], frame, axis, parts[done].ends, parts, way)
-        }
-      }
-    }
-
-    lineups = branch.tracks(axis)
     spec (earlier, was) = (draft, parts)
     part = match branch.kind {
       // Nothing has to be inside the frame, since a picture may bleed over its edge.
-      :frame => Part {
-        kind: :frame,
-        ends: frame_ends,
-        tracks: lineups.map(members => Track { ends: frame_ends, members }),
+      :frame => {
+        tracks = branch.tracks(axis).map(members => Track { ends: frame_ends, members })
+        Part { kind: :frame, ends: frame_ends, tracks }
       }
-      :box(box) => {
-        ends = add_box(edit draft, sketch, box, frame, axis)
-        spec boxed = draft
-        proof contents_shrink_within(sketch, branches, id, box)
-        for at, child in branch.children {
-          invariant draft.is_sound(), draft.can_shrink(), draft.keeps_edges_of(boxed)
-          invariant every way: Arrangement {
-            if draft.allows(way) {
-              every done in 0..at { encloses(ends, parts[branch.children[done]].ends, way) }
-            }
-          }
-
-          keep_inside(edit draft, ends, parts[child].ends)
-        }
-
-        Part { kind: branch.kind, ends, tracks: lineups.map(members => Track { ends, members }) }
-      }
-      :row | :column | :grid(_) | :rigid => {
-        proof group_is_cut_cleanly(sketch, branches, id, axis, lineups)
-        add_group(edit draft, branch.kind, lineups, parts, sketch.tolerance)
-      }
+      :box(_) => add_box_part(edit draft, sketch, branches, id, parts, frame, axis)
+      :row | :column | :grid(_) | :rigid =>
+        add_group_part(edit draft, sketch, branches, id, parts, frame, axis)
     }
 
-    prove draft.extends(earlier)
-    prove every way: Arrangement {
-      if draft.allows(way) { is_true(sketch, branch, frame, axis, part.ends, parts, way) }
-    }
-
-    prove id == 0 or draft.shrinks_within(part.ends, sketch, branch.boxes, axis)
+    prove draft.has_part(sketch, branch, frame, axis, part, was)
     parts[id] = part
+    prove every done in id + 1..branches.size {
+      draft.has_part(sketch, branches[done], frame, axis, parts[done], parts)
+    } by {
+      part_stays(earlier, draft, sketch, branches[done], frame, axis, was[done], was, parts)
+    }
+
+    proof part_stays(draft, draft, sketch, branch, frame, axis, parts[id], was, parts)
   }
 
   parts
+}
+
+fn add_box_part(
+  edit draft: Draft,
+  sketch: Sketch,
+  branches: [Branch],
+  id: Int,
+  parts: [Part],
+  frame: Span,
+  axis: Axis,
+) -> Part {
+  proved require draft.is_ready_for(sketch, branches, id, frame, axis, parts),
+    branches[id].kind is :box(_)
+  claim draft.is_sound() and draft.can_shrink() and draft.extends(old draft)
+  claim draft.has_part(sketch, branches[id], frame, axis, result, parts)
+
+  branch = branches[id]
+  :box(box) = branch.kind else never
+  proof contents_shrink_within(sketch, branches, id, box)
+  prove every child in branch.children {
+    draft.has_part(sketch, branches[child], frame, axis, parts[child], parts)
+  }
+
+  prove every child in branch.children {
+    draft.knows(parts[child].ends, sketch.tolerance)
+      and draft.shrinks_within(parts[child].ends, sketch, branches[child].boxes, axis)
+  }
+
+  ends = add_box(edit draft, sketch, box, frame, axis)
+  spec boxed = draft
+  for at, child in branch.children {
+    invariant draft.is_sound(), draft.can_shrink(), draft.keeps_edges_of(boxed)
+    invariant every way: Arrangement {
+      if draft.allows(way) {
+        every done in 0..at { encloses(ends, parts[branch.children[done]].ends, way) }
+      }
+    }
+
+    keep_inside(edit draft, ends, parts[child].ends)
+  }
+
+  Part {
+    kind: branch.kind,
+    ends,
+    tracks: branch.tracks(axis).map(members => Track { ends, members }),
+  }
+}
+
+fn add_group_part(
+  edit draft: Draft,
+  sketch: Sketch,
+  branches: [Branch],
+  id: Int,
+  parts: [Part],
+  _frame: Span,
+  axis: Axis,
+) -> Part {
+  spec frame = _frame
+  proved require draft.is_ready_for(sketch, branches, id, frame, axis, parts),
+    branches[id].kind is not :frame | :box(_)
+  claim draft.is_sound() and draft.can_shrink() and draft.extends(old draft)
+  claim draft.has_part(sketch, branches[id], frame, axis, result, parts)
+
+  branch = branches[id]
+  lineups = branch.tracks(axis)
+  proof group_is_cut_cleanly(sketch, branches, id, axis, lineups)
+  prove every child in branch.children {
+    draft.has_part(sketch, branches[child], frame, axis, parts[child], parts)
+  }
+
+  prove every child in branch.children {
+    parts[child].kind == branches[child].kind
+      and draft.knows(parts[child].ends, sketch.tolerance)
+      and draft.shrinks_within(parts[child].ends, sketch, branches[child].boxes, axis)
+  }
+
+  part = add_group(edit draft, branch.kind, lineups, parts, sketch.tolerance)
+  prove draft.shrinks_within(part.ends, sketch, branch.boxes, axis)
+  prove every way: Arrangement {
+    if draft.allows(way) { is_true(sketch, branch, frame, axis, part, parts, way) }
+  }
+
+  part
 }
 
 // Keeps `to` at least `distance` past `from`. The solver can't refuse, since the rules that are
@@ -297,6 +376,11 @@ fn add_group(
           every member in members { encloses(result.ends, parts[member].ends, way) }
         }
     }
+  }
+
+  claim result.tracks.map(track => track.members) == lineups
+  claim every way: Arrangement {
+    if draft.allows(way) { are_true(result.tracks, parts, way) }
   }
 
   var tracks = List<Track>()

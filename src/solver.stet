@@ -139,6 +139,19 @@ pub spec fn Solver.adds_only(self, measures: [Measure], earlier: Solver) -> Bool
   }
 }
 
+// Whether all that it has newly ruled out is other lengths for these measures.
+pub spec fn Solver.only_settles(self, measures: [Measure], earlier: Solver) -> Bool {
+  every way: Arrangement {
+    every other: Arrangement {
+      if @allows(way)
+          and earlier.allows(other)
+          and every measure in measures { other.length(measure) == way.length(measure) } {
+        @allows(other)
+      }
+    }
+  }
+}
+
 // Whether it still has every rule that it had.
 pub spec fn Solver.narrows(self, earlier: Solver) -> Bool {
   every arrangement: Arrangement {
@@ -249,6 +262,7 @@ pub fn Solver.fix_all(edit self, measures: [Measure], length: Int) -> Bool {
 // none that they can all have.
 pub fn Solver.equalize(edit self, measures: [Measure], preferred: Int) -> Bool {
   claim @narrows(old self) and @adds_only(measures, old self)
+  claim @only_settles(measures, old self)
   claim terminates
   claim every way: Arrangement {
     if @allows(way) { way.evens(measures) == result }

@@ -1,13 +1,14 @@
 // Guesses what the sketch was meant to be, and asks the solver for each guess in turn. One that
 // would move an edge too far is dropped, so the guesses that matter most come first.
 import ./geometry { Span, are_alike, are_all_alike, middle }
-import ./scaffold { Part, Scaffold }
-import ./solver { Measure }
+import ./scaffold { Part, Scaffold, are_placed_by }
+import ./solver { Arrangement, Measure }
 import ./usual { UsualLengths }
 
 // Returns where each branch ends up on each axis.
 pub fn tidy(take across: Scaffold, take down: Scaffold) -> (List<Span>, List<Span>) {
   claim (old across).allows(result.0) and (old down).allows(result.1)
+  claim are_evened(result.0, old across) and are_evened(result.1, old down)
 
   // Both axes share their spaces, so that a padding is the same all round. They don't share their
   // sizes, since one box's width says nothing about another's height.
@@ -15,19 +16,53 @@ pub fn tidy(take across: Scaffold, take down: Scaffold) -> (List<Span>, List<Spa
   (tidy_axis(across, spaces), tidy_axis(down, spaces))
 }
 
+// Whether each group's gaps are equal, unless the scaffold doesn't allow that without changing the
+// gaps of a group before it.
+pub spec fn are_evened(spans: [Span], scaffold: Scaffold) -> Bool {
+  any way: Arrangement {
+    scaffold.solver.allows(way)
+      and are_placed_by(scaffold.parts, way, spans)
+      and is_evened(way, scaffold, scaffold.parts.size)
+  }
+}
+
+spec fn is_evened(way: Arrangement, scaffold: Scaffold, count: Int) -> Bool {
+  every id, part in scaffold.parts {
+    id >= count or has_equal_gaps(part, way) or every other: Arrangement {
+      if scaffold.solver.allows(other) and have_same_gaps(way, other, scaffold.parts, id) {
+        not has_equal_gaps(part, other)
+      }
+    }
+  }
+}
+
+spec fn has_equal_gaps(part: Part, way: Arrangement) -> Bool {
+  every at in 1..part.tracks.size { part.gap(at, way) == part.gap(1, way) }
+}
+
+// Whether two arrangements agree on the gaps of the first few parts, where there are several.
+spec fn have_same_gaps(way: Arrangement, other: Arrangement, parts: [Part], count: Int) -> Bool {
+  every id, part in parts {
+    id >= count
+      or part.tracks.size <= 2
+      or every at in 1..part.tracks.size { part.gap(at, other) == part.gap(at, way) }
+  }
+}
+
 fn tidy_axis(take scaffold: Scaffold, spaces: UsualLengths) -> List<Span> {
-  claim (old scaffold).allows(result)
+  claim are_evened(result, old scaffold)
 
   sizes = UsualLengths(drawn_sizes(scaffold), scaffold.tolerance)
   seats = seats_in(scaffold)
   equalize_gaps(edit scaffold, spaces)
+  spec evened = scaffold
   align_flush(edit scaffold, seats)
   equalize_tracks(edit scaffold, sizes)
 
   // From the outside in, what fills its track takes its size from the padding, and the rest keep
   // their own sizes and are centered afterward.
   for seat in seats {
-    invariant scaffold.narrows(old scaffold)
+    invariant scaffold.narrows(evened)
 
     if seat.alignment is :padded { center(edit scaffold, seat, spaces.snap(seat.margin)) }
     part = scaffold.parts[seat.part]
@@ -35,13 +70,13 @@ fn tidy_axis(take scaffold: Scaffold, spaces: UsualLengths) -> List<Span> {
   }
 
   for seat in seats {
-    invariant scaffold.narrows(old scaffold)
+    invariant scaffold.narrows(evened)
 
     if seat.alignment is :centered { center(edit scaffold, seat, seat.margin) }
   }
 
   snap_spaces(edit scaffold, seats, spaces)
-  prove scaffold.narrows(old scaffold)
+  prove scaffold.narrows(evened)
   scaffold.finish()
 }
 
@@ -138,7 +173,36 @@ fn drawn_lengths(scaffold: Scaffold, measures: [Measure]) -> List<Int> {
 fn equalize_gaps(edit scaffold: Scaffold, spaces: UsualLengths) {
   claim scaffold.narrows(old scaffold)
 
-  for id in 0..scaffold.parts.size { equalize(edit scaffold, scaffold.parts[id].gaps(), spaces) }
+  claim every way: Arrangement {
+    if scaffold.solver.allows(way) { is_evened(way, old scaffold, scaffold.parts.size) }
+  }
+
+  for id in 0..scaffold.parts.size {
+    invariant scaffold.narrows(old scaffold)
+    invariant every way: Arrangement {
+      if scaffold.solver.allows(way) { is_evened(way, old scaffold, id) }
+    }
+
+    invariant every way: Arrangement {
+      every other: Arrangement {
+        if scaffold.solver.allows(way)
+            and (old scaffold).solver.allows(other)
+            and have_same_gaps(way, other, scaffold.parts, id) {
+          scaffold.solver.allows(other)
+        }
+      }
+    }
+
+    gaps = scaffold.parts[id].gaps()
+    prove every way: Arrangement {
+      every at in 1..scaffold.parts[id].tracks.size {
+        scaffold.parts[id].gap(at, way) == way.length(gaps[at - 1])
+      }
+    }
+
+    prove every way: Arrangement { way.evens(gaps) == has_equal_gaps(scaffold.parts[id], way) }
+    equalize(edit scaffold, gaps, spaces)
+  }
 }
 
 fn align_flush(edit scaffold: Scaffold, seats: [Seat]) {
@@ -169,6 +233,17 @@ fn equalize_tracks(edit scaffold: Scaffold, usual: UsualLengths) {
 // don't add up to much. Otherwise it would use up the tolerance that the next guesses need.
 fn equalize(edit scaffold: Scaffold, measures: [Measure], usual: UsualLengths) {
   claim scaffold.narrows(old scaffold)
+  claim scaffold.solver.only_settles(
+    if measures.size < 2 { [] } else { measures },
+    (old scaffold).solver,
+  )
+  claim every way: Arrangement {
+    if scaffold.solver.allows(way) and not way.evens(measures) {
+      every other: Arrangement {
+        if (old scaffold).solver.allows(other) { not other.evens(measures) }
+      }
+    }
+  }
 
   if measures.size < 2 { return }
 

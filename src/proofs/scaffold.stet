@@ -37,6 +37,12 @@ spec fn are_true(tracks: [Track], parts: [Part], way: Arrangement) -> Bool {
   }
 }
 
+spec fn have_true_tracks(parts: [Part], way: Arrangement) -> Bool {
+  every part in parts {
+    part.kind is :frame | :box(_) or are_true(part.tracks, parts, way)
+  }
+}
+
 spec fn come_in_turn(lineups: [List<Int>], parts: [Part], way: Arrangement) -> Bool {
   every later, seconds in lineups {
     every earlier in 0..later {
@@ -59,12 +65,13 @@ spec fn is_true(
   branch: Branch,
   frame: Span,
   axis: Axis,
-  ends: Ends,
+  part: Part,
   parts: [Part],
   way: Arrangement,
 ) -> Bool {
-  (start, end) = (way.at(ends.start), way.at(ends.end))
+  (start, end) = (way.at(part.ends.start), way.at(part.ends.end))
   start <= end
+    and (branch.kind is :frame | :box(_) or are_true(part.tracks, parts, way))
     and (branch.kind is :frame or every child in branch.children {
       start <= start_at(parts, child, way) and end_at(parts, child, way) <= end
     })
@@ -107,6 +114,77 @@ spec fn Draft.keeps_edges_of(self, earlier: Draft) -> Bool {
     and @solver.ranges == earlier.solver.ranges
     and @shrunk == earlier.shrunk
     and @loose == earlier.loose
+}
+
+// Whether a branch has been given this part, and the rules that make it true.
+spec fn Draft.has_part(
+  self,
+  sketch: Sketch,
+  branch: Branch,
+  frame: Span,
+  axis: Axis,
+  part: Part,
+  parts: [Part],
+) -> Bool {
+  opaque
+
+  part.kind == branch.kind
+    and branch.has_tracks(axis, part.tracks.map(track => track.members))
+    and (part.kind is :frame
+      or (@knows(part.ends, sketch.tolerance)
+        and @shrinks_within(part.ends, sketch, branch.boxes, axis)))
+    and @has_firm_boxes_in(part, parts)
+    and every way: Arrangement {
+      if @allows(way) { is_true(sketch, branch, frame, axis, part, parts, way) }
+    }
+}
+
+spec fn Draft.is_ready_for(
+  self,
+  sketch: Sketch,
+  branches: [Branch],
+  id: Int,
+  frame: Span,
+  axis: Axis,
+  parts: [Part],
+) -> Bool {
+  @is_sound()
+    and @can_shrink()
+    and is_cut_from(branches, sketch)
+    and 0 <= id < branches.size == parts.size
+    and every done in id + 1..branches.size {
+      @has_part(sketch, branches[done], frame, axis, parts[done], parts)
+    }
+}
+
+// A part stays true as the draft grows, so long as its children's parts are left alone.
+proof fn part_stays(
+  earlier: Draft,
+  later: Draft,
+  sketch: Sketch,
+  branch: Branch,
+  frame: Span,
+  axis: Axis,
+  part: Part,
+  was: [Part],
+  now: [Part],
+) {
+  require earlier.has_part(sketch, branch, frame, axis, part, was), later.extends(earlier)
+  require earlier.can_shrink(), later.is_sound(), was.size == now.size
+  require every child in branch.children { was.get(child) == now.get(child) }
+  claim later.has_part(sketch, branch, frame, axis, part, now)
+
+  unfold earlier.has_part(sketch, branch, frame, axis, part, was)
+  prove every at, track in part.tracks {
+    part.tracks.map(each => each.members)[at] == track.members
+      and every member in track.members { was.get(member) == now.get(member) }
+  }
+
+  prove every way: Arrangement {
+    if later.allows(way) {
+      earlier.allows(way) and is_true(sketch, branch, frame, axis, part, now, way)
+    }
+  }
 }
 
 // Shrinking every box to its core keeps every rule, until the rigid groups are frozen.
@@ -279,12 +357,16 @@ spec fn Part.has_edge(self, parts: [Part], edge: Int) -> Bool {
 
 // Whether the boxes' edges are firm, and the members of each rigid group are boxes.
 spec fn Draft.has_firm_boxes(self, parts: [Part]) -> Bool {
-  every part in parts {
-    (part.kind is not :box(_) or (@is_firm(part.ends.start) and @is_firm(part.ends.end)))
-      and (part.kind is not :rigid
-        or (not part.tracks.is_empty() and every member in part.tracks[0].members {
-          parts.get(member) is some(found) and found.kind is :box(_)
-        }))
+  every part in parts { @has_firm_boxes_in(part, parts) }
+}
+
+spec fn Draft.has_firm_boxes_in(self, part: Part, parts: [Part]) -> Bool {
+  match part.kind {
+    :box(_) => @is_firm(part.ends.start) and @is_firm(part.ends.end)
+    :rigid => not part.tracks.is_empty() and every member in part.tracks[0].members {
+      parts.get(member) is some(found) and found.kind is :box(_)
+    }
+    else => true
   }
 }
 
