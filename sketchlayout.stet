@@ -85,7 +85,7 @@ pub fn infer(boxes: [Rect], frame: Rect, tolerance: Int) -> Layout fails Invalid
     rects.size == boxes.size and every box, rect in rects { is_near(rect, boxes[box], tolerance) }
   }
 
-  // Where a node has a gap, its tracks are exactly that far apart.
+  // A node has a gap just when its tracks are evenly spaced, and they're exactly that far apart.
   claim if succeeds {
     every node in result.nodes {
       node.horizontal.has_its_gap() and node.vertical.has_its_gap()

@@ -1,53 +1,218 @@
 // Guesses, from the tidied spans on one axis, how each node is meant to respond to a resize.
-import ./geometry { Axis, Span, are_alike, are_all_alike }
-import ./nodes { Anchor, Placement, Track, gap_give, gaps_between }
-import ./overhang { Overhang }
-import ./tree { Branch }
+part proofs/anchoring
+
+import ./geometry { Axis, Span, are_alike, are_all_alike, length_of }
+import ./nodes { Anchor, Placement, Track, gap_before, gap_give, gaps_between, give_of, kept_by }
+import ./overhang { crosses, is_own_overhang }
+import ./plan {
+  Plan, Role, are_cast, can_shrink, fill, follows_end, follows_start, has_its_shape, has_room,
+  is_cut_by, is_followed, is_held, is_snug, is_tight, node_cut_after, node_cut_before,
+  seats_members, sits_in, takes_any_extra,
+}
+import ./tree { Branch, is_tree, is_true_of, lane_of, tracks_are_apart }
 
 // Returns a placement for each branch.
 pub fn place_all(branches: [Branch], spans: [Span], axis: Axis, tolerance: Int) -> List<Placement> {
-  require spans.size == branches.size
+  proved require is_tree(branches), is_true_of(branches, spans, axis)
   claim has_spans(result, spans)
   claim every placement in result { placement.has_its_gap() }
+  claim any plan: Plan {
+    plan.is_sound()
+      and plan.axis == axis
+      and plan.branches == branches
+      and plan.placements == result
+  }
 
   borders_gap = bordering_gaps(branches, axis)
   overhangs = overhang.find(branches, spans, axis)
+  var roles = List.filled_by(branches.size, id => Role {
+    overhang: overhangs[id],
+    borders_gap: borders_gap[id],
+  })
+
   var placements = spans.map(span => Placement { span, min_size: span.size() })
-  var can_resize = List.filled(branches.size, false)
-  for id, branch in reverse branches {
-    invariant every earlier in 0..id { placements[earlier].gap is none }
-
-    var tracks = List<Track>()
-    for members in branch.tracks(axis) {
-      span = if branch.kind is :frame | :box(_) { spans[id] } else { hull_of(members, spans) }
-      room = if overhangs[id] is :partial { span.intersection(spans[0]) } else { span }
-      for member in members {
-        edit placement = placements[member]
-        placement.before = placement.span.start - room.start
-        placement.after = room.end - placement.span.end
-        if overhangs[member] is :partial {
-          placement.anchor = anchor_at_edge(placement, can_resize[member])
-        } else if branch.kind is not :rigid {
-          placement.anchor = guess_anchor(placement, can_resize[member], tolerance)
-        }
-      }
-
-      tracks.push(track_of(span, room, members, placements, overhangs, borders_gap[members[0]]))
+  spec (cast, blank) = (roles, placements)
+  for id in reverse 0..branches.size {
+    invariant has_spans(placements, spans), roles.size == cast.size
+    invariant every each, role in roles {
+      role == Role { ..cast[each], can_resize: role.can_resize }
     }
 
-    edit placement = placements[id]
-    placement.tracks = tracks
-    can_resize[id] = match branch.kind {
-      :frame => open_box(edit placement, 0)
-      :box(_) => placement.span.size() > 0 and open_box(edit placement, 1)
-      :row | :column | :grid(_) => open_group(edit placement, borders_gap[id])
-      :rigid => false
+    invariant every undone in 0..id { placements[undone] == blank[undone] }
+    invariant every done in id..branches.size {
+      Plan { axis, branches, placements, roles }.is_sound_at(done)
     }
 
-    fix_members(id, edit placements)
+    prove roles.map(role => role.overhang) == overhangs
+    spec earlier = Plan { axis, branches, placements, roles }
+    place(branches, spans, id, axis, tolerance, edit roles, edit placements)
+    prove every done in id + 1..branches.size {
+      Plan { axis, branches, placements, roles }.is_sound_at(done)
+    } by {
+      stays_sound(earlier, Plan { axis, branches, placements, roles }, id, done)
+    }
   }
 
+  spec plan = Plan { axis, branches, placements, roles }
+  prove roles.map(role => role.overhang) == overhangs and plan.spans() == spans
+  prove plan.is_sound()
+  prove every id, placement in placements { plan.is_sound_at(id) and placement.has_its_gap() }
   placements
+}
+
+// Gives a branch its tracks and its smallest size, and its children their anchors.
+fn place(
+  branches: [Branch],
+  spans: [Span],
+  id: Int,
+  axis: Axis,
+  tolerance: Int,
+  edit roles: List<Role>,
+  edit placements: List<Placement>,
+) {
+  proved require is_due(Plan { axis, branches, placements, roles }, spans, id)
+  proved require placements[id].min_size == length_of(spans[id]),
+    placements[id].gap is none,
+    not placements[id].spreads
+  claim only_places(
+    Plan { axis, branches, placements: old placements, roles: old roles },
+    Plan { axis, branches, placements, roles },
+    id,
+  )
+  claim Plan { axis, branches, placements, roles }.is_sound_at(id)
+
+  tracks = measure_tracks(branches, spans, id, axis, tolerance, roles, edit placements)
+  proof tracks_are_apart(branches, id, axis, tracks.map(track => track.members))
+  prove every at, track in tracks { tracks.map(each => each.members)[at] == track.members }
+  prove branches[id].kind is not :frame | :box(_) | :rigid or tracks.size <= 1
+  prove branches[id].kind is :frame | :box(_) or not tracks.is_empty()
+  spec (measured, seated) = (tracks, placements)
+  edit placement = placements[id]
+  placement.tracks = tracks
+  can_resize = match branches[id].kind {
+    :frame => open_box(edit placement, 0)
+    :box(_) => placement.span.size() > 0 and open_box(edit placement, 1)
+    :row | :column | :grid(_) => open_group(edit placement, roles[id].borders_gap)
+    :rigid => false
+  }
+
+  roles[id].can_resize = can_resize
+  spec node = placements[id]
+  prove are_opened(measured, node.tracks) and node.span == spans[id]
+  prove node.tracks.map(track => track.members) == measured.map(track => track.members)
+  prove has_its_shape(node, branches[id], roles[id]) and is_cut_by(node, roles[id], spans[0])
+  prove every at, track in node.tracks {
+    seats_members(measured[at], placements, roles, id == 0)
+      and seats_members(track, placements, roles, id == 0)
+  }
+
+  prove if can_resize and is_snug(branches[id], roles[id].borders_gap, axis) {
+    every track in node.tracks { is_held(track, placements) }
+  }
+
+  spec opened = placements
+  fix_members(id, edit placements)
+  prove placements[id] == node and has_spans(placements, spans)
+  prove branches[id].kind is :frame | :box(_) or every at, track in node.tracks {
+    is_hull(measured[at].span, measured[at].members, spans) and is_tight(track, placements)
+  }
+
+  prove every track in node.tracks {
+    seats_members(track, placements, roles, id == 0)
+      and (not is_held(track, opened) or is_held(track, placements))
+  }
+}
+
+fn measure_tracks(
+  branches: [Branch],
+  spans: [Span],
+  id: Int,
+  axis: Axis,
+  tolerance: Int,
+  roles: [Role],
+  edit placements: List<Placement>,
+) -> List<Track> {
+  proved require is_due(Plan { axis, branches, placements, roles }, spans, id)
+  claim only_seats(old placements, placements, branches[id].children)
+  claim branches[id].has_tracks(axis, result.map(track => track.members))
+  claim fill(result, spans[id])
+    and is_cut_by(Placement { ..placements[id], tracks: result }, roles[id], spans[0])
+  claim branches[id].kind is :frame | :box(_)
+    or every track in result { is_hull(track.span, track.members, spans) }
+  claim every track in result {
+    seats_members(track, placements, roles, id == 0)
+      and (not is_snug(branches[id], roles[id].borders_gap, axis)
+        or not track.grows
+        or is_followed(track, placements))
+  }
+
+  branch = branches[id]
+  lineups = branch.tracks(axis)
+  proof tracks_are_apart(branches, id, axis, lineups)
+  spec due = Plan { axis, branches, placements, roles }
+  var tracks = List<Track>()
+  for at, members in lineups {
+    invariant only_seats(old placements, placements, branch.children), tracks.size == at
+    invariant every done, track in tracks {
+      track.members == lineups[done]
+        and is_measured(track.span, track.room, track.members, branch, roles[id], spans, id)
+        and has_its_min_size(track)
+        and seats_members(track, placements, roles, id == 0)
+        and (not is_snug(branch, roles[id].borders_gap, axis)
+          or not track.grows
+          or is_followed(track, placements))
+    }
+
+    span = if branch.kind is :frame | :box(_) { spans[id] } else { hull_of(members, spans) }
+    room = if roles[id].overhang is :partial { span.intersection(spans[0]) } else { span }
+    prove is_measured(span, room, members, branch, roles[id], spans, id)
+    proof members_can_sit(due, spans, id, members, span, room)
+    spec earlier = placements
+    seat_all(members, room, branch.kind is :rigid, tolerance, roles, edit placements)
+    prove every track in tracks {
+      every member in track.members { placements[member] == earlier[member] }
+    }
+
+    tracks.push(track_of(span, room, members, placements, roles))
+  }
+
+  prove tracks.map(track => track.members) == lineups
+  proof tracks_fill(due, spans, id, tracks)
+  tracks
+}
+
+fn seat_all(
+  members: [Int],
+  room: Span,
+  is_rigid: Bool,
+  tolerance: Int,
+  roles: [Role],
+  edit placements: List<Placement>,
+) {
+  proved require every member in members {
+    0 <= member < placements.size == roles.size and can_sit(placements[member], roles[member], room)
+  }
+
+  claim only_seats(old placements, placements, members)
+  claim every member in members { sits_in(placements[member], roles[member], room) }
+
+  for at, member in members {
+    invariant only_seats(old placements, placements, members)
+    invariant every done in 0..at {
+      sits_in(placements[members[done]], roles[members[done]], room)
+    }
+
+    edit placement = placements[member]
+    placement.before = placement.span.start - room.start
+    placement.after = room.end - placement.span.end
+    placement.anchor = if is_rigid {
+      :fixed
+    } else if roles[member].overhang is :partial {
+      anchor_at_edge(placement, roles[member].can_resize)
+    } else {
+      guess_anchor(placement, roles[member].can_resize, tolerance)
+    }
+  }
 }
 
 pub spec fn has_spans(placements: [Placement], spans: [Span]) -> Bool {
@@ -56,9 +221,23 @@ pub spec fn has_spans(placements: [Placement], spans: [Span]) -> Bool {
 
 // What would stretch, or has no room to move, is called fixed if its track doesn't grow.
 fn fix_members(parent: Int, edit placements: List<Placement>) {
-  for member in placements[parent].tracks
-      .filter(track => not track.grows)
-      .flat_map(track => track.members) {
+  proved require 0 <= parent < placements.size
+  claim placements.size == old placements.size
+  claim every id, node in placements {
+    is_fixed_from((old placements)[id], node, (old placements)[parent].tracks, id)
+  }
+
+  spec tracks = placements[parent].tracks
+  members =
+    placements[parent].tracks.filter(track => not track.grows).flat_map(track => track.members)
+  prove every member in members {
+    any track in tracks { not track.grows and track.members.has(member) }
+  }
+
+  for member in members {
+    invariant placements.size == old placements.size
+    invariant every id, node in placements { is_fixed_from((old placements)[id], node, tracks, id) }
+
     edit placement = placements[member]
     if placement.anchor is :stretch or placement.before == placement.after == 0 {
       placement.anchor = :fixed
@@ -68,19 +247,41 @@ fn fix_members(parent: Int, edit placements: List<Placement>) {
 
 // For each branch, whether a gap in some group around it is measured to its edges.
 fn bordering_gaps(branches: [Branch], axis: Axis) -> List<Bool> {
+  proved require is_tree(branches)
+  claim result.size == branches.size and passes_on(branches, result, axis, branches.size)
+
   var borders_gap = List.filled(branches.size, false)
   for id, branch in branches {
+    invariant borders_gap.size == branches.size, passes_on(branches, borders_gap, axis, id)
+
     if branch.kind is :frame | :box(_) { continue }
-    is_passed_on = borders_gap[id] or branch.tracks(axis).size > 1
-    for child in branch.children { borders_gap[child] = is_passed_on }
+    tracks = branch.tracks(axis)
+    proof tracks_are_apart(branches, id, axis, tracks)
+    if not borders_gap[id] and tracks.size <= 1 { continue }
+    spec before = borders_gap
+    for at, child in branch.children {
+      invariant borders_gap.size == branches.size
+      invariant every each, borders in borders_gap {
+        borders == (before[each] or branch.children[..at].has(each))
+      }
+
+      borders_gap[child] = true
+    }
   }
 
   borders_gap
 }
 
 fn hull_of(members: [Int], spans: [Span]) -> Span {
+  claim is_hull(result, members, spans)
+
   var hull = spans[members[0]]
-  for member in members { hull = hull.hull(spans[member]) }
+  for at, member in members {
+    invariant is_hull(hull, members[..max(at, 1)], spans)
+
+    hull = hull.hull(spans[member])
+  }
+
   hull
 }
 
@@ -125,21 +326,50 @@ fn track_of(
   room: Span,
   members: [Int],
   placements: [Placement],
-  overhangs: [Overhang],
-  borders_gap: Bool,
+  roles: [Role],
 ) -> Track {
+  proved require span.contains(room), room.start <= room.end, not members.is_empty()
+  proved require every member in members {
+    0 <= member < placements.size == roles.size
+      and sits_in(placements[member], roles[member], room)
+      and (room == span
+        or roles[member].overhang is not :whole
+        or not room.contains(placements[member].span))
+  }
+
+  claim result.span == span
+    and result.room == room
+    and result.members == members
+    and has_its_min_size(result)
+  claim every member in members { has_room(placements[member], roles[member], result) }
+  claim if roles[members[0]].borders_gap and result.grows { is_followed(result, placements) }
+
   // If the frame's edge cuts the track, only an end that has a gap next to it needs following.
-  is_cut = room != span
+  (is_cut, borders_gap) = (room != span, roles[members[0]].borders_gap)
   var holds_start = room.start > span.start or (is_cut and not borders_gap)
   var holds_end = room.end < span.end or (is_cut and not borders_gap)
   var min_room = 0
-  for member in members {
+  for at, member in members {
+    invariant 0 <= min_room <= length_of(room)
+    invariant every done in members[..at] {
+      (is_cut and roles[done].overhang is :whole)
+        or placements[done].min_size + kept_by(placements[done]) <= min_room
+    }
+
+    invariant if borders_gap and holds_start {
+      room.start > span.start or any each in members { follows_start(placements[each]) }
+    }
+
+    invariant if borders_gap and holds_end {
+      room.end < span.end or any each in members { follows_end(placements[each], true) }
+    }
+
     placement = placements[member]
     if placement.before == 0 and placement.anchor is :start | :stretch { holds_start = true }
     if placement.after == 0 and placement.anchor is :end | :stretch { holds_end = true }
 
     // What may cross the edge doesn't stop the boxes beside it from shrinking.
-    if is_cut and overhangs[member] is :whole { continue }
+    if is_cut and roles[member].overhang is :whole { continue }
     min_room = max(min_room, placement.min_room())
   }
 
@@ -149,8 +379,17 @@ fn track_of(
 
 // The frame and a box have edges of their own, so they can always change size.
 fn open_box(edit placement: Placement, smallest: Int) -> Bool {
+  proved require fill(placement.tracks, placement.span), placement.tracks.size <= 1
+  proved require 0 <= smallest <= length_of(placement.span), not placement.spreads
+  claim result
+    and placement
+      == Placement { ..old placement, tracks: placement.tracks, min_size: placement.min_size }
+  claim are_opened(old placement.tracks, placement.tracks) and can_shrink(placement)
+  claim smallest <= placement.min_size <= length_of(placement.span)
+
   placement.min_size = smallest
-  for edit track in placement.tracks {
+  if placement.tracks.size == 1 {
+    edit track = placement.tracks[0]
     track.grows = true
     track.min_size = max(track.min_size, smallest)
     placement.min_size = track.min_size
@@ -162,13 +401,37 @@ fn open_box(edit placement: Placement, smallest: Int) -> Bool {
 // Decides where a group's extra room goes, and returns whether it can change size at all. It goes
 // to the large tracks, unless the gaps take up a quarter of the group or no large track can grow.
 fn open_group(edit placement: Placement, borders_gap: Bool) -> Bool {
-  claim if (old placement).gap is none { placement.has_its_gap() }
+  proved require fill(placement.tracks, placement.span), not placement.tracks.is_empty()
+  proved require placement.gap is none,
+    not placement.spreads,
+    placement.min_size == length_of(placement.span)
+  claim placement.span == old placement.span and are_opened(old placement.tracks, placement.tracks)
+  claim placement.has_its_gap() and 0 <= placement.min_size <= length_of(placement.span)
+  claim if result { can_shrink(placement) } else { placement.min_size == length_of(placement.span) }
+  claim if result and borders_gap { takes_any_extra(placement) }
+  claim every at, track in placement.tracks {
+    (old placement.tracks)[at].grows
+      or (not track.grows and track.min_size == length_of(track.span))
+  }
 
   gaps = gaps_between(placement.tracks)
   if are_all_alike(gaps, 0) { placement.gap = gaps.first() }
 
+  spec measured = placement.tracks
+  prove every at in 1..measured.size { gaps[at - 1] == gap_before(measured, at) }
+  prove placement.has_its_gap()
   var largest = 0
-  for edit track in placement.tracks {
+  for at, edit track in placement.tracks {
+    invariant placement.tracks.size == measured.size
+    invariant every each, now in placement.tracks {
+      now
+        == if each < at and not now.grows {
+          Track { ..measured[each], min_size: now.span.size() }
+        } else {
+          measured[each]
+        }
+    }
+
     if not track.grows { track.min_size = track.span.size() }
     largest = max(largest, track.span.size())
   }
@@ -185,11 +448,24 @@ fn open_group(edit placement: Placement, borders_gap: Bool) -> Bool {
 
   placement.spreads = spreads and not gaps.is_empty()
   if not must_absorb and not gaps.is_empty() {
-    for edit track in placement.tracks {
+    spec sized = placement.tracks
+    for at, edit track in placement.tracks {
+      invariant placement.tracks.size == sized.size
+      invariant every each, now in placement.tracks {
+        now
+          == if each < at and (spreads or 3 * length_of(now.span) < 2 * largest) {
+            Track { ..sized[each], grows: false }
+          } else {
+            sized[each]
+          }
+      }
+
       if spreads or not is_large(track, largest) { track.grows = false }
     }
   }
 
+  prove are_opened(measured, placement.tracks)
+  proof can_give(measured, placement.tracks, gaps)
   give = if placement.spreads { gap_give(placement.tracks) * gaps.size } else { 0 }
   placement.min_size = placement.tracks.sum(track => track.min_size) + gaps.sum() - give
   true

@@ -60,6 +60,8 @@ pub fn Rect.hull(self, other: Rect) -> Rect {
 
 pub fn Span.size(self) -> Int { @end - @start }
 
+pub spec fn length_of(span: Span) -> Int { span.end - span.start }
+
 pub fn Span.shifted(self, distance: Int) -> Span {
   Span { start: @start + distance, end: @end + distance }
 }

@@ -1,5 +1,5 @@
 // The inferred tree, as callers see it.
-import ./geometry { Axis, Rect, Span }
+import ./geometry { Axis, Rect, Span, length_of }
 import ./tree { Kind }
 
 pub data Node {
@@ -65,12 +65,27 @@ pub fn Node.along(self, axis: Axis) -> read Placement {
   }
 }
 
-// Whether the tracks are all `gap` apart, if it says that they are.
+// Whether it has a gap just when it has several tracks that are evenly spaced, and that's their
+// gap.
 pub spec fn Placement.has_its_gap(self) -> Bool {
-  if @gap is some(gap) {
-    every at in 1..@tracks.size { @tracks[at].span.start - @tracks[at - 1].span.end == gap }
+  is_even = every at in 1..@tracks.size { gap_before(@tracks, at) == gap_before(@tracks, 1) }
+  if @tracks.size >= 2 and is_even {
+    @gap is some(gap) and gap == gap_before(@tracks, 1)
   } else {
-    true
+    @gap is none
+  }
+}
+
+pub spec fn gap_before(tracks: [Track], at: Int) -> Int {
+  if 0 < at < tracks.size { tracks[at].span.start - tracks[at - 1].span.end } else { 0 }
+}
+
+pub spec fn kept_by(node: Placement) -> Int {
+  match node.anchor {
+    :start => node.before + min(node.after, 0)
+    :center => min(node.before + node.after, 0)
+    :end => node.after + min(node.before, 0)
+    :stretch | :fixed => node.before + node.after
   }
 }
 
@@ -89,11 +104,45 @@ internal fn Placement.kept_margins(self) -> Int {
 internal fn Placement.min_room(self) -> Int { @min_size + @kept_margins() }
 
 internal fn gaps_between(tracks: [Track]) -> List<Int> {
-  List.filled_by(max(tracks.size - 1, 0), at => tracks[at + 1].span.start - tracks[at].span.end)
+  claim result.size == max(tracks.size - 1, 0)
+    and every at, gap in result { gap == gap_before(tracks, at + 1) }
+  claim tracks.is_empty()
+    or result.sum() + tracks.sum(track => length_of(track.span))
+      == tracks[tracks.size - 1].span.end - tracks[0].span.start
+
+  gaps =
+    List.filled_by(max(tracks.size - 1, 0), at => tracks[at + 1].span.start - tracks[at].span.end)
+  prove every count in 1..=tracks.size {
+    gaps[..count - 1].sum() + tracks[..count].sum(track => length_of(track.span))
+      == tracks[count - 1].span.end - tracks[0].span.start
+  }
+
+  gaps
+}
+
+spec fn narrowest_gap(tracks: [Track], count: Int) -> Int {
+  claim every at in 1..count { result <= gap_before(tracks, at) }
+  claim count < 2 or any at in 1..count { result == gap_before(tracks, at) }
+
+  last = gap_before(tracks, count - 1)
+  if count <= 2 { last } else { min(narrowest_gap(tracks, count - 1), last) }
+}
+
+pub spec fn give_of(tracks: [Track]) -> Int {
+  opaque
+
+  claim if every at in 1..tracks.size { gap_before(tracks, at) >= 0 } {
+    result >= 0 and every at in 1..tracks.size { result <= gap_before(tracks, at) }
+  }
+
+  narrowest = narrowest_gap(tracks, tracks.size)
+  narrowest - narrowest.ceil_div(10)
 }
 
 // How much can be taken from each gap that spreads. A tenth stays, so that its sides don't merge.
 internal fn gap_give(tracks: [Track]) -> Int {
+  claim result == give_of(tracks)
+
   narrowest = gaps_between(tracks).min() else return 0
   narrowest - narrowest.ceil_div(10)
 }

@@ -6,7 +6,7 @@ import ./geometry { Axis, Span, are_alike, end_of, median, start_of }
 import ./nesting { Sketch }
 import ./slicing { all_come_before }
 import ./solver { Arrangement, Measure, Constraint, Solver, is_allowed_too }
-import ./tree { Branch, Kind, is_cut_from, is_true_of, lane_of, parts_of }
+import ./tree { Branch, Kind, is_cut_from, is_tree, is_true_of, lane_of, parts_of }
 
 // The solver's two edges for a branch or a track, and where they were drawn.
 pub data Ends { start: Int, end: Int, drawn: Span }
@@ -93,6 +93,20 @@ pub fn Scaffold.new(sketch: Sketch, branches: [Branch], frame: Span, axis: Axis)
   prove every way: Arrangement {
     if draft.allows(way) {
       every id, branch in branches { is_true(sketch, branch, frame, axis, parts[id], parts, way) }
+    }
+  }
+
+  prove every spans: List<Span> {
+    if any way: Arrangement { draft.allows(way) and are_placed_by(parts, way, spans) } {
+      is_true_of(branches, spans, axis)
+    }
+  } by {
+    prove every way: Arrangement {
+      if draft.allows(way) and are_placed_by(parts, way, spans) {
+        is_true_of(branches, spans, axis)
+      }
+    } by {
+      spans_are_true(sketch, branches, frame, axis, parts, way, spans)
     }
   }
 

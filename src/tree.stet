@@ -70,10 +70,12 @@ pub spec fn miss_the_cores(kind: Kind, sketch: Sketch, parts: [List<Int>], axis:
   }
 }
 
-// Whether the frame is first, and no branch has two parents or comes before its own.
+// Whether the frame is first, and every other branch has just one parent, which comes before it.
 pub spec fn is_tree(branches: [Branch]) -> Bool {
   not branches.is_empty() and every id, branch in branches {
     (branch.kind is :frame) == (id == 0)
+      and (id == 0 or any parent in 0..id { branches[parent].children.has(id) })
+      and (if branch.kind is :grid(columns) { columns > 0 } else { true })
       and (every at, child in branch.children {
         id < child < branches.size
           and (every earlier in 0..at { branch.children[earlier] < child })
@@ -345,6 +347,24 @@ pub spec fn Branch.has_tracks(self, axis: Axis, tracks: [List<Int>]) -> Bool {
         any at, child in @children { child == member and lane_of(@kind, axis, at) == lane }
       }
     }
+}
+
+pub spec fn Branch.has_gaps(self, axis: Axis) -> Bool {
+  any at in 0..@children.size { lane_of(@kind, axis, at) > 0 }
+}
+
+// No child is in two tracks, and there are gaps only if there are several.
+pub proof fn tracks_are_apart(branches: [Branch], id: Int, axis: Axis, tracks: [List<Int>]) {
+  require is_tree(branches), 0 <= id < branches.size, branches[id].has_tracks(axis, tracks)
+  claim branches[id].has_gaps(axis) == (tracks.size > 1)
+  claim every later, track in tracks {
+    every member in track {
+      branches[id].children.has(member)
+        and every earlier in 0..later { not tracks[earlier].has(member) }
+    }
+  }
+
+  if tracks.size > 1 { prove tracks[1].has(tracks[1][0]) }
 }
 
 // A branch's children by the track that they're in on an axis. Tracks lie one after another, so a

@@ -92,6 +92,27 @@ spec fn is_true(
     }
 }
 
+proof fn spans_are_true(
+  sketch: Sketch,
+  branches: [Branch],
+  frame: Span,
+  axis: Axis,
+  parts: [Part],
+  way: Arrangement,
+  spans: [Span],
+) {
+  require is_tree(branches), parts.size == branches.size, are_placed_by(parts, way, spans)
+  require every id, branch in branches {
+    is_true(sketch, branch, frame, axis, parts[id], parts, way)
+  }
+
+  claim is_true_of(branches, spans, axis)
+
+  prove every id, span in spans {
+    span.start == start_at(parts, id, way) and span.end == end_at(parts, id, way)
+  }
+}
+
 // Whether an arrangement keeps the rules so far, and will once the loose tracks are tied.
 spec fn Draft.allows(self, way: Arrangement) -> Bool {
   @solver.allows(way) and every track in @loose { touches(track.ends, track.members, way) }

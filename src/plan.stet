@@ -1,0 +1,196 @@
+// What anchoring.stet guarantees of a tree on one axis, and fitting.stet relies on. It's all for
+// proofs, apart from a Role.
+import ./geometry { Axis, Span, length_of }
+import ./nodes { Node, Placement, Track, give_of, kept_by }
+import ./overhang { Overhang, are_overhangs }
+import ./tree { Branch, is_tree, is_true_of }
+
+// What's known about a node while it's being anchored, and isn't kept.
+pub data Role {
+  overhang: Overhang,
+  // Whether a gap in some group around it is measured to its edges.
+  borders_gap: Bool,
+  can_resize: Bool = false,
+}
+
+pub spec data Plan { axis: Axis, branches: [Branch], placements: [Placement], roles: [Role] }
+
+pub spec fn Plan.describes(self, nodes: [Node], axis: Axis) -> Bool {
+  @axis == axis and @branches.size == @placements.size == nodes.size and every id, node in nodes {
+    node.kind == @branches[id].kind
+      and node.children == @branches[id].children
+      and node.along(axis) == @placements[id]
+  }
+}
+
+pub spec fn Plan.spans(self) -> [Span] { @placements.map(placement => placement.span) }
+
+// Whether the tree is true as it's tidied, and each node's role is right but for `can_resize`.
+pub spec fn are_cast(branches: [Branch], spans: [Span], roles: [Role], axis: Axis) -> Bool {
+  is_tree(branches)
+    and is_true_of(branches, spans, axis)
+    and roles.size == branches.size
+    and are_overhangs(roles.map(role => role.overhang), branches, spans, axis)
+    and every id, branch in branches {
+      not is_snug(branch, roles[id].borders_gap, axis)
+        or every child in branch.children { roles[child].borders_gap }
+    }
+}
+
+// Whether a branch's tracks have gaps measured to their edges, so that boxes have to reach those.
+pub spec fn is_snug(branch: Branch, borders_gap: Bool, axis: Axis) -> Bool {
+  branch.kind is not :frame | :box(_) and (borders_gap or branch.has_gaps(axis))
+}
+
+pub spec fn Plan.is_sound(self) -> Bool {
+  opaque
+
+  are_cast(@branches, @spans(), @roles, @axis)
+    and every id in 0..@branches.size { @is_sound_at(id) }
+}
+
+pub spec fn Plan.is_sound_at(self, id: Int) -> Bool {
+  opaque
+
+  @branches.get(id) is some(branch)
+    and @placements.get(id) is some(node)
+    and @roles.get(id) is some(role)
+    and branch.has_tracks(@axis, node.tracks.map(track => track.members))
+    and has_its_shape(node, branch, role)
+    and is_cut_by(node, role, @placements[0].span)
+    and every track in node.tracks {
+      seats_members(track, @placements, @roles, id == 0)
+        and (branch.kind is :frame | :box(_) or is_tight(track, @placements))
+        and (not role.can_resize
+          or not is_snug(branch, role.borders_gap, @axis)
+          or is_held(track, @placements))
+    }
+}
+
+// How much of a track or a node lies past the frame's edges, and is left out of its room.
+pub spec fn cut_before(track: Track) -> Int { track.room.start - track.span.start }
+
+pub spec fn cut_after(track: Track) -> Int { track.span.end - track.room.end }
+
+pub spec fn node_cut_before(node: Placement) -> Int {
+  if node.tracks.first() is some(track) { cut_before(track) } else { 0 }
+}
+
+pub spec fn node_cut_after(node: Placement) -> Int {
+  if node.tracks.last() is some(track) { cut_after(track) } else { 0 }
+}
+
+pub spec fn is_cut_by(node: Placement, role: Role, frame: Span) -> Bool {
+  is_partial = role.overhang is :partial
+  node_cut_before(node) == (if is_partial { max(frame.start - node.span.start, 0) } else { 0 })
+    and node_cut_after(node) == if is_partial { max(node.span.end - frame.end, 0) } else { 0 }
+}
+
+// Whether the tracks are in order, run from one end of the span to the other, and are only cut
+// there.
+pub spec fn fill(tracks: [Track], span: Span) -> Bool {
+  every at, track in tracks {
+    (if at == 0 { track.span.start == span.start } else { cut_before(track) == 0 })
+      and (if at == tracks.size - 1 { track.span.end == span.end } else { cut_after(track) == 0 })
+      and span.contains(track.span)
+      and cut_before(track) >= 0
+      and cut_after(track) >= 0
+      and cut_before(track) + cut_after(track) <= track.min_size <= length_of(track.span)
+      and every earlier in 0..at { tracks[earlier].span.end <= track.span.start }
+  }
+}
+
+pub spec fn has_its_shape(node: Placement, branch: Branch, role: Role) -> Bool {
+  fill(node.tracks, node.span)
+    and 0 <= node.min_size <= length_of(node.span)
+    and node.has_its_gap()
+    and (if role.can_resize { can_shrink(node) } else { node.min_size == length_of(node.span) })
+    and match branch.kind {
+      :frame => role.can_resize
+      :box(_) => not role.can_resize or node.min_size >= 1
+      :row | :column | :grid(_) =>
+        not (role.can_resize and role.borders_gap) or takes_any_extra(node)
+      :rigid => not role.can_resize
+    }
+}
+
+// Whether its tracks and gaps can give up all that it takes to get down to its smallest size.
+pub spec fn can_shrink(node: Placement) -> Bool {
+  from_gaps = if node.spreads { give_of(node.tracks) * (node.tracks.size - 1) } else { 0 }
+  node.tracks.is_empty()
+    or ((not node.spreads or node.tracks.size >= 2)
+      and length_of(node.span) - node.min_size
+        == node.tracks.sum(track => length_of(track.span))
+          - node.tracks.sum(track => track.min_size)
+          + from_gaps)
+}
+
+// Whether it never leaves extra room unused at its ends.
+pub spec fn takes_any_extra(node: Placement) -> Bool {
+  (node.spreads and node.tracks.size == 2) or any track in node.tracks { track.grows }
+}
+
+pub spec fn seats_members(
+  track: Track,
+  placements: [Placement],
+  roles: [Role],
+  is_frame: Bool,
+) -> Bool {
+  every member in track.members {
+    placements.get(member) is some(node)
+      and roles.get(member) is some(role)
+      and (is_frame or track.span.contains(node.span))
+      and sits_in(node, role, track.room)
+      and has_room(node, role, track)
+  }
+}
+
+pub spec fn sits_in(node: Placement, role: Role, room: Span) -> Bool {
+  is_whole = role.overhang is :whole
+  node.before == node.span.start - room.start
+    and node.after == room.end - node.span.end
+    and node_cut_before(node) == (if is_whole { 0 } else { max(-node.before, 0) })
+    and node_cut_after(node) == (if is_whole { 0 } else { max(-node.after, 0) })
+    and 0 <= node.min_size <= length_of(node.span)
+    and (role.can_resize or (node.min_size == length_of(node.span) and node.anchor is not :stretch))
+    and (node.anchor is not :center
+      or ((node.before < 0) == (node.after < 0) and (node.before >= 0 or is_whole)))
+}
+
+// Whether the track's room is enough for a node even at its smallest, or the node may run past it.
+pub spec fn has_room(node: Placement, role: Role, track: Track) -> Bool {
+  node.min_size + kept_by(node) <= track.min_size - cut_before(track) - cut_after(track)
+    or (role.overhang is :whole and min(node.before, node.after) < 0)
+}
+
+// Whether some member is at each end of the track, as it's tidied.
+pub spec fn is_tight(track: Track, placements: [Placement]) -> Bool {
+  (any member in track.members {
+    placements.get(member) is some(node) and node.span.start == track.span.start
+  })
+    and any member in track.members {
+      placements.get(member) is some(node) and node.span.end == track.span.end
+    }
+}
+
+// Whether a track never changes size, or some member follows each of its ends that isn't cut off.
+pub spec fn is_held(track: Track, placements: [Placement]) -> Bool {
+  (not track.grows and track.min_size == length_of(track.span)) or is_followed(track, placements)
+}
+
+pub spec fn is_followed(track: Track, placements: [Placement]) -> Bool {
+  (cut_before(track) > 0 or any member in track.members {
+    placements.get(member) is some(node) and follows_start(node)
+  })
+    and (cut_after(track) > 0 or any member in track.members {
+      placements.get(member) is some(node) and follows_end(node, track.grows)
+    })
+}
+
+pub spec fn follows_start(node: Placement) -> Bool {
+  node.before == 0 and node.anchor is :start | :stretch | :fixed
+}
+
+pub spec fn follows_end(node: Placement, can_grow: Bool) -> Bool {
+  node.after == 0 and (node.anchor is :end | :stretch or (node.anchor is :fixed and not can_grow))
+}
