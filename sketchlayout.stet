@@ -9,6 +9,7 @@ import ./src/geometry
 import ./src/nesting
 import ./src/nodes
 import ./src/outline
+import ./src/plan { Plan, have_a_plan, is_plan_of }
 import ./src/scaffold { Scaffold }
 import ./src/tidying
 import ./src/tree { Branch }
@@ -47,6 +48,7 @@ pub type Layout {
   // For each of the caller's boxes, its position in `nodes`.
   pub readonly node_of_box: List<Int>,
 }
+  claim have_a_plan(@nodes, :horizontal) and have_a_plan(@nodes, :vertical)
 
 // Works out how the boxes were meant to relate. `tolerance` is how far an edge may be from where it
 // was meant to be, and no edge is moved further than that.
@@ -113,6 +115,14 @@ pub fn infer(boxes: [Rect], frame: Rect, tolerance: Int) -> Layout fails Invalid
     Branch { kind, children, boxes: _ } = branches[id]
     Node { kind, children, horizontal: horizontal[id], vertical: vertical[id] }
   })
+
+  prove every plan: Plan {
+    if plan.is_sound()
+        and plan.branches == branches
+        and plan.placements == (if plan.axis is :horizontal { horizontal } else { vertical }) {
+      is_plan_of(plan, placed, plan.axis)
+    }
+  }
 
   Layout { nodes: placed, node_of_box: tree.locate_boxes(branches, boxes.size) }
 }

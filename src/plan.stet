@@ -1,9 +1,11 @@
 // What anchoring.stet guarantees of a tree on one axis, and fitting.stet relies on. It's all for
 // proofs, apart from a Role.
+part following
+
 import ./geometry { Axis, Span, length_of }
 import ./nodes { Node, Placement, Track, give_of, kept_by }
 import ./overhang { Overhang, are_overhangs }
-import ./tree { Branch, is_tree, is_true_of }
+import ./tree { Branch, is_tree, is_true_of, lane_of }
 
 // What's known about a node while it's being anchored, and isn't kept.
 pub data Role {
@@ -21,6 +23,15 @@ pub spec fn Plan.describes(self, nodes: [Node], axis: Axis) -> Bool {
       and node.children == @branches[id].children
       and node.along(axis) == @placements[id]
   }
+}
+
+pub spec fn is_plan_of(plan: Plan, nodes: [Node], axis: Axis) -> Bool {
+  not nodes.is_empty() and plan.is_sound() and plan.describes(nodes, axis)
+}
+
+// Whether these nodes were anchored soundly.
+pub spec fn have_a_plan(nodes: [Node], axis: Axis) -> Bool {
+  any plan: Plan { is_plan_of(plan, nodes, axis) }
 }
 
 pub spec fn Plan.spans(self) -> [Span] { @placements.map(placement => placement.span) }

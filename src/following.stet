@@ -1,0 +1,130 @@
+// What fitting.stet guarantees of each node and its children, and the promises are proved from.
+part of plan
+
+// Whether a node can be given a span of this size.
+pub spec fn Plan.accepts(self, id: Int, span: Span) -> Bool {
+  @placements.get(id) is some(node)
+    and @roles.get(id) is some(role)
+    and (length_of(span) == length_of(node.span)
+      or (role.can_resize and length_of(span) >= node.min_size))
+}
+
+pub spec fn Plan.is_followed_by(self, spans: [Span]) -> Bool {
+  spans.size == @branches.size
+    and every id, span in spans { @accepts(id, span) and @is_followed_at(id, spans) }
+}
+
+pub spec fn Plan.is_followed_at(self, id: Int, spans: [Span]) -> Bool {
+  opaque
+
+  @covers(id, spans)
+    and @moves_as_one(id, spans)
+    and @holds_children(id, spans)
+    and @keeps_order(id, spans)
+    and @is_reached(id, spans)
+    and @keeps_gaps(id, spans)
+}
+
+pub spec fn Plan.covers(self, id: Int, spans: [Span]) -> Bool {
+  0 <= id < spans.size
+    and spans.size == @branches.size == @placements.size == @roles.size
+    and every child in @branches[id].children { 0 <= child < spans.size }
+}
+
+// A node that keeps its size only moves its children along with it.
+pub spec fn Plan.moves_as_one(self, id: Int, spans: [Span]) -> Bool {
+  require @covers(id, spans)
+
+  (was, now) = (@placements[id].span, spans[id])
+  length_of(now) != length_of(was) or every child in @branches[id].children {
+    spans[child].start - @placements[child].span.start == now.start - was.start
+      and length_of(spans[child]) == length_of(@placements[child].span)
+  }
+}
+
+// Its children are inside it, except on a side where the frame's edge cuts it. There, only those
+// that overhang as a whole go further than the part that's cut off.
+pub spec fn Plan.holds_children(self, id: Int, spans: [Span]) -> Bool {
+  require @covers(id, spans)
+
+  (before, after) = (node_cut_before(@placements[id]), node_cut_after(@placements[id]))
+  every child in @branches[id].children {
+    (span, node) = (spans[child], @placements[child])
+    (id == 0 or before > 0 or (span.start >= spans[id].start and node_cut_before(node) == 0))
+      and (id == 0 or after > 0 or (span.end <= spans[id].end and node_cut_after(node) == 0))
+      and (@roles[child].overhang is :whole
+        or (span.start + node_cut_before(node) >= spans[id].start + before
+          and span.end - node_cut_after(node) <= spans[id].end - after))
+  }
+}
+
+// Its children are in order, and none is cut by the frame's edge on a side that faces another.
+pub spec fn Plan.keeps_order(self, id: Int, spans: [Span]) -> Bool {
+  require @covers(id, spans)
+
+  branch = @branches[id]
+  every a, first in branch.children {
+    every b, second in branch.children {
+      if lane_of(branch.kind, @axis, a) < lane_of(branch.kind, @axis, b) {
+        spans[first].end <= spans[second].start
+          and node_cut_after(@placements[first]) == 0
+          and node_cut_before(@placements[second]) == 0
+      }
+    }
+  }
+}
+
+// If it's a group that borders a gap, a child reaches each of its ends that isn't cut off.
+pub spec fn Plan.is_reached(self, id: Int, spans: [Span]) -> Bool {
+  require @covers(id, spans)
+
+  (branch, node) = (@branches[id], @placements[id])
+  branch.kind is :frame | :box(_)
+    or not @roles[id].borders_gap
+    or ((node_cut_before(node) > 0
+        or any child in branch.children { spans[child].start == spans[id].start })
+      and (node_cut_after(node) > 0
+        or any child in branch.children { spans[child].end == spans[id].end }))
+}
+
+// If it has a gap, the bands between its children are all one width. That's the gap itself, unless
+// it has been resized and its gaps spread.
+pub spec fn Plan.keeps_gaps(self, id: Int, spans: [Span]) -> Bool {
+  require @covers(id, spans)
+
+  node = @placements[id]
+  gap = node.gap else return true
+  any band: Band {
+    has_bands(@branches[id], @axis, spans, band)
+      and (band.width == gap or (node.spreads and length_of(spans[id]) != length_of(node.span)))
+  }
+}
+
+pub spec data Band { width: Int }
+
+pub spec fn has_bands(branch: Branch, axis: Axis, spans: [Span], band: Band) -> Bool {
+  every at in 0..branch.children.size {
+    lane = lane_of(branch.kind, axis, at)
+    lane <= 0 or has_band(branch, axis, spans, lane, band.width)
+  }
+}
+
+// Whether the children in this lane are no nearer than this to those in the one before, and some
+// are just this near.
+pub spec fn has_band(branch: Branch, axis: Axis, spans: [Span], lane: Int, width: Int) -> Bool {
+  (every child in branch.children { 0 <= child < spans.size })
+    and (every a, first in branch.children {
+      every b, second in branch.children {
+        if lane_of(branch.kind, axis, a) == lane - 1 and lane_of(branch.kind, axis, b) == lane {
+          spans[second].start - spans[first].end >= width
+        }
+      }
+    })
+    and any a, first in branch.children {
+      any b, second in branch.children {
+        lane_of(branch.kind, axis, a) == lane - 1
+          and lane_of(branch.kind, axis, b) == lane
+          and spans[second].start - spans[first].end == width
+      }
+    }
+}

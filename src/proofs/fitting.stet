@@ -1,0 +1,298 @@
+// Why a node's children follow it, once its tracks are fitted and their members are seated.
+part of fitting
+
+spec fn gap_in(spans: [Span], at: Int) -> Int {
+  if 0 < at < spans.size { spans[at].start - spans[at - 1].end } else { 0 }
+}
+
+spec fn is_shifted(span: Span, from: Span, distance: Int) -> Bool {
+  span.start == from.start + distance and span.end == from.end + distance
+}
+
+spec fn are_lined_up(spans: [Span], start: Int, sizes: [Int], gaps: [Int]) -> Bool {
+  0 < spans.size <= min(sizes.size, gaps.size + 1)
+    and spans[0].start == start
+    and every at, span in spans {
+      length_of(span) == sizes[at]
+        and (at == 0 or gap_in(spans, at) == gaps[at - 1])
+        and every earlier in 0..at { spans[earlier].end <= span.start }
+    }
+}
+
+spec fn lie_between(sizes: [Int], floors: [Int], ceilings: [Int]) -> Bool {
+  sizes.size == floors.size == ceilings.size
+    and every at, size in sizes { 0 <= floors[at] <= size <= ceilings[at] }
+}
+
+// Whether `laid` is a proper place for each of a node's tracks when it's given `room`.
+spec fn are_fitted(node: Placement, room: Span, laid: [Span]) -> Bool {
+  is_resized = length_of(room) != length_of(node.span)
+  change = gap_in(laid, 1) - gap_before(node.tracks, 1)
+  laid.size == node.tracks.size
+    and (change == 0 or (node.spreads and is_resized))
+    and (laid.is_empty()
+      or not takes_any_extra(node)
+      or (laid[0].start == room.start and laid[laid.size - 1].end == room.end))
+    and every at, track in node.tracks {
+      room.contains(laid[at])
+        and length_of(laid[at]) >= track.min_size
+        and (track.grows or length_of(laid[at]) <= length_of(track.span))
+        and (is_resized or is_shifted(laid[at], track.span, room.start - node.span.start))
+        and (at == 0 or gap_in(laid, at) == gap_before(node.tracks, at) + change)
+        and every earlier in 0..at { laid[earlier].end <= laid[at].start }
+    }
+}
+
+// Whether `span` is a proper place for a member of a track that has been given `laid`.
+spec fn is_seated(node: Placement, track: Track, laid: Span, span: Span) -> Bool {
+  (start, end) = (laid.start + cut_before(track), laid.end - cut_after(track))
+  growth = length_of(laid) - length_of(track.span)
+  has_enough = end - start >= node.min_size + kept_by(node)
+  (growth != 0 or is_shifted(span, node.span, laid.start - track.span.start))
+    and length_of(span) >= node.min_size
+    and (node.anchor is :stretch or length_of(span) <= length_of(node.span))
+    and (node.before < 0 or span.start >= start)
+    and (node.after < 0 or span.end <= end)
+    and (not has_enough
+      or node.anchor is :center
+      or (span.start >= start + min(node.before, 0) and span.end <= end - min(node.after, 0)))
+    and (not follows_start(node) or span.start == start)
+    and (not follows_end(node, growth > 0) or span.end == end)
+}
+
+spec fn can_be_seated(node: Placement, track: Track, laid: Span) -> Bool {
+  length_of(laid) >= track.min_size and any role: Role {
+    sits_in(node, role, track.room) and has_room(node, role, track)
+  }
+}
+
+// Whether the members of the first few tracks have been seated.
+spec fn are_seated(
+  nodes: [Node],
+  axis: Axis,
+  tracks: [Track],
+  laid: [Span],
+  spans: [Span],
+  count: Int,
+) -> Bool {
+  tracks.size == laid.size and nodes.size == spans.size and every at, track in tracks {
+    at >= count or every member in track.members {
+      0 <= member < nodes.size
+        and is_seated(nodes[member].along(axis), track, laid[at], spans[member])
+    }
+  }
+}
+
+// Whether a node's children can be placed in this span.
+spec fn is_ready(nodes: [Node], axis: Axis, id: Int, own: Span) -> Bool {
+  require 0 <= id < nodes.size
+
+  node = nodes[id].along(axis)
+  fill(node.tracks, node.span)
+    and (length_of(own) == length_of(node.span)
+      or (can_shrink(node) and length_of(own) >= node.min_size))
+    and every later, track in node.tracks {
+      every member in track.members {
+        id < member < nodes.size
+          and nodes[id].children.has(member)
+          and can_be_seated(nodes[member].along(axis), track, track.span)
+          and every earlier in 0..later { not node.tracks[earlier].members.has(member) }
+      }
+    }
+}
+
+proof fn can_be_fitted(plan: Plan, nodes: [Node], axis: Axis, id: Int, own: Span) {
+  require is_plan_of(plan, nodes, axis), 0 <= id < nodes.size, plan.accepts(id, own)
+  claim is_ready(nodes, axis, id, own)
+
+  node = plan.placements[id]
+  unfold plan.is_sound()
+  unfold plan.is_sound_at(id)
+  tracks_are_apart(plan.branches, id, axis, node.tracks.map(track => track.members))
+  prove every at, track in node.tracks {
+    node.tracks.map(each => each.members)[at] == track.members
+  }
+
+  prove every track in node.tracks {
+    every member in track.members {
+      sits_in(plan.placements[member], plan.roles[member], track.room)
+        and has_room(plan.placements[member], plan.roles[member], track)
+    }
+  }
+}
+
+// How a child is placed in terms of its track, whose position among its parent's is `lane`.
+spec fn keeps_to(plan: Plan, spans: [Span], id: Int, laid: [Span], child: Int, lane: Int) -> Bool {
+  plan.placements.get(id) is some(parent)
+    and parent.tracks.get(lane) is some(track)
+    and laid.get(lane) is some(given)
+    and plan.placements.get(child) is some(node)
+    and plan.roles.get(child) is some(role)
+    and spans.get(child) is some(span)
+    and plan.accepts(child, span)
+    and (length_of(given) != length_of(track.span)
+      or is_shifted(span, node.span, given.start - track.span.start))
+    and (id == 0
+      or cut_before(track) > 0
+      or (span.start >= given.start and node_cut_before(node) == 0))
+    and (id == 0 or cut_after(track) > 0 or (span.end <= given.end and node_cut_after(node) == 0))
+    and (role.overhang is :whole
+      or (span.start + node_cut_before(node) >= given.start + cut_before(track)
+        and span.end - node_cut_after(node) <= given.end - cut_after(track)))
+}
+
+// Whether a child in this lane is at this edge.
+spec fn starts_at(branch: Branch, axis: Axis, spans: [Span], lane: Int, edge: Int) -> Bool {
+  any at, child in branch.children {
+    lane_of(branch.kind, axis, at) == lane and spans.get(child) is some(span) and span.start == edge
+  }
+}
+
+spec fn ends_at(branch: Branch, axis: Axis, spans: [Span], lane: Int, edge: Int) -> Bool {
+  any at, child in branch.children {
+    lane_of(branch.kind, axis, at) == lane and spans.get(child) is some(span) and span.end == edge
+  }
+}
+
+spec fn is_laid(plan: Plan, nodes: [Node], spans: [Span], id: Int, laid: [Span]) -> Bool {
+  is_plan_of(plan, nodes, plan.axis)
+    and 0 <= id < nodes.size == spans.size
+    and plan.accepts(id, spans[id])
+    and are_fitted(plan.placements[id], spans[id], laid)
+    and are_seated(nodes, plan.axis, plan.placements[id].tracks, laid, spans, laid.size)
+}
+
+proof fn children_keep_to_tracks(plan: Plan, nodes: [Node], spans: [Span], id: Int, laid: [Span]) {
+  require is_laid(plan, nodes, spans, id, laid)
+
+  spec branch = plan.branches[id]
+  claim every at, child in branch.children {
+    keeps_to(plan, spans, id, laid, child, lane_of(branch.kind, plan.axis, at))
+  }
+
+  unfold plan.is_sound()
+  unfold plan.is_sound_at(id)
+  tracks = plan.placements[id].tracks
+  prove every lane, track in tracks { tracks.map(each => each.members)[lane] == track.members }
+  prove every lane, track in tracks {
+    every member in track.members { keeps_to(plan, spans, id, laid, member, lane) }
+  }
+}
+
+proof fn children_reach_tracks(plan: Plan, nodes: [Node], spans: [Span], id: Int, laid: [Span]) {
+  require is_laid(plan, nodes, spans, id, laid)
+
+  spec branch = plan.branches[id]
+
+  require is_snug(branch, plan.roles.get(id) is some(role) and role.borders_gap, plan.axis)
+
+  claim every lane, track in plan.placements[id].tracks {
+    (cut_before(track) > 0 or starts_at(branch, plan.axis, spans, lane, laid[lane].start))
+      and (cut_after(track) > 0 or ends_at(branch, plan.axis, spans, lane, laid[lane].end))
+  }
+
+  unfold plan.is_sound()
+  unfold plan.is_sound_at(id)
+  tracks = plan.placements[id].tracks
+  prove every lane, track in tracks { tracks.map(each => each.members)[lane] == track.members }
+  prove every lane, track in tracks {
+    length_of(laid[lane]) == length_of(track.span) or is_followed(track, plan.placements)
+  }
+
+  prove every lane, track in tracks { is_reached(track, laid[lane], spans) } by {
+    members_reach_track(track, laid[lane], plan.placements, spans)
+  }
+}
+
+spec fn is_reached(track: Track, laid: Span, spans: [Span]) -> Bool {
+  (cut_before(track) > 0 or any member in track.members {
+    spans.get(member) is some(span) and span.start == laid.start
+  })
+    and (cut_after(track) > 0
+      or any member in track.members { spans.get(member) is some(span) and span.end == laid.end })
+}
+
+proof fn members_reach_track(track: Track, laid: Span, placements: [Placement], spans: [Span]) {
+  require cut_before(track) >= 0, cut_after(track) >= 0, is_tight(track, placements)
+  require track.grows or length_of(laid) <= length_of(track.span)
+  require length_of(laid) == length_of(track.span) or is_followed(track, placements)
+  require every member in track.members {
+    0 <= member < placements.size == spans.size
+      and is_seated(placements[member], track, laid, spans[member])
+  }
+
+  claim is_reached(track, laid, spans)
+}
+
+proof fn children_follow(plan: Plan, nodes: [Node], spans: [Span], id: Int, laid: [Span]) {
+  require is_laid(plan, nodes, spans, id, laid)
+  claim plan.is_followed_at(id, spans)
+  claim every child in nodes[id].children {
+    spans.get(child) is some(span) and plan.accepts(child, span)
+  }
+
+  (branch, node) = (plan.branches[id], plan.placements[id])
+  prove plan.roles.size == nodes.size and plan.is_sound_at(id) by { unfold plan.is_sound() }
+  prove has_its_shape(node, branch, plan.roles[id]) by { unfold plan.is_sound_at(id) }
+  prove branch.has_gaps(plan.axis) == (laid.size > 1)
+      and (branch.kind is not :frame | :box(_) or laid.size <= 1)
+      and (branch.kind is :frame) == (id == 0)
+      and (branch.kind is :frame | :box(_) or laid.size > 0) by {
+    unfold plan.is_sound()
+    unfold plan.is_sound_at(id)
+    tracks_are_apart(plan.branches, id, plan.axis, node.tracks.map(track => track.members))
+    prove branch.is_true_of(plan.spans()[id], plan.spans(), plan.axis)
+  }
+
+  children_keep_to_tracks(plan, nodes, spans, id, laid)
+  prove plan.moves_as_one(id, spans)
+  prove plan.holds_children(id, spans)
+  prove plan.keeps_order(id, spans)
+  if is_snug(branch, plan.roles[id].borders_gap, plan.axis) {
+    children_reach_tracks(plan, nodes, spans, id, laid)
+  }
+
+  prove plan.is_reached(id, spans)
+  if node.gap is not none {
+    band = Band { width: gap_in(laid, 1) }
+    prove every lane in 1..laid.size {
+      gap_in(laid, lane) == band.width and has_band(branch, plan.axis, spans, lane, band.width)
+    }
+
+    prove has_bands(branch, plan.axis, spans, band)
+  }
+
+  prove plan.keeps_gaps(id, spans)
+}
+
+// Where nothing has moved, everything follows.
+proof fn tidied_follows(plan: Plan, nodes: [Node], spans: [Span], id: Int) {
+  require is_plan_of(plan, nodes, plan.axis), 0 <= id < nodes.size, spans == plan.spans()
+  claim plan.is_followed_at(id, spans) and plan.accepts(id, spans[id])
+
+  node = plan.placements[id]
+  laid = node.tracks.map(track => track.span)
+  unfold plan.is_sound()
+  unfold plan.is_sound_at(id)
+  prove are_fitted(node, spans[id], laid)
+  prove are_seated(nodes, plan.axis, node.tracks, laid, spans, laid.size)
+  children_follow(plan, nodes, spans, id, laid)
+}
+
+// It doesn't matter to a node where anything but it and its children goes.
+proof fn stays_followed(plan: Plan, id: Int, was: [Span], now: [Span]) {
+  require plan.is_followed_at(id, was), was.size == now.size, was.get(id) == now.get(id)
+  require plan.branches.get(id) is some(branch)
+    and every child in branch.children { was.get(child) == now.get(child) }
+  claim plan.is_followed_at(id, now)
+
+  unfold plan.is_followed_at(id, was)
+  prove every child in plan.branches[id].children { was[child] == now[child] }
+  prove every band: Band {
+    if has_bands(plan.branches[id], plan.axis, was, band) {
+      has_bands(plan.branches[id], plan.axis, now, band)
+    }
+  }
+
+  unfold plan.is_followed_at(id, now)
+}
