@@ -10,6 +10,11 @@ import ./src/nesting
 import ./src/nodes
 import ./src/outline
 import ./src/plan { Plan, have_a_plan, is_plan_of }
+import ./src/promises {
+  are_in_order, are_nested, keep_their_substance, lies_in, only_move_rigid_groups, show_equal_gaps,
+  stay_in_frame,
+}
+import ./src/proofs/promises as proofs
 import ./src/scaffold { Scaffold }
 import ./src/tidying
 import ./src/tree { Branch }
@@ -49,6 +54,12 @@ pub type Layout {
   pub readonly node_of_box: List<Int>,
 }
   claim have_a_plan(@nodes, :horizontal) and have_a_plan(@nodes, :vertical)
+  claim every node in @nodes { node.kind is not :frame | :box(_) or is_of_modest_size(node) }
+  // Each box has one node, and no other.
+  claim every box, id in @node_of_box { 0 <= id < @nodes.size and @nodes[id].kind == :box(box) }
+  claim every id, node in @nodes {
+    if node.kind is :box(box) { 0 <= box < @node_of_box.size and @node_of_box[box] == id }
+  }
 
 // Works out how the boxes were meant to relate. `tolerance` is how far an edge may be from where it
 // was meant to be, and no edge is moved further than that.
@@ -71,20 +82,22 @@ pub fn infer(boxes: [Rect], frame: Rect, tolerance: Int) -> Layout fails Invalid
       }
   }
 
-  // Each box has one node, and no other.
-  claim if succeeds {
-    result.node_of_box.size == boxes.size
-      and (every box, id in result.node_of_box {
-        0 <= id < result.nodes.size and result.nodes[id].kind == :box(box)
-      })
-      and every id, node in result.nodes {
-        if node.kind is :box(box) { 0 <= box < boxes.size and result.node_of_box[box] == id }
-      }
-  }
+  // The layout's own claims then say that each box is in the tree exactly once.
+  claim if succeeds { result.node_of_box.size == boxes.size }
 
   // No edge of any box moves by more than the tolerance.
   claim if succeeds and result.tidied() returns rects {
     rects.size == boxes.size and every box, rect in rects { is_near(rect, boxes[box], tolerance) }
+  }
+
+  // No box vanishes, and none that was drawn inside the frame leaves it. The claims on `refit` hold
+  // of the tidied boxes too, since they're what it gives at the original size.
+  claim if succeeds and result.tidied() returns rects {
+    every axis: Axis {
+      keep_their_substance(boxes, rects, axis) and every box, rect in rects {
+        if lies_in(boxes[box], frame, axis) { lies_in(rect, frame, axis) }
+      }
+    }
   }
 
   // A node has a gap just when its tracks are evenly spaced, and they're exactly that far apart.
@@ -128,7 +141,11 @@ pub fn infer(boxes: [Rect], frame: Rect, tolerance: Int) -> Layout fails Invalid
 }
 
 // The boxes at the original size, in the order that they were given.
-pub fn Layout.tidied(self) -> List<Rect> { @node_of_box.map(id => @nodes[id].rect()) }
+pub fn Layout.tidied(self) -> List<Rect> {
+  claim never panics
+
+  @node_of_box.map(id => @nodes[id].rect())
+}
 
 // The boxes in a frame of another size whose top left corner is the same, in the order that they
 // were given. Below `minimum_size`, they run past the frame's right or bottom edge.
@@ -140,15 +157,53 @@ pub fn Layout.refit(self, width: Int, height: Int) -> List<Rect> fails InvalidIn
     if width == frame.width and height == frame.height { result == rects }
   }
 
+  // A rigid group is only moved, and no box vanishes or turns inside out.
+  claim if succeeds and @tidied() returns tidied {
+    every axis: Axis {
+      only_move_rigid_groups(@nodes, tidied, result, axis)
+        and keep_their_substance(tidied, result, axis)
+    }
+  }
+
+  // Boxes stay inside their parents, and in order across each cut.
+  claim if succeeds and @tidied() returns _ {
+    every axis: Axis {
+      are_nested(@nodes, result, axis) and are_in_order(@nodes, result, axis)
+    }
+  }
+
+  // Where a node has a gap, the gaps that can be seen between its boxes are equal.
+  claim if succeeds and @tidied() returns _ and @nodes[0].rect() returns frame {
+    show_equal_gaps(@nodes, result, :horizontal, width != frame.width)
+      and show_equal_gaps(@nodes, result, :vertical, height != frame.height)
+  }
+
+  // A box stays in the frame, or in one of the minimum size, unless it goes with an overhang.
+  claim if succeeds and @tidied() returns tidied and @nodes[0].rect() returns frame {
+    stay_in_frame(@nodes, tidied, frame, result, :horizontal, max(width, @minimum_size().0))
+      and stay_in_frame(@nodes, tidied, frame, result, :vertical, max(height, @minimum_size().1))
+  }
+
   if not is_valid_size(width) or not is_valid_size(height) { fail :frame }
 
   across = fitting.fit(@nodes, :horizontal, width)
   down = fitting.fit(@nodes, :vertical, height)
-  @node_of_box.map(id => Rect.of_spans(across[id], down[id]))
+  rects = @node_of_box.map(id => Rect.of_spans(across[id], down[id]))
+  proof if @tidied() returns tidied and @nodes[0].rect() returns frame {
+    prove every box in 0..rects.size { @nodes[@node_of_box[box]].kind == :box(box) }
+    proofs.all_are_kept(@nodes, tidied, frame, across, rects, :horizontal, width != frame.width)
+    proofs.all_are_kept(@nodes, tidied, frame, down, rects, :vertical, height != frame.height)
+  }
+
+  rects
 }
 
 // The width and height below which a refit can squeeze the boxes no further.
 pub fn Layout.minimum_size(self) -> (Int, Int) {
+  claim if @nodes[0].rect() returns frame {
+    0 <= result.0 <= frame.width and 0 <= result.1 <= frame.height
+  }
+
   (@nodes[0].horizontal.min_size, @nodes[0].vertical.min_size)
 }
 
@@ -176,4 +231,10 @@ spec fn is_near(a: Rect, b: Rect, tolerance: Int) -> Bool {
     and (a.y - b.y).abs() <= tolerance
     and (a.x + a.width - b.x - b.width).abs() <= tolerance
     and (a.y + a.height - b.y - b.height).abs() <= tolerance
+}
+
+// A box can be tidied larger by the tolerance on each side.
+spec fn is_of_modest_size(node: Node) -> Bool {
+  0 <= node.horizontal.span.end - node.horizontal.span.start <= 3 * max_magnitude
+    and 0 <= node.vertical.span.end - node.vertical.span.start <= 3 * max_magnitude
 }
