@@ -70,6 +70,8 @@ pub fn infer(boxes: [Rect], frame: Rect, tolerance: Int) -> Layout fails Invalid
       and is_in_range(frame)
       and boxes.all(box => is_in_range(box)))
 
+  claim terminates
+
   // The nodes are one tree: each but the frame is a child just once, of a node that's before it.
   claim if succeeds {
     result.nodes.size >= 1
@@ -151,6 +153,8 @@ pub fn Layout.tidied(self) -> List<Rect> {
 // were given. Below `minimum_size`, they run past the frame's right or bottom edge.
 pub fn Layout.refit(self, width: Int, height: Int) -> List<Rect> fails InvalidInput {
   claim succeeds == (0 <= width <= max_magnitude and 0 <= height <= max_magnitude)
+
+  claim terminates
 
   // At the original size, it's the tidied sketch.
   claim if succeeds and @tidied() returns rects and @nodes[0].rect() returns frame {
