@@ -394,3 +394,17 @@ test "the rules hold at the largest numbers" (seed: u64) {
 
   check_rules(rects[1..], rects[0], sizes[rng.below(5)])
 }
+
+test "the rules hold for a sloppy page that's as large as can be" (seed: u64) {
+  var rng = random.new(seed)
+  noise = rng.below(4)
+  unit = max_magnitude / 420
+  shift = (rng.below(3) - 1) * rng.below(420)
+  drawn = sloppy_page(edit rng, noise).map(box => {
+    x = (box.x + shift).clamp(-420, 420)
+    Rect(unit * x, unit * box.y, unit * box.width, unit * box.height)
+  })
+
+  frame = Rect(0, 0, unit * rng.below(421), unit * 300)
+  check_rules(drawn, frame, unit * [0, 2, 6, 420][rng.below(4)])
+}
