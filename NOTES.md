@@ -43,8 +43,8 @@ Nesting and cutting:
   columns.
 - A rigid group is tidied as a whole. It keeps its drawn shape on an axis unless no moves within the
   tolerance can clear a sloppy overlap, with a neighbor or a parent, while the groups that kept their
-  shapes still do. Outer and earlier groups come first. Otherwise its rim gives way, by as little as
-  it can. What's nested in its members is still tidied.
+  shapes still do. Outer and earlier groups come first. Otherwise its edges are kept in shape from
+  the middle outward, so what gives way is its rim. What's nested in its members is still tidied.
 
 Tidying:
 - A margin within the tolerance of 0 becomes 0. Between neighbors, edges up to twice that apart are

@@ -514,9 +514,14 @@ fn freeze_rigid_groups(edit draft: Draft, parts: [Part]) {
 
     if part.kind is not :rigid { continue }
 
-    shape = shape_of(part, parts)
-    prove draft.are_firm(shape)
-    if not draft.solver.fix_all(shape, 0) { to_shave.extend(shape) }
+    var edges = edges_of(part, parts)
+    prove every edge in edges { draft.is_firm(edge.0) }
+    if draft.solver.fix_all(shape_of(edges), 0) { continue }
+
+    // The middle is settled first, so that what has to give way is the rim.
+    middle = part.ends.drawn.start + part.ends.drawn.size() / 2
+    edges.sort_by_int(((_, drawn)) => (drawn - middle).abs())
+    to_shave.extend(shape_of(edges))
   }
 
   for measure in to_shave {
@@ -526,21 +531,22 @@ fn freeze_rigid_groups(edit draft: Draft, parts: [Part]) {
   }
 }
 
-// A measure to each edge of a group's members, which is 0 if the group has its drawn shape. They go
-// from the middle outward, so that what has to give way is the rim.
-fn shape_of(group: Part, parts: [Part]) -> List<Measure> {
-  claim every measure in result {
-    group.has_edge(parts, measure.from) and group.has_edge(parts, measure.to)
-  }
+// Each edge of a rigid group's members, and where it was drawn.
+fn edges_of(group: Part, parts: [Part]) -> List<(Int, Int)> {
+  claim every edge in result { group.has_edge(parts, edge.0) }
 
-  var edges = group.tracks[0].members.flat_map(member => {
+  group.tracks[0].members.flat_map(member => {
     ends = parts[member].ends
     [(ends.start, ends.drawn.start), (ends.end, ends.drawn.end)]
   })
+}
 
-  middle = group.ends.drawn.start + group.ends.drawn.size() / 2
-  edges.sort_by_int(((_, drawn)) => (drawn - middle).abs())
-  prove every edge in edges { group.has_edge(parts, edge.0) }
+// A measure from the first edge to each other one, which is 0 if they're as far apart as drawn.
+fn shape_of(edges: [(Int, Int)]) -> List<Measure> {
+  claim every measure in result {
+    measure.from == edges[0].0 and any edge in edges { edge.0 == measure.to }
+  }
+
   (from, origin) = edges[0]
   edges[1..].map(((to, drawn)) => Measure { from, to, extra: drawn - origin })
 }

@@ -28,6 +28,9 @@ fn table_cell(at: Int) -> Rect {
   Rect(60 * (at % 5), 40 * (at / 5), 50, 20 + 10 * (at % 5 % 2))
 }
 
+// Each overlaps the last by 1, so some can move apart and the rest are shaved.
+fn rigid_pair(at: Int) -> List<Rect> { [Rect(49 * at, 0, 30, 30), Rect(49 * at + 20, 20, 30, 30)] }
+
 fn scatter(side: Int) -> List<Rect> {
   var rng = random.new(2)
   List.filled_by(count, _ => Rect(rng.below(side), rng.below(side), rng.below(60), rng.below(60)))
@@ -67,6 +70,7 @@ fn main() {
   )
   run("shelves", List.filled_by(count / 7, shelf).flatten(), 2)
   run("a tall table", List.filled_by(count, table_cell), 2)
+  run("crowded rigid pairs", List.filled_by(count / 2, rigid_pair).flatten(), 2)
   run("thin scatter", scatter(100_000), 3)
   run("thick scatter", scatter(2_000), 3)
   run(
