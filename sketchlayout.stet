@@ -53,6 +53,7 @@ pub type Layout {
   // For each of the caller's boxes, its position in `nodes`.
   pub readonly node_of_box: List<Int>,
 }
+  // It was anchored in a way that lets a refit keep its promises.
   claim have_a_plan(@nodes, :horizontal) and have_a_plan(@nodes, :vertical)
   claim every node in @nodes { node.kind is not :frame | :box(_) or is_of_modest_size(node) }
   // Each box has one node, and no other.
@@ -69,7 +70,6 @@ pub fn infer(boxes: [Rect], frame: Rect, tolerance: Int) -> Layout fails Invalid
     == (0 <= tolerance <= max_magnitude
       and is_in_range(frame)
       and boxes.all(box => is_in_range(box)))
-
   claim terminates
 
   // The nodes are one tree: each but the frame is a child just once, of a node that's before it.
@@ -153,7 +153,6 @@ pub fn Layout.tidied(self) -> List<Rect> {
 // were given. Below `minimum_size`, they run past the frame's right or bottom edge.
 pub fn Layout.refit(self, width: Int, height: Int) -> List<Rect> fails InvalidInput {
   claim succeeds == (0 <= width <= max_magnitude and 0 <= height <= max_magnitude)
-
   claim terminates
 
   // At the original size, it's the tidied sketch.
@@ -194,7 +193,6 @@ pub fn Layout.refit(self, width: Int, height: Int) -> List<Rect> fails InvalidIn
   down = fitting.fit(@nodes, :vertical, height)
   rects = @node_of_box.map(id => Rect.of_spans(across[id], down[id]))
   proof if @tidied() returns tidied and @nodes[0].rect() returns frame {
-    prove every box in 0..rects.size { @nodes[@node_of_box[box]].kind == :box(box) }
     proofs.all_are_kept(@nodes, tidied, frame, across, rects, :horizontal, width != frame.width)
     proofs.all_are_kept(@nodes, tidied, frame, down, rects, :vertical, height != frame.height)
   }

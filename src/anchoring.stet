@@ -31,13 +31,9 @@ pub fn place_all(branches: [Branch], spans: [Span], axis: Axis, tolerance: Int) 
   })
 
   var placements = spans.map(span => Placement { span, min_size: span.size() })
-  spec (cast, blank) = (roles, placements)
+  spec blank = placements
   for id in reverse 0..branches.size {
-    invariant has_spans(placements, spans), roles.size == cast.size
-    invariant every each, role in roles {
-      role == Role { ..cast[each], can_resize: role.can_resize }
-    }
-
+    invariant has_spans(placements, spans), roles.size == branches.size
     invariant every undone in 0..id { placements[undone] == blank[undone] }
     invariant every done in id..branches.size {
       Plan { axis, branches, placements, roles }.is_sound_at(done)
@@ -55,8 +51,6 @@ pub fn place_all(branches: [Branch], spans: [Span], axis: Axis, tolerance: Int) 
 
   spec plan = Plan { axis, branches, placements, roles }
   prove roles.map(role => role.overhang) == overhangs and plan.spans() == spans
-  prove plan.is_sound()
-  prove every id, placement in placements { plan.is_sound_at(id) and placement.has_its_gap() }
   placements
 }
 
@@ -86,7 +80,7 @@ fn place(
   prove every at, track in tracks { tracks.map(each => each.members)[at] == track.members }
   prove branches[id].kind is not :frame | :box(_) | :rigid or tracks.size <= 1
   prove branches[id].kind is :frame | :box(_) or not tracks.is_empty()
-  spec (measured, seated) = (tracks, placements)
+  spec measured = tracks
   edit placement = placements[id]
   placement.tracks = tracks
   can_resize = match branches[id].kind {
@@ -117,12 +111,17 @@ fn place(
     is_hull(measured[at].span, measured[at].members, spans) and is_tight(track, placements)
   }
 
-  prove every track in node.tracks {
-    seats_members(track, placements, roles, id == 0)
-      and (not is_held(track, opened) or is_held(track, placements))
+  prove every track in node.tracks { seats_members(track, placements, roles, id == 0) }
+
+  // Without this lemma, the proof is slow.
+  prove every at, track in node.tracks {
+    if is_held(track, opened) { is_held(track, placements) }
+  } by {
+    stays_held(node.tracks, at, opened, placements)
   }
 }
 
+// Returns a branch's tracks, having anchored each child in its own.
 fn measure_tracks(
   branches: [Branch],
   spans: [Span],
@@ -165,7 +164,6 @@ fn measure_tracks(
 
     span = if branch.kind is :frame | :box(_) { spans[id] } else { hull_of(members, spans) }
     room = if roles[id].overhang is :partial { span.intersection(spans[0]) } else { span }
-    prove is_measured(span, room, members, branch, roles[id], spans, id)
     proof members_can_sit(due, spans, id, members, span, room)
     spec earlier = placements
     seat_all(members, room, branch.kind is :rigid, tolerance, roles, edit placements)
@@ -176,11 +174,11 @@ fn measure_tracks(
     tracks.push(track_of(span, room, members, placements, roles))
   }
 
-  prove tracks.map(track => track.members) == lineups
   proof tracks_fill(due, spans, id, tracks)
   tracks
 }
 
+// Gives each member its margins in a track's room, and its anchor.
 fn seat_all(
   members: [Int],
   room: Span,
@@ -196,12 +194,7 @@ fn seat_all(
   claim only_seats(old placements, placements, members)
   claim every member in members { sits_in(placements[member], roles[member], room) }
 
-  for at, member in members {
-    invariant only_seats(old placements, placements, members)
-    invariant every done in 0..at {
-      sits_in(placements[members[done]], roles[members[done]], room)
-    }
-
+  for member in members {
     edit placement = placements[member]
     placement.before = placement.span.start - room.start
     placement.after = room.end - placement.span.end
@@ -227,17 +220,10 @@ fn fix_members(parent: Int, edit placements: List<Placement>) {
     is_fixed_from((old placements)[id], node, (old placements)[parent].tracks, id)
   }
 
-  spec tracks = placements[parent].tracks
   members =
     placements[parent].tracks.filter(track => not track.grows).flat_map(track => track.members)
-  prove every member in members {
-    any track in tracks { not track.grows and track.members.has(member) }
-  }
 
   for member in members {
-    invariant placements.size == old placements.size
-    invariant every id, node in placements { is_fixed_from((old placements)[id], node, tracks, id) }
-
     edit placement = placements[member]
     if placement.anchor is :stretch or placement.before == placement.after == 0 {
       placement.anchor = :fixed
@@ -252,15 +238,11 @@ fn bordering_gaps(branches: [Branch], axis: Axis) -> List<Bool> {
 
   var borders_gap = List.filled(branches.size, false)
   for id, branch in branches {
-    invariant borders_gap.size == branches.size, passes_on(branches, borders_gap, axis, id)
-
     if branch.kind is :frame | :box(_) { continue }
     tracks = branch.tracks(axis)
-    proof tracks_are_apart(branches, id, axis, tracks)
     if not borders_gap[id] and tracks.size <= 1 { continue }
     spec before = borders_gap
     for at, child in branch.children {
-      invariant borders_gap.size == branches.size
       invariant every each, borders in borders_gap {
         borders == (before[each] or branch.children[..at].has(each))
       }
@@ -276,12 +258,7 @@ fn hull_of(members: [Int], spans: [Span]) -> Span {
   claim is_hull(result, members, spans)
 
   var hull = spans[members[0]]
-  for at, member in members {
-    invariant is_hull(hull, members[..max(at, 1)], spans)
-
-    hull = hull.hull(spans[member])
-  }
-
+  for member in members { hull = hull.hull(spans[member]) }
   hull
 }
 
@@ -349,13 +326,7 @@ fn track_of(
   var holds_start = room.start > span.start or (is_cut and not borders_gap)
   var holds_end = room.end < span.end or (is_cut and not borders_gap)
   var min_room = 0
-  for at, member in members {
-    invariant 0 <= min_room <= length_of(room)
-    invariant every done in members[..at] {
-      (is_cut and roles[done].overhang is :whole)
-        or placements[done].min_size + kept_by(placements[done]) <= min_room
-    }
-
+  for member in members {
     invariant if borders_gap and holds_start {
       room.start > span.start or any each in members { follows_start(placements[each]) }
     }
@@ -422,7 +393,6 @@ fn open_group(edit placement: Placement, borders_gap: Bool) -> Bool {
   prove placement.has_its_gap()
   var largest = 0
   for at, edit track in placement.tracks {
-    invariant placement.tracks.size == measured.size
     invariant every each, now in placement.tracks {
       now
         == if each < at and not now.grows {
@@ -450,7 +420,6 @@ fn open_group(edit placement: Placement, borders_gap: Bool) -> Bool {
   if not must_absorb and not gaps.is_empty() {
     spec sized = placement.tracks
     for at, edit track in placement.tracks {
-      invariant placement.tracks.size == sized.size
       invariant every each, now in placement.tracks {
         now
           == if each < at and (spreads or 3 * length_of(now.span) < 2 * largest) {

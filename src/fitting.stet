@@ -33,15 +33,11 @@ pub fn fit(nodes: [Node], axis: Axis, frame_size: Int) -> List<Span> {
         and frame.min_size <= length_of(frame.span)
     }
   } by {
-    prove spans == plan.spans()
     prove every id in 0..nodes.size {
       plan.is_followed_at(id, spans) and plan.accepts(id, spans[id])
     } by {
       tidied_follows(plan, nodes, spans, id)
     }
-
-    unfold plan.is_sound()
-    unfold plan.is_sound_at(0)
   }
 
   if frame_size == spans[0].size() { return spans }
@@ -205,8 +201,6 @@ fn fit_tracks(node: Placement, room: Span) -> List<Span> {
     gap == gap_before(tracks, at + 1) >= 0 and gap + gap_change >= 0
   }
 
-  prove not node.spreads
-    or (rest >= change + give_of(tracks) * gaps.size or rest >= 0) and (gaps.size != 1 or rest <= 0)
   sizes = if rest < 0 { shrunk(tracks, -rest) } else { grown(tracks, rest) }
 
   // What neither the gaps nor the tracks took is split between the two ends.
@@ -227,7 +221,6 @@ fn line_up(start: Int, sizes: [Int], gaps: [Int]) -> List<Span> {
 
   var spans: List<Span> = [Span { start, end: start + sizes[0] }]
   for at, gap in gaps {
-    invariant spans.size == at + 1 and are_lined_up(spans, start, sizes, gaps)
     invariant spans[at].end == start + sizes[..at + 1].sum() + gaps[..at].sum()
 
     next = spans[at].end + gap
@@ -256,14 +249,7 @@ fn grown(tracks: [Track], extra: Int) -> List<Int> {
   prove before == tracks.map(track => length_of(track.span))
   if weights.sum() > 0 {
     parts = share(extra, weights)
-    for at, part in parts {
-      invariant sizes.size == before.size and sizes.sum() == before.sum() + parts[..at].sum()
-      invariant every each, size in sizes {
-        size == before[each] + if each < at { parts[each] } else { 0 }
-      }
-
-      sizes[at] += part
-    }
+    for at, part in parts { sizes[at] += part }
   }
 
   sizes
@@ -280,7 +266,6 @@ fn shrunk(tracks: [Track], shortage: Int) -> List<Int> {
   claim every at, track in tracks { track.min_size <= result[at] <= length_of(track.span) }
 
   var sizes = tracks.map(track => track.span.size())
-  prove sizes == tracks.map(track => length_of(track.span))
   halves = tracks.map(track => {
     size = track.span.size()
     if track.grows { max(size - size / 2, track.min_size) } else { size }
@@ -302,22 +287,15 @@ fn squeeze(edit sizes: List<Int>, floors: [Int], amount: Int) -> Int {
   var left = amount
   while left > 0 {
     decreases left
-    invariant left >= 0,
-      lie_between(sizes, floors, old sizes),
-      sizes.sum() - left == (old sizes).sum() - amount
 
     weights = List.filled_by(sizes.size, at => if sizes[at] > floors[at] { sizes[at] } else { 0 })
-    if weights.sum() == 0 {
-      prove every at, weight in weights { weight == 0 and sizes[at] == floors[at] }
-      break
-    }
+    if weights.sum() == 0 { break }
 
     parts = share(left, weights)
     spec (before, owed) = (sizes, left)
     for at, part in parts {
       invariant lie_between(sizes, floors, old sizes),
         sizes.sum() - left == (old sizes).sum() - amount
-      invariant every later in at..sizes.size { sizes[later] == before[later] }
       invariant owed - parts[..at].sum() <= left <= owed and (left < owed or parts[..at].sum() == 0)
 
       taken = min(part, sizes[at] - floors[at])

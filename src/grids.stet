@@ -41,7 +41,6 @@ pub fn recognize(sketch: Sketch, across: Slicing, down: Slicing) -> Grid? {
   rows = down.at_widest(sketch.tolerance).strips()
   cells = try cells_of(columns, rows)
   proof if across.is_clean(sketch) and down.is_clean(sketch) {
-    prove across.at_widest(sketch.tolerance).is_clean(sketch)
     prove down.at_widest(sketch.tolerance).is_clean(sketch)
     strips_cut_cells_apart(sketch, cells, columns, rows, across.axis, down.axis)
   }
@@ -117,29 +116,16 @@ fn cells_of(columns: [List<Int>], rows: [List<Int>]) -> List<List<Int>>? {
       0 <= found < columns.size and columns[found].has(each)
     }
 
-    for box in boxes {
-      invariant every each, found in column_of {
-        0 <= found < columns.size and columns[found].has(each)
-      }
-
-      column_of[box] = column
-    }
+    for box in boxes { column_of[box] = column }
   }
 
   var cells = List<List<Int>>()
   for row, boxes in rows {
     invariant are_in_place(cells, columns, rows), every cell in cells { not cell.is_empty() }
-    invariant cells.sum(cell => cell.size) == rows[..row].sum(each => each.size)
-    invariant every box: Int {
-      cells.sum(cell => cell.count_of(box)) == rows[..row].sum(each => each.count_of(box))
-    }
-
-    invariant row < 2 or rows[1].is_empty() or cells.size > columns.size
 
     spec before = cells
     sorted = boxes.sorted_by(box => column_of[box])
     for done, box in sorted {
-      invariant are_in_place(cells, columns, rows), every cell in cells { not cell.is_empty() }
       invariant cells.sum(cell => cell.size) == before.sum(cell => cell.size) + done
       invariant every each: Int {
         cells.sum(cell => cell.count_of(each))
@@ -149,7 +135,6 @@ fn cells_of(columns: [List<Int>], rows: [List<Int>]) -> List<List<Int>>? {
       invariant cells.size >= before.size and (row != 1 or done == 0 or cells.size > columns.size)
 
       at = row * columns.size + column_of[box]
-      prove at / columns.size == row and at % columns.size == column_of[box]
       prove is_in_place(box, at, columns, rows)
       if at > cells.size { return none }
       if at == cells.size { cells.push([]) }

@@ -76,7 +76,6 @@ pub fn nest(drawn: [Rect], tolerance: Int) -> Sketch {
   var contents = List.filled(drawn.size, List<Int>())
   var needs_parent = List.filled(drawn.size, false)
   by_size = all.sorted_by(box => (drawn[box].width + drawn[box].height, -box))
-  prove every box in 0..drawn.size { all[box] == box and by_size.has(box) }
   spec ranks = all.map(box => by_size.find(box) else 0)
   prove every box, rank in ranks { 0 <= rank < drawn.size and by_size[rank] == box }
   prove every rank, box in by_size { 0 <= box < drawn.size and ranks[box] == rank }

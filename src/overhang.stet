@@ -108,7 +108,6 @@ pub fn find(branches: [Branch], spans: [Span], axis: Axis) -> List<Overhang> {
     if overhangs[id] is not :whole { continue }
     spec before = overhangs
     for at, child in branch.children {
-      invariant overhangs.size == branches.size
       invariant every each, overhang in overhangs {
         overhang == if branch.children[..at].has(each) { :whole } else { before[each] }
       }

@@ -5,7 +5,7 @@ part proofs/scaffold
 import ./geometry { Axis, Span, are_alike, end_of, median, start_of }
 import ./nesting { Sketch }
 import ./slicing { all_come_before }
-import ./solver { Arrangement, Measure, Constraint, Solver, is_allowed_too }
+import ./solver { Arrangement, Constraint, Measure, Solver, is_allowed_too }
 import ./tree { Branch, Kind, is_cut_from, is_tree, is_true_of, lane_of, parts_of }
 
 // The solver's two edges for a branch or a track, and where they were drawn.
@@ -86,15 +86,6 @@ pub fn Scaffold.new(sketch: Sketch, branches: [Branch], frame: Span, axis: Axis)
 
   var draft = Draft { solver: Solver(), loose: [], shrunk: proof_only([0]) }
   parts = add_parts(edit draft, sketch, branches, frame, axis)
-  prove every id, branch in branches {
-    draft.has_part(sketch, branch, frame, axis, parts[id], parts)
-  }
-
-  prove every way: Arrangement {
-    if draft.allows(way) {
-      every id, branch in branches { is_true(sketch, branch, frame, axis, parts[id], parts, way) }
-    }
-  }
 
   prove every spans: List<Span> {
     if any way: Arrangement { draft.allows(way) and are_placed_by(parts, way, spans) } {
@@ -133,6 +124,7 @@ pub spec fn may_be_at(
     and (end - start).sign() == (end_of(drawn, axis) - start_of(drawn, axis)).sign()
 }
 
+// Returns a part for each branch, working from the inside out.
 fn add_parts(
   edit draft: Draft,
   sketch: Sketch,
@@ -174,7 +166,6 @@ fn add_parts(
         add_group_part(edit draft, sketch, branches, id, parts, frame, axis)
     }
 
-    prove draft.has_part(sketch, branch, frame, axis, part, was)
     parts[id] = part
     prove every done in id + 1..branches.size {
       draft.has_part(sketch, branches[done], frame, axis, parts[done], parts)
@@ -188,6 +179,7 @@ fn add_parts(
   parts
 }
 
+// Adds a box, around the parts of what's in it.
 fn add_box_part(
   edit draft: Draft,
   sketch: Sketch,
@@ -205,9 +197,6 @@ fn add_box_part(
   branch = branches[id]
   :box(box) = branch.kind else never
   proof contents_shrink_within(sketch, branches, id, box)
-  prove every child in branch.children {
-    draft.has_part(sketch, branches[child], frame, axis, parts[child], parts)
-  }
 
   prove every child in branch.children {
     draft.knows(parts[child].ends, sketch.tolerance)
@@ -216,13 +205,8 @@ fn add_box_part(
 
   ends = add_box(edit draft, sketch, box, frame, axis)
   spec boxed = draft
-  for at, child in branch.children {
+  for child in branch.children {
     invariant draft.is_sound(), draft.can_shrink(), draft.keeps_edges_of(boxed)
-    invariant every way: Arrangement {
-      if draft.allows(way) {
-        every done in 0..at { encloses(ends, parts[branch.children[done]].ends, way) }
-      }
-    }
 
     keep_inside(edit draft, ends, parts[child].ends)
   }
@@ -234,6 +218,7 @@ fn add_box_part(
   }
 }
 
+// Adds a group, around the parts of its children. Only the proof needs the frame.
 fn add_group_part(
   edit draft: Draft,
   sketch: Sketch,
@@ -524,11 +509,7 @@ fn freeze_rigid_groups(edit draft: Draft, parts: [Part]) {
     to_shave.extend(shape_of(edges))
   }
 
-  for measure in to_shave {
-    invariant draft.is_sound(), draft.keeps_edges_of(old draft)
-
-    draft.solver.settle(measure, 0)
-  }
+  for measure in to_shave { draft.solver.settle(measure, 0) }
 }
 
 // Each edge of a rigid group's members, and where it was drawn.
@@ -557,8 +538,6 @@ fn keep_hairlines(edit draft: Draft, parts: [Part], tolerance: Int) {
   claim draft.is_sound() and draft.keeps_edges_of(old draft)
 
   for part in parts {
-    invariant draft.is_sound(), draft.keeps_edges_of(old draft)
-
     thickness = part.ends.drawn.size()
     if part.kind is :box(_) and thickness <= tolerance {
       draft.solver.settle(part.ends.size(), thickness)
@@ -609,6 +588,7 @@ fn tighten_tracks(take draft: Draft) -> Solver {
   solver
 }
 
+// Ties an edge to the first of the choices that it can meet.
 fn tie_to_one(edit solver: Solver, from: Int, choices: [Int]) {
   proved require any way: Arrangement {
     solver.allows(way) and any to in choices { way.at(to) == way.at(from) }
@@ -630,7 +610,6 @@ fn tie_to_one(edit solver: Solver, from: Int, choices: [Int]) {
   }
 
   for at, to in choices {
-    invariant identical(solver, old solver)
     invariant every way: Arrangement {
       if solver.allows(way) {
         every done in 0..at { way.at(choices[done]) != way.at(from) }

@@ -56,17 +56,9 @@ pub fn Slicing.new(sketch: Sketch, unsorted: [Int], axis: Axis) -> Slicing {
     next_starts[at - 1] = min(next_starts[at - 1], next_starts[at])
   }
 
-  prove every box in boxes { 0 <= box < sketch.cores.size }
-  prove every later in 0..boxes.size {
-    every earlier in 0..later {
-      start_of(sketch.cores[boxes[earlier]], axis) <= start_of(sketch.cores[boxes[later]], axis)
-    }
-  }
-
   var cuts = List<Cut>(), core_end = Int.min_value(), drawn_end = Int.min_value()
   for at, box in boxes {
     invariant every cut in cuts { cut.at < at }
-    invariant Slicing { axis, boxes, cuts }.is_clean(sketch)
     invariant every before in 0..at { end_of(sketch.cores[boxes[before]], axis) <= core_end }
 
     core = sketch.cores[box].along(axis)
@@ -136,18 +128,12 @@ pub fn Slicing.strips(self) -> List<List<Int>> {
   var strips = List<List<Int>>(), from = 0
   for done, cut in @cuts {
     invariant strips.size == done and from == if done == 0 { 0 } else { @cuts[done - 1].at }
-    invariant 0 <= from <= @boxes.size and @has_strips(strips)
     invariant if @is_in_order() { share_out(strips, @boxes[..from]) }
-
-    prove if from <= cut.at <= @boxes.size {
-      @boxes[..cut.at] == @boxes[..from] + @boxes[from..cut.at]
-    }
 
     strips.push(copy @boxes[from..cut.at])
     from = cut.at
   }
 
-  prove @boxes == @boxes[..from] + @boxes[from..]
   strips.push(copy @boxes[from..])
   strips
 }

@@ -274,7 +274,6 @@ pub fn Solver.equalize(edit self, measures: [Measure], preferred: Int) -> Bool {
   loop {
     // The length only ever moves away from the preferred one.
     decreases (1 << 64) - (length - preferred).abs()
-    invariant identical(self, old self)
     invariant every way: Arrangement {
       if @allows(way) and way.evens(measures) and not measures.is_empty() {
         (length <= preferred or way.length(measures[0]) >= length)
@@ -284,7 +283,6 @@ pub fn Solver.equalize(edit self, measures: [Measure], preferred: Int) -> Bool {
 
     trial = @try_length(measures, length) catch conflict {
       prove not measures.is_empty() by {
-        prove @allows(@lowest())
         prove not Rival { arrangement: @lowest(), longer: 0 }.clears(conflict)
       }
 
@@ -316,7 +314,7 @@ pub fn Solver.settle(edit self, measure: Measure, preferred: Int) {
   is_settled = @equalize([measure], preferred)
 
   // A measure can always keep the length that it has.
-  prove is_settled by { prove @allows(@lowest()) }
+  prove is_settled
 }
 
 // Uses up what freedom is left to put the edges near where they were drawn, and returns their
@@ -336,7 +334,6 @@ pub fn Solver.finish(take self) -> List<Int> {
     @settle(Measure { from: origin, to: tied[0] }, @positions[tied[0]] + shift)
   }
 
-  prove @allows(@lowest())
   @positions
 }
 
@@ -367,11 +364,6 @@ fn Solver.try_length(self, measures: [Measure], length: Int) -> Trial {
 
   var trial = Trial {}
   for at, measure in measures {
-    invariant every rule: Constraint {
-      if trial.has(rule) { rule.is_about(measures) }
-    }
-
-    invariant trial.is_within(@ranges), @will_settle(trial, []), @is_forced(trial)
     invariant every rival: Rival {
       rival.keeps_all(trial) == rival.arrangement.gives(measures[..at], length + rival.longer)
     }

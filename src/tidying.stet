@@ -70,13 +70,10 @@ fn tidy_axis(take scaffold: Scaffold, spaces: UsualLengths) -> List<Span> {
   }
 
   for seat in seats {
-    invariant scaffold.narrows(evened)
-
     if seat.alignment is :centered { center(edit scaffold, seat, seat.margin) }
   }
 
   snap_spaces(edit scaffold, seats, spaces)
-  prove scaffold.narrows(evened)
   scaffold.finish()
 }
 
@@ -178,7 +175,6 @@ fn equalize_gaps(edit scaffold: Scaffold, spaces: UsualLengths) {
   }
 
   for id in 0..scaffold.parts.size {
-    invariant scaffold.narrows(old scaffold)
     invariant every way: Arrangement {
       if scaffold.solver.allows(way) { is_evened(way, old scaffold, id) }
     }
@@ -194,11 +190,6 @@ fn equalize_gaps(edit scaffold: Scaffold, spaces: UsualLengths) {
     }
 
     gaps = scaffold.parts[id].gaps()
-    prove every way: Arrangement {
-      every at in 1..scaffold.parts[id].tracks.size {
-        scaffold.parts[id].gap(at, way) == way.length(gaps[at - 1])
-      }
-    }
 
     prove every way: Arrangement { way.evens(gaps) == has_equal_gaps(scaffold.parts[id], way) }
     equalize(edit scaffold, gaps, spaces)

@@ -262,7 +262,6 @@ fn cut_around_lists(
   loop {
     // Each pass closes at least one band.
     decreases across.cuts.size + down.cuts.size
-    invariant across.is_part_of(old across), down.is_part_of(old down)
     invariant not to_close.is_empty()
     invariant every list in to_close {
       lists.is_cut_in(across, list) or lists.is_cut_in(down, list)
@@ -291,9 +290,6 @@ fn choose_cut(sketch: Sketch, across: Slicing, down: Slicing) -> Division {
   claim across.offers(result.across) and down.offers(result.down)
 
   if grids.recognize(sketch, across, down) is some(grid) {
-    prove share_out(grid.cells, across.boxes)
-    prove miss_the_cores(:grid(grid.columns), sketch, grid.cells, :horizontal)
-    prove miss_the_cores(:grid(grid.columns), sketch, grid.cells, :vertical)
     return Division {
       kind: :grid(grid.columns),
       parts: grid.cells,
@@ -363,8 +359,6 @@ pub proof fn tracks_are_apart(branches: [Branch], id: Int, axis: Axis, tracks: [
         and every earlier in 0..later { not tracks[earlier].has(member) }
     }
   }
-
-  if tracks.size > 1 { prove tracks[1].has(tracks[1][0]) }
 }
 
 // A branch's children by the track that they're in on an axis. Tracks lie one after another, so a
@@ -378,12 +372,6 @@ pub fn Branch.tracks(self, axis: Axis) -> List<List<Int>> {
       is_across = axis is :horizontal
       var tracks = List<List<Int>>()
       for at, child in @children {
-        spec done = Branch { kind: @kind, children: @children[..at] }
-
-        invariant columns <= 0
-          or tracks.size == if is_across { min(at, columns) } else { at.ceil_div(columns) }
-        invariant columns <= 0 or done.has_tracks(axis, tracks)
-
         lane = if is_across { at % columns } else { at / columns }
         if lane == tracks.size { tracks.push([]) }
         tracks[lane].push(child)

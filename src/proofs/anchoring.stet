@@ -120,10 +120,6 @@ proof fn has_own_overhang(plan: Plan, spans: [Span], id: Int) {
       (plan.roles[child].overhang is :clear) != crosses(spans, child)
     }
   }
-
-  prove every each, role in plan.roles {
-    plan.roles.map(other => other.overhang)[each] == role.overhang
-  }
 }
 
 proof fn members_can_sit(
@@ -146,14 +142,6 @@ proof fn members_can_sit(
         or plan.roles[member].overhang is not :whole
         or not room.contains(spans[member]))
   }
-
-  has_own_overhang(plan, spans, id)
-  prove plan.branches[id].is_true_of(spans[id], spans, plan.axis)
-  prove every member in members {
-    plan.is_sound_at(member)
-      and has_its_shape(plan.placements[member], plan.branches[member], plan.roles[member])
-      and is_cut_by(plan.placements[member], plan.roles[member], spans[0])
-  }
 }
 
 proof fn tracks_fill(plan: Plan, spans: [Span], id: Int, tracks: [Track]) {
@@ -173,14 +161,8 @@ proof fn tracks_fill(plan: Plan, spans: [Span], id: Int, tracks: [Track]) {
 
   has_own_overhang(plan, spans, id)
   prove branch.is_true_of(spans[id], spans, plan.axis)
-  prove every at, track in tracks { tracks.map(each => each.members)[at] == track.members }
-  tracks_are_apart(plan.branches, id, plan.axis, tracks.map(track => track.members))
-  if branch.kind is :frame | :box(_) {
-    prove tracks.size <= 1
-    return
-  }
+  if branch.kind is :frame | :box(_) { return }
 
-  prove every child in branch.children { spans[child].start <= spans[child].end }
   prove every track in tracks {
     track.span.start <= track.span.end and spans[id].contains(track.span)
   }
@@ -191,13 +173,6 @@ proof fn tracks_fill(plan: Plan, spans: [Span], id: Int, tracks: [Track]) {
 
   prove not tracks.is_empty() and tracks[0].span.start == spans[id].start
   prove tracks[tracks.size - 1].span.end == spans[id].end
-  if role.overhang is :partial {
-    prove every a, first in tracks {
-      every b, second in tracks {
-        a == b or spans[0].contains(first.span) or spans[0].contains(second.span)
-      }
-    }
-  }
 }
 
 // Whether all that has changed is which tracks grow, and that some can't get as small.
@@ -216,10 +191,6 @@ proof fn can_give(was: [Track], now: [Track], gaps: [Int]) {
   claim now.sum(track => length_of(track.span)) == was.sum(track => length_of(track.span))
   claim 0 <= now.sum(track => track.min_size) <= now.sum(track => length_of(track.span))
   claim 0 <= give_of(now) * gaps.size <= gaps.sum()
-
-  prove now.map(track => length_of(track.span)) == was.map(track => length_of(track.span))
-  prove every at in 1..now.size { gap_before(now, at) == gaps[at - 1] }
-  prove every at, gap in gaps { gap == gap_before(now, at + 1) >= give_of(now) }
 }
 
 // Whether a node is as it was, or has been called fixed in a way that changes nothing.
@@ -228,4 +199,15 @@ spec fn is_fixed_from(was: Placement, now: Placement, tracks: [Track], id: Int) 
     or (now == Placement { ..was, anchor: :fixed }
       and (was.anchor is :stretch or was.before == was.after == 0)
       and any track in tracks { not track.grows and track.members.has(id) })
+}
+
+// A member that's called fixed still follows the ends of its track, since that doesn't grow.
+proof fn stays_held(tracks: [Track], at: Int, was: [Placement], now: [Placement]) {
+  require 0 <= at < tracks.size, is_held(tracks[at], was), was.size == now.size
+  require every id, node in now { is_fixed_from(was[id], node, tracks, id) }
+  require every other, track in tracks {
+    other == at or every member in track.members { not tracks[at].members.has(member) }
+  }
+
+  claim is_held(tracks[at], now)
 }

@@ -106,19 +106,8 @@ proof fn can_be_fitted(plan: Plan, nodes: [Node], axis: Axis, id: Int, own: Span
   claim is_ready(nodes, axis, id, own)
 
   node = plan.placements[id]
-  unfold plan.is_sound()
   unfold plan.is_sound_at(id)
   tracks_are_apart(plan.branches, id, axis, node.tracks.map(track => track.members))
-  prove every at, track in node.tracks {
-    node.tracks.map(each => each.members)[at] == track.members
-  }
-
-  prove every track in node.tracks {
-    every member in track.members {
-      sits_in(plan.placements[member], plan.roles[member], track.room)
-        and has_room(plan.placements[member], plan.roles[member], track)
-    }
-  }
 }
 
 // How a child is placed in terms of its track, whose position among its parent's is `lane`.
@@ -170,10 +159,8 @@ proof fn children_keep_to_tracks(plan: Plan, nodes: [Node], spans: [Span], id: I
     keeps_to(plan, spans, id, laid, child, lane_of(branch.kind, plan.axis, at))
   }
 
-  unfold plan.is_sound()
   unfold plan.is_sound_at(id)
   tracks = plan.placements[id].tracks
-  prove every lane, track in tracks { tracks.map(each => each.members)[lane] == track.members }
   prove every lane, track in tracks {
     every member in track.members { keeps_to(plan, spans, id, laid, member, lane) }
   }
@@ -191,7 +178,6 @@ proof fn children_reach_tracks(plan: Plan, nodes: [Node], spans: [Span], id: Int
       and (cut_after(track) > 0 or ends_at(branch, plan.axis, spans, lane, laid[lane].end))
   }
 
-  unfold plan.is_sound()
   unfold plan.is_sound_at(id)
   tracks = plan.placements[id].tracks
   prove every lane, track in tracks { tracks.map(each => each.members)[lane] == track.members }
@@ -232,16 +218,12 @@ proof fn children_follow(plan: Plan, nodes: [Node], spans: [Span], id: Int, laid
   }
 
   (branch, node) = (plan.branches[id], plan.placements[id])
-  prove plan.roles.size == nodes.size and plan.is_sound_at(id) by { unfold plan.is_sound() }
-  prove has_its_shape(node, branch, plan.roles[id]) by { unfold plan.is_sound_at(id) }
+  prove has_its_shape(node, branch, plan.roles[id])
   prove branch.has_gaps(plan.axis) == (laid.size > 1)
       and (branch.kind is not :frame | :box(_) or laid.size <= 1)
       and (branch.kind is :frame) == (id == 0)
       and (branch.kind is :frame | :box(_) or laid.size > 0) by {
-    unfold plan.is_sound()
-    unfold plan.is_sound_at(id)
     tracks_are_apart(plan.branches, id, plan.axis, node.tracks.map(track => track.members))
-    prove branch.is_true_of(plan.spans()[id], plan.spans(), plan.axis)
   }
 
   children_keep_to_tracks(plan, nodes, spans, id, laid)
@@ -258,11 +240,7 @@ proof fn children_follow(plan: Plan, nodes: [Node], spans: [Span], id: Int, laid
     prove every lane in 1..laid.size {
       gap_in(laid, lane) == band.width and has_band(branch, plan.axis, spans, lane, band.width)
     }
-
-    prove has_bands(branch, plan.axis, spans, band)
   }
-
-  prove plan.keeps_gaps(id, spans)
 }
 
 // Where nothing has moved, everything follows.
@@ -272,8 +250,6 @@ proof fn tidied_follows(plan: Plan, nodes: [Node], spans: [Span], id: Int) {
 
   node = plan.placements[id]
   laid = node.tracks.map(track => track.span)
-  unfold plan.is_sound()
-  unfold plan.is_sound_at(id)
   prove are_fitted(node, spans[id], laid)
   prove are_seated(nodes, plan.axis, node.tracks, laid, spans, laid.size)
   children_follow(plan, nodes, spans, id, laid)
@@ -285,14 +261,4 @@ proof fn stays_followed(plan: Plan, id: Int, was: [Span], now: [Span]) {
   require plan.branches.get(id) is some(branch)
     and every child in branch.children { was.get(child) == now.get(child) }
   claim plan.is_followed_at(id, now)
-
-  unfold plan.is_followed_at(id, was)
-  prove every child in plan.branches[id].children { was[child] == now[child] }
-  prove every band: Band {
-    if has_bands(plan.branches[id], plan.axis, was, band) {
-      has_bands(plan.branches[id], plan.axis, now, band)
-    }
-  }
-
-  unfold plan.is_followed_at(id, now)
 }

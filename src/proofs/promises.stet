@@ -85,16 +85,10 @@ proof fn look_at(refit: Refit, id: Int) {
       and end_of(refit.tidied[box], plan.axis) == placement.span.end
   }
 
-  unfold refit.is_valid()
   unfold plan.is_sound()
-  unfold plan.is_sound_at(id)
-  prove every each, role in plan.roles {
-    plan.roles.map(other => other.overhang)[each] == role.overhang
-  }
 
   prove plan.roles[id].overhang is :whole
     or is_own_overhang(plan.roles[id].overhang, plan.branches, plan.spans(), plan.axis, id)
-  prove is_cut_by(placement, plan.roles[id], plan.placements[0].span)
 }
 
 // The boxes under a node are inside it, on each side that the frame's edge doesn't cut.
@@ -105,12 +99,7 @@ proof fn is_inside(refit: Refit, id: Int, box: Int) {
   claim node_cut_before(refit.plan.placements[id]) > 0 or refit.start(box) >= refit.spans[id].start
   claim node_cut_after(refit.plan.placements[id]) > 0 or refit.end(box) <= refit.spans[id].end
 
-  look_at(refit, id)
   if refit.nodes[id].children.first_where(child => holds(refit.nodes, child, box)) is some(child) {
-    prove refit.plan.holds_children(id, refit.spans) by {
-      unfold refit.plan.is_followed_at(id, refit.spans)
-    }
-
     is_inside(refit, child, box)
   }
 }
@@ -128,10 +117,6 @@ proof fn is_carried(refit: Refit, id: Int, box: Int) {
 
   look_at(refit, id)
   if refit.nodes[id].children.first_where(child => holds(refit.nodes, child, box)) is some(child) {
-    prove refit.plan.moves_as_one(id, refit.spans) by {
-      unfold refit.plan.is_followed_at(id, refit.spans)
-    }
-
     is_carried(refit, child, box)
   }
 }
@@ -151,27 +136,16 @@ proof fn is_reached(refit: Refit, id: Int) {
 
   look_at(refit, id)
   node = refit.nodes[id]
-  if node.kind is :box(box) {
-    prove holds(refit.nodes, id, box)
-    return
-  }
+  if node.kind is :box(box) { return }
 
-  prove refit.plan.is_reached(id, refit.spans) and refit.plan.holds_children(id, refit.spans) by {
-    unfold refit.plan.is_followed_at(id, refit.spans)
-  }
+  prove refit.plan.is_reached(id, refit.spans) and refit.plan.holds_children(id, refit.spans)
 
   if node.children.first_where(child => refit.spans[child].start == own.start) is some(first) {
     is_reached(refit, first)
-    prove every box in 0..refit.rects.size {
-      if holds(refit.nodes, first, box) { holds(refit.nodes, id, box) }
-    }
   }
 
   if node.children.first_where(child => refit.spans[child].end == own.end) is some(last) {
     is_reached(refit, last)
-    prove every box in 0..refit.rects.size {
-      if holds(refit.nodes, last, box) { holds(refit.nodes, id, box) }
-    }
   }
 }
 
@@ -194,8 +168,6 @@ proof fn cuts_are_clear(refit: Refit, id: Int) {
 
   claim refit.plan.covers(id, refit.spans) and refit.plan.keeps_order(id, refit.spans)
 
-  look_at(refit, id)
-  unfold refit.plan.is_followed_at(id, refit.spans)
   prove every child in node.children { refit.keeps_in(child) } by {
     prove every box in 0..refit.rects.size {
       if holds(refit.nodes, child, box) { refit.keeps(child, box) }
@@ -258,7 +230,6 @@ proof fn bands_are_seen(refit: Refit, id: Int, band: Band) {
   require has_bands(refit.plan.branches[id], refit.plan.axis, refit.spans, band)
   claim show_bands(refit.nodes, id, refit.rects, refit.plan.axis, band)
 
-  look_at(refit, id)
   (node, axis) = (refit.nodes[id], refit.plan.axis)
   prove every at in 0..node.children.size {
     if lane_of(node.kind, axis, at) > 0 {
@@ -281,11 +252,6 @@ proof fn gaps_are_equal(refit: Refit, is_resized: Bool) {
       }
     }
   } by {
-    look_at(refit, id)
-    prove refit.plan.keeps_gaps(id, refit.spans) by {
-      unfold refit.plan.is_followed_at(id, refit.spans)
-    }
-
     prove every band: Band {
       if has_bands(refit.plan.branches[id], refit.plan.axis, refit.spans, band) {
         show_bands(refit.nodes, id, refit.rects, refit.plan.axis, band)
@@ -329,7 +295,6 @@ proof fn boxes_are_in_order(refit: Refit) {
       }
     }
   } by {
-    look_at(refit, id)
     cuts_are_clear(refit, id)
   }
 }
@@ -337,19 +302,6 @@ proof fn boxes_are_in_order(refit: Refit) {
 proof fn boxes_keep_their_substance(refit: Refit) {
   require refit.is_valid()
   claim keep_their_substance(refit.tidied, refit.rects, refit.plan.axis)
-
-  axis = refit.plan.axis
-  prove every id, node in refit.nodes {
-    if node.kind is :box(box) {
-      refit.tidied.get(box) is some(was)
-        and (refit.end(box) - refit.start(box)).sign()
-          == (end_of(was, axis) - start_of(was, axis)).sign()
-    }
-  } by {
-    look_at(refit, id)
-  }
-
-  unfold refit.is_valid()
 }
 
 proof fn rigid_groups_only_move(refit: Refit) {
@@ -396,23 +348,13 @@ proof fn has_overhanging_box(refit: Refit, frame: Rect, id: Int) {
     holds(refit.nodes, id, box) and not lies_in(rect, frame, refit.plan.axis)
   }
 
-  look_at(refit, id)
   (node, spans) = (refit.nodes[id], refit.plan.spans())
-  if node.kind is :box(box) {
-    prove holds(refit.nodes, id, box)
-    return
-  }
+  if node.kind is :box(box) { return }
 
-  prove refit.plan.branches[id].is_true_of(spans[id], spans, refit.plan.axis) by {
-    unfold refit.is_valid()
-    unfold refit.plan.is_sound()
-  }
+  prove refit.plan.branches[id].is_true_of(spans[id], spans, refit.plan.axis)
 
   if node.children.first_where(child => crosses(spans, child)) is some(child) {
     has_overhanging_box(refit, frame, child)
-    prove every box in 0..refit.tidied.size {
-      if holds(refit.nodes, child, box) { holds(refit.nodes, id, box) }
-    }
   }
 }
 
@@ -442,12 +384,6 @@ proof fn is_taken_along(refit: Refit, frame: Rect, id: Int, box: Int) {
       }
     } by {
       has_overhanging_box(refit, frame, other)
-      prove every beside in 0..refit.tidied.size {
-        if holds(refit.nodes, other, beside) {
-          is_cut_between(refit.nodes, id, axis, box, beside)
-            or is_cut_between(refit.nodes, id, axis, beside, box)
-        }
-      }
     }
   }
 }
@@ -470,17 +406,10 @@ proof fn stays_in(refit: Refit, frame: Rect, id: Int, box: Int) {
   plan = refit.plan
   if refit.nodes[id].children.first_where(child => holds(refit.nodes, child, box)) is some(child) {
     if plan.roles[child].overhang is :whole {
-      prove takes_all(plan.branches, plan.spans(), plan.axis, child) by {
-        unfold refit.is_valid()
-        unfold plan.is_sound()
-        prove every each, role in plan.roles {
-          plan.roles.map(other => other.overhang)[each] == role.overhang
-        }
-      }
+      prove takes_all(plan.branches, plan.spans(), plan.axis, child) by { unfold refit.is_valid() }
 
       is_taken_along(refit, frame, child, box)
     } else {
-      prove plan.holds_children(id, refit.spans) by { unfold plan.is_followed_at(id, refit.spans) }
       stays_in(refit, frame, child, box)
     }
   }
@@ -490,11 +419,6 @@ proof fn frame_holds(refit: Refit, id: Int, box: Int) {
   require refit.is_valid(), holds(refit.nodes, id, box)
   decreases id
   claim holds(refit.nodes, 0, box)
-
-  prove is_tree(refit.plan.branches) and refit.plan.describes(refit.nodes, refit.plan.axis) by {
-    unfold refit.is_valid()
-    unfold refit.plan.is_sound()
-  }
 
   if id > 0
       and refit.plan.branches[..id].find_where(branch => branch.children.has(id)) is some(parent) {
@@ -516,11 +440,6 @@ proof fn boxes_stay_in_frame(refit: Refit, frame: Rect) {
   )
 
   look_at(refit, 0)
-  prove refit.plan.roles[0].overhang is :clear
-      and show(refit.rects, refit.nodes, refit.spans, refit.plan.axis) by {
-    unfold refit.is_valid()
-    unfold refit.plan.is_sound()
-  }
 
   prove every box in 0..refit.rects.size {
     may_overhang(refit.nodes, refit.tidied, frame, refit.plan.axis, box)
@@ -575,8 +494,6 @@ pub proof fn all_are_kept(
     }
   } by {
     refit = Refit { plan, nodes, spans, tidied, rects }
-    prove plan.spans() == own and plan.roles.size == nodes.size by { unfold plan.is_sound() }
-    prove refit.is_valid() by { unfold refit.is_valid() }
     boxes_are_nested(refit)
     boxes_are_in_order(refit)
     gaps_are_equal(refit, is_resized)

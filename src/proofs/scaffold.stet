@@ -107,10 +107,6 @@ proof fn spans_are_true(
   }
 
   claim is_true_of(branches, spans, axis)
-
-  prove every id, span in spans {
-    span.start == start_at(parts, id, way) and span.end == end_at(parts, id, way)
-  }
 }
 
 // Whether an arrangement keeps the rules so far, and will once the loose tracks are tied.
@@ -263,10 +259,6 @@ proof fn contents_shrink_within(sketch: Sketch, branches: [Branch], id: Int, box
   claim every child in branches[id].children {
     every inner in branches[child].boxes { sketch.parents.get(inner) == box }
   }
-
-  prove every at, child in branches[id].children {
-    parts_of(branches, branches[id])[at] == branches[child].boxes
-  }
 }
 
 proof fn group_is_cut_cleanly(
@@ -402,7 +394,6 @@ proof fn start_can_be_tied(solver: Solver, track: Loose) {
   if track.members.min_by(member => now.at(member.start)) is some(first) {
     moved = Arrangement { edges: now.edges.with_item_at(track.ends.start, now.at(first.start)) }
     is_allowed_too(solver, now, moved)
-    prove moved.at(first.start) == moved.at(track.ends.start)
   }
 }
 
@@ -417,6 +408,5 @@ proof fn end_can_be_tied(solver: Solver, track: Loose) {
   if track.members.max_by(member => now.at(member.end)) is some(last) {
     moved = Arrangement { edges: now.edges.with_item_at(track.ends.end, now.at(last.end)) }
     is_allowed_too(solver, now, moved)
-    prove moved.at(last.end) == moved.at(track.ends.end)
   }
 }
