@@ -47,6 +47,9 @@ Nesting and cutting:
   the middle outward, so what gives way is its rim. What's nested in its members is still tidied.
 
 Tidying:
+- A group's gaps are left uneven only if they can't be evened within the tolerance without changing
+  a rigid group's shape, a hairline's thickness, which box is outermost in a track, or the gaps of a
+  group that's outside it or before it.
 - A margin within the tolerance of 0 becomes 0. Between neighbors, edges up to twice that apart are
   lined up.
 - Sizes, gaps and margins that recur across the sketch are drawn toward one value, even if each was

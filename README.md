@@ -95,23 +95,39 @@ Where they can't shrink enough for the boxes beside them, they run further past 
 Every other box is anchored to just the part of its track that's inside the frame, which is the
 track's `room`. At or above the minimum size, it stays inside the frame.
 
-## What's proved, checked and tested
-Proved, for every call that returns:
-- No edge of a tidied box is further than the tolerance from where you drew it, and a refit to the
-  original size gives the tidied boxes.
-- The nodes form one tree, whose root is your frame.
-- Where a node has a `gap`, its tracks are exactly that far apart. When it's resized, the tracks are
-  laid out with gaps that are still equal. That the boxes reach their tracks' edges, so that the
-  gaps you see are equal too, is only tested.
-- Input is refused only if a number is out of range.
+## What's proved and what's tested
+Proved, for every call that doesn't panic:
+- `infer` and `refit` end, and refuse input only if a number is out of range.
+- The nodes form one tree, whose root is your frame. Each box is in it exactly once.
+- No edge of a tidied box is further than the tolerance from where you drew it, and a box that you
+  drew inside the frame is still inside. A refit to the original size gives the tidied boxes.
+- At every size:
+  - A rigid group, with all that's nested in it, is only moved from where it was tidied.
+  - Where a node has a `gap`, the gaps that you see between its boxes are exactly equal. They're that
+    `gap`, unless the node's gaps spread and the frame was resized on that axis.
+  - A box is inside each box that it's nested in, and boxes that a cut separated are in order and
+    don't overlap.
+  - No box vanishes or turns inside out, and a line stays a line.
+- At or above the minimum size, a box stays in the frame unless it overhangs or goes with one that
+  does. The minimum size is no larger than your frame.
+- A node has a `gap` just when it has several tracks and they're evenly spaced.
+- The tidying step evens a group's gaps unless it can't without breaking a rule that it was given, or
+  changing the gaps of an earlier group. That's claimed of the step, and not of `infer`. That those
+  rules are no stricter than NOTES.md says is only tested.
 
-Checked on every call: each box is in the tree exactly once.
+The proofs stop in two places. They hold for whatever tree was inferred, and don't say that it's the
+right one. And they don't rule out an overflow or a bad index, which is checked at run time and would
+panic. The package has no panics of its own: it's proved that every tree can be made true within the
+tolerance, and that a refit always has the room that it needs.
 
 Only tested, on examples and random sketches:
-- Boxes that no cut separates form a rigid group, which a refit only moves.
+- Which box is nested in which, and that a rigid group is made just where no cut separates its boxes.
+- A rigid group keeps its drawn shape when it's tidied, unless it has to be shaved. A slow search
+  looks for an arrangement that would have kept it, and for one that would have evened more gaps.
 - A list is cut at all of its gaps or at none, unless no other band is left.
-- At every size, boxes stay inside their parents, stay in order across a cut, and don't vanish.
-- At or above the minimum size, a box stays in the frame unless it overhangs or goes with one that
-  does.
-- The guesses: what counts as a grid, which gaps are judged equal, and each anchor.
-- That a call ends and doesn't panic.
+- The guesses: what counts as a grid, what's lined up or given one size, each anchor, how extra room
+  is shared, and how small the minimum size is.
+- That a call doesn't panic, up to the largest numbers allowed, and how long it takes.
+
+The claims are in sketchlayout.stet, in the terms of src/promises.stet. src/plan.stet says what
+anchoring guarantees to a refit, and the lemmas are in src/proofs/.
