@@ -42,9 +42,10 @@ Nesting and cutting:
   size. Its last row may be short if all its cells are alike. A refit never changes its number of
   columns.
 - A rigid group is tidied as a whole. It keeps its drawn shape on an axis unless no moves within the
-  tolerance can clear a sloppy overlap, with a neighbor or a parent, while the groups that kept their
-  shapes still do. Outer and earlier groups come first. Otherwise its edges are kept in shape from
-  the middle outward, so what gives way is its rim. What's nested in its members is still tidied.
+  tolerance can clear a sloppy overlap, with a neighbor or a parent, while the groups that kept
+  their shapes still do. Outer and earlier groups come first. Otherwise its edges are kept in shape
+  from the middle outward, so what gives way is its rim. What's nested in its members is still
+  tidied.
 
 Tidying:
 - A group's gaps are left uneven only if they can't be evened within the tolerance without changing

@@ -103,25 +103,26 @@ Proved, for every call that doesn't panic:
   drew inside the frame is still inside. A refit to the original size gives the tidied boxes.
 - At every size:
   - A rigid group, with all that's nested in it, is only moved from where it was tidied.
-  - Where a node has a `gap`, the gaps that you see between its boxes are exactly equal. They're that
-    `gap`, unless the node's gaps spread and the frame was resized on that axis.
+  - Where a node has a `gap`, the gaps that you see between its boxes are exactly equal. They're
+    that `gap`, unless the node's gaps spread and the frame was resized on that axis.
   - A box is inside each box that it's nested in, and boxes that a cut separated are in order and
     don't overlap.
   - No box vanishes or turns inside out, and a line stays a line.
 - At or above the minimum size, a box stays in the frame unless it overhangs or goes with one that
   does. The minimum size is no larger than your frame.
 - A node has a `gap` just when it has several tracks and they're evenly spaced.
-- The tidying step evens a group's gaps unless it can't without breaking a rule that it was given, or
-  changing the gaps of an earlier group. That's claimed of the step, and not of `infer`. That those
-  rules are no stricter than NOTES.md says is only tested.
+- The tidying step evens a group's gaps unless that would break a rule that it was given, or change
+  the gaps of an earlier group. That's claimed of the step, and not of `infer`. That those rules
+  are no stricter than NOTES.md says is only tested.
+- Every tree can be made true within the tolerance, and a refit never gives a node less room than
+  it needs.
 
 The proofs stop in two places. They hold for whatever tree was inferred, and don't say that it's the
-right one. And they don't rule out an overflow or a bad index, which is checked at run time and would
-panic. The package has no panics of its own: it's proved that every tree can be made true within the
-tolerance, and that a refit always has the room that it needs.
+right one. And they don't rule out a panic from an overflow, a bad index or a helper's `require`,
+which are checked at run time.
 
 Only tested, on examples and random sketches:
-- Which box is nested in which, and that a rigid group is made just where no cut separates its boxes.
+- Which box is nested in which, and that boxes form a rigid group just where no cut separates them.
 - A rigid group keeps its drawn shape when it's tidied, unless it has to be shaved. A slow search
   looks for an arrangement that would have kept it, and for one that would have evened more gaps.
 - A list is cut at all of its gaps or at none, unless no other band is left.
