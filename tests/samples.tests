@@ -1,4 +1,5 @@
 // Sketches that several tests use.
+import random
 import sketchlayout { Rect }
 
 pub const page = Rect(0, 0, 400, 300)
@@ -13,4 +14,13 @@ pub fn dashboard() -> List<Rect> {
   }
 
   boxes
+}
+
+// Moves each edge by up to `noise`.
+pub fn jittered(boxes: [Rect], noise: Int, seed: u64) -> List<Rect> {
+  var rng = random.new(seed)
+  boxes.map(box => {
+    off = List.filled_by(4, _ => rng.below(2 * noise + 1) - noise)
+    Rect(box.x + off[0], box.y + off[1], box.width - off[0] + off[2], box.height - off[1] + off[3])
+  })
 }

@@ -1,7 +1,6 @@
-import random
 import sketchlayout { Rect, infer }
 
-import ./samples { dashboard, page }
+import ./samples { dashboard, jittered, page }
 
 fn tidied(boxes: [Rect], tolerance: Int) -> List<Rect> { infer(boxes, page, tolerance).tidied() }
 
@@ -59,15 +58,6 @@ test "hairlines keep their thickness, even if that leaves their gaps uneven" {
 
 test "what's already tidy stays as it is" {
   expect tidied(dashboard(), each(0, 1, 2, 3)) == dashboard()
-}
-
-// Moves each edge by up to `noise`.
-fn jittered(boxes: [Rect], noise: Int, seed: u64) -> List<Rect> {
-  var rng = random.new(seed)
-  boxes.map(box => {
-    off = List.filled_by(4, _ => rng.below(2 * noise + 1) - noise)
-    Rect(box.x + off[0], box.y + off[1], box.width - off[0] + off[2], box.height - off[1] + off[3])
-  })
 }
 
 test "noise of half the tolerance doesn't change the tree" (seed: u64) {
