@@ -22,8 +22,10 @@ None.
 Coordinates are whole numbers. A caller with fractions picks a finer unit.
 
 Nesting and cutting:
-- A box may poke out of its parent by the tolerance, and is then brought in. Of two identical boxes,
-  the later one is inside.
+- A box may poke out of its parent by the tolerance, even if that makes it the larger, and is then
+  brought in.
+- Boxes are compared by their width plus their height. Of two that could each go in the other, the
+  smaller is inside, or else the later.
 - A box with no width or height is a line, and stays one. One that's no thicker than the tolerance
   keeps its thickness when it's tidied, if it can.
 - A box may lie partly or wholly outside the frame. One that was inside isn't tidied out of it.

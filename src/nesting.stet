@@ -14,7 +14,7 @@ pub type Sketch {
   // The boxes that are directly inside each box.
   pub readonly contents: List<List<Int>>,
   pub readonly outermost: List<Int>,
-  // The box that each is directly inside, or -1, and its place in order of size.
+  // The box that each is directly inside, or -1, and when it had its turn to take boxes in.
   pub readonly parents: ProofOnly<List<Int>>,
   pub readonly ranks: ProofOnly<List<Int>>,
 }
@@ -62,34 +62,32 @@ pub spec fn Sketch.is_before(self, first: Int, second: Int, axis: Axis) -> Bool 
     and end_of(a, axis) <= start_of(b, axis)
 }
 
-// Puts each box in the smallest larger box that contains its core. Of two that are the same size,
-// the later one goes inside, as it would be painted on top.
+// Gives each box a turn, from the inside out, to take in the earlier boxes whose cores it contains.
 pub fn nest(drawn: [Rect], tolerance: Int) -> Sketch {
   proved require tolerance >= 0, every rect in drawn { rect.width >= 0 and rect.height >= 0 }
   claim result.drawn == drawn and result.tolerance == tolerance
 
   all = List.filled_by(drawn.size, box => box)
-  by_left = all.sorted_by(box => drawn[box].x)
-  by_top = all.sorted_by(box => drawn[box].y)
+  index = Index {
+    by_left: all.sorted_by(box => drawn[box].x),
+    by_top: all.sorted_by(box => drawn[box].y),
+  }
 
   var cores = drawn.map(rect => core_of(rect, tolerance))
   var contents = List.filled(drawn.size, List<Int>())
   var needs_parent = List.filled(drawn.size, false)
-  by_size = all.sorted_by(box => (drawn[box].width + drawn[box].height, -box))
-  spec ranks = all.map(box => by_size.find(box) else 0)
-  prove every box, rank in ranks { 0 <= rank < drawn.size and by_size[rank] == box }
-  prove every rank, box in by_size { 0 <= box < drawn.size and ranks[box] == rank }
+  turns = turns_of(drawn, cores, index, tolerance)
+  in_turn = all.sorted_by(box => turns[box])
+  spec ranks = all.map(box => in_turn.find(box) else 0)
+  prove every box, rank in ranks { 0 <= rank < drawn.size and in_turn[rank] == box }
+  prove every rank, box in in_turn { 0 <= box < drawn.size and ranks[box] == rank }
   spec var parents = all.map(_ => -1)
-  for rank, parent in by_size {
+  for rank, parent in in_turn {
     invariant is_nested_up_to(rank, ranks, parents, needs_parent),
       lists_each_once(contents, parents)
     invariant are_cores(cores, drawn, tolerance), nest_in(cores, parents)
 
-    // Either list has every box that could be inside, so the shorter will do.
-    across = starting_in(drawn[parent], by_left, :horizontal, drawn, tolerance)
-    down = starting_in(drawn[parent], by_top, :vertical, drawn, tolerance)
-    candidates = if across.size < down.size { across } else { down }
-    for box in candidates {
+    for box in index.candidates(drawn[parent], drawn, tolerance) {
       invariant is_nested_up_to(rank, ranks, parents, needs_parent),
         lists_each_once(contents, parents)
       invariant are_cores(cores, drawn, tolerance), nest_in(cores, parents)
@@ -118,13 +116,65 @@ pub fn nest(drawn: [Rect], tolerance: Int) -> Sketch {
   }
 }
 
-// Whether each of the smallest boxes is in a larger one or still needs a parent.
+// Whether each of the first boxes is in a later one or still needs a parent.
 spec fn is_nested_up_to(count: Int, ranks: [Int], parents: [Int], needs_parent: [Bool]) -> Bool {
   ranks.size == parents.size == needs_parent.size and every box, parent in parents {
     needs_parent[box] == (ranks[box] < count and parent == -1)
       and (parent == -1
         or (0 <= parent < ranks.size and ranks[box] < ranks[parent] and ranks[box] < count))
   }
+}
+
+// Numbers the boxes from the smallest up. Of two that are the same size, the later one is first, so
+// that it goes inside, as it would be painted on top. A box that pokes out of its parent can be the
+// larger of the two, so each box waits for those that belong in it.
+fn turns_of(drawn: [Rect], cores: [Rect], index: Index, tolerance: Int) -> List<Int> {
+  sizes = List.filled_by(drawn.size, box => (drawn[box].width + drawn[box].height, -box))
+  var turns = List.filled(drawn.size, 0), is_new = List.filled(drawn.size, true), turn = 0
+  for smallest in List.filled_by(drawn.size, box => box).sorted_by(box => sizes[box]) {
+    if not is_new[smallest] { continue }
+
+    is_new[smallest] = false
+    var waiting: List<Int> = [smallest]
+    while waiting.last() is some(outer) {
+      decreases (is_new.count(each => each), waiting.size)
+
+      // Sloppy boxes can belong in one another in a ring, so none goes ahead of one that it
+      // contains.
+      inside = index.candidates(drawn[outer], drawn, tolerance).filter(box => {
+        is_new[box]
+          and belongs_in(box, outer, drawn, cores)
+          and not waiting.any(other => drawn[box].contains(drawn[other]))
+      })
+
+      if inside.min_by(box => sizes[box]) is some(inner) {
+        is_new[inner] = false
+        waiting.push(inner)
+      } else {
+        _ = waiting.pop()
+        turns[outer] = turn
+        turn += 1
+      }
+    }
+  }
+
+  turns
+}
+
+// Whether a box is inside another as it was drawn, or can go in one that can't go in it.
+fn belongs_in(inner: Int, outer: Int, drawn: [Rect], cores: [Rect]) -> Bool {
+  drawn[outer].contains(cores[inner])
+    and (drawn[outer].contains(drawn[inner]) or not drawn[inner].contains(cores[outer]))
+}
+
+// All the boxes, in the order of their left edges and of their top edges.
+data Index { by_left: List<Int>, by_top: List<Int> }
+
+// Either list has every box that could be inside `outer`, so the shorter will do.
+fn Index.candidates(self, outer: Rect, drawn: [Rect], tolerance: Int) -> [Int] {
+  across = starting_in(outer, @by_left, :horizontal, drawn, tolerance)
+  down = starting_in(outer, @by_top, :vertical, drawn, tolerance)
+  if across.size < down.size { across } else { down }
 }
 
 // The part of `sorted` whose boxes start inside `outer` on this axis, or sloppily just before it.
