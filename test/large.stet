@@ -1,4 +1,5 @@
-// Runs large sketches of several shapes through the package, and says how long each took.
+// Runs large sketches of several shapes through the package, and says how long each took. It
+// fails if sloppy rows take far longer than exact ones.
 import random
 import sketchlayout { Rect }
 
@@ -45,7 +46,34 @@ fn run(name: Str, boxes: [Rect], tolerance: Int) {
   Console.print("{name}: infer {inferred - started}, refit {Clock.monotonic() - inferred}")
 }
 
+fn time_to_infer(boxes: [Rect], tolerance: Int) -> Duration {
+  started = Clock.monotonic()
+  layout = sketchlayout.infer(boxes, frame, tolerance)
+  if layout.node_of_box.size != boxes.size { panic("a box was lost") }
+  Clock.monotonic() - started
+}
+
+// The exact pages set the limit, so that it's the same on a slow machine. Sloppy ones take up to
+// twice as long, and over 20 times as long if each row's guesses have to visit all the other rows.
+fn check_sloppy(name: Str, pages: [List<Rect>], noise: Int, tolerance: Int) {
+  var exact = 0s, sloppy = 0s
+  for page in pages {
+    exact += time_to_infer(page, tolerance)
+    sloppy += time_to_infer(jittered(page, noise), tolerance)
+  }
+
+  Console.print("{name}: exact {exact}, sloppy {sloppy}")
+  if sloppy > exact * 8 { panic("{name}: sloppy rows are too slow") }
+}
+
 fn main() {
+  check_sloppy(
+    "a table and shelves",
+    [List.filled_by(count, table_cell), List.filled_by(count / 7, shelf).flatten()],
+    1,
+    2,
+  )
+
   run("cards", jittered(List.filled_by(count / 3, card).flatten(), 1), 2)
   run("one list", jittered(List.filled_by(count, at => Rect(0, 30 * at, 200, 20)), 1), 2)
   run(
