@@ -1,5 +1,5 @@
 // Runs large sketches of several shapes through the package, and says how long each took. It
-// fails if sloppy rows take far longer than exact ones.
+// fails if a page of rows takes far longer than a plain list.
 import random
 import sketchlayout { Rect }
 
@@ -37,6 +37,35 @@ fn scatter(side: Int) -> List<Rect> {
   List.filled_by(count, _ => Rect(rng.below(side), rng.below(side), rng.below(60), rng.below(60)))
 }
 
+// A page of one random row, over and over. The row has a line or two of cells, which may be in a
+// card, and a cell may be short or have an icon or a badge.
+fn random_rows(edit rng: random.Rng, unit: Int) -> List<Rect> {
+  lines = 1 + rng.below(2)
+  var row = List<Rect>()
+  if rng.below(3) == 0 { row.push(Rect(10, 10, 610, 60 * lines + 10)) }
+  for line in 0..lines {
+    (cells, y) = (2 + rng.below(4), 20 + 60 * line)
+    for x in 20..620 by 600 / cells {
+      width = 600 / cells - 10
+      row.push(Rect(x, y, width - 40 * (rng.below(4) / 3), 50 - 20 * rng.below(2)))
+      match rng.below(6) {
+        0 => row.push(Rect(x + 8, y + 8, 14, 14))
+        1 => row.push(Rect(x - 5, y - 5, 14, 14))
+        else => {}
+      }
+    }
+  }
+
+  step = 60 * lines + 20 + rng.below(30)
+  List
+    .filled_by(count / row.size, at => {
+      row.map(
+        box => Rect(unit * box.x, unit * (box.y + at * step), unit * box.width, unit * box.height)
+      )
+    })
+    .flatten()
+}
+
 fn run(name: Str, boxes: [Rect], tolerance: Int) {
   started = Clock.monotonic()
   layout = sketchlayout.infer(boxes, frame, tolerance)
@@ -53,26 +82,35 @@ fn time_to_infer(boxes: [Rect], tolerance: Int) -> Duration {
   Clock.monotonic() - started
 }
 
-// The exact pages set the limit, so that it's the same on a slow machine. Sloppy ones take up to
-// twice as long, and over 20 times as long if each row's guesses have to visit all the other rows.
-fn check_sloppy(name: Str, pages: [List<Rect>], noise: Int, tolerance: Int) {
-  var exact = 0s, sloppy = 0s
+// A plain list sets the limit, so that it's the same on a slow machine. Rows take two or three
+// times as long, and up to 200 times if the guesses about each row have to visit all the others.
+fn check_time(name: Str, pages: [List<Rect>], tolerance: Int) {
+  var for_lists = 0s, for_pages = 0s
   for page in pages {
-    exact += time_to_infer(page, tolerance)
-    sloppy += time_to_infer(jittered(page, noise), tolerance)
+    for_lists += time_to_infer(List.filled_by(page.size, at => Rect(0, 30 * at, 200, 20)), 2)
+    for_pages += time_to_infer(page, tolerance)
   }
 
-  Console.print("{name}: exact {exact}, sloppy {sloppy}")
-  if sloppy > exact * 8 { panic("{name}: sloppy rows are too slow") }
+  Console.print("{name}: infer {for_pages}, and {for_lists} for plain lists")
+  if for_pages > for_lists * 8 { panic("{name}: too slow") }
 }
 
 fn main() {
-  check_sloppy(
-    "a table and shelves",
-    [List.filled_by(count, table_cell), List.filled_by(count / 7, shelf).flatten()],
-    1,
+  check_time(
+    "a sloppy table and shelves",
+    [
+      jittered(List.filled_by(count, table_cell), 1),
+      jittered(List.filled_by(count / 7, shelf).flatten(), 1),
+    ],
     2,
   )
+
+  var rng = random.new(3)
+  for unit in [1, 100] {
+    pages = List.filled_by(8, _ => random_rows(edit rng, unit))
+    drawings = pages.flat_map(page => [0, unit, 2 * unit].map(noise => jittered(page, noise)))
+    check_time("random rows, in a unit of {unit}", drawings, 2 * unit)
+  }
 
   run("cards", jittered(List.filled_by(count / 3, card).flatten(), 1), 2)
   run("one list", jittered(List.filled_by(count, at => Rect(0, 30 * at, 200, 20)), 1), 2)
