@@ -379,6 +379,9 @@ fn Solver.try_length(self, measures: [Measure], length: Int) -> Trial {
 // An edge that a link has to push, and by how much.
 data Step { edge: Int, push: Push, rise: Int }
 
+// The edge that the link on trial starts at, and where that is.
+data Source { edge: Int, place: Push }
+
 fn rises_more(a: Step, b: Step) -> Bool { a.rise > b.rise }
 
 // Adds a link to the trial and follows its effect. A push only gets smaller as it's passed on, so
@@ -418,8 +421,9 @@ fn Solver.try_link(self, edit trial: Trial, from: Int, link: Link) {
     if @allows(rival.arrangement) and rival.keeps_all(trial) { rival.lead(from, start) >= 0 }
   }
 
+  source = Source { edge: from, place: start }
   var steps = Heap<Step>()
-  @follow(trial, start, [link], edit steps)
+  @follow(trial, source, start, [link], edit steps)
   spec tried = trial
   spec var queued = steps.items()
   while steps.pop(rises_more) is some(step) {
@@ -427,18 +431,13 @@ fn Solver.try_link(self, edit trial: Trial, from: Int, link: Link) {
     invariant queued == steps.items(), identical(trial.links, tried.links)
     invariant are_within(queued, @ranges), trial.is_within(@ranges)
     invariant @will_settle(trial, queued)
-    invariant trial.position(@positions, from) == start.position
-    invariant every each in queued {
-      if each.edge == from { each.rise == each.push.position - start.position }
-    }
-
     invariant every rival: Rival {
       if @allows(rival.arrangement) and rival.keeps_all(tried) {
         rival.is_ahead_of(trial) and rival.leads_by(queued, rival.lead(from, start))
       }
     }
 
-    Step { edge, push, rise } = step
+    Step { edge, push, .. } = step
     spec (earlier, left) = (trial, steps.items())
     prove queued.has(step), every each in queued { each == step or left.has(each) }
     prove every each in left { queued.has(each) }
@@ -457,22 +456,25 @@ fn Solver.try_link(self, edit trial: Trial, from: Int, link: Link) {
       continue
     }
 
-    if edge == from {
-      fail Conflict { excess: rise, slope: push.slope - start.slope }
-    }
-
     trial.pushes[edge] = push
     proof push_uses_headroom(earlier, trial, @positions, @ranges, edge)
-    @follow(trial, push, @links[edge], edit steps)
-    if trial.links.get(edge) is some(links) { @follow(trial, push, links, edit steps) }
+    @follow(trial, source, push, @links[edge], edit steps)
+    if trial.links.get(edge) is some(links) { @follow(trial, source, push, links, edit steps) }
     proof step_is_taken(self, earlier, trial, queued, step, steps.items())
     spec queued = steps.items()
   }
 }
 
-// A push out of range fails here, and not when its turn comes, since a track can have thousands of
-// members to go through.
-fn Solver.follow(self, trial: Trial, from: Push, links: [Link], edit steps: Heap<Step>) {
+// A push that's out of range, or has come back to the source, fails here and not when its turn
+// comes, since a track can have thousands of members to go through.
+fn Solver.follow(
+  self,
+  trial: Trial,
+  source: Source,
+  from: Push,
+  links: [Link],
+  edit steps: Heap<Step>,
+) {
   proved require trial.is_within(@ranges), end_within(links, @ranges.size)
   claim every step in old steps.items() { steps.items().has(step) }
   claim every step in steps.items() {
@@ -500,7 +502,7 @@ fn Solver.follow(self, trial: Trial, from: Push, links: [Link], edit steps: Heap
     conflict.excess > 0 and every rival: Rival {
       every edge in 0..@ranges.size {
         if @allows(rival.arrangement)
-            and rival.lead(edge, from) >= 0
+            and rival.lead(edge, from) >= rival.lead(source.edge, source.place) >= 0
             and every link in links { rival.keeps(edge, link) } {
           rival.clears(conflict)
         }
@@ -510,6 +512,11 @@ fn Solver.follow(self, trial: Trial, from: Push, links: [Link], edit steps: Heap
 
   for link in links {
     push = Push { position: from.position + link.distance, slope: from.slope + link.slope }
+    lift = push.position - source.place.position
+    if link.to == source.edge and lift > 0 {
+      fail Conflict { excess: lift, slope: push.slope - source.place.slope }
+    }
+
     rise = push.position - @place_in(trial, link.to).position
     if rise <= 0 { continue }
 
