@@ -7,9 +7,8 @@
 // unless it pushes one out of its range or pushes its own start.
 part proofs/solver
 
-import graph { UnionFind }
-
 import ./geometry { Span, median }
+import ./ties { Ties }
 
 // The distance from one edge to another, which are named by what `add_edge` returned. Where several
 // measures are given one length, this one is `extra` longer than that.
@@ -28,8 +27,7 @@ pub type Solver {
   positions: List<Int>,
   // The links that start at each edge.
   links: List<List<Link>>,
-  // Edges whose distance from each other is settled, so that they move as one.
-  ties: UnionFind,
+  ties: Ties,
 }
   // No rule takes an edge out of its range.
   claim @positions.size == @ranges.size
@@ -45,6 +43,8 @@ pub type Solver {
       every edge, position in @positions { position <= other.at(edge) }
     }
   }
+  // The rules keep tied edges as far apart as they are now.
+  claim are_true_ties(@ties.bundle_of, @ranges, @links, @positions)
 
 // Any choice of a position for each edge.
 pub spec data Arrangement { edges: [Int] }
@@ -71,6 +71,23 @@ spec fn are_kept(links: [List<Link>], arrangement: Arrangement) -> Bool {
   every from, outgoing in links {
     every link in outgoing {
       arrangement.at(link.to) >= arrangement.at(from) + link.distance
+    }
+  }
+}
+
+spec fn are_true_ties(
+  bundle_of: [Int],
+  ranges: [Span],
+  links: [List<Link>],
+  positions: [Int],
+) -> Bool {
+  bundle_of.size == positions.size and every way: Arrangement {
+    if way.is_within(ranges) and are_kept(links, way) {
+      every a, bundle in bundle_of {
+        every b, other in bundle_of {
+          if bundle == other { way.at(a) - way.at(b) == positions[a] - positions[b] }
+        }
+      }
     }
   }
 }
@@ -175,13 +192,9 @@ data Conflict { excess: Int, slope: Int }
 pub fn Solver.new() -> Solver {
   claim result.ranges.size == 1 and result.allows(Arrangement { edges: [0] })
 
-  Solver {
-    drawn: [0],
-    ranges: [Span { start: 0, end: 0 }],
-    positions: [0],
-    links: [[]],
-    ties: UnionFind.new(),
-  }
+  var ties = Ties()
+  ties.add_edge()
+  Solver { drawn: [0], ranges: [Span { start: 0, end: 0 }], positions: [0], links: [[]], ties }
 }
 
 // Adds an edge that can go anywhere in `range`, including its ends, and is best left at `drawn`.
@@ -197,6 +210,7 @@ pub fn Solver.add_edge(edit self, drawn: Int, range: Span) -> Int {
   @ranges.push(range)
   @positions.push(range.start)
   @links.push([])
+  @ties.add_edge()
   @ranges.size - 1
 }
 
@@ -255,6 +269,7 @@ pub fn Solver.fix_all(edit self, measures: [Measure], length: Int) -> Bool {
   }
 
   @accept(trial)
+  @tie(measures)
   true
 }
 
@@ -303,6 +318,7 @@ pub fn Solver.equalize(edit self, measures: [Measure], preferred: Int) -> Bool {
     }
 
     @accept(trial)
+    @tie(measures)
     return true
   }
 }
@@ -325,9 +341,8 @@ pub fn Solver.finish(take self) -> List<Int> {
   claim every edge, position in result { is_within(old @ranges, edge, position) }
   claim (old self).allows(Arrangement { edges: result })
 
-  leaders = @ties.labels(@ranges.size)
   latest_first = List.filled_by(@ranges.size, edge => edge).reversed()
-  for _, tied in latest_first.group_by(edge => leaders[edge]) {
+  for _, tied in latest_first.group_by(edge => @ties.bundle_of[edge]) {
     invariant @narrows(old self)
 
     shift = median(tied.map(edge => @drawn[edge] - @positions[edge]))
@@ -520,10 +535,22 @@ fn Solver.follow(
     rise = push.position - @place_in(trial, link.to).position
     if rise <= 0 { continue }
 
-    excess = push.position - @ranges[link.to].end
+    excess = push.position - @positions[link.to] - @room_above(link.to)
     if excess > 0 { fail Conflict { excess, slope: push.slope } }
     steps.push(Step { edge: link.to, push, rise }, rises_more)
   }
+}
+
+// How far an edge can be pushed before it, or one that's tied to it, is out of range.
+fn Solver.room_above(self, edge: Int) -> Int {
+  claim result <= @ranges[edge].end - @positions[edge]
+  claim every way: Arrangement {
+    if @allows(way) { way.at(edge) <= @positions[edge] + result }
+  }
+
+  // Its own range counts too, so that no proof depends on which edge is the tightest.
+  tightest = @ties.tightest(edge)
+  min(@ranges[edge].end - @positions[edge], @ranges[tightest].end - @positions[tightest])
 }
 
 fn Solver.place_in(self, trial: Trial, edge: Int) -> Push {
@@ -564,11 +591,24 @@ fn Solver.accept(edit self, trial: Trial) {
       invariant @links == before.with_item_at(from, before[from] + settled(links[..at]))
 
       @links[from].push(Link { ..link, slope: 0 })
-
-      // Only the links of a length have a slope, and they come in pairs that hold both ways.
-      if link.slope != 0 { _ = @ties.union(from, link.to) }
     }
   }
 
   proof trial_is_accepted(was, trial, @positions, @links)
+}
+
+// Records that the lengths of these measures are settled.
+fn Solver.tie(edit self, measures: [Measure]) {
+  proved require every way: Arrangement {
+    if @allows(way) {
+      every measure in measures { way.length(measure) == @lowest().length(measure) }
+    }
+  }
+
+  claim every way: Arrangement { @allows(way) == (old self).allows(way) }
+  claim every rule: Constraint { @has(rule) == (old self).has(rule) }
+
+  for Measure { from, to, .. } in measures {
+    if @room_above(from) <= @room_above(to) { @ties.join(from, to) } else { @ties.join(to, from) }
+  }
 }
