@@ -63,9 +63,10 @@ move. Set it to about twice as far as your edges stray, to leave room for the co
 4. On each axis, a node is pinned to the start or the end, centered, stretched or fixed. A group's
    extra room goes to its large tracks, or to its gaps if those are wide.
 
-NOTES.md has the thresholds. A page of 20,000 boxes takes about 0.1 s to infer and 3 ms to refit.
-The time can grow with the square of the count if thousands of boxes overlap, a group has thousands
-of rows of several boxes (above all sloppy ones), or the tree is thousands of levels deep.
+NOTES.md has the thresholds. A page of 20,000 boxes takes about 0.1 s to infer and 3 ms to refit,
+though some pages of sloppy rows take about a second. The time can grow with the square of the count
+if thousands of boxes overlap, a group has thousands of rows of several boxes, or the tree is
+thousands of levels deep.
 
 ## Lists
 A list is three or more boxes with the same parent, each next after the last on one axis, whose gaps

@@ -377,6 +377,8 @@ fn Solver.try_length(self, measures: [Measure], length: Int) -> Trial {
     }
   }
 
+  @check_rings(measures, length)
+
   var trial = Trial {}
   for at, measure in measures {
     invariant every rival: Rival {
@@ -389,6 +391,40 @@ fn Solver.try_length(self, measures: [Measure], length: Int) -> Trial {
   }
 
   trial
+}
+
+// Measures make a ring if each is tied to the next, and the last to the first, as the widths of the
+// cards in a row do once its ends and its gaps are settled. Their total can't change, so this fails
+// for any length but their mean. A trial would push every other row before it found that out.
+fn Solver.check_rings(self, measures: [Measure], length: Int) {
+  claim if fails conflict {
+    conflict.excess > 0 and every rival: Rival {
+      if @allows(rival.arrangement) and rival.arrangement.gives(measures, length + rival.longer) {
+        rival.clears(conflict)
+      }
+    }
+  }
+
+  var start = origin, end = origin, count = 0, total = 0
+  for measure in measures {
+    invariant every rival: Rival {
+      way = rival.arrangement
+      if @allows(way) and way.gives(measures, length + rival.longer) {
+        count * (length + rival.longer) - total
+          == way.at(end) - way.at(start) - (@lowest().at(end) - @lowest().at(start))
+      }
+    }
+
+    if not @ties.are_tied(end, measure.from) { (start, count, total) = (measure.from, 0, 0) }
+    end = measure.to
+    count += 1
+    total += @positions[measure.to] - @positions[measure.from] - measure.extra
+    if not @ties.are_tied(start, end) { continue }
+
+    (longest, shortest) = (total.floor_div(count), total.ceil_div(count))
+    if length > longest { fail Conflict { excess: length - longest, slope: 1 } }
+    if length < shortest { fail Conflict { excess: shortest - length, slope: -1 } }
+  }
 }
 
 // An edge that a link has to push, and by how much.
