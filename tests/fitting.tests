@@ -1,5 +1,7 @@
-import sketchlayout { Rect, infer }
+import random
+import sketchlayout { Axis, Layout, Rect, infer }
 
+import ./rules { sloppy_page }
 import ./samples { dashboard, page }
 
 fn refit(boxes: [Rect], width: Int, height: Int) -> List<Rect> {
@@ -71,5 +73,59 @@ test "dragging the frame's edge never makes a box jump" {
     }
 
     last = rects
+  }
+}
+
+// A box's anchor and margins say where the ends of its room must be. All the boxes in a track have
+// to agree on that, with one another and with the box or the frame that they're in.
+fn check_anchors(layout: Layout, frame: Rect, axis: Axis) {
+  rects = layout.refit(frame.width, frame.height)
+  has_grown = frame.along(axis).size() > page.along(axis).size()
+  for node in layout.nodes {
+    for track in node.along(axis).tracks {
+      var starts = Set<Int>(), ends = Set<Int>(), centered = List<Rect>()
+      if node.kind is :frame | :box(_) {
+        outer = (if node.kind is :box(box) { rects[box] } else { frame }).along(axis)
+        starts.add(outer.start)
+        ends.add(outer.end)
+      }
+
+      for member in track.members {
+        :box(box) = layout.nodes[member].kind else continue
+        (was, now) = (layout.nodes[member].along(axis), rects[box].along(axis))
+        if was.anchor is :start | :stretch | :fixed { starts.add(now.start - was.before) }
+        if was.anchor is :end | :stretch | :fixed { ends.add(now.end + was.after) }
+        if was.anchor is :center { centered.push(rects[box]) }
+        if has_grown and was.anchor is not :stretch { expect now.size() == was.span.size() }
+      }
+
+      expect starts.size <= 1 and ends.size <= 1
+      if starts.keys() is [start] and ends.keys() is [end] and end - start != track.room.size() {
+        for rect in centered {
+          expect (end - rect.along(axis).end) - (rect.along(axis).start - start) is 0 | 1
+        }
+      }
+    }
+  }
+}
+
+// Fields with centered labels, some of which nearly fill a column that doesn't grow.
+fn ragged_form(edit rng: random.Rng) -> List<Rect> {
+  [20, 60, 100, 140].flat_map(y => {
+    margin = rng.below(20)
+    [Rect(10 + margin, y, 110 - 2 * margin, 20), Rect(130, y, 260, 20)]
+  })
+}
+
+test "a refit does to each box what its anchor says" (seed: u64) {
+  var rng = random.new(seed)
+  noise = rng.below(4)
+  drawn = if each(true, false) { sloppy_page(edit rng, noise) } else { ragged_form(edit rng) }
+  layout = infer(drawn, page, rng.below(7))
+  (width, height) = layout.minimum_size()
+  for extra in [0, rng.below(200), rng.below(1000)] {
+    for axis in Axis.all {
+      check_anchors(layout, Rect(0, 0, width + extra, height + extra), axis)
+    }
   }
 }
