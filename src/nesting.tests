@@ -4,6 +4,11 @@ test "a box goes in the smallest box around it" {
   expect sketch.contents == [[], [2], [0]]
 }
 
+test "of two that overlap, the smaller is the one with less width plus height" {
+  bar = each(Rect(0, 100, 400, 20), Rect(100, 0, 20, 400))
+  expect nest([bar, Rect(50, 50, 120, 120), Rect(105, 105, 10, 10)], 0).contents == [[], [2], []]
+}
+
 test "a box may poke out of its parent by the tolerance, and no more" {
   expect nest([Rect(0, 0, 100, 100), Rect(-2, 10, 50, 92)], 2).outermost == [0]
   expect nest([Rect(0, 0, 100, 100), Rect(-3, 10, 50, 50)], 2).outermost == [0, 1]

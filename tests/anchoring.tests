@@ -57,3 +57,19 @@ test "a dashboard is read as a person would read it" {
     {cards.join("")}
     """
 }
+
+test "a box stretches from within a tenth of both sides, and no further" {
+  expect anchors(Rect(10, 10, 350, 50)).0 == :stretch
+  expect anchors(Rect(10, 10, 349, 50)).0 == :start
+}
+
+test "a centered box stretches if it fills two thirds of its room, and no less" {
+  expect anchors(Rect(10, 50, 50, 200)).1 == :stretch
+  expect anchors(Rect(10, 51, 50, 198)).1 == :center
+}
+
+test "gaps spread if they make up a quarter of their group, and no less" {
+  (gap, spreads) = each((100, true), (99, false))
+  layout = infer([Rect(0, 0, 150, 50), Rect(150 + gap, 0, 250 - gap, 50)], page, 0)
+  expect layout.nodes[1].horizontal.spreads == spreads
+}

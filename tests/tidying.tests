@@ -26,6 +26,12 @@ test "right edges are lined up by moving the boxes" {
     == [Rect(300, 20, 80, 10), Rect(330, 40, 50, 10), Rect(350, 60, 30, 10)]
 }
 
+test "neighbors' edges are lined up from twice the tolerance apart, and no further" {
+  (left, step) = each((24, 0), (25, 5))
+  rects = tidied([Rect(20, 20, 200, 30), Rect(left, 60, 100, 30)], 2)
+  expect rects[1].x - rects[0].x == step
+}
+
 test "the same thing in several cards ends up the same" {
   cards = [20, 140, 260].map(x => Rect(x, 20, 100, 100))
   icons = [Rect(32, 32, 24, 24), Rect(151, 33, 25, 24), Rect(272, 32, 24, 23)]
