@@ -1,7 +1,28 @@
 # Notes
 
 ## Open questions about the spec
-None.
+Boxes are x, y, width and height, and the tolerance is 2.
+
+1. **Should a box that's wholly outside the frame take the page with it?** Today it does, since it's
+   before or after the page. Beside a closed drawer (-280, 0, 280, 812), a header (0, 0, 375, 56)
+   starts at -23 in a frame 320 wide, and the drawer slides into view in one 768 wide. A stray box
+   at x 2000 stops the header from refitting at all. The alternative is to refit the page as if such
+   boxes weren't there, and pin them to the edge. A carousel's hidden cards would be an exception.
+2. **Is a thin box that crosses another sloppy?** Today it is, within the tolerance. Ticks of 1 by 5
+   across an axis of 200 by 1 are nested in it, and tidied to 1 by 1. A table's hairlines are pulled
+   apart at its border, so rules at y 20, 60, 100 and 140 end up at 20, 61, 101 and 142. The
+   alternative is that boxes which cross right through each other are always a rigid group.
+3. **May a hairline be moved so that the box it's in can be nested?** Today it isn't. A row
+   (20, 70, 360, 51) pokes 1 out of its panel (20, 20, 360, 100), and is brought in. But if it has a
+   divider (30, 120, 340, 1), the row and the panel are a rigid group, and never resize. The
+   alternative is to bring the divider in too, which means reworking the proofs of nesting.
+4. **Should a box that's centered on the page stay centered?** Today it's only measured against its
+   own track. In a bar 800 wide, a title (340, 16, 120, 24) between an icon (16, 16, 24, 24) and a
+   button (700, 16, 84, 24) goes with the button, so at 1200 its x is 740 and not 540. The
+   alternative is to split a group's extra room around such a box.
+5. **May a box grow when the frame shrinks?** Today it may, to take the units that equal gaps can't
+   share. Beside a label, 48 of a ruler's 50 ticks go from 1 to 2 wide when the frame loses 1. The
+   alternative is to leave those units at an end of the group that has no gap next to it.
 
 ## Rules that must always hold
 1. Every box that I pass in is in the tree exactly once.
@@ -26,6 +47,8 @@ Nesting and cutting:
   brought in.
 - Boxes are compared by their width plus their height. Of two that could each go in the other, the
   smaller is inside, or else the later.
+- Nesting and cutting never take off a box's middle, or the middle of any box inside it. So a thin
+  box at an edge can make a rigid group of boxes that overlap by less than the tolerance.
 - A box with no width or height is a line, and stays one. One that's no thicker than the tolerance
   keeps its thickness when it's tidied, if it can.
 - A box may lie partly or wholly outside the frame. One that was inside isn't tidied out of it.
@@ -72,6 +95,6 @@ Refitting:
   next to the group, its tracks take them.
 - In a smaller frame, gaps that spread shrink to a tenth, growing tracks to a half, and then all
   tracks as far as they can, down to boxes of one unit. Padding, pinned margins and other gaps stay.
-- In a frame below the minimum size, the boxes keep their smallest arrangement and run past its right
-  or bottom edge. They never pile up.
+- In a frame below the minimum size, the boxes keep their smallest arrangement, and may run past its
+  right or bottom edge. They never pile up.
 - Text isn't known about, so nothing wraps, and nothing keeps its proportions but a rigid group.

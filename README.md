@@ -44,7 +44,7 @@ demo/main.stet is a larger example. Build it with `stet build demo/main.stet -o 
 | `infer(boxes, frame, tolerance)` | A `Layout`. It fails with `InvalidInput` for a negative size or tolerance, or a number beyond 10^16. |
 | `layout.tidied()` | The boxes at the original size, in the order that you gave them. |
 | `layout.refit(width, height)` | The same for another frame size. It fails for a size that `infer` would refuse. |
-| `layout.minimum_size()` | The width and height below which boxes that should stay in the frame overrun it. |
+| `layout.minimum_size()` | The width and height below which a refit squeezes no further, so boxes may overrun the frame. |
 | `layout.nodes` | The tree as a list, with the frame first. Each node has a `kind`, `children`, a `rect()`, and a `horizontal` and `vertical` placement with its anchor, margins, tracks and gap (src/nodes.stet). |
 | `layout.node_of_box` | Where each of your boxes is in `nodes`. |
 | `layout.outline()` | The tree as text. |
@@ -118,9 +118,10 @@ Proved, for every call that doesn't panic:
 - Every tree can be made true within the tolerance, and a refit never gives a node less room than
   it needs.
 
-The proofs stop in two places. They hold for whatever tree was inferred, and don't say that it's the
-right one. And they don't rule out a panic from an overflow, a bad index or a helper's `require`,
-which are checked at run time.
+The proofs stop in three places. They hold for whatever tree was inferred, and don't say that it's
+the right one. They don't say that a refit follows the anchors, or uses a larger frame at all. And
+they don't rule out a panic from an overflow, a bad index or a helper's `require`, which are checked
+at run time.
 
 Only tested, on examples and random sketches:
 - Which box is nested in which, and that boxes form a rigid group just where no cut separates them.
@@ -129,6 +130,7 @@ Only tested, on examples and random sketches:
 - A list is cut at all of its gaps or at none, unless no other band is left.
 - The guesses: what counts as a grid, what's lined up or given one size, each anchor, how extra room
   is shared, and how small the minimum size is.
+- A refit does to each box what its anchor says.
 - That a call doesn't panic, up to the largest numbers allowed, and how long it takes.
 
 The claims are in sketchlayout.stet, in the terms of src/promises.stet. src/plan.stet says what

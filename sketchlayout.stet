@@ -150,7 +150,7 @@ pub fn Layout.tidied(self) -> List<Rect> {
 }
 
 // The boxes in a frame of another size whose top left corner is the same, in the order that they
-// were given. Below `minimum_size`, they run past the frame's right or bottom edge.
+// were given. Below `minimum_size`, they may run past the frame's right or bottom edge.
 pub fn Layout.refit(self, width: Int, height: Int) -> List<Rect> fails InvalidInput {
   claim succeeds == (0 <= width <= max_magnitude and 0 <= height <= max_magnitude)
   claim terminates
