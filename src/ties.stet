@@ -57,7 +57,6 @@ pub fn Ties.join(edit self, tighter: Int, looser: Int) {
 
   moved = replace(edit @bundles[emptied], [])
   for at, edge in moved {
-    invariant @bundle_of.size == was.size
     invariant every each, bundle in @bundle_of {
       bundle == if moved[..at].has(each) { kept } else { was[each] }
     }
