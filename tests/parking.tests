@@ -1,4 +1,7 @@
-import sketchlayout { Rect, infer }
+import random
+import sketchlayout { Layout, Rect, infer }
+
+import ./rules { boxes_under, check_rules, members_of, sloppy_page, trios_among }
 
 const phone = Rect(0, 0, 375, 812)
 
@@ -33,4 +36,88 @@ test "a carousel's hidden cards aren't parked, though none crosses the edge" {
   expect layout.nodes[0].children.size == 1
   rects = layout.refit(768, 812)
   expect [rects[2], rects[4], rects[5]] == [16, 522, 1028].map(x => Rect(x, 72, 474, 180))
+}
+
+// The boxes of each rigid group, and of each list three at a time.
+fn bound_together(layout: Layout, drawn: [Rect], tolerance: Int) -> List<List<Int>> {
+  layout.nodes.flat_map(node => {
+    members = node.children.flat_map(child => members_of(layout, child))
+    match node.kind {
+      :rigid => [members]
+      :frame | :box(_) =>
+        trios_among(members, drawn, tolerance).map(trio => trio.boxes.map(box => box))
+      else => []
+    }
+  })
+}
+
+// The boxes that README.md says are parked on the left and on the right. It reads the tree from a
+// frame that's too large to park any.
+fn parked_boxes(drawn: [Rect], frame: Rect, tolerance: Int) -> List<List<Int>> {
+  layout = infer(drawn, Rect(-9000, -9000, 18000, 18000), tolerance)
+  groups = bound_together(layout, drawn, tolerance)
+  [(frame.x, -1), (frame.x + frame.width, 1)].map(((edge, outward)) => {
+    is_past = drawn.map(box => (2 * (box.x - edge) + box.width).sign() == outward)
+    is_clear = drawn.all(box => min(edge - box.x, box.x + box.width - edge) <= tolerance)
+      and groups.all(boxes => boxes.all(box => is_past[box] == is_past[boxes[0]]))
+    members_of(layout, 0)
+      .filter(box => is_clear and is_past[box])
+      .flat_map(box => boxes_under(layout, layout.node_of_box[box]))
+  })
+}
+
+fn check_parking(drawn: [Rect], frame: Rect, tolerance: Int) {
+  [left, right] = parked_boxes(drawn, frame, tolerance) else panic("a frame has two sides")
+  others = List.filled_by(drawn.size, box => box).filter(box => not (left + right).has(box))
+  layout = infer(drawn, frame, tolerance)
+  alone = infer(others.map(box => drawn[box]), frame, tolerance)
+  expect layout.nodes[0].children.map(child => boxes_under(layout, child).sorted())
+    == [left.sorted(), others, right.sorted()].filter(boxes => not boxes.is_empty())
+
+  // A box that's tidied to inside the frame has to stay inside, even if it's parked.
+  tidied = layout.tidied()
+  (min_width, min_height) = layout.minimum_size()
+  across = frame.along(:horizontal)
+  expect min_width == alone.minimum_size().0
+    or (left + right).any(box => across.contains(tidied[box].along(:horizontal)))
+
+  for width in [min_width, (min_width + frame.width) / 2, frame.width, 2 * frame.width + 1] {
+    for height in [min_height, frame.height, 2 * frame.height + 1] {
+      rects = layout.refit(width, height)
+      expect others.map(box => rects[box]) == alone.refit(width, height)
+      for box in left + right {
+        expect rects[box].width == tidied[box].width
+        expect rects[box].x - tidied[box].x == if left.has(box) { 0 } else { width - frame.width }
+      }
+    }
+  }
+
+  check_rules(drawn, frame, tolerance)
+}
+
+test "a page is tidied and refitted as if the pages parked beside it weren't there" (seed: u64) {
+  var rng = random.new(seed)
+  noise = rng.below(3)
+  var drawn = sloppy_page(edit rng, noise)
+  for outward in [-1, 1] {
+    if rng.below(3) == 0 { continue }
+    (right, down) = (outward * (380 + rng.below(2) * rng.below(900)), rng.below(2) * rng.below(600))
+    for box in sloppy_page(edit rng, noise) {
+      drawn.push(Rect { ..box, x: box.x + right, y: box.y + down })
+    }
+  }
+
+  rng.shuffle(edit drawn)
+  check_parking(drawn, Rect(10, 10, 380, 280), rng.below(7))
+}
+
+test "small boxes around the frame's edges are parked just when README.md says" (seed: u64) {
+  var rng = random.new(seed)
+  for _ in 0..10 {
+    drawn = List.filled_by(1 + rng.below(9), _ => {
+      Rect(30 * rng.below(2) + rng.below(16) - 10, rng.below(40) - 5, rng.below(9), rng.below(15))
+    })
+
+    check_parking(drawn, Rect(0, 0, 30, 30), rng.below(4))
+  }
 }

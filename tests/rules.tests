@@ -197,7 +197,7 @@ fn check_lists(layout: Layout, drawn: [Rect], tolerance: Int) {
   }
 }
 
-fn check_rules(drawn: [Rect], frame: Rect, tolerance: Int) {
+pub fn check_rules(drawn: [Rect], frame: Rect, tolerance: Int) {
   layout = infer(drawn, frame, tolerance)
   expect boxes_under(layout, 0).sorted() == List.filled_by(drawn.size, box => box)
 
