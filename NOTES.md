@@ -3,24 +3,19 @@
 ## Open questions about the spec
 Boxes are x, y, width and height, and the tolerance is 2.
 
-1. **Should a box that's wholly outside the frame take the page with it?** Today it does, since it's
-   before or after the page. Beside a closed drawer (-280, 0, 280, 812), a header (0, 0, 375, 56)
-   starts at -23 in a frame 320 wide, and the drawer slides into view in one 768 wide. A stray box
-   at x 2000 stops the header from refitting at all. The alternative is to refit the page as if such
-   boxes weren't there, and pin them to the edge. A carousel's hidden cards would be an exception.
-2. **Is a thin box that crosses another sloppy?** Today it is, within the tolerance. Ticks of 1 by 5
+1. **Is a thin box that crosses another sloppy?** Today it is, within the tolerance. Ticks of 1 by 5
    across an axis of 200 by 1 are nested in it, and tidied to 1 by 1. A table's hairlines are pulled
    apart at its border, so rules at y 20, 60, 100 and 140 end up at 20, 61, 101 and 142. The
    alternative is that boxes which cross right through each other are always a rigid group.
-3. **May a hairline be moved so that the box it's in can be nested?** Today it isn't. A row
+2. **May a hairline be moved so that the box it's in can be nested?** Today it isn't. A row
    (20, 70, 360, 51) pokes 1 out of its panel (20, 20, 360, 100), and is brought in. But if it has a
    divider (30, 120, 340, 1), the row and the panel are a rigid group, and never resize. The
    alternative is to bring the divider in too, which means reworking the proofs of nesting.
-4. **Should a box that's centered on the page stay centered?** Today it's only measured against its
+3. **Should a box that's centered on the page stay centered?** Today it's only measured against its
    own track. In a bar 800 wide, a title (340, 16, 120, 24) between an icon (16, 16, 24, 24) and a
    button (700, 16, 84, 24) goes with the button, so at 1200 its x is 740 and not 540. The
    alternative is to split a group's extra room around such a box.
-5. **May a box grow when the frame shrinks?** Today it may, to take the units that equal gaps can't
+4. **May a box grow when the frame shrinks?** Today it may, to take the units that equal gaps can't
    share. Beside a label, 48 of a ruler's 50 ticks go from 1 to 2 wide when the frame loses 1. The
    alternative is to leave those units at an end of the group that has no gap next to it.
 
@@ -38,6 +33,8 @@ Boxes are x, y, width and height, and the tolerance is 2.
    axis, unless it goes with an overhanging box, as README.md defines that.
 8. A list, as README.md defines that, is cut at only some of its gaps only where no other band can
    be cut. Where the usual cut splits no list, lists change nothing.
+9. At or above the minimum size, adding parked boxes to a sketch changes the rectangle of no box
+   that isn't parked.
 
 ## Other rules
 Coordinates are whole numbers. A caller with fractions picks a finer unit.
@@ -71,6 +68,14 @@ Nesting and cutting:
   their shapes still do. Outer and earlier groups come first. Otherwise its edges are kept in shape
   from the middle outward, so what gives way is its rim. What's nested in its members is still
   tidied.
+
+Parked boxes:
+- A box whose middle is exactly on the frame's edge is on the inner side of it.
+- Whether an edge is clear goes by the lists and rigid groups of the whole sketch, at any depth.
+- The page, what's parked on its left and what's parked on its right each have their own usual
+  sizes, gaps and margins. A parked box isn't lined up with the frame's left or right edge.
+- A parked hairline that's tidied to wholly inside the frame counts toward the minimum width, so
+  that it stays inside.
 
 Tidying:
 - A group's gaps are left uneven only if they can't be evened within the tolerance without changing

@@ -84,14 +84,36 @@ other ends or they cross, are each judged by themselves.
 The limit is that boxes which aren't a list can still be split in this way, such as chat bubbles of
 different widths, posts with uneven gaps, or posts that are each several loose boxes.
 
+## Parked boxes
+A closed drawer, or a stray box beside the frame, is parked. The frame's left or right edge, extended
+up and down, is clear if no box, as drawn, reaches more than the tolerance to both sides of it, and
+no list or rigid group has boxes on both sides. An outermost box whose middle is past a clear edge is
+parked, with all that's nested in it.
+
+**The other boxes are tidied and refitted as if the parked ones weren't there.** Parked boxes are
+tidied too. At or above the minimum size, each keeps its tidied width and its distance from its edge.
+Vertically it refits by the usual rules, so it counts toward the minimum height, but not the minimum
+width.
+
+All that's parked on one side is one child of the frame, before or after the page's, with the
+horizontal anchor `start` on the left and `end` on the right. So the frame has up to three children.
+
+The limits:
+- Pages scroll, so lying above or below the frame doesn't park a box.
+- One banner or carousel that crosses an edge, at any height, stops everything from being parked on
+  that side. A drawer there is an overhang, and takes the page with it.
+- Two cards aren't a list, so a carousel's second and last card is parked if it's wholly hidden.
+- Boxes that are parked on the same side are grouped, so they can affect one another.
+
 ## Boxes that run past the frame
 A box overhangs if, once it's tidied, it lies partly or wholly past the frame's edge. Some boxes go
 with it: those nested in it, those in a rigid group with it, and those that the tree puts before or
 after it on that axis, such as a carousel's other cards. They may cross the edge in a refit.
 
-Their rule is that **the overhang is a negative margin.** They're pinned, centered or stretched with
-that margin, so a carousel that stretches and ends 237 past the edge still does in a wider frame.
-Where they can't shrink enough for the boxes beside them, they run further past the edge.
+Unless they're parked, their rule is that **the overhang is a negative margin.** They're pinned,
+centered or stretched with that margin, so a carousel that stretches and ends 237 past the edge still
+does in a wider frame. Where they can't shrink enough for the boxes beside them, they run further
+past the edge.
 
 Every other box is anchored to just the part of its track that's inside the frame, which is the
 track's `room`. At or above the minimum size, it stays inside the frame.
@@ -131,6 +153,7 @@ Only tested, on examples and random sketches:
 - The guesses: what counts as a grid, what's lined up or given one size, each anchor, how extra room
   is shared, and how small the minimum size is.
 - A refit does to each box what its anchor says.
+- Which boxes are parked, that they keep their widths and distances, and that they change no others.
 - That a call doesn't panic, up to the largest numbers allowed, and how long it takes.
 
 The claims are in sketchlayout.stet, in the terms of src/promises.stet. src/plan.stet says what

@@ -6,9 +6,10 @@ pub module
 import ./src/anchoring
 import ./src/fitting
 import ./src/geometry
-import ./src/nesting
+import ./src/nesting { Sketch }
 import ./src/nodes
 import ./src/outline
+import ./src/parking
 import ./src/plan { Plan, have_a_plan, is_plan_of }
 import ./src/promises {
   are_in_order, are_nested, keep_their_substance, lies_in, only_move_rigid_groups, show_equal_gaps,
@@ -17,7 +18,7 @@ import ./src/promises {
 import ./src/proofs/promises as proofs
 import ./src/scaffold { Scaffold }
 import ./src/tidying
-import ./src/tree { Branch }
+import ./src/tree { Branch, is_built_from }
 
 pub type Rect = geometry.Rect
 pub type Axis = geometry.Axis
@@ -116,8 +117,7 @@ pub fn infer(boxes: [Rect], frame: Rect, tolerance: Int) -> Layout fails Invalid
   if not is_valid_rect(frame) { fail :frame }
   if boxes.find_where(box => not is_valid_rect(box)) is some(box) { fail :box(box) }
 
-  sketch = nesting.nest(boxes, tolerance)
-  branches = tree.build(sketch)
+  (sketch, branches) = tree_of(boxes, frame, tolerance)
   (across, down) = tidying.tidy(
     Scaffold(sketch, branches, frame.along(:horizontal), :horizontal),
     Scaffold(sketch, branches, frame.along(:vertical), :vertical),
@@ -127,7 +127,7 @@ pub fn infer(boxes: [Rect], frame: Rect, tolerance: Int) -> Layout fails Invalid
   vertical = anchoring.place_all(branches, down, :vertical, tolerance)
 
   placed = List.filled_by(branches.size, id => {
-    Branch { kind, children, boxes: _ } = branches[id]
+    Branch { kind, children, .. } = branches[id]
     Node { kind, children, horizontal: horizontal[id], vertical: vertical[id] }
   })
 
@@ -140,6 +140,22 @@ pub fn infer(boxes: [Rect], frame: Rect, tolerance: Int) -> Layout fails Invalid
   }
 
   Layout { nodes: placed, node_of_box: tree.locate_boxes(branches, boxes.size) }
+}
+
+// It takes the tree of the whole sketch to tell what's parked. If anything is, the tree is built
+// again with those boxes set apart.
+fn tree_of(boxes: [Rect], frame: Rect, tolerance: Int) -> (Sketch, List<Branch>) {
+  proved require tolerance >= 0, every box in boxes { box.width >= 0 and box.height >= 0 }
+  claim result.0.drawn == boxes and result.0.tolerance == tolerance
+  claim is_built_from(result.1, result.0)
+
+  whole = nesting.nest(boxes, tolerance)
+  branches = tree.build(whole)
+  parked = parking.find(whole, branches, frame)
+  if parked.is_empty() { return (whole, branches) }
+
+  zoned = nesting.nest(boxes, tolerance, parked)
+  (zoned, tree.build(zoned))
 }
 
 // The boxes at the original size, in the order that they were given.

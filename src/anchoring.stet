@@ -25,9 +25,13 @@ pub fn place_all(branches: [Branch], spans: [Span], axis: Axis, tolerance: Int) 
 
   borders_gap = bordering_gaps(branches, axis)
   overhangs = overhang.find(branches, spans, axis)
+  anchors = known_anchors(branches, axis)
+  is_across = axis is :horizontal
   var roles = List.filled_by(branches.size, id => Role {
     overhang: overhangs[id],
     borders_gap: borders_gap[id],
+    is_parked: is_across and branches[id].zone is not :page and branches[0].children.has(id),
+    anchor: anchors[id],
   })
 
   var placements = spans.map(span => Placement { span, min_size: span.size() })
@@ -52,6 +56,19 @@ pub fn place_all(branches: [Branch], spans: [Span], axis: Axis, tolerance: Int) 
   spec plan = Plan { axis, branches, placements, roles }
   prove roles.map(role => role.overhang) == overhangs and plan.spans() == spans
   placements
+}
+
+// What's parked is pinned to the edge that it's past.
+fn known_anchors(branches: [Branch], axis: Axis) -> List<Anchor?> {
+  var anchors = List<Anchor?>.filled(branches.size, none)
+  if axis is :vertical { return anchors }
+
+  for child in branches[0].children {
+    if branches[child].zone is :left { anchors[child] = :start }
+    if branches[child].zone is :right { anchors[child] = :end }
+  }
+
+  anchors
 }
 
 // Gives a branch its tracks and its smallest size, and its children their anchors.
@@ -83,13 +100,15 @@ fn place(
   spec measured = tracks
   edit placement = placements[id]
   placement.tracks = tracks
-  can_resize = match branches[id].kind {
+  is_open = match branches[id].kind {
     :frame => open_box(edit placement, 0)
     :box(_) => placement.span.size() > 0 and open_box(edit placement, 1)
     :row | :column | :grid(_) => open_group(edit placement, roles[id].borders_gap)
     :rigid => false
   }
 
+  if roles[id].is_parked { placement.min_size = placement.span.size() }
+  can_resize = is_open and not roles[id].is_parked
   roles[id].can_resize = can_resize
   spec node = placements[id]
   prove are_opened(measured, node.tracks) and node.span == spans[id]
@@ -200,6 +219,8 @@ fn seat_all(
     placement.after = room.end - placement.span.end
     placement.anchor = if is_rigid {
       :fixed
+    } else if roles[member].anchor is some(anchor) and anchor is :start | :end {
+      anchor
     } else if roles[member].overhang is :partial {
       anchor_at_edge(placement, roles[member].can_resize)
     } else {
@@ -339,8 +360,9 @@ fn track_of(
     if placement.before == 0 and placement.anchor is :start | :stretch { holds_start = true }
     if placement.after == 0 and placement.anchor is :end | :stretch { holds_end = true }
 
-    // What may cross the edge doesn't stop the boxes beside it from shrinking.
-    if is_cut and roles[member].overhang is :whole { continue }
+    // What's parked, or may cross the edge, doesn't stop the boxes beside it from shrinking.
+    is_outside = roles[member].is_parked and not room.contains(placement.span)
+    if (is_cut or is_outside) and roles[member].overhang is :whole { continue }
     min_room = max(min_room, placement.min_room())
   }
 

@@ -146,7 +146,7 @@ fn seat(node: Placement, track: Track, laid: Span) -> Span {
   given = room_in(track, laid)
   if given.size() == track.room.size() { return node.span.shifted(given.start - track.room.start) }
 
-  room = widened_for(node, given)
+  room = widened_for(node, given, track.room != track.span)
   available = room.size() - node.kept_margins()
   size = if node.anchor is :stretch { available } else { min(available, node.span.size()) }
   start = match node.anchor {
@@ -159,8 +159,9 @@ fn seat(node: Placement, track: Track, laid: Span) -> Span {
 }
 
 // A room can be too small for a node that overhangs it, which then takes what it lacks from beyond
-// the frame's edge. If it overhangs both edges, its anchor says which.
-fn widened_for(node: Placement, room: Span) -> Span {
+// the frame's edge. If it overhangs both edges, its anchor says which. Where the edge doesn't cut
+// the track, the node is a parked one, and just keeps to its anchor.
+fn widened_for(node: Placement, room: Span, is_cut: Bool) -> Span {
   // A node that's inside its room always has enough.
   proved require min(node.before, node.after) < 0
     or length_of(room) >= node.min_size + kept_by(node)
@@ -170,6 +171,8 @@ fn widened_for(node: Placement, room: Span) -> Span {
 
   past_start = match (node.before < 0, node.after < 0, node.anchor) {
     (false, false, _) => never
+    (_, _, :start) if not is_cut => 0
+    (_, _, :end) if not is_cut => shortage
     (false, true, _) | (true, true, :start) => 0
     (true, false, _) | (true, true, :end) => shortage
     (true, true, :center | :stretch | :fixed) => shortage / 2

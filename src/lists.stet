@@ -1,6 +1,6 @@
 // Finds lists, such as a feed's posts or a carousel's cards, and the cuts that would split one.
 import ./geometry { Axis, Rect, are_alike, are_all_alike }
-import ./nesting { Sketch }
+import ./nesting { Sketch, Zone }
 import ./slicing { Cut, Slicing, are_in_order }
 
 // For each axis, a link from every box that's in a list to the next one, if there is one.
@@ -14,12 +14,17 @@ pub type ListId = (Axis, Int)
 pub fn Lists.new(sketch: Sketch) -> Lists {
   links = Axis.all.map(axis => {
     var found = List<Link?>.filled(sketch.drawn.size, none)
-    link(sketch, sketch.outermost, axis, edit found)
+    for zone in Zone.all { link(sketch, sketch.outermost_in(zone), axis, edit found) }
     for siblings in sketch.contents { link(sketch, siblings, axis, edit found) }
     found
   })
 
   Lists { links, tolerance: sketch.tolerance }
+}
+
+// The box that follows this one in a list, on each axis where one does.
+pub fn Lists.next_after(self, box: Int) -> List<Int> {
+  @links.filter_map(links => links[box]?.next)
 }
 
 // Boxes are tried three at a time, so lists that share a gap become one. No cut could go through

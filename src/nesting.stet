@@ -1,11 +1,16 @@
 // Finds which box is inside which.
 import ./geometry { Axis, Rect, Span, end_of, is_inside, start_of }
 
+// A box is on the page, unless it's parked on one side of the frame. The boxes in one zone have no
+// effect on those in another.
+pub type Zone = left | page | right
+
 // The caller's boxes, with what's known about them before any cut is made. A box is named by its
 // position in `drawn`.
 pub type Sketch {
   pub readonly drawn: List<Rect>,
   pub readonly tolerance: Int,
+  pub readonly zones: List<Zone>,
   // A box's core is what's left when as much as possible is shaved off it: up to the tolerance on
   // each side, but never its middle, nor the core of anything inside it. Nesting and cutting only
   // look at cores. So however sloppy the sketch, there's a way to make the tree true within the
@@ -19,12 +24,12 @@ pub type Sketch {
   pub readonly ranks: ProofOnly<List<Int>>,
 }
   claim @tolerance >= 0
-  claim @drawn.size == @cores.size == @contents.size == @parents.size == @ranks.size
+  claim @drawn.size == @zones.size == @cores.size == @contents.size == @parents.size == @ranks.size
   // Each box is listed just once, and no box is inside itself, however indirectly.
   claim every box: Int { @outermost.count_of(box) == Int(@parents.get(box) == -1) }
   claim lists_each_once(@contents, @parents)
   claim every box, parent in @parents {
-    @ranks[box] < @drawn.size
+    0 <= @ranks[box] < @drawn.size
       and (parent == -1 or (0 <= parent < @ranks.size and @ranks[box] < @ranks[parent]))
   }
   claim are_cores(@cores, @drawn, @tolerance) and nest_in(@cores, @parents)
@@ -63,11 +68,12 @@ pub spec fn Sketch.is_before(self, first: Int, second: Int, axis: Axis) -> Bool 
 }
 
 // Gives each box a turn, from the inside out, to take in the earlier boxes whose cores it contains.
-pub fn nest(drawn: [Rect], tolerance: Int) -> Sketch {
+pub fn nest(drawn: [Rect], tolerance: Int, parked: Map<Int, Zone> = Map()) -> Sketch {
   proved require tolerance >= 0, every rect in drawn { rect.width >= 0 and rect.height >= 0 }
   claim result.drawn == drawn and result.tolerance == tolerance
 
   all = List.filled_by(drawn.size, box => box)
+  zones = all.map(box => parked.get(box) else Zone.page)
   index = Index {
     by_left: all.sorted_by(box => drawn[box].x),
     by_top: all.sorted_by(box => drawn[box].y),
@@ -76,7 +82,7 @@ pub fn nest(drawn: [Rect], tolerance: Int) -> Sketch {
   var cores = drawn.map(rect => core_of(rect, tolerance))
   var contents = List.filled(drawn.size, List<Int>())
   var needs_parent = List.filled(drawn.size, false)
-  turns = turns_of(drawn, cores, index, tolerance)
+  turns = turns_of(drawn, cores, zones, index, tolerance)
   in_turn = all.sorted_by(box => turns[box])
   spec ranks = all.map(box => in_turn.find(box) else 0)
   prove every box, rank in ranks { 0 <= rank < drawn.size and in_turn[rank] == box }
@@ -92,7 +98,7 @@ pub fn nest(drawn: [Rect], tolerance: Int) -> Sketch {
         lists_each_once(contents, parents)
       invariant are_cores(cores, drawn, tolerance), nest_in(cores, parents)
 
-      if needs_parent[box] and drawn[parent].contains(cores[box]) {
+      if needs_parent[box] and zones[box] == zones[parent] and drawn[parent].contains(cores[box]) {
         needs_parent[box] = false
         contents[parent].push(box)
         spec parents = parents.with_item_at(box, parent)
@@ -108,6 +114,7 @@ pub fn nest(drawn: [Rect], tolerance: Int) -> Sketch {
   Sketch {
     drawn,
     tolerance,
+    zones,
     cores,
     contents,
     outermost,
@@ -128,7 +135,13 @@ spec fn is_nested_up_to(count: Int, ranks: [Int], parents: [Int], needs_parent: 
 // Numbers the boxes from the smallest up. Of two that are the same size, the later one is first, so
 // that it goes inside, as it would be painted on top. A box that pokes out of its parent can be the
 // larger of the two, so each box waits for those that belong in it.
-fn turns_of(drawn: [Rect], cores: [Rect], index: Index, tolerance: Int) -> List<Int> {
+fn turns_of(
+  drawn: [Rect],
+  cores: [Rect],
+  zones: [Zone],
+  index: Index,
+  tolerance: Int,
+) -> List<Int> {
   sizes = List.filled_by(drawn.size, box => (drawn[box].width + drawn[box].height, -box))
   var turns = List.filled(drawn.size, 0), is_new = List.filled(drawn.size, true), turn = 0
   for smallest in List.filled_by(drawn.size, box => box).sorted_by(box => sizes[box]) {
@@ -143,6 +156,7 @@ fn turns_of(drawn: [Rect], cores: [Rect], index: Index, tolerance: Int) -> List<
       // contains.
       inside = index.candidates(drawn[outer], drawn, tolerance).filter(box => {
         is_new[box]
+          and zones[box] == zones[outer]
           and belongs_in(box, outer, drawn, cores)
           and not waiting.any(other => drawn[box].contains(drawn[other]))
       })
@@ -195,6 +209,31 @@ fn core_of(rect: Rect, tolerance: Int) -> Rect {
 fn shaved(span: Span, tolerance: Int) -> Span {
   depth = min(tolerance, max(span.size() - 1, 0) / 2)
   Span { start: span.start + depth, end: span.end - depth }
+}
+
+// The outermost boxes of one zone, which are siblings.
+pub fn Sketch.outermost_in(self, zone: Zone) -> List<Int> {
+  @outermost.filter(box => @zones[box] == zone)
+}
+
+// Some boxes, and all that's nested in them.
+pub fn Sketch.with_contents(self, boxes: [Int]) -> List<Int> {
+  claim terminates
+
+  var found = List<Int>(), level = copy boxes
+  spec var ceiling = @drawn.size
+  while not level.is_empty() {
+    decreases ceiling
+    invariant every box in level {
+      if @ranks.get(box) is some(rank) { rank < ceiling }
+    }
+
+    found.extend(level)
+    level = level.flat_map(box => @contents[box])
+    spec ceiling -= 1
+  }
+
+  found
 }
 
 // What some boxes cover on an axis, as they were drawn.

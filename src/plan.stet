@@ -3,7 +3,7 @@
 part following
 
 import ./geometry { Axis, Span, length_of }
-import ./nodes { Node, Placement, Track, give_of, kept_by }
+import ./nodes { Anchor, Node, Placement, Track, give_of, kept_by }
 import ./overhang { Overhang, are_overhangs }
 import ./tree { Branch, is_tree, is_true_of, lane_of }
 
@@ -12,6 +12,10 @@ pub data Role {
   overhang: Overhang,
   // Whether a gap in some group around it is measured to its edges.
   borders_gap: Bool,
+  // Whether it's all that's parked on one side of the frame, on the axis that it's parked along.
+  is_parked: Bool,
+  // Its anchor, if that follows from what it is and needn't be guessed.
+  anchor: Anchor?,
   can_resize: Bool = false,
 }
 
@@ -41,6 +45,7 @@ pub spec fn are_cast(branches: [Branch], spans: [Span], roles: [Role], axis: Axi
   is_tree(branches)
     and is_true_of(branches, spans, axis)
     and roles.size == branches.size
+    and not roles[0].is_parked
     and are_overhangs(roles.map(role => role.overhang), branches, spans, axis)
     and every id, branch in branches {
       not is_snug(branch, roles[id].borders_gap, axis)

@@ -3,7 +3,7 @@
 part proofs/scaffold
 
 import ./geometry { Axis, Span, are_alike, end_of, median, start_of }
-import ./nesting { Sketch }
+import ./nesting { Sketch, Zone }
 import ./slicing { all_come_before }
 import ./solver { Arrangement, Constraint, Measure, Solver, is_allowed_too }
 import ./tree { Branch, Kind, is_cut_from, is_tree, is_true_of, lane_of, parts_of }
@@ -16,8 +16,14 @@ pub data Track { ends: Ends, members: List<Int> }
 // A branch on one axis. The frame and a box are their own track, if they have a child.
 pub data Part { kind: Kind, ends: Ends, tracks: List<Track> }
 
-// There's a part for each branch, in the same order.
-pub data Scaffold { solver: Solver, parts: List<Part>, tolerance: Int }
+// There's a part and a zone for each branch, in the same order.
+pub data Scaffold {
+  solver: Solver,
+  axis: Axis,
+  parts: List<Part>,
+  zones: List<Zone>,
+  tolerance: Int,
+}
 
 // The rules while they're being added.
 data Draft {
@@ -103,7 +109,8 @@ pub fn Scaffold.new(sketch: Sketch, branches: [Branch], frame: Span, axis: Axis)
 
   freeze_rigid_groups(edit draft, parts)
   keep_hairlines(edit draft, parts, sketch.tolerance)
-  Scaffold { solver: tighten_tracks(draft), parts, tolerance: sketch.tolerance }
+  zones = branches.map(branch => branch.zone)
+  Scaffold { solver: tighten_tracks(draft), axis, parts, zones, tolerance: sketch.tolerance }
 }
 
 // Whether a box may be tidied to this stretch of an axis. It doesn't go far, leave the frame or

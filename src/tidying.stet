@@ -1,6 +1,7 @@
 // Guesses what the sketch was meant to be, and asks the solver for each guess in turn. One that
 // would move an edge too far is dropped, so the guesses that matter most come first.
 import ./geometry { Span, are_alike, are_all_alike, middle }
+import ./nesting { Zone }
 import ./scaffold { Part, Scaffold, are_placed_by }
 import ./solver { Arrangement, Measure }
 import ./usual { UsualLengths }
@@ -12,9 +13,23 @@ pub fn tidy(take across: Scaffold, take down: Scaffold) -> (List<Span>, List<Spa
 
   // Both axes share their spaces, so that a padding is the same all round. They don't share their
   // sizes, since one box's width says nothing about another's height.
-  spaces = UsualLengths(drawn_spaces(across) + drawn_spaces(down), across.tolerance)
+  spaces = Habits(drawn_spaces(across) + drawn_spaces(down), across.tolerance)
   (tidy_axis(across, spaces), tidy_axis(down, spaces))
 }
+
+// Each zone has its own usual lengths, so that what's parked doesn't change the page.
+data Habits { by_zone: List<UsualLengths> }
+
+fn Habits.new(drawn: [(Zone, Int)], tolerance: Int) -> Habits {
+  by_zone = Zone.all.map(zone => {
+    lengths = drawn.filter_map(((own, length)) => if own == zone { length } else { none })
+    UsualLengths(lengths, tolerance)
+  })
+
+  Habits { by_zone }
+}
+
+fn Habits.in_zone(self, zone: Zone) -> read UsualLengths { @by_zone[Int(zone)] }
 
 // Whether each group's gaps are equal, unless the scaffold doesn't allow that without changing the
 // gaps of a group before it.
@@ -49,10 +64,10 @@ spec fn have_same_gaps(way: Arrangement, other: Arrangement, parts: [Part], coun
   }
 }
 
-fn tidy_axis(take scaffold: Scaffold, spaces: UsualLengths) -> List<Span> {
+fn tidy_axis(take scaffold: Scaffold, spaces: Habits) -> List<Span> {
   claim are_evened(result, old scaffold)
 
-  sizes = UsualLengths(drawn_sizes(scaffold), scaffold.tolerance)
+  sizes = Habits(drawn_sizes(scaffold), scaffold.tolerance)
   seats = seats_in(scaffold)
   equalize_gaps(edit scaffold, spaces)
   spec evened = scaffold
@@ -64,9 +79,13 @@ fn tidy_axis(take scaffold: Scaffold, spaces: UsualLengths) -> List<Span> {
   for seat in seats {
     invariant scaffold.narrows(evened)
 
-    if seat.alignment is :padded { center(edit scaffold, seat, spaces.snap(seat.margin)) }
+    zone = scaffold.zones[seat.part]
+    if seat.alignment is :padded {
+      center(edit scaffold, seat, spaces.in_zone(zone).snap(seat.margin))
+    }
+
     part = scaffold.parts[seat.part]
-    if part.kind is :box(_) { snap(edit scaffold, part.ends.size(), sizes) }
+    if part.kind is :box(_) { snap(edit scaffold, part.ends.size(), sizes.in_zone(zone)) }
   }
 
   for seat in seats {
@@ -106,6 +125,10 @@ fn seats_in(scaffold: Scaffold) -> List<Seat> {
 
     for track in parent.tracks {
       for part in track.members {
+        // What's parked isn't lined up with the frame's sides, which could pull it into view.
+        is_parked = scaffold.zones[part] is not :page
+        if is_parked and parent.kind is :frame and scaffold.axis is :horizontal { continue }
+
         before = track.margin_before(scaffold.parts[part])
         after = track.margin_after(scaffold.parts[part])
         (alignment, margin) = guess_alignment(
@@ -144,19 +167,26 @@ fn guess_alignment(
   (if before <= after { :near_start } else { :near_end }, near)
 }
 
-fn drawn_sizes(scaffold: Scaffold) -> List<Int> {
-  scaffold.parts.filter_map(part => if part.kind is :box(_) {
-    part.ends.drawn.size()
-  } else {
-    none
-  })
+fn drawn_sizes(scaffold: Scaffold) -> List<(Zone, Int)> {
+  var sizes = List<(Zone, Int)>()
+  for id, part in scaffold.parts {
+    if part.kind is :box(_) { sizes.push((scaffold.zones[id], part.ends.drawn.size())) }
+  }
+
+  sizes
 }
 
 // The gaps, and the margins that hold a part in place.
-fn drawn_spaces(scaffold: Scaffold) -> List<Int> {
-  var spaces = scaffold.parts.flat_map(part => drawn_lengths(scaffold, part.gaps()))
+fn drawn_spaces(scaffold: Scaffold) -> List<(Zone, Int)> {
+  var spaces = List<(Zone, Int)>()
+  for id, part in scaffold.parts {
+    for gap in drawn_lengths(scaffold, part.gaps()) { spaces.push((scaffold.zones[id], gap)) }
+  }
+
   for seat in seats_in(scaffold) {
-    if seat.alignment is :padded | :near_start | :near_end { spaces.push(seat.margin) }
+    if seat.alignment is :padded | :near_start | :near_end {
+      spaces.push((scaffold.zones[seat.part], seat.margin))
+    }
   }
 
   spaces
@@ -167,7 +197,7 @@ fn drawn_lengths(scaffold: Scaffold, measures: [Measure]) -> List<Int> {
 }
 
 // A group was cut only where the gaps were alike, so all of its gaps are meant to be equal.
-fn equalize_gaps(edit scaffold: Scaffold, spaces: UsualLengths) {
+fn equalize_gaps(edit scaffold: Scaffold, spaces: Habits) {
   claim scaffold.narrows(old scaffold)
 
   claim every way: Arrangement {
@@ -192,7 +222,7 @@ fn equalize_gaps(edit scaffold: Scaffold, spaces: UsualLengths) {
     gaps = scaffold.parts[id].gaps()
 
     prove every way: Arrangement { way.evens(gaps) == has_equal_gaps(scaffold.parts[id], way) }
-    equalize(edit scaffold, gaps, spaces)
+    equalize(edit scaffold, gaps, spaces.in_zone(scaffold.zones[id]))
   }
 }
 
@@ -206,10 +236,11 @@ fn align_flush(edit scaffold: Scaffold, seats: [Seat]) {
 }
 
 // Gives one size to the tracks of a group that are about the same size.
-fn equalize_tracks(edit scaffold: Scaffold, usual: UsualLengths) {
+fn equalize_tracks(edit scaffold: Scaffold, habits: Habits) {
   claim scaffold.narrows(old scaffold)
 
   for id in 0..scaffold.parts.size {
+    usual = habits.in_zone(scaffold.zones[id])
     sizes = scaffold.parts[id].tracks.map(track => track.ends.size())
     if are_all_alike(drawn_lengths(scaffold, sizes), scaffold.tolerance) {
       equalize(edit scaffold, sizes, usual)
@@ -255,14 +286,18 @@ fn center(edit scaffold: Scaffold, seat: Seat, margin: Int) {
 }
 
 // Brings the gaps and margins that are still free to their usual lengths.
-fn snap_spaces(edit scaffold: Scaffold, seats: [Seat], spaces: UsualLengths) {
+fn snap_spaces(edit scaffold: Scaffold, seats: [Seat], spaces: Habits) {
   claim scaffold.narrows(old scaffold)
 
-  for gap in scaffold.parts.flat_map(part => part.gaps()) { snap(edit scaffold, gap, spaces) }
+  for id in 0..scaffold.parts.size {
+    usual = spaces.in_zone(scaffold.zones[id])
+    for gap in scaffold.parts[id].gaps() { snap(edit scaffold, gap, usual) }
+  }
 
   for seat in seats {
-    if seat.alignment is :near_start { snap(edit scaffold, seat.before, spaces) }
-    if seat.alignment is :near_end { snap(edit scaffold, seat.after, spaces) }
+    usual = spaces.in_zone(scaffold.zones[seat.part])
+    if seat.alignment is :near_start { snap(edit scaffold, seat.before, usual) }
+    if seat.alignment is :near_end { snap(edit scaffold, seat.after, usual) }
   }
 }
 

@@ -4,11 +4,12 @@ part proofs/tree
 import ./geometry { Axis, Span }
 import ./grids
 import ./lists { Lists }
-import ./nesting { Sketch }
+import ./nesting { Sketch, Zone }
 import ./slicing { Cut, Slicing, all_come_before, share_out }
 
 pub type Kind =
-  // The root. Its one child is all that was drawn, if anything was.
+  // The root. It has a child for all that's parked on its left, one for the page, and one for all
+  // that's parked on its right, leaving out any that would be empty.
   | frame
   // One of the caller's boxes, by its position in their list. Its one child, if it has one, is all
   // that's inside it.
@@ -26,6 +27,7 @@ pub type Kind =
 pub data Branch {
   kind: Kind,
   children: List<Int> = [],
+  zone: Zone = :page,
   // The boxes that it's made of, without what's nested in them.
   boxes: ProofOnly<List<Int>> = proof_only([]),
 }
@@ -96,20 +98,23 @@ pub spec fn is_cut_from(branches: [Branch], sketch: Sketch) -> Bool {
   }
 }
 
+// Whether it's cut from the sketch, and every branch but the frame is a child just once, of a
+// branch that comes before it. Each box has one branch, and no other.
+pub spec fn is_built_from(branches: [Branch], sketch: Sketch) -> Bool {
+  branches.size >= 1
+    and branches[0].kind is :frame
+    and (every id, branch in branches {
+      every child in branch.children { id < child < branches.size }
+    })
+    and (every id in 1..branches.size { branches.sum(branch => branch.children.count_of(id)) == 1 })
+    and has_each_box_once(branches, sketch.drawn.size)
+    and is_cut_from(branches, sketch)
+}
+
 // Returns the branches in reading order, with the frame first and each parent before its children.
 // It keeps its own stack, since a sketch can be nested deeper than calls can.
 pub fn build(sketch: Sketch) -> List<Branch> {
-  // It's a tree: every branch but the frame is a child just once, of a branch that comes before it.
-  claim result.size >= 1 and result[0].kind is :frame
-  claim every id, branch in result {
-    every child in branch.children { id < child < result.size }
-  }
-
-  claim every id in 1..result.size { result.sum(branch => branch.children.count_of(id)) == 1 }
-
-  // Each box has one branch, and no other.
-  claim has_each_box_once(result, sketch.drawn.size)
-  claim is_cut_from(result, sketch)
+  claim is_built_from(result, sketch)
   claim terminates
 
   lists = Lists(sketch)
@@ -117,7 +122,10 @@ pub fn build(sketch: Sketch) -> List<Branch> {
   var pending = List<(Int, List<Int>)>()
   spec var homes = sketch.drawn.map(_ => 0)
   spec var plans: [[List<Int>]] = [[]]
-  if not sketch.outermost.is_empty() { pending.push((0, sketch.outermost)) }
+  for zone in [Zone.right, :page, :left] {
+    boxes = sketch.outermost_in(zone)
+    if not boxes.is_empty() { pending.push((0, boxes)) }
+  }
 
   spec var queued = pending
   while pending.pop() is some((parent, boxes)) {
@@ -143,7 +151,7 @@ pub fn build(sketch: Sketch) -> List<Branch> {
     id = branches.size
     spec earlier = branches
     branches[parent].children.push(id)
-    branches.push(Branch { kind, boxes: proof_only(boxes) })
+    branches.push(Branch { kind, zone: sketch.zones[boxes[0]], boxes: proof_only(boxes) })
     spec waiting = pending
     proof owes_nothing_to(waiting, id)
     for at, part in reverse parts {

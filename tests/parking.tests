@@ -121,3 +121,22 @@ test "small boxes around the frame's edges are parked just when README.md says" 
     check_parking(drawn, Rect(0, 0, 30, 30), rng.below(4))
   }
 }
+
+test "a parked box counts toward the minimum height, but not the minimum width" {
+  drawer: List<Rect> = [Rect(-280, 0, 280, 812), Rect(-264, 300, 248, 48)]
+  expect infer(screen(375) + drawer, phone, 2).minimum_size()
+    == (infer(screen(375), phone, 2).minimum_size().0, 301)
+}
+
+test "a drawer may reach into the frame by the tolerance, and no more" {
+  (x, zones) = each((-278, 2), (-277, 1), (373, 2), (372, 1))
+  expect infer(screen(375) + [Rect(x, 400, 280, 400)], phone, 2).nodes[0].children.size == zones
+}
+
+test "a box above or below the frame isn't parked, but it can block an edge" {
+  y = each(-200, 900)
+  expect infer(screen(375) + [Rect(16, y, 343, 48)], phone, 2).refit(768, 812)[4].width == 736
+
+  blocked = infer(screen(375) + [Rect(-280, 0, 280, 812), Rect(-20, y, 40, 40)], phone, 2)
+  expect blocked.nodes[0].children.size == 1
+}

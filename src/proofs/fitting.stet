@@ -48,11 +48,12 @@ spec fn is_seated(node: Placement, track: Track, laid: Span, span: Span) -> Bool
   (start, end) = (laid.start + cut_before(track), laid.end - cut_after(track))
   growth = length_of(laid) - length_of(track.span)
   has_enough = end - start >= node.min_size + kept_by(node)
+  is_parked = not has_enough and track.room == track.span
   (growth != 0 or is_shifted(span, node.span, laid.start - track.span.start))
     and length_of(span) >= node.min_size
     and (node.anchor is :stretch or length_of(span) <= length_of(node.span))
-    and (node.before < 0 or span.start >= start)
-    and (node.after < 0 or span.end <= end)
+    and (is_parked or node.before < 0 or span.start >= start)
+    and (is_parked or node.after < 0 or span.end <= end)
     and (not has_enough
       or node.anchor is :center
       or (span.start >= start + min(node.before, 0) and span.end <= end - min(node.after, 0)))

@@ -1,0 +1,55 @@
+// Finds the boxes that are parked beside the frame, such as a closed drawer, and sets them apart
+// from the page.
+import ./geometry { Rect }
+import ./lists { Lists }
+import ./nesting { Sketch, Zone }
+import ./tree { Branch }
+
+// The frame's left or right edge, extended up and down, and the zone that's past it.
+data Edge { x: Int, beyond: Zone }
+
+// Returns the zone of each parked box, given the tree of a sketch in which none is parked yet.
+pub fn find(sketch: Sketch, branches: [Branch], frame: Rect) -> Map<Int, Zone> {
+  var parked = Map<Int, Zone>()
+  sides = frame.along(:horizontal)
+  for edge in [Edge { x: sides.start, beyond: :left }, Edge { x: sides.end, beyond: :right }] {
+    past = sketch.outermost.filter(box => edge.is_passed_by(sketch.drawn[box]))
+    if past.is_empty() or not edge.is_clear(sketch, branches) { continue }
+    for box in sketch.with_contents(past) { parked[box] = edge.beyond }
+  }
+
+  parked
+}
+
+// A box is on the side of an edge that its middle is on.
+fn Edge.is_passed_by(self, rect: Rect) -> Bool {
+  (left, right) = @reach_of(rect)
+  if @beyond is :left { left > right } else { right > left }
+}
+
+// How far a box reaches to the left of the edge, and to the right.
+fn Edge.reach_of(self, rect: Rect) -> (Int, Int) { (@x - rect.x, rect.x + rect.width - @x) }
+
+fn Edge.is_clear(self, sketch: Sketch, branches: [Branch]) -> Bool {
+  for rect in sketch.drawn {
+    (left, right) = @reach_of(rect)
+    if min(left, right) > sketch.tolerance { return false }
+  }
+
+  is_past = sketch.drawn.map(rect => @is_passed_by(rect))
+  for branch in branches {
+    if branch.kind is not :rigid { continue }
+    sides = branch.children.filter_map(child => {
+      if branches[child].kind is :box(box) { is_past[box] } else { none }
+    })
+
+    if sides.has(true) and sides.has(false) { return false }
+  }
+
+  lists = Lists(sketch)
+  for box, side in is_past {
+    if lists.next_after(box).any(next => is_past[next] != side) { return false }
+  }
+
+  true
+}
