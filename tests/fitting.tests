@@ -78,7 +78,7 @@ test "dragging the frame's edge never makes a box jump" {
 
 // A box's anchor and margins say where the ends of its room must be. All the boxes in a track have
 // to agree on that, with one another and with the box or the frame that they're in.
-fn check_anchors(layout: Layout, frame: Rect, axis: Axis) {
+pub fn check_anchors(layout: Layout, frame: Rect, axis: Axis) {
   rects = layout.refit(frame.width, frame.height)
   has_grown = frame.along(axis).size() > page.along(axis).size()
   for node in layout.nodes {
