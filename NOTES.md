@@ -11,11 +11,7 @@ Boxes are x, y, width and height, and the tolerance is 2.
    (20, 70, 360, 51) pokes 1 out of its panel (20, 20, 360, 100), and is brought in. But if it has a
    divider (30, 120, 340, 1), the row and the panel are a rigid group, and never resize. The
    alternative is to bring the divider in too, which means reworking the proofs of nesting.
-3. **Should a box that's centered on the page stay centered?** Today it's only measured against its
-   own track. In a bar 800 wide, a title (340, 16, 120, 24) between an icon (16, 16, 24, 24) and a
-   button (700, 16, 84, 24) goes with the button, so at 1200 its x is 740 and not 540. The
-   alternative is to split a group's extra room around such a box.
-4. **May a box grow when the frame shrinks?** Today it may, to take the units that equal gaps can't
+3. **May a box grow when the frame shrinks?** Today it may, to take the units that equal gaps can't
    share. Beside a label, 48 of a ruler's 50 ticks go from 1 to 2 wide when the frame loses 1. The
    alternative is to leave those units at an end of the group that has no gap next to it.
 
@@ -76,6 +72,11 @@ Parked boxes:
   sizes, gaps and margins. A parked box isn't lined up with the frame's left or right edge.
 - A parked hairline that's tidied to wholly inside the frame counts toward the minimum width, so
   that it stays inside.
+
+Titles:
+- A title is judged as it's drawn, and is centered when it's tidied, if the tolerance allows.
+- Its parent's contents are cut next to it first, even where another band is wider.
+- If two boxes in one parent could be titles, which takes a tiny parent, the left one is.
 
 Tidying:
 - A group's gaps are left uneven only if they can't be evened within the tolerance without changing

@@ -84,6 +84,25 @@ other ends or they cross, are each judged by themselves.
 The limit is that boxes which aren't a list can still be split in this way, such as chat bubbles of
 different widths, posts with uneven gaps, or posts that are each several loose boxes.
 
+## Titles
+A box is a title if it's centered across the box that it's nested in, to within twice the tolerance,
+and has siblings, all wholly to its left or right. Each gap next to it must be at least a tenth of
+that parent's width. One that's in a list, or has alike gaps on both sides, isn't a title.
+
+**A title keeps its width and stays centered in its parent.** What's on each side keeps its distance
+from that side of the parent. That holds until a gap next to the title has shrunk to a tenth of what
+it was. Then the title leaves the center, until the other gap has too, or if there's none, until it
+reaches the parent's side. After that, the title and its siblings shrink in proportion.
+
+The title's horizontal anchor is `center`, and what's beside it has `start` or `end`. Each gap next
+to it is the gap of a row of two, and the outer row has a `title` (src/nodes.stet).
+
+The limits:
+- A title needs a parent box, so one that lies directly on the frame isn't kept centered. Nor is a
+  box that's centered from top to bottom.
+- A title with a subtitle under it isn't one, unless a box is drawn around the two.
+- Nor is a box that lies over a gap in a list of its siblings, since that list's gaps stay equal.
+
 ## Parked boxes
 A closed drawer, or a stray box beside the frame, is parked. The frame's left or right edge, extended
 up and down, is clear if no box, as drawn, reaches more than the tolerance to both sides of it, and
@@ -153,6 +172,7 @@ Only tested, on examples and random sketches:
 - The guesses: what counts as a grid, what's lined up or given one size, each anchor, how extra room
   is shared, and how small the minimum size is.
 - A refit does to each box what its anchor says.
+- Which boxes are titles, that they stay centered, and that their siblings keep their distances.
 - Which boxes are parked, that they keep their widths and distances, and that they change no others.
 - That a call doesn't panic, up to the largest numbers allowed, and how long it takes.
 

@@ -28,6 +28,7 @@ pub type Kind = tree.Kind
 pub type Placement = nodes.Placement
 pub type Anchor = nodes.Anchor
 pub type Track = nodes.Track
+pub type Title = nodes.Title
 
 // No coordinate, size or tolerance may be further from 0 than this, which leaves the arithmetic
 // room not to overflow. It's more than a double can count exactly.

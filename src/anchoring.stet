@@ -1,15 +1,17 @@
 // Guesses, from the tidied spans on one axis, how each node is meant to respond to a resize.
 part proofs/anchoring
 
-import ./geometry { Axis, Span, are_alike, are_all_alike, length_of }
-import ./nodes { Anchor, Placement, Track, gap_before, gap_give, gaps_between, give_of, kept_by }
+import ./geometry { Axis, Span, are_all_alike, is_centered, length_of }
+import ./nodes {
+  Anchor, Placement, Title, Track, gap_before, gap_give, gaps_between, give_in, give_of, kept_by,
+}
 import ./overhang { crosses, is_own_overhang }
 import ./plan {
-  Plan, Role, are_cast, can_shrink, fill, follows_end, follows_start, has_its_shape, has_room,
-  is_cut_by, is_followed, is_held, is_snug, is_tight, node_cut_after, node_cut_before,
-  seats_members, sits_in, takes_any_extra,
+  Given, Plan, Role, are_cast, can_shrink, fill, follows_end, follows_start, has_its_shape,
+  has_room, is_cut_by, is_fixed, is_followed, is_held, is_snug, is_tight, node_cut_after,
+  node_cut_before, seats_members, sits_in, takes_any_extra,
 }
-import ./tree { Branch, is_tree, is_true_of, lane_of, tracks_are_apart }
+import ./tree { Bar, Branch, is_tree, is_true_of, lane_of, tracks_are_apart }
 
 // Returns a placement for each branch.
 pub fn place_all(branches: [Branch], spans: [Span], axis: Axis, tolerance: Int) -> List<Placement> {
@@ -25,13 +27,11 @@ pub fn place_all(branches: [Branch], spans: [Span], axis: Axis, tolerance: Int) 
 
   borders_gap = bordering_gaps(branches, axis)
   overhangs = overhang.find(branches, spans, axis)
-  anchors = known_anchors(branches, axis)
-  is_across = axis is :horizontal
+  givens = find_givens(branches, spans, axis)
   var roles = List.filled_by(branches.size, id => Role {
     overhang: overhangs[id],
     borders_gap: borders_gap[id],
-    is_parked: is_across and branches[id].zone is not :page and branches[0].children.has(id),
-    anchor: anchors[id],
+    given: givens[id],
   })
 
   var placements = spans.map(span => Placement { span, min_size: span.size() })
@@ -58,17 +58,32 @@ pub fn place_all(branches: [Branch], spans: [Span], axis: Axis, tolerance: Int) 
   placements
 }
 
-// What's parked is pinned to the edge that it's past.
-fn known_anchors(branches: [Branch], axis: Axis) -> List<Anchor?> {
-  var anchors = List<Anchor?>.filled(branches.size, none)
-  if axis is :vertical { return anchors }
+// Returns what's given for each branch.
+fn find_givens(branches: [Branch], spans: [Span], axis: Axis) -> List<Given> {
+  proved require is_tree(branches)
+  claim result.size == branches.size and result[0].zone is :page
 
+  var givens = List.filled(branches.size, Given {})
   for child in branches[0].children {
-    if branches[child].zone is :left { anchors[child] = :start }
-    if branches[child].zone is :right { anchors[child] = :end }
+    if axis is :horizontal { givens[child].zone = branches[child].zone }
   }
 
-  anchors
+  for Bar { parent, row, pair, title } in tree.find_bars(branches, axis) {
+    for id in [row, pair] {
+      givens[id].spreads = true
+      givens[branches[id].children[0]].anchor = :start
+      givens[branches[id].children[1]].anchor = :end
+    }
+
+    is_last = branches[pair].children[1] == title
+    skew = (spans[parent].end - spans[title].end) - (spans[title].start - spans[parent].start)
+    gap = spans[branches[pair].children[1]].start - spans[branches[pair].children[0]].end
+    givens[row].title = Title { is_last, skew, give: give_in(gap) }
+    givens[row].growing_track = branches[row].children.find(pair)
+    givens[title].anchor = :center
+  }
+
+  givens
 }
 
 // Gives a branch its tracks and its smallest size, and its children their anchors.
@@ -103,12 +118,13 @@ fn place(
   is_open = match branches[id].kind {
     :frame => open_box(edit placement, 0)
     :box(_) => placement.span.size() > 0 and open_box(edit placement, 1)
-    :row | :column | :grid(_) => open_group(edit placement, roles[id].borders_gap)
+    :row | :column | :grid(_) => open_group(edit placement, roles[id].borders_gap, roles[id].given)
     :rigid => false
   }
 
-  if roles[id].is_parked { placement.min_size = placement.span.size() }
-  can_resize = is_open and not roles[id].is_parked
+  is_parked = roles[id].given.zone is not :page
+  if is_parked { placement.min_size = placement.span.size() }
+  can_resize = is_open and not is_parked
   roles[id].can_resize = can_resize
   spec node = placements[id]
   prove are_opened(measured, node.tracks) and node.span == spans[id]
@@ -124,7 +140,7 @@ fn place(
   }
 
   spec opened = placements
-  fix_members(id, edit placements)
+  fix_members(id, roles, edit placements)
   prove placements[id] == node and has_spans(placements, spans)
   prove branches[id].kind is :frame | :box(_) or every at, track in node.tracks {
     is_hull(measured[at].span, measured[at].members, spans) and is_tight(track, placements)
@@ -217,10 +233,14 @@ fn seat_all(
     edit placement = placements[member]
     placement.before = placement.span.start - room.start
     placement.after = room.end - placement.span.end
+    Role { given, can_resize, .. } = roles[member]
+    placement.title = if can_resize { given.title } else { none }
     placement.anchor = if is_rigid {
       :fixed
-    } else if roles[member].anchor is some(anchor) and anchor is :start | :end {
-      anchor
+    } else if given.zone is not :page {
+      if given.zone is :left { :start } else { :end }
+    } else if placement.title is some(title) {
+      if given.growing_track is not none { :stretch } else if title.is_last { :start } else { :end }
     } else if roles[member].overhang is :partial {
       anchor_at_edge(placement, roles[member].can_resize)
     } else {
@@ -233,8 +253,9 @@ pub spec fn has_spans(placements: [Placement], spans: [Span]) -> Bool {
   placements.size == spans.size and every id, span in spans { placements[id].span == span }
 }
 
-// What would stretch, or has no room to move, is called fixed if its track doesn't grow.
-fn fix_members(parent: Int, edit placements: List<Placement>) {
+// What would stretch, or has no room to move, is called fixed if its track doesn't grow. A title
+// and what's beside it are named for how their tracks move instead.
+fn fix_members(parent: Int, roles: [Role], edit placements: List<Placement>) {
   proved require 0 <= parent < placements.size
   claim placements.size == old placements.size
   claim every id, node in placements {
@@ -246,7 +267,9 @@ fn fix_members(parent: Int, edit placements: List<Placement>) {
 
   for member in members {
     edit placement = placements[member]
-    if placement.anchor is :stretch or placement.before == placement.after == 0 {
+    if placement.before == placement.after == 0 and placement.title is none {
+      placement.anchor = roles[member].given.anchor else :fixed
+    } else if placement.anchor is :stretch {
       placement.anchor = :fixed
     }
   }
@@ -287,14 +310,13 @@ fn hull_of(members: [Int], spans: [Span]) -> Span {
 // thirds of its track. Otherwise it's centered, or pinned to the nearer side.
 fn guess_anchor(placement: Placement, can_resize: Bool, tolerance: Int) -> Anchor {
   (before, size, after) = (placement.before, placement.span.size(), placement.after)
-  is_centered = before.sign() == after.sign()
-    and (are_alike(before, after, tolerance) or (before - after).abs() == 1)
+  is_in_middle = is_centered(before, after, tolerance)
   is_filling = 10 * max(before, after) <= before + size + after
-    or (is_centered and size >= 2 * (before + after))
+    or (is_in_middle and size >= 2 * (before + after))
 
   if is_filling and can_resize {
     :stretch
-  } else if is_centered {
+  } else if is_in_middle {
     :center
   } else if before.abs() <= after.abs() {
     :start
@@ -349,7 +371,7 @@ fn track_of(
   var min_room = 0
   for member in members {
     invariant if borders_gap and holds_start {
-      room.start > span.start or any each in members { follows_start(placements[each]) }
+      room.start > span.start or any each in members { follows_start(placements[each], true) }
     }
 
     invariant if borders_gap and holds_end {
@@ -361,7 +383,7 @@ fn track_of(
     if placement.after == 0 and placement.anchor is :end | :stretch { holds_end = true }
 
     // What's parked, or may cross the edge, doesn't stop the boxes beside it from shrinking.
-    is_outside = roles[member].is_parked and not room.contains(placement.span)
+    is_outside = roles[member].given.zone is not :page and not room.contains(placement.span)
     if (is_cut or is_outside) and roles[member].overhang is :whole { continue }
     min_room = max(min_room, placement.min_room())
   }
@@ -393,7 +415,7 @@ fn open_box(edit placement: Placement, smallest: Int) -> Bool {
 
 // Decides where a group's extra room goes, and returns whether it can change size at all. It goes
 // to the large tracks, unless the gaps take up a quarter of the group or no large track can grow.
-fn open_group(edit placement: Placement, borders_gap: Bool) -> Bool {
+fn open_group(edit placement: Placement, borders_gap: Bool, given: Given) -> Bool {
   proved require fill(placement.tracks, placement.span), not placement.tracks.is_empty()
   proved require placement.gap is none,
     not placement.spreads,
@@ -428,7 +450,8 @@ fn open_group(edit placement: Placement, borders_gap: Bool) -> Bool {
     largest = max(largest, track.span.size())
   }
 
-  spreads = 4 * gaps.sum() >= placement.span.size()
+  spreads = given.spreads
+    or 4 * gaps.sum() >= placement.span.size()
     or not placement.tracks.any(track => track.grows and is_large(track, largest))
 
   // Several gaps can't share every amount evenly. What's left over stays empty, unless that would
@@ -444,13 +467,16 @@ fn open_group(edit placement: Placement, borders_gap: Bool) -> Bool {
     for at, edit track in placement.tracks {
       invariant every each, now in placement.tracks {
         now
-          == if each < at and (spreads or 3 * length_of(now.span) < 2 * largest) {
-            Track { ..sized[each], grows: false }
-          } else {
-            sized[each]
-          }
+          == if each < at
+              and given.growing_track != each
+              and (spreads or 3 * length_of(now.span) < 2 * largest) {
+                Track { ..sized[each], grows: false }
+              } else {
+                sized[each]
+              }
       }
 
+      if given.growing_track == at { continue }
       if spreads or not is_large(track, largest) { track.grows = false }
     }
   }

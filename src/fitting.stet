@@ -2,11 +2,13 @@
 part proofs/fitting
 
 import ./geometry { Axis, Span, length_of }
-import ./nodes { Node, Placement, Track, gap_before, gap_give, gaps_between, give_of, kept_by }
+import ./nodes {
+  Node, Placement, Title, Track, gap_before, gap_give, gaps_between, give_of, kept_by,
+}
 import ./plan {
   Band, Plan, Role, can_shrink, cut_after, cut_before, fill, follows_end, follows_start, has_band,
   has_bands, has_its_shape, has_room, is_followed, is_plan_of, have_a_plan, is_snug, is_tight,
-  node_cut_after, node_cut_before, sits_in, takes_any_extra,
+  may_grow, node_cut_after, node_cut_before, sits_in, takes_any_extra,
 }
 import ./tree { Branch, is_tree, lane_of, tracks_are_apart }
 
@@ -148,7 +150,15 @@ fn seat(node: Placement, track: Track, laid: Span) -> Span {
 
   room = widened_for(node, given, track.room != track.span)
   available = room.size() - node.kept_margins()
-  size = if node.anchor is :stretch { available } else { min(available, node.span.size()) }
+  size = match (node.anchor, node.title) {
+    (:stretch, _) => available
+    (:start | :end, some(title)) => {
+      wanted = node.span.size() + title.share_of(given.size() - track.room.size())
+      wanted.clamp(node.min_size, available)
+    }
+    else => min(available, node.span.size())
+  }
+
   start = match node.anchor {
     :start | :stretch | :fixed => room.start + node.before
     :center => room.start + (room.size() - size).floor_div(2)
@@ -198,13 +208,14 @@ fn fit_tracks(node: Placement, room: Span) -> List<Span> {
 
   gaps = gaps_between(tracks)
   change = room.size() - node.span.size()
-  gap_change = if node.spreads { max(change.floor_div(gaps.size), -gap_give(tracks)) } else { 0 }
+  for_gaps = change - share_of_pair(node, change)
+  gap_change = if node.spreads { max(for_gaps.floor_div(gaps.size), -gap_give(tracks)) } else { 0 }
   rest = change - gap_change * gaps.size
   prove every at, gap in gaps {
     gap == gap_before(tracks, at + 1) >= 0 and gap + gap_change >= 0
   }
 
-  sizes = if rest < 0 { shrunk(tracks, -rest) } else { grown(tracks, rest) }
+  sizes = if rest < 0 { shrunk(tracks, -rest, node.title) } else { grown(tracks, rest) }
 
   // What neither the gaps nor the tracks took is split between the two ends.
   unused = rest - (sizes.sum() - tracks.sum(track => track.span.size()))
@@ -214,6 +225,13 @@ fn fit_tracks(node: Placement, room: Span) -> List<Span> {
   prove changed.sum() == gaps.sum() + gap_change * gaps.size
   prove sizes.sum() + changed.sum() + unused == length_of(room)
   line_up(room.start + unused / 2, sizes, changed)
+}
+
+// How much of a change in a row's size goes to the track with its title's pair, if it has one.
+fn share_of_pair(row: Placement, change: Int) -> Int {
+  title = row.title else return 0
+  pair = row.tracks.first_where(track => track.grows) else return 0
+  max(title.share_of(change), pair.min_size - pair.span.size())
 }
 
 fn line_up(start: Int, sizes: [Int], gaps: [Int]) -> List<Span> {
@@ -258,8 +276,9 @@ fn grown(tracks: [Track], extra: Int) -> List<Int> {
   sizes
 }
 
-// The tracks that grow give way first, down to half their size. After that they all do.
-fn shrunk(tracks: [Track], shortage: Int) -> List<Int> {
+// The tracks that grow give way first, down to half their size, or for a title's pair, as far as
+// its gap can. After that they all do.
+fn shrunk(tracks: [Track], shortage: Int, title: Title?) -> List<Int> {
   spec total = tracks.sum(track => length_of(track.span))
 
   // A node is never given less than its smallest size.
@@ -269,12 +288,12 @@ fn shrunk(tracks: [Track], shortage: Int) -> List<Int> {
   claim every at, track in tracks { track.min_size <= result[at] <= length_of(track.span) }
 
   var sizes = tracks.map(track => track.span.size())
-  halves = tracks.map(track => {
+  floors = tracks.map(track => {
     size = track.span.size()
-    if track.grows { max(size - size / 2, track.min_size) } else { size }
+    if track.grows { max(size - (title?.give else (size / 2)), track.min_size) } else { size }
   })
 
-  left = squeeze(edit sizes, halves, shortage)
+  left = squeeze(edit sizes, floors, shortage)
   _ = squeeze(edit sizes, tracks.map(track => track.min_size), left)
   sizes
 }

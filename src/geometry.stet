@@ -82,6 +82,12 @@ internal fn Span.intersection(self, other: Span) -> Span {
 // Whether two hand-placed positions or lengths could both be within the tolerance of one value.
 pub fn are_alike(a: Int, b: Int, tolerance: Int) -> Bool { (a - b).abs() <= 2 * tolerance }
 
+// Whether two margins seem meant to be equal. An odd amount of room leaves them 1 apart.
+pub fn is_centered(before: Int, after: Int, tolerance: Int) -> Bool {
+  before.sign() == after.sign()
+    and (are_alike(before, after, tolerance) or (before - after).abs() == 1)
+}
+
 pub fn are_all_alike(values: [Int], tolerance: Int) -> Bool {
   low = values.min() else return true
   values.all(value => are_alike(value, low, tolerance))

@@ -27,6 +27,11 @@ pub fn Lists.next_after(self, box: Int) -> List<Int> {
   @links.filter_map(links => links[box]?.next)
 }
 
+// Whether a box is in a list with some of its siblings.
+pub fn Lists.has(self, box: Int, siblings: [Int]) -> Bool {
+  not @next_after(box).is_empty() or siblings.any(other => @next_after(other).has(box))
+}
+
 // Boxes are tried three at a time, so lists that share a gap become one. No cut could go through
 // just one of them without splitting the other.
 fn link(sketch: Sketch, siblings: [Int], axis: Axis, edit links: List<Link?>) {

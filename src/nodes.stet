@@ -11,8 +11,9 @@ pub data Node {
 }
 
 // What a node does when its track changes size. One that's pinned or centered keeps its own size,
-// unless the track gets too small for it. One that overhangs the frame and can't shrink any more
-// runs further past the edge.
+// unless the track gets too small for it, or it has a `title`. One that overhangs the frame and
+// can't shrink any more runs further past the edge. A title, and what's on each side of it, are
+// anchored to the box that they're nested in, and their tracks go with them.
 pub type Anchor =
   // Pinned to the left or the top.
   | start
@@ -41,6 +42,26 @@ pub data Placement {
   gap: Int? = none,
   // Whether extra room goes to the gaps, and not to the tracks.
   spreads: Bool = false,
+  // Only a row that's made of a title and all its siblings has this.
+  title: Title? = none,
+}
+
+// How a row keeps its title centered. The title is at one end of a pair, with what's on its nearer
+// side, and the pair takes about half of any change in their parent's width. If the row stretches,
+// the pair is its growing track. Otherwise the row is the pair.
+pub data Title {
+  // Whether the title is at the end of its pair, and not the start.
+  is_last: Bool,
+  // How much further it is from its parent's right side than from its left, once it's tidied.
+  skew: Int,
+  // How much the pair's gap can shrink.
+  give: Size,
+}
+
+// How much the pair grows when the title's parent grows by this much.
+internal fn Title.share_of(self, growth: Int) -> Int {
+  shift = (growth + @skew).floor_div(2)
+  max(if @is_last { shift } else { growth - shift }, -@give)
 }
 
 pub data Track {
@@ -139,10 +160,13 @@ pub spec fn give_of(tracks: [Track]) -> Int {
   narrowest - narrowest.ceil_div(10)
 }
 
-// How much can be taken from each gap that spreads. A tenth stays, so that its sides don't merge.
+// How much can be taken from each gap that spreads.
 internal fn gap_give(tracks: [Track]) -> Int {
   claim result == give_of(tracks)
 
   narrowest = gaps_between(tracks).min() else return 0
-  narrowest - narrowest.ceil_div(10)
+  give_in(narrowest)
 }
+
+// A tenth of a gap stays, so that its sides don't merge.
+internal fn give_in(gap: Int) -> Int { gap - gap.ceil_div(10) }

@@ -3,7 +3,8 @@
 part following
 
 import ./geometry { Axis, Span, length_of }
-import ./nodes { Anchor, Node, Placement, Track, give_of, kept_by }
+import ./nesting { Zone }
+import ./nodes { Anchor, Node, Placement, Title, Track, give_of, kept_by }
 import ./overhang { Overhang, are_overhangs }
 import ./tree { Branch, is_tree, is_true_of, lane_of }
 
@@ -12,12 +13,21 @@ pub data Role {
   overhang: Overhang,
   // Whether a gap in some group around it is measured to its edges.
   borders_gap: Bool,
-  // Whether it's all that's parked on one side of the frame, on the axis that it's parked along.
-  is_parked: Bool,
-  // Its anchor, if that follows from what it is and needn't be guessed.
-  anchor: Anchor?,
+  given: Given,
   can_resize: Bool = false,
 }
+
+// What needn't be guessed about a node, because it's parked, or is in a bar with a title.
+pub data Given {
+  // The side that it's pinned to, if it's all that's parked there and this axis is horizontal.
+  zone: Zone = :page,
+  // How a title, or what's on one side of it, moves in their parent.
+  anchor: Anchor? = none,
+  // A row that has a title spreads its gap, but the track with the title's pair still grows.
+  spreads: Bool = false,
+  growing_track: Int? = none,
+  title: Title? = none,
+} where anchor is not some(:stretch)
 
 pub spec data Plan { axis: Axis, branches: [Branch], placements: [Placement], roles: [Role] }
 
@@ -45,7 +55,7 @@ pub spec fn are_cast(branches: [Branch], spans: [Span], roles: [Role], axis: Axi
   is_tree(branches)
     and is_true_of(branches, spans, axis)
     and roles.size == branches.size
-    and not roles[0].is_parked
+    and roles[0].given.zone is :page
     and are_overhangs(roles.map(role => role.overhang), branches, spans, axis)
     and every id, branch in branches {
       not is_snug(branch, roles[id].borders_gap, axis)
@@ -161,6 +171,8 @@ pub spec fn seats_members(
   }
 }
 
+pub spec fn may_grow(node: Placement) -> Bool { node.anchor is :stretch or node.title is not none }
+
 pub spec fn sits_in(node: Placement, role: Role, room: Span) -> Bool {
   is_whole = role.overhang is :whole
   node.before == node.span.start - room.start
@@ -168,7 +180,7 @@ pub spec fn sits_in(node: Placement, role: Role, room: Span) -> Bool {
     and node_cut_before(node) == (if is_whole { 0 } else { max(-node.before, 0) })
     and node_cut_after(node) == (if is_whole { 0 } else { max(-node.after, 0) })
     and 0 <= node.min_size <= length_of(node.span)
-    and (role.can_resize or (node.min_size == length_of(node.span) and node.anchor is not :stretch))
+    and (role.can_resize or (node.min_size == length_of(node.span) and not may_grow(node)))
     and (node.anchor is not :center
       or ((node.before < 0) == (node.after < 0) and (node.before >= 0 or is_whole)))
 }
@@ -196,17 +208,23 @@ pub spec fn is_held(track: Track, placements: [Placement]) -> Bool {
 
 pub spec fn is_followed(track: Track, placements: [Placement]) -> Bool {
   (cut_before(track) > 0 or any member in track.members {
-    placements.get(member) is some(node) and follows_start(node)
+    placements.get(member) is some(node) and follows_start(node, track.grows)
   })
     and (cut_after(track) > 0 or any member in track.members {
       placements.get(member) is some(node) and follows_end(node, track.grows)
     })
 }
 
-pub spec fn follows_start(node: Placement) -> Bool {
-  node.before == 0 and node.anchor is :start | :stretch | :fixed
+pub spec fn follows_start(node: Placement, can_grow: Bool) -> Bool {
+  node.before == 0
+    and (node.anchor is :start | :stretch | :fixed or (is_fixed(node) and not can_grow))
 }
 
 pub spec fn follows_end(node: Placement, can_grow: Bool) -> Bool {
-  node.after == 0 and (node.anchor is :end | :stretch or (node.anchor is :fixed and not can_grow))
+  node.after == 0 and (node.anchor is :end | :stretch or (is_fixed(node) and not can_grow))
+}
+
+// Whether a node keeps both of its margins in a track that shrinks.
+pub spec fn is_fixed(node: Placement) -> Bool {
+  node.anchor is :fixed or (node.before == node.after == 0 and node.title is none)
 }

@@ -6,7 +6,7 @@ import ./geometry { Axis, Span, are_alike, end_of, median, start_of }
 import ./nesting { Sketch, Zone }
 import ./slicing { all_come_before }
 import ./solver { Arrangement, Constraint, Measure, Solver, is_allowed_too }
-import ./tree { Branch, Kind, is_cut_from, is_tree, is_true_of, lane_of, parts_of }
+import ./tree { Bar, Branch, Kind, is_cut_from, is_tree, is_true_of, lane_of, parts_of }
 
 // The solver's two edges for a branch or a track, and where they were drawn.
 pub data Ends { start: Int, end: Int, drawn: Span }
@@ -22,6 +22,7 @@ pub data Scaffold {
   axis: Axis,
   parts: List<Part>,
   zones: List<Zone>,
+  bars: List<Bar>,
   tolerance: Int,
 }
 
@@ -110,7 +111,8 @@ pub fn Scaffold.new(sketch: Sketch, branches: [Branch], frame: Span, axis: Axis)
   freeze_rigid_groups(edit draft, parts)
   keep_hairlines(edit draft, parts, sketch.tolerance)
   zones = branches.map(branch => branch.zone)
-  Scaffold { solver: tighten_tracks(draft), axis, parts, zones, tolerance: sketch.tolerance }
+  bars = tree.find_bars(branches, axis)
+  Scaffold { solver: tighten_tracks(draft), axis, parts, zones, bars, tolerance: sketch.tolerance }
 }
 
 // Whether a box may be tidied to this stretch of an axis. It doesn't go far, leave the frame or

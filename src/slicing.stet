@@ -75,6 +75,9 @@ pub fn Slicing.new(sketch: Sketch, unsorted: [Int], axis: Axis) -> Slicing {
 
 pub fn Slicing.widest_gap(self) -> Int? { @cuts.map(cut => cut.gap).max() }
 
+// The cuts just before and just after the box at this position, where there are any.
+pub fn Slicing.cuts_beside(self, at: Int) -> List<Cut> { @cuts.filter(cut => cut.at - at is 0 | 1) }
+
 // Keeps the cuts that are about as wide as the widest, so that boxes which are closer stay
 // together.
 pub fn Slicing.at_widest(self, tolerance: Int) -> Slicing {

@@ -88,7 +88,7 @@ fn tidy_axis(take scaffold: Scaffold, spaces: Habits) -> List<Span> {
     if part.kind is :box(_) { snap(edit scaffold, part.ends.size(), sizes.in_zone(zone)) }
   }
 
-  for seat in seats {
+  for seat in seats + title_seats(scaffold) {
     if seat.alignment is :centered { center(edit scaffold, seat, seat.margin) }
   }
 
@@ -145,6 +145,16 @@ fn seats_in(scaffold: Scaffold) -> List<Seat> {
   }
 
   seats
+}
+
+// A title also has a seat in its parent, as if it had no siblings.
+fn title_seats(scaffold: Scaffold) -> List<Seat> {
+  scaffold.bars.map(bar => {
+    (track, title) = (scaffold.parts[bar.parent].tracks[0], scaffold.parts[bar.title])
+    (before, after) = (track.margin_before(title), track.margin_after(title))
+    margin = drawn_lengths(scaffold, [before, after]).sum() / 2
+    Seat { part: bar.title, before, after, alignment: :centered, margin }
+  })
 }
 
 // Margins of up to `flush` may be meant as none at all. Where a part could be either flush or

@@ -6,6 +6,7 @@ import ./grids
 import ./lists { Lists }
 import ./nesting { Sketch, Zone }
 import ./slicing { Cut, Slicing, all_come_before, share_out }
+import ./titles
 
 pub type Kind =
   // The root. It has a child for all that's parked on its left, one for the page, and one for all
@@ -28,6 +29,8 @@ pub data Branch {
   kind: Kind,
   children: List<Int> = [],
   zone: Zone = :page,
+  // Whether it's a title, or a row that's made of a title and some of its siblings.
+  has_title: Bool = false,
   // The boxes that it's made of, without what's nested in them.
   boxes: ProofOnly<List<Int>> = proof_only([]),
 }
@@ -118,6 +121,7 @@ pub fn build(sketch: Sketch) -> List<Branch> {
   claim terminates
 
   lists = Lists(sketch)
+  is_title = titles.find(sketch, lists)
   var branches: List<Branch> = [Branch { kind: :frame }]
   var pending = List<(Int, List<Int>)>()
   spec var homes = sketch.drawn.map(_ => 0)
@@ -147,11 +151,23 @@ pub fn build(sketch: Sketch) -> List<Branch> {
         == if 1 <= id < branches.size { 1 } else { 0 }
     }
 
-    Division { kind, parts, .. } = divide(sketch, lists, boxes)
+    has_title = boxes.any(box => is_title[box])
+    Division { kind, parts, .. } = if has_title and boxes.size > 1 {
+      cut_beside_title(sketch, boxes, is_title)
+    } else {
+      divide(sketch, lists, boxes)
+    }
+
     id = branches.size
     spec earlier = branches
     branches[parent].children.push(id)
-    branches.push(Branch { kind, zone: sketch.zones[boxes[0]], boxes: proof_only(boxes) })
+    branches.push(Branch {
+      kind,
+      zone: sketch.zones[boxes[0]],
+      has_title,
+      boxes: proof_only(boxes),
+    })
+
     spec waiting = pending
     proof owes_nothing_to(waiting, id)
     for at, part in reverse parts {
@@ -248,6 +264,43 @@ fn divide(sketch: Sketch, lists: Lists, boxes: [Int]) -> Division {
   }
 
   cut_around_lists(sketch, lists, across, down)
+}
+
+// The gaps next to a title aren't alike, so each gets a row of its own, and the wider is first.
+fn cut_beside_title(sketch: Sketch, boxes: [Int], is_title: [Bool]) -> Division {
+  claim result.kind is :row and divides(result.kind, sketch, boxes, result.parts)
+
+  across = Slicing(sketch, boxes, :horizontal)
+  at = across.boxes.find_where(box => is_title[box]) else panic("one of the boxes is a title")
+  wider = across.cuts_beside(at).max_by(cut => cut.gap) else panic("a title has a gap next to it")
+  row = Slicing { ..across, cuts: [wider] }
+  prove row.is_clean(sketch)
+  Division { kind: :row, parts: row.strips(), across: row.cuts }
+}
+
+// The branches around a title. `row` is all that's in `parent`, and `pair` is the row of just the
+// title and what's on its nearer side. If nothing is on its other side, those are the same.
+pub data Bar { parent: Int, row: Int, pair: Int, title: Int }
+
+// The bars whose titles are centered on this axis.
+pub fn find_bars(branches: [Branch], axis: Axis) -> List<Bar> {
+  if axis is :vertical { return [] }
+
+  var bars = List<Bar>()
+  for parent, branch in branches {
+    if branch.kind is not :box(_) { continue }
+    row = child_with_title(branches, parent) else continue
+    inner = child_with_title(branches, row) else panic("a row's title is in one of its children")
+    pair = if branches[inner].kind is :row { inner } else { row }
+    title = child_with_title(branches, pair) else panic("a row's title is in one of its children")
+    bars.push(Bar { parent, row, pair, title })
+  }
+
+  bars
+}
+
+fn child_with_title(branches: [Branch], id: Int) -> Int? {
+  branches[id].children.first_where(child => branches[child].has_title)
 }
 
 // Makes the usual cut, unless it would go through only some of a list's gaps. Then it chooses again

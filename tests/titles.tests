@@ -71,3 +71,57 @@ test "a title stays centered whatever is beside it, until a gap is down to a ten
 
 // How much more room a box has on its right than on its left.
 fn off_center(box: Rect, parent: Rect) -> Int { parent.width - box.width - 2 * (box.x - parent.x) }
+
+// Whether a bar 400 wide has a title among these boxes. Each is a left edge and a width.
+fn has_title(spans: [(Int, Int)], tolerance: Int = 2) -> Bool {
+  boxes = spans.map(((x, width)) => Rect(x, 16, width, 24)) + [Rect(0, 0, 400, 56)]
+  infer(boxes, page, tolerance).nodes.any(node => node.horizontal.title is not none)
+}
+
+test "a title is centered by the usual threshold" {
+  expect has_title([(152, 100), (16, 24)]) and not has_title([(152, 101), (16, 24)])
+  expect has_title([(150, 101), (16, 24)], 0) and not has_title([(151, 100), (16, 24)], 0)
+}
+
+test "each gap next to a title is at least a tenth of its parent" {
+  expect has_title([(150, 100), (16, 94)]) and not has_title([(150, 100), (16, 95)])
+  expect has_title([(150, 100), (16, 24), (290, 50)])
+  expect not has_title([(150, 100), (16, 24), (each(289, 240), 50)])
+}
+
+test "a box with alike gaps, or in a list, isn't a title" {
+  bar: List<Rect> = [Rect(0, 0, 400, 56), Rect(150, 4, 100, 48), Rect(50, 16, 40, 24)]
+  (x, rows) = each((314, 0), (315, 1))
+  layout = infer(bar + [Rect(x, 16, 40, 24)], page, 2)
+  expect layout.nodes.count(node => node.horizontal.title is not none) == rows
+
+  expect not has_title([(180, 40), (20, 20), (100, 20)])
+  expect not has_title([(180, 40), (280, 20), (360, 20)])
+  expect has_title([(180, 40), (10, 20), (100, 20)])
+}
+
+test "a list that runs past a centered box keeps its equal gaps" {
+  list: List<Rect> = [Rect(0, 60, 10, 24), Rect(120, 60, 20, 24), Rect(250, 60, 30, 24)]
+  drawn = list + [Rect(0, 0, 400, 100), Rect(190, 10, 20, 24)]
+  check_rules(drawn, page, 2)
+  [a, b, c, ..] = infer(drawn, page, 2).refit(800, 300) else panic("each box is refitted")
+  expect b.x - a.x - a.width == c.x - b.x - b.width
+}
+
+test "in a tight bar a title leaves the center, and nothing shrinks until both gaps have" {
+  boxes = [Rect(0, 0, 800, 56), Rect(16, 16, 24, 24), Rect(340, 16, 120, 24), Rect(700, 16, 84, 24)]
+  layout = infer(boxes, Rect(0, 0, 800, 600), 2)
+  (width, spans) = each(
+    (368, [(16, 24), (124, 120), (268, 84)]),
+    (340, [(16, 24), (96, 120), (240, 84)]),
+    (314, [(16, 24), (70, 120), (214, 84)]),
+    (251, [(16, 18), (64, 87), (175, 60)]),
+  )
+
+  expect layout.refit(width, 600)[1..].map(rect => (rect.x, rect.width)) == spans
+}
+
+test "a title is centered when it's tidied" {
+  boxes = [Rect(0, 0, 400, 56), Rect(16, 16, 24, 24), Rect(each(148, 151), 16, 100, 24)]
+  expect infer(boxes, page, 2).tidied()[2] == Rect(150, 16, 100, 24)
+}

@@ -17,7 +17,13 @@ spec fn only_seats(was: [Placement], now: [Placement], members: [Int]) -> Bool {
 }
 
 spec fn is_reseated(was: Placement, now: Placement) -> Bool {
-  now == Placement { ..was, anchor: now.anchor, before: now.before, after: now.after }
+  now == Placement {
+    ..was,
+    anchor: now.anchor,
+    before: now.before,
+    after: now.after,
+    title: now.title,
+  }
 }
 
 // Whether all that has changed is this branch, and how its children sit in it.
@@ -193,11 +199,13 @@ proof fn can_give(was: [Track], now: [Track], gaps: [Int]) {
   claim 0 <= give_of(now) * gaps.size <= gaps.sum()
 }
 
-// Whether a node is as it was, or has been called fixed in a way that changes nothing.
+// Whether a node is as it was, or has been given another anchor that does the same.
 spec fn is_fixed_from(was: Placement, now: Placement, tracks: [Track], id: Int) -> Bool {
   now == was
-    or (now == Placement { ..was, anchor: :fixed }
-      and (was.anchor is :stretch or was.before == was.after == 0)
+    or (now == Placement { ..was, anchor: now.anchor }
+      and now.anchor is not :stretch
+      and is_fixed(now)
+      and (was.anchor is :stretch or is_fixed(was))
       and any track in tracks { not track.grows and track.members.has(id) })
 }
 

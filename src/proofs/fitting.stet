@@ -51,13 +51,13 @@ spec fn is_seated(node: Placement, track: Track, laid: Span, span: Span) -> Bool
   is_parked = not has_enough and track.room == track.span
   (growth != 0 or is_shifted(span, node.span, laid.start - track.span.start))
     and length_of(span) >= node.min_size
-    and (node.anchor is :stretch or length_of(span) <= length_of(node.span))
+    and (may_grow(node) or length_of(span) <= length_of(node.span))
     and (is_parked or node.before < 0 or span.start >= start)
     and (is_parked or node.after < 0 or span.end <= end)
     and (not has_enough
       or node.anchor is :center
       or (span.start >= start + min(node.before, 0) and span.end <= end - min(node.after, 0)))
-    and (not follows_start(node) or span.start == start)
+    and (not follows_start(node, growth > 0) or span.start == start)
     and (not follows_end(node, growth > 0) or span.end == end)
 }
 
