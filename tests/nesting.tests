@@ -48,3 +48,12 @@ test "in a pile of similar boxes, none is left beside one that contains it" (see
     expect siblings.all(a => siblings.all(b => a == b or not drawn[a].contains(drawn[b])))
   }
 }
+
+test "a row that pokes out of its panel is nested, with the divider on its edge" {
+  layout = infer([Rect(20, 20, 360, 100), Rect(20, 70, 360, 51), Rect(30, 120, 340, 1)], page, 2)
+  expect layout.nodes.map(node => node.kind) == [:frame, :box(0), :box(1), :box(2)]
+
+  rects = layout.refit(800, 300)
+  expect rects.map(rect => (rect.x, rect.width)) == [(20, 760), (20, 760), (30, 740)]
+  expect rects[2].height == 1
+}
