@@ -1,7 +1,7 @@
 import random
 import sketchlayout { Rect, infer }
 
-import ./rules { members_of }
+import ./rules { boxes_under, check_rules, members_of }
 import ./samples { jittered, page }
 
 test "a picture that pokes out of its card is brought in, though that made it the larger" {
@@ -56,4 +56,55 @@ test "a row that pokes out of its panel is nested, with the divider on its edge"
   rects = layout.refit(800, 300)
   expect rects.map(rect => (rect.x, rect.width)) == [(20, 760), (20, 760), (30, 740)]
   expect rects[2].height == 1
+}
+
+// Turns a rectangle about the origin, by quarters.
+fn turned(rect: Rect, quarters: Int) -> Rect {
+  if quarters == 0 { return rect }
+  turned(Rect(-rect.y - rect.height, rect.x, rect.height, rect.width), quarters - 1)
+}
+
+// A divider along the bottom of a row, and perhaps a label, two cells or a second box around it.
+fn row_contents(edit rng: random.Rng, row: Rect, tolerance: Int) -> List<Rect> {
+  (thickness, bottom) = (rng.below(tolerance + 1), row.y + row.height)
+  divider = Rect(30, bottom - thickness, 340, thickness)
+  match rng.below(4) {
+    0 => [divider]
+    1 => [divider, Rect(40, row.y + 10, 100, 20)]
+    2 => [divider] + [30, 210].map(x => Rect(x, row.y, 160, row.height - thickness))
+    else => [divider, Rect(25, bottom - 30, 350, 30)]
+  }
+}
+
+test "a row that pokes out within the tolerance is nested, whatever it holds" (seed: u64) {
+  var rng = random.new(seed)
+  tolerance = 1 + rng.below(4)
+  row = Rect(20, 70, 360, 50 + rng.below(tolerance + 1))
+  panel = [Rect(20, 20, 360, 100), row] + row_contents(edit rng, row, tolerance)
+
+  // The panel may have room below it, or be against the frame's edge or the next panel.
+  next: List<Rect> = [Rect(0, 120 - rng.below(tolerance + 1), 400, 150)]
+  (others, height) = each((next[..0], 300), (next[..0], 120), (next[..], 300))
+  quarters = rng.below(4)
+  drawn = (panel + others).map(box => turned(box, quarters))
+  frame = turned(Rect(0, 0, 400, height), quarters)
+
+  layout = infer(drawn, frame, tolerance)
+  expect boxes_under(layout, layout.node_of_box[0]).size == panel.size
+  expect layout.nodes.count(node => node.kind is :rigid) == 0
+  check_rules(drawn, frame, tolerance)
+}
+
+test "the rules hold for thin boxes that are packed around a panel's edge" (seed: u64) {
+  var rng = random.new(seed)
+  for quarters in 0..4 {
+    var drawn =
+      List.filled_by(3, at => Rect(5 * at, 5 * at, 60 - 10 * at, 39 - 5 * at + rng.below(4)))
+    for _ in 0..rng.below(7) {
+      drawn.push(Rect(rng.below(60), 36 + rng.below(8), rng.below(20), rng.below(4)))
+    }
+
+    frame = Rect(0, each(0, 38 + rng.below(5)), 80, 38 + rng.below(10))
+    check_rules(drawn.map(box => turned(box, quarters)), turned(frame, quarters), rng.below(4))
+  }
 }
