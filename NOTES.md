@@ -7,11 +7,7 @@ Boxes are x, y, width and height, and the tolerance is 2.
    across an axis of 200 by 1 are nested in it, and tidied to 1 by 1. A table's hairlines are pulled
    apart at its border, so rules at y 20, 60, 100 and 140 end up at 20, 61, 101 and 142. The
    alternative is that boxes which cross right through each other are always a rigid group.
-2. **May a hairline be moved so that the box it's in can be nested?** Today it isn't. A row
-   (20, 70, 360, 51) pokes 1 out of its panel (20, 20, 360, 100), and is brought in. But if it has a
-   divider (30, 120, 340, 1), the row and the panel are a rigid group, and never resize. The
-   alternative is to bring the divider in too, which means reworking the proofs of nesting.
-3. **May a box grow when the frame shrinks?** Today it may, to take the units that equal gaps can't
+2. **May a box grow when the frame shrinks?** Today it may, to take the units that equal gaps can't
    share. Beside a label, 48 of a ruler's 50 ticks go from 1 to 2 wide when the frame loses 1. The
    alternative is to leave those units at an end of the group that has no gap next to it.
 
@@ -40,8 +36,9 @@ Nesting and cutting:
   brought in.
 - Boxes are compared by their width plus their height. Of two that could each go in the other, the
   smaller is inside, or else the later.
-- Nesting and cutting never take off a box's middle, or the middle of any box inside it. So a thin
-  box at an edge can make a rigid group of boxes that overlap by less than the tolerance.
+- A box is only nested in one that its middle is in, so a hairline just outside a box stays outside.
+- A cut never takes off a box's middle, or the middle of any box inside it. So a thin box at an edge
+  can make a rigid group of neighbors that overlap by less than the tolerance.
 - A box with no width or height is a line, and stays one. One that's no thicker than the tolerance
   keeps its thickness when it's tidied, if it can.
 - A box may lie partly or wholly outside the frame. One that was inside isn't tidied out of it.

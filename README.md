@@ -84,6 +84,15 @@ other ends or they cross, are each judged by themselves.
 The limit is that boxes which aren't a list can still be split in this way, such as chat bubbles of
 different widths, posts with uneven gaps, or posts that are each several loose boxes.
 
+## Thin boxes
+**A box that pokes out of its parent within the tolerance is nested, whatever it holds,** so long as
+nothing in it pokes out beyond the tolerance. If it has a divider on that edge, tidying moves the
+divider or the parent's edge.
+
+The limit is a parent with no room to grow, because the frame's edge or another box is level with
+its own. The divider then has to move in. If that would run it into another thin box, or take it out
+of the frame, the box and its parent stay a rigid group.
+
 ## Titles
 A box is a title if it's centered across the box that it's nested in, to within twice the tolerance,
 and has siblings, all wholly to its left or right. Each gap next to it must be at least a tenth of

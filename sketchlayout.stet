@@ -147,15 +147,15 @@ pub fn infer(boxes: [Rect], frame: Rect, tolerance: Int) -> Layout fails Invalid
 // again with those boxes set apart.
 fn tree_of(boxes: [Rect], frame: Rect, tolerance: Int) -> (Sketch, List<Branch>) {
   proved require tolerance >= 0, every box in boxes { box.width >= 0 and box.height >= 0 }
-  claim result.0.drawn == boxes and result.0.tolerance == tolerance
+  claim result.0.drawn == boxes and result.0.tolerance == tolerance and result.0.frame == frame
   claim is_built_from(result.1, result.0)
 
-  whole = nesting.nest(boxes, tolerance)
+  whole = nesting.nest(boxes, tolerance, frame)
   branches = tree.build(whole)
   parked = parking.find(whole, branches, frame)
   if parked.is_empty() { return (whole, branches) }
 
-  zoned = nesting.nest(boxes, tolerance, parked)
+  zoned = nesting.nest(boxes, tolerance, frame, parked)
   (zoned, tree.build(zoned))
 }
 

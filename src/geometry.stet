@@ -50,6 +50,15 @@ pub fn Rect.contains(self, inner: Rect) -> Bool {
     and @along(:vertical).contains(inner.along(:vertical))
 }
 
+internal fn Rect.widened(self, margin: Int) -> Rect {
+  Rect(@x - margin, @y - margin, @width + 2 * margin, @height + 2 * margin)
+}
+
+// Whether one of the two ends no later than the other starts.
+internal fn Rect.is_clear_of(self, other: Rect, axis: Axis) -> Bool {
+  @along(axis).end <= other.along(axis).start or other.along(axis).end <= @along(axis).start
+}
+
 // The smallest rectangle that contains both.
 pub fn Rect.hull(self, other: Rect) -> Rect {
   Rect.of_spans(

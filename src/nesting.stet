@@ -1,4 +1,5 @@
 // Finds which box is inside which.
+import ./cores { Limits, are_cores, core_of, is_core, is_pressed, pressed_into }
 import ./geometry { Axis, Rect, Span, end_of, is_inside, start_of }
 
 // A box is on the page, unless it's parked on one side of the frame. The boxes in one zone have no
@@ -11,10 +12,10 @@ pub type Sketch {
   pub readonly drawn: List<Rect>,
   pub readonly tolerance: Int,
   pub readonly zones: List<Zone>,
-  // A box's core is what's left when as much as possible is shaved off it: up to the tolerance on
-  // each side, but never its middle, nor the core of anything inside it. Nesting and cutting only
-  // look at cores. So however sloppy the sketch, there's a way to make the tree true within the
-  // tolerance, which is to shrink every box to its core.
+  pub readonly frame: ProofOnly<Rect?>,
+  // Each box's core is inside its parent's, and no cut goes through one. So however sloppy the
+  // sketch, there's a way to make the tree true within the tolerance, which is to shrink every box
+  // to its core.
   pub readonly cores: List<Rect>,
   // The boxes that are directly inside each box.
   pub readonly contents: List<List<Int>>,
@@ -32,25 +33,13 @@ pub type Sketch {
     0 <= @ranks[box] < @drawn.size
       and (parent == -1 or (0 <= parent < @ranks.size and @ranks[box] < @ranks[parent]))
   }
-  claim are_cores(@cores, @drawn, @tolerance) and nest_in(@cores, @parents)
+  claim are_cores(@cores, @drawn, Limits { tolerance: @tolerance, frame: @frame })
+    and nest_in(@cores, @parents)
 
 pub spec fn lists_each_once(contents: [List<Int>], parents: [Int]) -> Bool {
   every parent, boxes in contents {
     every box: Int { boxes.count_of(box) == Int(parents.get(box) == parent) }
   }
-}
-
-pub spec fn is_core(core: Rect, drawn: Rect, tolerance: Int) -> Bool {
-  core.width.sign() == drawn.width.sign() >= 0
-    and core.height.sign() == drawn.height.sign() >= 0
-    and 0 <= core.x - drawn.x <= tolerance
-    and 0 <= core.y - drawn.y <= tolerance
-    and 0 <= end_of(drawn, :horizontal) - end_of(core, :horizontal) <= tolerance
-    and 0 <= end_of(drawn, :vertical) - end_of(core, :vertical) <= tolerance
-}
-
-pub spec fn are_cores(cores: [Rect], drawn: [Rect], tolerance: Int) -> Bool {
-  cores.size == drawn.size and every box, core in cores { is_core(core, drawn[box], tolerance) }
 }
 
 // Whether each core is inside its parent's.
@@ -67,22 +56,38 @@ pub spec fn Sketch.is_before(self, first: Int, second: Int, axis: Axis) -> Bool 
     and end_of(a, axis) <= start_of(b, axis)
 }
 
-// Gives each box a turn, from the inside out, to take in the earlier boxes whose cores it contains.
-pub fn nest(drawn: [Rect], tolerance: Int, parked: Map<Int, Zone> = Map()) -> Sketch {
+pub spec fn Sketch.has_frame(self, span: Span, axis: Axis) -> Bool {
+  @frame is some(frame) and span.start == start_of(frame, axis) and span.end == end_of(frame, axis)
+}
+
+// Gives each box a turn, from the inside out, to take in the earlier boxes that can go in it.
+pub fn nest(
+  drawn: [Rect],
+  tolerance: Int,
+  frame: Rect? = none,
+  parked: Map<Int, Zone> = Map(),
+) -> Sketch {
   proved require tolerance >= 0, every rect in drawn { rect.width >= 0 and rect.height >= 0 }
-  claim result.drawn == drawn and result.tolerance == tolerance
+  claim result.drawn == drawn and result.tolerance == tolerance and result.frame == frame
 
   all = List.filled_by(drawn.size, box => box)
   zones = all.map(box => parked.get(box) else Zone.page)
   index = Index {
     by_left: all.sorted_by(box => drawn[box].x),
     by_top: all.sorted_by(box => drawn[box].y),
+    by_right: all.sorted_by(box => drawn[box].x + drawn[box].width),
+    by_bottom: all.sorted_by(box => drawn[box].y + drawn[box].height),
   }
 
-  var cores = drawn.map(rect => core_of(rect, tolerance))
+  limits = Limits { tolerance, frame }
+  shaved = drawn.map(rect => core_of(rect, tolerance))
+  var cores = copy shaved
+
+  // What each box covers as it was drawn, with all that's nested in it.
+  var reaches = copy drawn
   var contents = List.filled(drawn.size, List<Int>())
   var needs_parent = List.filled(drawn.size, false)
-  turns = turns_of(drawn, cores, zones, index, tolerance)
+  turns = turns_of(drawn, shaved, zones, index, tolerance)
   in_turn = all.sorted_by(box => turns[box])
   spec ranks = all.map(box => in_turn.find(box) else 0)
   prove every box, rank in ranks { 0 <= rank < drawn.size and in_turn[rank] == box }
@@ -91,19 +96,47 @@ pub fn nest(drawn: [Rect], tolerance: Int, parked: Map<Int, Zone> = Map()) -> Sk
   for rank, parent in in_turn {
     invariant is_nested_up_to(rank, ranks, parents, needs_parent),
       lists_each_once(contents, parents)
-    invariant are_cores(cores, drawn, tolerance), nest_in(cores, parents)
+    invariant are_cores(cores, drawn, limits), nest_in(cores, parents)
+    invariant every later in 0..drawn.size {
+      ranks[later] < rank or is_inside(shaved[later], cores[later])
+    }
 
-    for box in index.candidates(drawn[parent], drawn, tolerance) {
+    outer = drawn[parent]
+    for box in index.candidates(outer, drawn, tolerance) {
       invariant is_nested_up_to(rank, ranks, parents, needs_parent),
         lists_each_once(contents, parents)
-      invariant are_cores(cores, drawn, tolerance), nest_in(cores, parents)
-
-      if needs_parent[box] and zones[box] == zones[parent] and drawn[parent].contains(cores[box]) {
-        needs_parent[box] = false
-        contents[parent].push(box)
-        spec parents = parents.with_item_at(box, parent)
-        cores[parent] = cores[parent].hull(cores[box])
+      invariant are_cores(cores, drawn, limits), nest_in(cores, parents)
+      invariant every later in 0..drawn.size {
+        ranks[later] < rank or is_inside(shaved[later], cores[later])
       }
+
+      if not needs_parent[box] or zones[box] != zones[parent] { continue }
+      if not outer.contains(shaved[box]) { continue }
+
+      // Something in the box is outside the parent. If that's just a thin box, either the parent's
+      // edge goes out to it, or it's brought in.
+      if not outer.contains(cores[box]) {
+        if not outer.widened(tolerance).contains(reaches[box]) { continue }
+
+        can_go_out = limits.allow(cores[parent].hull(cores[box]), outer)
+          and not index.any_in_the_way(outer, cores[box], drawn, tolerance, other => {
+            is_loose = needs_parent[other] or turns[other] > turns[parent]
+            is_loose and other != box and zones[other] == zones[box]
+          })
+
+        if not can_go_out
+            and not bring_in(box, outer, drawn, contents, limits, proof_only(parents), edit cores) {
+          continue
+        }
+      }
+
+      prove is_core(cores[parent], outer, limits) and is_inside(shaved[parent], cores[parent])
+      prove is_core(cores[parent].hull(cores[box]), outer, limits)
+      needs_parent[box] = false
+      contents[parent].push(box)
+      spec parents = parents.with_item_at(box, parent)
+      cores[parent] = cores[parent].hull(cores[box])
+      reaches[parent] = reaches[parent].hull(reaches[box])
     }
 
     needs_parent[parent] = true
@@ -115,12 +148,81 @@ pub fn nest(drawn: [Rect], tolerance: Int, parked: Map<Int, Zone> = Map()) -> Sk
     drawn,
     tolerance,
     zones,
+    frame: proof_only(frame),
     cores,
     contents,
     outermost,
     parents: proof_only(parents),
     ranks: proof_only(ranks),
   }
+}
+
+// Presses the cores of a box and all that's in it into the bounds. It returns false, and changes
+// nothing, if one can't go that far, or would close a band that was drawn between two siblings.
+fn bring_in(
+  box: Int,
+  bounds: Rect,
+  drawn: [Rect],
+  contents: [List<Int>],
+  limits: Limits,
+  parents: ProofOnly<List<Int>>,
+  edit cores: List<Rect>,
+) -> Bool {
+  proved require are_cores(cores, drawn, limits), nest_in(cores, parents)
+  proved require lists_each_once(contents, parents),
+    contents.size == parents.size,
+    parents.get(box) == -1
+  proved require bounds.width >= 0, bounds.height >= 0
+  claim are_cores(cores, drawn, limits) and nest_in(cores, parents)
+  claim if result { is_inside(cores[box], bounds) }
+  claim every other, core in cores {
+    other == box or parents[other] != -1 or core == (old cores)[other]
+  }
+
+  family = with_contents([box], contents)
+  pressed = Map.of(family, each => (each, pressed_into(bounds, cores[each])))
+  if not family.all(each => limits.allow(pressed[each], drawn[each])) { return false }
+  if family.any(each => closes_a_band(contents[each], drawn, cores, pressed)) { return false }
+
+  prove every inner, outer in parents {
+    if 0 <= outer < parents.size { family.has(inner) == family.has(outer) }
+  }
+
+  prove every each in family {
+    pressed.get(each) is some(core) and is_pressed(core, bounds, cores[each])
+  }
+
+  for done, each in family {
+    invariant cores.size == drawn.size and every other, core in cores {
+      if family[..done].has(other) {
+        pressed.get(other) == core
+      } else {
+        core == (old cores)[other]
+      }
+    }
+
+    cores[each] = pressed[each]
+  }
+
+  prove every other, core in cores {
+    if family.has(other) {
+      is_pressed(core, bounds, (old cores)[other]) and is_core(core, drawn[other], limits)
+    } else {
+      core == (old cores)[other]
+    }
+  }
+
+  true
+}
+
+// Whether some siblings that were drawn clear of each other no longer are, once they're pressed.
+fn closes_a_band(siblings: [Int], drawn: [Rect], cores: [Rect], pressed: Map<Int, Rect>) -> Bool {
+  siblings.filter(box => not cores[box].contains(pressed[box])).any(moved => {
+    siblings.any(other => Axis.all.any(axis => {
+      drawn[moved].is_clear_of(drawn[other], axis)
+        and not pressed[moved].is_clear_of(pressed[other], axis)
+    }))
+  })
 }
 
 // Whether each of the first boxes is in a later one or still needs a parent.
@@ -181,8 +283,38 @@ fn belongs_in(inner: Int, outer: Int, drawn: [Rect], cores: [Rect]) -> Bool {
     and (drawn[outer].contains(drawn[inner]) or not drawn[inner].contains(cores[outer]))
 }
 
-// All the boxes, in the order of their left edges and of their top edges.
-data Index { by_left: List<Int>, by_top: List<Int> }
+// All the boxes, in the order of their edges on each side.
+data Index { by_left: List<Int>, by_top: List<Int>, by_right: List<Int>, by_bottom: List<Int> }
+
+// Whether a box that counts could lose its cut from `outer`, if that went out as far as `core`. A
+// cut runs right through a group, so it doesn't matter where the box is on the other axis.
+fn Index.any_in_the_way(
+  self,
+  outer: Rect,
+  core: Rect,
+  drawn: [Rect],
+  tolerance: Int,
+  counts: fn(Int) -> Bool,
+) -> Bool {
+  Axis.all.any(axis => {
+    (was, now) = (outer.along(axis), core.along(axis))
+    by_start = if axis is :horizontal { @by_left[..] } else { @by_top[..] }
+    by_end = if axis is :horizontal { @by_right[..] } else { @by_bottom[..] }
+    before = between(
+      by_end,
+      now.start - tolerance + 1,
+      was.start + tolerance,
+      box => drawn[box].along(axis).end,
+    )
+    after = between(
+      by_start,
+      was.end - tolerance,
+      now.end + tolerance - 1,
+      box => drawn[box].along(axis).start,
+    )
+    (now.start < was.start and before.any(counts)) or (now.end > was.end and after.any(counts))
+  })
+}
 
 // Either list has every box that could be inside `outer`, so the shorter will do.
 fn Index.candidates(self, outer: Rect, drawn: [Rect], tolerance: Int) -> [Int] {
@@ -194,21 +326,13 @@ fn Index.candidates(self, outer: Rect, drawn: [Rect], tolerance: Int) -> [Int] {
 // The part of `sorted` whose boxes start inside `outer` on this axis, or sloppily just before it.
 fn starting_in(outer: Rect, sorted: [Int], axis: Axis, drawn: [Rect], tolerance: Int) -> [Int] {
   span = outer.along(axis)
-  first = sorted.partition_point(box => drawn[box].along(axis).start < span.start - tolerance)
-  end = sorted.partition_point(box => drawn[box].along(axis).start <= span.end)
-  sorted[first..end]
+  between(sorted, span.start - tolerance, span.end, box => drawn[box].along(axis).start)
 }
 
-fn core_of(rect: Rect, tolerance: Int) -> Rect {
-  Rect.of_spans(
-    shaved(rect.along(:horizontal), tolerance),
-    shaved(rect.along(:vertical), tolerance),
-  )
-}
-
-fn shaved(span: Span, tolerance: Int) -> Span {
-  depth = min(tolerance, max(span.size() - 1, 0) / 2)
-  Span { start: span.start + depth, end: span.end - depth }
+// The part of `sorted` whose edges are from `low` to `high`.
+fn between(sorted: [Int], low: Int, high: Int, edge_of: fn(Int) -> Int) -> [Int] {
+  rest = sorted[sorted.partition_point(box => edge_of(box) < low)..]
+  rest[..rest.partition_point(box => edge_of(box) <= high)]
 }
 
 // The outermost boxes of one zone, which are siblings.
@@ -217,23 +341,28 @@ pub fn Sketch.outermost_in(self, zone: Zone) -> List<Int> {
 }
 
 // Some boxes, and all that's nested in them.
-pub fn Sketch.with_contents(self, boxes: [Int]) -> List<Int> {
-  claim terminates
+pub fn with_contents(boxes: [Int], contents: [List<Int>]) -> List<Int> {
+  claim is_family(result, [], boxes, contents)
 
   var found = List<Int>(), level = copy boxes
-  spec var ceiling = @drawn.size
-  while not level.is_empty() {
-    decreases ceiling
-    invariant every box in level {
-      if @ranks.get(box) is some(rank) { rank < ceiling }
-    }
+  for _ in 0..=contents.size {
+    invariant is_family(found, level, boxes, contents)
 
+    if level.is_empty() { return found }
     found.extend(level)
-    level = level.flat_map(box => @contents[box])
-    spec ceiling -= 1
+    level = level.flat_map(box => contents[box])
   }
 
-  found
+  panic("no box is inside itself")
+}
+
+// Whether `found` and `next` have just these boxes and the contents of those that are found.
+spec fn is_family(found: [Int], next: [Int], boxes: [Int], contents: [List<Int>]) -> Bool {
+  every box: Int {
+    (found.has(box) or next.has(box))
+      == (boxes.has(box)
+        or any outer in found { contents.get(outer) is some(inside) and inside.has(box) })
+  }
 }
 
 // What some boxes cover on an axis, as they were drawn.

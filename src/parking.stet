@@ -15,7 +15,7 @@ pub fn find(sketch: Sketch, branches: [Branch], frame: Rect) -> Map<Int, Zone> {
   for edge in [Edge { x: sides.start, beyond: :left }, Edge { x: sides.end, beyond: :right }] {
     past = sketch.outermost.filter(box => edge.is_passed_by(sketch.drawn[box]))
     if past.is_empty() or not edge.is_clear(sketch, branches) { continue }
-    for box in sketch.with_contents(past) { parked[box] = edge.beyond }
+    for box in nesting.with_contents(past, sketch.contents) { parked[box] = edge.beyond }
   }
 
   parked

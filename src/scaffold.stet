@@ -69,7 +69,9 @@ pub fn Part.gaps(self) -> List<Measure> {
 }
 
 pub fn Scaffold.new(sketch: Sketch, branches: [Branch], frame: Span, axis: Axis) -> Scaffold {
-  proved require is_cut_from(branches, sketch), frame.start <= frame.end
+  proved require is_cut_from(branches, sketch),
+    sketch.has_frame(frame, axis),
+    frame.start <= frame.end
 
   // Whatever tidying does, the tree is true, and each box is where it may be.
   claim every spans: List<Span> {
@@ -142,7 +144,9 @@ fn add_parts(
   axis: Axis,
 ) -> List<Part> {
   proved require draft.is_sound(), draft.can_shrink()
-  proved require is_cut_from(branches, sketch), frame.start <= frame.end
+  proved require is_cut_from(branches, sketch),
+    sketch.has_frame(frame, axis),
+    frame.start <= frame.end
   claim draft.is_sound() and result.size == branches.size
   claim every id, branch in branches {
     draft.has_part(sketch, branch, frame, axis, result[id], result)
@@ -327,6 +331,7 @@ fn add_ends(
 
 fn add_box(edit draft: Draft, sketch: Sketch, box: Int, frame: Span, axis: Axis) -> Ends {
   proved require draft.is_sound(), draft.can_shrink(), 0 <= box < sketch.drawn.size
+  proved require sketch.has_frame(frame, axis)
   claim draft.is_sound() and draft.can_shrink() and draft.extends(old draft)
   claim draft.knows(result, sketch.tolerance)
     and draft.is_firm(result.start)

@@ -1,5 +1,5 @@
 import random
-import sketchlayout { Rect, infer }
+import sketchlayout { Kind, Rect, infer }
 
 import ./rules { boxes_under, check_rules, members_of }
 import ./samples { jittered, page }
@@ -107,4 +107,11 @@ test "the rules hold for thin boxes that are packed around a panel's edge" (seed
     frame = Rect(0, each(0, 38 + rng.below(5)), 80, 38 + rng.below(10))
     check_rules(drawn.map(box => turned(box, quarters)), turned(frame, quarters), rng.below(4))
   }
+}
+
+test "a double divider is nested unless the panel is against the frame's edge" {
+  dividers = [119, 120].map(y => Rect(30, y, 340, 1))
+  (height, kind) = each((300, Kind.box(0)), (120, Kind.rigid))
+  drawn = [Rect(20, 20, 360, 100), Rect(20, 70, 360, 51)] + dividers
+  expect infer(drawn, Rect { ..page, height }, 2).nodes[1].kind == kind
 }

@@ -168,6 +168,7 @@ spec fn Draft.is_ready_for(
   @is_sound()
     and @can_shrink()
     and is_cut_from(branches, sketch)
+    and sketch.has_frame(frame, axis)
     and 0 <= id < branches.size == parts.size
     and every done in id + 1..branches.size {
       @has_part(sketch, branches[done], frame, axis, parts[done], parts)
@@ -234,8 +235,8 @@ spec fn Draft.knows(self, ends: Ends, tolerance: Int) -> Bool {
     and 0 <= ends.end < @solver.ranges.size
     and @solver.ranges[ends.start].end <= ends.drawn.start + tolerance
     and @solver.ranges[ends.end].start >= ends.drawn.end - tolerance
-    and 0 <= @core(ends.start) - ends.drawn.start <= tolerance
-    and 0 <= ends.drawn.end - @core(ends.end) <= tolerance
+    and (@core(ends.start) - ends.drawn.start).abs() <= tolerance
+    and (@core(ends.end) - ends.drawn.end).abs() <= tolerance
     and every way: Arrangement {
       if @solver.allows(way) { way.at(ends.start) <= way.at(ends.end) }
     }
