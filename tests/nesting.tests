@@ -115,3 +115,11 @@ test "a double divider is nested unless the panel is against the frame's edge" {
   drawn = [Rect(20, 20, 360, 100), Rect(20, 70, 360, 51)] + dividers
   expect infer(drawn, Rect { ..page, height }, 2).nodes[1].kind == kind
 }
+
+test "ticks aren't flattened into their axis" {
+  drawn = [Rect(20, 40, 200, 1)] + [40, 80, 120, 160, 200].map(x => Rect(x, 38, 1, 5))
+  layout = infer(drawn, Rect(0, 0, 240, 200), 2)
+  expect layout.nodes[1].kind == :rigid and layout.nodes[1].children.size == 6
+  expect layout.tidied() == drawn
+  expect layout.refit(480, 200) == drawn.map(box => Rect { ..box, x: box.x + 120 })
+}
