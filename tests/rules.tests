@@ -104,6 +104,20 @@ fn check_rigid_groups(layout: Layout, drawn: [Rect], tolerance: Int) {
   }
 }
 
+// No box is nested, at any depth, in one that it crosses and is twice as long as.
+fn check_crossings(layout: Layout, drawn: [Rect]) {
+  for parent, id in layout.node_of_box {
+    for box in boxes_under(layout, id) {
+      for is_vertical in [false, true] {
+        (inner, outer) = (span(drawn[box], is_vertical), span(drawn[parent], is_vertical))
+        if inner.0 < outer.0 and outer.1 < inner.1 {
+          expect inner.1 - inner.0 < 2 * (outer.1 - outer.0)
+        }
+      }
+    }
+  }
+}
+
 fn are_alike(values: [Int], tolerance: Int) -> Bool {
   values.all(a => values.all(b => a - b <= 2 * tolerance))
 }
@@ -212,6 +226,7 @@ pub fn check_rules(drawn: [Rect], frame: Rect, tolerance: Int) {
   }
 
   check_rigid_groups(layout, drawn, tolerance)
+  check_crossings(layout, drawn)
   check_lists(layout, drawn, tolerance)
   check_arrangement(layout, drawn, tidied)
   expect layout.refit(frame.width, frame.height) == tidied
@@ -281,6 +296,13 @@ type Jumble = List<(Small, Small, Small, Small)> where it.size <= 12
 test "the rules hold for a jumble of small boxes" (jumble: Jumble, tolerance: Small) {
   drawn = jumble.map(((x, y, width, height)) => Rect(2 * x - 4, 2 * y - 4, width, height))
   check_rules(drawn, Rect(0, 0, 50, 50), tolerance / 4)
+}
+
+test "the rules hold for thin boxes that lie across one another" (seed: u64) {
+  var rng = random.new(seed)
+  drawn = List.filled_by(5, at => Rect(10 * at, rng.below(4), 100 - 20 * at, 1 + rng.below(6)))
+  turned = drawn.map(box => Rect(box.y, box.x, box.height, box.width))
+  check_rules(each(drawn, turned), Rect(0, 0, 100, 100), 1 + rng.below(3))
 }
 
 // Fills an area with boxes, nested boxes, grids and overlapping pairs.
