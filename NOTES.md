@@ -3,11 +3,7 @@
 ## Open questions about the spec
 Boxes are x, y, width and height, and the tolerance is 2.
 
-1. **Is a thin box that crosses another sloppy?** Today it is, within the tolerance. Ticks of 1 by 5
-   across an axis of 200 by 1 are nested in it, and tidied to 1 by 1. A table's hairlines are pulled
-   apart at its border, so rules at y 20, 60, 100 and 140 end up at 20, 61, 101 and 142. The
-   alternative is that boxes which cross right through each other are always a rigid group.
-2. **May a box grow when the frame shrinks?** Today it may, to take the units that equal gaps can't
+1. **May a box grow when the frame shrinks?** Today it may, to take the units that equal gaps can't
    share. Beside a label, 48 of a ruler's 50 ticks go from 1 to 2 wide when the frame loses 1. The
    alternative is to leave those units at an end of the group that has no gap next to it.
 
@@ -37,6 +33,7 @@ Nesting and cutting:
 - Boxes are compared by their width plus their height. Of two that could each go in the other, the
   smaller is inside, or else the later.
 - A box is only nested in one that its middle is in, so a hairline just outside a box stays outside.
+- A box isn't nested in one that something inside it runs across, as a tick does its axis.
 - A cut never takes off a box's middle, or the middle of any box inside it. So a thin box at an edge
   can make a rigid group of neighbors that overlap by less than the tolerance.
 - A box with no width or height is a line, and stays one. One that's no thicker than the tolerance

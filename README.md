@@ -93,6 +93,13 @@ The limit is a parent with no room to grow, because the frame's edge or another 
 its own. The divider then has to move in. If that would run it into another thin box, or take it out
 of the frame, the box and its parent stay a rigid group.
 
+**A box isn't nested in another if, on either axis, it sticks out on both sides and is at least twice
+as long as that box.** So ticks and their axis are a rigid group, unless a cut separates them.
+
+The limit is that a shorter tick, or one that sticks out on just one side, is still nested and
+trimmed if its middle is in the axis and the rest is within the tolerance. A tick at the very end of
+its axis is cut from it, and an axis that's in a rigid group doesn't stretch.
+
 ## Titles
 A box is a title if it's centered across the box that it's nested in, to within twice the tolerance,
 and has siblings, all wholly to its left or right. Each gap next to it must be at least a tenth of

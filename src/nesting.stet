@@ -112,6 +112,10 @@ pub fn nest(
 
       if not needs_parent[box] or zones[box] != zones[parent] { continue }
       if not outer.contains(shaved[box]) { continue }
+      if runs_across(reaches[box], outer)
+          and with_contents([box], contents).any(each => runs_across(drawn[each], outer)) {
+        continue
+      }
 
       // Something in the box is outside the parent. If that's just a thin box, either the parent's
       // edge goes out to it, or it's brought in.
@@ -279,8 +283,21 @@ fn turns_of(
 
 // Whether a box is inside another as it was drawn, or can go in one that can't go in it.
 fn belongs_in(inner: Int, outer: Int, drawn: [Rect], cores: [Rect]) -> Bool {
-  drawn[outer].contains(cores[inner])
-    and (drawn[outer].contains(drawn[inner]) or not drawn[inner].contains(cores[outer]))
+  can_go_in(inner, outer, drawn, cores)
+    and (drawn[outer].contains(drawn[inner]) or not can_go_in(outer, inner, drawn, cores))
+}
+
+fn can_go_in(inner: Int, outer: Int, drawn: [Rect], cores: [Rect]) -> Bool {
+  drawn[outer].contains(cores[inner]) and not runs_across(drawn[inner], drawn[outer])
+}
+
+// Whether a box sticks out on both sides of another and is at least twice as long, as a tick does
+// on its axis. That isn't sloppiness, even within the tolerance.
+fn runs_across(box: Rect, other: Rect) -> Bool {
+  Axis.all.any(axis => {
+    (long, short) = (box.along(axis), other.along(axis))
+    long.start < short.start and short.end < long.end and long.size() >= 2 * short.size()
+  })
 }
 
 // All the boxes, in the order of their edges on each side.

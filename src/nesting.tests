@@ -42,3 +42,13 @@ test "no box is left outside one that contains it" (
     expect sketch.outermost.all(b => a == b or not drawn[a].contains(drawn[b]))
   }
 }
+
+test "a box is kept out of one that it crosses if it's twice as long, and no less" {
+  (y, height, outermost) = each((-2, 8, 2), (-2, 7, 1), (-1, 8, 2), (0, 7, 1))
+  expect nest([Rect(0, 0, 100, 4), Rect(50, y, 1, height)], 3).outermost.size == outermost
+}
+
+test "a tick isn't nested in its axis by way of a third box" {
+  expect nest([Rect(0, 2, 100, 2), Rect(10, 1, 80, 3), Rect(50, 0, 1, 5)], 2).contents
+    == [[], [2], []]
+}
