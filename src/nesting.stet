@@ -262,8 +262,8 @@ fn turns_of(
       // contains.
       inside = index.candidates(drawn[outer], drawn, tolerance).filter(box => {
         is_new[box]
-          and zones[box] == zones[outer]
           and belongs_in(box, outer, drawn, cores)
+          and zones[box] == zones[outer]
           and not waiting.any(other => drawn[box].contains(drawn[other]))
       })
 

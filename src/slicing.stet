@@ -76,7 +76,9 @@ pub fn Slicing.new(sketch: Sketch, unsorted: [Int], axis: Axis) -> Slicing {
 pub fn Slicing.widest_gap(self) -> Int? { @cuts.map(cut => cut.gap).max() }
 
 // The cuts just before and just after the box at this position, where there are any.
-pub fn Slicing.cuts_beside(self, at: Int) -> List<Cut> { @cuts.filter(cut => cut.at - at is 0 | 1) }
+pub fn Slicing.cuts_beside(self, at: Int) -> List<Cut> {
+  @cuts[@cuts.partition_point(cut => cut.at < at)..].first_items(2).filter(cut => cut.at <= at + 1)
+}
 
 // Keeps the cuts that are about as wide as the widest, so that boxes which are closer stay
 // together.

@@ -32,6 +32,18 @@ fn table_cell(at: Int) -> Rect {
 // Each overlaps the last by 1, so some can move apart and the rest are shaved.
 fn rigid_pair(at: Int) -> List<Rect> { [Rect(49 * at, 0, 30, 30), Rect(49 * at + 20, 20, 30, 30)] }
 
+// A bar with a title and two buttons.
+fn bar(at: Int) -> List<Rect> {
+  y = 60 * at
+  [Rect(0, y, 800, 56)]
+    + [(16, 24), (340, 120), (700, 84)].map(((x, width)) => Rect(x, y + 16, width, 24))
+}
+
+// A panel whose row pokes out of it, with a divider on that edge.
+fn panel(x: Int, y: Int) -> List<Rect> {
+  [Rect(x, y, 360, 100), Rect(x, y + 50, 360, 51), Rect(x + 10, y + 100, 340, 1)]
+}
+
 fn scatter(side: Int) -> List<Rect> {
   var rng = random.new(2)
   List.filled_by(count, _ => Rect(rng.below(side), rng.below(side), rng.below(60), rng.below(60)))
@@ -142,6 +154,15 @@ fn main() {
   run(
     "each inside the last",
     List.filled_by(count, at => Rect(at, at, 2 * (count - at), 2 * (count - at))),
+    2,
+  )
+  run("a parked list", List.filled_by(count, at => Rect(-300, 30 * at, 200, 20)), 2)
+  run("bars with titles", List.filled_by(count / 4, bar).flatten(), 2)
+  run("dividers side by side", List.filled_by(count / 3, at => panel(400 * at, 0)).flatten(), 2)
+  run("dividers in a stack", List.filled_by(count / 3, at => panel(0, 100 * at)).flatten(), 2)
+  run(
+    "ticks",
+    [Rect(0, 40, 10 * count, 1)] + List.filled_by(count, at => Rect(10 * at + 5, 38, 1, 5)),
     2,
   )
   run("ever wider gaps", List.filled_by(count / 10, at => Rect(at * (at + 20), 0, 10, 10)), 0)
