@@ -3,9 +3,10 @@
 ## Open questions about the spec
 Boxes are x, y, width and height, and the tolerance is 2.
 
-1. **May a box grow when the frame shrinks?** Today it may, to take the units that equal gaps can't
-   share. Beside a label, 48 of a ruler's 50 ticks go from 1 to 2 wide when the frame loses 1. The
-   alternative is to leave those units at an end of the group that has no gap next to it.
+1. **Is a box over a gap in a list a title?** Today it isn't, since rule 8 comes first. In a bar 400
+   wide, a box (190, 10, 20, 24) is centered over the second gap of a list (0, 60, 10, 24),
+   (120, 60, 20, 24) and (250, 60, 30, 24). The alternative is to keep it centered, and let the list's
+   gaps become unequal.
 
 ## Rules that must always hold
 1. Every box that I pass in is in the tree exactly once.
@@ -20,7 +21,8 @@ Boxes are x, y, width and height, and the tolerance is 2.
 7. At or above the minimum size, a box that was inside the frame on an axis stays inside on that
    axis, unless it goes with an overhanging box, as README.md defines that.
 8. A list, as README.md defines that, is cut at only some of its gaps only where no other band can
-   be cut. Where the usual cut splits no list, lists change nothing.
+   be cut. Where the usual cut splits no list, lists change nothing but which boxes are parked
+   or are titles.
 9. At or above the minimum size, adding parked boxes to a sketch changes the rectangle of no box
    that isn't parked.
 
@@ -28,8 +30,8 @@ Boxes are x, y, width and height, and the tolerance is 2.
 Coordinates are whole numbers. A caller with fractions picks a finer unit.
 
 Nesting and cutting:
-- A box may poke out of its parent by the tolerance, even if that makes it the larger, and is then
-  brought in.
+- A box may poke out of its parent by the tolerance, even if that makes it the larger. Tidying then
+  brings it in, or moves the parent's edge out.
 - Boxes are compared by their width plus their height. Of two that could each go in the other, the
   smaller is inside, or else the later.
 - A box is only nested in one that its middle is in, so a hairline just outside a box stays outside.
@@ -42,6 +44,7 @@ Nesting and cutting:
 - Lengths are alike if they differ by up to twice the tolerance. A group is cut only at the bands
   that are like its widest, so closer boxes form an inner group.
 - A cut may pass through an overlap that's within the tolerance, so those boxes aren't a rigid group.
+- Hairlines that meet at a table's border may be cut apart.
 - Where both axes can be cut, the one that keeps more boxes in grids wins, then the wider band, and
   then the column.
 - The next box in a list is the first that's after the last and lines up with it. A box that lies in
@@ -93,6 +96,7 @@ Refitting:
   that crosses the frame's edge counts at its full size here, so that equal cards stay equal.
 - Units that the gaps can't share evenly are left at the group's ends. If that would change a gap
   next to the group, its tracks take them.
+- A box may grow in a smaller frame, to take the units that equal gaps can't share.
 - In a smaller frame, gaps that spread shrink to a tenth, growing tracks to a half, and then all
   tracks as far as they can, down to boxes of one unit. Padding, pinned margins and other gaps stay.
 - In a frame below the minimum size, the boxes keep their smallest arrangement, and may run past its

@@ -54,14 +54,14 @@ nested box's are absolute, and not relative to its parent. The tolerance is how 
 move. Set it to about twice as far as your edges stray, to leave room for the corrections.
 
 ## How it guesses
-1. Each box goes in the smallest box that contains it.
+1. Each box goes in the smallest box that contains it. Parked boxes are set apart from the page.
 2. Boxes with the same parent are cut along their widest empty bands, into a row, a column, or a
    grid if the cells line up and repeat. A list is cut at all of its gaps or at none. What can't be
    cut is a rigid group.
 3. Gaps, edges, sizes and margins that are nearly equal are made equal, in that order. A guess that
    would move any edge too far is dropped, and a group whose gaps can't be evened has no `gap`.
 4. On each axis, a node is pinned to the start or the end, centered, stretched or fixed. A group's
-   extra room goes to its large tracks, or to its gaps if those are wide.
+   extra room goes to its large tracks, or to its gaps if those are wide or next to a title.
 
 NOTES.md has the thresholds. A page of 20,000 boxes takes about 0.1 s to infer and 3 ms to refit,
 though some pages of sloppy rows take about a second. The time can grow with the square of the count
@@ -89,21 +89,23 @@ different widths, posts with uneven gaps, or posts that are each several loose b
 nothing in it pokes out beyond the tolerance. If it has a divider on that edge, tidying moves the
 divider or the parent's edge.
 
-The limit is a parent with no room to grow, because the frame's edge or another box is level with
-its own. The divider then has to move in. If that would run it into another thin box, or take it out
-of the frame, the box and its parent stay a rigid group.
+The limit is a parent with no room to grow, because its edge is about level with the frame's edge or
+the near edge of another box. The divider then has to move in. If that would close the band between
+it and another thin box, or take it out of the frame, the box isn't nested, and may make a rigid
+group with its parent.
 
 **A box isn't nested in another if, on either axis, it sticks out on both sides and is at least twice
 as long as that box.** So ticks and their axis are a rigid group, unless a cut separates them.
 
 The limit is that a shorter tick, or one that sticks out on just one side, is still nested and
 trimmed if its middle is in the axis and the rest is within the tolerance. A tick at the very end of
-its axis is cut from it, and an axis that's in a rigid group doesn't stretch.
+its axis may be cut from it, and an axis that's in a rigid group doesn't stretch.
 
 ## Titles
-A box is a title if it's centered across the box that it's nested in, to within twice the tolerance,
-and has siblings, all wholly to its left or right. Each gap next to it must be at least a tenth of
-that parent's width. One that's in a list, or has alike gaps on both sides, isn't a title.
+A box is a title if it's centered across the box that it's nested in, with margins that differ by up
+to twice the tolerance, and has siblings, all wholly to its left or right. Each gap next to it must
+be at least a tenth of that parent's width. One that's in a list, or has alike gaps on both sides,
+isn't a title.
 
 **A title keeps its width and stays centered in its parent.** What's on each side keeps its distance
 from that side of the parent. That holds until a gap next to the title has shrunk to a tenth of what
