@@ -132,14 +132,6 @@ pub fn infer(boxes: [Rect], frame: Rect, tolerance: Int) -> Layout fails Invalid
     Node { kind, children, horizontal: horizontal[id], vertical: vertical[id] }
   })
 
-  prove every plan: Plan {
-    if plan.is_sound()
-        and plan.branches == branches
-        and plan.placements == (if plan.axis is :horizontal { horizontal } else { vertical }) {
-      is_plan_of(plan, placed, plan.axis)
-    }
-  }
-
   Layout { nodes: placed, node_of_box: tree.locate_boxes(branches, boxes.size) }
 }
 

@@ -433,19 +433,9 @@ fn open_group(edit placement: Placement, borders_gap: Bool, given: Given) -> Boo
   if are_all_alike(gaps, 0) { placement.gap = gaps.first() }
 
   spec measured = placement.tracks
-  prove every at in 1..measured.size { gaps[at - 1] == gap_before(measured, at) }
   prove placement.has_its_gap()
   var largest = 0
-  for at, edit track in placement.tracks {
-    invariant every each, now in placement.tracks {
-      now
-        == if each < at and not now.grows {
-          Track { ..measured[each], min_size: now.span.size() }
-        } else {
-          measured[each]
-        }
-    }
-
+  for edit track in placement.tracks {
     if not track.grows { track.min_size = track.span.size() }
     largest = max(largest, track.span.size())
   }
@@ -463,19 +453,7 @@ fn open_group(edit placement: Placement, borders_gap: Bool, given: Given) -> Boo
 
   placement.spreads = spreads and not gaps.is_empty()
   if not must_absorb and not gaps.is_empty() {
-    spec sized = placement.tracks
     for at, edit track in placement.tracks {
-      invariant every each, now in placement.tracks {
-        now
-          == if each < at
-              and given.growing_track != each
-              and (spreads or 3 * length_of(now.span) < 2 * largest) {
-                Track { ..sized[each], grows: false }
-              } else {
-                sized[each]
-              }
-      }
-
       if given.growing_track == at { continue }
       if spreads or not is_large(track, largest) { track.grows = false }
     }

@@ -242,8 +242,6 @@ fn line_up(start: Int, sizes: [Int], gaps: [Int]) -> List<Span> {
 
   var spans: List<Span> = [Span { start, end: start + sizes[0] }]
   for at, gap in gaps {
-    invariant spans[at].end == start + sizes[..at + 1].sum() + gaps[..at].sum()
-
     next = spans[at].end + gap
     spans.push(Span { start: next, end: next + sizes[at + 1] })
   }

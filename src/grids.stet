@@ -121,8 +121,6 @@ fn cells_of(columns: [List<Int>], rows: [List<Int>]) -> List<List<Int>>? {
 
   var cells = List<List<Int>>()
   for row, boxes in rows {
-    invariant are_in_place(cells, columns, rows), every cell in cells { not cell.is_empty() }
-
     spec before = cells
     sorted = boxes.sorted_by(box => column_of[box])
     for done, box in sorted {

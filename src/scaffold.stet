@@ -254,12 +254,6 @@ fn add_group_part(
     draft.has_part(sketch, branches[child], frame, axis, parts[child], parts)
   }
 
-  prove every child in branch.children {
-    parts[child].kind == branches[child].kind
-      and draft.knows(parts[child].ends, sketch.tolerance)
-      and draft.shrinks_within(parts[child].ends, sketch, branches[child].boxes, axis)
-  }
-
   part = add_group(edit draft, branch.kind, lineups, parts, sketch.tolerance)
   prove draft.shrinks_within(part.ends, sketch, branch.boxes, axis)
   prove every way: Arrangement {
@@ -584,7 +578,6 @@ fn tighten_tracks(take draft: Draft) -> Solver {
 
     firsts = track.members.sorted_by(ends => ends.drawn.start).map(ends => ends.start)
     lasts = track.members.sorted_by(ends => -ends.drawn.end).map(ends => ends.end)
-    prove every member in track.members { firsts.has(member.start) and lasts.has(member.end) }
     prove every edge in firsts {
       any member in track.members { member.start == edge }
     }

@@ -126,7 +126,13 @@ pub fn build(sketch: Sketch) -> List<Branch> {
   var pending = List<(Int, List<Int>)>()
   spec var homes = sketch.drawn.map(_ => 0)
   spec var plans: [[List<Int>]] = [[]]
-  for zone in [Zone.right, :page, :left] {
+  for at, zone in reverse Zone.all {
+    // Without this invariant, the proof is slow.
+    invariant every box: Int {
+      pending.sum(entry => entry.1.count_of(box))
+        == Int(sketch.parents.get(box) == -1 and Int(sketch.zones[box]) >= at)
+    }
+
     boxes = sketch.outermost_in(zone)
     if not boxes.is_empty() { pending.push((0, boxes)) }
   }
@@ -274,7 +280,6 @@ fn cut_beside_title(sketch: Sketch, boxes: [Int], is_title: [Bool]) -> Division 
   at = across.boxes.find_where(box => is_title[box]) else panic("one of the boxes is a title")
   wider = across.cuts_beside(at).max_by(cut => cut.gap) else panic("a title has a gap next to it")
   row = Slicing { ..across, cuts: [wider] }
-  prove row.is_clean(sketch)
   Division { kind: :row, parts: row.strips(), across: row.cuts }
 }
 

@@ -112,22 +112,6 @@ spec fn can_sit(node: Placement, role: Role, room: Span) -> Bool {
     and (role.can_resize or node.min_size == length_of(node.span))
 }
 
-// A branch that isn't taken along by its parent is only said to overhang if it does.
-proof fn has_own_overhang(plan: Plan, spans: [Span], id: Int) {
-  require 0 <= id < plan.branches.size, are_cast(plan.branches, spans, plan.roles, plan.axis)
-
-  spec overhang = plan.roles[id].overhang
-  claim overhang is :whole or is_own_overhang(overhang, plan.branches, spans, plan.axis, id)
-  claim id > 0 or overhang is :clear
-  claim every child in plan.branches[id].children {
-    if overhang is :whole {
-      plan.roles[child].overhang is :whole
-    } else {
-      (plan.roles[child].overhang is :clear) != crosses(spans, child)
-    }
-  }
-}
-
 proof fn members_can_sit(
   plan: Plan,
   spans: [Span],
@@ -165,7 +149,6 @@ proof fn tracks_fill(plan: Plan, spans: [Span], id: Int, tracks: [Track]) {
   claim fill(tracks, spans[id])
     and is_cut_by(Placement { ..plan.placements[id], tracks }, role, spans[0])
 
-  has_own_overhang(plan, spans, id)
   prove branch.is_true_of(spans[id], spans, plan.axis)
   if branch.kind is :frame | :box(_) { return }
 

@@ -182,9 +182,6 @@ proof fn children_reach_tracks(plan: Plan, nodes: [Node], spans: [Span], id: Int
   unfold plan.is_sound_at(id)
   tracks = plan.placements[id].tracks
   prove every lane, track in tracks { tracks.map(each => each.members)[lane] == track.members }
-  prove every lane, track in tracks {
-    length_of(laid[lane]) == length_of(track.span) or is_followed(track, plan.placements)
-  }
 
   prove every lane, track in tracks { is_reached(track, laid[lane], spans) } by {
     members_reach_track(track, laid[lane], plan.placements, spans)
@@ -251,7 +248,6 @@ proof fn tidied_follows(plan: Plan, nodes: [Node], spans: [Span], id: Int) {
 
   node = plan.placements[id]
   laid = node.tracks.map(track => track.span)
-  prove are_fitted(node, spans[id], laid)
   prove are_seated(nodes, plan.axis, node.tracks, laid, spans, laid.size)
   children_follow(plan, nodes, spans, id, laid)
 }

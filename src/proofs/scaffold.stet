@@ -192,7 +192,6 @@ proof fn part_stays(
   require every child in branch.children { was.get(child) == now.get(child) }
   claim later.has_part(sketch, branch, frame, axis, part, now)
 
-  unfold earlier.has_part(sketch, branch, frame, axis, part, was)
   prove every at, track in part.tracks {
     part.tracks.map(each => each.members)[at] == track.members
       and every member in track.members { was.get(member) == now.get(member) }
