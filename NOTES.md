@@ -5,8 +5,8 @@ Boxes are x, y, width and height, and the tolerance is 2.
 
 1. **Is a box over a gap in a list a title?** Today it isn't, since rule 8 comes first. In a bar 400
    wide, a box (190, 10, 20, 24) is centered over the second gap of a list (0, 60, 10, 24),
-   (120, 60, 20, 24) and (250, 60, 30, 24). The alternative is to keep it centered, and let the list's
-   gaps become unequal.
+   (120, 60, 20, 24) and (250, 60, 30, 24). The alternative is to keep it centered, and let the
+   list's gaps become unequal.
 
 ## Rules that must always hold
 1. Every box that I pass in is in the tree exactly once.

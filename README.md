@@ -94,8 +94,8 @@ the near edge of another box. The divider then has to move in. If that would clo
 it and another thin box, or take it out of the frame, the box isn't nested, and may make a rigid
 group with its parent.
 
-**A box isn't nested in another if, on either axis, it sticks out on both sides and is at least twice
-as long as that box.** So ticks and their axis are a rigid group, unless a cut separates them.
+**A box isn't nested in another if, on either axis, it sticks out on both sides and is at least
+twice as long as that box.** So ticks and their axis are a rigid group, unless a cut separates them.
 
 The limit is that a shorter tick, or one that sticks out on just one side, is still nested and
 trimmed if its middle is in the axis and the rest is within the tolerance. A tick at the very end of
@@ -122,15 +122,15 @@ The limits:
 - Nor is a box that lies over a gap in a list of its siblings, since that list's gaps stay equal.
 
 ## Parked boxes
-A closed drawer, or a stray box beside the frame, is parked. The frame's left or right edge, extended
-up and down, is clear if no box, as drawn, reaches more than the tolerance to both sides of it, and
-no list or rigid group has boxes on both sides. An outermost box whose middle is past a clear edge is
-parked, with all that's nested in it.
+A closed drawer, or a stray box beside the frame, is parked. The frame's left or right edge,
+extended up and down, is clear if no box, as drawn, reaches more than the tolerance to both sides of
+it, and no list or rigid group has boxes on both sides. An outermost box whose middle is past a
+clear edge is parked, with all that's nested in it.
 
 **The other boxes are tidied and refitted as if the parked ones weren't there.** Parked boxes are
-tidied too. At or above the minimum size, each keeps its tidied width and its distance from its edge.
-Vertically it refits by the usual rules, so it counts toward the minimum height, but not the minimum
-width.
+tidied too. At or above the minimum size, each keeps its tidied width and its distance from its
+edge. Vertically it refits by the usual rules, so it counts toward the minimum height, but not the
+minimum width.
 
 All that's parked on one side is one child of the frame, before or after the page's, with the
 horizontal anchor `start` on the left and `end` on the right. So the frame has up to three children.
@@ -148,9 +148,9 @@ with it: those nested in it, those in a rigid group with it, and those that the 
 after it on that axis, such as a carousel's other cards. They may cross the edge in a refit.
 
 Unless they're parked, their rule is that **the overhang is a negative margin.** They're pinned,
-centered or stretched with that margin, so a carousel that stretches and ends 237 past the edge still
-does in a wider frame. Where they can't shrink enough for the boxes beside them, they run further
-past the edge.
+centered or stretched with that margin, so a carousel that stretches and ends 237 past the edge
+still does in a wider frame. Where they can't shrink enough for the boxes beside them, they run
+further past the edge.
 
 Every other box is anchored to just the part of its track that's inside the frame, which is the
 track's `room`. At or above the minimum size, it stays inside the frame.
@@ -183,7 +183,8 @@ they don't rule out a panic from an overflow, a bad index or a helper's `require
 at run time.
 
 Only tested, on examples and random sketches:
-- Which box is nested in which, and that boxes form a rigid group just where no cut separates them.
+- Which box is nested in which, dividers and ticks included, and that boxes form a rigid group just
+  where no cut separates them.
 - A rigid group keeps its drawn shape when it's tidied, unless it has to be shaved. A slow search
   looks for an arrangement that would have kept it, and for one that would have evened more gaps.
 - A list is cut at all of its gaps or at none, unless no other band is left.
