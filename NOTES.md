@@ -1,14 +1,16 @@
 # Notes
 
 ## Open questions about the spec
-Boxes are x, y, width and height, and the tolerance is 2.
-
-1. **Is a box over a gap in a list a title?** Today it isn't, since rule 8 comes first. In a bar 400
-   wide, a box (190, 10, 20, 24) is centered over the second gap of a list (0, 60, 10, 24),
-   (120, 60, 20, 24) and (250, 60, 30, 24). The alternative is to keep it centered, and let the
-   list's gaps become unequal.
+1. **May a parked box be pinned to the top or the bottom?** Today it may, even to both, since parking
+   only fixes its width and its distance from its edge. The alternative is to drop those pins too.
+2. **Is a pin dropped in a parent that would never have grown?** Today it isn't. If a kept box is
+   pinned to both sides of a card that doesn't stretch, both pins are met, and the card no longer
+   shrinks. The alternative is to drop the right pin, for a smaller minimum size.
 
 ## Rules that must always hold
+These hold whatever the hints. The floating boxes are a second sketch, and rules 3, 8 and 9 apply
+within each of the two.
+
 1. Every box that I pass in is in the tree exactly once.
 2. At the original size, no edge of any box moves by more than my tolerance. Each of the four edges
    is measured by itself, so a width can change by up to twice the tolerance.
@@ -25,6 +27,10 @@ Boxes are x, y, width and height, and the tolerance is 2.
    or are titles.
 9. At or above the minimum size, adding parked boxes to a sketch changes the rectangle of no box
    that isn't parked.
+10. At or above the minimum size, every keep and every pin is met exactly, unless it's listed as
+    dropped.
+11. At or above the minimum size, adding floating boxes changes the rectangle of no box that doesn't
+    float.
 
 ## Other rules
 Coordinates are whole numbers. A caller with fractions picks a finer unit.
@@ -102,3 +108,14 @@ Refitting:
 - In a frame below the minimum size, the boxes keep their smallest arrangement, and may run past its
   right or bottom edge. They never pile up.
 - Text isn't known about, so nothing wraps, and nothing keeps its proportions but a rigid group.
+
+Hints:
+- What would usually take room, or stretch, is what does with the keeps and without the pins. Tracks
+  that only take the units that gaps can't share don't count.
+- If nothing between opposite pins would usually take the room, the gaps there do, if there's just
+  one or they're uneven. Otherwise the large tracks do, out of those with no pin if there are any.
+- Where a pinned group has to grow next to a gap, a box at that end of it follows the gap. A kept box
+  leaves the center to do so, or else one that's pinned to the other side stretches.
+- Of two right or bottom pins that can't both be met, the one in the earlier track is dropped. If
+  they're in the same track, both are.
+- Each repeat of a dropped pin is listed.
