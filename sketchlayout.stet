@@ -6,6 +6,7 @@ pub module
 import ./src/anchoring
 import ./src/fitting
 import ./src/geometry
+import ./src/hints as hinting
 import ./src/nesting { Sketch }
 import ./src/nodes
 import ./src/outline
@@ -29,6 +30,8 @@ pub type Placement = nodes.Placement
 pub type Anchor = nodes.Anchor
 pub type Track = nodes.Track
 pub type Title = nodes.Title
+pub type Hint = hinting.Hint
+pub type Dimension = hinting.Dimension
 
 // No coordinate, size or tolerance may be further from 0 than this, which leaves the arithmetic
 // room not to overflow. It's more than a double can count exactly.
@@ -47,6 +50,13 @@ InvalidInput is Shown {
       :tolerance => "the tolerance is negative, or beyond {limit}"
     }
   }
+}
+
+// A hint named no box. `hint` is its position in the list.
+pub data InvalidHint { hint: Int }
+
+InvalidHint is Shown {
+  fn text(self) -> Text { "hint {@hint} names no box" }
 }
 
 pub type Layout {
@@ -72,6 +82,27 @@ pub fn infer(boxes: [Rect], frame: Rect, tolerance: Int) -> Layout fails Invalid
     == (0 <= tolerance <= max_magnitude
       and is_in_range(frame)
       and boxes.all(box => is_in_range(box)))
+  claim terminates
+
+  // So all that's claimed of `infer_with_hints` holds of this too.
+  claim if succeeds {
+    infer_with_hints(boxes, frame, tolerance, []) returns layout and identical(result, layout)
+  }
+
+  infer_with_hints(boxes, frame, tolerance, []) catch InvalidHint(_) { never }
+}
+
+// The same, with hints that correct its guesses.
+pub fn infer_with_hints(boxes: [Rect], frame: Rect, tolerance: Int, hints: [Hint]) -> Layout
+    fails InvalidInput | InvalidHint {
+  // Any sketch whose numbers are in range is accepted, if each hint names one of its boxes.
+  spec is_good_sketch =
+    0 <= tolerance <= max_magnitude and is_in_range(frame) and boxes.all(box => is_in_range(box))
+  claim succeeds == (is_good_sketch and hints.all(hint => 0 <= hint.box() < boxes.size))
+  claim if fails InvalidHint { hint } {
+    is_good_sketch and hints.find_where(each => not (0 <= each.box() < boxes.size)) == hint
+  }
+
   claim terminates
 
   // The nodes are one tree: each but the frame is a child just once, of a node that's before it.
@@ -117,6 +148,9 @@ pub fn infer(boxes: [Rect], frame: Rect, tolerance: Int) -> Layout fails Invalid
   if not is_valid_size(tolerance) { fail :tolerance }
   if not is_valid_rect(frame) { fail :frame }
   if boxes.find_where(box => not is_valid_rect(box)) is some(box) { fail :box(box) }
+  if hints.find_where(hint => boxes.get(hint.box()) is none) is some(hint) {
+    fail InvalidHint { hint }
+  }
 
   (sketch, branches) = tree_of(boxes, frame, tolerance)
   (across, down) = tidying.tidy(
@@ -124,15 +158,18 @@ pub fn infer(boxes: [Rect], frame: Rect, tolerance: Int) -> Layout fails Invalid
     Scaffold(sketch, branches, frame.along(:vertical), :vertical),
   )
 
-  horizontal = anchoring.place_all(branches, across, :horizontal, tolerance)
-  vertical = anchoring.place_all(branches, down, :vertical, tolerance)
+  node_of_box = tree.locate_boxes(branches, boxes.size)
+  wishes_across = hinting.wishes(hints, node_of_box, branches.size, :horizontal)
+  wishes_down = hinting.wishes(hints, node_of_box, branches.size, :vertical)
+  horizontal = anchoring.place_all(branches, across, :horizontal, tolerance, wishes_across)
+  vertical = anchoring.place_all(branches, down, :vertical, tolerance, wishes_down)
 
   placed = List.filled_by(branches.size, id => {
     Branch { kind, children, .. } = branches[id]
     Node { kind, children, horizontal: horizontal[id], vertical: vertical[id] }
   })
 
-  Layout { nodes: placed, node_of_box: tree.locate_boxes(branches, boxes.size) }
+  Layout { nodes: placed, node_of_box }
 }
 
 // It takes the tree of the whole sketch to tell what's parked. If anything is, the tree is built

@@ -34,3 +34,13 @@ test "the README's example" {
 
 expect "{InvalidInput.box(3)}"
   == "box 3 has a negative size, or a number beyond 10,000,000,000,000,000"
+
+test "the first hint that names no box is refused, after the other checks" {
+  hints: List<Hint> = [:keep(0, :width), :keep(each(-1, 1), :height), :keep(7, :width)]
+  expect infer_with_hints([page], page, 2, hints) fails InvalidHint { hint: 1 }
+  expect infer_with_hints([page], page, -1, hints) fails InvalidInput(:tolerance)
+  expect infer_with_hints([page], Rect(0, 0, -1, 5), 2, hints) fails InvalidInput(:frame)
+  expect infer_with_hints([Rect(0, 0, -1, 5)], page, 2, hints) fails InvalidInput(:box(0))
+}
+
+expect "{InvalidHint { hint: 3 }}" == "hint 3 names no box"

@@ -2,6 +2,7 @@
 part proofs/anchoring
 
 import ./geometry { Axis, Span, are_all_alike, is_centered, length_of }
+import ./hints { Wish }
 import ./nodes {
   Anchor, Placement, Title, Track, gap_before, gap_give, gaps_between, give_in, give_of, kept_by,
 }
@@ -14,7 +15,13 @@ import ./plan {
 import ./tree { Bar, Branch, is_tree, is_true_of, lane_of, tracks_are_apart }
 
 // Returns a placement for each branch.
-pub fn place_all(branches: [Branch], spans: [Span], axis: Axis, tolerance: Int) -> List<Placement> {
+pub fn place_all(
+  branches: [Branch],
+  spans: [Span],
+  axis: Axis,
+  tolerance: Int,
+  wishes: [Wish],
+) -> List<Placement> {
   proved require is_tree(branches), is_true_of(branches, spans, axis)
   claim has_spans(result, spans)
   claim every placement in result { placement.has_its_gap() }
@@ -34,7 +41,10 @@ pub fn place_all(branches: [Branch], spans: [Span], axis: Axis, tolerance: Int) 
     given: givens[id],
   })
 
-  var placements = spans.map(span => Placement { span, min_size: span.size() })
+  var placements = List.filled_by(spans.size, id => {
+    Placement { span: spans[id], min_size: spans[id].size(), is_kept: wishes[id].is_kept }
+  })
+
   spec blank = placements
   for id in reverse 0..branches.size {
     invariant has_spans(placements, spans), roles.size == branches.size
@@ -117,7 +127,7 @@ fn place(
   placement.tracks = tracks
   is_open = match branches[id].kind {
     :frame => open_box(edit placement, 0)
-    :box(_) => placement.span.size() > 0 and open_box(edit placement, 1)
+    :box(_) => placement.span.size() > 0 and not placement.is_kept and open_box(edit placement, 1)
     :row | :column | :grid(_) => open_group(edit placement, roles[id].borders_gap, roles[id].given)
     :rigid => false
   }

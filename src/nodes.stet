@@ -44,6 +44,8 @@ pub data Placement {
   spreads: Bool = false,
   // Only a row that's made of a title and all its siblings has this.
   title: Title? = none,
+  // Whether it's a box whose length a hint keeps.
+  is_kept: Bool = false,
 }
 
 // How a row keeps its title centered. The title is at one end of a pair, with what's on its nearer

@@ -228,6 +228,12 @@ pub fn check_rules(drawn: [Rect], frame: Rect, tolerance: Int) {
   check_rigid_groups(layout, drawn, tolerance)
   check_crossings(layout, drawn)
   check_lists(layout, drawn, tolerance)
+  check_refits(layout, drawn, frame)
+}
+
+// The rules that hold whatever the hints.
+pub fn check_refits(layout: Layout, drawn: [Rect], frame: Rect) {
+  tidied = layout.tidied()
   check_arrangement(layout, drawn, tidied)
   expect layout.refit(frame.width, frame.height) == tidied
 
