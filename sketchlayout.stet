@@ -7,7 +7,7 @@ import ./src/anchoring
 import ./src/fitting
 import ./src/geometry
 import ./src/hints as hinting
-import ./src/nesting { Sketch }
+import ./src/nesting { Sketch, Zone }
 import ./src/nodes
 import ./src/outline
 import ./src/parking
@@ -152,7 +152,7 @@ pub fn infer_with_hints(boxes: [Rect], frame: Rect, tolerance: Int, hints: [Hint
     fail InvalidHint { hint }
   }
 
-  (sketch, branches) = tree_of(boxes, frame, tolerance)
+  (sketch, branches) = tree_of(boxes, frame, tolerance, hinting.floating_boxes(hints))
   (across, down) = tidying.tidy(
     Scaffold(sketch, branches, frame.along(:horizontal), :horizontal),
     Scaffold(sketch, branches, frame.along(:vertical), :vertical),
@@ -165,8 +165,8 @@ pub fn infer_with_hints(boxes: [Rect], frame: Rect, tolerance: Int, hints: [Hint
   vertical = anchoring.place_all(branches, down, :vertical, tolerance, wishes_down)
 
   placed = List.filled_by(branches.size, id => {
-    Branch { kind, children, .. } = branches[id]
-    Node { kind, children, horizontal: horizontal[id], vertical: vertical[id] }
+    Branch { kind, children, zone, .. } = branches[id]
+    Node { kind, children, horizontal: horizontal[id], vertical: vertical[id], floats: zone.floats }
   })
 
   Layout { nodes: placed, node_of_box }
@@ -174,17 +174,19 @@ pub fn infer_with_hints(boxes: [Rect], frame: Rect, tolerance: Int, hints: [Hint
 
 // It takes the tree of the whole sketch to tell what's parked. If anything is, the tree is built
 // again with those boxes set apart.
-fn tree_of(boxes: [Rect], frame: Rect, tolerance: Int) -> (Sketch, List<Branch>) {
+fn tree_of(boxes: [Rect], frame: Rect, tolerance: Int, floating: [Int]) -> (Sketch, List<Branch>) {
   proved require tolerance >= 0, every box in boxes { box.width >= 0 and box.height >= 0 }
   claim result.0.drawn == boxes and result.0.tolerance == tolerance and result.0.frame == frame
   claim is_built_from(result.1, result.0)
 
-  whole = nesting.nest(boxes, tolerance, frame)
+  var zones = Map.of(floating, box => (box, Zone.floating_page))
+  whole = nesting.nest(boxes, tolerance, frame, zones)
   branches = tree.build(whole)
   parked = parking.find(whole, branches, frame)
   if parked.is_empty() { return (whole, branches) }
 
-  zoned = nesting.nest(boxes, tolerance, frame, parked)
+  for box, zone in parked { zones[box] = zone }
+  zoned = nesting.nest(boxes, tolerance, frame, zones)
   (zoned, tree.build(zoned))
 }
 

@@ -71,11 +71,11 @@ pub fn place_all(
 // Returns what's given for each branch.
 fn find_givens(branches: [Branch], spans: [Span], axis: Axis) -> List<Given> {
   proved require is_tree(branches)
-  claim result.size == branches.size and result[0].zone is :page
+  claim result.size == branches.size and result[0].area is :page
 
   var givens = List.filled(branches.size, Given {})
   for child in branches[0].children {
-    if axis is :horizontal { givens[child].zone = branches[child].zone }
+    if axis is :horizontal { givens[child].area = branches[child].zone.area }
   }
 
   for Bar { parent, row, pair, title } in tree.find_bars(branches, axis) {
@@ -132,7 +132,7 @@ fn place(
     :rigid => false
   }
 
-  is_parked = roles[id].given.zone is not :page
+  is_parked = roles[id].given.area is not :page
   if is_parked { placement.min_size = placement.span.size() }
   can_resize = is_open and not is_parked
   roles[id].can_resize = can_resize
@@ -247,8 +247,8 @@ fn seat_all(
     placement.title = if can_resize { given.title } else { none }
     placement.anchor = if is_rigid {
       :fixed
-    } else if given.zone is not :page {
-      if given.zone is :left { :start } else { :end }
+    } else if given.area is not :page {
+      if given.area is :left { :start } else { :end }
     } else if placement.title is some(title) {
       if given.growing_track is not none { :stretch } else if title.is_last { :start } else { :end }
     } else if roles[member].overhang is :partial {
@@ -393,7 +393,7 @@ fn track_of(
     if placement.after == 0 and placement.anchor is :end | :stretch { holds_end = true }
 
     // What's parked, or may cross the edge, doesn't stop the boxes beside it from shrinking.
-    is_outside = roles[member].given.zone is not :page and not room.contains(placement.span)
+    is_outside = roles[member].given.area is not :page and not room.contains(placement.span)
     if (is_cut or is_outside) and roles[member].overhang is :whole { continue }
     min_room = max(min_room, placement.min_room())
   }

@@ -5,6 +5,8 @@ import ./geometry { Axis }
 pub type Hint =
   // The box has its tidied width or height at every frame size.
   | keep(Int, Dimension)
+  // The box is in a second sketch over the same frame.
+  | float(Int)
 
 pub table Dimension | axis: Axis {
   width             | :horizontal
@@ -16,8 +18,12 @@ pub data Wish { is_kept: Bool = false }
 
 pub fn Hint.box(self) -> Int {
   match self {
-    :keep(box, _) => box
+    :keep(box, _) | :float(box) => box
   }
+}
+
+pub fn floating_boxes(hints: [Hint]) -> List<Int> {
+  hints.filter_map(hint => if hint is :float(box) { box } else { none })
 }
 
 // Returns a wish for each of `count` nodes.

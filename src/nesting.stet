@@ -2,9 +2,19 @@
 import ./cores { Limits, are_cores, core_of, is_core, is_pressed, pressed_into }
 import ./geometry { Axis, Rect, Span, end_of, is_inside, start_of }
 
-// A box is on the page, unless it's parked on one side of the frame. The boxes in one zone have no
-// effect on those in another.
-pub type Zone = left | page | right
+// A box is on the page, unless it's parked on one side of the frame.
+pub type Area = left | page | right
+
+// The floating boxes have areas of their own. The boxes in one zone have no effect on those in
+// another.
+pub table Zone   | area: Area | floats: Bool {
+  left           | :left      | false
+  page           | :page      | false
+  right          | :right     | false
+  floating_left  | :left      | true
+  floating_page  | :page      | true
+  floating_right | :right     | true
+}
 
 // The caller's boxes, with what's known about them before any cut is made. A box is named by its
 // position in `drawn`.
@@ -65,13 +75,13 @@ pub fn nest(
   drawn: [Rect],
   tolerance: Int,
   frame: Rect? = none,
-  parked: Map<Int, Zone> = Map(),
+  set_apart: Map<Int, Zone> = Map(),
 ) -> Sketch {
   proved require tolerance >= 0, every rect in drawn { rect.width >= 0 and rect.height >= 0 }
   claim result.drawn == drawn and result.tolerance == tolerance and result.frame == frame
 
   all = List.filled_by(drawn.size, box => box)
-  zones = all.map(box => parked.get(box) else Zone.page)
+  zones = all.map(box => set_apart.get(box) else Zone.page)
   index = Index {
     by_left: all.sorted_by(box => drawn[box].x),
     by_top: all.sorted_by(box => drawn[box].y),

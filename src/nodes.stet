@@ -8,6 +8,8 @@ pub data Node {
   children: List<Int>,
   horizontal: Placement,
   vertical: Placement,
+  // Whether it's made of floating boxes.
+  floats: Bool = false,
 }
 
 // What a node does when its track changes size. One that's pinned or centered keeps its own size,

@@ -5,7 +5,8 @@ pub fn write(nodes: [Node]) -> Text {
   var text = "", depths = List.filled(nodes.size, 0)
   for id, node in nodes {
     for child in node.children { depths[child] = depths[id] + 1 }
-    text.add("{"  ".repeat(depths[id])}{describe(node)}\n")
+    layer = if node.floats and depths[id] == 1 { "floating " } else { "" }
+    text.add("{"  ".repeat(depths[id])}{layer}{describe(node)}\n")
   }
 
   text

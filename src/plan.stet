@@ -3,7 +3,7 @@
 part following
 
 import ./geometry { Axis, Span, length_of }
-import ./nesting { Zone }
+import ./nesting { Area }
 import ./nodes { Anchor, Node, Placement, Title, Track, give_of, kept_by }
 import ./overhang { Overhang, are_overhangs }
 import ./tree { Branch, is_tree, is_true_of, lane_of }
@@ -20,7 +20,7 @@ pub data Role {
 // What needn't be guessed about a node, because it's parked, or is in a bar with a title.
 pub data Given {
   // The side that it's pinned to, if it's all that's parked there and this axis is horizontal.
-  zone: Zone = :page,
+  area: Area = :page,
   // How a title, or what's on one side of it, moves in their parent.
   anchor: Anchor? = none,
   // A row that has a title spreads its gap, but the track with the title's pair still grows.
@@ -55,7 +55,7 @@ pub spec fn are_cast(branches: [Branch], spans: [Span], roles: [Role], axis: Axi
   is_tree(branches)
     and is_true_of(branches, spans, axis)
     and roles.size == branches.size
-    and roles[0].given.zone is :page
+    and roles[0].given.area is :page
     and are_overhangs(roles.map(role => role.overhang), branches, spans, axis)
     and every id, branch in branches {
       not is_snug(branch, roles[id].borders_gap, axis)

@@ -17,7 +17,7 @@ pub fn tidy(take across: Scaffold, take down: Scaffold) -> (List<Span>, List<Spa
   (tidy_axis(across, spaces), tidy_axis(down, spaces))
 }
 
-// Each zone has its own usual lengths, so that what's parked doesn't change the page.
+// Each zone has its own usual lengths, so that what's parked or floats doesn't change the page.
 data Habits { by_zone: List<UsualLengths> }
 
 fn Habits.new(drawn: [(Zone, Int)], tolerance: Int) -> Habits {
@@ -126,7 +126,7 @@ fn seats_in(scaffold: Scaffold) -> List<Seat> {
     for track in parent.tracks {
       for part in track.members {
         // What's parked isn't lined up with the frame's sides, which could pull it into view.
-        is_parked = scaffold.zones[part] is not :page
+        is_parked = scaffold.zones[part].area is not :page
         if is_parked and parent.kind is :frame and scaffold.axis is :horizontal { continue }
 
         before = track.margin_before(scaffold.parts[part])

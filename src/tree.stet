@@ -10,7 +10,8 @@ import ./titles
 
 pub type Kind =
   // The root. It has a child for all that's parked on its left, one for the page, and one for all
-  // that's parked on its right, leaving out any that would be empty.
+  // that's parked on its right, and then the same for the floating boxes, leaving out any that
+  // would be empty.
   | frame
   // One of the caller's boxes, by its position in their list. Its one child, if it has one, is all
   // that's inside it.

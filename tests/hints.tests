@@ -58,16 +58,20 @@ fn check_met(sample: Sample, layout: Layout, frame: Rect) {
     match hint {
       :keep(box, :width) => expect rects[box].width == tidied[box].width
       :keep(box, :height) => expect rects[box].height == tidied[box].height
+      :float(box) => expect layout.nodes[layout.node_of_box[box]].floats
     }
   }
 }
 
-test "hints are met, and the other rules still hold" (seed: u64) {
-  var rng = random.new(seed)
-  sample = random_sample(edit rng)
+pub fn check_hints(sample: Sample) {
   layout = sample.layout()
   check_refits(layout, sample.drawn, page)
   for frame in frames_for(layout) { check_met(sample, layout, frame) }
+}
+
+test "hints are met, and the other rules still hold" (seed: u64) {
+  var rng = random.new(seed)
+  check_hints(random_sample(edit rng))
 }
 
 test "hints change neither the tree's shape nor the tidied boxes" (seed: u64) {
