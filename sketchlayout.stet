@@ -30,6 +30,8 @@ pub type Placement = nodes.Placement
 pub type Anchor = nodes.Anchor
 pub type Track = nodes.Track
 pub type Title = nodes.Title
+pub type Spread = nodes.Spread
+pub type Leftover = nodes.Leftover
 pub type Hint = hinting.Hint
 pub type Dimension = hinting.Dimension
 

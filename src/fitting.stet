@@ -191,8 +191,8 @@ fn widened_for(node: Placement, room: Span, is_cut: Bool) -> Span {
   Span { start: room.start, end: room.end + shortage }.shifted(-past_start)
 }
 
-// Where a node's tracks go when it's given `room`. Every gap changes by the same amount, which is
-// what keeps equal gaps equal.
+// Where a node's tracks go when it's given `room`. Every gap that spreads changes by the same
+// amount, which is what keeps equal gaps equal.
 fn fit_tracks(node: Placement, room: Span) -> List<Span> {
   proved require fill(node.tracks, node.span)
   proved require length_of(room) == length_of(node.span)
@@ -209,22 +209,36 @@ fn fit_tracks(node: Placement, room: Span) -> List<Span> {
   gaps = gaps_between(tracks)
   change = room.size() - node.span.size()
   for_gaps = change - share_of_pair(node, change)
-  gap_change = if node.spreads { max(for_gaps.floor_div(gaps.size), -gap_give(tracks)) } else { 0 }
-  rest = change - gap_change * gaps.size
+  count = node.spreading_gaps()
+  gap_change = if node.spreads { max(for_gaps.floor_div(count), -gap_give(tracks)) } else { 0 }
+  rest = change - gap_change * count
   prove every at, gap in gaps {
     gap == gap_before(tracks, at + 1) >= 0 and gap + gap_change >= 0
   }
 
   sizes = if rest < 0 { shrunk(tracks, -rest, node.title) } else { grown(tracks, rest) }
 
-  // What neither the gaps nor the tracks took is split between the two ends.
   unused = rest - (sizes.sum() - tracks.sum(track => track.span.size()))
   prove tracks.sum(track => track.span.size()) == tracks.sum(track => length_of(track.span))
-  prove unused >= 0 and (unused == 0 or not takes_any_extra(node))
-  changed = gaps.map(gap => gap + gap_change)
-  prove changed.sum() == gaps.sum() + gap_change * gaps.size
+  prove unused >= 0
+    and (unused == 0 or node.spread.leftover is :first_gap or not takes_any_extra(node))
+  var start = room.start, changed = lengthened(gaps, node.spread.held_before, count, gap_change)
   prove sizes.sum() + changed.sum() + unused == length_of(room)
-  line_up(room.start + unused / 2, sizes, changed)
+  match node.spread.leftover {
+    :both_ends => start += unused / 2
+    :start => start += unused
+    :end => {}
+    :first_gap => changed[node.spread.held_before] += unused
+  }
+
+  line_up(start, sizes, changed)
+}
+
+// Adds `change` to each of `count` gaps.
+fn lengthened(gaps: [Int], first: Int, count: Int, change: Int) -> List<Int> {
+  var changed = copy gaps
+  for done in 0..count { changed[first + done] += change }
+  changed
 }
 
 // How much of a change in a row's size goes to the track with its title's pair, if it has one.

@@ -44,10 +44,27 @@ pub data Placement {
   gap: Int? = none,
   // Whether extra room goes to the gaps, and not to the tracks.
   spreads: Bool = false,
+  spread: Spread = Spread {},
   // Only a row that's made of a title and all its siblings has this.
   title: Title? = none,
   // Whether it's a box whose length a hint keeps.
   is_kept: Bool = false,
+}
+
+// How gaps spread, if they do. Only pins make it differ from the defaults.
+pub data Spread {
+  // How many gaps at each end keep their lengths. That's only ever some of them if they're uneven.
+  held_before: Size = 0,
+  held_after: Size = 0,
+  leftover: Leftover = :both_ends,
+}
+
+// Where the units go that the gaps can't share evenly, if no track takes them.
+pub type Leftover = both_ends | start | end | first_gap
+
+// How many of a node's gaps change when it's resized.
+internal fn Placement.spreading_gaps(self) -> Int {
+  if @spreads { @tracks.size - 1 - @spread.held_before - @spread.held_after } else { 0 }
 }
 
 // How a row keeps its title centered. The title is at one end of a pair, with what's on its nearer
