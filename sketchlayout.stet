@@ -3,10 +3,10 @@
 
 pub module
 
-import ./src/anchoring
 import ./src/fitting
 import ./src/geometry
-import ./src/hints as hinting
+import ./src/hinting
+import ./src/hints as hint_types { floating_boxes }
 import ./src/nesting { Sketch, Zone }
 import ./src/nodes
 import ./src/outline
@@ -32,8 +32,10 @@ pub type Track = nodes.Track
 pub type Title = nodes.Title
 pub type Spread = nodes.Spread
 pub type Leftover = nodes.Leftover
-pub type Hint = hinting.Hint
-pub type Dimension = hinting.Dimension
+pub type Hint = hint_types.Hint
+pub type Dimension = hint_types.Dimension
+pub type Side = hint_types.Side
+pub type Sides = geometry.Sides
 
 // No coordinate, size or tolerance may be further from 0 than this, which leaves the arithmetic
 // room not to overflow. It's more than a double can count exactly.
@@ -154,17 +156,15 @@ pub fn infer_with_hints(boxes: [Rect], frame: Rect, tolerance: Int, hints: [Hint
     fail InvalidHint { hint }
   }
 
-  (sketch, branches) = tree_of(boxes, frame, tolerance, hinting.floating_boxes(hints))
+  (sketch, branches) = tree_of(boxes, frame, tolerance, floating_boxes(hints))
   (across, down) = tidying.tidy(
     Scaffold(sketch, branches, frame.along(:horizontal), :horizontal),
     Scaffold(sketch, branches, frame.along(:vertical), :vertical),
   )
 
   node_of_box = tree.locate_boxes(branches, boxes.size)
-  wishes_across = hinting.wishes(hints, node_of_box, branches.size, :horizontal)
-  wishes_down = hinting.wishes(hints, node_of_box, branches.size, :vertical)
-  horizontal = anchoring.place_all(branches, across, :horizontal, tolerance, wishes_across)
-  vertical = anchoring.place_all(branches, down, :vertical, tolerance, wishes_down)
+  horizontal = hinting.place_all(branches, across, :horizontal, tolerance, hints, node_of_box)
+  vertical = hinting.place_all(branches, down, :vertical, tolerance, hints, node_of_box)
 
   placed = List.filled_by(branches.size, id => {
     Branch { kind, children, zone, .. } = branches[id]

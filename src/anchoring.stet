@@ -1,10 +1,11 @@
 // Guesses, from the tidied spans on one axis, how each node is meant to respond to a resize.
 part proofs/anchoring
 
-import ./geometry { Axis, Span, are_all_alike, is_centered, length_of }
-import ./hints { Wish }
+import ./geometry { Axis, Sides, Span, are_all_alike, is_centered, length_of }
+import ./hints { Freedom, Wish }
 import ./nodes {
-  Anchor, Placement, Title, Track, gap_before, gap_give, gaps_between, give_in, give_of, kept_by,
+  Anchor, Placement, Spread, Title, Track, gap_before, gap_give, gaps_between, give_in, give_of,
+  is_large, kept_by,
 }
 import ./overhang { crosses, is_own_overhang }
 import ./plan {
@@ -13,6 +14,22 @@ import ./plan {
   node_cut_before, seats_members, sits_in, takes_any_extra,
 }
 import ./tree { Bar, Branch, is_tree, is_true_of, lane_of, tracks_are_apart }
+
+pub spec fn are_anchored(
+  placements: [Placement],
+  branches: [Branch],
+  spans: [Span],
+  axis: Axis,
+) -> Bool {
+  has_spans(placements, spans)
+    and (every placement in placements { placement.has_its_gap() })
+    and any plan: Plan {
+      plan.is_sound()
+        and plan.axis == axis
+        and plan.branches == branches
+        and plan.placements == placements
+    }
+}
 
 // Returns a placement for each branch.
 pub fn place_all(
@@ -23,26 +40,25 @@ pub fn place_all(
   wishes: [Wish],
 ) -> List<Placement> {
   proved require is_tree(branches), is_true_of(branches, spans, axis)
-  claim has_spans(result, spans)
-  claim every placement in result { placement.has_its_gap() }
-  claim any plan: Plan {
-    plan.is_sound()
-      and plan.axis == axis
-      and plan.branches == branches
-      and plan.placements == result
-  }
+  claim are_anchored(result, branches, spans, axis)
 
   borders_gap = bordering_gaps(branches, axis)
   overhangs = overhang.find(branches, spans, axis)
-  givens = find_givens(branches, spans, axis)
+  givens = find_givens(branches, spans, axis, wishes)
   var roles = List.filled_by(branches.size, id => Role {
     overhang: overhangs[id],
     borders_gap: borders_gap[id],
     given: givens[id],
+    wish: wishes[id],
   })
 
   var placements = List.filled_by(spans.size, id => {
-    Placement { span: spans[id], min_size: spans[id].size(), is_kept: wishes[id].is_kept }
+    Placement {
+      span: spans[id],
+      min_size: spans[id].size(),
+      is_kept: wishes[id].is_kept,
+      pins: wishes[id].pins,
+    }
   })
 
   spec blank = placements
@@ -69,7 +85,7 @@ pub fn place_all(
 }
 
 // Returns what's given for each branch.
-fn find_givens(branches: [Branch], spans: [Span], axis: Axis) -> List<Given> {
+fn find_givens(branches: [Branch], spans: [Span], axis: Axis, wishes: [Wish]) -> List<Given> {
   proved require is_tree(branches)
   claim result.size == branches.size and result[0].area is :page
 
@@ -79,6 +95,10 @@ fn find_givens(branches: [Branch], spans: [Span], axis: Axis) -> List<Given> {
   }
 
   for Bar { parent, row, pair, title } in tree.find_bars(branches, axis) {
+    // A pin outranks the centering if it's on the title, or holds a gap next to it.
+    holds_gap = [row, pair].any(id => wishes[id].pins.any() and wishes[id].spread is none)
+    if holds_gap or wishes[title].pins.any() { continue }
+
     for id in [row, pair] {
       givens[id].spreads = true
       givens[branches[id].children[0]].anchor = :start
@@ -128,6 +148,10 @@ fn place(
   is_open = match branches[id].kind {
     :frame => open_box(edit placement, 0)
     :box(_) => placement.span.size() > 0 and not placement.is_kept and open_box(edit placement, 1)
+    :row | :column | :grid(_) if placement.pins.any() => {
+      freedoms = placement.tracks.map(track => roles[track.members[0]].wish.track)
+      open_pinned_group(edit placement, roles[id].borders_gap, freedoms, roles[id].wish.spread)
+    }
     :row | :column | :grid(_) => open_group(edit placement, roles[id].borders_gap, roles[id].given)
     :rigid => false
   }
@@ -216,7 +240,8 @@ fn measure_tracks(
       every member in track.members { placements[member] == earlier[member] }
     }
 
-    tracks.push(track_of(span, room, members, placements, roles))
+    loose = roles[id].wish.loose.of_track(at, lineups.size)
+    tracks.push(track_of(span, room, members, loose, placements, roles))
   }
 
   proof tracks_fill(due, spans, id, tracks)
@@ -243,7 +268,7 @@ fn seat_all(
     edit placement = placements[member]
     placement.before = placement.span.start - room.start
     placement.after = room.end - placement.span.end
-    Role { given, can_resize, .. } = roles[member]
+    Role { given, wish, can_resize, .. } = roles[member]
     placement.title = if can_resize { given.title } else { none }
     placement.anchor = if is_rigid {
       :fixed
@@ -251,6 +276,9 @@ fn seat_all(
       if given.area is :left { :start } else { :end }
     } else if placement.title is some(title) {
       if given.growing_track is not none { :stretch } else if title.is_last { :start } else { :end }
+    } else if wish.anchor is some(anchor) {
+      if anchor is :stretch and not can_resize { panic("pins only stretch what can resize") }
+      anchor
     } else if roles[member].overhang is :partial {
       anchor_at_edge(placement, roles[member].can_resize)
     } else {
@@ -355,6 +383,7 @@ fn track_of(
   span: Span,
   room: Span,
   members: [Int],
+  loose: Sides,
   placements: [Placement],
   roles: [Role],
 ) -> Track {
@@ -376,8 +405,8 @@ fn track_of(
 
   // If the frame's edge cuts the track, only an end that has a gap next to it needs following.
   (is_cut, borders_gap) = (room != span, roles[members[0]].borders_gap)
-  var holds_start = room.start > span.start or (is_cut and not borders_gap)
-  var holds_end = room.end < span.end or (is_cut and not borders_gap)
+  var holds_start = loose.start or room.start > span.start or (is_cut and not borders_gap)
+  var holds_end = loose.end or room.end < span.end or (is_cut and not borders_gap)
   var min_room = 0
   for member in members {
     invariant if borders_gap and holds_start {
@@ -389,17 +418,32 @@ fn track_of(
     }
 
     placement = placements[member]
-    if placement.before == 0 and placement.anchor is :start | :stretch { holds_start = true }
-    if placement.after == 0 and placement.anchor is :end | :stretch { holds_end = true }
+    slack = roles[member].wish.loose
+    if placement.before == 0 and placement.anchor is :start | :stretch and not slack.start {
+      holds_start = true
+    }
+
+    if placement.after == 0 and placement.anchor is :end | :stretch and not slack.end {
+      holds_end = true
+    }
 
     // What's parked, or may cross the edge, doesn't stop the boxes beside it from shrinking.
     is_outside = roles[member].given.area is not :page and not room.contains(placement.span)
-    if (is_cut or is_outside) and roles[member].overhang is :whole { continue }
+    if (is_cut or is_outside) and roles[member].overhang is :whole and may_run_past(placement) {
+      continue
+    }
+
     min_room = max(min_room, placement.min_room())
   }
 
   min_size = min_room + span.size() - room.size()
   Track { span, room, members, min_size, grows: holds_start and holds_end }
+}
+
+// Whether a node that overhangs can run further past the edge, and still meet its pins.
+fn may_run_past(node: Placement) -> Bool {
+  (not node.pins.start or node.before >= 0 or (node.after < 0 and node.anchor is :start))
+    and (not node.pins.end or node.after >= 0 or (node.before < 0 and node.anchor is :end))
 }
 
 // The frame and a box have edges of their own, so they can always change size.
@@ -476,4 +520,29 @@ fn open_group(edit placement: Placement, borders_gap: Bool, given: Given) -> Boo
   true
 }
 
-fn is_large(track: Track, largest: Int) -> Bool { 3 * track.span.size() >= 2 * largest }
+// The same for a group whose pins have decided what its tracks and gaps may do.
+fn open_pinned_group(
+  edit placement: Placement,
+  borders_gap: Bool,
+  freedoms: [Freedom],
+  spread: Spread?,
+) -> Bool {
+  gaps = gaps_between(placement.tracks)
+  if are_all_alike(gaps, 0) { placement.gap = gaps.first() }
+
+  for at, edit track in placement.tracks {
+    if not track.grows or freedoms[at] is :held { track.min_size = track.span.size() }
+    if freedoms[at] is not :grows { track.grows = false }
+  }
+
+  if spread is some(chosen) { (placement.spreads, placement.spread) = (true, chosen) }
+  is_exact = gaps.size == 1 or placement.spread.leftover is :first_gap
+  if not placement.tracks.any(track => track.grows)
+      and not (placement.spreads and (is_exact or not borders_gap)) {
+    return false
+  }
+
+  give = gap_give(placement.tracks) * placement.spreading_gaps()
+  placement.min_size = placement.tracks.sum(track => track.min_size) + gaps.sum() - give
+  true
+}

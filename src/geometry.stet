@@ -9,6 +9,26 @@ pub type Axis = horizontal | vertical
 // A stretch of one axis.
 pub data Span { start: Int, end: Int }
 
+// The start of an axis, its end, both or neither.
+pub data Sides { start: Bool = false, end: Bool = false }
+
+internal fn Sides.any(self) -> Bool { @start or @end }
+
+internal fn Sides.both(self) -> Bool { @start and @end }
+
+internal fn Sides.union(self, other: Sides) -> Sides {
+  Sides { start: @start or other.start, end: @end or other.end }
+}
+
+internal fn Sides.without(self, other: Sides) -> Sides {
+  Sides { start: @start and not other.start, end: @end and not other.end }
+}
+
+// Those of a group's sides that are also sides of one of its `count` tracks.
+internal fn Sides.of_track(self, at: Int, count: Int) -> Sides {
+  Sides { start: @start and at == 0, end: @end and at == count - 1 }
+}
+
 pub fn Axis.other(self) -> Axis {
   match self {
     :horizontal => :vertical

@@ -1,10 +1,13 @@
-// What a caller can say to correct a guess.
-import ./geometry { Axis }
+// What a caller can say to correct a guess, and what that asks of each node.
+import ./geometry { Axis, Sides }
+import ./nodes { Anchor, Spread }
 
 // Each hint names a box by its position in the caller's list.
 pub type Hint =
   // The box has its tidied width or height at every frame size.
   | keep(Int, Dimension)
+  // The box keeps its tidied distance from one side of the box that it's nested in, or the frame.
+  | pin(Int, Side)
   // The box is in a second sketch over the same frame.
   | float(Int)
 
@@ -13,27 +16,35 @@ pub table Dimension | axis: Axis {
   height            | :vertical
 }
 
+pub table Side | axis: Axis  | is_start: Bool {
+  left         | :horizontal | true
+  right        | :horizontal | false
+  top          | :vertical   | true
+  bottom       | :vertical   | false
+}
+
 // What the hints ask of a node on one axis.
-pub data Wish { is_kept: Bool = false }
+pub data Wish {
+  is_kept: Bool = false,
+  pins: Sides = Sides {},
+  // The rest follows from the pins.
+  anchor: Anchor? = none,
+  // What its track may do, if it's in a pinned group.
+  track: Freedom = :held,
+  // How its gaps spread, if it's a pinned group and they do.
+  spread: Spread? = none,
+  // The ends of a pinned group at which it needn't keep a box.
+  loose: Sides = Sides {},
+}
+
+pub type Freedom = held | shrinks | grows
 
 pub fn Hint.box(self) -> Int {
   match self {
-    :keep(box, _) | :float(box) => box
+    :keep(box, _) | :pin(box, _) | :float(box) => box
   }
 }
 
 pub fn floating_boxes(hints: [Hint]) -> List<Int> {
   hints.filter_map(hint => if hint is :float(box) { box } else { none })
-}
-
-// Returns a wish for each of `count` nodes.
-pub fn wishes(hints: [Hint], node_of_box: [Int], count: Size, axis: Axis) -> List<Wish> {
-  var found = List.filled(count, Wish {})
-  for hint in hints {
-    if hint is :keep(box, dimension) and dimension.axis == axis {
-      found[node_of_box[box]].is_kept = true
-    }
-  }
-
-  found
 }

@@ -1,5 +1,5 @@
 // The inferred tree, as callers see it.
-import ./geometry { Axis, Rect, Span, length_of }
+import ./geometry { Axis, Rect, Sides, Span, length_of }
 import ./tree { Kind }
 
 pub data Node {
@@ -49,6 +49,8 @@ pub data Placement {
   title: Title? = none,
   // Whether it's a box whose length a hint keeps.
   is_kept: Bool = false,
+  // The sides that pins tie it to. A group has those of its boxes.
+  pins: Sides = Sides {},
 }
 
 // How gaps spread, if they do. Only pins make it differ from the defaults.
@@ -96,6 +98,8 @@ pub data Track {
   // Whether it shares in extra room. If the gaps spread, that's only what they can't share evenly.
   grows: Bool,
 }
+
+internal fn is_large(track: Track, largest: Int) -> Bool { 3 * track.span.size() >= 2 * largest }
 
 // Where it is once it's tidied.
 pub fn Node.rect(self) -> Rect { Rect.of_spans(@horizontal.span, @vertical.span) }

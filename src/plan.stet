@@ -3,6 +3,7 @@
 part following
 
 import ./geometry { Axis, Span, length_of }
+import ./hints { Wish }
 import ./nesting { Area }
 import ./nodes { Anchor, Node, Placement, Title, Track, give_of, kept_by }
 import ./overhang { Overhang, are_overhangs }
@@ -14,6 +15,7 @@ pub data Role {
   // Whether a gap in some group around it is measured to its edges.
   borders_gap: Bool,
   given: Given,
+  wish: Wish,
   can_resize: Bool = false,
 }
 

@@ -36,6 +36,7 @@ test "a banner in one sketch doesn't stop a drawer in the other from being parke
 fn renumbered(hints: [Hint], positions: [Int]) -> List<Hint> {
   hints.map(hint => match hint {
     :keep(box, dimension) => Hint.keep(positions[box], dimension)
+    :pin(box, side) => Hint.pin(positions[box], side)
     :float(box) => Hint.float(positions[box])
   })
 }

@@ -1,8 +1,8 @@
 // The rules on hints, checked on random sketches with random hints.
 import random
-import sketchlayout { Axis, Dimension, Hint, Layout, Rect, infer, infer_with_hints }
+import sketchlayout { Axis, Dimension, Hint, Layout, Rect, Side, infer, infer_with_hints }
 
-import ./rules { check_refits, sloppy_page }
+import ./rules { check_refits, members_of, sloppy_page }
 import ./samples { dashboard, jittered, page }
 
 pub data Sample { drawn: List<Rect>, tolerance: Int, hints: List<Hint> }
@@ -52,12 +52,38 @@ pub fn frames_for(layout: Layout) -> List<Rect> {
   )
 }
 
+// The box that each box is nested in, if there is one.
+pub fn parents_in(layout: Layout) -> List<Int?> {
+  var parents = List<Int?>.filled(layout.node_of_box.size, none)
+  for parent, id in layout.node_of_box {
+    for box in layout.nodes[id].children.flat_map(child => members_of(layout, child)) {
+      parents[box] = parent
+    }
+  }
+
+  parents
+}
+
+// A box's distance from one side of its parent.
+pub fn margin(rects: [Rect], frame: Rect, parents: [Int?], box: Int, side: Side) -> Int {
+  (inner, outer) = (rects[box], parents[box].map(parent => rects[parent]) else frame)
+  match side {
+    :left => inner.x - outer.x
+    :top => inner.y - outer.y
+    :right => outer.x + outer.width - inner.x - inner.width
+    :bottom => outer.y + outer.height - inner.y - inner.height
+  }
+}
+
 fn check_met(sample: Sample, layout: Layout, frame: Rect) {
   (tidied, rects) = (layout.tidied(), layout.refit(frame.width, frame.height))
+  parents = parents_in(layout)
   for hint in sample.hints {
     match hint {
       :keep(box, :width) => expect rects[box].width == tidied[box].width
       :keep(box, :height) => expect rects[box].height == tidied[box].height
+      :pin(box, side) =>
+        expect margin(rects, frame, parents, box, side) == margin(tidied, page, parents, box, side)
       :float(box) => expect layout.nodes[layout.node_of_box[box]].floats
     }
   }
