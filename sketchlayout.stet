@@ -68,6 +68,8 @@ pub type Layout {
   pub readonly nodes: List<Node>,
   // For each of the caller's boxes, its position in `nodes`.
   pub readonly node_of_box: List<Int>,
+  // The pins that can't be met, as positions in the caller's hints, in order.
+  pub readonly dropped: List<Int>,
 }
   // It was anchored in a way that lets a refit keep its promises.
   claim have_a_plan(@nodes, :horizontal) and have_a_plan(@nodes, :vertical)
@@ -163,15 +165,17 @@ pub fn infer_with_hints(boxes: [Rect], frame: Rect, tolerance: Int, hints: [Hint
   )
 
   node_of_box = tree.locate_boxes(branches, boxes.size)
-  horizontal = hinting.place_all(branches, across, :horizontal, tolerance, hints, node_of_box)
-  vertical = hinting.place_all(branches, down, :vertical, tolerance, hints, node_of_box)
+  (horizontal, dropped_across) =
+    hinting.place_all(branches, across, :horizontal, tolerance, hints, node_of_box)
+  (vertical, dropped_down) =
+    hinting.place_all(branches, down, :vertical, tolerance, hints, node_of_box)
 
   placed = List.filled_by(branches.size, id => {
     Branch { kind, children, zone, .. } = branches[id]
     Node { kind, children, horizontal: horizontal[id], vertical: vertical[id], floats: zone.floats }
   })
 
-  Layout { nodes: placed, node_of_box }
+  Layout { nodes: placed, node_of_box, dropped: (dropped_across + dropped_down).sorted() }
 }
 
 // It takes the tree of the whole sketch to tell what's parked. If anything is, the tree is built

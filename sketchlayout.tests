@@ -44,3 +44,13 @@ test "the first hint that names no box is refused, after the other checks" {
 }
 
 expect "{InvalidHint { hint: 3 }}" == "hint 3 names no box"
+
+test "a hint of any kind has to name a box" {
+  (boxes, frame) = ([Rect(20, 20, 100, 60), Rect(80, 50, 100, 60)], Rect(0, 0, 400, 200))
+  expect infer_with_hints(boxes, frame, 2, [
+    :pin(1, :right),
+    :float(2),
+    :keep(-1, :width),
+  ]) fails InvalidHint { hint: 1 }
+  expect infer_with_hints(boxes, frame, 2, [:pin(2, :top)]) fails InvalidHint { hint: 0 }
+}

@@ -6,7 +6,7 @@ import ./nodes { Placement }
 import ./pinning
 import ./tree { Branch, is_tree, is_true_of }
 
-// Returns a placement for each branch.
+// Returns a placement for each branch, and the positions of the pins that are dropped.
 pub fn place_all(
   branches: [Branch],
   spans: [Span],
@@ -14,9 +14,9 @@ pub fn place_all(
   tolerance: Int,
   hints: [Hint],
   node_of_box: [Int],
-) -> List<Placement> {
+) -> (List<Placement>, List<Int>) {
   proved require is_tree(branches), is_true_of(branches, spans, axis)
-  claim are_anchored(result, branches, spans, axis)
+  claim are_anchored(result.0, branches, spans, axis)
 
   var wishes = List.filled(branches.size, Wish {})
   for hint in hints {
@@ -26,14 +26,48 @@ pub fn place_all(
   }
 
   usual = anchoring.place_all(branches, spans, axis, tolerance, wishes)
-  if not hints.any(hint => hint is :pin(_, side) and side.axis == axis) { return usual }
+  if not hints.any(hint => hint is :pin(_, side) and side.axis == axis) { return (usual, []) }
 
-  for hint in hints {
+  parents = parents_of(branches)
+  var dropped = List<Int>(), end_pins = List<(Int, Int)>()
+  for at, hint in hints {
     :pin(box, side) = hint else continue
     if side.axis != axis { continue }
-    edit pins = wishes[node_of_box[box]].pins
-    if side.is_start { pins.start = true } else { pins.end = true }
+
+    // A parked box keeps to its own edge without a pin, and can't keep to the other.
+    id = node_of_box[box]
+    area = branches[id].zone.area
+    if axis is :horizontal and area is not :page and parents[id] == 0 {
+      if side.is_start != (area is :left) { dropped.push(at) }
+    } else if side.is_start {
+      wishes[id].pins.start = true
+    } else {
+      wishes[id].pins.end = true
+      end_pins.push((at, id))
+    }
   }
 
-  anchoring.place_all(branches, spans, axis, tolerance, pinning.plan(branches, usual, wishes))
+  is_unmet = pinning.find_unmet(branches, usual, wishes)
+  for (at, id) in end_pins {
+    if not is_unmet[id] { continue }
+    wishes[id].pins.end = false
+    dropped.push(at)
+  }
+
+  (
+    anchoring.place_all(branches, spans, axis, tolerance, pinning.plan(branches, usual, wishes)),
+    dropped,
+  )
+}
+
+// For each branch, that of the box that it's nested in, or else the frame's.
+fn parents_of(branches: [Branch]) -> List<Int> {
+  var parents = List.filled(branches.size, 0)
+  for id, branch in branches {
+    for child in branch.children {
+      parents[child] = if branch.kind is :box(_) { id } else { parents[id] }
+    }
+  }
+
+  parents
 }

@@ -1,5 +1,7 @@
 // Works out what pins mean for the groups around them, on one axis. It only proposes, and
 // anchoring.stet keeps the rules that must always hold.
+part dropping
+
 import ./geometry { Sides }
 import ./hints { Wish }
 import ./nodes { Anchor, Leftover, Placement, Spread, is_large }

@@ -93,6 +93,10 @@ pub fn check_anchors(layout: Layout, frame: Rect, axis: Axis) {
       for member in track.members {
         :box(box) = layout.nodes[member].kind else continue
         (was, now) = (layout.nodes[member].along(axis), rects[box].along(axis))
+
+        // An overhang that can't shrink any more runs further past the edge that cuts its track.
+        overhangs = track.room != track.span and min(was.before, was.after) < 0
+        if overhangs and not has_grown and now.size() == was.min_size { continue }
         if was.anchor is :start | :stretch | :fixed { starts.add(now.start - was.before) }
         if was.anchor is :end | :stretch | :fixed { ends.add(now.end + was.after) }
         if was.anchor is :center { centered.push(rects[box]) }

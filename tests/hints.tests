@@ -2,6 +2,7 @@
 import random
 import sketchlayout { Axis, Dimension, Hint, Layout, Rect, Side, infer, infer_with_hints }
 
+import ./fitting { check_anchors }
 import ./rules { check_refits, members_of, sloppy_page }
 import ./samples { dashboard, jittered, page }
 
@@ -23,7 +24,7 @@ fn blocks(edit rng: random.Rng) -> List<Rect> {
   })
 }
 
-// A sketch of any kind, which may run past the frame or be parked, with keeps.
+// A sketch of any kind, which may run past the frame or be parked, with keeps and pins.
 pub fn random_sample(edit rng: random.Rng) -> Sample {
   noise = rng.below(4)
   boxes = match rng.below(6) {
@@ -41,7 +42,12 @@ pub fn random_sample(edit rng: random.Rng) -> Sample {
 }
 
 fn random_hint(edit rng: random.Rng, count: Int) -> Hint {
-  :keep(rng.below(count), Dimension.all[rng.below(2)])
+  box = rng.below(count)
+  if rng.below(3) == 0 {
+    :keep(box, Dimension.all[rng.below(2)])
+  } else {
+    :pin(box, Side.all[rng.below(4)])
+  }
 }
 
 // Frames at or above the minimum size.
@@ -75,10 +81,15 @@ pub fn margin(rects: [Rect], frame: Rect, parents: [Int?], box: Int, side: Side)
   }
 }
 
+pub fn without_dropped(sample: Sample, layout: Layout) -> Sample {
+  positions = List.filled_by(sample.hints.size, at => at).filter(at => not layout.dropped.has(at))
+  Sample { ..sample, hints: positions.map(at => sample.hints[at]) }
+}
+
 fn check_met(sample: Sample, layout: Layout, frame: Rect) {
   (tidied, rects) = (layout.tidied(), layout.refit(frame.width, frame.height))
   parents = parents_in(layout)
-  for hint in sample.hints {
+  for hint in without_dropped(sample, layout).hints {
     match hint {
       :keep(box, :width) => expect rects[box].width == tidied[box].width
       :keep(box, :height) => expect rects[box].height == tidied[box].height
@@ -92,7 +103,10 @@ fn check_met(sample: Sample, layout: Layout, frame: Rect) {
 pub fn check_hints(sample: Sample) {
   layout = sample.layout()
   check_refits(layout, sample.drawn, page)
-  for frame in frames_for(layout) { check_met(sample, layout, frame) }
+  for frame in frames_for(layout) {
+    check_met(sample, layout, frame)
+    for axis in Axis.all { check_anchors(layout, frame, axis) }
+  }
 }
 
 test "hints are met, and the other rules still hold" (seed: u64) {

@@ -1,9 +1,16 @@
-import sketchlayout { Hint, Rect, infer, infer_with_hints }
+import sketchlayout { Hint, Layout, Rect, infer, infer_with_hints }
+
+// A layout that drops none of its hints.
+fn met(boxes: [Rect], frame: Rect, hints: [Hint]) -> Layout {
+  layout = infer_with_hints(boxes, frame, 2, hints)
+  expect layout.dropped == []
+  layout
+}
 
 test "a kept button is pinned to either side" {
   boxes = [Rect(0, 0, 376, 56), Rect(24, 96, 328, 48), Rect(24, 160, 328, 48)]
   (pin, x) = each((Hint.pin(2, :left), 24), (Hint.pin(2, :right), 416))
-  expect infer_with_hints(boxes, Rect(0, 0, 376, 812), 2, [:keep(2, :width), pin]).refit(768, 812)
+  expect met(boxes, Rect(0, 0, 376, 812), [:keep(2, :width), pin]).refit(768, 812)
     == [Rect(0, 0, 768, 56), Rect(24, 96, 720, 48), Rect(x, 160, 328, 48)]
 }
 
@@ -11,15 +18,15 @@ test "a form is pinned to the top, and its button to the bottom" {
   fields = [48, 104, 160].map(y => Rect(40, y, 520, 36))
   (boxes, frame) = (fields + [Rect(468, 340, 92, 36)], Rect(0, 0, 600, 400))
   expect infer(boxes, frame, 2).refit(600, 600) == boxes.map(box => Rect { ..box, y: box.y + 200 })
-  expect infer_with_hints(boxes, frame, 2, [:pin(0, :top)]).refit(600, 600) == boxes
-  expect infer_with_hints(boxes, frame, 2, [:pin(0, :top), :pin(3, :bottom)]).refit(600, 600)
+  expect met(boxes, frame, [:pin(0, :top)]).refit(600, 600) == boxes
+  expect met(boxes, frame, [:pin(0, :top), :pin(3, :bottom)]).refit(600, 600)
     == fields + [Rect(468, 540, 92, 36)]
 }
 
 test "a name that's pinned to both sides stretches" {
   boxes = [Rect(16, 16, 48, 48), Rect(76, 31, 120, 18), Rect(335, 28, 24, 24)]
   frame = Rect(0, 0, 375, 80)
-  layout = infer_with_hints(boxes, frame, 2, [:pin(1, :left), :pin(1, :right)])
+  layout = met(boxes, frame, [:pin(1, :left), :pin(1, :right)])
   expect layout.refit(768, 80) == [boxes[0], Rect(76, 31, 513, 18), Rect(728, 28, 24, 24)]
   expect layout.refit(320, 80) == [boxes[0], Rect(76, 31, 65, 18), Rect(280, 28, 24, 24)]
   expect layout.minimum_size().0 == 256
@@ -29,7 +36,7 @@ test "a name that's pinned to both sides stretches" {
 test "a carousel that's pinned runs further past the edge of a narrower frame" {
   cards = [16, 168, 320, 472].map(x => Rect(x, 72, 140, 180))
   boxes = [Rect(0, 0, 375, 56)] + cards + [Rect(16, 268, 343, 48)]
-  layout = infer_with_hints(boxes, Rect(0, 0, 375, 812), 2, [:keep(4, :width), :pin(4, :left)])
+  layout = met(boxes, Rect(0, 0, 375, 812), [:keep(4, :width), :pin(4, :left)])
   (width, button) = each((768, 736), (320, 288))
   expect layout.refit(width, 812) == [Rect(0, 0, width, 56)] + cards + [Rect(16, 268, button, 48)]
 }
@@ -43,7 +50,7 @@ pub const strip = Rect(0, 0, 400, 100)
 
 // The left edge and the width of each box, in a strip of another width.
 pub fn across(boxes: [Rect], hints: [Hint], width: Int) -> List<(Int, Int)> {
-  infer_with_hints(boxes, strip, 2, hints).refit(width, 100).map(rect => (rect.x, rect.width))
+  met(boxes, strip, hints).refit(width, 100).map(rect => (rect.x, rect.width))
 }
 
 test "a row whose large track is held is pinned, and can still shrink" {

@@ -1,0 +1,136 @@
+import random
+import sketchlayout { Hint, Layout, Rect, Side, infer_with_hints }
+
+import ./hints { Sample, parents_in, random_sample, without_dropped }
+import ./pins { across, row_of, strip }
+import ./rules { members_of }
+import ./samples { page }
+
+const cards = row_of([(20, 112), (144, 112), (268, 112)])
+const kept: List<Hint> = [:keep(0, :width), :keep(1, :width), :keep(2, :width)]
+
+test "a right pin is dropped if cards would cross" {
+  layout = infer_with_hints(cards, strip, 2, [:pin(0, :right), :pin(2, :left)])
+  expect layout.dropped == [0]
+  expect layout.refit(700, 100) == cards[..2] + [Rect(268, 20, 412, 60)]
+}
+
+test "a right pin is dropped if gaps would differ" {
+  layout = infer_with_hints(cards, strip, 2, kept + [:pin(1, :left), :pin(2, :right)])
+  expect layout.dropped == [4]
+  expect layout.refit(700, 100) == cards
+}
+
+test "a right pin is dropped if gaps can't share an odd unit" {
+  layout = infer_with_hints(cards, strip, 2, kept + [:pin(0, :left), :pin(2, :right)])
+  expect layout.dropped == [4]
+  expect layout.refit(each(700, 701), 100) == row_of([(20, 112), (294, 112), (568, 112)])
+}
+
+test "a rigid group is pinned to one side at most" {
+  (boxes, frame) = ([Rect(20, 20, 100, 60), Rect(80, 50, 100, 60)], Rect(0, 0, 400, 200))
+  right = infer_with_hints(boxes, frame, 2, [:pin(1, :right)])
+  expect right.dropped == []
+  expect right.refit(700, 200) == boxes.map(box => Rect { ..box, x: box.x + 300 })
+
+  both = infer_with_hints(boxes, frame, 2, [:pin(1, :right), :pin(0, :left)])
+  expect both.dropped == [0]
+  expect both.refit(700, 200) == boxes
+}
+
+test "uneven gaps take the room between two pins" {
+  lines = [10, 20, 30, 40, 50, 62, 74, 86, 98].map(y => Rect(20, y, 100, 1))
+  hints = [2, 3, 4].map(box => Hint.keep(box, :height)) + [:pin(2, :top), :pin(4, :bottom)]
+  layout = infer_with_hints(lines, page, 1, hints)
+  expect layout.nodes[1].vertical.gap is none and layout.dropped == []
+
+  (tidied, rects) = (layout.tidied(), layout.refit(400, 401))
+  expect List.filled_by(9, box => rects[box].y - tidied[box].y)
+    == [0, 0, 0, 51, 101, 101, 101, 101, 101]
+}
+
+test "a parked box is only pinned to its own edge, but what's in it is pinned to any side" {
+  (x, dropped) = each((-200, 1), (400, 0))
+  boxes = [Rect(x, 10, 200, 100), Rect(x + 10, 20, 180, 40), page]
+  hints = [0, 1].flat_map(box => Side.all.map(side => Hint.pin(box, side)))
+  layout = infer_with_hints(boxes, page, 2, hints)
+  expect layout.dropped == [dropped]
+
+  moved = if x < 0 { x } else { 700 }
+  expect layout.refit(700, 400)[..2] == [Rect(moved, 10, 200, 200), Rect(moved + 10, 20, 180, 140)]
+}
+
+test "a pin is dropped if its box is all that holds a gap that a left pin keeps" {
+  (sidebar, banner) = (Rect(0, 0, 80, 300), Rect(100, 0, 300, 40))
+  boxes = [sidebar, banner, Rect(120, 50, 60, 40), Rect(300, 100, 60, 40)]
+  layout = infer_with_hints(boxes, page, 2, [
+    :keep(1, :width),
+    :pin(1, :right),
+    :pin(2, :left),
+    :pin(3, :right),
+  ])
+  expect layout.dropped == [1]
+  expect layout.refit(500, 300) == boxes[..3] + [Rect(400, 100, 60, 40)]
+}
+
+test "a column's widest box needn't follow its end if there's no gap there, or a header does" {
+  form: List<Rect> = [Rect(0, 100, 300, 40), Rect(20, 150, 60, 40)]
+  others: List<Rect> = each([], [Rect(0, 0, 300, 40), Rect(320, 0, 80, 300)])
+  layout =
+    infer_with_hints(form + others, page, 2, [:keep(0, :width), :pin(0, :left), :pin(1, :right)])
+  expect layout.dropped == []
+  expect layout.refit(500, 300)[..2] == [form[0], Rect(120, 150, 60, 40)]
+}
+
+// Whether a box is outermost, and all that's in its child of the frame is centered past one edge.
+fn is_parked(layout: Layout, drawn: [Rect], box: Int, side: Side) -> Bool {
+  layout.nodes[0].children.map(child => members_of(layout, child)).any(members => {
+    middles = members.map(member => 2 * drawn[member].x + drawn[member].width)
+    members.has(box)
+      and middles.all(middle => if side is :left { middle < 0 } else { middle > 800 })
+  })
+}
+
+test "a pin is only dropped on a parked box, or for an opposite one in the same parent" (
+  seed: u64,
+) {
+  var rng = random.new(seed)
+  sample = random_sample(edit rng)
+  layout = sample.layout()
+  expect layout.dropped == Set.of(layout.dropped).keys().sorted()
+
+  parents = parents_in(layout)
+  for at in layout.dropped {
+    :pin(box, side) = sample.hints[at] else panic("only a pin is dropped")
+    beside = sample.hints.filter_map(hint => {
+      if hint is :pin(other, its_side) and parents[other] == parents[box] { its_side } else { none }
+    })
+
+    expect match side {
+      :left => is_parked(layout, sample.drawn, box, :right)
+      :right => beside.has(:left) or is_parked(layout, sample.drawn, box, :left)
+      :top => false
+      :bottom => beside.has(:top)
+    }
+  }
+}
+
+test "a layout is as if its dropped pins hadn't been given" (seed: u64) {
+  var rng = random.new(seed)
+  sample = random_sample(edit rng)
+  layout = sample.layout()
+  again = without_dropped(sample, layout).layout()
+  expect again.dropped == [] and again.nodes == layout.nodes
+}
+
+test "repeating hints or changing their order changes nothing" (seed: u64) {
+  var rng = random.new(seed)
+  sample = random_sample(edit rng)
+  var hints = sample.hints + sample.hints.filter(_ => rng.below(2) == 0)
+  rng.shuffle(edit hints)
+
+  (layout, other) = (sample.layout(), Sample { ..sample, hints }.layout())
+  expect other.nodes == layout.nodes
+  dropped = layout.dropped.map(at => sample.hints[at])
+  expect other.dropped.map(at => hints[at]) == hints.filter(hint => dropped.has(hint))
+}
