@@ -147,7 +147,9 @@ fn place(
   placement.tracks = tracks
   is_open = match branches[id].kind {
     :frame => open_box(edit placement, 0)
-    :box(_) => placement.span.size() > 0 and not placement.is_kept and open_box(edit placement, 1)
+    :box(_) if placement.span.size() == 0 or placement.is_kept => false
+    :box(_) =>
+      open_box(edit placement, if roles[id].wish.never_shrinks { spans[id].size() } else { 1 })
     :row | :column | :grid(_) if placement.pins.any() => {
       freedoms = placement.tracks.map(track => roles[track.members[0]].wish.track)
       open_pinned_group(edit placement, roles[id].borders_gap, freedoms, roles[id].wish.spread)

@@ -48,16 +48,38 @@ pub fn place_all(
   }
 
   is_unmet = pinning.find_unmet(branches, usual, wishes)
-  for (at, id) in end_pins {
-    if not is_unmet[id] { continue }
-    wishes[id].pins.end = false
-    dropped.push(at)
+  unmet = end_pins.filter(((_, id)) => is_unmet[id])
+  for (_, id) in unmet { wishes[id].pins.end = false }
+  wishes = pinning.plan(branches, usual, wishes)
+  pinned = anchoring.place_all(branches, spans, axis, tolerance, wishes)
+
+  // A parent that never grows meets any pins, so long as it doesn't shrink either.
+  grows = find_growing(pinned)
+  for (at, id) in unmet {
+    if grows[parents[id]] { dropped.push(at) } else { wishes[parents[id]].never_shrinks = true }
   }
 
-  (
-    anchoring.place_all(branches, spans, axis, tolerance, pinning.plan(branches, usual, wishes)),
-    dropped,
-  )
+  if not wishes.any(wish => wish.never_shrinks) { return (pinned, dropped) }
+  (anchoring.place_all(branches, spans, axis, tolerance, wishes), dropped)
+}
+
+// Returns whether some refit makes each node larger.
+fn find_growing(placements: [Placement]) -> List<Bool> {
+  var grows = List.filled(placements.size, true), shrinks = List.filled(placements.size, true)
+  for id, node in placements {
+    // Even in a smaller frame, tracks take the units that gaps can't share.
+    has_extra = grows[id] or (shrinks[id] and node.spreading_gaps() > 1)
+    for track in node.tracks {
+      for member in track.members {
+        Placement { anchor, title, span, min_size, .. } = placements[member]
+        grows[member] = has_extra and track.grows and (anchor is :stretch or title is not none)
+        shrinks[member] =
+          shrinks[id] and track.min_size < track.span.size() and min_size < span.size()
+      }
+    }
+  }
+
+  grows
 }
 
 // For each branch, that of the box that it's nested in, or else the frame's.

@@ -35,6 +35,8 @@ pub data Wish {
   spread: Spread? = none,
   // The ends of a pinned group at which it needn't keep a box.
   loose: Sides = Sides {},
+  // Whether it's a box that has to stay as large as it is, for the pins inside it.
+  never_shrinks: Bool = false,
 }
 
 pub type Freedom = held | shrinks | grows

@@ -82,6 +82,16 @@ test "a column's widest box needn't follow its end if there's no gap there, or a
   expect layout.refit(500, 300)[..2] == [form[0], Rect(120, 150, 60, 40)]
 }
 
+test "no pin is dropped in a parent that never grows" {
+  boxes = [Rect(10, 10, 100, 80), Rect(20, 20, 60, 40)]
+  hints: List<Hint> = [:keep(1, :width), :pin(1, :left), :pin(1, :right)]
+  expect across(boxes, hints, each(0, 700)) == [(10, 100), (20, 60)]
+
+  stretched = infer_with_hints(boxes, strip, 2, hints + [:pin(0, :left), :pin(0, :right)])
+  expect stretched.dropped == [2]
+  expect stretched.refit(700, 100) == [Rect(10, 10, 400, 80), boxes[1]]
+}
+
 // Whether a box is outermost, and all that's in its child of the frame is centered past one edge.
 fn is_parked(layout: Layout, drawn: [Rect], box: Int, side: Side) -> Bool {
   layout.nodes[0].children.map(child => members_of(layout, child)).any(members => {

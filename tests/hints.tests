@@ -121,3 +121,13 @@ test "hints change neither the tree's shape nor the tidied boxes" (seed: u64) {
   expect layout.nodes.map(node => (node.kind, node.children, node.rect()))
     == plain.nodes.map(node => (node.kind, node.children, node.rect()))
 }
+
+test "a pin never stops its parent from growing" (seed: u64) {
+  var rng = random.new(seed)
+  sample = random_sample(edit rng)
+  layout = sample.layout()
+  parents = parents_in(layout)
+  outer = Sample { ..sample, hints: sample.hints.filter(hint => parents[hint.box()] is none) }
+  (rects, without) = (layout.refit(1009, 907), outer.layout().refit(1009, 907))
+  for box, parent in parents { expect parent is not none or rects[box] == without[box] }
+}
