@@ -1,7 +1,8 @@
 // Runs large sketches of several shapes through the package, and says how long each took. It
-// fails if a page of rows takes far longer than a plain list.
+// fails if a page of rows takes far longer than a plain list, or hints add far more than that
+// takes.
 import random
-import sketchlayout { Rect }
+import sketchlayout { Dimension, Hint, Rect, Side }
 
 const count = 20_000
 const frame = Rect(0, 0, 10_000_000, 10_000_000)
@@ -85,11 +86,31 @@ fn run(name: Str, boxes: [Rect], tolerance: Int) {
   rects = layout.refit(frame.width / 300, frame.height * 2)
   if rects.size != boxes.size { panic("{name}: a box was lost") }
   Console.print("{name}: infer {inferred - started}, refit {Clock.monotonic() - inferred}")
+
+  limit = (inferred - started) * 2 + time_to_infer(plain_list(count), 2) * 8
+  times = hint_lists(boxes.size).map(hints => time_to_infer(boxes, tolerance, hints))
+  Console.print("  with hints: infer {times}")
+  if times.any(time => time > limit) { panic("{name}: hints are too slow") }
 }
 
-fn time_to_infer(boxes: [Rect], tolerance: Int) -> Duration {
+fn plain_list(size: Int) -> List<Rect> { List.filled_by(size, at => Rect(0, 30 * at, 200, 20)) }
+
+// Each list has a hint on every box. The last has them all, so that most of its end pins are
+// dropped.
+fn hint_lists(size: Int) -> List<List<Hint>> {
+  var rng = random.new(4)
+  choices = List.filled_by(size, box => {
+    Side.all.map(side => Hint.pin(box, side))
+      + Dimension.all.map(dimension => Hint.keep(box, dimension))
+      + [Hint.float(box)]
+  })
+
+  [choices.map(hints => hints[rng.below(hints.size)]), choices.flatten()]
+}
+
+fn time_to_infer(boxes: [Rect], tolerance: Int, hints: [Hint] = []) -> Duration {
   started = Clock.monotonic()
-  layout = sketchlayout.infer(boxes, frame, tolerance)
+  layout = sketchlayout.infer_with_hints(boxes, frame, tolerance, hints)
   if layout.node_of_box.size != boxes.size { panic("a box was lost") }
   Clock.monotonic() - started
 }
@@ -99,7 +120,7 @@ fn time_to_infer(boxes: [Rect], tolerance: Int) -> Duration {
 fn check_time(name: Str, pages: [List<Rect>], tolerance: Int) {
   var for_lists = 0s, for_pages = 0s
   for page in pages {
-    for_lists += time_to_infer(List.filled_by(page.size, at => Rect(0, 30 * at, 200, 20)), 2)
+    for_lists += time_to_infer(plain_list(page.size), 2)
     for_pages += time_to_infer(page, tolerance)
   }
 
