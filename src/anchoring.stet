@@ -5,13 +5,13 @@ import ./geometry { Axis, Sides, Span, are_all_alike, is_centered, length_of }
 import ./hints { Freedom, Wish }
 import ./nodes {
   Anchor, Placement, Spread, Title, Track, gap_before, gap_give, gaps_between, give_in, give_of,
-  is_large, kept_by,
+  is_large, spreading_in, kept_by,
 }
 import ./overhang { crosses, is_own_overhang }
 import ./plan {
   Given, Plan, Role, are_cast, can_shrink, fill, follows_end, follows_start, has_its_shape,
-  has_room, is_cut_by, is_fixed, is_followed, is_held, is_snug, is_tight, node_cut_after,
-  node_cut_before, seats_members, sits_in, takes_any_extra,
+  has_room, is_cut_by, is_fixed, is_followed, is_held, is_snug, is_tight, loose_ends,
+  node_cut_after, node_cut_before, seats_members, sits_in, takes_any_extra,
 }
 import ./tree { Bar, Branch, is_tree, is_true_of, lane_of, tracks_are_apart }
 
@@ -129,7 +129,8 @@ fn place(
   proved require is_due(Plan { axis, branches, placements, roles }, spans, id)
   proved require placements[id].min_size == length_of(spans[id]),
     placements[id].gap is none,
-    not placements[id].spreads
+    not placements[id].spreads,
+    placements[id].spread == Spread {}
   claim only_places(
     Plan { axis, branches, placements: old placements, roles: old roles },
     Plan { axis, branches, placements, roles },
@@ -172,7 +173,9 @@ fn place(
   }
 
   prove if can_resize and is_snug(branches[id], roles[id].borders_gap, axis) {
-    every track in node.tracks { is_held(track, placements) }
+    every at, track in node.tracks {
+      is_held(track, loose_ends(roles[id], at, measured.size), placements, roles)
+    }
   }
 
   spec opened = placements
@@ -186,9 +189,11 @@ fn place(
 
   // Without this lemma, the proof is slow.
   prove every at, track in node.tracks {
-    if is_held(track, opened) { is_held(track, placements) }
+    if is_held(track, loose_ends(roles[id], at, measured.size), opened, roles) {
+      is_held(track, loose_ends(roles[id], at, measured.size), placements, roles)
+    }
   } by {
-    stays_held(node.tracks, at, opened, placements)
+    stays_held(node.tracks, at, loose_ends(roles[id], at, measured.size), opened, placements, roles)
   }
 }
 
@@ -209,11 +214,11 @@ fn measure_tracks(
     and is_cut_by(Placement { ..placements[id], tracks: result }, roles[id], spans[0])
   claim branches[id].kind is :frame | :box(_)
     or every track in result { is_hull(track.span, track.members, spans) }
-  claim every track in result {
+  claim every at, track in result {
     seats_members(track, placements, roles, id == 0)
       and (not is_snug(branches[id], roles[id].borders_gap, axis)
         or not track.grows
-        or is_followed(track, placements))
+        or is_followed(track, loose_ends(roles[id], at, result.size), placements, roles))
   }
 
   branch = branches[id]
@@ -230,7 +235,7 @@ fn measure_tracks(
         and seats_members(track, placements, roles, id == 0)
         and (not is_snug(branch, roles[id].borders_gap, axis)
           or not track.grows
-          or is_followed(track, placements))
+          or is_followed(track, loose_ends(roles[id], done, lineups.size), placements, roles))
     }
 
     span = if branch.kind is :frame | :box(_) { spans[id] } else { hull_of(members, spans) }
@@ -403,7 +408,9 @@ fn track_of(
     and result.members == members
     and has_its_min_size(result)
   claim every member in members { has_room(placements[member], roles[member], result) }
-  claim if roles[members[0]].borders_gap and result.grows { is_followed(result, placements) }
+  claim if roles[members[0]].borders_gap and result.grows {
+    is_followed(result, loose, placements, roles)
+  }
 
   // If the frame's edge cuts the track, only an end that has a gap next to it needs following.
   (is_cut, borders_gap) = (room != span, roles[members[0]].borders_gap)
@@ -412,11 +419,15 @@ fn track_of(
   var min_room = 0
   for member in members {
     invariant if borders_gap and holds_start {
-      room.start > span.start or any each in members { follows_start(placements[each], true) }
+      loose.start or room.start > span.start or any each in members {
+        follows_start(placements[each], true) and not roles[each].wish.loose.start
+      }
     }
 
     invariant if borders_gap and holds_end {
-      room.end < span.end or any each in members { follows_end(placements[each], true) }
+      loose.end or room.end < span.end or any each in members {
+        follows_end(placements[each], true) and not roles[each].wish.loose.end
+      }
     }
 
     placement = placements[member]
@@ -451,7 +462,9 @@ fn may_run_past(node: Placement) -> Bool {
 // The frame and a box have edges of their own, so they can always change size.
 fn open_box(edit placement: Placement, smallest: Int) -> Bool {
   proved require fill(placement.tracks, placement.span), placement.tracks.size <= 1
-  proved require 0 <= smallest <= length_of(placement.span), not placement.spreads
+  proved require 0 <= smallest <= length_of(placement.span),
+    not placement.spreads,
+    placement.spread == Spread {}
   claim result
     and placement
       == Placement { ..old placement, tracks: placement.tracks, min_size: placement.min_size }
@@ -475,6 +488,7 @@ fn open_group(edit placement: Placement, borders_gap: Bool, given: Given) -> Boo
   proved require fill(placement.tracks, placement.span), not placement.tracks.is_empty()
   proved require placement.gap is none,
     not placement.spreads,
+    placement.spread == Spread {},
     placement.min_size == length_of(placement.span)
   claim placement.span == old placement.span and are_opened(old placement.tracks, placement.tracks)
   claim placement.has_its_gap() and 0 <= placement.min_size <= length_of(placement.span)
@@ -529,15 +543,42 @@ fn open_pinned_group(
   freedoms: [Freedom],
   spread: Spread?,
 ) -> Bool {
+  proved require fill(placement.tracks, placement.span), not placement.tracks.is_empty()
+  proved require placement.gap is none,
+    not placement.spreads,
+    placement.spread == Spread {},
+    placement.min_size == length_of(placement.span)
+  claim placement.span == old placement.span and are_opened(old placement.tracks, placement.tracks)
+  claim placement.has_its_gap() and 0 <= placement.min_size <= length_of(placement.span)
+  claim if result { can_shrink(placement) } else { placement.min_size == length_of(placement.span) }
+  claim if result and borders_gap { takes_any_extra(placement) }
+  claim every at, track in placement.tracks {
+    (old placement.tracks)[at].grows
+      or (not track.grows and track.min_size == length_of(track.span))
+  }
+
   gaps = gaps_between(placement.tracks)
   if are_all_alike(gaps, 0) { placement.gap = gaps.first() }
 
+  spec measured = placement.tracks
+  prove placement.has_its_gap()
   for at, edit track in placement.tracks {
     if not track.grows or freedoms[at] is :held { track.min_size = track.span.size() }
     if freedoms[at] is not :grows { track.grows = false }
   }
 
-  if spread is some(chosen) { (placement.spreads, placement.spread) = (true, chosen) }
+  prove are_opened(measured, placement.tracks)
+  proof can_give(measured, placement.tracks, gaps)
+  if spread is some(chosen) {
+    held = chosen.held_before + chosen.held_after
+    if held >= gaps.size
+        or (placement.gap is not none and (held > 0 or chosen.leftover is :first_gap)) {
+      panic("pins leave a gap to spread, and treat equal gaps alike")
+    }
+
+    (placement.spreads, placement.spread) = (true, chosen)
+  }
+
   is_exact = gaps.size == 1 or placement.spread.leftover is :first_gap
   if not placement.tracks.any(track => track.grows)
       and not (placement.spreads and (is_exact or not borders_gap)) {
@@ -545,6 +586,7 @@ fn open_pinned_group(
   }
 
   give = gap_give(placement.tracks) * placement.spreading_gaps()
+  prove give == give_of(placement.tracks) * spreading_in(placement) and 0 <= give <= gaps.sum()
   placement.min_size = placement.tracks.sum(track => track.min_size) + gaps.sum() - give
   true
 }

@@ -1,14 +1,14 @@
 // Lays the tree out again on one axis, for a frame of another size.
 part proofs/fitting
 
-import ./geometry { Axis, Span, length_of }
+import ./geometry { Axis, Sides, Span, length_of }
 import ./nodes {
-  Node, Placement, Title, Track, gap_before, gap_give, gaps_between, give_of, kept_by,
+  Node, Placement, Title, Track, gap_before, gap_give, gaps_between, give_of, kept_by, spreading_in,
 }
 import ./plan {
   Band, Plan, Role, can_shrink, cut_after, cut_before, fill, follows_end, follows_start, has_band,
   has_bands, has_its_shape, has_room, is_followed, is_plan_of, have_a_plan, is_snug, is_tight,
-  may_grow, node_cut_after, node_cut_before, sits_in, takes_any_extra,
+  loose_ends, may_grow, node_cut_after, node_cut_before, sits_in, takes_any_extra,
 }
 import ./tree { Branch, is_tree, lane_of, tracks_are_apart }
 
@@ -210,6 +210,7 @@ fn fit_tracks(node: Placement, room: Span) -> List<Span> {
   change = room.size() - node.span.size()
   for_gaps = change - share_of_pair(node, change)
   count = node.spreading_gaps()
+  prove count == spreading_in(node)
   gap_change = if node.spreads { max(for_gaps.floor_div(count), -gap_give(tracks)) } else { 0 }
   rest = change - gap_change * count
   prove every at, gap in gaps {
@@ -236,8 +237,22 @@ fn fit_tracks(node: Placement, room: Span) -> List<Span> {
 
 // Adds `change` to each of `count` gaps.
 fn lengthened(gaps: [Int], first: Int, count: Int, change: Int) -> List<Int> {
+  proved require first >= 0, count >= 0
+  claim result.size == gaps.size and result.sum() == gaps.sum() + change * count
+  claim every at, gap in gaps {
+    result[at] == if first <= at < first + count { gap + change } else { gap }
+  }
+
   var changed = copy gaps
-  for done in 0..count { changed[first + done] += change }
+  for done in 0..count {
+    invariant changed.size == gaps.size and changed.sum() == gaps.sum() + change * done
+    invariant every at, gap in gaps {
+      changed[at] == if first <= at < first + done { gap + change } else { gap }
+    }
+
+    changed[first + done] += change
+  }
+
   changed
 }
 

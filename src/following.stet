@@ -74,7 +74,22 @@ pub spec fn Plan.keeps_order(self, id: Int, spans: [Span]) -> Bool {
   }
 }
 
-// If it's a group that borders a gap, a child reaches each of its ends that isn't cut off.
+// Whether a node's start or end can be relied on to have a box at it, if it borders a gap.
+pub spec fn Plan.has_firm_start(self, id: Int, spans: [Span]) -> Bool {
+  @keeps_size(id, spans) or (@roles.get(id) is some(role) and not role.wish.loose.start)
+}
+
+pub spec fn Plan.has_firm_end(self, id: Int, spans: [Span]) -> Bool {
+  @keeps_size(id, spans) or (@roles.get(id) is some(role) and not role.wish.loose.end)
+}
+
+pub spec fn Plan.keeps_size(self, id: Int, spans: [Span]) -> Bool {
+  @placements.get(id) is some(node)
+    and spans.get(id) is some(span)
+    and length_of(span) == length_of(node.span)
+}
+
+// If it's a group that borders a gap, a child reaches each of its firm ends that isn't cut off.
 pub spec fn Plan.is_reached(self, id: Int, spans: [Span]) -> Bool {
   require @covers(id, spans)
 
@@ -82,9 +97,15 @@ pub spec fn Plan.is_reached(self, id: Int, spans: [Span]) -> Bool {
   branch.kind is :frame | :box(_)
     or not @roles[id].borders_gap
     or ((node_cut_before(node) > 0
-        or any child in branch.children { spans[child].start == spans[id].start })
+        or not @has_firm_start(id, spans)
+        or any child in branch.children {
+          spans[child].start == spans[id].start and @has_firm_start(child, spans)
+        })
       and (node_cut_after(node) > 0
-        or any child in branch.children { spans[child].end == spans[id].end }))
+        or not @has_firm_end(id, spans)
+        or any child in branch.children {
+          spans[child].end == spans[id].end and @has_firm_end(child, spans)
+        }))
 }
 
 // If it has a gap, the bands between its children are all one width. That's the gap itself, unless
@@ -95,23 +116,24 @@ pub spec fn Plan.keeps_gaps(self, id: Int, spans: [Span]) -> Bool {
   node = @placements[id]
   gap = node.gap else return true
   any band: Band {
-    has_bands(@branches[id], @axis, spans, band)
+    has_bands(@branches[id], self, spans, band)
       and (band.width == gap or (node.spreads and length_of(spans[id]) != length_of(node.span)))
   }
 }
 
 pub spec data Band { width: Int }
 
-pub spec fn has_bands(branch: Branch, axis: Axis, spans: [Span], band: Band) -> Bool {
+pub spec fn has_bands(branch: Branch, plan: Plan, spans: [Span], band: Band) -> Bool {
   every at in 0..branch.children.size {
-    lane = lane_of(branch.kind, axis, at)
-    lane <= 0 or has_band(branch, axis, spans, lane, band.width)
+    lane = lane_of(branch.kind, plan.axis, at)
+    lane <= 0 or has_band(branch, plan, spans, lane, band.width)
   }
 }
 
 // Whether the children in this lane are no nearer than this to those in the one before, and some
 // are just this near.
-pub spec fn has_band(branch: Branch, axis: Axis, spans: [Span], lane: Int, width: Int) -> Bool {
+pub spec fn has_band(branch: Branch, plan: Plan, spans: [Span], lane: Int, width: Int) -> Bool {
+  axis = plan.axis
   (every child in branch.children { 0 <= child < spans.size })
     and (every a, first in branch.children {
       every b, second in branch.children {
@@ -125,6 +147,8 @@ pub spec fn has_band(branch: Branch, axis: Axis, spans: [Span], lane: Int, width
         lane_of(branch.kind, axis, a) == lane - 1
           and lane_of(branch.kind, axis, b) == lane
           and spans[second].start - spans[first].end == width
+          and plan.has_firm_end(first, spans)
+          and plan.has_firm_start(second, spans)
       }
     }
 }

@@ -37,7 +37,7 @@ pub data Wish {
   loose: Sides = Sides {},
   // Whether it's a box that has to stay as large as it is, for the pins inside it.
   never_shrinks: Bool = false,
-}
+} where anchor is not some(:center)
 
 pub type Freedom = held | shrinks | grows
 

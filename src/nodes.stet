@@ -64,6 +64,14 @@ pub data Spread {
 // Where the units go that the gaps can't share evenly, if no track takes them.
 pub type Leftover = both_ends | start | end | first_gap
 
+pub spec fn spreading_in(node: Placement) -> Int {
+  if node.spreads {
+    node.tracks.size - 1 - node.spread.held_before - node.spread.held_after
+  } else {
+    0
+  }
+}
+
 // How many of a node's gaps change when it's resized.
 internal fn Placement.spreading_gaps(self) -> Int {
   if @spreads { @tracks.size - 1 - @spread.held_before - @spread.held_after } else { 0 }

@@ -133,7 +133,8 @@ fn Pinning.settle_group(edit self, id: Int) {
   for at, track in @usual[id].tracks {
     for place, member in track.members {
       edit wish = @wishes[member]
-      wish.anchor = seatings[at].anchors[place]
+      anchor = seatings[at].anchors[place]
+      if anchor is not :center { wish.anchor = anchor }
       wish.track = if growing.has(at) {
         :grows
       } else if first <= at <= last {

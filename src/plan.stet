@@ -2,10 +2,10 @@
 // proofs, apart from a Role.
 part following
 
-import ./geometry { Axis, Span, length_of }
+import ./geometry { Axis, Sides, Span, length_of }
 import ./hints { Wish }
 import ./nesting { Area }
-import ./nodes { Anchor, Node, Placement, Title, Track, give_of, kept_by }
+import ./nodes { Anchor, Node, Placement, Title, Track, give_of, kept_by, spreading_in }
 import ./overhang { Overhang, are_overhangs }
 import ./tree { Branch, is_tree, is_true_of, lane_of }
 
@@ -86,12 +86,12 @@ pub spec fn Plan.is_sound_at(self, id: Int) -> Bool {
     and branch.has_tracks(@axis, node.tracks.map(track => track.members))
     and has_its_shape(node, branch, role)
     and is_cut_by(node, role, @placements[0].span)
-    and every track in node.tracks {
+    and every at, track in node.tracks {
       seats_members(track, @placements, @roles, id == 0)
         and (branch.kind is :frame | :box(_) or is_tight(track, @placements))
         and (not role.can_resize
           or not is_snug(branch, role.borders_gap, @axis)
-          or is_held(track, @placements))
+          or is_held(track, loose_ends(role, at, node.tracks.size), @placements, @roles))
     }
 }
 
@@ -144,18 +144,27 @@ pub spec fn has_its_shape(node: Placement, branch: Branch, role: Role) -> Bool {
 
 // Whether its tracks and gaps can give up all that it takes to get down to its smallest size.
 pub spec fn can_shrink(node: Placement) -> Bool {
-  from_gaps = if node.spreads { give_of(node.tracks) * (node.tracks.size - 1) } else { 0 }
+  from_gaps = if node.spreads { give_of(node.tracks) * spreading_in(node) } else { 0 }
   node.tracks.is_empty()
-    or ((not node.spreads or node.tracks.size >= 2)
+    or (spreads_properly(node)
       and length_of(node.span) - node.min_size
         == node.tracks.sum(track => length_of(track.span))
           - node.tracks.sum(track => track.min_size)
           + from_gaps)
 }
 
+// Whether it has a gap to spread if it needs one, and treats its gaps alike if they're equal.
+pub spec fn spreads_properly(node: Placement) -> Bool {
+  is_uneven =
+    node.spread.held_before + node.spread.held_after > 0 or node.spread.leftover is :first_gap
+  (not node.spreads or spreading_in(node) >= 1)
+    and (not is_uneven or (node.spreads and node.gap is none))
+}
+
 // Whether it never leaves extra room unused at its ends.
 pub spec fn takes_any_extra(node: Placement) -> Bool {
-  (node.spreads and node.tracks.size == 2) or any track in node.tracks { track.grows }
+  (node.spreads and (node.tracks.size == 2 or node.spread.leftover is :first_gap))
+    or any track in node.tracks { track.grows }
 }
 
 pub spec fn seats_members(
@@ -203,17 +212,34 @@ pub spec fn is_tight(track: Track, placements: [Placement]) -> Bool {
     }
 }
 
-// Whether a track never changes size, or some member follows each of its ends that isn't cut off.
-pub spec fn is_held(track: Track, placements: [Placement]) -> Bool {
-  (not track.grows and track.min_size == length_of(track.span)) or is_followed(track, placements)
+pub spec fn loose_ends(group: Role, at: Int, count: Int) -> Sides {
+  Sides { start: group.wish.loose.start and at == 0, end: group.wish.loose.end and at == count - 1 }
 }
 
-pub spec fn is_followed(track: Track, placements: [Placement]) -> Bool {
-  (cut_before(track) > 0 or any member in track.members {
-    placements.get(member) is some(node) and follows_start(node, track.grows)
+// Whether a track never changes size, or some member follows each of its ends that isn't cut off
+// or loose.
+pub spec fn is_held(track: Track, loose: Sides, placements: [Placement], roles: [Role]) -> Bool {
+  (not track.grows and track.min_size == length_of(track.span))
+    or is_followed(track, loose, placements, roles)
+}
+
+pub spec fn is_followed(
+  track: Track,
+  loose: Sides,
+  placements: [Placement],
+  roles: [Role],
+) -> Bool {
+  (cut_before(track) > 0 or loose.start or any member in track.members {
+    placements.get(member) is some(node)
+      and follows_start(node, track.grows)
+      and roles.get(member) is some(role)
+      and not role.wish.loose.start
   })
-    and (cut_after(track) > 0 or any member in track.members {
-      placements.get(member) is some(node) and follows_end(node, track.grows)
+    and (cut_after(track) > 0 or loose.end or any member in track.members {
+      placements.get(member) is some(node)
+        and follows_end(node, track.grows)
+        and roles.get(member) is some(role)
+        and not role.wish.loose.end
     })
 }
 

@@ -193,12 +193,19 @@ spec fn is_fixed_from(was: Placement, now: Placement, tracks: [Track], id: Int) 
 }
 
 // A member that's called fixed still follows the ends of its track, since that doesn't grow.
-proof fn stays_held(tracks: [Track], at: Int, was: [Placement], now: [Placement]) {
-  require 0 <= at < tracks.size, is_held(tracks[at], was), was.size == now.size
+proof fn stays_held(
+  tracks: [Track],
+  at: Int,
+  loose: Sides,
+  was: [Placement],
+  now: [Placement],
+  roles: [Role],
+) {
+  require 0 <= at < tracks.size, is_held(tracks[at], loose, was, roles), was.size == now.size
   require every id, node in now { is_fixed_from(was[id], node, tracks, id) }
   require every other, track in tracks {
     other == at or every member in track.members { not tracks[at].members.has(member) }
   }
 
-  claim is_held(tracks[at], now)
+  claim is_held(tracks[at], loose, now, roles)
 }

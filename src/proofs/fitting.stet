@@ -38,7 +38,9 @@ spec fn are_fitted(node: Placement, room: Span, laid: [Span]) -> Bool {
         and length_of(laid[at]) >= track.min_size
         and (track.grows or length_of(laid[at]) <= length_of(track.span))
         and (is_resized or is_shifted(laid[at], track.span, room.start - node.span.start))
-        and (at == 0 or gap_in(laid, at) == gap_before(node.tracks, at) + change)
+        and (at == 0
+          or node.gap is none
+          or gap_in(laid, at) == gap_before(node.tracks, at) + change)
         and every earlier in 0..at { laid[earlier].end <= laid[at].start }
     }
 }
@@ -132,15 +134,21 @@ spec fn keeps_to(plan: Plan, spans: [Span], id: Int, laid: [Span], child: Int, l
 }
 
 // Whether a child in this lane is at this edge.
-spec fn starts_at(branch: Branch, axis: Axis, spans: [Span], lane: Int, edge: Int) -> Bool {
+spec fn starts_at(branch: Branch, plan: Plan, spans: [Span], lane: Int, edge: Int) -> Bool {
   any at, child in branch.children {
-    lane_of(branch.kind, axis, at) == lane and spans.get(child) is some(span) and span.start == edge
+    lane_of(branch.kind, plan.axis, at) == lane
+      and spans.get(child) is some(span)
+      and span.start == edge
+      and plan.has_firm_start(child, spans)
   }
 }
 
-spec fn ends_at(branch: Branch, axis: Axis, spans: [Span], lane: Int, edge: Int) -> Bool {
+spec fn ends_at(branch: Branch, plan: Plan, spans: [Span], lane: Int, edge: Int) -> Bool {
   any at, child in branch.children {
-    lane_of(branch.kind, axis, at) == lane and spans.get(child) is some(span) and span.end == edge
+    lane_of(branch.kind, plan.axis, at) == lane
+      and spans.get(child) is some(span)
+      and span.end == edge
+      and plan.has_firm_end(child, spans)
   }
 }
 
@@ -175,37 +183,49 @@ proof fn children_reach_tracks(plan: Plan, nodes: [Node], spans: [Span], id: Int
   require is_snug(branch, plan.roles.get(id) is some(role) and role.borders_gap, plan.axis)
 
   claim every lane, track in plan.placements[id].tracks {
-    (cut_before(track) > 0 or starts_at(branch, plan.axis, spans, lane, laid[lane].start))
-      and (cut_after(track) > 0 or ends_at(branch, plan.axis, spans, lane, laid[lane].end))
+    (cut_before(track) > 0
+        or (lane == 0 and not plan.has_firm_start(id, spans))
+        or starts_at(branch, plan, spans, lane, laid[lane].start))
+      and (cut_after(track) > 0
+        or (lane == laid.size - 1 and not plan.has_firm_end(id, spans))
+        or ends_at(branch, plan, spans, lane, laid[lane].end))
   }
 
   unfold plan.is_sound_at(id)
   tracks = plan.placements[id].tracks
   prove every lane, track in tracks { tracks.map(each => each.members)[lane] == track.members }
 
-  prove every lane, track in tracks { is_reached(track, laid[lane], spans) } by {
-    members_reach_track(track, laid[lane], plan.placements, spans)
+  role = plan.roles[id]
+  prove every lane, track in tracks {
+    is_reached(track, loose_ends(role, lane, tracks.size), laid[lane], plan, spans)
+  } by {
+    members_reach_track(track, loose_ends(role, lane, tracks.size), laid[lane], plan, spans)
   }
 }
 
-spec fn is_reached(track: Track, laid: Span, spans: [Span]) -> Bool {
-  (cut_before(track) > 0 or any member in track.members {
-    spans.get(member) is some(span) and span.start == laid.start
+spec fn is_reached(track: Track, loose: Sides, laid: Span, plan: Plan, spans: [Span]) -> Bool {
+  is_resized = length_of(laid) != length_of(track.span)
+  (cut_before(track) > 0 or (loose.start and is_resized) or any member in track.members {
+    spans.get(member) is some(span)
+      and span.start == laid.start
+      and plan.has_firm_start(member, spans)
   })
-    and (cut_after(track) > 0
-      or any member in track.members { spans.get(member) is some(span) and span.end == laid.end })
+    and (cut_after(track) > 0 or (loose.end and is_resized) or any member in track.members {
+      spans.get(member) is some(span) and span.end == laid.end and plan.has_firm_end(member, spans)
+    })
 }
 
-proof fn members_reach_track(track: Track, laid: Span, placements: [Placement], spans: [Span]) {
-  require cut_before(track) >= 0, cut_after(track) >= 0, is_tight(track, placements)
+proof fn members_reach_track(track: Track, loose: Sides, laid: Span, plan: Plan, spans: [Span]) {
+  require cut_before(track) >= 0, cut_after(track) >= 0, is_tight(track, plan.placements)
   require track.grows or length_of(laid) <= length_of(track.span)
-  require length_of(laid) == length_of(track.span) or is_followed(track, placements)
+  require length_of(laid) == length_of(track.span)
+    or is_followed(track, loose, plan.placements, plan.roles)
   require every member in track.members {
-    0 <= member < placements.size == spans.size
-      and is_seated(placements[member], track, laid, spans[member])
+    0 <= member < plan.placements.size == spans.size
+      and is_seated(plan.placements[member], track, laid, spans[member])
   }
 
-  claim is_reached(track, laid, spans)
+  claim is_reached(track, loose, laid, plan, spans)
 }
 
 proof fn children_follow(plan: Plan, nodes: [Node], spans: [Span], id: Int, laid: [Span]) {
@@ -236,7 +256,7 @@ proof fn children_follow(plan: Plan, nodes: [Node], spans: [Span], id: Int, laid
   if node.gap is not none {
     band = Band { width: gap_in(laid, 1) }
     prove every lane in 1..laid.size {
-      gap_in(laid, lane) == band.width and has_band(branch, plan.axis, spans, lane, band.width)
+      gap_in(laid, lane) == band.width and has_band(branch, plan, spans, lane, band.width)
     }
   }
 }

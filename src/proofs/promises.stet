@@ -121,17 +121,20 @@ proof fn is_carried(refit: Refit, id: Int, box: Int) {
   }
 }
 
-// A node that borders a gap has a box at each of its ends that the frame's edge doesn't cut.
+// A node that borders a gap has a box at each of its firm ends that the frame's edge doesn't cut.
 proof fn is_reached(refit: Refit, id: Int) {
   require refit.is_valid(), 0 < id < refit.nodes.size, refit.plan.roles[id].borders_gap
   decreases refit.nodes.size - id
 
   spec own = refit.spans[id]
-  claim node_cut_before(refit.plan.placements[id]) > 0 or any box in 0..refit.rects.size {
-    holds(refit.nodes, id, box) and refit.start(box) == own.start
-  }
+  claim node_cut_before(refit.plan.placements[id]) > 0
+    or not refit.plan.has_firm_start(id, refit.spans)
+    or any box in 0..refit.rects.size {
+      holds(refit.nodes, id, box) and refit.start(box) == own.start
+    }
 
   claim node_cut_after(refit.plan.placements[id]) > 0
+    or not refit.plan.has_firm_end(id, refit.spans)
     or any box in 0..refit.rects.size { holds(refit.nodes, id, box) and refit.end(box) == own.end }
 
   look_at(refit, id)
@@ -140,11 +143,13 @@ proof fn is_reached(refit: Refit, id: Int) {
 
   prove refit.plan.is_reached(id, refit.spans) and refit.plan.holds_children(id, refit.spans)
 
-  if node.children.first_where(child => refit.spans[child].start == own.start) is some(first) {
+  firsts = node.children.filter(child => refit.spans[child].start == own.start)
+  if firsts.first_where(child => refit.plan.has_firm_start(child, refit.spans)) is some(first) {
     is_reached(refit, first)
   }
 
-  if node.children.first_where(child => refit.spans[child].end == own.end) is some(last) {
+  lasts = node.children.filter(child => refit.spans[child].end == own.end)
+  if lasts.first_where(child => refit.plan.has_firm_end(child, refit.spans)) is some(last) {
     is_reached(refit, last)
   }
 }
@@ -192,7 +197,7 @@ spec fn Refit.keeps_in(self, id: Int) -> Bool {
 
 proof fn band_is_seen(refit: Refit, id: Int, lane: Int, width: Int) {
   require refit.is_valid(), 0 <= id < refit.nodes.size, lane > 0
-  require has_band(refit.plan.branches[id], refit.plan.axis, refit.spans, lane, width)
+  require has_band(refit.plan.branches[id], refit.plan, refit.spans, lane, width)
   claim show_band(refit.nodes, id, refit.rects, refit.plan.axis, lane, width)
 
   look_at(refit, id)
@@ -203,7 +208,9 @@ proof fn band_is_seen(refit: Refit, id: Int, lane: Int, width: Int) {
     every b, second in node.children {
       if lane_of(node.kind, axis, a) == lane - 1
           and lane_of(node.kind, axis, b) == lane
-          and refit.spans[second].start - refit.spans[first].end == width {
+          and refit.spans[second].start - refit.spans[first].end == width
+          and refit.plan.has_firm_end(first, refit.spans)
+          and refit.plan.has_firm_start(second, refit.spans) {
         refit.are_this_near(id, lane, width)
       }
     }
@@ -227,7 +234,7 @@ spec fn Refit.are_this_near(self, id: Int, lane: Int, width: Int) -> Bool {
 
 proof fn bands_are_seen(refit: Refit, id: Int, band: Band) {
   require refit.is_valid(), 0 <= id < refit.nodes.size
-  require has_bands(refit.plan.branches[id], refit.plan.axis, refit.spans, band)
+  require has_bands(refit.plan.branches[id], refit.plan, refit.spans, band)
   claim show_bands(refit.nodes, id, refit.rects, refit.plan.axis, band)
 
   (node, axis) = (refit.nodes[id], refit.plan.axis)
@@ -253,7 +260,7 @@ proof fn gaps_are_equal(refit: Refit, is_resized: Bool) {
     }
   } by {
     prove every band: Band {
-      if has_bands(refit.plan.branches[id], refit.plan.axis, refit.spans, band) {
+      if has_bands(refit.plan.branches[id], refit.plan, refit.spans, band) {
         show_bands(refit.nodes, id, refit.rects, refit.plan.axis, band)
       }
     } by {
