@@ -3,6 +3,7 @@
 
 pub module
 
+import ./src/assurance { are_assured }
 import ./src/fitting
 import ./src/geometry
 import ./src/hinting
@@ -13,9 +14,10 @@ import ./src/outline
 import ./src/parking
 import ./src/plan { Plan, have_a_plan, is_plan_of }
 import ./src/promises {
-  are_in_order, are_nested, keep_their_substance, lies_in, only_move_rigid_groups, show_equal_gaps,
-  stay_in_frame,
+  Change, are_in_order, are_nested, keep_their_substance, lies_in, only_move_rigid_groups,
+  show_equal_gaps, stay_in_frame,
 }
+import ./src/proofs/hints as hint_proofs
 import ./src/proofs/promises as proofs
 import ./src/scaffold { Scaffold }
 import ./src/tidying
@@ -70,7 +72,9 @@ pub type Layout {
   pub readonly node_of_box: List<Int>,
   // The pins that can't be met, as positions in the caller's hints, in order.
   pub readonly dropped: List<Int>,
+  pub readonly hints: ProofOnly<List<Hint>>,
 }
+  claim every axis: Axis { are_assured(@hints, @dropped, @nodes, @node_of_box, axis) }
   // It was anchored in a way that lets a refit keep its promises.
   claim have_a_plan(@nodes, :horizontal) and have_a_plan(@nodes, :vertical)
   claim every node in @nodes { node.kind is not :frame | :box(_) or is_of_modest_size(node) }
@@ -148,6 +152,13 @@ pub fn infer_with_hints(boxes: [Rect], frame: Rect, tolerance: Int, hints: [Hint
     }
   }
 
+  // These are the hints that `refit` claims to meet. Only a pin is ever dropped.
+  claim if succeeds {
+    result.hints == hints
+      and result.dropped.is_sorted()
+      and every at in result.dropped { hints.get(at) is some(:pin(_, _)) }
+  }
+
   // The frame itself doesn't move.
   claim if succeeds { result.nodes[0].rect() == frame }
 
@@ -175,7 +186,12 @@ pub fn infer_with_hints(boxes: [Rect], frame: Rect, tolerance: Int, hints: [Hint
     Node { kind, children, horizontal: horizontal[id], vertical: vertical[id], floats: zone.floats }
   })
 
-  Layout { nodes: placed, node_of_box, dropped: (dropped_across + dropped_down).sorted() }
+  dropped = (dropped_across + dropped_down).sorted()
+  are_met = assurance.are_sure(hints, dropped, placed, node_of_box, :horizontal)
+    and assurance.are_sure(hints, dropped, placed, node_of_box, :vertical)
+  if not are_met { panic("a hint is met unless it's dropped") }
+
+  Layout { nodes: placed, node_of_box, dropped, hints: proof_only(hints) }
 }
 
 // It takes the tree of the whole sketch to tell what's parked. If anything is, the tree is built
@@ -241,6 +257,18 @@ pub fn Layout.refit(self, width: Int, height: Int) -> List<Rect> fails InvalidIn
       and stay_in_frame(@nodes, tidied, frame, result, :vertical, max(height, @minimum_size().1))
   }
 
+  // Every keep and every pin is met, in this frame or one of the minimum size, unless it's dropped.
+  claim if succeeds and @tidied() returns was and @nodes[0].rect() returns frame {
+    (wider, taller) =
+      (max(width, @minimum_size().0) - frame.width, max(height, @minimum_size().1) - frame.height)
+    Change { was, now: result, axis: :horizontal, growth: wider }.meets_all(
+      @nodes, @hints, @dropped,
+    )
+      and Change { was, now: result, axis: :vertical, growth: taller }.meets_all(
+        @nodes, @hints, @dropped,
+      )
+  }
+
   if not is_valid_size(width) or not is_valid_size(height) { fail :frame }
 
   across = fitting.fit(@nodes, :horizontal, width)
@@ -249,6 +277,10 @@ pub fn Layout.refit(self, width: Int, height: Int) -> List<Rect> fails InvalidIn
   proof if @tidied() returns tidied and @nodes[0].rect() returns frame {
     proofs.all_are_kept(@nodes, tidied, frame, across, rects, :horizontal, width != frame.width)
     proofs.all_are_kept(@nodes, tidied, frame, down, rects, :vertical, height != frame.height)
+    hint_proofs.all_are_met(
+      @nodes, @node_of_box, @hints, @dropped, tidied, across, rects, :horizontal,
+    )
+    hint_proofs.all_are_met(@nodes, @node_of_box, @hints, @dropped, tidied, down, rects, :vertical)
   }
 
   rects

@@ -54,3 +54,10 @@ test "a hint of any kind has to name a box" {
   ]) fails InvalidHint { hint: 1 }
   expect infer_with_hints(boxes, frame, 2, [:pin(2, :top)]) fails InvalidHint { hint: 0 }
 }
+
+test "the check on each call catches a hint that a layout doesn't meet" {
+  Layout { nodes: placed, node_of_box, .. } = infer([Rect(10, 10, 50, 50)], page, 2)
+  hints: List<Hint> = [:pin(0, :left), each(Hint.pin(0, :right), Hint.keep(0, :width))]
+  expect assurance.are_sure(hints, [1], placed, node_of_box, :horizontal)
+  expect not assurance.are_sure(hints, [], placed, node_of_box, :horizontal)
+}

@@ -1,6 +1,7 @@
 // Lays the tree out again on one axis, for a frame of another size.
 part proofs/fitting
 
+import ./assurance { member_ties, track_ties }
 import ./geometry { Axis, Sides, Span, length_of }
 import ./nodes {
   Node, Placement, Title, Track, gap_before, gap_give, gaps_between, give_of, kept_by, spreading_in,
@@ -8,7 +9,7 @@ import ./nodes {
 import ./plan {
   Band, Plan, Role, can_shrink, cut_after, cut_before, fill, follows_end, follows_start, has_band,
   has_bands, has_its_shape, has_room, is_followed, is_plan_of, have_a_plan, is_snug, is_tight,
-  loose_ends, may_grow, node_cut_after, node_cut_before, sits_in, takes_any_extra,
+  loose_ends, may_grow, node_cut_after, node_cut_before, responds, sits_in, takes_any_extra,
 }
 import ./tree { Branch, is_tree, lane_of, tracks_are_apart }
 

@@ -23,6 +23,7 @@ pub spec fn Plan.is_followed_at(self, id: Int, spans: [Span]) -> Bool {
     and @keeps_order(id, spans)
     and @is_reached(id, spans)
     and @keeps_gaps(id, spans)
+    and @moves_children(id, spans)
 }
 
 pub spec fn Plan.covers(self, id: Int, spans: [Span]) -> Bool {
@@ -119,6 +120,41 @@ pub spec fn Plan.keeps_gaps(self, id: Int, spans: [Span]) -> Bool {
     has_bands(@branches[id], self, spans, band)
       and (band.width == gap or (node.spreads and length_of(spans[id]) != length_of(node.span)))
   }
+}
+
+// Its children change size, and leave its sides, only as their anchors and tracks allow.
+pub spec fn Plan.moves_children(self, id: Int, spans: [Span]) -> Bool {
+  require @covers(id, spans)
+
+  every at, child in @branches[id].children {
+    responds(
+      @placements[id],
+      lane_of(@branches[id].kind, @axis, at),
+      @placements[child],
+      spans[id],
+      spans[child],
+    )
+  }
+}
+
+// Whether `span` is a proper place for a member of a parent's track, when the parent is at `own`.
+pub spec fn responds(
+  parent: Placement,
+  lane: Int,
+  member: Placement,
+  own: Span,
+  span: Span,
+) -> Bool {
+  opaque
+
+  track = parent.tracks.get(lane) else return false
+  growth = length_of(own) - length_of(parent.span)
+  (outer, inner) = (track_ties(parent, lane), member_ties(member, track))
+  passed_on(Motion { resizes: growth != 0, grows: growth > 0 }, parent, track, member)
+      .allows(member.span, span)
+    and (not (outer.start and inner.start)
+      or span.start - member.span.start == own.start - parent.span.start)
+    and (not (outer.end and inner.end) or span.end - member.span.end == own.end - parent.span.end)
 }
 
 pub spec data Band { width: Int }

@@ -20,6 +20,10 @@ internal fn Sides.union(self, other: Sides) -> Sides {
   Sides { start: @start or other.start, end: @end or other.end }
 }
 
+internal fn Sides.intersection(self, other: Sides) -> Sides {
+  Sides { start: @start and other.start, end: @end and other.end }
+}
+
 internal fn Sides.without(self, other: Sides) -> Sides {
   Sides { start: @start and not other.start, end: @end and not other.end }
 }

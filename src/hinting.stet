@@ -2,6 +2,7 @@
 import ./anchoring { are_anchored }
 import ./geometry { Axis, Span }
 import ./hints { Hint, Wish }
+import ./motion
 import ./nodes { Placement }
 import ./pinning
 import ./tree { Branch, is_tree, is_true_of }
@@ -17,6 +18,7 @@ pub fn place_all(
 ) -> (List<Placement>, List<Int>) {
   proved require is_tree(branches), is_true_of(branches, spans, axis)
   claim are_anchored(result.0, branches, spans, axis)
+  claim every at in result.1 { is_pin(hints, at) }
 
   var wishes = List.filled(branches.size, Wish {})
   for hint in hints {
@@ -31,6 +33,9 @@ pub fn place_all(
   parents = parents_of(branches)
   var dropped = List<Int>(), end_pins = List<(Int, Int)>()
   for at, hint in hints {
+    invariant every each in dropped { is_pin(hints, each) }
+    invariant every pin in end_pins { is_pin(hints, pin.0) }
+
     :pin(box, side) = hint else continue
     if side.axis != axis { continue }
 
@@ -54,33 +59,22 @@ pub fn place_all(
   pinned = anchoring.place_all(branches, spans, axis, tolerance, wishes)
 
   // A parent that never grows meets any pins, so long as it doesn't shrink either.
-  grows = find_growing(pinned)
+  motions = motion.find(pinned)
   for (at, id) in unmet {
-    if grows[parents[id]] { dropped.push(at) } else { wishes[parents[id]].never_shrinks = true }
+    invariant every each in dropped { is_pin(hints, each) }
+
+    if motions[parents[id]].grows {
+      dropped.push(at)
+    } else {
+      wishes[parents[id]].never_shrinks = true
+    }
   }
 
   if not wishes.any(wish => wish.never_shrinks) { return (pinned, dropped) }
   (anchoring.place_all(branches, spans, axis, tolerance, wishes), dropped)
 }
 
-// Returns whether some refit makes each node larger.
-fn find_growing(placements: [Placement]) -> List<Bool> {
-  var grows = List.filled(placements.size, true), shrinks = List.filled(placements.size, true)
-  for id, node in placements {
-    // Even in a smaller frame, tracks take the units that gaps can't share.
-    has_extra = grows[id] or (shrinks[id] and node.spreading_gaps() > 1)
-    for track in node.tracks {
-      for member in track.members {
-        Placement { anchor, title, span, min_size, .. } = placements[member]
-        grows[member] = has_extra and track.grows and (anchor is :stretch or title is not none)
-        shrinks[member] =
-          shrinks[id] and track.min_size < track.span.size() and min_size < span.size()
-      }
-    }
-  }
-
-  grows
-}
+spec fn is_pin(hints: [Hint], at: Int) -> Bool { hints.get(at) is some(:pin(_, _)) }
 
 // For each branch, that of the box that it's nested in, or else the frame's.
 fn parents_of(branches: [Branch]) -> List<Int> {

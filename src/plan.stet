@@ -2,8 +2,10 @@
 // proofs, apart from a Role.
 part following
 
+import ./assurance { member_ties, track_ties }
 import ./geometry { Axis, Sides, Span, length_of }
 import ./hints { Wish }
+import ./motion { Motion, passed_on }
 import ./nesting { Area }
 import ./nodes { Anchor, Node, Placement, Title, Track, give_of, kept_by, spreading_in }
 import ./overhang { Overhang, are_overhangs }

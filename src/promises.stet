@@ -1,6 +1,7 @@
 // The rules of NOTES.md, as they're claimed of the rectangles that a caller gets. Each is about one
 // axis, and names a box by its position in the caller's list.
 import ./geometry { Axis, Rect, end_of, start_of }
+import ./hints { Hint }
 import ./nodes { Node }
 import ./plan { Band }
 import ./tree { lane_of }
@@ -152,4 +153,56 @@ pub spec fn stay_in_frame(
       or (start_of(frame, axis) <= start_of(rect, axis)
         and end_of(rect, axis) <= start_of(frame, axis) + size)
   }
+}
+
+// Whether a box is under this node, and isn't nested in any box on the way.
+pub spec fn has_directly(nodes: [Node], id: Int, box: Int) -> Bool {
+  decreases nodes.size - id
+
+  nodes.get(id) is some(node) and any child in node.children {
+    id < child < nodes.size
+      and if nodes[child].kind is :box(own) { own == box } else { has_directly(nodes, child, box) }
+  }
+}
+
+// The boxes as they're tidied and as they're refitted, in a frame that has grown by this much.
+pub spec data Change { was: [Rect], now: [Rect], axis: Axis, growth: Int }
+
+// How far the start or the end of a box has moved.
+pub spec fn Change.shift(self, box: Int, is_start: Bool) -> Int {
+  was = @was.get(box) else return 0
+  now = @now.get(box) else return 0
+  if is_start {
+    start_of(now, @axis) - start_of(was, @axis)
+  } else {
+    end_of(now, @axis) - end_of(was, @axis)
+  }
+}
+
+// Whether an edge of a box has moved just as far as the same edge of its parent.
+pub spec fn Change.keeps_margin(self, nodes: [Node], box: Int, is_start: Bool) -> Bool {
+  every id, node in nodes {
+    not has_directly(nodes, id, box) or match node.kind {
+      :frame => @shift(box, is_start) == if is_start { 0 } else { @growth }
+      :box(parent) => @shift(box, is_start) == @shift(parent, is_start)
+      else => true
+    }
+  }
+}
+
+pub spec fn Change.meets(self, nodes: [Node], hint: Hint) -> Bool {
+  match (hint, @axis) {
+    (:keep(box, :width), :horizontal) | (:keep(box, :height), :vertical) =>
+      @shift(box, true) == @shift(box, false)
+    (:pin(box, :left), :horizontal) | (:pin(box, :top), :vertical) =>
+      @keeps_margin(nodes, box, true)
+    (:pin(box, :right), :horizontal) | (:pin(box, :bottom), :vertical) =>
+      @keeps_margin(nodes, box, false)
+    else => true
+  }
+}
+
+// Every keep and every pin is met exactly, unless it's listed as dropped.
+pub spec fn Change.meets_all(self, nodes: [Node], hints: [Hint], dropped: [Int]) -> Bool {
+  every at, hint in hints { dropped.has(at) or @meets(nodes, hint) }
 }

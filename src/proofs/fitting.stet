@@ -24,19 +24,31 @@ spec fn lie_between(sizes: [Int], floors: [Int], ceilings: [Int]) -> Bool {
     and every at, size in sizes { 0 <= floors[at] <= size <= ceilings[at] }
 }
 
+// Whether the gap before this track can change.
+spec fn is_spreading(node: Placement, at: Int) -> Bool {
+  node.spreads and node.spread.held_before < at < node.tracks.size - node.spread.held_after
+}
+
 // Whether `laid` is a proper place for each of a node's tracks when it's given `room`.
 spec fn are_fitted(node: Placement, room: Span, laid: [Span]) -> Bool {
   is_resized = length_of(room) != length_of(node.span)
+  has_extra =
+    length_of(room) > length_of(node.span) or spreading_in(node) > 1 or node.title is not none
   change = gap_in(laid, 1) - gap_before(node.tracks, 1)
   laid.size == node.tracks.size
     and (change == 0 or (node.spreads and is_resized))
     and (laid.is_empty()
       or not takes_any_extra(node)
       or (laid[0].start == room.start and laid[laid.size - 1].end == room.end))
+    and (laid.is_empty() or node.spread.leftover is not :end or laid[0].start == room.start)
+    and (laid.is_empty()
+      or node.spread.leftover is not :start
+      or laid[laid.size - 1].end == room.end)
     and every at, track in node.tracks {
       room.contains(laid[at])
         and length_of(laid[at]) >= track.min_size
-        and (track.grows or length_of(laid[at]) <= length_of(track.span))
+        and ((track.grows and has_extra) or length_of(laid[at]) <= length_of(track.span))
+        and (is_spreading(node, at) or gap_in(laid, at) == gap_before(node.tracks, at))
         and (is_resized or is_shifted(laid[at], track.span, room.start - node.span.start))
         and (at == 0
           or node.gap is none
@@ -61,6 +73,17 @@ spec fn is_seated(node: Placement, track: Track, laid: Span, span: Span) -> Bool
       or (span.start >= start + min(node.before, 0) and span.end <= end - min(node.after, 0)))
     and (not follows_start(node, growth > 0) or span.start == start)
     and (not follows_end(node, growth > 0) or span.end == end)
+    and keeps_ties(node, track, laid, span)
+}
+
+spec fn keeps_ties(node: Placement, track: Track, laid: Span, span: Span) -> Bool {
+  opaque
+
+  has_grown = length_of(laid) > length_of(track.span)
+  ties = if track.grows or not has_grown { member_ties(node, track) } else { Sides {} }
+  (has_grown or node.title is not none or length_of(span) <= length_of(node.span))
+    and (not ties.start or span.start - node.span.start == laid.start - track.span.start)
+    and (not ties.end or span.end - node.span.end == laid.end - track.span.end)
 }
 
 spec fn can_be_seated(node: Placement, track: Track, laid: Span) -> Bool {
@@ -228,6 +251,55 @@ proof fn members_reach_track(track: Track, loose: Sides, laid: Span, plan: Plan,
   claim is_reached(track, loose, laid, plan, spans)
 }
 
+proof fn keeps_start(node: Placement, room: Span, laid: [Span], lane: Int) {
+  require fill(node.tracks, node.span), are_fitted(node, room, laid), 0 <= lane < laid.size
+  require track_ties(node, lane).start
+  decreases lane
+  claim laid[lane].start - node.tracks[lane].span.start == room.start - node.span.start
+
+  if lane > 0 { keeps_start(node, room, laid, lane - 1) }
+}
+
+proof fn keeps_end(node: Placement, room: Span, laid: [Span], lane: Int) {
+  require fill(node.tracks, node.span), are_fitted(node, room, laid), 0 <= lane < laid.size
+  require track_ties(node, lane).end
+  decreases laid.size - lane
+  claim laid[lane].end - node.tracks[lane].span.end == room.end - node.span.end
+
+  if lane < laid.size - 1 { keeps_end(node, room, laid, lane + 1) }
+}
+
+proof fn member_responds(
+  node: Placement,
+  room: Span,
+  laid: [Span],
+  lane: Int,
+  member: Placement,
+  span: Span,
+) {
+  require fill(node.tracks, node.span), are_fitted(node, room, laid), 0 <= lane < laid.size
+  require is_seated(member, node.tracks[lane], laid[lane], span)
+  claim responds(node, lane, member, room, span)
+
+  if track_ties(node, lane).start { keeps_start(node, room, laid, lane) }
+  if track_ties(node, lane).end { keeps_end(node, room, laid, lane) }
+}
+
+proof fn children_respond(plan: Plan, nodes: [Node], spans: [Span], id: Int, laid: [Span]) {
+  require is_laid(plan, nodes, spans, id, laid), plan.covers(id, spans)
+  claim plan.moves_children(id, spans)
+
+  unfold plan.is_sound_at(id)
+  node = plan.placements[id]
+  prove every lane, track in node.tracks {
+    every member in track.members {
+      responds(node, lane, plan.placements[member], spans[id], spans[member])
+    }
+  } by {
+    member_responds(node, spans[id], laid, lane, plan.placements[member], spans[member])
+  }
+}
+
 proof fn children_follow(plan: Plan, nodes: [Node], spans: [Span], id: Int, laid: [Span]) {
   require is_laid(plan, nodes, spans, id, laid)
   claim plan.is_followed_at(id, spans)
@@ -245,6 +317,7 @@ proof fn children_follow(plan: Plan, nodes: [Node], spans: [Span], id: Int, laid
   }
 
   children_keep_to_tracks(plan, nodes, spans, id, laid)
+  children_respond(plan, nodes, spans, id, laid)
   prove plan.moves_as_one(id, spans)
   prove plan.holds_children(id, spans)
   prove plan.keeps_order(id, spans)

@@ -28,9 +28,9 @@ pub spec fn show(rects: [Rect], nodes: [Node], spans: [Span], axis: Axis) -> Boo
 }
 
 // A layout on one axis, as it's tidied and as it's refitted.
-spec data Refit { plan: Plan, nodes: [Node], spans: [Span], tidied: [Rect], rects: [Rect] }
+pub spec data Refit { plan: Plan, nodes: [Node], spans: [Span], tidied: [Rect], rects: [Rect] }
 
-spec fn Refit.is_valid(self) -> Bool {
+pub spec fn Refit.is_valid(self) -> Bool {
   opaque
 
   claim if result {
@@ -56,7 +56,7 @@ spec fn Refit.end(self, box: Int) -> Int {
 }
 
 // All that the lemmas below need to know about one node.
-proof fn look_at(refit: Refit, id: Int) {
+pub proof fn look_at(refit: Refit, id: Int) {
   require refit.is_valid(), 0 <= id < refit.nodes.size
 
   spec plan = refit.plan

@@ -1,0 +1,191 @@
+// What's assured of a tree holds of every refit, by induction down the tree.
+import ../assurance { Assurance, are_assured, is_tied }
+import ../geometry { Axis, Rect, Span, length_of }
+import ../hints { Hint }
+import ../motion { passed_on }
+import ../nodes { Node }
+import ../plan { Plan, is_plan_of, responds }
+import ../promises { Change, has_directly }
+import ../tree { lane_of }
+import ./promises as proofs { Refit, look_at, show }
+
+// A refit whose frame starts where it did, and what's assured of its tree.
+spec data Trial { refit: Refit, assurance: Assurance }
+
+spec fn Trial.is_valid(self) -> Bool {
+  @refit.is_valid()
+    and @refit.spans[0].start == @refit.plan.placements[0].span.start
+    and @assurance.axis == @refit.plan.axis
+    and @assurance.motions.size == @assurance.ties.size == @refit.nodes.size
+    and @assurance.is_true_of(@refit.nodes)
+}
+
+// How far the start or the end of a node has moved.
+spec fn Trial.shift(self, id: Int, is_start: Bool) -> Int {
+  was = @refit.plan.placements.get(id) else return 0
+  now = @refit.spans.get(id) else return 0
+  if is_start { now.start - was.span.start } else { now.end - was.span.end }
+}
+
+spec fn Trial.has_tie(self, id: Int, is_start: Bool) -> Bool {
+  @assurance.ties.get(id) is some(ties) and if is_start { ties.start } else { ties.end }
+}
+
+spec fn Trial.keeps_to_motion(self, id: Int) -> Bool {
+  @assurance.motions.get(id) is some(own)
+    and @refit.plan.placements.get(id) is some(was)
+    and @refit.spans.get(id) is some(now)
+    and own.allows(was.span, now)
+}
+
+spec fn Trial.change(self) -> Change {
+  Change { was: @refit.tidied, now: @refit.rects, axis: @refit.plan.axis, growth: @shift(0, false) }
+}
+
+// One step of both inductions.
+proof fn child_keeps_to_it(trial: Trial, id: Int, child: Int, is_start: Bool) {
+  require trial.is_valid(), trial.keeps_to_motion(id), trial.refit.nodes[id].children.has(child)
+  claim trial.keeps_to_motion(child)
+  claim if trial.has_tie(child, is_start) {
+    trial.shift(child, is_start) == trial.shift(id, is_start)
+      and (trial.refit.nodes[id].kind is :frame | :box(_) or trial.has_tie(id, is_start))
+  }
+
+  Refit { plan, nodes, spans, .. } = trial.refit
+  Assurance { motions, ties, .. } = trial.assurance
+  look_at(trial.refit, id)
+  at = nodes[id].children.find(child) else return
+  (parent, lane) = (plan.placements[id], lane_of(nodes[id].kind, plan.axis, at))
+  prove 0 <= lane < parent.tracks.size and parent.tracks[lane].members.has(child) by {
+    unfold plan.is_sound_at(id)
+  }
+
+  prove is_tied(ties, motions, nodes, plan.axis, id, lane, child)
+  prove motions[child].covers(
+    passed_on(motions[id], parent, parent.tracks[lane], plan.placements[child])
+  )
+  prove responds(parent, lane, plan.placements[child], spans[id], spans[child])
+  prove plan.moves_as_one(id, spans)
+  look_at(trial.refit, child)
+}
+
+proof fn keeps_to_its_motion(trial: Trial, id: Int) {
+  require trial.is_valid(), 0 <= id < trial.refit.nodes.size
+  decreases id
+  claim trial.keeps_to_motion(id)
+
+  if trial.refit.plan.branches[..id].find_where(branch => branch.children.has(id)) is some(parent) {
+    keeps_to_its_motion(trial, parent)
+    child_keeps_to_it(trial, parent, id, true)
+  }
+}
+
+// Whether this is the one node of a box.
+spec fn is_home(nodes: [Node], home: Int, box: Int) -> Bool {
+  0 <= home < nodes.size
+    and every id, node in nodes { (node.kind is :box(own) and own == box) == (id == home) }
+}
+
+proof fn moves_with(trial: Trial, id: Int, box: Int, home: Int, is_start: Bool) {
+  spec nodes = trial.refit.nodes
+
+  require trial.is_valid(),
+    has_directly(nodes, id, box),
+    is_home(nodes, home, box),
+    trial.has_tie(home, is_start)
+  decreases nodes.size - id
+
+  claim trial.shift(home, is_start) == trial.shift(id, is_start)
+  claim nodes[id].kind is :frame | :box(_) or trial.has_tie(id, is_start)
+
+  keeps_to_its_motion(trial, id)
+  if nodes[id].children.has(home) {
+    child_keeps_to_it(trial, id, home, is_start)
+  } else if nodes[id].children.first_where(child => {
+    id < child < nodes.size and nodes[child].kind is not :box(_) and has_directly(nodes, child, box)
+  }) is some(child) {
+    look_at(trial.refit, child)
+    moves_with(trial, child, box, home, is_start)
+    child_keeps_to_it(trial, id, child, is_start)
+  }
+}
+
+proof fn pin_is_met(trial: Trial, box: Int, home: Int, is_start: Bool) {
+  spec nodes = trial.refit.nodes
+
+  require trial.is_valid(), is_home(nodes, home, box), trial.has_tie(home, is_start)
+
+  claim trial.change().keeps_margin(nodes, box, is_start)
+
+  prove every id, node in nodes {
+    (node.kind is :frame) == (id == 0)
+      and if node.kind is :box(own) {
+        trial.change().shift(own, is_start) == trial.shift(id, is_start)
+      } else {
+        true
+      }
+  } by {
+    look_at(trial.refit, id)
+  }
+
+  prove every id in 0..nodes.size {
+    if has_directly(nodes, id, box) { trial.shift(home, is_start) == trial.shift(id, is_start) }
+  } by {
+    moves_with(trial, id, box, home, is_start)
+  }
+}
+
+proof fn hint_is_met(trial: Trial, hint: Hint, node_of_box: List<Int>) {
+  require trial.is_valid(), trial.assurance.covers(hint, node_of_box)
+  require every box, home in node_of_box { is_home(trial.refit.nodes, home, box) }
+  claim trial.change().meets(trial.refit.nodes, hint)
+
+  home = node_of_box[hint.box()]
+  look_at(trial.refit, home)
+  keeps_to_its_motion(trial, home)
+  if hint is :pin(box, side) and side.axis == trial.assurance.axis {
+    pin_is_met(trial, box, home, side.is_start)
+  }
+}
+
+pub proof fn all_are_met(
+  nodes: [Node],
+  node_of_box: List<Int>,
+  hints: [Hint],
+  dropped: [Int],
+  tidied: [Rect],
+  spans: [Span],
+  rects: [Rect],
+  axis: Axis,
+) {
+  spec own = nodes.map(node => node.along(axis).span)
+
+  require any plan: Plan { is_plan_of(plan, nodes, axis) and plan.is_followed_by(spans) }
+  require tidied.size == rects.size, show(tidied, nodes, own, axis), show(rects, nodes, spans, axis)
+  require own[0].start == spans[0].start, are_assured(hints, dropped, nodes, node_of_box, axis)
+  require every box, home in node_of_box { is_home(nodes, home, box) }
+
+  spec change = Change { was: tidied, now: rects, axis, growth: spans[0].end - own[0].end }
+  claim change.meets_all(nodes, hints, dropped)
+
+  prove every plan: Plan {
+    every assurance: Assurance {
+      if is_plan_of(plan, nodes, axis)
+          and plan.is_followed_by(spans)
+          and assurance.axis == axis
+          and assurance.is_true_of(nodes) {
+        every hint in hints {
+          not assurance.covers(hint, node_of_box) or change.meets(nodes, hint)
+        }
+      }
+    }
+  } by {
+    trial = Trial { refit: Refit { plan, nodes, spans, tidied, rects }, assurance }
+    prove trial.is_valid() and trial.change() == change
+    prove every hint in hints {
+      if assurance.covers(hint, node_of_box) { change.meets(nodes, hint) }
+    } by {
+      hint_is_met(trial, hint, node_of_box)
+    }
+  }
+}
