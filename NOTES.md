@@ -116,6 +116,8 @@ Hints:
   one or they're uneven. Otherwise the large tracks do, out of those with no pin if there are any.
 - Where a pinned group has to grow next to a gap, a box at that end of it follows the gap. A kept box
   leaves the center to do so, or else one that's pinned to the other side stretches.
-- Of two right or bottom pins that can't both be met, the one in the earlier track is dropped. If
-  they're in the same track, both are.
+- In a group that's pinned to one side, units that the gaps can't share are left at its other end.
+  If it's pinned to both, its tracks take them, or the first gap that's free, if its gaps are uneven.
+- A box that's pinned to an edge that it overhangs may count toward the minimum size, since it can't
+  run further past that edge.
 - Each repeat of a dropped pin is listed.

@@ -42,11 +42,13 @@ demo/main.stet is a larger example. Build it with `stet build demo/main.stet -o 
 | Call | What it gives |
 |-|-|
 | `infer(boxes, frame, tolerance)` | A `Layout`. It fails with `InvalidInput` for a negative size or tolerance, or a number beyond 10^16. |
+| `infer_with_hints(boxes, frame, tolerance, hints)` | The same, with [hints](#hints) that correct its guesses. After those checks, it fails with `InvalidHint` for the first hint that names no box. |
 | `layout.tidied()` | The boxes at the original size, in the order that you gave them. |
 | `layout.refit(width, height)` | The same for another frame size. It fails for a size that `infer` would refuse. |
 | `layout.minimum_size()` | The width and height below which a refit squeezes no further, so boxes may overrun the frame. |
-| `layout.nodes` | The tree as a list, with the frame first. Each node has a `kind`, `children`, a `rect()`, and a `horizontal` and `vertical` placement with its anchor, margins, tracks and gap (src/nodes.stet). |
+| `layout.nodes` | The tree as a list, with the frame first. Each node has a `kind`, `children`, `floats`, a `rect()`, and a `horizontal` and `vertical` placement with its anchor, margins, tracks and gap (src/nodes.stet). |
 | `layout.node_of_box` | Where each of your boxes is in `nodes`. |
+| `layout.dropped` | The positions of the hints that couldn't be met, in order. |
 | `layout.outline()` | The tree as text. |
 
 Coordinates are whole numbers in any unit, so use hundredths of a pixel if you have fractions. A
@@ -67,6 +69,67 @@ NOTES.md has the thresholds. A page of 20,000 boxes takes about 0.1 s to infer a
 though some pages of sloppy rows take about a second. The time can grow with the square of the count
 if thousands of boxes overlap, a group has thousands of rows of several boxes, or the tree is
 thousands of levels deep.
+
+## Hints
+A hint corrects a guess about one box, which it names by its position.
+
+```stet
+import local/sketchlayout { Hint, Rect }
+
+fn main() {
+  // A sidebar, the content, and a button that lies over both.
+  boxes = [Rect(0, 0, 400, 600), Rect(416, 0, 584, 600), Rect(380, 520, 56, 56)]
+  hints: List<Hint> = [:keep(0, :width), :float(2), :pin(2, :left), :pin(0, :right), :pin(1, :left)]
+
+  layout = sketchlayout.infer_with_hints(boxes, Rect(0, 0, 1000, 600), 2, hints)
+  Console.print("{layout.refit(1400, 600).map(rect => (rect.x, rect.width))}")
+  Console.print("{layout.dropped}")  // Pinned to the right, the sidebar would cross the content.
+}
+```
+```
+[(0, 400), (416, 984), (380, 56)]
+[3]
+```
+
+Keeps and pins change neither the tree's shape nor the tidied boxes. They outrank every guess, a
+title's centering included, and the minimum size allows for them. What they leave free refits as
+the other sections say, and the tree's anchors still say what a refit does. Repeating hints or
+changing their order changes no rectangle. A page of 20,000 boxes with a hint on each takes up to
+about twice as long as with none.
+
+**`:keep(box, :width)`, or `:height`, gives a box its tidied length at every size.** On that axis
+it's anchored and given room as a rigid group is, so what's nested in it only moves with it.
+
+**`:pin(box, :left)`, or `:right`, `:top` or `:bottom`, keeps its tidied distance from that side of
+its parent,** which is the box that it's nested in, or the frame.
+- The tracks and gaps between it and that side keep their lengths. So do gaps that are equal to those.
+- A box or a group with pins to opposite sides stretches. NOTES.md says what takes the room if
+  nothing between the pins usually would.
+- With pins to just one side, it still stretches if it would have, and something in it that would
+  usually take room is free to. Otherwise it's pinned to that side.
+- Pinning a member of a rigid group pins the group. A pin never stops its parent from growing.
+
+**`:float(box)` puts a box in a second sketch over the same frame.** Mark each one, a button's icon
+too. Each sketch is nested, cut, parked, tidied and refitted as if the other weren't there. In the
+tree, the frame's floating children come last, and they and all under them have `floats`. The
+minimum size is the larger of the two on each axis, and below it, both refit as they do at it.
+
+**A pin that can't be met is dropped.** It's listed in `layout.dropped`, and the layout is otherwise
+as if you hadn't given it.
+- An outermost parked box loses a pin to the frame's other edge.
+- Otherwise only a right or bottom pin is dropped, and only for a left or top pin in the same parent,
+  if that parent can grow. Something between the two has to be able to take any amount of room. A
+  kept box, a line and a rigid group can't, and nor can several equal gaps by themselves.
+- A group drops them a track at a time, from the left or the top, until something can. Within a
+  track, those of the first member that's flush with its start go first, and then all the rest.
+
+The limits:
+- A gap is measured to the outermost boxes beside it, so a track next to one only grows if a box at
+  that end can follow it. If those are all kept and pinned to the other side, a right pin may be
+  dropped even though no boxes would meet. A group with no pin in it isn't rearranged to help.
+- A pin only acts inside its parent. To make the parent move or stretch, pin that too.
+- There's one floating sketch, so floating boxes are grouped, and can affect one another. A floating
+  box doesn't follow the box that it lies over.
 
 ## Lists
 A list is three or more boxes with the same parent, each next after the last on one axis, whose gaps
@@ -133,7 +196,8 @@ edge. Vertically it refits by the usual rules, so it counts toward the minimum h
 minimum width.
 
 All that's parked on one side is one child of the frame, before or after the page's, with the
-horizontal anchor `start` on the left and `end` on the right. So the frame has up to three children.
+horizontal anchor `start` on the left and `end` on the right. So the frame has up to three children,
+and three more if boxes float.
 
 The limits:
 - Pages scroll, so lying above or below the frame doesn't park a box.
@@ -156,8 +220,8 @@ Every other box is anchored to just the part of its track that's inside the fram
 track's `room`. At or above the minimum size, it stays inside the frame.
 
 ## What's proved and what's tested
-Proved, for every call that doesn't panic:
-- `infer` and `refit` end, and refuse input only if a number is out of range.
+Proved, whatever the hints, for every call that doesn't panic:
+- `infer` and `refit` end, and refuse input only if a number is out of range or a hint names no box.
 - The nodes form one tree, whose root is your frame. Each box is in it exactly once.
 - No edge of a tidied box is further than the tolerance from where you drew it, and a box that you
   drew inside the frame is still inside. A refit to the original size gives the tidied boxes.
@@ -170,6 +234,10 @@ Proved, for every call that doesn't panic:
   - No box vanishes or turns inside out, and a line stays a line.
 - At or above the minimum size, a box stays in the frame unless it overhangs or goes with one that
   does. The minimum size is no larger than your frame.
+- At or above the minimum size, every keep and every pin is met exactly, unless it's listed as
+  dropped, and only pins are dropped. This rule is checked on every call: `infer_with_hints` looks
+  over the tree's anchors, and panics if they fall short. What's proved is that a tree that passes
+  meets its hints at every size. That the check always passes is only tested.
 - A node has a `gap` just when it has several tracks and they're evenly spaced.
 - The tidying step evens a group's gaps unless that would break a rule that it was given, or change
   the gaps of an earlier group. That's claimed of the step, and not of `infer`. That those rules
@@ -193,7 +261,13 @@ Only tested, on examples and random sketches:
 - A refit does to each box what its anchor says.
 - Which boxes are titles, that they stay centered, and that their siblings keep their distances.
 - Which boxes are parked, that they keep their widths and distances, and that they change no others.
+- Which pins are dropped, that the layout is as if they weren't given, and what takes the room that
+  pins leave free.
+- That keeps and pins change neither the tree's shape nor the tidied boxes, that a pin never stops its
+  parent from growing, and that the hints' order doesn't matter.
+- That floating boxes and the others have no effect on each other, but for the minimum size.
 - That a call doesn't panic, up to the largest numbers allowed, and how long it takes.
 
 The claims are in sketchlayout.stet, in the terms of src/promises.stet. src/plan.stet says what
-anchoring guarantees to a refit, and the lemmas are in src/proofs/.
+anchoring guarantees to a refit, src/assurance.stet has the check on hints, and the lemmas are in
+src/proofs/.

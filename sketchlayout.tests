@@ -61,3 +61,12 @@ test "the check on each call catches a hint that a layout doesn't meet" {
   expect assurance.are_sure(hints, [1], placed, node_of_box, :horizontal)
   expect not assurance.are_sure(hints, [], placed, node_of_box, :horizontal)
 }
+
+test "the README's example of hints" {
+  boxes = [Rect(0, 0, 400, 600), Rect(416, 0, 584, 600), Rect(380, 520, 56, 56)]
+  hints: List<Hint> = [:keep(0, :width), :float(2), :pin(2, :left), :pin(0, :right), :pin(1, :left)]
+  layout = infer_with_hints(boxes, Rect(0, 0, 1000, 600), 2, hints)
+  expect layout.refit(1400, 600).map(rect => (rect.x, rect.width))
+    == [(0, 400), (416, 984), (380, 56)]
+  expect layout.dropped == [3]
+}

@@ -49,7 +49,8 @@ pub data Placement {
   title: Title? = none,
   // Whether it's a box whose length a hint keeps.
   is_kept: Bool = false,
-  // The sides that pins tie it to. A group has those of its boxes.
+  // The pins that it's anchored by. A group has those of its boxes. It leaves out dropped ones, and
+  // some that are met anyway, such as a parked box's.
   pins: Sides = Sides {},
 }
 

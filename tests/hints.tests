@@ -1,6 +1,8 @@
 // The rules on hints, checked on random sketches with random hints.
 import random
-import sketchlayout { Axis, Dimension, Hint, Layout, Rect, Side, infer, infer_with_hints }
+import sketchlayout {
+  Axis, Dimension, Hint, Layout, Rect, Side, infer, infer_with_hints, max_magnitude,
+}
 
 import ./fitting { check_anchors }
 import ./rules { check_refits, members_of, sloppy_page }
@@ -130,4 +132,17 @@ test "a pin never stops its parent from growing" (seed: u64) {
   outer = Sample { ..sample, hints: sample.hints.filter(hint => parents[hint.box()] is none) }
   (rects, without) = (layout.refit(1009, 907), outer.layout().refit(1009, 907))
   for box, parent in parents { expect parent is not none or rects[box] == without[box] }
+}
+
+test "the rules hold with hints at the largest numbers" (seed: u64) {
+  var rng = random.new(seed)
+  sizes = [0, 1, max_magnitude / 3, max_magnitude - 1, max_magnitude]
+  rects = List.filled_by(7, _ => {
+    (x, y) = (sizes[rng.below(5)] - sizes[rng.below(5)], sizes[rng.below(5)] - sizes[rng.below(5)])
+    Rect(x, y, sizes[rng.below(5)], sizes[rng.below(5)])
+  })
+
+  hints = List.filled_by(rng.below(12), _ => random_hint(edit rng, 6)) + [Hint.float(0)]
+  layout = infer_with_hints(rects[1..], rects[0], sizes[rng.below(5)], hints)
+  check_refits(layout, rects[1..], rects[0])
 }
