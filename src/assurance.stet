@@ -123,13 +123,8 @@ pub fn are_sure(
 
   motions = motion.find(nodes.map(node => node.along(axis)))
   assurance = Assurance { axis, motions, ties: find_ties(motions, nodes, axis) }
-  prove assurance.is_true_of(nodes)
   excused = Set.of(dropped)
   for at, hint in hints {
-    invariant every done in 0..at {
-      dropped.has(done) or assurance.covers(hints[done], node_of_box)
-    }
-
     if not excused.has(at) and not assurance.covers(hint, node_of_box) { return false }
   }
 
@@ -142,11 +137,7 @@ fn find_ties(motions: [Motion], nodes: [Node], axis: Axis) -> List<Sides> {
   claim are_ties(result, motions, nodes, axis, nodes.size)
 
   var ties = List.filled(nodes.size, Sides { start: true, end: true })
-  for id in 0..nodes.size {
-    invariant are_ties(ties, motions, nodes, axis, id)
-
-    tie_children(motions, nodes, axis, id, edit ties)
-  }
+  for id in 0..nodes.size { tie_children(motions, nodes, axis, id, edit ties) }
 
   ties
 }
@@ -169,13 +160,6 @@ fn tie_children(motions: [Motion], nodes: [Node], axis: Axis, id: Int, edit ties
   parent = nodes[id].along(axis)
   of_tracks = tie_tracks(parent)
   for at, track in parent.tracks {
-    invariant are_only_cut(old ties, ties, id)
-    invariant every done in 0..at {
-      every member in parent.tracks[done].members {
-        is_tied(ties, motions, nodes, axis, id, done, member)
-      }
-    }
-
     spec before = ties
     for count, member in track.members {
       invariant are_only_cut(before, ties, id)

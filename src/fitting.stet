@@ -245,14 +245,7 @@ fn lengthened(gaps: [Int], first: Int, count: Int, change: Int) -> List<Int> {
   }
 
   var changed = copy gaps
-  for done in 0..count {
-    invariant changed.size == gaps.size and changed.sum() == gaps.sum() + change * done
-    invariant every at, gap in gaps {
-      changed[at] == if first <= at < first + done { gap + change } else { gap }
-    }
-
-    changed[first + done] += change
-  }
+  for done in 0..count { changed[first + done] += change }
 
   changed
 }

@@ -33,7 +33,6 @@ pub fn place_all(
   parents = parents_of(branches)
   var dropped = List<Int>(), end_pins = List<(Int, Int)>()
   for at, hint in hints {
-    invariant every each in dropped { is_pin(hints, each) }
     invariant every pin in end_pins { is_pin(hints, pin.0) }
 
     :pin(box, side) = hint else continue
@@ -61,8 +60,6 @@ pub fn place_all(
   // A parent that never grows meets any pins, so long as it doesn't shrink either.
   motions = motion.find(pinned)
   for (at, id) in unmet {
-    invariant every each in dropped { is_pin(hints, each) }
-
     if motions[parents[id]].grows {
       dropped.push(at)
     } else {

@@ -59,8 +59,6 @@ pub fn find(placements: [Placement]) -> List<Motion> {
   var motions = List.filled(placements.size, Motion { resizes: false, grows: false })
   motions[0] = Motion { resizes: true, grows: true }
   for id, parent in placements {
-    invariant are_motions(motions, placements, id)
-
     // Even in a smaller frame, tracks take the units that gaps can't share, or that center a title.
     own = motions[id]
     has_extra = own.grows or parent.spreading_gaps() > 1 or parent.title is not none
@@ -71,16 +69,7 @@ pub fn find(placements: [Placement]) -> List<Motion> {
       }
 
       track_resizes = own.resizes and can_change(track)
-      spec before = motions
-      for count, member in track.members {
-        invariant motions.size == before.size and every each, motion in motions {
-          motion.covers(before[each]) and (each > id or motion == before[each])
-        }
-
-        invariant every done in track.members[..count] {
-          is_passed_on(motions, placements, id, track, done)
-        }
-
+      for member in track.members {
         if member <= id { panic("a node comes before its children") }
         Placement { anchor, title, span, min_size, .. } = placements[member]
         if track_resizes

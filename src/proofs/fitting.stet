@@ -251,6 +251,7 @@ proof fn members_reach_track(track: Track, loose: Sides, laid: Span, plan: Plan,
   claim is_reached(track, loose, laid, plan, spans)
 }
 
+// A track moves with a side of its node if all between them is held, by induction from that side.
 proof fn keeps_start(node: Placement, room: Span, laid: [Span], lane: Int) {
   require fill(node.tracks, node.span), are_fitted(node, room, laid), 0 <= lane < laid.size
   require track_ties(node, lane).start
@@ -260,6 +261,7 @@ proof fn keeps_start(node: Placement, room: Span, laid: [Span], lane: Int) {
   if lane > 0 { keeps_start(node, room, laid, lane - 1) }
 }
 
+// The same from the other side. The prover could do without it, but the argument has two halves.
 proof fn keeps_end(node: Placement, room: Span, laid: [Span], lane: Int) {
   require fill(node.tracks, node.span), are_fitted(node, room, laid), 0 <= lane < laid.size
   require track_ties(node, lane).end

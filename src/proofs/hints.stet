@@ -65,7 +65,6 @@ proof fn child_keeps_to_it(trial: Trial, id: Int, child: Int, is_start: Bool) {
     passed_on(motions[id], parent, parent.tracks[lane], plan.placements[child])
   )
   prove responds(parent, lane, plan.placements[child], spans[id], spans[child])
-  prove plan.moves_as_one(id, spans)
   look_at(trial.refit, child)
 }
 
@@ -117,17 +116,6 @@ proof fn pin_is_met(trial: Trial, box: Int, home: Int, is_start: Bool) {
 
   claim trial.change().keeps_margin(nodes, box, is_start)
 
-  prove every id, node in nodes {
-    (node.kind is :frame) == (id == 0)
-      and if node.kind is :box(own) {
-        trial.change().shift(own, is_start) == trial.shift(id, is_start)
-      } else {
-        true
-      }
-  } by {
-    look_at(trial.refit, id)
-  }
-
   prove every id in 0..nodes.size {
     if has_directly(nodes, id, box) { trial.shift(home, is_start) == trial.shift(id, is_start) }
   } by {
@@ -141,7 +129,6 @@ proof fn hint_is_met(trial: Trial, hint: Hint, node_of_box: List<Int>) {
   claim trial.change().meets(trial.refit.nodes, hint)
 
   home = node_of_box[hint.box()]
-  look_at(trial.refit, home)
   keeps_to_its_motion(trial, home)
   if hint is :pin(box, side) and side.axis == trial.assurance.axis {
     pin_is_met(trial, box, home, side.is_start)
