@@ -95,7 +95,7 @@ Keeps and pins change neither the tree's shape nor the tidied boxes. They outran
 title's centering included, and the minimum size allows for them. What they leave free refits as
 the other sections say, and the tree's anchors still say what a refit does. Repeating hints or
 changing their order changes no rectangle. A page of 20,000 boxes with a hint on each takes up to
-about twice as long as with none.
+two or three times as long as with none, which is usually about half a second or less.
 
 **`:keep(box, :width)`, or `:height`, gives a box its tidied length at every size.** On that axis
 it's anchored and given room as a rigid group is, so what's nested in it only moves with it.
