@@ -1,11 +1,10 @@
 # Notes
 
 ## Open questions about the spec
-1. **May a parked box be pinned to the top or the bottom?** Today it may, even to both, since parking
-   only fixes its width and its distance from its edge. The alternative is to drop those pins too.
-2. **Is a pin dropped in a parent that would never have grown?** Today it isn't. If a kept box is
-   pinned to both sides of a card that doesn't stretch, both pins are met, and the card no longer
-   shrinks. The alternative is to drop the right pin, for a smaller minimum size.
+1. **What becomes of a keep that can't be met?** A box that's drawn 104 wide may be nested in one
+   that's 100 wide, and then they can't both keep their widths. Today rules 2, 5, 6 and 7 win, so the
+   inner or later keep is listed as dropped, and its box refits as if it weren't kept. The
+   alternative is for a dropped keep to hold the nearest length that it can have.
 
 ## Rules that must always hold
 These hold whatever the hints. The floating boxes are a second sketch, and rules 3, 8 and 9 apply
@@ -28,9 +27,10 @@ within each of the two.
 9. At or above the minimum size, adding parked boxes to a sketch changes the rectangle of no box
    that isn't parked.
 10. At or above the minimum size, every keep and every pin is met exactly, unless it's listed as
-    dropped.
+    dropped. A keep holds the length that I drew, and a pin holds the tidied distance.
 11. At or above the minimum size, adding floating boxes changes the rectangle of no box that doesn't
     float.
+12. Repeating hints, or changing their order, changes no rectangle.
 
 ## Other rules
 Coordinates are whole numbers. A caller with fractions picks a finer unit.
@@ -63,10 +63,10 @@ Nesting and cutting:
   size. Its last row may be short if all its cells are alike. A refit never changes its number of
   columns.
 - A rigid group is tidied as a whole. It keeps its drawn shape on an axis unless no moves within the
-  tolerance can clear a sloppy overlap, with a neighbor or a parent, while the groups that kept
-  their shapes still do. Outer and earlier groups come first. Otherwise its edges are kept in shape
-  from the middle outward, so what gives way is its rim. What's nested in its members is still
-  tidied.
+  tolerance can clear a sloppy overlap, with a neighbor or a parent, while the keeps are met and the
+  groups that kept their shapes still do. Outer and earlier groups come first. Otherwise its edges
+  are kept in shape from the middle outward, so what gives way is its rim. What's nested in its
+  members is still tidied.
 
 Parked boxes:
 - A box whose middle is exactly on the frame's edge is on the inner side of it.
@@ -83,8 +83,8 @@ Titles:
 
 Tidying:
 - A group's gaps are left uneven only if they can't be evened within the tolerance without changing
-  a rigid group's shape, a hairline's thickness, which box is outermost in a track, or the gaps of a
-  group that's outside it or before it.
+  a kept length, a rigid group's shape, a hairline's thickness, which box is outermost in a track, or
+  the gaps of a group that's outside it or before it.
 - A margin within the tolerance of 0 becomes 0. Between neighbors, edges up to twice that apart are
   lined up.
 - Sizes, gaps and margins that recur across the sketch are drawn toward one value, even if each was
@@ -110,6 +110,10 @@ Refitting:
 - Text isn't known about, so nothing wraps, and nothing keeps its proportions but a rigid group.
 
 Hints:
+- A keep outranks a rigid group's drawn shape, and the thickness of a hairline that isn't kept.
+- Where a kept box can't be lined up with both sides of its track, a group's track is drawn from its
+  outermost edges, and the move to the center is in whole units. If the tolerance only allows the
+  larger of the two moves, the box makes that one. If neither side is nearer, the left or top is first.
 - What would usually take room, or stretch, is what does with the keeps and without the pins. Tracks
   that only take the units that gaps can't share don't count.
 - If nothing between opposite pins would usually take the room, the gaps there do, if there's just
@@ -120,4 +124,4 @@ Hints:
   If it's pinned to both, its tracks take them, or the first gap that's free, if its gaps are uneven.
 - A box that's pinned to an edge that it overhangs may count toward the minimum size, since it can't
   run further past that edge.
-- Each repeat of a dropped pin is listed.
+- Each repeat of a dropped hint is listed.
