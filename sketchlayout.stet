@@ -7,7 +7,7 @@ import ./src/assurance { are_assured }
 import ./src/fitting
 import ./src/geometry
 import ./src/hinting
-import ./src/hints as hint_types { floating_boxes }
+import ./src/hints as hint_types { floating_boxes, kept_boxes }
 import ./src/nesting { Sketch, Zone }
 import ./src/nodes
 import ./src/outline
@@ -70,7 +70,7 @@ pub type Layout {
   pub readonly nodes: List<Node>,
   // For each of the caller's boxes, its position in `nodes`.
   pub readonly node_of_box: List<Int>,
-  // The pins that can't be met, as positions in the caller's hints, in order.
+  // The keeps and pins that can't be met, as positions in the caller's hints, in order.
   pub readonly dropped: List<Int>,
   pub readonly hints: ProofOnly<List<Hint>>,
 }
@@ -152,11 +152,11 @@ pub fn infer_with_hints(boxes: [Rect], frame: Rect, tolerance: Int, hints: [Hint
     }
   }
 
-  // These are the hints that `refit` claims to meet. Only a pin is ever dropped.
+  // These are the hints that `refit` claims to meet. A float is never dropped.
   claim if succeeds {
     result.hints == hints
       and result.dropped.is_sorted()
-      and every at in result.dropped { hints.get(at) is some(:pin(_, _)) }
+      and every at in result.dropped { hints.get(at) is some(:keep(_, _) | :pin(_, _)) }
   }
 
   // The frame itself doesn't move.
@@ -171,15 +171,21 @@ pub fn infer_with_hints(boxes: [Rect], frame: Rect, tolerance: Int, hints: [Hint
 
   (sketch, branches) = tree_of(boxes, frame, tolerance, floating_boxes(hints))
   (across, down) = tidying.tidy(
-    Scaffold(sketch, branches, frame.along(:horizontal), :horizontal),
-    Scaffold(sketch, branches, frame.along(:vertical), :vertical),
+    Scaffold(
+      sketch,
+      branches,
+      frame.along(:horizontal),
+      :horizontal,
+      kept_boxes(hints, :horizontal),
+    ),
+    Scaffold(sketch, branches, frame.along(:vertical), :vertical, kept_boxes(hints, :vertical)),
   )
 
   node_of_box = tree.locate_boxes(branches, boxes.size)
   (horizontal, dropped_across) =
-    hinting.place_all(branches, across, :horizontal, tolerance, hints, node_of_box)
+    hinting.place_all(sketch, branches, across, :horizontal, hints, node_of_box)
   (vertical, dropped_down) =
-    hinting.place_all(branches, down, :vertical, tolerance, hints, node_of_box)
+    hinting.place_all(sketch, branches, down, :vertical, hints, node_of_box)
 
   placed = List.filled_by(branches.size, id => {
     Branch { kind, children, zone, .. } = branches[id]

@@ -3,35 +3,44 @@ import ./anchoring { are_anchored }
 import ./geometry { Axis, Span }
 import ./hints { Hint, Wish }
 import ./motion
+import ./nesting { Sketch }
 import ./nodes { Placement }
 import ./pinning
 import ./tree { Branch, is_tree, is_true_of }
 
-// Returns a placement for each branch, and the positions of the pins that are dropped.
+// Returns a placement for each branch, and the positions of the hints that are dropped.
 pub fn place_all(
+  sketch: Sketch,
   branches: [Branch],
   spans: [Span],
   axis: Axis,
-  tolerance: Int,
   hints: [Hint],
   node_of_box: [Int],
 ) -> (List<Placement>, List<Int>) {
   proved require is_tree(branches), is_true_of(branches, spans, axis)
   claim are_anchored(result.0, branches, spans, axis)
-  claim every at in result.1 { is_pin(hints, at) }
+  claim every at in result.1 { hints.get(at) is some(:keep(_, _) | :pin(_, _)) }
 
-  var wishes = List.filled(branches.size, Wish {})
-  for hint in hints {
-    if hint is :keep(box, dimension) and dimension.axis == axis {
-      wishes[node_of_box[box]].is_kept = true
+  var wishes = List.filled(branches.size, Wish {}), dropped = List<Int>()
+  for at, hint in hints {
+    :keep(box, dimension) = hint else continue
+    if dimension.axis != axis { continue }
+
+    // Tidying has given the box its drawn length, unless it couldn't.
+    id = node_of_box[box]
+    if spans[id].size() == sketch.drawn[box].along(axis).size() {
+      wishes[id].is_kept = true
+    } else {
+      dropped.push(at)
     }
   }
 
+  tolerance = sketch.tolerance
   usual = anchoring.place_all(branches, spans, axis, tolerance, wishes)
-  if not hints.any(hint => hint is :pin(_, side) and side.axis == axis) { return (usual, []) }
+  if not hints.any(hint => hint is :pin(_, side) and side.axis == axis) { return (usual, dropped) }
 
   parents = parents_of(branches)
-  var dropped = List<Int>(), end_pins = List<(Int, Int)>()
+  var end_pins = List<(Int, Int)>()
   for at, hint in hints {
     invariant every pin in end_pins { is_pin(hints, pin.0) }
 

@@ -4,7 +4,7 @@ import ./nodes { Anchor, Spread }
 
 // Each hint names a box by its position in the caller's list.
 pub type Hint =
-  // The box has its tidied width or height at every frame size.
+  // The box has its drawn width or height, once it's tidied and at every frame size.
   | keep(Int, Dimension)
   // The box keeps its tidied distance from one side of the box that it's nested in, or the frame.
   | pin(Int, Side)
@@ -49,4 +49,10 @@ pub fn Hint.box(self) -> Int {
 
 pub fn floating_boxes(hints: [Hint]) -> List<Int> {
   hints.filter_map(hint => if hint is :float(box) { box } else { none })
+}
+
+pub fn kept_boxes(hints: [Hint], axis: Axis) -> Set<Int> {
+  Set.of(hints.filter_map(hint => {
+    if hint is :keep(box, dimension) and dimension.axis == axis { box } else { none }
+  }))
 }

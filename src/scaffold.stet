@@ -68,7 +68,13 @@ pub fn Part.gaps(self) -> List<Measure> {
   })
 }
 
-pub fn Scaffold.new(sketch: Sketch, branches: [Branch], frame: Span, axis: Axis) -> Scaffold {
+pub fn Scaffold.new(
+  sketch: Sketch,
+  branches: [Branch],
+  frame: Span,
+  axis: Axis,
+  to_keep: Set<Int> = Set(),
+) -> Scaffold {
   proved require is_cut_from(branches, sketch),
     sketch.has_frame(frame, axis),
     frame.start <= frame.end
@@ -110,6 +116,7 @@ pub fn Scaffold.new(sketch: Sketch, branches: [Branch], frame: Span, axis: Axis)
     }
   }
 
+  keep_lengths(edit draft, parts, to_keep)
   freeze_rigid_groups(edit draft, parts)
   keep_hairlines(edit draft, parts, sketch.tolerance)
   zones = branches.map(branch => branch.zone)
@@ -493,6 +500,19 @@ fn keep_inside(edit draft: Draft, outer: Ends, inner: Ends) {
 
   insist(edit draft, outer.start, inner.start, 0)
   insist(edit draft, inner.end, outer.end, 0)
+}
+
+// Gives these boxes their drawn lengths, with outer and earlier ones first. One is only refused if
+// the tree can't be made true otherwise.
+fn keep_lengths(edit draft: Draft, parts: [Part], boxes: Set<Int>) {
+  proved require draft.is_sound(), draft.has_firm_boxes(parts)
+  claim draft.is_sound() and draft.keeps_edges_of(old draft)
+
+  for part in parts {
+    if part.kind is :box(box) and boxes.has(box) {
+      _ = draft.solver.fix(part.ends.size(), part.ends.drawn.size())
+    }
+  }
 }
 
 // Lets each rigid group move only as a whole. Every group that can keep its drawn shape gets it

@@ -111,7 +111,8 @@ test "a pin is only dropped on a parked box, or for an opposite one in the same 
 
   parents = parents_in(layout)
   for at in layout.dropped {
-    :pin(box, side) = sample.hints[at] else panic("only a pin is dropped")
+    if sample.hints[at] is :keep(_, _) { continue }  // See leeway.tests.
+    :pin(box, side) = sample.hints[at] else panic("a float is never dropped")
     beside = sample.hints.filter_map(hint => {
       if hint is :pin(other, its_side) and parents[other] == parents[box] { its_side } else { none }
     })
@@ -125,7 +126,7 @@ test "a pin is only dropped on a parked box, or for an opposite one in the same 
   }
 }
 
-test "a layout is as if its dropped pins hadn't been given" (seed: u64) {
+test "a layout is as if its dropped hints hadn't been given" (seed: u64) {
   var rng = random.new(seed)
   sample = random_sample(edit rng)
   layout = sample.layout()

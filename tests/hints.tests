@@ -93,8 +93,8 @@ fn check_met(sample: Sample, layout: Layout, frame: Rect) {
   parents = parents_in(layout)
   for hint in without_dropped(sample, layout).hints {
     match hint {
-      :keep(box, :width) => expect rects[box].width == tidied[box].width
-      :keep(box, :height) => expect rects[box].height == tidied[box].height
+      :keep(box, :width) => expect rects[box].width == sample.drawn[box].width
+      :keep(box, :height) => expect rects[box].height == sample.drawn[box].height
       :pin(box, side) =>
         expect margin(rects, frame, parents, box, side) == margin(tidied, page, parents, box, side)
       :float(box) => expect layout.nodes[layout.node_of_box[box]].floats
@@ -105,6 +105,7 @@ fn check_met(sample: Sample, layout: Layout, frame: Rect) {
 pub fn check_hints(sample: Sample) {
   layout = sample.layout()
   check_refits(layout, sample.drawn, page)
+  check_met(sample, layout, page)
   for frame in frames_for(layout) {
     check_met(sample, layout, frame)
     for axis in Axis.all { check_anchors(layout, frame, axis) }
@@ -116,12 +117,20 @@ test "hints are met, and the other rules still hold" (seed: u64) {
   check_hints(random_sample(edit rng))
 }
 
-test "hints change neither the tree's shape nor the tidied boxes" (seed: u64) {
+test "keeps and pins don't change the tree's shape" (seed: u64) {
   var rng = random.new(seed)
   sample = random_sample(edit rng)
   (layout, plain) = (sample.layout(), infer(sample.drawn, page, sample.tolerance))
-  expect layout.nodes.map(node => (node.kind, node.children, node.rect()))
-    == plain.nodes.map(node => (node.kind, node.children, node.rect()))
+  expect layout.nodes.map(node => (node.kind, node.children))
+    == plain.nodes.map(node => (node.kind, node.children))
+}
+
+test "neither pins nor keeps on the other axis change how an axis is tidied" (seed: u64) {
+  var rng = random.new(seed)
+  (sample, axis) = (random_sample(edit rng), each(Axis.all))
+  keeps = sample.hints.filter(hint => hint is :keep(_, dimension) and dimension.axis == axis)
+  expect sample.layout().nodes.map(node => node.along(axis).span)
+    == Sample { ..sample, hints: keeps }.layout().nodes.map(node => node.along(axis).span)
 }
 
 test "a pin never stops its parent from growing" (seed: u64) {
@@ -129,7 +138,13 @@ test "a pin never stops its parent from growing" (seed: u64) {
   sample = random_sample(edit rng)
   layout = sample.layout()
   parents = parents_in(layout)
-  outer = Sample { ..sample, hints: sample.hints.filter(hint => parents[hint.box()] is none) }
+  var outer = Sample { ..sample, hints: sample.hints.filter(hint => parents[hint.box()] is none) }
+
+  // A nested box's keep can change how its parent is tidied.
+  if outer.layout().tidied() != layout.tidied() {
+    outer.hints += sample.hints.filter(hint => hint is :keep(_, _))
+  }
+
   (rects, without) = (layout.refit(1009, 907), outer.layout().refit(1009, 907))
   for box, parent in parents { expect parent is not none or rects[box] == without[box] }
 }

@@ -1,4 +1,4 @@
-import sketchlayout { Rect, infer, infer_with_hints }
+import sketchlayout { Hint, Rect, infer, infer_with_hints }
 
 import ./samples { page }
 
@@ -34,4 +34,65 @@ test "a box that's kept on both axes refits as a rigid group in its place does" 
   rects[kept] = rects[kept].hull(rects[4])
   layout = infer_with_hints(boxes, page, 0, [:keep(kept, :width), :keep(kept, :height)])
   expect layout.refit(size, size) == rects[..4]
+}
+
+fn widths(boxes: [Int]) -> List<Hint> { boxes.map(box => Hint.keep(box, :width)) }
+
+fn heights(boxes: [Int]) -> List<Hint> { boxes.map(box => Hint.keep(box, :height)) }
+
+fn tidied(boxes: [Rect], hints: [Hint]) -> List<Rect> {
+  layout = infer_with_hints(boxes, page, 2, hints)
+  expect layout.dropped == []
+  layout.tidied()
+}
+
+test "a kept box is moved as a whole" {
+  layout = infer_with_hints([Rect(2, 2, 100, 40)], page, 2, widths([0]) + heights([0]))
+  expect layout.dropped == [] and layout.tidied() == [Rect(0, 0, 100, 40)]
+  expect layout.refit(700, 300) == layout.tidied()
+}
+
+test "what's nested in a kept box is still tidied" {
+  boxes = [Rect(20, 20, 100, 60), Rect(21, 30, 97, 20)]
+  expect tidied(boxes, widths([0])) == [boxes[0], Rect(20, 30, 100, 20)]
+}
+
+test "other cards take a kept card's height, unless they're kept too" {
+  shift = each(0, -400, 400)  // They may be parked.
+  cards = [(20, 60), (144, 60), (268, 62)].map(((x, height)) => Rect(x + shift, 20, 112, height))
+  expect tidied(cards, []) == cards.map(card => Rect { ..card, height: 60 })
+  expect tidied(cards, heights([2])) == cards.map(card => Rect { ..card, height: 62 })
+  expect tidied(cards, heights([0, 1, 2])) == cards
+}
+
+test "kept widths outrank equal gaps" {
+  boxes = [20, 70, 120, 170, 224, 278, 332].map(x => Rect(x, 20, 40, 60))
+  frame = Rect(0, 0, 392, 100)
+  plain = infer(boxes, frame, 2)
+  sizes = plain.tidied().map(rect => rect.width)
+  expect plain.nodes[1].horizontal.gap == 12 and sizes.min() == 38 and sizes.max() == 42
+
+  layout = infer_with_hints(boxes, frame, 2, widths([0, 1, 2, 3, 4, 5, 6]))
+  row = layout.nodes[1]
+  expect row.kind is :row and row.children.size == 7 and row.horizontal.gap is none
+  expect layout.dropped == [] and layout.tidied().all(rect => rect.width == 40)
+}
+
+test "a parent grows around a kept box, but if it's kept too, the inner keep is dropped" {
+  boxes = [Rect(20, 20, 100, 60), Rect(18, 30, 104, 20)]
+  expect tidied(boxes, widths([1])) == [Rect(18, 20, 104, 60), boxes[1]]
+
+  layout = infer_with_hints(boxes, page, 2, widths([1, 0, 1]))
+  expect layout.dropped == [0, 2] and layout.tidied() == [boxes[0], Rect(20, 30, 100, 20)]
+  expect layout.nodes == infer_with_hints(boxes, page, 2, widths([0])).nodes
+}
+
+test "kept boxes that overlap sloppily move apart, until the tolerance runs out" {
+  boxes = [20, 68, 116, 164].map(x => Rect(x, 20, 50, 40))
+  layout = infer_with_hints(boxes, page, 2, widths([3, 2, 1, 0]))
+
+  // The third would end at 168, and the last has to start by 166.
+  expect layout.dropped == [1]
+  expect layout.tidied().map(rect => (rect.x, rect.width))
+    == [(18, 50), (68, 50), (118, 48), (166, 50)]
 }

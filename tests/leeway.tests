@@ -1,9 +1,9 @@
 // What tidying gives up on, it has to give up on: a slow model that shares no code with the package
 // looks for an arrangement that would have done better.
 import random
-import sketchlayout { Layout, Rect, infer }
+import sketchlayout { Dimension, Hint, Layout, Rect, infer_with_hints }
 
-import ./rules { boxes_under, lanes_of, members_of, sloppy_page, span }
+import ./rules { boxes_under, check_refits, lanes_of, members_of, sloppy_page, span }
 
 // Box n has the edges 2n and 2n + 1.
 data Rule { from: Int, to: Int, at_least: Int }
@@ -45,7 +45,33 @@ fn boxes_by_lane(layout: Layout, id: Int, is_vertical: Bool) -> List<List<Int>> 
   lanes_of(layout, id, is_vertical).map(ids => ids.flat_map(child => members_of(layout, child)))
 }
 
-data Sketch { drawn: List<Rect>, frame: Rect, tolerance: Int }
+data Sketch { drawn: List<Rect>, frame: Rect, tolerance: Int, keeps: List<Hint> = [] }
+
+fn Sketch.layout(self) -> Layout { infer_with_hints(@drawn, @frame, @tolerance, @keeps) }
+
+// Keeps some or all of the lengths, in any order.
+fn Sketch.with_keeps(self, edit rng: random.Rng) -> Sketch {
+  var keeps = List.filled_by(2 * @drawn.size, at => Hint.keep(at / 2, Dimension.all[at % 2]))
+  rng.shuffle(edit keeps)
+  Sketch { ..self, keeps: keeps[..keeps.size / (1 + rng.below(4))] }
+}
+
+// The boxes whose keeps on an axis were dropped, or those whose keeps weren't.
+fn Sketch.kept_boxes(
+  self,
+  layout: Layout,
+  is_vertical: Bool,
+  is_dropped: Bool = false,
+) -> List<Int> {
+  var boxes = List<Int>()
+  for at, hint in @keeps {
+    if (hint is :keep(_, :height)) == is_vertical and layout.dropped.has(at) == is_dropped {
+      boxes.push(hint.box())
+    }
+  }
+
+  boxes
+}
 
 // Every arrangement that makes the tree true within the tolerance.
 fn leeway_of(sketch: Sketch, layout: Layout, is_vertical: Bool) -> Leeway {
@@ -101,9 +127,29 @@ fn Leeway.keep_shape(edit self, boxes: [Int], edges: [Int]) {
   }
 }
 
-// A group loses its drawn shape only if it can't have it while the groups that kept theirs do.
+// A keep is dropped only if it can't be met along with those that are before it in the tree.
+fn check_keeps(sketch: Sketch) {
+  layout = sketch.layout()
+  check_refits(layout, sketch.drawn, sketch.frame)
+  for is_vertical in [false, true] {
+    drawn = edges_of(sketch.drawn, is_vertical)
+    tidied = edges_of(layout.tidied(), is_vertical)
+    kept = sketch.kept_boxes(layout, is_vertical)
+    for box in kept { expect shape_of([box], tidied) == shape_of([box], drawn) }
+
+    for dropped in sketch.kept_boxes(layout, is_vertical, is_dropped: true) {
+      var better = leeway_of(sketch, layout, is_vertical)
+      earlier = kept.filter(box => layout.node_of_box[box] < layout.node_of_box[dropped])
+      for box in earlier + [dropped] { better.keep_shape([box], drawn) }
+      expect not better.is_possible()
+    }
+  }
+}
+
+// A group loses its drawn shape only if it can't have it while the keeps are met, and the groups
+// that kept their shapes do.
 fn check_shapes(sketch: Sketch) {
-  layout = infer(sketch.drawn, sketch.frame, sketch.tolerance)
+  layout = sketch.layout()
   for is_vertical in [false, true] {
     drawn = edges_of(sketch.drawn, is_vertical)
     tidied = edges_of(layout.tidied(), is_vertical)
@@ -111,6 +157,7 @@ fn check_shapes(sketch: Sketch) {
     kept = groups.filter(boxes => shape_of(boxes, tidied) == shape_of(boxes, drawn))
 
     var leeway = leeway_of(sketch, layout, is_vertical)
+    for box in sketch.kept_boxes(layout, is_vertical) { leeway.keep_shape([box], drawn) }
     for boxes in kept { leeway.keep_shape(boxes, drawn) }
     expect leeway.is_possible()
 
@@ -145,19 +192,38 @@ fn crowd(edit rng: random.Rng, area: Rect, depth: Int, edit boxes: List<Rect>) {
   }
 }
 
-test "a rigid group in a crowd keeps its drawn shape unless it can't" (seed: u64) {
-  var rng = random.new(seed), drawn = List<Rect>()
+fn crowded_sketch(edit rng: random.Rng) -> Sketch {
+  var drawn = List<Rect>()
   crowd(edit rng, Rect(0, 0, 900, 300), 2, edit drawn)
   margin = rng.below(2) * 20
   frame = Rect(-margin, -margin, 900 + 2 * margin, 300 + 2 * margin)
-  check_shapes(Sketch { drawn, frame, tolerance: rng.below(5) })
+  Sketch { drawn, frame, tolerance: rng.below(5) }
+}
+
+fn sloppy_sketch(edit rng: random.Rng) -> Sketch {
+  noise = rng.below(4)
+  drawn = sloppy_page(edit rng, noise)
+  Sketch { drawn, frame: Rect(0, 0, 400, 300), tolerance: rng.below(7) }
+}
+
+test "a kept box has its drawn length unless it can't" (seed: u64) {
+  var rng = random.new(seed)
+  sketch = each(crowded_sketch(edit rng), sloppy_sketch(edit rng))
+  check_keeps(sketch.with_keeps(edit rng))
+}
+
+test "a rigid group in a crowd keeps its drawn shape unless it can't" (seed: u64) {
+  var rng = random.new(seed)
+  sketch = crowded_sketch(edit rng)
+  check_shapes(sketch)
+  check_shapes(sketch.with_keeps(edit rng))
 }
 
 test "a rigid group in a sloppy page keeps its drawn shape unless it can't" (seed: u64) {
   var rng = random.new(seed)
-  noise = rng.below(4)
-  drawn = sloppy_page(edit rng, noise)
-  check_shapes(Sketch { drawn, frame: Rect(0, 0, 400, 300), tolerance: rng.below(7) })
+  sketch = sloppy_sketch(edit rng)
+  check_shapes(sketch)
+  check_shapes(sketch.with_keeps(edit rng))
 }
 
 // One edge for each end of a lane. The boxes that were tidied to that end are kept at it.
@@ -177,13 +243,14 @@ fn Leeway.keep_ends(edit self, lane: [Int], tidied: [Int]) -> (Int, Int) {
 }
 
 // A group's gaps are left uneven only if they can't be evened without undoing what comes first:
-// rigid shapes, hairlines, which boxes are outermost, and the gaps of the groups before it.
+// keeps, rigid shapes, hairlines, which boxes are outermost, and the gaps of the groups before it.
 fn check_gaps(sketch: Sketch) {
-  layout = infer(sketch.drawn, sketch.frame, sketch.tolerance)
+  layout = sketch.layout()
   for is_vertical in [false, true] {
     drawn = edges_of(sketch.drawn, is_vertical)
     tidied = edges_of(layout.tidied(), is_vertical)
     var leeway = leeway_of(sketch, layout, is_vertical)
+    for box in sketch.kept_boxes(layout, is_vertical) { leeway.keep_shape([box], drawn) }
     for boxes in rigid_groups(layout) { leeway.keep_shape(boxes, tidied) }
     for box in 0..sketch.drawn.size {
       if drawn[2 * box + 1] - drawn[2 * box] <= sketch.tolerance {
@@ -249,12 +316,14 @@ fn stiff_row(edit rng: random.Rng, left: Int, gap: Int, edit boxes: List<Rect>) 
 test "a stiff row's gaps are evened unless they can't be" (seed: u64) {
   var rng = random.new(seed), drawn = List<Rect>()
   right = stiff_row(edit rng, 0, 20, edit drawn)
-  check_gaps(Sketch { drawn, frame: Rect(0, 0, right, 60), tolerance: 1 + rng.below(2) })
+  sketch = Sketch { drawn, frame: Rect(0, 0, right, 60), tolerance: 1 + rng.below(2) }
+  check_gaps(sketch)
+  check_gaps(sketch.with_keeps(edit rng))
 }
 
 test "a sloppy page's gaps are evened unless they can't be" (seed: u64) {
   var rng = random.new(seed)
-  noise = rng.below(4)
-  drawn = sloppy_page(edit rng, noise)
-  check_gaps(Sketch { drawn, frame: Rect(0, 0, 400, 300), tolerance: rng.below(7) })
+  sketch = sloppy_sketch(edit rng)
+  check_gaps(sketch)
+  check_gaps(sketch.with_keeps(edit rng))
 }
