@@ -179,6 +179,7 @@ pub fn infer_with_hints(boxes: [Rect], frame: Rect, tolerance: Int, hints: [Hint
       kept_boxes(hints, :horizontal),
     ),
     Scaffold(sketch, branches, frame.along(:vertical), :vertical, kept_boxes(hints, :vertical)),
+    axis => Scaffold(sketch, branches, frame.along(axis), axis),
   )
 
   node_of_box = tree.locate_boxes(branches, boxes.size)

@@ -23,6 +23,8 @@ pub data Scaffold {
   parts: List<Part>,
   zones: List<Zone>,
   bars: List<Bar>,
+  // The parts whose lengths are kept.
+  kept: Set<Int>,
   tolerance: Int,
 }
 
@@ -116,12 +118,20 @@ pub fn Scaffold.new(
     }
   }
 
-  keep_lengths(edit draft, parts, to_keep)
+  kept = keep_lengths(edit draft, parts, to_keep)
   freeze_rigid_groups(edit draft, parts)
   keep_hairlines(edit draft, parts, sketch.tolerance)
   zones = branches.map(branch => branch.zone)
   bars = tree.find_bars(branches, axis)
-  Scaffold { solver: tighten_tracks(draft), axis, parts, zones, bars, tolerance: sketch.tolerance }
+  Scaffold {
+    solver: tighten_tracks(draft),
+    axis,
+    parts,
+    zones,
+    bars,
+    kept,
+    tolerance: sketch.tolerance,
+  }
 }
 
 // Whether a box may be tidied to this stretch of an axis. It doesn't go far, leave the frame or
@@ -503,16 +513,20 @@ fn keep_inside(edit draft: Draft, outer: Ends, inner: Ends) {
 }
 
 // Gives these boxes their drawn lengths, with outer and earlier ones first. One is only refused if
-// the tree can't be made true otherwise.
-fn keep_lengths(edit draft: Draft, parts: [Part], boxes: Set<Int>) {
+// the tree can't be made true otherwise. Returns the parts of the rest.
+fn keep_lengths(edit draft: Draft, parts: [Part], boxes: Set<Int>) -> Set<Int> {
   proved require draft.is_sound(), draft.has_firm_boxes(parts)
   claim draft.is_sound() and draft.keeps_edges_of(old draft)
 
-  for part in parts {
-    if part.kind is :box(box) and boxes.has(box) {
-      _ = draft.solver.fix(part.ends.size(), part.ends.drawn.size())
+  var kept = Set<Int>()
+  for id, part in parts {
+    :box(box) = part.kind else continue
+    if boxes.has(box) and draft.solver.fix(part.ends.size(), part.ends.drawn.size()) {
+      kept.add(id)
     }
   }
+
+  kept
 }
 
 // Lets each rigid group move only as a whole. Every group that can keep its drawn shape gets it

@@ -1,20 +1,38 @@
 // Guesses what the sketch was meant to be, and asks the solver for each guess in turn. One that
 // would move an edge too far is dropped, so the guesses that matter most come first.
-import ./geometry { Span, are_alike, are_all_alike, middle }
+import ./geometry { Axis, Span, are_alike, are_all_alike, middle }
 import ./nesting { Zone }
 import ./scaffold { Part, Scaffold, are_placed_by }
 import ./solver { Arrangement, Measure }
 import ./usual { UsualLengths }
 
-// Returns where each branch ends up on each axis.
-pub fn tidy(take across: Scaffold, take down: Scaffold) -> (List<Span>, List<Span>) {
+// Returns where each branch ends up on each axis. `unkept` makes an axis's scaffold with no keeps.
+pub fn tidy(
+  take across: Scaffold,
+  take down: Scaffold,
+  unkept: fn(Axis) -> Scaffold,
+) -> (List<Span>, List<Span>) {
   claim (old across).allows(result.0) and (old down).allows(result.1)
   claim are_evened(result.0, old across) and are_evened(result.1, old down)
 
   // Both axes share their spaces, so that a padding is the same all round. They don't share their
   // sizes, since one box's width says nothing about another's height.
   spaces = Habits(drawn_spaces(across) + drawn_spaces(down), across.tolerance)
-  (tidy_axis(across, spaces), tidy_axis(down, spaces))
+  (wide, tall) = (find_filling(across, spaces, unkept), find_filling(down, spaces, unkept))
+  (tidy_axis(across, spaces, wide), tidy_axis(down, spaces, tall))
+}
+
+// Returns the kept parts that, with no keeps, would be lined up with both sides of their tracks.
+fn find_filling(scaffold: Scaffold, spaces: Habits, unkept: fn(Axis) -> Scaffold) -> Set<Int> {
+  if scaffold.kept.is_empty() { return Set() }
+
+  var trial = unkept(scaffold.axis), filling = Set<Int>()
+  equalize_gaps(edit trial, spaces)
+  for seat in seats_in(trial) {
+    if align_sides(edit trial, seat) and scaffold.kept.has(seat.part) { filling.add(seat.part) }
+  }
+
+  filling
 }
 
 // Each zone has its own usual lengths, so that what's parked or floats doesn't change the page.
@@ -64,15 +82,21 @@ spec fn have_same_gaps(way: Arrangement, other: Arrangement, parts: [Part], coun
   }
 }
 
-fn tidy_axis(take scaffold: Scaffold, spaces: Habits) -> List<Span> {
+fn tidy_axis(take scaffold: Scaffold, spaces: Habits, filling: Set<Int>) -> List<Span> {
   claim are_evened(result, old scaffold)
 
   sizes = Habits(drawn_sizes(scaffold), scaffold.tolerance)
   seats = seats_in(scaffold)
   equalize_gaps(edit scaffold, spaces)
   spec evened = scaffold
-  align_flush(edit scaffold, seats)
-  equalize_tracks(edit scaffold, sizes)
+  to_center = align_flush(edit scaffold, seats, filling).group_by(seat => seat.parent)
+
+  // Centering a box settles its track's length, so a kept one waits for its group's equal sizes.
+  for id in 0..scaffold.parts.size {
+    usual = sizes.in_zone(scaffold.zones[id])
+    equalize_tracks(edit scaffold, id, usual)
+    for seat in to_center.get(id) else [] { center_kept(edit scaffold, seat, usual) }
+  }
 
   // From the outside in, what fills its track takes its size from the padding, and the rest keep
   // their own sizes and are centered afterward.
@@ -81,7 +105,7 @@ fn tidy_axis(take scaffold: Scaffold, spaces: Habits) -> List<Span> {
 
     zone = scaffold.zones[seat.part]
     if seat.alignment is :padded {
-      center(edit scaffold, seat, spaces.in_zone(zone).snap(seat.margin))
+      _ = center(edit scaffold, seat, spaces.in_zone(zone).snap(seat.margin))
     }
 
     part = scaffold.parts[seat.part]
@@ -89,7 +113,7 @@ fn tidy_axis(take scaffold: Scaffold, spaces: Habits) -> List<Span> {
   }
 
   for seat in seats + title_seats(scaffold) {
-    if seat.alignment is :centered { center(edit scaffold, seat, seat.margin) }
+    if seat.alignment is :centered { _ = center(edit scaffold, seat, seat.margin) }
   }
 
   snap_spaces(edit scaffold, seats, spaces)
@@ -107,13 +131,22 @@ type Alignment =
   | near_start
   | near_end
 
-// A part's place in its track. `margin` is the drawn one that its alignment is about.
-data Seat { part: Int, before: Measure, after: Measure, alignment: Alignment, margin: Int }
+// A part's place in its track. `track` is as it was drawn, and `margin` is the drawn one that its
+// alignment is about.
+data Seat {
+  part: Int,
+  parent: Int,
+  track: Span,
+  before: Measure,
+  after: Measure,
+  alignment: Alignment,
+  margin: Int,
+}
 
 // The seats from the outside in. The members of a rigid group have none, since they can't move.
 fn seats_in(scaffold: Scaffold) -> List<Seat> {
   var seats = List<Seat>()
-  for parent in scaffold.parts {
+  for id, parent in scaffold.parts {
     if parent.kind is :rigid { continue }
 
     // A small padding inside a box is more likely meant than a small step between neighbors.
@@ -139,7 +172,15 @@ fn seats_in(scaffold: Scaffold) -> List<Seat> {
           scaffold.tolerance,
         )
 
-        seats.push(Seat { part, before, after, alignment, margin })
+        seats.push(Seat {
+          part,
+          parent: id,
+          track: track.ends.drawn,
+          before,
+          after,
+          alignment,
+          margin,
+        })
       }
     }
   }
@@ -153,7 +194,15 @@ fn title_seats(scaffold: Scaffold) -> List<Seat> {
     (track, title) = (scaffold.parts[bar.parent].tracks[0], scaffold.parts[bar.title])
     (before, after) = (track.margin_before(title), track.margin_after(title))
     margin = drawn_lengths(scaffold, [before, after]).sum() / 2
-    Seat { part: bar.title, before, after, alignment: :centered, margin }
+    Seat {
+      part: bar.title,
+      parent: bar.parent,
+      track: track.ends.drawn,
+      before,
+      after,
+      alignment: :centered,
+      margin,
+    }
   })
 }
 
@@ -236,28 +285,77 @@ fn equalize_gaps(edit scaffold: Scaffold, spaces: Habits) {
   }
 }
 
-fn align_flush(edit scaffold: Scaffold, seats: [Seat]) {
+// Returns the seats of the kept boxes that are to be centered instead.
+fn align_flush(edit scaffold: Scaffold, seats: [Seat], filling: Set<Int>) -> List<Seat> {
   claim scaffold.narrows(old scaffold)
 
+  var to_center = List<Seat>()
   for seat in seats {
-    if seat.alignment is :flush_both | :flush_start { _ = scaffold.solver.fix(seat.before, 0) }
-    if seat.alignment is :flush_both | :flush_end { _ = scaffold.solver.fix(seat.after, 0) }
+    if not filling.has(seat.part) {
+      _ = align_sides(edit scaffold, seat)
+    } else if not align_kept(edit scaffold, seat) {
+      to_center.push(seat)
+    }
   }
+
+  to_center
+}
+
+// Lines a part up with the sides that it seems meant to touch, and returns whether it's on both.
+fn align_sides(edit scaffold: Scaffold, seat: Seat) -> Bool {
+  claim scaffold.narrows(old scaffold)
+
+  is_at_start = seat.alignment is :flush_both | :flush_start and scaffold.solver.fix(seat.before, 0)
+  is_at_end = seat.alignment is :flush_both | :flush_end and scaffold.solver.fix(seat.after, 0)
+  is_at_start and is_at_end
+}
+
+// Lines a kept box up with both sides of its track, or else the nearer. It returns false if it
+// can't, or if the center is a smaller move than the nearer side.
+fn align_kept(edit scaffold: Scaffold, seat: Seat) -> Bool {
+  claim scaffold.narrows(old scaffold)
+
+  if scaffold.solver.fix_all([seat.before, seat.after], 0) { return true }
+
+  (before, after) = drawn_margins(scaffold, seat)
+  to_center = before - (before + after).floor_div(2)
+  min(before.abs(), after.abs()) <= to_center.abs() and align_nearer(edit scaffold, seat)
+}
+
+fn align_nearer(edit scaffold: Scaffold, seat: Seat) -> Bool {
+  claim scaffold.narrows(old scaffold)
+
+  (before, after) = drawn_margins(scaffold, seat)
+  (before.abs() <= after.abs() and scaffold.solver.fix(seat.before, 0))
+    or (after.abs() <= before.abs() and scaffold.solver.fix(seat.after, 0))
+}
+
+// Centers a kept box, in a track of the usual length if it can, or else tries the nearer side.
+fn center_kept(edit scaffold: Scaffold, seat: Seat, usual: UsualLengths) {
+  claim scaffold.narrows(old scaffold)
+
+  room = usual.snap(seat.track.size()) - scaffold.parts[seat.part].ends.drawn.size()
+  (margin, extra) = (room.floor_div(2), room.floor_mod(2))
+  if scaffold.solver.fix_all([seat.before, Measure { ..seat.after, extra }], margin) { return }
+  if not center(edit scaffold, seat, margin) { _ = align_nearer(edit scaffold, seat) }
+}
+
+// These are to the track's outermost edges, where the solver's are to its typical ones.
+fn drawn_margins(scaffold: Scaffold, seat: Seat) -> (Int, Int) {
+  (own, track) = (scaffold.parts[seat.part].ends.drawn, seat.track)
+  (own.start - track.start, track.end - own.end)
 }
 
 // Gives one size to the tracks of a group that are about the same size.
-fn equalize_tracks(edit scaffold: Scaffold, habits: Habits) {
+fn equalize_tracks(edit scaffold: Scaffold, id: Int, usual: UsualLengths) {
   claim scaffold.narrows(old scaffold)
 
-  for id in 0..scaffold.parts.size {
-    usual = habits.in_zone(scaffold.zones[id])
-    sizes = scaffold.parts[id].tracks.map(track => track.ends.size())
-    if are_all_alike(drawn_lengths(scaffold, sizes), scaffold.tolerance) {
-      equalize(edit scaffold, sizes, usual)
-    } else {
-      sets = sizes.group_by(size => usual.snap(scaffold.solver.drawn_length(size)))
-      for _, set in sets { equalize(edit scaffold, set, usual) }
-    }
+  sizes = scaffold.parts[id].tracks.map(track => track.ends.size())
+  if are_all_alike(drawn_lengths(scaffold, sizes), scaffold.tolerance) {
+    equalize(edit scaffold, sizes, usual)
+  } else {
+    sets = sizes.group_by(size => usual.snap(scaffold.solver.drawn_length(size)))
+    for _, set in sets { equalize(edit scaffold, set, usual) }
   }
 }
 
@@ -288,11 +386,11 @@ fn equalize(edit scaffold: Scaffold, measures: [Measure], usual: UsualLengths) {
 }
 
 // An odd amount of room can't be split evenly, and then the spare unit goes after the part.
-fn center(edit scaffold: Scaffold, seat: Seat, margin: Int) {
+fn center(edit scaffold: Scaffold, seat: Seat, margin: Int) -> Bool {
   claim scaffold.narrows(old scaffold)
 
-  if scaffold.solver.equalize([seat.before, seat.after], margin) { return }
-  _ = scaffold.solver.equalize([seat.before, Measure { ..seat.after, extra: 1 }], margin)
+  if scaffold.solver.equalize([seat.before, seat.after], margin) { return true }
+  scaffold.solver.equalize([seat.before, Measure { ..seat.after, extra: 1 }], margin)
 }
 
 // Brings the gaps and margins that are still free to their usual lengths.

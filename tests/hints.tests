@@ -161,3 +161,15 @@ test "the rules hold with hints at the largest numbers" (seed: u64) {
   layout = infer_with_hints(rects[1..], rects[0], sizes[rng.below(5)], hints)
   check_refits(layout, rects[1..], rects[0])
 }
+
+test "keeps that tidying would have met anyway change no tidied box" (seed: u64) {
+  var rng = random.new(seed)
+  sample = random_sample(edit rng)
+  plain = infer(sample.drawn, page, sample.tolerance).tidied()
+  hints = sample.hints.filter(hint => {
+    hint is :keep(box, dimension)
+      and plain[box].along(dimension.axis).size() == sample.drawn[box].along(dimension.axis).size()
+  })
+
+  expect Sample { ..sample, hints }.layout().tidied() == plain
+}

@@ -96,3 +96,60 @@ test "kept boxes that overlap sloppily move apart, until the tolerance runs out"
   expect layout.tidied().map(rect => (rect.x, rect.width))
     == [(18, 50), (68, 50), (118, 48), (166, 50)]
 }
+
+const phone = Rect(0, 0, 376, 812)
+const search_bar: List<Rect> = [Rect(0, 0, 376, 56), Rect(16, 16, 24, 24), Rect(56, 12, 264, 32)]
+
+test "an icon keeps its drawn height beside a taller field" {
+  floats = List.filled_by(each(0, 3), box => Hint.float(box))
+  layout = infer_with_hints(search_bar, phone, 2, heights([1]) + floats)
+  expect layout.dropped == [] and layout.tidied() == search_bar and layout.minimum_size().1 == 24
+  expect layout.refit(768, 812) == [Rect(0, 0, 768, 56)] + search_bar[1..]
+}
+
+test "keeping the icon's width and pinning it don't stop it from being lined up" {
+  layout = infer_with_hints(search_bar, phone, 2, [:keep(1, :width), :pin(1, :top)])
+  expect layout.dropped == []
+  expect layout.tidied() == [search_bar[0], Rect(16, 14, 24, 28), Rect(56, 14, 264, 28)]
+}
+
+test "a kept banner that can't span the frame is centered in it" {
+  banner: List<Rect> = [Rect(2, 0, 372, 56)]
+  expect infer(banner, phone, 2).tidied() == [Rect(0, 0, 376, 56)]
+
+  layout = infer_with_hints(banner, phone, 2, widths([0]))
+  expect layout.dropped == [] and layout.tidied() == banner and layout.minimum_size().0 == 372
+  expect layout.refit(768, 812) == [Rect(198, 0, 372, 56)]
+
+  pinned = infer_with_hints(banner, phone, 2, [:keep(0, :width), :pin(0, :right)])
+  expect pinned.dropped == [] and pinned.minimum_size().0 == 374
+  expect pinned.refit(768, 812) == [Rect(394, 0, 372, 56)]
+}
+
+test "a shorter kept card goes to the center or the nearer side, and a tie goes to the side" {
+  (y, height, tidied_y) = each(
+    (22, 60, 22),
+    (21, 60, 20),
+    (23, 60, 24),
+    (22, 58, 23),
+    (24, 58, 23),
+    (21, 61, 21),
+    (22, 61, 23),
+  )
+  cards = [Rect(20, 20, 112, 64), Rect(144, y, 112, height)]
+  expect tidied(cards, heights([0, 1])) == [cards[0], Rect(144, tidied_y, 112, height)]
+}
+
+test "the boxes beside a centered icon are still lined up with each other" {
+  boxes = search_bar + [Rect(336, 16, 24, 24)]
+  expect infer_with_hints(boxes, phone, 2, heights([1])).tidied()[1..]
+    == [boxes[1], Rect(56, 14, 264, 28), Rect(336, 14, 24, 28)]
+}
+
+test "rows with centered icons still get one height" {
+  rows = [(20, 32), (100, 30), (180, 32)]
+  boxes = rows.flat_map(((y, height)) => [Rect(16, y + 4, 24, 24), Rect(56, y, 264, height)])
+  expect tidied(boxes, []).all(rect => rect.height == 28)
+  expect tidied(boxes, heights([0, 2, 4]))
+    == rows.flat_map(((y, _)) => [Rect(16, y + 4, 24, 24), Rect(56, y + 2, 264, 28)])
+}
