@@ -4,6 +4,7 @@ part proofs/scaffold
 
 import ./geometry { Axis, Span, are_alike, end_of, median, start_of }
 import ./nesting { Sketch, Zone }
+import ./refusals { Refusals }
 import ./slicing { all_come_before }
 import ./solver { Arrangement, Constraint, Measure, Solver, is_allowed_too }
 import ./tree { Bar, Branch, Kind, is_cut_from, is_tree, is_true_of, lane_of, parts_of }
@@ -26,6 +27,7 @@ pub data Scaffold {
   // The parts whose lengths are kept.
   kept: Set<Int>,
   tolerance: Int,
+  refusals: Refusals = Refusals(),
 }
 
 // The rules while they're being added.

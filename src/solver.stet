@@ -18,16 +18,16 @@ pub data Measure { from: Int, to: Int, extra: Int = 0 }
 data Link { to: Int, distance: Int, slope: Int = 0 }
 
 // An edge that's always at 0, to measure positions from.
-const origin = 0
+pub const origin = 0
 
 pub type Solver {
   // For each edge: where it was drawn, where it may go, and where it is now.
   drawn: List<Int>,
   pub readonly ranges: List<Span>,
-  positions: List<Int>,
+  pub readonly positions: List<Int>,
   // The links that start at each edge.
   links: List<List<Link>>,
-  ties: Ties,
+  pub readonly ties: Ties,
 }
   // No rule takes an edge out of its range.
   claim @positions.size == @ranges.size

@@ -1,6 +1,6 @@
 // Guesses what the sketch was meant to be, and asks the solver for each guess in turn. One that
 // would move an edge too far is dropped, so the guesses that matter most come first.
-import ./geometry { Axis, Span, are_alike, are_all_alike, middle }
+import ./geometry { Axis, Sides, Span, are_alike, are_all_alike, middle }
 import ./nesting { Zone }
 import ./scaffold { Part, Scaffold, are_placed_by }
 import ./solver { Arrangement, Measure }
@@ -301,12 +301,20 @@ fn align_flush(edit scaffold: Scaffold, seats: [Seat], filling: Set<Int>) -> Lis
   to_center
 }
 
+fn align(edit scaffold: Scaffold, seat: Seat, sides: Sides) -> Bool {
+  claim scaffold.narrows(old scaffold)
+
+  scaffold.refusals.align(edit scaffold.solver, seat.before, seat.after, sides)
+}
+
 // Lines a part up with the sides that it seems meant to touch, and returns whether it's on both.
 fn align_sides(edit scaffold: Scaffold, seat: Seat) -> Bool {
   claim scaffold.narrows(old scaffold)
 
-  is_at_start = seat.alignment is :flush_both | :flush_start and scaffold.solver.fix(seat.before, 0)
-  is_at_end = seat.alignment is :flush_both | :flush_end and scaffold.solver.fix(seat.after, 0)
+  is_at_start = seat.alignment is :flush_both | :flush_start
+    and align(edit scaffold, seat, Sides { start: true })
+  is_at_end =
+    seat.alignment is :flush_both | :flush_end and align(edit scaffold, seat, Sides { end: true })
   is_at_start and is_at_end
 }
 
@@ -315,7 +323,7 @@ fn align_sides(edit scaffold: Scaffold, seat: Seat) -> Bool {
 fn align_kept(edit scaffold: Scaffold, seat: Seat) -> Bool {
   claim scaffold.narrows(old scaffold)
 
-  if scaffold.solver.fix_all([seat.before, seat.after], 0) { return true }
+  if align(edit scaffold, seat, Sides { start: true, end: true }) { return true }
 
   (before, after) = drawn_margins(scaffold, seat)
   to_center = before - (before + after).floor_div(2)
@@ -326,8 +334,8 @@ fn align_nearer(edit scaffold: Scaffold, seat: Seat) -> Bool {
   claim scaffold.narrows(old scaffold)
 
   (before, after) = drawn_margins(scaffold, seat)
-  (before.abs() <= after.abs() and scaffold.solver.fix(seat.before, 0))
-    or (after.abs() <= before.abs() and scaffold.solver.fix(seat.after, 0))
+  (before.abs() <= after.abs() and align(edit scaffold, seat, Sides { start: true }))
+    or (after.abs() <= before.abs() and align(edit scaffold, seat, Sides { end: true }))
 }
 
 // Centers a kept box, in a track of the usual length if it can, or else tries the nearer side.

@@ -2,7 +2,7 @@
 // bundle, which moves as one.
 
 pub type Ties {
-  // The bundle that each edge is in.
+  // The bundle that each edge is in. A bundle has the number of one of its edges.
   pub readonly bundle_of: List<Int>,
   // Each bundle's edges, with the tightest first. One that has been joined to another is empty.
   bundles: List<List<Int>>,

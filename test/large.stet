@@ -30,6 +30,12 @@ fn table_cell(at: Int) -> Rect {
   Rect(60 * (at % 5), 40 * (at / 5), 50, 20 + 10 * (at % 5 % 2))
 }
 
+// If these are sloppy and kept, thousands in each column can't be lined up with it.
+fn fine_cell(at: Int) -> Rect {
+  (width, height) = if at % 3 == 1 { (19_000, 5000) } else { (15_000, 3000) }
+  Rect(2000 + 20_000 * (at % 3), 10_000 * (at / 3), width, height)
+}
+
 // Each overlaps the last by 1, so some can move apart and the rest are shaved.
 fn rigid_pair(at: Int) -> List<Rect> { [Rect(49 * at, 0, 30, 30), Rect(49 * at + 20, 20, 30, 30)] }
 
@@ -169,6 +175,7 @@ fn main() {
   )
   run("shelves", List.filled_by(count / 7, shelf).flatten(), 2)
   run("a tall table", List.filled_by(count, table_cell), 2)
+  run("sloppy rows, in a fine unit", jittered(List.filled_by(count, fine_cell), 100), 200)
   run("crowded rigid pairs", List.filled_by(count / 2, rigid_pair).flatten(), 2)
   run("thin scatter", scatter(100_000), 3)
   run("thick scatter", scatter(2_000), 3)
