@@ -18,21 +18,7 @@ pub fn tidy(
   // Both axes share their spaces, so that a padding is the same all round. They don't share their
   // sizes, since one box's width says nothing about another's height.
   spaces = Habits(drawn_spaces(across) + drawn_spaces(down), across.tolerance)
-  (wide, tall) = (find_filling(across, spaces, unkept), find_filling(down, spaces, unkept))
-  (tidy_axis(across, spaces, wide), tidy_axis(down, spaces, tall))
-}
-
-// Returns the kept parts that, with no keeps, would be lined up with both sides of their tracks.
-fn find_filling(scaffold: Scaffold, spaces: Habits, unkept: fn(Axis) -> Scaffold) -> Set<Int> {
-  if scaffold.kept.is_empty() { return Set() }
-
-  var trial = unkept(scaffold.axis), filling = Set<Int>()
-  equalize_gaps(edit trial, spaces)
-  for seat in seats_in(trial) {
-    if align_sides(edit trial, seat) and scaffold.kept.has(seat.part) { filling.add(seat.part) }
-  }
-
-  filling
+  (tidy_axis(across, spaces, unkept), tidy_axis(down, spaces, unkept))
 }
 
 // Each zone has its own usual lengths, so that what's parked or floats doesn't change the page.
@@ -82,14 +68,14 @@ spec fn have_same_gaps(way: Arrangement, other: Arrangement, parts: [Part], coun
   }
 }
 
-fn tidy_axis(take scaffold: Scaffold, spaces: Habits, filling: Set<Int>) -> List<Span> {
+fn tidy_axis(take scaffold: Scaffold, spaces: Habits, unkept: fn(Axis) -> Scaffold) -> List<Span> {
   claim are_evened(result, old scaffold)
 
   sizes = Habits(drawn_sizes(scaffold), scaffold.tolerance)
   seats = seats_in(scaffold)
   equalize_gaps(edit scaffold, spaces)
   spec evened = scaffold
-  to_center = align_flush(edit scaffold, seats, filling).group_by(seat => seat.parent)
+  to_center = align_flush(edit scaffold, seats, spaces, unkept).group_by(seat => seat.parent)
 
   // Centering a box settles its track's length, so a kept one waits for its group's equal sizes.
   for id in 0..scaffold.parts.size {
@@ -286,19 +272,36 @@ fn equalize_gaps(edit scaffold: Scaffold, spaces: Habits) {
 }
 
 // Returns the seats of the kept boxes that are to be centered instead.
-fn align_flush(edit scaffold: Scaffold, seats: [Seat], filling: Set<Int>) -> List<Seat> {
+fn align_flush(
+  edit scaffold: Scaffold,
+  seats: [Seat],
+  spaces: Habits,
+  unkept: fn(Axis) -> Scaffold,
+) -> List<Seat> {
   claim scaffold.narrows(old scaffold)
 
-  var to_center = List<Seat>()
-  for seat in seats {
-    if not filling.has(seat.part) {
-      _ = align_sides(edit scaffold, seat)
-    } else if not align_kept(edit scaffold, seat) {
-      to_center.push(seat)
+  var to_center = List<Seat>(), would_fill = List<Bool>()
+  for at, seat in seats {
+    if seat.alignment is :flush_both and scaffold.kept.has(seat.part) {
+      if align(edit scaffold, seat, Sides { start: true, end: true }) { continue }
+      if would_fill.is_empty() { would_fill = find_filling(unkept(scaffold.axis), spaces) }
+      if would_fill[at] {
+        is_at_side = prefers_side(scaffold, seat) and align_nearer(edit scaffold, seat)
+        if not is_at_side { to_center.push(seat) }
+        continue
+      }
     }
+
+    _ = align_sides(edit scaffold, seat)
   }
 
   to_center
+}
+
+// For each seat, whether tidying lines its part up with both sides of its track.
+fn find_filling(take scaffold: Scaffold, spaces: Habits) -> List<Bool> {
+  equalize_gaps(edit scaffold, spaces)
+  seats_in(scaffold).map(seat => align_sides(edit scaffold, seat))
 }
 
 fn align(edit scaffold: Scaffold, seat: Seat, sides: Sides) -> Bool {
@@ -318,16 +321,11 @@ fn align_sides(edit scaffold: Scaffold, seat: Seat) -> Bool {
   is_at_start and is_at_end
 }
 
-// Lines a kept box up with both sides of its track, or else the nearer. It returns false if it
-// can't, or if the center is a smaller move than the nearer side.
-fn align_kept(edit scaffold: Scaffold, seat: Seat) -> Bool {
-  claim scaffold.narrows(old scaffold)
-
-  if align(edit scaffold, seat, Sides { start: true, end: true }) { return true }
-
+// Whether a box's nearer side is no larger a move than the center of its track.
+fn prefers_side(scaffold: Scaffold, seat: Seat) -> Bool {
   (before, after) = drawn_margins(scaffold, seat)
   to_center = before - (before + after).floor_div(2)
-  min(before.abs(), after.abs()) <= to_center.abs() and align_nearer(edit scaffold, seat)
+  min(before.abs(), after.abs()) <= to_center.abs()
 }
 
 fn align_nearer(edit scaffold: Scaffold, seat: Seat) -> Bool {

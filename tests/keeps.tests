@@ -153,3 +153,32 @@ test "rows with centered icons still get one height" {
   expect tidied(boxes, heights([0, 2, 4]))
     == rows.flat_map(((y, _)) => [Rect(16, y + 4, 24, 24), Rect(56, y + 2, 264, 28)])
 }
+
+test "a kept box that wouldn't have been lined up with both sides is lined up as before" {
+  // The other two are a rigid group that's 32 high, and the icon can only grow to 28.
+  boxes = [Rect(16, 16, 24, 24), Rect(56, 12, 40, 20), Rect(76, 24, 40, 20)]
+  expect tidied(boxes, heights([0])) == tidied(boxes, [])
+  expect tidied(boxes, [])[..2] == [Rect(16, 14, 24, 24), Rect(56, 14, 40, 20)]
+
+  // The first card goes to the frame's top, which is too far for the second.
+  cards = [Rect(20, 2, 112, 64), Rect(144, 3, 112, 60)]
+  expect tidied(cards, heights([0, 1])).map(rect => rect.y + rect.height) == [64, 64]
+}
+
+test "a kept card makes the larger move if the tolerance doesn't allow the smaller" {
+  // The first card moves 2 to the frame's edge, so the second would have to move 3 that way.
+  (y, height, tidied_y) = each((239, 60, 238), (242, 57, 243))
+  cards = [Rect(20, 238, 112, 64), Rect(144, y, 112, height)]
+  plain = tidied(cards, [])
+  expect plain[0].along(:vertical) == plain[1].along(:vertical)
+  expect tidied(cards, heights([0, 1])).map(rect => rect.y) == [236, tidied_y]
+}
+
+test "a kept banner makes the smallest move, even if it runs past the frame" {
+  (x, after) = (each(-4..=4), each(-4..=4))
+  width = 400 - x - after
+  places = [0, 400 - width, (400 - width).floor_div(2)]
+  layout = infer_with_hints([Rect(x, 20, width, 56)], page, 4, widths([0]))
+  expect layout.tidied()[0].x == places.min_by(place => (place - x).abs())
+  expect layout.dropped == [] and layout.refit(0, 0)[0].width == width
+}
