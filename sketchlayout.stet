@@ -14,8 +14,8 @@ import ./src/outline
 import ./src/parking
 import ./src/plan { Plan, have_a_plan, is_plan_of }
 import ./src/promises {
-  Change, are_in_order, are_nested, keep_their_substance, lies_in, only_move_rigid_groups,
-  show_equal_gaps, stay_in_frame,
+  Change, are_in_order, are_nested, have_drawn_lengths, keep_their_substance, lies_in,
+  only_move_rigid_groups, show_equal_gaps, stay_in_frame,
 }
 import ./src/proofs/hints as hint_proofs
 import ./src/proofs/promises as proofs
@@ -157,6 +157,11 @@ pub fn infer_with_hints(boxes: [Rect], frame: Rect, tolerance: Int, hints: [Hint
     result.hints == hints
       and result.dropped.is_sorted()
       and every at in result.dropped { hints.get(at) is some(:keep(_, _) | :pin(_, _)) }
+  }
+
+  // A kept box is tidied to the length that was drawn, which is then what `refit` claims to keep.
+  claim if succeeds and result.tidied() returns rects {
+    have_drawn_lengths(boxes, rects, hints, result.dropped)
   }
 
   // The frame itself doesn't move.

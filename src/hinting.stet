@@ -1,6 +1,6 @@
 // Anchors a tree on one axis as its hints ask.
 import ./anchoring { are_anchored }
-import ./geometry { Axis, Span }
+import ./geometry { Axis, Span, end_of, length_of, start_of }
 import ./hints { Hint, Wish }
 import ./motion
 import ./nesting { Sketch }
@@ -20,6 +20,14 @@ pub fn place_all(
   proved require is_tree(branches), is_true_of(branches, spans, axis)
   claim are_anchored(result.0, branches, spans, axis)
   claim every at in result.1 { hints.get(at) is some(:keep(_, _) | :pin(_, _)) }
+  claim every at, hint in hints {
+    if hint is :keep(box, dimension) and dimension.axis == axis and not result.1.has(at) {
+      sketch.drawn.get(box) is some(drawn)
+        and node_of_box.get(box) is some(id)
+        and spans.get(id) is some(span)
+        and length_of(span) == end_of(drawn, axis) - start_of(drawn, axis)
+    }
+  }
 
   var wishes = List.filled(branches.size, Wish {}), dropped = List<Int>()
   for at, hint in hints {
@@ -68,7 +76,10 @@ pub fn place_all(
 
   // A parent that never grows meets any pins, so long as it doesn't shrink either.
   motions = motion.find(pinned)
+  spec dropped_keeps = dropped
   for (at, id) in unmet {
+    invariant every keep in dropped_keeps { dropped.has(keep) }
+
     if motions[parents[id]].grows {
       dropped.push(at)
     } else {

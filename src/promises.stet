@@ -206,3 +206,15 @@ pub spec fn Change.meets(self, nodes: [Node], hint: Hint) -> Bool {
 pub spec fn Change.meets_all(self, nodes: [Node], hints: [Hint], dropped: [Int]) -> Bool {
   every at, hint in hints { dropped.has(at) or @meets(nodes, hint) }
 }
+
+// Every kept box has the length that was drawn, unless its keep is listed as dropped.
+pub spec fn have_drawn_lengths(drawn: [Rect], now: [Rect], hints: [Hint], dropped: [Int]) -> Bool {
+  every at, hint in hints {
+    dropped.has(at)
+      or (drawn.get(hint.box()) is some(was) and now.get(hint.box()) is some(rect) and match hint {
+        :keep(_, :width) => rect.width == was.width
+        :keep(_, :height) => rect.height == was.height
+        else => true
+      })
+  }
+}

@@ -2,7 +2,7 @@
 // Unlike the guesses of tidying.stet, these always hold.
 part proofs/scaffold
 
-import ./geometry { Axis, Span, are_alike, end_of, median, start_of }
+import ./geometry { Axis, Span, are_alike, end_of, length_of, median, start_of }
 import ./nesting { Sketch, Zone }
 import ./refusals { Refusals }
 import ./slicing { all_come_before }
@@ -519,9 +519,26 @@ fn keep_inside(edit draft: Draft, outer: Ends, inner: Ends) {
 fn keep_lengths(edit draft: Draft, parts: [Part], boxes: Set<Int>) -> Set<Int> {
   proved require draft.is_sound(), draft.has_firm_boxes(parts)
   claim draft.is_sound() and draft.keeps_edges_of(old draft)
+  claim every way: Arrangement {
+    every other: Arrangement {
+      if draft.solver.allows(way)
+          and (old draft).solver.allows(other)
+          and keeps_lengths(parts, boxes, other, parts.size) {
+        keeps_lengths(parts, boxes, way, parts.size)
+      }
+    }
+  }
 
   var kept = Set<Int>()
   for id, part in parts {
+    invariant every other: Arrangement {
+      if (old draft).solver.allows(other) and keeps_lengths(parts, boxes, other, parts.size) {
+        draft.solver.allows(other) and every way: Arrangement {
+          if draft.solver.allows(way) { keeps_lengths(parts, boxes, way, id) }
+        }
+      }
+    }
+
     :box(box) = part.kind else continue
     if boxes.has(box) and draft.solver.fix(part.ends.size(), part.ends.drawn.size()) {
       kept.add(id)
@@ -529,6 +546,15 @@ fn keep_lengths(edit draft: Draft, parts: [Part], boxes: Set<Int>) -> Set<Int> {
   }
 
   kept
+}
+
+// Whether those of these boxes that are among the first few parts have their drawn lengths.
+spec fn keeps_lengths(parts: [Part], boxes: Set<Int>, way: Arrangement, count: Int) -> Bool {
+  every id, part in parts {
+    if id < count and part.kind is :box(box) and boxes.has(box) {
+      way.at(part.ends.end) - way.at(part.ends.start) == length_of(part.ends.drawn)
+    }
+  }
 }
 
 // Lets each rigid group move only as a whole. Every group that can keep its drawn shape gets it
