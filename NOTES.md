@@ -5,6 +5,9 @@
    that's 100 wide, and then they can't both keep their widths. Today rules 2, 5, 6 and 7 win, so the
    inner or later keep is listed as dropped, and its box refits as if it weren't kept. The
    alternative is for a dropped keep to hold the nearest length that it can have.
+2. **Should a group be centered, as a kept box is, if a keep stops it from filling its track?** Today
+   it isn't. A kept banner that's 2 from each side of the frame stays centered by itself, but with
+   narrower boxes under it, their column goes to the left edge. The alternative is one rule for both.
 
 ## Rules that must always hold
 These hold whatever the hints. The floating boxes are a second sketch, and rules 3, 8 and 9 apply
@@ -111,9 +114,10 @@ Refitting:
 
 Hints:
 - A keep outranks a rigid group's drawn shape, and the thickness of a hairline that isn't kept.
-- Where a kept box can't be lined up with both sides of its track, a group's track is drawn from its
-  outermost edges, and the move to the center is in whole units. If the tolerance only allows the
-  larger of the two moves, the box makes that one. If neither side is nearer, the left or top is first.
+- Where a kept box can't be lined up with both sides of its track, its moves are measured to the
+  track's outermost drawn edges, in whole units. If the tolerance only allows the larger of the two,
+  it makes that one. If neither side is nearer, the left or the top is first. It's centered after
+  its group's sizes are made equal, and before the usual lengths are tried.
 - What would usually take room, or stretch, is what does with the keeps and without the pins. Tracks
   that only take the units that gaps can't share don't count.
 - If nothing between opposite pins would usually take the room, the gaps there do, if there's just

@@ -91,14 +91,21 @@ fn main() {
 [3]
 ```
 
-Keeps and pins change neither the tree's shape nor the tidied boxes. They outrank every guess, a
-title's centering included, and the minimum size allows for them. What they leave free refits as
-the other sections say, and the tree's anchors still say what a refit does. Repeating hints or
-changing their order changes no rectangle. A page of 20,000 boxes with a hint on each takes up to
-two or three times as long as with none, which is usually about half a second or less.
+Keeps and pins don't change the tree's shape, and pins change no tidied box. They outrank every
+guess, a title's centering included, and the minimum size allows for them. What they leave free
+refits as the other sections say, and the tree's anchors still say what a refit does. Repeating hints
+or changing their order changes no rectangle. A page of 20,000 boxes with a hint on each takes up to
+three or four times as long as with none, which is usually about half a second or less.
 
-**`:keep(box, :width)`, or `:height`, gives a box its tidied length at every size.** On that axis
-it's anchored and given room as a rigid group is, so what's nested in it only moves with it.
+**`:keep(box, :width)`, or `:height`, gives a box the length that you drew,** in the tidied boxes, in
+the tree and at every size. It changes nothing on the other axis.
+- Tidying may still move the box as a whole, and still tidies what's nested in it. Other boxes may
+  move or resize to meet a guess, and a guess that would need a kept length to change is given up.
+- If tidying with no keeps would have lined it up with both sides of its track, and now can't, it's
+  centered there or lined up with the nearer side, if the tolerance allows. It takes the smaller
+  move, as it and the track are drawn, and a tie goes to the side.
+- In a refit, it's anchored and given room on that axis as a rigid group is, so what's nested in it
+  only moves with it.
 
 **`:pin(box, :left)`, or `:right`, `:top` or `:bottom`, keeps its tidied distance from that side of
 its parent,** which is the box that it's nested in, or the frame.
@@ -114,16 +121,23 @@ too. Each sketch is nested, cut, parked, tidied and refitted as if the other wer
 tree, the frame's floating children come last, and they and all under them have `floats`. The
 minimum size is the larger of the two on each axis, and below it, both refit as they do at it.
 
-**A pin that can't be met is dropped.** It's listed in `layout.dropped`, and the layout is otherwise
-as if you hadn't given it.
+**A keep or a pin that can't be met is dropped.** It's listed in `layout.dropped`, and the layout is
+otherwise as if you hadn't given it.
+- A keep is dropped only if no moves within the tolerance can clear a sloppy overlap, with a neighbor
+  or a parent, while it and the keeps before it in the tree are met. So if a box that's 104 wide is
+  nested in one that's 100 wide, and you keep both widths, the inner keep is dropped.
 - An outermost parked box loses a pin to the frame's other edge.
-- Otherwise only a right or bottom pin is dropped, and only for a left or top pin in the same parent,
-  if that parent can grow. Something between the two has to be able to take any amount of room. A
+- Of other pins, only a right or bottom one is dropped, and only for a left or top pin in the same
+  parent, if that can grow. Something between the two has to be able to take any amount of room. A
   kept box, a line and a rigid group can't, and nor can several equal gaps by themselves.
 - A group drops them a track at a time, from the left or the top, until something can. Within a
   track, those of the first member that's flush with its start go first, and then all the rest.
 
 The limits:
+- A group that a keep stops from filling its track isn't centered, as a kept box is. So a column
+  whose widest box is kept is lined up with the left, if it can be.
+- A keep doesn't change the lengths that tidying aims for. So in a column of rows, a field may still
+  be trimmed toward the height of the kept icon beside it, unless you keep its height too.
 - A gap is measured to the outermost boxes beside it, so a track next to one only grows if a box at
   that end can follow it. If those are all kept and pinned to the other side, a right pin may be
   dropped even though no boxes would meet. A group with no pin in it isn't rearranged to help.
@@ -234,10 +248,12 @@ Proved, whatever the hints, for every call that doesn't panic:
   - No box vanishes or turns inside out, and a line stays a line.
 - At or above the minimum size, a box stays in the frame unless it overhangs or goes with one that
   does. The minimum size is no larger than your frame.
-- At or above the minimum size, every keep and every pin is met exactly, unless it's listed as
-  dropped, and only pins are dropped. This rule is checked on every call: `infer_with_hints` looks
-  over the tree's anchors, and panics if they fall short. What's proved is that a tree that passes
-  meets its hints at every size. That the check always passes is only tested.
+- A kept box is tidied to the length that you drew, unless the keep is listed as dropped. Only keeps
+  and pins are dropped.
+- At or above the minimum size, every keep holds that length and every pin its tidied distance, unless
+  it's listed as dropped. This rule is checked on every call: `infer_with_hints` looks over the
+  tree's anchors, and panics if they fall short. What's proved is that a tree that passes meets its
+  hints at every size. That the check always passes is only tested.
 - A node has a `gap` just when it has several tracks and they're evenly spaced.
 - The tidying step evens a group's gaps unless that would break a rule that it was given, or change
   the gaps of an earlier group. That's claimed of the step, and not of `infer`. That those rules
@@ -261,10 +277,13 @@ Only tested, on examples and random sketches:
 - A refit does to each box what its anchor says.
 - Which boxes are titles, that they stay centered, and that their siblings keep their distances.
 - Which boxes are parked, that they keep their widths and distances, and that they change no others.
-- Which pins are dropped, that the layout is as if they weren't given, and what takes the room that
-  pins leave free.
-- That keeps and pins change neither the tree's shape nor the tidied boxes, that a pin never stops its
-  parent from growing, and that the hints' order doesn't matter.
+- A keep is dropped only if it can't be met. The same search looks for a way to meet it.
+- Where a kept box goes if it can't be lined up with both sides of its track.
+- Which pins are dropped, that the layout is as if dropped hints weren't given, and what takes the
+  room that pins leave free.
+- That keeps and pins don't change the tree's shape, that a keep changes nothing on the other axis,
+  and that no tidied box is changed by pins, or by keeps that tidying would have met anyway.
+- That a pin never stops its parent from growing, and that the hints' order doesn't matter.
 - That floating boxes and the others have no effect on each other, but for the minimum size.
 - That a call doesn't panic, up to the largest numbers allowed, and how long it takes.
 

@@ -47,7 +47,7 @@ pub data Placement {
   spread: Spread = Spread {},
   // Only a row that's made of a title and all its siblings has this.
   title: Title? = none,
-  // Whether it's a box whose length a hint keeps.
+  // Whether it's a box whose length a hint keeps. A dropped keep doesn't count.
   is_kept: Bool = false,
   // The pins that it's anchored by. A group has those of its boxes. It leaves out dropped ones, and
   // some that are met anyway, such as a parked box's.

@@ -133,6 +133,14 @@ test "neither pins nor keeps on the other axis change how an axis is tidied" (se
     == Sample { ..sample, hints: keeps }.layout().nodes.map(node => node.along(axis).span)
 }
 
+test "a keep changes nothing on the other axis" (seed: u64) {
+  var rng = random.new(seed)
+  (sample, axis) = (random_sample(edit rng), each(Axis.all))
+  hints = sample.hints.filter(hint => not (hint is :keep(_, dimension) and dimension.axis != axis))
+  expect sample.layout().nodes.map(node => node.along(axis))
+    == Sample { ..sample, hints }.layout().nodes.map(node => node.along(axis))
+}
+
 test "a pin never stops its parent from growing" (seed: u64) {
   var rng = random.new(seed)
   sample = random_sample(edit rng)

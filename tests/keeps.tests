@@ -182,3 +182,9 @@ test "a kept banner makes the smallest move, even if it runs past the frame" {
   expect layout.tidied()[0].x == places.min_by(place => (place - x).abs())
   expect layout.dropped == [] and layout.refit(0, 0)[0].width == width
 }
+
+test "a group that a keep stops from filling its track is lined up with the start" {
+  boxes = [Rect(2, 0, 396, 56), Rect(24, 80, 352, 48)]
+  expect tidied(boxes, []) == [Rect(0, 0, 400, 56), Rect(23, 79, 354, 48)]
+  expect tidied(boxes, widths([0])) == [Rect(0, 0, 396, 56), Rect(22, 79, 352, 48)]
+}
