@@ -78,6 +78,7 @@ pub fn place_all(
   motions = motion.find(pinned)
   spec dropped_keeps = dropped
   for (at, id) in unmet {
+    // Without this invariant, the proof is slow.
     invariant every keep in dropped_keeps { dropped.has(keep) }
 
     if motions[parents[id]].grows {

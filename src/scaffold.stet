@@ -519,6 +519,8 @@ fn keep_inside(edit draft: Draft, outer: Ends, inner: Ends) {
 fn keep_lengths(edit draft: Draft, parts: [Part], boxes: Set<Int>) -> Set<Int> {
   proved require draft.is_sound(), draft.has_firm_boxes(parts)
   claim draft.is_sound() and draft.keeps_edges_of(old draft)
+
+  // If they can all have their lengths, they do.
   claim every way: Arrangement {
     every other: Arrangement {
       if draft.solver.allows(way)

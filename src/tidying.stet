@@ -282,6 +282,9 @@ fn align_flush(
 
   var to_center = List<Seat>(), would_fill = List<Bool>()
   for at, seat in seats {
+    // Without this invariant, the proof is slow.
+    invariant scaffold.narrows(old scaffold)
+
     if seat.alignment is :flush_both and scaffold.kept.has(seat.part) {
       if align(edit scaffold, seat, Sides { start: true, end: true }) { continue }
       if would_fill.is_empty() { would_fill = find_filling(unkept(scaffold.axis), spaces) }
