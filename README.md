@@ -239,6 +239,7 @@ Proved, whatever the hints, for every call that doesn't panic:
 - The nodes form one tree, whose root is your frame. Each box is in it exactly once.
 - No edge of a tidied box is further than the tolerance from where you drew it, and a box that you
   drew inside the frame is still inside. A refit to the original size gives the tidied boxes.
+- A node has a `gap` just when it has several rows or columns that are evenly spaced once tidied.
 - At every size:
   - A rigid group, with all that's nested in it, is only moved from where it was tidied.
   - Where a node has a `gap`, the gaps that you see between its boxes are exactly equal. They're
@@ -250,21 +251,23 @@ Proved, whatever the hints, for every call that doesn't panic:
   does. The minimum size is no larger than your frame.
 - A kept box is tidied to the length that you drew, unless the keep is listed as dropped. Only keeps
   and pins are dropped.
-- At or above the minimum size, every keep holds that length and every pin its tidied distance, unless
-  it's listed as dropped. This rule is checked on every call: `infer_with_hints` looks over the
-  tree's anchors, and panics if they fall short. What's proved is that a tree that passes meets its
-  hints at every size. That the check always passes is only tested.
-- A node has a `gap` just when it has several tracks and they're evenly spaced.
-- The tidying step evens a group's gaps unless that would break a rule that it was given, or change
-  the gaps of an earlier group. That's claimed of the step, and not of `infer`. That those rules
-  are no stricter than NOTES.md says is only tested.
-- Every tree can be made true within the tolerance, and a refit never gives a node less room than
-  it needs.
 
-The proofs stop in three places. They hold for whatever tree was inferred, and don't say that it's
-the right one. They don't say that a refit follows the anchors, or uses a larger frame at all. And
-they don't rule out a panic from an overflow, a bad index or a helper's `require`, which are checked
-at run time.
+Partly proved:
+- At or above the minimum size, every keep holds the drawn length and every pin its tidied distance,
+  unless it's listed as dropped. This rule is checked on every call: `infer_with_hints` looks over
+  its own answer, and panics if a hint might not hold. It's proved that a layout which passes meets
+  its hints at every such size. That it always passes is only tested.
+- A group's gaps are made equal whenever the tolerance and NOTES.md's rules for tidying allow. It's
+  proved that tidying evens them unless its own constraints, or an earlier group's gaps, are in the
+  way. That those constraints are no stricter than NOTES.md says is only tested.
+
+What the proofs leave out:
+- They hold for whatever tree was inferred, and don't say that it's the right one.
+- They promise nothing for a dropped hint, and don't say that it had to be dropped. So look at
+  `layout.dropped`.
+- They don't say that a refit follows the anchors, or how it uses a larger frame.
+- They don't say how long a call takes, or rule out a panic from an overflow, a bad index or another
+  check that's made at run time.
 
 Only tested, on examples and random sketches:
 - Which box is nested in which, dividers and ticks included, and that boxes form a rigid group just
@@ -279,13 +282,16 @@ Only tested, on examples and random sketches:
 - Which boxes are parked, that they keep their widths and distances, and that they change no others.
 - A keep is dropped only if it can't be met. The same search looks for a way to meet it.
 - Where a kept box goes if it can't be lined up with both sides of its track.
-- Which pins are dropped, that the layout is as if dropped hints weren't given, and what takes the
-  room that pins leave free.
+- Which pins are dropped, that leaving out all the dropped hints gives the same layout, and what
+  takes the room that pins leave free.
 - That keeps and pins don't change the tree's shape, that a keep changes nothing on the other axis,
   and that no tidied box is changed by pins, or by keeps that tidying would have met anyway.
 - That a pin never stops its parent from growing, and that the hints' order doesn't matter.
 - That floating boxes and the others have no effect on each other, but for the minimum size.
-- That a call doesn't panic, up to the largest numbers allowed, and how long it takes.
+- That a call doesn't panic, up to the largest numbers allowed.
+- How long a call takes, in units down to a hundredth of a pixel.
+
+REVIEWS.md has inputs on which some of these fail, such as a long list in a much finer unit.
 
 The claims are in sketchlayout.stet, in the terms of src/promises.stet. src/plan.stet says what
 anchoring guarantees to a refit, src/assurance.stet has the check on hints, and the lemmas are in
