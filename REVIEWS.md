@@ -85,3 +85,65 @@ it's given, the frame is 376 by 812 and is refitted to 768 by 812.
   (128, 8, 120, 20), (148, 32, 80, 14) and (300, 16, 60, 24), the title goes to x 520, and not 324.
 - **The hidden card of a two-card carousel stays hidden.** Take (16, 16, 250, 150) and
   (400, 16, 250, 150), over (16, 200, 344, 100). The second goes to x 792, though there's room for it.
+
+## 2027-01-08, again, at 691b14f
+The last review was mostly about hints and units, so this one is about the guesses with no hints.
+Boxes and frames are written as above, and the tolerance is 2.
+
+**What I tried,** through a caller that isn't committed:
+- About 100 ordinary screens, such as tables, calendars, galleries, tabs and scrolling pages. In 31,
+  I moved each edge and each box by one unit and compared the refits. For 19, I compared 3,000
+  sloppy copies with the exact drawing.
+- About 680,000 random pages with known grids and titles, exact, sloppy and mirrored. I checked
+  nesting, rigid groups, gaps, titles, equal cells and resizing by one unit. Nothing panicked.
+- An empty sketch, an empty frame, repeated boxes and a huge tolerance.
+- 25 kinds of page with 20,000 boxes, such as words, masonry, treemaps and skewed scans, in pixels
+  and hundredths. Each took under 0.5 s, but for sloppy one-pixel boxes at up to 2.8 s. Of the slow
+  cases that README.md names, 20,000 boxes in one pile took 4 to 8 s, and a table of 4,000 rows 0.2 s.
+
+### Bugs, worst first
+All three are wrong guesses, and none breaks a proved rule.
+
+**1. A box next to a grid becomes part of a cell, and a refit pulls the grid apart.** SPEC.md says
+that repeated grids are recognized. Cards that were drawn identical and exactly lined up should stay
+so, with the heading outside their grid.
+- Frame 376 by 400, with a heading (16, 16, 120, 24) and four cards of 164 by 160, at x 16 and 196
+  and y 48 and 224. The tree is a grid whose first cell is the heading and the first card. At 376 by
+  600, the top two cards are (16, 48, 164, 269) and (196, 157, 164, 160). Both should be at y 48 and
+  260 high, as they are if the heading is 200 wide, or is at y 8. A grid of nine fails likewise.
+- The same frame, with an icon (16, 16, 32, 32) and four cards of 144 by 100, at x 56 and 216 and
+  y 16 and 132. At 768 by 400, the left two are (56, 16, 363, 100) and (275, 132, 144, 100). Both
+  should be at x 56 and 340 wide, as they are if the icon is at x 8.
+
+**2. Beside a feed or a carousel, a box that's one unit past the frame doesn't refit.** That unit is
+within the tolerance, and NOTES.md says that such a margin becomes 0. So the box should be tidied to
+the edge and stretch, as it does when nothing else overhangs.
+- Frame 800 by 600, with a sidebar (0, 0, 200, 601) and five posts of 552 by 160 at x 224, with y 24,
+  200, 376, 552 and 728. The sidebar stays 601 high when it's tidied, at 800 by 400 and at 800 by
+  1000. It should be 600, 400 and 1000 high, as it is if it's drawn 600 high or there are three
+  posts. With every edge of that page up to 1 off, it didn't stretch in 661 of 3,000 copies.
+- Frame 376 by 812, with a header (0, 0, 377, 56), its icon (336, 16, 24, 24) and four cards of 140 by
+  180 at y 72, with x 16, 168, 320 and 472. The header stays 377 wide at 768 and at 320, where its
+  icon is off the screen at x 337, though the minimum width is given as 0. Drawn 376 wide, the header
+  fills both frames, and the icon goes to x 728 and 280.
+
+**3. A badge on one icon makes tidying distort the others.** Frame 376 by 56, with four icons of 24 by
+24 at y 16, with x 32, 128, 224 and 320, and a badge (144, 12, 12, 12) on the second. README.md says
+that tidying makes nearly equal sizes, edges and gaps equal, so icons that were exactly equal should
+stay so, as they do without the badge. They're tidied to (32, 14, 22, 28), (126, 18, 24, 24),
+(226, 14, 24, 28) and (322, 14, 22, 28), which is three sizes and two top edges.
+
+### For the owner to decide
+Each follows from a rule in README.md or NOTES.md, but a user could be hurt. The frame is 376 by 812,
+and is refitted to 768 by 812.
+- **A table of left-aligned text loses its columns,** since cells of different widths aren't a list.
+  Take cells 16 high at x 16, 136 and 256 and y 16, 40 and 64, whose widths by row are (60, 60, 60),
+  (100, 40, 80) and (50, 70, 104). The last column's cells go to x 256, 648 and 413. If the second
+  cell is 40 wide, it's the middle column that comes apart, to x 136, 136 and 528.
+- **A background freezes a page that scrolls.** Take (0, 0, 376, 812) and five posts of 344 by 200 at
+  x 16, with y 72, 288, 504, 720 and 936. The fourth post and the background are a rigid group, so
+  nothing stretches, and all move 196 to the right. At 376 by 600, the last post is 2 high and the
+  rest are 200. Floating the background cures both, but README.md doesn't suggest it.
+- **A box that's centered in the frame isn't kept there under a heading on the left,** since it's
+  only judged against its track. With (16, 16, 200, 24) over it, (128, 100, 120, 40) stays at x 128.
+  Alone, it goes to x 324.
