@@ -3,7 +3,7 @@ import sketchlayout { Kind, Layout, Node, Rect, infer }
 const phone = Rect(0, 0, 375, 812)
 
 // The node whose children are just these boxes, in this order.
-fn group_of(layout: Layout, boxes: [Int]) -> Node? {
+pub fn group_of(layout: Layout, boxes: [Int]) -> Node? {
   kinds = boxes.map(box => Kind.box(box))
   layout.nodes.first_where(node => node.children.map(id => layout.nodes[id].kind) == kinds)
 }
