@@ -65,6 +65,7 @@ Nesting and cutting:
 - A grid has at least two rows and two columns, and either its columns or its rows are alike in
   size. Its last row may be short if all its cells are alike. A refit never changes its number of
   columns.
+- Boxes that lie all around a block's rim are outside it, even if there's one for each cell.
 - A rigid group is tidied as a whole. It keeps its drawn shape on an axis unless no moves within the
   tolerance can clear a sloppy overlap, with a neighbor or a parent, while the keeps are met and the
   groups that kept their shapes still do. Outer and earlier groups come first. Otherwise its edges

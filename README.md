@@ -161,6 +161,23 @@ other ends or they cross, are each judged by themselves.
 The limit is that boxes which aren't a list can still be split in this way, such as chat bubbles of
 different widths, posts with uneven gaps, or posts that are each several loose boxes.
 
+## Boxes next to a grid
+A block is siblings of alike size in rows and columns, with no other sibling among them. A gallery's
+cards are one. Pictures with a caption under each aren't, so each shares a cell with its caption.
+
+**If the usual cut would put another box in one of a block's cells, it's chosen again from the bands
+that go through no block.** So a heading, a link or an icon stays out of a grid, however close it is.
+
+The limits:
+- Lists come first. If the new cut would split one, the usual cut stands. That can happen to a
+  heading that's as wide as a card, if the gap under it is like the grid's.
+- A badge or an odd card among the others stops them from being a block. A box that's a card's size
+  and in line with one counts as a card.
+- Alike columns of a table are a block too, such as five stars in each row. A box that would have
+  shared their cell goes in a column of its own, and the table becomes a row of columns.
+- A grid can still be cut into whole rows or columns, as when it has both a sidebar and a heading
+  that's no closer than its cards are to each other.
+
 ## Thin boxes
 **A box that pokes out of its parent within the tolerance is nested, whatever it holds,** so long as
 nothing in it pokes out beyond the tolerance. If it has a divider on that edge, tidying moves the

@@ -357,7 +357,7 @@ fn starting_in(outer: Rect, sorted: [Int], axis: Axis, drawn: [Rect], tolerance:
 }
 
 // The part of `sorted` whose edges are from `low` to `high`.
-fn between(sorted: [Int], low: Int, high: Int, edge_of: fn(Int) -> Int) -> [Int] {
+pub fn between(sorted: [Int], low: Int, high: Int, edge_of: fn(Int) -> Int) -> [Int] {
   rest = sorted[sorted.partition_point(box => edge_of(box) < low)..]
   rest[..rest.partition_point(box => edge_of(box) <= high)]
 }

@@ -1,6 +1,7 @@
 // Decides the shape of the tree: what's grouped with what, and how.
 part proofs/tree
 
+import ./blocks { Blocks }
 import ./geometry { Axis, Span }
 import ./grids
 import ./lists { Lists }
@@ -121,7 +122,7 @@ pub fn build(sketch: Sketch) -> List<Branch> {
   claim is_built_from(result, sketch)
   claim terminates
 
-  lists = Lists(sketch)
+  (lists, blocks) = (Lists(sketch), Blocks(sketch))
   is_title = titles.find(sketch, lists)
   var branches: List<Branch> = [Branch { kind: :frame }]
   var pending = List<(Int, List<Int>)>()
@@ -162,7 +163,7 @@ pub fn build(sketch: Sketch) -> List<Branch> {
     Division { kind, parts, .. } = if has_title and boxes.size > 1 {
       cut_beside_title(sketch, boxes, is_title)
     } else {
-      divide(sketch, lists, boxes)
+      divide(sketch, lists, blocks, boxes)
     }
 
     id = branches.size
@@ -254,7 +255,7 @@ pub fn locate_boxes(branches: [Branch], count: Size) -> List<Int> {
   found
 }
 
-fn divide(sketch: Sketch, lists: Lists, boxes: [Int]) -> Division {
+fn divide(sketch: Sketch, lists: Lists, blocks: Blocks, boxes: [Int]) -> Division {
   proved require not boxes.is_empty()
   claim divides(result.kind, sketch, boxes, result.parts)
 
@@ -270,7 +271,30 @@ fn divide(sketch: Sketch, lists: Lists, boxes: [Int]) -> Division {
     return Division { kind: :rigid, parts: boxes.sorted().map(box => [box]) }
   }
 
-  cut_around_lists(sketch, lists, across, down)
+  usual = cut_around_lists(sketch, lists, across, down)
+  if not blocks.are_mixed_by(sketch, usual.parts, usual.kind is :grid(_)) { return usual }
+  cut_around_blocks(sketch, lists, blocks, across, down) else usual
+}
+
+// Chooses from the bands that go through no block. Returns none if that would split a list.
+fn cut_around_blocks(
+  sketch: Sketch,
+  lists: Lists,
+  blocks: Blocks,
+  across: Slicing,
+  down: Slicing,
+) -> Division? {
+  proved require can_be_cut(sketch, across, down)
+  claim if result is some(cut) {
+    cut.kind is :row | :column | :grid(_) and divides(cut.kind, sketch, across.boxes, cut.parts)
+  }
+
+  (columns, rows) = (blocks.around(across), blocks.around(down))
+  if columns.cuts.is_empty() and rows.cuts.is_empty() { return none }
+
+  other = cut_around_lists(sketch, lists, columns, rows)
+  split = lists.split_by(across, other.across).union(lists.split_by(down, other.down))
+  if split.is_empty() { other } else { none }
 }
 
 // The gaps next to a title aren't alike, so each gets a row of its own, and the wider is first.

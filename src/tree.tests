@@ -70,5 +70,5 @@ test "lists change nothing where the usual cut splits none" (seed: u64) {
     if strips.any(strip => trio.boxes.count(box => strip.has(box)) == 2) { return }
   }
 
-  expect divide(sketch, Lists(sketch), sketch.outermost) == usual
+  expect cut_around_lists(sketch, Lists(sketch), across, down) == usual
 }
