@@ -149,3 +149,28 @@ test "beside an overhang, boxes refit just as they do beside a box that fits" (s
       == plain.refit(new_frame.width, new_frame.height)[..others.size]
   }
 }
+
+fn beside_feed(sidebar_height: Int) -> Layout {
+  posts = [24, 200, 376, 552, 728].map(y => Rect(224, y, 552, 160))
+  infer([Rect(0, 0, 200, sidebar_height)] + posts, Rect(0, 0, 800, 600), 2)
+}
+
+test "a sidebar that's about as high as the frame is tidied to it, beside a feed" {
+  layout = beside_feed(each(599, 601, 602))
+  (height, post_height) = each((600, 160), (400, 120), (1000, 240))
+  rects = layout.refit(800, height)
+  expect rects[0] == Rect(0, 0, 200, height)
+  expect rects[1..].all(post => post.height == post_height)
+}
+
+test "a sidebar that's too high by more than the tolerance is an overhang" {
+  expect beside_feed(603).refit(800, each(400, 600, 1000))[0] == Rect(0, 0, 200, 603)
+}
+
+test "a header that's one unit too wide is tidied to the frame, above a carousel" {
+  cards = [16, 168, 320, 472].map(x => Rect(x, 72, 140, 180))
+  layout = infer([Rect(0, 0, 377, 56), Rect(336, 16, 24, 24)] + cards, Rect(0, 0, 376, 812), 2)
+  (icon, width) = (layout.tidied()[1], each(376, 768, 320))
+  expect layout.refit(width, 812)[..2]
+    == [Rect(0, 0, width, 56), Rect { ..icon, x: icon.x + width - 376 }]
+}
