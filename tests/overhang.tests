@@ -1,6 +1,7 @@
 import random
 import sketchlayout { Anchor, Axis, Layout, Rect, infer }
 
+import ./rules { may_cross_edge }
 import ./samples { page }
 
 // The horizontal anchors of the first few boxes.
@@ -173,4 +174,53 @@ test "a header that's one unit too wide is tidied to the frame, above a carousel
   (icon, width) = (layout.tidied()[1], each(376, 768, 320))
   expect layout.refit(width, 812)[..2]
     == [Rect(0, 0, width, 56), Rect { ..icon, x: icon.x + width - 376 }]
+}
+
+// Cards with uneven gaps, which aren't a list, so the last may be cut from all the rest.
+const uneven_cards: List<Rect> = [
+  Rect(16, 60, 284, 100),
+  Rect(310, 60, 130, 100),
+  Rect(490, 60, 100, 100),
+]
+
+test "an edge that's within the tolerance of the frame's goes to it, whatever overhangs beside it" (
+  seed: u64,
+) {
+  var rng = random.new(seed)
+  tolerance = 1 + rng.below(4)
+  off = List.filled_by(2, _ => rng.below(2 * tolerance + 1) - tolerance)
+  (left, right) = [(off[0], 400 + off[1]), (off[0], 150), (250, 400 + off[1])][rng.below(3)]
+  header = if rng.below(2) == 0 {
+    [Rect(left, 0, right - left, 40), Rect(left + 10, 10, 20, 20)]
+  } else {
+    [Rect(left, 0, 50, 40), Rect(left + 60, 0, right - left - 60, 40)]
+  }
+
+  past = tolerance + 1 + rng.below(2) * rng.below(100)
+  overhanging = each(
+    strip(edit rng, 16, 400 + past, 60),
+    strip(edit rng, -past, 384, 60),
+    strip(edit rng, -past, 400 + past, 60),
+    uneven_cards,
+  )
+
+  is_turned = each(false, true)
+  drawn = (header + overhanging).map(rect => turned(rect, is_turned))
+  frame = Rect(0, 0, 400, 400)
+  layout = infer(drawn, frame, tolerance)
+
+  // If the tree puts it before or after an overhang, it needn't keep to the edge in a refit.
+  goes_with_overhang = may_cross_edge(layout, frame, is_turned).any(box => box < header.size)
+  for size in [400, 320, 768].first_items(if goes_with_overhang { 1 } else { 3 }) {
+    rects = layout.refit(size, size)
+    hull = turned(rects[0].hull(rects[1]), is_turned)
+    if left == off[0] { expect hull.x == 0 }
+    if right == 400 + off[1] { expect hull.x + hull.width == size }
+  }
+}
+
+test "a feed's own boxes aren't tidied to the edge that it runs past" {
+  posts = [33, 209, 385, 561, 737].flat_map(y => [Rect(224, y, 40, 40), Rect(280, y, 496, 160)])
+  boxes = [Rect(0, 0, 200, 600)] + posts
+  expect infer(boxes, Rect(0, 0, 800, each(600, 720)), 2).tidied() == boxes
 }

@@ -256,7 +256,7 @@ fn is_inside(rect: Rect, frame: Rect, is_vertical: Bool) -> Bool {
 }
 
 // The boxes that overhang on an axis, and those that go with one.
-fn may_cross_edge(layout: Layout, frame: Rect, is_vertical: Bool) -> Set<Int> {
+pub fn may_cross_edge(layout: Layout, frame: Rect, is_vertical: Bool) -> Set<Int> {
   overhangs = layout.tidied().map(rect => not is_inside(rect, frame, is_vertical))
   var boxes = Set<Int>()
   for id, node in layout.nodes {
