@@ -250,6 +250,11 @@ further past the edge.
 Every other box is anchored to just the part of its track that's inside the frame, which is the
 track's `room`. At or above the minimum size, it stays inside the frame.
 
+**Beside an overhang, an edge that's drawn within the tolerance of the frame's is tidied to it,** from
+either side. So a sidebar that's one unit too high refits as if you had drawn it exactly. That leaves
+out a box that's in line with an overhang, as a post is with the next, or whose own track doesn't run
+past the frame, or that's nested in another box.
+
 ## What's proved and what's tested
 Proved, whatever the hints, for every call that doesn't panic:
 - `infer` and `refit` end, and refuse input only if a number is out of range or a hint names no box.

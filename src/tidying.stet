@@ -1,5 +1,6 @@
 // Guesses what the sketch was meant to be, and asks the solver for each guess in turn. One that
 // would move an edge too far is dropped, so the guesses that matter most come first.
+import ./edges
 import ./geometry { Axis, Sides, Span, are_alike, are_all_alike, middle }
 import ./nesting { Zone }
 import ./scaffold { Part, Scaffold, are_placed_by }
@@ -15,10 +16,13 @@ pub fn tidy(
   claim (old across).allows(result.0) and (old down).allows(result.1)
   claim are_evened(result.0, old across) and are_evened(result.1, old down)
 
+  (seats_across, seats_down) = (seats_in(across, down), seats_in(down, across))
+
   // Both axes share their spaces, so that a padding is the same all round. They don't share their
   // sizes, since one box's width says nothing about another's height.
-  spaces = Habits(drawn_spaces(across) + drawn_spaces(down), across.tolerance)
-  (tidy_axis(across, spaces, unkept), tidy_axis(down, spaces, unkept))
+  spaces =
+    Habits(drawn_spaces(across, seats_across) + drawn_spaces(down, seats_down), across.tolerance)
+  (tidy_axis(across, seats_across, spaces, unkept), tidy_axis(down, seats_down, spaces, unkept))
 }
 
 // Each zone has its own usual lengths, so that what's parked or floats doesn't change the page.
@@ -68,11 +72,15 @@ spec fn have_same_gaps(way: Arrangement, other: Arrangement, parts: [Part], coun
   }
 }
 
-fn tidy_axis(take scaffold: Scaffold, spaces: Habits, unkept: fn(Axis) -> Scaffold) -> List<Span> {
+fn tidy_axis(
+  take scaffold: Scaffold,
+  seats: [Seat],
+  spaces: Habits,
+  unkept: fn(Axis) -> Scaffold,
+) -> List<Span> {
   claim are_evened(result, old scaffold)
 
   sizes = Habits(drawn_sizes(scaffold), scaffold.tolerance)
-  seats = seats_in(scaffold)
   equalize_gaps(edit scaffold, spaces)
   spec evened = scaffold
   to_center = align_flush(edit scaffold, seats, spaces, unkept).group_by(seat => seat.parent)
@@ -130,7 +138,7 @@ data Seat {
 }
 
 // The seats from the outside in. The members of a rigid group have none, since they can't move.
-fn seats_in(scaffold: Scaffold) -> List<Seat> {
+fn seats_in(scaffold: Scaffold, other_axis: Scaffold) -> List<Seat> {
   var seats = List<Seat>()
   for id, parent in scaffold.parts {
     if parent.kind is :rigid { continue }
@@ -144,9 +152,7 @@ fn seats_in(scaffold: Scaffold) -> List<Seat> {
 
     for track in parent.tracks {
       for part in track.members {
-        // What's parked isn't lined up with the frame's sides, which could pull it into view.
-        is_parked = scaffold.zones[part].area is not :page
-        if is_parked and parent.kind is :frame and scaffold.axis is :horizontal { continue }
+        if parent.kind is :frame and not has_seat_in_frame(scaffold, part) { continue }
 
         before = track.margin_before(scaffold.parts[part])
         after = track.margin_after(scaffold.parts[part])
@@ -169,9 +175,34 @@ fn seats_in(scaffold: Scaffold) -> List<Seat> {
         })
       }
     }
+
+    if parent.kind is :frame { seats.append(edge_seats(scaffold, other_axis)) }
   }
 
   seats
+}
+
+// What's at the frame's edge beside an overhang also has a seat in the frame, for that edge.
+fn edge_seats(scaffold: Scaffold, other_axis: Scaffold) -> List<Seat> {
+  track = scaffold.parts[0].tracks.first() else return []
+  track.members.filter(root => has_seat_in_frame(scaffold, root)).flat_map(root => {
+    [false, true].flat_map(is_end => {
+      edges.beside_overhangs(scaffold, other_axis, root, is_end).map(part => Seat {
+        part,
+        parent: 0,
+        track: track.ends.drawn,
+        before: track.margin_before(scaffold.parts[part]),
+        after: track.margin_after(scaffold.parts[part]),
+        alignment: if is_end { :flush_end } else { :flush_start },
+        margin: 0,
+      })
+    })
+  })
+}
+
+// What's parked isn't lined up with the frame's sides, which could pull it into view.
+fn has_seat_in_frame(scaffold: Scaffold, part: Int) -> Bool {
+  scaffold.zones[part].area is :page or scaffold.axis is :vertical
 }
 
 // A title also has a seat in its parent, as if it had no siblings.
@@ -222,13 +253,13 @@ fn drawn_sizes(scaffold: Scaffold) -> List<(Zone, Int)> {
 }
 
 // The gaps, and the margins that hold a part in place.
-fn drawn_spaces(scaffold: Scaffold) -> List<(Zone, Int)> {
+fn drawn_spaces(scaffold: Scaffold, seats: [Seat]) -> List<(Zone, Int)> {
   var spaces = List<(Zone, Int)>()
   for id, part in scaffold.parts {
     for gap in drawn_lengths(scaffold, part.gaps()) { spaces.push((scaffold.zones[id], gap)) }
   }
 
-  for seat in seats_in(scaffold) {
+  for seat in seats {
     if seat.alignment is :padded | :near_start | :near_end {
       spaces.push((scaffold.zones[seat.part], seat.margin))
     }
@@ -287,7 +318,10 @@ fn align_flush(
 
     if seat.alignment is :flush_both and scaffold.kept.has(seat.part) {
       if align(edit scaffold, seat, Sides { start: true, end: true }) { continue }
-      if would_fill.is_empty() { would_fill = find_filling(unkept(scaffold.axis), spaces) }
+      if would_fill.is_empty() {
+        would_fill = find_filling(unkept(scaffold.axis), seats, spaces)
+      }
+
       if would_fill[at] {
         is_at_side = prefers_side(scaffold, seat) and align_nearer(edit scaffold, seat)
         if not is_at_side { to_center.push(seat) }
@@ -302,9 +336,9 @@ fn align_flush(
 }
 
 // For each seat, whether tidying lines its part up with both sides of its track.
-fn find_filling(take scaffold: Scaffold, spaces: Habits) -> List<Bool> {
+fn find_filling(take scaffold: Scaffold, seats: [Seat], spaces: Habits) -> List<Bool> {
   equalize_gaps(edit scaffold, spaces)
-  seats_in(scaffold).map(seat => align_sides(edit scaffold, seat))
+  seats.map(seat => align_sides(edit scaffold, seat))
 }
 
 fn align(edit scaffold: Scaffold, seat: Seat, sides: Sides) -> Bool {
