@@ -92,6 +92,37 @@ test "no pin is dropped in a parent that never grows" {
   expect stretched.refit(700, 100) == [Rect(10, 10, 400, 80), boxes[1]]
 }
 
+test "a pin that can be met isn't dropped along with one that can't" {
+  boxes = [
+    Rect(0, 0, 600, 126),
+    Rect(93, 134, 187, 57),
+    Rect(320, 138, 280, 55),
+    Rect(2, 202, 598, 198),
+  ]
+  hints: List<Hint> = [
+    :pin(0, :top),
+    :pin(2, :bottom),
+    :keep(1, :height),
+    :keep(0, :height),
+    :pin(1, :bottom),
+  ]
+  frame = Rect(0, 0, 600, 400)
+  layout = infer_with_hints(boxes, frame, 2, hints)
+  expect layout.dropped == [4]
+  expect layout.refit(1200, 800)[2] == Rect(920, 138, 280, 456)
+  expect layout.nodes == infer_with_hints(boxes, frame, 2, hints[..4]).nodes
+}
+
+test "a pin that holds isn't listed along with one that's dropped" {
+  boxes = [(16, 80), (112, 80), (208, 32), (244, 32)].map(((x, width)) => Rect(x, 12, width, 32))
+  hints = kept + [:keep(3, :width), :pin(0, :left), :pin(2, :right), :pin(3, :right)]
+  frame = Rect(0, 0, 292, 56)
+  layout = infer_with_hints(boxes, frame, 2, hints)
+  expect layout.dropped == [5]
+  expect layout.refit(600, 56)[3].x == 552
+  expect layout.nodes == infer_with_hints(boxes, frame, 2, hints[..5] + hints[6..]).nodes
+}
+
 // Whether a box is outermost, and all that's in its child of the frame is centered past one edge.
 fn is_parked(layout: Layout, drawn: [Rect], box: Int, side: Side) -> Bool {
   layout.nodes[0].children.map(child => members_of(layout, child)).any(members => {
