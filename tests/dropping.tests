@@ -165,6 +165,60 @@ test "a layout is as if its dropped hints hadn't been given" (seed: u64) {
   expect again.dropped == [] and again.nodes == layout.nodes
 }
 
+// Cuts an area into rows and columns of boxes, some of which don't reach its sides.
+fn cut_up(edit rng: random.Rng, area: Rect, depth: Int, edit boxes: List<Rect>) {
+  if depth == 0 {
+    (left, right) = (rng.below(4) / 3 * area.width / 3, rng.below(4) / 3 * area.width / 4)
+    boxes.push(Rect { ..area, x: area.x + left, width: area.width - left - right })
+    return
+  }
+
+  (count, gap, is_row) = (2 + rng.below(2), 3 * depth, rng.below(2) == 0)
+  step = ((if is_row { area.width } else { area.height }) + gap) / count
+  for at in 0..count {
+    part = if is_row {
+      Rect { ..area, x: area.x + at * step, width: step - gap }
+    } else {
+      Rect { ..area, y: area.y + at * step, height: step - gap }
+    }
+
+    cut_up(edit rng, part, max(depth - 1 - rng.below(2), 0), edit boxes)
+  }
+}
+
+// Most widths are kept, so the right pins contend with a left pin or two for what can still grow.
+pub fn stiff_sample(edit rng: random.Rng) -> Sample {
+  var drawn = List<Rect>()
+  cut_up(edit rng, page, 3, edit drawn)
+  var hints = List.filled_by(1 + rng.below(2), _ => Hint.pin(rng.below(drawn.size) / 2, :left))
+  for box in 0..drawn.size {
+    if rng.below(8) > 0 { hints.push(:keep(box, :width)) }
+    if rng.below(2) > 0 { hints.push(:pin(box, :right)) }
+  }
+
+  Sample { drawn, tolerance: 0, hints }
+}
+
+// Puts a few of the dropped hints back, one at a time.
+fn check_dropped_alone(sample: Sample, edit rng: random.Rng) {
+  layout = sample.layout()
+  met = without_dropped(sample, layout)
+  expect met.layout().dropped == []
+
+  var dropped = copy layout.dropped
+  rng.shuffle(edit dropped)
+  for at in dropped.first_items(8) {
+    again = Sample { ..met, hints: [sample.hints[at]] + met.hints }
+    expect again.layout().dropped == [0]
+  }
+}
+
+test "a hint is only dropped if it would be with the other dropped hints left out" (seed: u64) {
+  var rng = random.new(seed)
+  samples = [random_sample(edit rng)] + List.filled_by(4, _ => stiff_sample(edit rng))
+  for sample in samples { check_dropped_alone(sample, edit rng) }
+}
+
 test "repeating hints or changing their order changes nothing" (seed: u64) {
   var rng = random.new(seed)
   sample = random_sample(edit rng)
