@@ -34,6 +34,7 @@ within each of the two.
 11. At or above the minimum size, adding floating boxes changes the rectangle of no box that doesn't
     float.
 12. Repeating hints, or changing their order, changes no rectangle.
+13. No pin is dropped only because of another hint that's dropped.
 
 ## Other rules
 Coordinates are whole numbers. A caller with fractions picks a finer unit.
@@ -129,4 +130,6 @@ Hints:
   If it's pinned to both, its tracks take them, or the first gap that's free, if its gaps are uneven.
 - A box that's pinned to an edge that it overhangs may count toward the minimum size, since it can't
   run further past that edge.
+- Of two right or bottom pins that can't both be met, the one that shares a smaller group with an
+  opposite pin is dropped, or else the one that's earlier in the tree.
 - Each repeat of a dropped hint is listed.

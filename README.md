@@ -130,8 +130,8 @@ otherwise as if you hadn't given it.
 - Of other pins, only a right or bottom one is dropped, and only for a left or top pin in the same
   parent, if that can grow. Something between the two has to be able to take any amount of room. A
   kept box, a line and a rigid group can't, and nor can several equal gaps by themselves.
-- A group drops them a track at a time, from the left or the top, until something can. Within a
-  track, those of the first member that's flush with its start go first, and then all the rest.
+- Those pins are tried one at a time, and each is kept if it can be met along with the ones kept so
+  far. So **a pin is never dropped because of another hint that's dropped.** NOTES.md has the order.
 
 The limits:
 - A group that a keep stops from filling its track isn't centered, as a kept box is. So a column

@@ -63,14 +63,13 @@ pub fn place_all(
     } else if side.is_start {
       wishes[id].pins.start = true
     } else {
-      wishes[id].pins.end = true
       end_pins.push((at, id))
     }
   }
 
-  is_unmet = pinning.find_unmet(branches, usual, wishes)
-  unmet = end_pins.filter(((_, id)) => is_unmet[id])
-  for (_, id) in unmet { wishes[id].pins.end = false }
+  refused = pinning.find_unmet(branches, usual, wishes, end_pins.map(((_, id)) => id))
+  unmet = end_pins.filter(((_, id)) => refused.has(id))
+  for (_, id) in end_pins { wishes[id].pins.end = not refused.has(id) }
   wishes = pinning.plan(branches, usual, wishes)
   pinned = anchoring.place_all(branches, spans, axis, tolerance, wishes)
 

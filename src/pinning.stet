@@ -5,6 +5,7 @@ part dropping
 import ./geometry { Sides }
 import ./hints { Wish }
 import ./nodes { Anchor, Leftover, Placement, Spread, is_large }
+import ./tally { Count, Tally, Verdict }
 import ./tree { Branch }
 
 // Whether a node or a track can change size, and if so, whether it would usually take extra room.
@@ -43,14 +44,8 @@ fn Pinning.new(branches: [Branch], usual: [Placement], wishes: [Wish]) -> Pinnin
 // A pinned group needn't reach a gap that it doesn't touch, or that another member is sure to.
 fn Pinning.loosen_members(edit self, id: Int) {
   for at, track in @usual[id].tracks {
-    var needs = @needs(id, at)
-    for member in track.members {
-      anchor = @usual_anchor(member)
-      if not @wishes[member].pins.any()
-          or (@branches[member].kind is :box(_) and anchor is :stretch) {
-        needs = needs.without(@followed_by(member, anchor))
-      }
-    }
+    var needs = @needs(id, at, @wishes[id].loose)
+    for member in track.members { needs = needs.without(@surely_followed_by(member)) }
 
     for member in track.members {
       if @wishes[member].pins.any() and @branches[member].kind is :row | :column | :grid(_) {
@@ -63,12 +58,19 @@ fn Pinning.loosen_members(edit self, id: Int) {
   }
 }
 
+fn Pinning.surely_followed_by(self, member: Int) -> Sides {
+  anchor = @usual_anchor(member)
+  is_sure =
+    not @wishes[member].pins.any() or (@branches[member].kind is :box(_) and anchor is :stretch)
+  if is_sure { @followed_by(member, anchor) } else { Sides {} }
+}
+
 // The ends of a track that some member has to follow, since a gap is measured to them.
-fn Pinning.needs(self, id: Int, at: Int) -> Sides {
+fn Pinning.needs(self, id: Int, at: Int, loose_ends: Sides) -> Sides {
   if @branches[id].kind is :frame | :box(_) { return Sides {} }
 
   tracks = @usual[id].tracks
-  loose = @wishes[id].loose.of_track(at, tracks.size)
+  loose = loose_ends.of_track(at, tracks.size)
   Sides {
     start: not loose.start and tracks[at].room.start == tracks[at].span.start,
     end: not loose.end and tracks[at].room.end == tracks[at].span.end,
@@ -163,7 +165,7 @@ fn Pinning.seat(self, id: Int, at: Int) -> Seating {
     followed = followed.union(@followed_by(member, anchors[place]))
   }
 
-  lacking = @needs(id, at).without(followed)
+  lacking = @needs(id, at, @wishes[id].loose).without(followed)
   if not lacking.any() {
     uses_room = followed.both() or anchors.has(:stretch) or track.room != track.span
     return Seating { flex: if track.grows and uses_room { :freely } else { :if_needed }, anchors }
