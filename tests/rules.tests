@@ -38,7 +38,7 @@ pub fn lanes_of(layout: Layout, id: Int, is_vertical: Bool) -> List<List<Int>> {
 }
 
 // The bands that can be seen between a node's children.
-fn visible_gaps(layout: Layout, rects: [Rect], id: Int, is_vertical: Bool) -> List<Int> {
+pub fn visible_gaps(layout: Layout, rects: [Rect], id: Int, is_vertical: Bool) -> List<Int> {
   covers = lanes_of(layout, id, is_vertical).map(ids => cover(layout, rects, ids, is_vertical))
   List.filled_by(max(covers.size - 1, 0), at => covers[at + 1].0 - covers[at].1)
 }
