@@ -120,6 +120,7 @@ Hints:
   track's outermost drawn edges, in whole units. If the tolerance only allows the larger of the two,
   it makes that one. If neither side is nearer, the left or the top is first. It's centered after
   its group's sizes are made equal, and before the usual lengths are tried.
+- Where twins have to be made alike, a kept box's twins are centered or lined up as it is.
 - What would usually take room, or stretch, is what does with the keeps and without the pins. Tracks
   that only take the units that gaps can't share don't count.
 - If nothing between opposite pins would usually take the room, the gaps there do, if there's just

@@ -178,6 +178,21 @@ The limits:
 - A grid can still be cut into whole rows or columns, as when it has both a sidebar and a heading
   that's no closer than its cards are to each other.
 
+## Identical boxes
+Twins are boxes with one parent that you drew exactly the same size, and at exactly the same x or y.
+One may be in a rigid group.
+
+**Twins are tidied to one size, and stay in line.** If the usual guesses on an axis wouldn't leave
+them so, that comes before every guess but equal gaps. Twins that follow one another on that axis
+then get the length that you drew, or the nearest that they can all have.
+
+The limits:
+- Keeps and equal gaps come first, and so does clearing a sloppy overlap. Gaps are given a width that
+  suits the drawn length if there is one, but other pairs of a width and a length aren't searched.
+- Twins may be resized together, so use a keep for an exact size.
+- Boxes that differ by one unit aren't twins, and nor is a parked or floating box with one on the page.
+- It's a rule for tidying. In a refit, each twin follows its own anchors.
+
 ## Thin boxes
 **A box that pokes out of its parent within the tolerance is nested, whatever it holds,** so long as
 nothing in it pokes out beyond the tolerance. If it has a divider on that edge, tidying moves the

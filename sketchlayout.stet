@@ -22,6 +22,7 @@ import ./src/proofs/promises as proofs
 import ./src/scaffold { Scaffold }
 import ./src/tidying
 import ./src/tree { Branch, is_built_from }
+import ./src/twins
 
 pub type Rect = geometry.Rect
 pub type Axis = geometry.Axis
@@ -184,6 +185,7 @@ pub fn infer_with_hints(boxes: [Rect], frame: Rect, tolerance: Int, hints: [Hint
       kept_boxes(hints, :horizontal),
     ),
     Scaffold(sketch, branches, frame.along(:vertical), :vertical, kept_boxes(hints, :vertical)),
+    twins.find(sketch, branches),
     axis => Scaffold(sketch, branches, frame.along(axis), axis),
   )
 

@@ -47,7 +47,7 @@ pub fn place_all(
   usual = anchoring.place_all(branches, spans, axis, tolerance, wishes)
   if not hints.any(hint => hint is :pin(_, side) and side.axis == axis) { return (usual, dropped) }
 
-  parents = parents_of(branches)
+  parents = tree.parents_of(branches)
   var end_pins = List<(Int, Int)>()
   for at, hint in hints {
     invariant every pin in end_pins { is_pin(hints, pin.0) }
@@ -92,15 +92,3 @@ pub fn place_all(
 }
 
 spec fn is_pin(hints: [Hint], at: Int) -> Bool { hints.get(at) is some(:pin(_, _)) }
-
-// For each branch, that of the box that it's nested in, or else the frame's.
-fn parents_of(branches: [Branch]) -> List<Int> {
-  var parents = List.filled(branches.size, 0)
-  for id, branch in branches {
-    for child in branch.children {
-      parents[child] = if branch.kind is :box(_) { id } else { parents[id] }
-    }
-  }
-
-  parents
-}

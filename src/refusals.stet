@@ -9,7 +9,7 @@ pub type Refusals { too_close: Map<(Int, Int), Int> }
 pub fn Refusals.new() -> Refusals { Refusals { too_close: Map() } }
 
 // Makes a member's margins 0 on these sides of its track, or returns false if the solver refuses,
-// or would. A member's only rules with what's outside it have to be on those two margins.
+// or would.
 pub fn Refusals.align(
   edit self,
   edit solver: Solver,
@@ -29,7 +29,12 @@ pub fn Refusals.align(
 
   margins = [before, after]
   if solver.fix_all(margins[Int(not sides.start)..1 + Int(sides.end)], 0) { return true }
-  if squeeze is some((edges, distance)) { @too_close[edges] = distance }
+
+  // The member's own rules may be at fault, as when it's tied to a twin.
+  if squeeze is some((edges, distance)) and not solver.can_keep_apart(edges.1, edges.0, -distance) {
+    @too_close[edges] = distance
+  }
+
   false
 }
 

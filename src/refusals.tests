@@ -23,6 +23,11 @@ test "it answers just as the solver would" (seed: u64, is_frame: Bool) {
       solver.settle(Measure { from: start, to: end }, 45 + rng.below(11))
     }
 
+    // It may be tied to a twin.
+    if rng.below(4) == 0 and margins.last() is some((twin, _)) {
+      _ = solver.fix(Measure { from: twin.to, to: start }, rng.below(2))
+    }
+
     margins.push((Measure { from: first, to: start }, Measure { from: end, to: last }))
   }
 

@@ -24,7 +24,7 @@ pub data Scaffold {
   parts: List<Part>,
   zones: List<Zone>,
   bars: List<Bar>,
-  // The parts whose lengths are kept.
+  // The parts whose lengths are kept, and their twins once those are matched.
   kept: Set<Int>,
   tolerance: Int,
   refusals: Refusals = Refusals(),

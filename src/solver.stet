@@ -247,6 +247,13 @@ pub fn Solver.keep_apart(edit self, from: Int, to: Int, distance: Int) -> Bool {
   true
 }
 
+// Whether `keep_apart` would succeed.
+pub fn Solver.can_keep_apart(self, from: Int, to: Int, distance: Int) -> Bool {
+  var trial = Trial {}
+  @try_link(edit trial, from, Link { to, distance }) catch _ { return false }
+  true
+}
+
 // Gives the measure exactly this length, or returns false if it can't have it.
 pub fn Solver.fix(edit self, measure: Measure, length: Int) -> Bool { @fix_all([measure], length) }
 

@@ -5,12 +5,14 @@ import ./geometry { Axis, Sides, Span, are_alike, are_all_alike, middle }
 import ./nesting { Zone }
 import ./scaffold { Part, Scaffold, are_placed_by }
 import ./solver { Arrangement, Measure }
+import ./twins { Family, Match }
 import ./usual { UsualLengths }
 
 // Returns where each branch ends up on each axis. `unkept` makes an axis's scaffold with no keeps.
 pub fn tidy(
   take across: Scaffold,
   take down: Scaffold,
+  families: [Family],
   unkept: fn(Axis) -> Scaffold,
 ) -> (List<Span>, List<Span>) {
   claim (old across).allows(result.0) and (old down).allows(result.1)
@@ -22,7 +24,10 @@ pub fn tidy(
   // sizes, since one box's width says nothing about another's height.
   spaces =
     Habits(drawn_spaces(across, seats_across) + drawn_spaces(down, seats_down), across.tolerance)
-  (tidy_axis(across, seats_across, spaces, unkept), tidy_axis(down, seats_down, spaces, unkept))
+  (
+    tidy_axis(across, seats_across, spaces, families, unkept),
+    tidy_axis(down, seats_down, spaces, families, unkept),
+  )
 }
 
 // Each zone has its own usual lengths, so that what's parked or floats doesn't change the page.
@@ -72,18 +77,49 @@ spec fn have_same_gaps(way: Arrangement, other: Arrangement, parts: [Part], coun
   }
 }
 
+// If the guesses leave some twins unalike, they're made again, with the twins matched first.
 fn tidy_axis(
   take scaffold: Scaffold,
   seats: [Seat],
   spaces: Habits,
+  families: [Family],
+  unkept: fn(Axis) -> Scaffold,
+) -> List<Span> {
+  claim are_evened(result, old scaffold)
+
+  if families.is_empty() { return make_guesses(scaffold, seats, spaces, [], unkept) }
+
+  // The sketch with no keeps decides first, so that keeps which it meets anyway change nothing.
+  if not scaffold.kept.is_empty() {
+    plain = make_guesses(unkept(scaffold.axis), seats, spaces, [], unkept)
+    if twins.matches_after(plain, families, scaffold) is some(matches) {
+      return make_guesses(scaffold, seats, spaces, matches, unkept)
+    }
+  }
+
+  spans = make_guesses(copy scaffold, seats, spaces, [], unkept)
+  matches = twins.matches_after(spans, families, scaffold) else return spans
+  make_guesses(scaffold, seats, spaces, matches, unkept)
+}
+
+fn make_guesses(
+  take scaffold: Scaffold,
+  seats: [Seat],
+  spaces: Habits,
+  matches: [Match],
   unkept: fn(Axis) -> Scaffold,
 ) -> List<Span> {
   claim are_evened(result, old scaffold)
 
   sizes = Habits(drawn_sizes(scaffold), scaffold.tolerance)
-  equalize_gaps(edit scaffold, spaces)
+  equalize_gaps(edit scaffold, spaces, gaps_for_twins(scaffold, spaces, matches))
   spec evened = scaffold
-  to_center = align_flush(edit scaffold, seats, spaces, unkept).group_by(seat => seat.parent)
+  twins.match_all(edit scaffold, matches)
+  to_center = align_flush(
+    edit scaffold,
+    seats,
+    axis => find_filling(unkept(axis), seats, spaces, matches),
+  ).group_by(seat => seat.parent)
 
   // Centering a box settles its track's length, so a kept one waits for its group's equal sizes.
   for id in 0..scaffold.parts.size {
@@ -272,8 +308,25 @@ fn drawn_lengths(scaffold: Scaffold, measures: [Measure]) -> List<Int> {
   measures.map(measure => scaffold.solver.drawn_length(measure))
 }
 
+// The gap that each group could have if the twins were matched first. Equal gaps outrank twins, but
+// needn't have their usual width.
+fn gaps_for_twins(scaffold: Scaffold, spaces: Habits, matches: [Match]) -> Map<Int, Int> {
+  if matches.is_empty() { return Map() }
+
+  var matched = copy scaffold, found = Map<Int, Int>()
+  twins.match_all(edit matched, matches)
+  equalize_gaps(edit matched, spaces, Map())
+  positions = matched.solver.positions
+  for id, part in matched.parts {
+    gaps = part.gaps().map(gap => positions[gap.to] - positions[gap.from])
+    if gaps.size > 1 and are_all_alike(gaps, 0) { found[id] = gaps[0] }
+  }
+
+  found
+}
+
 // A group was cut only where the gaps were alike, so all of its gaps are meant to be equal.
-fn equalize_gaps(edit scaffold: Scaffold, spaces: Habits) {
+fn equalize_gaps(edit scaffold: Scaffold, spaces: Habits, wanted: Map<Int, Int>) {
   claim scaffold.narrows(old scaffold)
 
   claim every way: Arrangement {
@@ -298,7 +351,7 @@ fn equalize_gaps(edit scaffold: Scaffold, spaces: Habits) {
     gaps = scaffold.parts[id].gaps()
 
     prove every way: Arrangement { way.evens(gaps) == has_equal_gaps(scaffold.parts[id], way) }
-    equalize(edit scaffold, gaps, spaces.in_zone(scaffold.zones[id]))
+    equalize(edit scaffold, gaps, spaces.in_zone(scaffold.zones[id]), wanted.get(id))
   }
 }
 
@@ -306,8 +359,7 @@ fn equalize_gaps(edit scaffold: Scaffold, spaces: Habits) {
 fn align_flush(
   edit scaffold: Scaffold,
   seats: [Seat],
-  spaces: Habits,
-  unkept: fn(Axis) -> Scaffold,
+  filling_unkept: fn(Axis) -> List<Bool>,
 ) -> List<Seat> {
   claim scaffold.narrows(old scaffold)
 
@@ -318,9 +370,7 @@ fn align_flush(
 
     if seat.alignment is :flush_both and scaffold.kept.has(seat.part) {
       if align(edit scaffold, seat, Sides { start: true, end: true }) { continue }
-      if would_fill.is_empty() {
-        would_fill = find_filling(unkept(scaffold.axis), seats, spaces)
-      }
+      if would_fill.is_empty() { would_fill = filling_unkept(scaffold.axis) }
 
       if would_fill[at] {
         is_at_side = prefers_side(scaffold, seat) and align_nearer(edit scaffold, seat)
@@ -336,8 +386,14 @@ fn align_flush(
 }
 
 // For each seat, whether tidying lines its part up with both sides of its track.
-fn find_filling(take scaffold: Scaffold, seats: [Seat], spaces: Habits) -> List<Bool> {
-  equalize_gaps(edit scaffold, spaces)
+fn find_filling(
+  take scaffold: Scaffold,
+  seats: [Seat],
+  spaces: Habits,
+  matches: [Match],
+) -> List<Bool> {
+  equalize_gaps(edit scaffold, spaces, gaps_for_twins(scaffold, spaces, matches))
+  twins.match_all(edit scaffold, matches)
   seats.map(seat => align_sides(edit scaffold, seat))
 }
 
@@ -404,7 +460,12 @@ fn equalize_tracks(edit scaffold: Scaffold, id: Int, usual: UsualLengths) {
 
 // What's usual elsewhere only counts if it's in the range of these measures, and the differences
 // don't add up to much. Otherwise it would use up the tolerance that the next guesses need.
-fn equalize(edit scaffold: Scaffold, measures: [Measure], usual: UsualLengths) {
+fn equalize(
+  edit scaffold: Scaffold,
+  measures: [Measure],
+  usual: UsualLengths,
+  wanted: Int? = none,
+) {
   claim scaffold.narrows(old scaffold)
   claim scaffold.solver.only_settles(
     if measures.size < 2 { [] } else { measures },
@@ -425,7 +486,10 @@ fn equalize(edit scaffold: Scaffold, measures: [Measure], usual: UsualLengths) {
   common = usual.snap(own)
   is_in_range = drawn.any(length => length <= common) and drawn.any(length => length >= common)
   is_near = (common - own).abs() <= scaffold.tolerance / measures.size
-  _ = scaffold.solver.equalize(measures, if is_in_range and is_near { common } else { own })
+  _ = scaffold.solver.equalize(
+    measures,
+    wanted else (if is_in_range and is_near { common } else { own }),
+  )
 }
 
 // An odd amount of room can't be split evenly, and then the spare unit goes after the part.

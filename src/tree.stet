@@ -255,6 +255,18 @@ pub fn locate_boxes(branches: [Branch], count: Size) -> List<Int> {
   found
 }
 
+// For each branch, that of the box that it's nested in, or else the frame's.
+pub fn parents_of(branches: [Branch]) -> List<Int> {
+  var parents = List.filled(branches.size, 0)
+  for id, branch in branches {
+    for child in branch.children {
+      parents[child] = if branch.kind is :box(_) { id } else { parents[id] }
+    }
+  }
+
+  parents
+}
+
 fn divide(sketch: Sketch, lists: Lists, blocks: Blocks, boxes: [Int]) -> Division {
   proved require not boxes.is_empty()
   claim divides(result.kind, sketch, boxes, result.parts)

@@ -141,9 +141,9 @@ test "a shorter kept card goes to the center or the nearer side, and a tie goes 
 }
 
 test "the boxes beside a centered icon are still lined up with each other" {
-  boxes = search_bar + [Rect(336, 16, 24, 24)]
+  boxes = search_bar + [Rect(336, 16, 30, 24)]
   expect infer_with_hints(boxes, phone, 2, heights([1])).tidied()[1..]
-    == [boxes[1], Rect(56, 14, 264, 28), Rect(336, 14, 24, 28)]
+    == [boxes[1], Rect(56, 14, 264, 28), Rect(336, 14, 30, 28)]
 }
 
 test "rows with centered icons still get one height" {

@@ -1,0 +1,78 @@
+// Keeps twins alike. They're siblings that were drawn exactly the same size, at the same x or y.
+import ./geometry { Axis, Span }
+import ./nesting { Sketch }
+import ./scaffold { Scaffold }
+import ./solver { Measure }
+import ./ties { Ties }
+import ./tree { Branch }
+
+// The branches of some twins, and of their twins, and so on.
+pub type Family = List<Int>
+
+// A family on one axis, in the sets that were drawn at the same place, and the length to give it.
+pub data Match { lines: List<List<Int>>, length: Int }
+
+pub fn find(sketch: Sketch, branches: [Branch]) -> List<Family> {
+  parents = tree.parents_of(branches)
+  var ties = Ties(), firsts = Map<(Int, Int, Axis, Span, Int), Int>(), twins = Set<Int>()
+  for id, branch in branches {
+    ties.add_edge()
+    :box(box) = branch.kind else continue
+    rect = sketch.drawn[box]
+    for axis in Axis.all {
+      line =
+        (parents[id], Int(branch.zone), axis, rect.along(axis), rect.along(axis.other()).size())
+      first = firsts.get_or_insert(line, id)
+      if first == id { continue }
+      ties.join(first, id)
+      twins.extend([first, id])
+    }
+  }
+
+  twins.keys().sorted().group_by(id => ties.bundle_of[id]).values()
+}
+
+// Returns none if these tidied spans leave all the twins alike. Otherwise the families that differ
+// come first, and aim for their drawn lengths, and the rest aim for the lengths that they have.
+pub fn matches_after(spans: [Span], families: [Family], scaffold: Scaffold) -> List<Match>? {
+  var unalike = List<Match>(), alike = List<Match>()
+  for family in families {
+    lines = family.group_by(id => scaffold.parts[id].ends.drawn.start).values()
+    length = spans[family[0]].size()
+    is_alike = lines.all(line => {
+      spans[line[0]].size() == length and line.all(id => spans[id] == spans[line[0]])
+    })
+
+    if is_alike {
+      alike.push(Match { lines, length })
+    } else {
+      unalike.push(Match { lines, length: scaffold.parts[family[0]].ends.drawn.size() })
+    }
+  }
+
+  if unalike.is_empty() { none } else { unalike + alike }
+}
+
+pub fn match_all(edit scaffold: Scaffold, matches: [Match]) {
+  claim scaffold.narrows(old scaffold)
+
+  for line in matches.flat_map(family => family.lines) {
+    first = scaffold.parts[line[0]].ends
+    for id in line[1..] {
+      other = scaffold.parts[id].ends
+      _ = scaffold.solver.fix(Measure { from: first.start, to: other.start }, 0)
+      _ = scaffold.solver.fix(Measure { from: first.end, to: other.end }, 0)
+    }
+  }
+
+  for Match { lines, length } in matches {
+    // A kept box's twins can't change length either, so they're seated as it is.
+    family = lines.flatten()
+    if family.any(id => scaffold.kept.has(id)) { scaffold.kept.extend(family) }
+
+    // One line already has one length, which is left to the later guesses.
+    sizes = lines.map(line => scaffold.parts[line[0]].ends.size())
+    if sizes.size < 2 or scaffold.solver.equalize(sizes, length) { continue }
+    for size in sizes { scaffold.solver.settle(size, length) }
+  }
+}
