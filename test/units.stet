@@ -1,0 +1,58 @@
+// Runs large pages through the package in several units, and fails if one takes far longer in a
+// fine unit than in hundredths of a pixel.
+import sketchlayout { Hint, Rect }
+
+data Page { boxes: List<Rect>, frame: Rect, hints: List<Hint> = [] }
+
+// Each edge is up to half a pixel off.
+fn sloppy_list(unit: Int) -> Page {
+  var boxes = List<Rect>(), seed = 1
+  for row in 0..20_000 {
+    var off = List<Int>()
+    for _ in 0..4 {
+      seed = seed * 48271 % 2147483647
+      off.push(seed % (2 * (unit / 2) + 1) - unit / 2)
+    }
+
+    (x, y) = (16 * unit + off[0], (16 + 40 * row) * unit + off[1])
+    boxes.push(Rect(x, y, 344 * unit - off[0] + off[2], 28 * unit - off[1] + off[3]))
+  }
+
+  Page { boxes, frame: Rect(0, 0, 376 * unit, 800_020 * unit) }
+}
+
+fn rows_with_kept_icons(unit: Int) -> Page {
+  rows = List.filled_by(10_000, row => {
+    icon = Rect(0, (56 * row + 1) * unit, 24 * unit, 30 * unit)
+    [icon, Rect(32 * unit, (56 * row + 4) * unit, 264 * unit, 24 * unit)]
+  })
+
+  Page {
+    boxes: rows.flat_map(row => row),
+    frame: Rect(0, 0, 296 * unit, 560_000 * unit),
+    hints: List.filled_by(rows.size, row => Hint.keep(2 * row, :height)),
+  }
+}
+
+fn time_to_infer(page: Page, unit: Int) -> Duration {
+  started = Clock.monotonic()
+  layout = sketchlayout.infer_with_hints(page.boxes, page.frame, 2 * unit, page.hints)
+  if layout.node_of_box.size != page.boxes.size { panic("a box was lost") }
+  Clock.monotonic() - started
+}
+
+// The page itself sets the limit, so that it's the same on a slow machine.
+fn check_time(name: Str, units: [Int], draw: fn(Int) -> Page) {
+  coarse = time_to_infer(draw(100), 100)
+  for unit in units {
+    fine = time_to_infer(draw(unit), unit)
+    Console.print("{name}: {fine} in a unit of {unit}, and {coarse} in hundredths")
+    if fine > coarse * 8 { panic("a fine unit is too slow") }
+  }
+}
+
+fn main() {
+  units = [9525, 65_536, 1_000_000]
+  check_time("a sloppy list", units, sloppy_list)
+  check_time("rows with kept icons", units, rows_with_kept_icons)
+}
