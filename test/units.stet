@@ -1,6 +1,7 @@
 // Runs large pages through the package in several units, and fails if one takes far longer in a
 // fine unit than in hundredths of a pixel.
-import sketchlayout { Hint, Rect }
+import random
+import sketchlayout { Dimension, Hint, Rect }
 
 data Page { boxes: List<Rect>, frame: Rect, hints: List<Hint> = [] }
 
@@ -34,6 +35,35 @@ fn rows_with_kept_icons(unit: Int) -> Page {
   }
 }
 
+// How a page's edges stray: each by chance, or a little more with each row.
+type Stray = sloppy | skewed | widening
+
+// A random row of one to three cells, over and over. It's the same page in any unit.
+fn random_page(seed: u64, stray: Stray, has_keeps: Bool, unit: Int) -> Page {
+  var rng = random.new(seed), boxes = List<Rect>(), hints = List<Hint>()
+  heights = List.filled_by(1 + rng.below(3), _ => [28, 28, 16][rng.below(3)])
+  (rows, step) = (20_000 / heights.size, 36 + rng.below(20))
+  for row in 0..rows {
+    if has_keeps {
+      hints.extend(Dimension.all.map(dimension => Hint.keep(boxes.size, dimension)))
+    }
+
+    drift = 2 * unit * row / rows
+    for column, height in heights {
+      off: List<Int> = match stray {
+        :sloppy => List.filled_by(4, _ => rng.below(1_000_000) * unit / 1_000_000)
+        :skewed => [drift, 0, drift, 0]
+        :widening => [0, 0, if column == 0 { drift } else { 0 }, 0]
+      }
+
+      (x, y) = ((16 + 110 * column) * unit + off[0], (16 + step * row) * unit + off[1])
+      boxes.push(Rect(x, y, 100 * unit - off[0] + off[2], height * unit - off[1] + off[3]))
+    }
+  }
+
+  Page { boxes, frame: Rect(0, 0, 376 * unit, (step * rows + 20) * unit), hints }
+}
+
 fn time_to_infer(page: Page, unit: Int) -> Duration {
   started = Clock.monotonic()
   layout = sketchlayout.infer_with_hints(page.boxes, page.frame, 2 * unit, page.hints)
@@ -55,4 +85,13 @@ fn main() {
   units = [9525, 65_536, 1_000_000]
   check_time("a sloppy list", units, sloppy_list)
   check_time("rows with kept icons", units, rows_with_kept_icons)
+
+  for seed in 0..18 {
+    (stray, has_keeps) = (Stray.all[seed % 3], seed % 2 == 1)
+    check_time(
+      "{stray.name} page {seed}",
+      [1_000_000],
+      unit => random_page(u64(seed), stray, has_keeps, unit),
+    )
+  }
 }
