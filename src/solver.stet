@@ -59,6 +59,10 @@ pub spec fn Arrangement.gives(self, measures: [Measure], length: Int) -> Bool {
   every measure in measures { @length(measure) == length }
 }
 
+spec fn Arrangement.gives_at_least(self, measures: [Measure], length: Int) -> Bool {
+  every measure in measures { @length(measure) >= length }
+}
+
 pub spec fn Arrangement.evens(self, measures: [Measure]) -> Bool {
   measures.is_empty() or @gives(measures, @length(measures[0]))
 }
@@ -189,6 +193,9 @@ type Trial { links: Map<Int, List<Link>> = Map(), pushes: Map<Int, Push> = Map()
 // A trial pushed an edge too far by `excess`, which would grow by `slope` with a length 1 longer.
 data Conflict { excess: Int, slope: Int }
 
+// How much the length would have to change.
+fn Conflict.steps_to_clear(self) -> Int { @excess.ceil_div(@slope.abs()) }
+
 pub fn Solver.new() -> Solver {
   claim result.ranges.size == 1 and result.allows(Arrangement { edges: [0] })
 
@@ -216,6 +223,10 @@ pub fn Solver.add_edge(edit self, drawn: Int, range: Span) -> Int {
 
 pub fn Solver.drawn_length(self, measure: Measure) -> Int {
   @drawn[measure.to] - @drawn[measure.from] - measure.extra
+}
+
+pub fn Solver.length_now(self, measure: Measure) -> Int {
+  @positions[measure.to] - @positions[measure.from] - measure.extra
 }
 
 // Keeps `to` at least `distance` past `from`, or returns false if it can't.
@@ -266,6 +277,12 @@ pub fn Solver.fix_all(edit self, measures: [Measure], length: Int) -> Bool {
 
   claim if not result { identical(self, old self) }
 
+  is_so_already = measures.all(measure => {
+    @ties.are_tied(measure.from, measure.to) and @length_now(measure) == length
+  })
+
+  if is_so_already { return true }
+
   trial = @try_length(measures, length) catch _conflict {
     prove every arrangement: Arrangement {
       not Rival { arrangement, longer: 0 }.clears(_conflict)
@@ -292,7 +309,7 @@ pub fn Solver.equalize(edit self, measures: [Measure], preferred: Int) -> Bool {
 
   claim if not result { identical(self, old self) }
 
-  var length = preferred
+  var length = preferred, reach = Int.max_value()
   loop {
     // The length only ever moves away from the preferred one.
     decreases (1 << 64) - (length - preferred).abs()
@@ -320,7 +337,13 @@ pub fn Solver.equalize(edit self, measures: [Measure], preferred: Int) -> Bool {
         return false
       }
 
-      length -= conflict.slope.sign() * conflict.excess.ceil_div(conflict.slope.abs())
+      is_first = length == preferred
+      direction = -conflict.slope.sign()
+      length += direction * conflict.steps_to_clear()
+      if not is_first {
+        length += direction * @skip_ahead(measures, length, direction, edit reach)
+      }
+
       continue
     }
 
@@ -330,9 +353,47 @@ pub fn Solver.equalize(edit self, measures: [Measure], preferred: Int) -> Bool {
   }
 }
 
+// A trial stops at its first conflict, which may rule out very few lengths in a fine unit. So this
+// tries one that's halfway to `reach`, which is as far as the answer can be, and halves that. It
+// returns how many lengths that rules out.
+fn Solver.skip_ahead(
+  self,
+  measures: [Measure],
+  length: Int,
+  direction: Int,
+  edit reach: Int,
+) -> Int {
+  proved require direction == 1 or direction == -1, not measures.is_empty()
+  claim result >= 0
+  claim every way: Arrangement {
+    if result > 0 and @allows(way) and way.evens(measures) {
+      direction * (way.length(measures[0]) - length) >= result
+    }
+  }
+
+  Measure { from, to, .. } = measures[0]
+  reach = min(reach, @ranges[from].size() + @ranges[to].size()) / 2
+  if reach <= 0 { return 0 }
+
+  further = length + direction * reach
+  _ = @try_length(measures, further) catch conflict {
+    prove every arrangement: Arrangement {
+      if @allows(arrangement) and arrangement.evens(measures) {
+        Rival { arrangement, longer: arrangement.length(measures[0]) - further }.clears(conflict)
+      }
+    }
+
+    if conflict.slope.sign() == -direction { return reach + conflict.steps_to_clear() }
+  }
+
+  0
+}
+
 // Gives one measure the length nearest to `preferred` that it can have.
 pub fn Solver.settle(edit self, measure: Measure, preferred: Int) {
   claim @narrows(old self) and @adds_only([measure], old self)
+
+  if @ties.are_tied(measure.from, measure.to) { return }
 
   is_settled = @equalize([measure], preferred)
 
@@ -386,14 +447,27 @@ fn Solver.try_length(self, measures: [Measure], length: Int) -> Trial {
 
   @check_rings(measures, length)
 
+  // The measures may be a chain, as the heights of a list's rows are. Adding each way's links in
+  // the order that they push means that no push runs back along the ones that are already there.
   var trial = Trial {}
   for at, measure in measures {
     invariant every rival: Rival {
-      rival.keeps_all(trial) == rival.arrangement.gives(measures[..at], length + rival.longer)
+      rival.keeps_all(trial)
+        == rival.arrangement.gives_at_least(measures[..at], length + rival.longer)
     }
 
     distance = length + measure.extra
     @try_link(edit trial, measure.from, Link { to: measure.to, distance, slope: 1 })
+  }
+
+  for at, measure in reverse measures {
+    invariant every rival: Rival {
+      rival.keeps_all(trial)
+        == (rival.arrangement.gives_at_least(measures, length + rival.longer)
+          and rival.arrangement.gives(measures[at..], length + rival.longer))
+    }
+
+    distance = length + measure.extra
     @try_link(edit trial, measure.to, Link { to: measure.from, distance: -distance, slope: -1 })
   }
 
@@ -425,7 +499,7 @@ fn Solver.check_rings(self, measures: [Measure], length: Int) {
     if not @ties.are_tied(end, measure.from) { (start, count, total) = (measure.from, 0, 0) }
     end = measure.to
     count += 1
-    total += @positions[measure.to] - @positions[measure.from] - measure.extra
+    total += @length_now(measure)
     if not @ties.are_tied(start, end) { continue }
 
     (longest, shortest) = (total.floor_div(count), total.ceil_div(count))
@@ -523,8 +597,8 @@ fn Solver.try_link(self, edit trial: Trial, from: Int, link: Link) {
   }
 }
 
-// A push that's out of range, or has come back to the source, fails here and not when its turn
-// comes, since a track can have thousands of members to go through.
+// A push that's out of range, or has come back to the source's bundle, fails here and not when its
+// turn comes, since a track can have thousands of members to go through.
 fn Solver.follow(
   self,
   trial: Trial,
@@ -570,9 +644,11 @@ fn Solver.follow(
 
   for link in links {
     push = Push { position: from.position + link.distance, slope: from.slope + link.slope }
-    lift = push.position - source.place.position
-    if link.to == source.edge and lift > 0 {
-      fail Conflict { excess: lift, slope: push.slope - source.place.slope }
+    if @ties.are_tied(link.to, source.edge) {
+      lift = push.position - @positions[link.to] + @positions[source.edge] - source.place.position
+      if lift > 0 {
+        fail Conflict { excess: lift, slope: push.slope - source.place.slope }
+      }
     }
 
     rise = push.position - @place_in(trial, link.to).position

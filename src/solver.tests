@@ -1,3 +1,5 @@
+import random
+
 fn Solver.add_loose(edit self, drawn: Int, slack: Int) -> Int {
   @add_edge(drawn, Span { start: drawn - slack, end: drawn + slack })
 }
@@ -29,6 +31,16 @@ test "a distant length is found in a few trials, however fine the unit" {
   to = solver.add_loose(5_000_000_000, 1_000_000_000)
   solver.settle(Measure { from, to }, 0)
   expect solver.finish() == [0, 1_000_000_000, 4_000_000_000]
+}
+
+test "a long chain gets the nearest length that it can have" (seed: u64) {
+  var rng = random.new(seed), solver = Solver()
+  edges = List.filled_by(60, at => solver.add_loose(100_000 * at + rng.below(2000), 5000))
+  steps = List.filled_by(59, at => Measure { from: edges[at], to: edges[at + 1] })
+  side = each(-1, 1)
+  var before = copy solver
+  expect solver.equalize(steps, 100_000 + side * (500 + rng.below(20_000)))
+  expect not before.fix_all(steps, solver.length_now(steps[0]) + side)
 }
 
 type Pick = Int where 1 <= it <= 4
