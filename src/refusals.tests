@@ -32,11 +32,24 @@ test "it answers just as the solver would" (seed: u64, is_frame: Bool) {
   }
 
   var refusals = Refusals(), plain = copy solver
-  for _ in 0..30 {
+  for _ in 0..100 {
     (before, after) = margins[rng.below(margins.size)]
     choices: List<List<Measure>> = [[before], [after], [before, after]]
     measures = choices[rng.below(3)]
     sides = Sides { start: measures.has(before), end: measures.has(after) }
     expect refusals.align(edit solver, before, after, sides) == plain.fix_all(measures, 0)
+  }
+}
+
+test "members that are each a little longer are refused just until one is long enough" {
+  var solver = Solver(), refusals = Refusals()
+  (first, last) = (add_near(edit solver, 0, 500), add_near(edit solver, 1000, 500))
+  expect solver.keep_apart(first, last, 1000)
+  for length in 800..=1000 {
+    (start, end) = (add_near(edit solver, 0, 500), add_near(edit solver, 1000, 500))
+    expect solver.fix(Measure { from: start, to: end }, length)
+    (before, after) = (Measure { from: first, to: start }, Measure { from: end, to: last })
+    expect refusals.align(edit solver, before, after, Sides { start: true, end: true })
+      == (length == 1000)
   }
 }

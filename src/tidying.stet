@@ -112,9 +112,8 @@ fn make_guesses(
   claim are_evened(result, old scaffold)
 
   sizes = Habits(drawn_sizes(scaffold), scaffold.tolerance)
-  equalize_gaps(edit scaffold, spaces, gaps_for_twins(scaffold, spaces, matches))
+  equalize_gaps_and_twins(edit scaffold, spaces, matches)
   spec evened = scaffold
-  twins.match_all(edit scaffold, matches)
   to_center = align_flush(
     edit scaffold,
     seats,
@@ -308,32 +307,65 @@ fn drawn_lengths(scaffold: Scaffold, measures: [Measure]) -> List<Int> {
   measures.map(measure => scaffold.solver.drawn_length(measure))
 }
 
-// The gap that each group could have if the twins were matched first. Equal gaps outrank twins, but
-// needn't have their usual width.
-fn gaps_for_twins(scaffold: Scaffold, spaces: Habits, matches: [Match]) -> Map<Int, Int> {
-  if matches.is_empty() { return Map() }
-
-  var matched = copy scaffold, found = Map<Int, Int>()
-  twins.match_all(edit matched, matches)
-  equalize_gaps(edit matched, spaces, Map())
-  positions = matched.solver.positions
-  for id, part in matched.parts {
-    gaps = part.gaps().map(gap => positions[gap.to] - positions[gap.from])
-    if gaps.size > 1 and are_all_alike(gaps, 0) { found[id] = gaps[0] }
-  }
-
-  found
-}
-
-// A group was cut only where the gaps were alike, so all of its gaps are meant to be equal.
-fn equalize_gaps(edit scaffold: Scaffold, spaces: Habits, wanted: Map<Int, Int>) {
+// Equal gaps outrank twins, but needn't have their usual width. So the twins are tried first, and
+// if any gaps are then uneven, it starts again with the gaps, at the widths that suited the twins.
+fn equalize_gaps_and_twins(edit scaffold: Scaffold, spaces: Habits, matches: [Match]) {
   claim scaffold.narrows(old scaffold)
 
   claim every way: Arrangement {
     if scaffold.solver.allows(way) { is_evened(way, old scaffold, scaffold.parts.size) }
   }
 
+  var widths = Map<Int, Int>()
+  if not matches.is_empty() and scaffold.parts.any(part => part.tracks.size > 2) {
+    var matched = copy scaffold
+    twins.match_all(edit matched, matches)
+    if equalize_gaps(edit matched, spaces, Map()) {
+      scaffold = matched
+      return
+    }
+
+    widths = even_gaps(matched)
+  }
+
+  _ = equalize_gaps(edit scaffold, spaces, widths)
+  twins.match_all(edit scaffold, matches)
+}
+
+// The gap of each group that has several, if they're equal.
+fn even_gaps(scaffold: Scaffold) -> Map<Int, Int> {
+  var widths = Map<Int, Int>()
+  for id, part in scaffold.parts {
+    gaps = part.gaps().map(gap => scaffold.solver.length_now(gap))
+    if gaps.size > 1 and are_all_alike(gaps, 0) { widths[id] = gaps[0] }
+  }
+
+  widths
+}
+
+// A group was cut only where the gaps were alike, so all of its gaps are meant to be equal.
+// Returns whether every group's are.
+fn equalize_gaps(edit scaffold: Scaffold, spaces: Habits, wanted: Map<Int, Int>) -> Bool {
+  claim scaffold.narrows(old scaffold)
+
+  claim every way: Arrangement {
+    if result and scaffold.solver.allows(way) {
+      every part in scaffold.parts { has_equal_gaps(part, way) }
+    }
+  }
+
+  claim every way: Arrangement {
+    if scaffold.solver.allows(way) { is_evened(way, old scaffold, scaffold.parts.size) }
+  }
+
+  var are_all_even = true
   for id in 0..scaffold.parts.size {
+    invariant every way: Arrangement {
+      if are_all_even and scaffold.solver.allows(way) {
+        every done in 0..id { has_equal_gaps(scaffold.parts[done], way) }
+      }
+    }
+
     invariant every way: Arrangement {
       if scaffold.solver.allows(way) { is_evened(way, old scaffold, id) }
     }
@@ -351,8 +383,11 @@ fn equalize_gaps(edit scaffold: Scaffold, spaces: Habits, wanted: Map<Int, Int>)
     gaps = scaffold.parts[id].gaps()
 
     prove every way: Arrangement { way.evens(gaps) == has_equal_gaps(scaffold.parts[id], way) }
-    equalize(edit scaffold, gaps, spaces.in_zone(scaffold.zones[id]), wanted.get(id))
+    usual = spaces.in_zone(scaffold.zones[id])
+    if not equalize(edit scaffold, gaps, usual, wanted.get(id)) { are_all_even = false }
   }
+
+  are_all_even
 }
 
 // Returns the seats of the kept boxes that are to be centered instead.
@@ -392,8 +427,7 @@ fn find_filling(
   spaces: Habits,
   matches: [Match],
 ) -> List<Bool> {
-  equalize_gaps(edit scaffold, spaces, gaps_for_twins(scaffold, spaces, matches))
-  twins.match_all(edit scaffold, matches)
+  equalize_gaps_and_twins(edit scaffold, spaces, matches)
   seats.map(seat => align_sides(edit scaffold, seat))
 }
 
@@ -451,10 +485,10 @@ fn equalize_tracks(edit scaffold: Scaffold, id: Int, usual: UsualLengths) {
 
   sizes = scaffold.parts[id].tracks.map(track => track.ends.size())
   if are_all_alike(drawn_lengths(scaffold, sizes), scaffold.tolerance) {
-    equalize(edit scaffold, sizes, usual)
+    _ = equalize(edit scaffold, sizes, usual)
   } else {
     sets = sizes.group_by(size => usual.snap(scaffold.solver.drawn_length(size)))
-    for _, set in sets { equalize(edit scaffold, set, usual) }
+    for _, set in sets { _ = equalize(edit scaffold, set, usual) }
   }
 }
 
@@ -465,7 +499,11 @@ fn equalize(
   measures: [Measure],
   usual: UsualLengths,
   wanted: Int? = none,
-) {
+) -> Bool {
+  claim every way: Arrangement {
+    if result and scaffold.solver.allows(way) { way.evens(measures) }
+  }
+
   claim scaffold.narrows(old scaffold)
   claim scaffold.solver.only_settles(
     if measures.size < 2 { [] } else { measures },
@@ -479,14 +517,14 @@ fn equalize(
     }
   }
 
-  if measures.size < 2 { return }
+  if measures.size < 2 { return true }
 
   drawn = drawn_lengths(scaffold, measures)
   own = middle(drawn)
   common = usual.snap(own)
   is_in_range = drawn.any(length => length <= common) and drawn.any(length => length >= common)
   is_near = (common - own).abs() <= scaffold.tolerance / measures.size
-  _ = scaffold.solver.equalize(
+  scaffold.solver.equalize(
     measures,
     wanted else (if is_in_range and is_near { common } else { own }),
   )
