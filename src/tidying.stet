@@ -398,10 +398,13 @@ fn align_flush(
 ) -> List<Seat> {
   claim scaffold.narrows(old scaffold)
 
-  var to_center = List<Seat>(), would_fill = List<Bool>()
+  var to_center = List<Seat>(), would_fill = List<Bool>(), is_done = false
   for at, seat in seats {
     // Without this invariant, the proof is slow.
     invariant scaffold.narrows(old scaffold)
+
+    if at % batch_size == 0 { is_done = align_together(edit scaffold, seats[at..]) }
+    if is_done { continue }
 
     if seat.alignment is :flush_both and scaffold.kept.has(seat.part) {
       if align(edit scaffold, seat, Sides { start: true, end: true }) { continue }
@@ -428,7 +431,32 @@ fn find_filling(
   matches: [Match],
 ) -> List<Bool> {
   equalize_gaps_and_twins(edit scaffold, spaces, matches)
-  seats.map(seat => align_sides(edit scaffold, seat))
+  seats.chunks(batch_size).list().flat_map(batch => {
+    is_done = align_together(edit scaffold, batch)
+    batch.map(seat => if is_done {
+      seat.alignment is :flush_both
+    } else {
+      align_sides(edit scaffold, seat)
+    })
+  })
+}
+
+const batch_size = 256
+
+// Lines up the first batch of these seats, or changes nothing and returns false. That's the same as
+// taking them in turn, but a track whose members are each a little further along only moves once.
+fn align_together(edit scaffold: Scaffold, seats: [Seat]) -> Bool {
+  claim scaffold.narrows(old scaffold)
+
+  var margins = List<Measure>()
+  for seat in seats.first_items(batch_size) {
+    if seat.alignment is :flush_both | :flush_start { margins.push(seat.before) }
+    if seat.alignment is :flush_both | :flush_end { margins.push(seat.after) }
+  }
+
+  // In this order, the solver makes the largest move first.
+  margins.sort_by_int(margin => scaffold.solver.length_now(margin))
+  scaffold.solver.fix_all(margins, 0)
 }
 
 fn align(edit scaffold: Scaffold, seat: Seat, sides: Sides) -> Bool {
