@@ -105,3 +105,26 @@ test "equal gaps outrank twins" {
   expect layout.tidied().any(icon => icon.width != 24)
   expect layout.tidied().all(icon => icon.y == 20 and icon.height == 24)
 }
+
+// These only come out alike if they're matched, on each axis.
+const badged_icons = [32, 128, 224, 320].map(x => Rect(x, 16, 24, 24)) + [Rect(144, 12, 12, 12)]
+
+fn check_set_apart(drawn: [Rect], keeps: [Hint]) {
+  alone = infer_with_hints(drawn, page, 2, keeps).tidied()
+  floats = List.filled_by(badged_icons.size, at => Hint.float(drawn.size + at))
+  parked = badged_icons.map(icon => Rect { ..icon, x: icon.x + 500 })
+  expect infer_with_hints(drawn + badged_icons, page, 2, keeps + floats).tidied()[..drawn.size]
+    == alone
+  expect infer_with_hints(drawn + parked, page, 2, keeps).tidied()[..drawn.size] == alone
+}
+
+test "matching twins that float or are parked doesn't change a page with keeps" {
+  drawn = [
+    Rect(20, 20, 70, 52),
+    Rect(110, 20, 72, 52),
+    Rect(200, 20, 72, 50),
+    Rect(290, 20, 72, 50),
+    Rect(20, 90, 70, 52),
+  ]
+  check_set_apart(drawn, [:keep(3, :height)])
+}
