@@ -57,14 +57,17 @@ fn are_drawn_evenly(layout: Layout, drawn: [Rect], axis: Axis) -> Bool {
     .all(gaps => { gaps.all(gap => 0 <= gap == gaps[0]) })
 }
 
+fn random_keeps(edit rng: random.Rng, count: Int) -> List<Hint> {
+  List.filled_by(rng.below(3), _ => Hint.keep(rng.below(count), Dimension.all[rng.below(2)]))
+}
+
 test "siblings that are drawn identical and in line stay so, if no gap has to change" (seed: u64) {
   var rng = random.new(seed)
   drawn = icons_among_others(edit rng)
   tolerance = 1 + rng.below(3)
   check_rules(drawn, page, tolerance)
 
-  keeps =
-    List.filled_by(rng.below(3), _ => Hint.keep(rng.below(drawn.size), Dimension.all[rng.below(2)]))
+  keeps = random_keeps(edit rng, drawn.size)
   layout = infer_with_hints(drawn, page, tolerance, keeps)
   (tidied, parents) = (layout.tidied(), parents_in(layout))
   for axis in Axis.all.filter(each => are_drawn_evenly(layout, drawn, each)) {
@@ -127,4 +130,13 @@ test "matching twins that float or are parked doesn't change a page with keeps" 
     Rect(20, 90, 70, 52),
   ]
   check_set_apart(drawn, [:keep(3, :height)])
+}
+
+test "twins that float or are parked change no page of nearly identical cards" (seed: u64) {
+  var rng = random.new(seed)
+  drawn = List.filled_by(3 + rng.below(6), at => {
+    Rect(20 + 90 * (at % 4), 20 + 70 * (at / 4), 70 + 2 * rng.below(2), 50 + 2 * rng.below(2))
+  })
+
+  check_set_apart(drawn, random_keeps(edit rng, drawn.size))
 }
