@@ -5,7 +5,7 @@ import ./geometry { Axis, Sides, Span, are_alike, are_all_alike, middle }
 import ./nesting { Zone }
 import ./scaffold { Part, Scaffold, are_placed_by }
 import ./solver { Arrangement, Measure }
-import ./twins { Family, Match }
+import ./twins { Family, Match, Matching }
 import ./usual { UsualLengths }
 
 // Returns where each branch ends up on each axis. `unkept` makes an axis's scaffold with no keeps.
@@ -87,19 +87,19 @@ fn tidy_axis(
 ) -> List<Span> {
   claim are_evened(result, old scaffold)
 
-  if families.is_empty() { return make_guesses(scaffold, seats, spaces, [], unkept) }
+  var matching = Matching { waiting: families }
 
   // The sketch with no keeps decides first, so that keeps which it meets anyway change nothing.
-  if not scaffold.kept.is_empty() {
-    plain = make_guesses(unkept(scaffold.axis), seats, spaces, [], unkept)
-    if twins.matches_after(plain, families, scaffold) is some(matches) {
-      return make_guesses(scaffold, seats, spaces, matches, unkept)
-    }
+  if not families.is_empty() and not scaffold.kept.is_empty() {
+    _ = matching.review(make_guesses(unkept(scaffold.axis), seats, spaces, [], unkept), scaffold)
   }
 
-  spans = make_guesses(copy scaffold, seats, spaces, [], unkept)
-  matches = twins.matches_after(spans, families, scaffold) else return spans
-  make_guesses(scaffold, seats, spaces, matches, unkept)
+  if not matching.waiting.is_empty() {
+    spans = make_guesses(copy scaffold, seats, spaces, matching.matches, unkept)
+    if not matching.review(spans, scaffold) { return spans }
+  }
+
+  make_guesses(scaffold, seats, spaces, matching.matches, unkept)
 }
 
 fn make_guesses(

@@ -1,6 +1,6 @@
 // Keeps twins alike. They're siblings that were drawn exactly the same size, at the same x or y.
 import ./geometry { Axis, Span }
-import ./nesting { Sketch }
+import ./nesting { Sketch, Zone }
 import ./scaffold { Scaffold }
 import ./solver { Measure }
 import ./ties { Ties }
@@ -32,11 +32,15 @@ pub fn find(sketch: Sketch, branches: [Branch]) -> List<Family> {
   twins.keys().sorted().group_by(id => ties.bundle_of[id]).values()
 }
 
-// Returns none if these tidied spans leave all the twins alike. Otherwise the families that differ
-// come first, and aim for their drawn lengths, and the rest aim for the lengths that they have.
-pub fn matches_after(spans: [Span], families: [Family], scaffold: Scaffold) -> List<Match>? {
-  var unalike = List<Match>(), alike = List<Match>()
-  for family in families {
+// The families that are to be matched on one axis, and those that haven't needed it so far.
+pub data Matching { matches: List<Match> = [], waiting: List<Family> }
+
+// Returns whether these tidied spans leave any of the waiting families unalike. Each of those is
+// then matched at its drawn length, and the rest of its zone's at the lengths that they have. Other
+// zones' go on waiting, since one zone mustn't affect another.
+pub fn Matching.review(edit self, spans: [Span], scaffold: Scaffold) -> Bool {
+  var zones = Set<Zone>(), alike = List<(Family, Match)>()
+  for family in replace(edit @waiting, []) {
     lines = family.group_by(id => scaffold.parts[id].ends.drawn.start).values()
     length = spans[family[0]].size()
     is_alike = lines.all(line => {
@@ -44,15 +48,25 @@ pub fn matches_after(spans: [Span], families: [Family], scaffold: Scaffold) -> L
     })
 
     if is_alike {
-      alike.push(Match { lines, length })
+      alike.push((family, Match { lines, length }))
     } else {
-      unalike.push(Match { lines, length: scaffold.parts[family[0]].ends.drawn.size() })
+      zones.add(scaffold.zones[family[0]])
+      @matches.push(Match { lines, length: scaffold.parts[family[0]].ends.drawn.size() })
     }
   }
 
-  if unalike.is_empty() { none } else { unalike + alike }
+  for (family, as_it_is) in alike {
+    if zones.has(scaffold.zones[family[0]]) {
+      @matches.push(as_it_is)
+    } else {
+      @waiting.push(family)
+    }
+  }
+
+  not zones.is_empty()
 }
 
+// Ties the twins in each line together, and then gives each family one length, as far as it can.
 pub fn match_all(edit scaffold: Scaffold, matches: [Match]) {
   claim scaffold.narrows(old scaffold)
 
