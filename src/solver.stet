@@ -229,6 +229,15 @@ pub fn Solver.length_now(self, measure: Measure) -> Int {
   @positions[measure.to] - @positions[measure.from] - measure.extra
 }
 
+// Whether the edges' ranges are close enough for a length of 0. Other rules may still forbid it.
+pub fn Solver.is_in_reach(self, measure: Measure) -> Bool {
+  claim every way: Arrangement {
+    if @allows(way) and way.length(measure) == 0 { result }
+  }
+
+  -@room_above(measure.to) <= @length_now(measure) <= @room_above(measure.from)
+}
+
 // Keeps `to` at least `distance` past `from`, or returns false if it can't.
 pub fn Solver.keep_apart(edit self, from: Int, to: Int, distance: Int) -> Bool {
   claim every rule: Constraint {

@@ -398,14 +398,12 @@ fn align_flush(
 ) -> List<Seat> {
   claim scaffold.narrows(old scaffold)
 
-  var to_center = List<Seat>(), would_fill = List<Bool>(), is_done = false
+  var to_center = List<Seat>(), would_fill = List<Bool>()
   for at, seat in seats {
     // Without this invariant, the proof is slow.
     invariant scaffold.narrows(old scaffold)
 
-    if at % batch_size == 0 { is_done = align_together(edit scaffold, seats[at..]) }
-    if is_done { continue }
-
+    align_ahead(edit scaffold, seats, at)
     if seat.alignment is :flush_both and scaffold.kept.has(seat.part) {
       if align(edit scaffold, seat, Sides { start: true, end: true }) { continue }
       if would_fill.is_empty() { would_fill = filling_unkept(scaffold.axis) }
@@ -431,32 +429,41 @@ fn find_filling(
   matches: [Match],
 ) -> List<Bool> {
   equalize_gaps_and_twins(edit scaffold, spaces, matches)
-  seats.chunks(batch_size).list().flat_map(batch => {
-    is_done = align_together(edit scaffold, batch)
-    batch.map(seat => if is_done {
-      seat.alignment is :flush_both
-    } else {
-      align_sides(edit scaffold, seat)
-    })
+  List.filled_by(seats.size, at => {
+    align_ahead(edit scaffold, seats, at)
+    align_sides(edit scaffold, seats[at])
   })
 }
 
 const batch_size = 256
 
-// Lines up the first batch of these seats, or changes nothing and returns false. That's the same as
-// taking them in turn, but a track whose members are each a little further along only moves once.
-fn align_together(edit scaffold: Scaffold, seats: [Seat]) -> Bool {
+// At the start of each batch of seats, tries to line them all up. That changes no answer, but a
+// track whose members are each a little further along then moves just once for the batch.
+fn align_ahead(edit scaffold: Scaffold, seats: [Seat], at: Int) {
   claim scaffold.narrows(old scaffold)
 
+  if at % batch_size != 0 { return }
+
   var margins = List<Measure>()
-  for seat in seats.first_items(batch_size) {
-    if seat.alignment is :flush_both | :flush_start { margins.push(seat.before) }
-    if seat.alignment is :flush_both | :flush_end { margins.push(seat.after) }
+  for seat in seats[at..].first_items(batch_size) {
+    for (margin, side) in [
+      (seat.before, Alignment.flush_start),
+      (seat.after, Alignment.flush_end),
+    ] {
+      if seat.alignment != side and seat.alignment is not :flush_both { continue }
+
+      // A hopeless margin would be refused anyway, but a kept box may then be seated another way.
+      if scaffold.solver.is_in_reach(margin) {
+        margins.push(margin)
+      } else if scaffold.kept.has(seat.part) {
+        return
+      }
+    }
   }
 
   // In this order, the solver makes the largest move first.
   margins.sort_by_int(margin => scaffold.solver.length_now(margin))
-  scaffold.solver.fix_all(margins, 0)
+  _ = scaffold.solver.fix_all(margins, 0)
 }
 
 fn align(edit scaffold: Scaffold, seat: Seat, sides: Sides) -> Bool {

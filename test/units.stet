@@ -48,7 +48,7 @@ fn random_page(seed: u64, stray: Stray, has_keeps: Bool, unit: Int) -> Page {
       hints.extend(Dimension.all.map(dimension => Hint.keep(boxes.size, dimension)))
     }
 
-    drift = 2 * unit * row / rows
+    drift = (if has_keeps { 2 } else { 8 }) * unit * row / rows
     for column, height in heights {
       off: List<Int> = match stray {
         :sloppy => List.filled_by(4, _ => rng.below(1_000_000) * unit / 1_000_000)
