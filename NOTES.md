@@ -1,13 +1,11 @@
 # Notes
 
 ## Open questions about the spec
-1. **What becomes of a keep that can't be met?** A box that's drawn 104 wide may be nested in one
-   that's 100 wide, and then they can't both keep their widths. Today rules 2, 5, 6 and 7 win, so the
-   inner or later keep is listed as dropped, and its box refits as if it weren't kept. The
-   alternative is for a dropped keep to hold the nearest length that it can have.
-2. **Should a group be centered, as a kept box is, if a keep stops it from filling its track?** Today
-   it isn't. A kept banner that's 2 from each side of the frame stays centered by itself, but with
-   narrower boxes under it, their column goes to the left edge. The alternative is one rule for both.
+1. **Should a table's alike columns count as a grid by themselves?** Take rows that each have a name,
+   and further along five stars and a count. The stars are a block, so today the count is kept out of
+   their cell, and the table becomes a row of columns, whose rows can drift apart in a taller frame.
+   The alternative is to let a box share a cell if every row has one. But a heading and a link over
+   two columns of cards look just the same, turned on their side.
 
 ## Rules that must always hold
 These hold whatever the hints. The floating boxes are a second sketch, and rules 3, 8 and 9 apply
@@ -66,7 +64,8 @@ Nesting and cutting:
 - A grid has at least two rows and two columns, and either its columns or its rows are alike in
   size. Its last row may be short if all its cells are alike. A refit never changes its number of
   columns.
-- Boxes that lie all around a block's rim are outside it, even if there's one for each cell.
+- Captions above the top row of four pictures and below the bottom row aren't among them, so they're
+  kept out of their cells.
 - A rigid group is tidied as a whole. It keeps its drawn shape on an axis unless no moves within the
   tolerance can clear a sloppy overlap, with a neighbor or a parent, while the keeps are met and the
   groups that kept their shapes still do. Outer and earlier groups come first. Otherwise its edges

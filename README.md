@@ -58,10 +58,11 @@ move. Set it to about twice as far as your edges stray, to leave room for the co
 ## How it guesses
 1. Each box goes in the smallest box that contains it. Parked boxes are set apart from the page.
 2. Boxes with the same parent are cut along their widest empty bands, into a row, a column, or a
-   grid if the cells line up and repeat. A list is cut at all of its gaps or at none. What can't be
-   cut is a rigid group.
+   grid if the cells line up and repeat. A list is cut at all of its gaps or at none, and a box
+   next to a grid stays out of it. What can't be cut is a rigid group.
 3. Gaps, edges, sizes and margins that are nearly equal are made equal, in that order. A guess that
    would move any edge too far is dropped, and a group whose gaps can't be evened has no `gap`.
+   Boxes that you drew identical and in line stay so.
 4. On each axis, a node is pinned to the start or the end, centered, stretched or fixed. A group's
    extra room goes to its large tracks, or to its gaps if those are wide or next to a title.
 
@@ -69,6 +70,10 @@ NOTES.md has the thresholds. A page of 20,000 boxes takes about 0.1 s to infer a
 though some pages of sloppy rows take about a second. The time can grow with the square of the count
 if thousands of boxes overlap, a group has thousands of rows of several boxes, or the tree is
 thousands of levels deep.
+
+The unit matters little: a sloppy page takes up to about three times as long in millionths of a pixel
+as in hundredths. The exception is thousands of rows that each stray a little further than the last,
+if they have keeps or several boxes each. In a fine unit, 20,000 such boxes can take half a minute.
 
 ## Hints
 A hint corrects a guess about one box, which it names by its position.
@@ -95,7 +100,7 @@ Keeps and pins don't change the tree's shape, and pins change no tidied box. The
 guess, a title's centering included, and the minimum size allows for them. What they leave free
 refits as the other sections say, and the tree's anchors still say what a refit does. Repeating hints
 or changing their order changes no rectangle. A page of 20,000 boxes with a hint on each takes up to
-three or four times as long as with none, which is usually about half a second or less.
+about five times as long as with none, which is usually about half a second or less.
 
 **`:keep(box, :width)`, or `:height`, gives a box the length that you drew,** in the tidied boxes, in
 the tree and at every size. It changes nothing on the other axis.
@@ -312,6 +317,8 @@ Only tested, on examples and random sketches:
 - A rigid group keeps its drawn shape when it's tidied, unless it has to be shaved. A slow search
   looks for an arrangement that would have kept it, and for one that would have evened more gaps.
 - A list is cut at all of its gaps or at none, unless no other band is left.
+- A box next to a block stays out of its cells, twins stay alike, and an edge that's near the frame's
+  goes to it beside an overhang.
 - The guesses: what counts as a grid, what's lined up or given one size, each anchor, how extra room
   is shared, and how small the minimum size is.
 - A refit does to each box what its anchor says.
@@ -319,6 +326,7 @@ Only tested, on examples and random sketches:
 - Which boxes are parked, that they keep their widths and distances, and that they change no others.
 - A keep is dropped only if it can't be met. The same search looks for a way to meet it.
 - Where a kept box goes if it can't be lined up with both sides of its track.
+- No pin is dropped only because of another hint that's dropped.
 - Which pins are dropped, that leaving out all the dropped hints gives the same layout, and what
   takes the room that pins leave free.
 - That keeps and pins don't change the tree's shape, that a keep changes nothing on the other axis,
@@ -326,9 +334,10 @@ Only tested, on examples and random sketches:
 - That a pin never stops its parent from growing, and that the hints' order doesn't matter.
 - That floating boxes and the others have no effect on each other, but for the minimum size.
 - That a call doesn't panic, up to the largest numbers allowed.
-- How long a call takes, in units down to a hundredth of a pixel.
+- How long a call takes, in units down to a millionth of a pixel.
 
-REVIEWS.md has inputs on which some of these fail, such as a long list in a much finer unit.
+One of these is known to fail, rarely: REVIEWS.md has a keep that tidying had already met, and that
+still moves the boxes by a unit.
 
 The claims are in sketchlayout.stet, in the terms of src/promises.stet. src/plan.stet says what
 anchoring guarantees to a refit, src/assurance.stet has the check on hints, and the lemmas are in

@@ -25,6 +25,12 @@ fn shelf(at: Int) -> List<Rect> {
   [Rect(16, 236 * at, 200, 24), Rect(299, 236 * at, 60, 24)] + cards
 }
 
+fn section(at: Int) -> List<Rect> {
+  cards =
+    List.filled_by(4, card => Rect(180 * (card % 2), 400 * at + 32 + 176 * (card / 2), 164, 160))
+  [Rect(0, 400 * at, 120, 24)] + cards
+}
+
 // Only every other cell of a row lines up, so a whole column starts in each gap between them.
 fn table_cell(at: Int) -> Rect {
   Rect(60 * (at % 5), 40 * (at / 5), 50, 20 + 10 * (at % 5 % 2))
@@ -174,6 +180,7 @@ fn main() {
     2,
   )
   run("shelves", List.filled_by(count / 7, shelf).flatten(), 2)
+  run("grids under headings", List.filled_by(count / 5, section).flatten(), 2)
   run("a tall table", List.filled_by(count, table_cell), 2)
   run("sloppy rows, in a fine unit", jittered(List.filled_by(count, fine_cell), 100), 200)
   run("crowded rigid pairs", List.filled_by(count / 2, rigid_pair).flatten(), 2)
