@@ -361,12 +361,6 @@ fn equalize_gaps(edit scaffold: Scaffold, spaces: Habits, wanted: Map<Int, Int>)
   var are_all_even = true
   for id in 0..scaffold.parts.size {
     invariant every way: Arrangement {
-      if are_all_even and scaffold.solver.allows(way) {
-        every done in 0..id { has_equal_gaps(scaffold.parts[done], way) }
-      }
-    }
-
-    invariant every way: Arrangement {
       if scaffold.solver.allows(way) { is_evened(way, old scaffold, id) }
     }
 
