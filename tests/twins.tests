@@ -140,3 +140,11 @@ test "twins that float or are parked change no page of nearly identical cards" (
 
   check_set_apart(drawn, random_keeps(edit rng, drawn.size))
 }
+
+test "gaps that were drawn equal keep their width, where the usual one would distort a twin" {
+  icons = [2, 62].flat_map(y => [2, 102, 202, 302].map(x => Rect(x, y, 24, 24)))
+  others = [Rect(3, 30, 21, 10), Rect(234, 2, 30, 24), Rect(120, 56, 12, 12), Rect(220, 62, 12, 12)]
+  expect infer(icons + others + [Rect(301, 90, 25, 10)], page, 1)
+    .tidied()[..8]
+    .all(icon => icon.width == 24)
+}
