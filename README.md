@@ -192,10 +192,11 @@ them so, that comes before every guess but equal gaps. Twins that follow one ano
 then get the length that you drew, or the nearest that they can all have.
 
 The limits:
-- Keeps and equal gaps come first, and so does clearing a sloppy overlap. Gaps are given a width that
-  suits the drawn length if there is one, but other pairs of a width and a length aren't searched.
+- Keeps and equal gaps come first, and so does clearing a sloppy overlap. Each group in turn gets a
+  gap that suits the twins, if there is one. Other combinations aren't searched, so with uneven gaps,
+  twins may now and then differ where they needn't have.
 - Twins may be resized together, so use a keep for an exact size.
-- Boxes that differ by one unit aren't twins, and nor is a parked or floating box with one on the page.
+- Boxes that differ by one unit aren't twins. Nor are a parked or floating box and one on the page.
 - It's a rule for tidying. In a refit, each twin follows its own anchors.
 
 ## Thin boxes
@@ -270,10 +271,10 @@ further past the edge.
 Every other box is anchored to just the part of its track that's inside the frame, which is the
 track's `room`. At or above the minimum size, it stays inside the frame.
 
-**Beside an overhang, an edge that's drawn within the tolerance of the frame's is tidied to it,** from
-either side. So a sidebar that's one unit too high refits as if you had drawn it exactly. That leaves
-out a box that's in line with an overhang, as a post is with the next, or whose own track doesn't run
-past the frame, or that's nested in another box.
+**Beside an overhang, an edge that's drawn within the tolerance of the frame's is tidied to it,**
+from either side. So a sidebar that's one unit too high refits as if you had drawn it exactly. That
+leaves out a box that's in line with an overhang, as a post is with the next, or whose own track
+doesn't run past the frame, or that's nested in another box.
 
 ## What's proved and what's tested
 Proved, whatever the hints, for every call that doesn't panic:

@@ -85,8 +85,7 @@ fn have_a_match(sketch: Sketch, strip: [Int], next: [Int], axis: Axis) -> Bool {
 }
 
 // Whether one of these parts has just some of a block, and a box that would share a cell with it.
-// In a part that's several of its cells, that takes a close box, which later cuts would leave
-// there.
+// Where a part holds several cells, only a close box would, once the later cuts are made.
 pub fn Blocks.are_mixed_by(self, sketch: Sketch, parts: [List<Int>], is_grid: Bool) -> Bool {
   if @blocks.is_empty() { return false }
 

@@ -320,7 +320,7 @@ fn equalize_gaps_and_twins(edit scaffold: Scaffold, spaces: Habits, matches: [Ma
   if not matches.is_empty() and scaffold.parts.any(part => part.tracks.size > 2) {
     var matched = copy scaffold
     twins.match_all(edit matched, matches)
-    if equalize_gaps(edit matched, spaces, Map()) {
+    if equalize_gaps(edit matched, spaces, gaps_drawn_even(scaffold, matches)) {
       scaffold = matched
       return
     }
@@ -330,6 +330,20 @@ fn equalize_gaps_and_twins(edit scaffold: Scaffold, spaces: Habits, matches: [Ma
 
   _ = equalize_gaps(edit scaffold, spaces, widths)
   twins.match_all(edit scaffold, matches)
+}
+
+// The groups whose gaps were drawn exactly equal, in the zones of these twins, which that suits.
+fn gaps_drawn_even(scaffold: Scaffold, matches: [Match]) -> Map<Int, Int> {
+  zones = Set.of(matches.map(family => scaffold.zones[family.lines[0][0]]))
+  var widths = Map<Int, Int>()
+  for id, part in scaffold.parts {
+    if part.tracks.size <= 2 or not zones.has(scaffold.zones[id]) { continue }
+    spans = part.tracks.map(track => track.ends.drawn)
+    gaps = List.filled_by(spans.size - 1, at => spans[at + 1].start - spans[at].end)
+    if are_all_alike(gaps, 0) { widths[id] = gaps[0] }
+  }
+
+  widths
 }
 
 // The gap of each group that has several, if they're equal.
