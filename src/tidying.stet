@@ -129,9 +129,10 @@ fn make_guesses(
 
   // From the outside in, what fills its track takes its size from the padding, and the rest keep
   // their own sizes and are centered afterward.
-  for seat in seats {
+  for at, seat in seats {
     invariant scaffold.narrows(evened)
 
+    snap_ahead(edit scaffold, batch_at(seats, at), sizes)
     zone = scaffold.zones[seat.part]
     if seat.alignment is :padded {
       _ = center(edit scaffold, seat, spaces.in_zone(zone).snap(seat.margin))
@@ -411,7 +412,7 @@ fn align_flush(
     // Without this invariant, the proof is slow.
     invariant scaffold.narrows(old scaffold)
 
-    align_ahead(edit scaffold, seats, at)
+    align_ahead(edit scaffold, batch_at(seats, at))
     if seat.alignment is :flush_both and scaffold.kept.has(seat.part) {
       if align(edit scaffold, seat, Sides { start: true, end: true }) { continue }
       if would_fill.is_empty() { would_fill = filling_unkept(scaffold.axis) }
@@ -438,22 +439,48 @@ fn find_filling(
 ) -> List<Bool> {
   equalize_gaps_and_twins(edit scaffold, spaces, matches)
   List.filled_by(seats.size, at => {
-    align_ahead(edit scaffold, seats, at)
+    align_ahead(edit scaffold, batch_at(seats, at))
     align_sides(edit scaffold, seats[at])
   })
 }
 
 const batch_size = 256
 
-// At the start of each batch of seats, tries to line them all up. That changes no answer, but a
-// track whose members are each a little further along then moves just once for the batch.
-fn align_ahead(edit scaffold: Scaffold, seats: [Seat], at: Int) {
+// If each of a track's members is a little further along, a guess about each moves all the earlier
+// ones. So a batch of guesses is first tried together, which changes no answer, and moves them
+// once. This returns the batch that starts at a seat, if one does.
+fn batch_at(seats: [Seat], at: Int) -> [Seat] {
+  seats[at..].first_items(if at % batch_size == 0 { batch_size } else { 0 })
+}
+
+fn try_together(edit scaffold: Scaffold, take measures: List<Measure>) {
   claim scaffold.narrows(old scaffold)
 
-  if at % batch_size != 0 { return }
+  // In this order, the solver makes the largest move first.
+  measures.sort_by_int(measure => scaffold.solver.length_now(measure))
+  _ = scaffold.solver.fix_all(measures, 0)
+}
+
+fn snap_ahead(edit scaffold: Scaffold, batch: [Seat], sizes: Habits) {
+  claim scaffold.narrows(old scaffold)
+
+  // A padding outranks the sizes after it.
+  if batch.any(seat => seat.alignment is :padded) { return }
+
+  try_together(edit scaffold, batch.filter_map(seat => {
+    part = scaffold.parts[seat.part]
+    size = part.ends.size()
+    if part.kind is not :box(_) or scaffold.solver.ties.are_tied(size.from, size.to) { return none }
+    usual = sizes.in_zone(scaffold.zones[seat.part])
+    Measure { ..size, extra: usual.snap(scaffold.solver.drawn_length(size)) }
+  }))
+}
+
+fn align_ahead(edit scaffold: Scaffold, batch: [Seat]) {
+  claim scaffold.narrows(old scaffold)
 
   var margins = List<Measure>()
-  for seat in seats[at..].first_items(batch_size) {
+  for seat in batch {
     for (margin, side) in [
       (seat.before, Alignment.flush_start),
       (seat.after, Alignment.flush_end),
@@ -469,9 +496,7 @@ fn align_ahead(edit scaffold: Scaffold, seats: [Seat], at: Int) {
     }
   }
 
-  // In this order, the solver makes the largest move first.
-  margins.sort_by_int(margin => scaffold.solver.length_now(margin))
-  _ = scaffold.solver.fix_all(margins, 0)
+  try_together(edit scaffold, margins)
 }
 
 fn align(edit scaffold: Scaffold, seat: Seat, sides: Sides) -> Bool {
