@@ -120,12 +120,7 @@ fn make_guesses(
     axis => find_filling(unkept(axis), seats, spaces, matches),
   ).group_by(seat => seat.parent)
 
-  // Centering a box settles its track's length, so a kept one waits for its group's equal sizes.
-  for id in 0..scaffold.parts.size {
-    usual = sizes.in_zone(scaffold.zones[id])
-    equalize_tracks(edit scaffold, id, usual)
-    for seat in to_center.get(id) else [] { center_kept(edit scaffold, seat, usual) }
-  }
+  equalize_tracks(edit scaffold, sizes, to_center)
 
   // From the outside in, what fills its track takes its size from the padding, and the rest keep
   // their own sizes and are centered afterward.
@@ -321,7 +316,7 @@ fn equalize_gaps_and_twins(edit scaffold: Scaffold, spaces: Habits, matches: [Ma
   if not matches.is_empty() and scaffold.parts.any(part => part.tracks.size > 2) {
     var matched = copy scaffold
     twins.match_all(edit matched, matches)
-    if equalize_gaps(edit matched, spaces, gaps_drawn_even(scaffold, matches)) {
+    if equalize_tied_gaps(edit matched, spaces, gaps_drawn_even(scaffold, matches)) {
       scaffold = matched
       return
     }
@@ -329,7 +324,7 @@ fn equalize_gaps_and_twins(edit scaffold: Scaffold, spaces: Habits, matches: [Ma
     widths = even_gaps(matched)
   }
 
-  _ = equalize_gaps(edit scaffold, spaces, widths)
+  equalize_gaps(edit scaffold, spaces, widths)
   twins.match_all(edit scaffold, matches)
 }
 
@@ -359,21 +354,13 @@ fn even_gaps(scaffold: Scaffold) -> Map<Int, Int> {
 }
 
 // A group was cut only where the gaps were alike, so all of its gaps are meant to be equal.
-// Returns whether every group's are.
-fn equalize_gaps(edit scaffold: Scaffold, spaces: Habits, wanted: Map<Int, Int>) -> Bool {
+fn equalize_gaps(edit scaffold: Scaffold, spaces: Habits, wanted: Map<Int, Int>) {
   claim scaffold.narrows(old scaffold)
-
-  claim every way: Arrangement {
-    if result and scaffold.solver.allows(way) {
-      every part in scaffold.parts { has_equal_gaps(part, way) }
-    }
-  }
 
   claim every way: Arrangement {
     if scaffold.solver.allows(way) { is_evened(way, old scaffold, scaffold.parts.size) }
   }
 
-  var are_all_even = true
   for id in 0..scaffold.parts.size {
     invariant every way: Arrangement {
       if scaffold.solver.allows(way) { is_evened(way, old scaffold, id) }
@@ -392,8 +379,31 @@ fn equalize_gaps(edit scaffold: Scaffold, spaces: Habits, wanted: Map<Int, Int>)
     gaps = scaffold.parts[id].gaps()
 
     prove every way: Arrangement { way.evens(gaps) == has_equal_gaps(scaffold.parts[id], way) }
-    usual = spaces.in_zone(scaffold.zones[id])
-    if not equalize(edit scaffold, gaps, usual, wanted.get(id)) { are_all_even = false }
+    _ = equalize(edit scaffold, gaps, best_gap(scaffold, id, spaces, wanted))
+  }
+}
+
+// Does the same in batches, since twins tie the groups together. Returns whether all are even.
+fn equalize_tied_gaps(edit scaffold: Scaffold, spaces: Habits, wanted: Map<Int, Int>) -> Bool {
+  claim scaffold.narrows(old scaffold)
+
+  claim every way: Arrangement {
+    if result and scaffold.solver.allows(way) {
+      every part in scaffold.parts { has_equal_gaps(part, way) }
+    }
+  }
+
+  sets = List.filled_by(scaffold.parts.size, id => {
+    Alike { measures: scaffold.parts[id].gaps(), length: best_gap(scaffold, id, spaces, wanted) }
+  })
+
+  var are_all_even = true
+  for id, set in sets {
+    equalize_ahead(edit scaffold, batch_at(sets, id))
+    gaps = scaffold.parts[id].gaps()
+
+    prove every way: Arrangement { way.evens(gaps) == has_equal_gaps(scaffold.parts[id], way) }
+    if not equalize(edit scaffold, gaps, set.length) { are_all_even = false }
   }
 
   are_all_even
@@ -448,9 +458,9 @@ const batch_size = 256
 
 // If each of a track's members is a little further along, a guess about each moves all the earlier
 // ones. So a batch of guesses is first tried together, which changes no answer, and moves them
-// once. This returns the batch that starts at a seat, if one does.
-fn batch_at(seats: [Seat], at: Int) -> [Seat] {
-  seats[at..].first_items(if at % batch_size == 0 { batch_size } else { 0 })
+// once. This returns the batch that starts at an item, if one does.
+fn batch_at<T>(items: [T], at: Int) -> [T] {
+  items[at..].first_items(if at % batch_size == 0 { batch_size } else { 0 })
 }
 
 fn try_together(edit scaffold: Scaffold, take measures: List<Measure>) {
@@ -459,6 +469,17 @@ fn try_together(edit scaffold: Scaffold, take measures: List<Measure>) {
   // In this order, the solver makes the largest move first.
   measures.sort_by_int(measure => scaffold.solver.length_now(measure))
   _ = scaffold.solver.fix_all(measures, 0)
+}
+
+fn equalize_ahead(edit scaffold: Scaffold, batch: [Alike]) {
+  claim scaffold.narrows(old scaffold)
+
+  try_together(edit scaffold, batch.filter(set => set.measures.size > 1).flat_map(set => {
+    // If one of the lengths is settled, the rest can have no other.
+    settled = set.measures.first_where(each => scaffold.solver.ties.are_tied(each.from, each.to))
+    extra = if settled is some(measure) { scaffold.solver.length_now(measure) } else { set.length }
+    set.measures.map(measure => Measure { ..measure, extra })
+  }))
 }
 
 fn snap_ahead(edit scaffold: Scaffold, batch: [Seat], sizes: Habits) {
@@ -547,27 +568,60 @@ fn drawn_margins(scaffold: Scaffold, seat: Seat) -> (Int, Int) {
   (own.start - track.start, track.end - own.end)
 }
 
-// Gives one size to the tracks of a group that are about the same size.
-fn equalize_tracks(edit scaffold: Scaffold, id: Int, usual: UsualLengths) {
+// Gives one size to the tracks of each group that are about the same size. Centering a box settles
+// its track's length, so the kept ones in `to_center` wait for their group's turn.
+fn equalize_tracks(edit scaffold: Scaffold, sizes: Habits, to_center: Map<Int, List<Seat>>) {
   claim scaffold.narrows(old scaffold)
 
-  sizes = scaffold.parts[id].tracks.map(track => track.ends.size())
-  if are_all_alike(drawn_lengths(scaffold, sizes), scaffold.tolerance) {
-    _ = equalize(edit scaffold, sizes, usual)
-  } else {
-    sets = sizes.group_by(size => usual.snap(scaffold.solver.drawn_length(size)))
-    for _, set in sets { _ = equalize(edit scaffold, set, usual) }
+  groups = List.filled_by(scaffold.parts.size, id => alike_tracks(scaffold, id, sizes))
+  for id, sets in groups {
+    if to_center.is_empty() {
+      equalize_ahead(edit scaffold, batch_at(groups, id).flatten())
+    }
+
+    for set in sets { _ = equalize(edit scaffold, set.measures, set.length) }
+
+    usual = sizes.in_zone(scaffold.zones[id])
+    for seat in to_center.get(id) else [] { center_kept(edit scaffold, seat, usual) }
   }
+}
+
+// Measures that seem meant to be equal, and the length that would suit them best.
+data Alike { measures: List<Measure>, length: Int }
+
+fn alike_tracks(scaffold: Scaffold, id: Int, habits: Habits) -> List<Alike> {
+  usual = habits.in_zone(scaffold.zones[id])
+  sizes = scaffold.parts[id].tracks.map(track => track.ends.size())
+  if sizes.size < 2 { return [] }
+
+  sets = if are_all_alike(drawn_lengths(scaffold, sizes), scaffold.tolerance) {
+    [sizes]
+  } else {
+    sizes.group_by(size => usual.snap(scaffold.solver.drawn_length(size))).values()
+  }
+
+  sets.map(measures => Alike { measures, length: best_length(scaffold, measures, usual) })
+}
+
+fn best_gap(scaffold: Scaffold, id: Int, spaces: Habits, wanted: Map<Int, Int>) -> Int {
+  usual = spaces.in_zone(scaffold.zones[id])
+  wanted.get(id) else best_length(scaffold, scaffold.parts[id].gaps(), usual)
 }
 
 // What's usual elsewhere only counts if it's in the range of these measures, and the differences
 // don't add up to much. Otherwise it would use up the tolerance that the next guesses need.
-fn equalize(
-  edit scaffold: Scaffold,
-  measures: [Measure],
-  usual: UsualLengths,
-  wanted: Int? = none,
-) -> Bool {
+fn best_length(scaffold: Scaffold, measures: [Measure], usual: UsualLengths) -> Int {
+  if measures.is_empty() { return 0 }
+
+  drawn = drawn_lengths(scaffold, measures)
+  own = middle(drawn)
+  common = usual.snap(own)
+  is_in_range = drawn.any(length => length <= common) and drawn.any(length => length >= common)
+  is_near = (common - own).abs() <= scaffold.tolerance / measures.size
+  if is_in_range and is_near { common } else { own }
+}
+
+fn equalize(edit scaffold: Scaffold, measures: [Measure], preferred: Int) -> Bool {
   claim every way: Arrangement {
     if result and scaffold.solver.allows(way) { way.evens(measures) }
   }
@@ -585,17 +639,7 @@ fn equalize(
     }
   }
 
-  if measures.size < 2 { return true }
-
-  drawn = drawn_lengths(scaffold, measures)
-  own = middle(drawn)
-  common = usual.snap(own)
-  is_in_range = drawn.any(length => length <= common) and drawn.any(length => length >= common)
-  is_near = (common - own).abs() <= scaffold.tolerance / measures.size
-  scaffold.solver.equalize(
-    measures,
-    wanted else (if is_in_range and is_near { common } else { own }),
-  )
+  measures.size < 2 or scaffold.solver.equalize(measures, preferred)
 }
 
 // An odd amount of room can't be split evenly, and then the spare unit goes after the part.
