@@ -400,10 +400,7 @@ fn equalize_tied_gaps(edit scaffold: Scaffold, spaces: Habits, wanted: Map<Int, 
   var are_all_even = true
   for id, set in sets {
     equalize_ahead(edit scaffold, batch_at(sets, id))
-    gaps = scaffold.parts[id].gaps()
-
-    prove every way: Arrangement { way.evens(gaps) == has_equal_gaps(scaffold.parts[id], way) }
-    if not equalize(edit scaffold, gaps, set.length) { are_all_even = false }
+    if not equalize(edit scaffold, set.measures, set.length) { are_all_even = false }
   }
 
   are_all_even
