@@ -1,15 +1,11 @@
 # Notes
 
 ## Open questions about the spec
-1. **Should a table's alike columns count as a grid by themselves?** Take rows that each have a name,
-   and further along five stars and a count. The stars are a block, so today the count is kept out of
-   their cell, and the table becomes a row of columns, whose rows can drift apart in a taller frame.
-   The alternative is to let a box share a cell if every row has one. But a heading and a link over
-   two columns of cards look just the same, turned on their side.
+There are none.
 
 ## Rules that must always hold
-These hold whatever the hints. The floating boxes are a second sketch, and rules 3, 8 and 9 apply
-within each of the two.
+These hold whatever the hints. README.md defines their terms. The floating boxes are a second
+sketch, and rules 3, 7 and 8 apply within each of the two.
 
 1. Every box that I pass in is in the tree exactly once.
 2. At the original size, no edge of any box moves by more than my tolerance. Each of the four edges
@@ -18,41 +14,32 @@ within each of the two.
    their distances from each other. No other boxes form a rigid group.
 4. Gaps that the tree calls equal are exactly equal, at every frame size.
 5. At every size, a box stays inside the box that it's nested in, and boxes that a cut separated
-   stay in order and don't overlap.
-6. No box vanishes or turns inside out.
-7. At or above the minimum size, a box that was inside the frame on an axis stays inside on that
-   axis, unless it goes with an overhanging box, as README.md defines that.
-8. A list, as README.md defines that, is cut at only some of its gaps only where no other band can
-   be cut. Where the usual cut splits no list, lists change nothing but which boxes are parked
-   or are titles.
-9. At or above the minimum size, adding parked boxes to a sketch changes the rectangle of no box
-   that isn't parked.
-10. At or above the minimum size, every keep and every pin is met exactly, unless it's listed as
-    dropped. A keep holds the length that I drew, and a pin holds the tidied distance.
-11. At or above the minimum size, adding floating boxes changes the rectangle of no box that doesn't
-    float.
-12. Repeating hints, or changing their order, changes no rectangle.
-13. No pin is dropped only because of another hint that's dropped.
+   stay in order and don't overlap. No box vanishes or turns inside out, and a line, which has no
+   width or no height, stays a line.
+6. Tidying takes no edge out of the frame if I drew it inside. At or above the minimum size, a box
+   that was inside the frame on an axis stays inside on that axis, unless it goes with an overhang.
+7. A list is cut at only some of its gaps only where no other band can be cut.
+8. At or above the minimum size, adding parked boxes changes the rectangle of no box that isn't
+   parked, and adding floating boxes changes that of no box that doesn't float.
+9. At or above the minimum size, every keep and every pin is met exactly, unless it's listed as
+   dropped. A keep holds the length that I drew, and a pin holds the tidied distance. No pin is
+   dropped only because of another hint that's dropped.
+10. Repeating hints, or changing their order, changes no rectangle.
 
 ## Other rules
-Coordinates are whole numbers. A caller with fractions picks a finer unit.
-
-Nesting and cutting:
+Nesting:
 - A box may poke out of its parent by the tolerance, even if that makes it the larger. Tidying then
   brings it in, or moves the parent's edge out.
 - Boxes are compared by their width plus their height. Of two that could each go in the other, the
   smaller is inside, or else the later.
 - A box is only nested in one that its middle is in, so a hairline just outside a box stays outside.
 - A box isn't nested in one that something inside it runs across, as a tick does its axis.
-- A cut never takes off a box's middle, or the middle of any box inside it. So a thin box at an edge
-  can make a rigid group of neighbors that overlap by less than the tolerance.
-- A box with no width or height is a line, and stays one. One that's no thicker than the tolerance
-  keeps its thickness when it's tidied, if it can.
-- A box may lie partly or wholly outside the frame. One that was inside isn't tidied out of it.
-- Lengths are alike if they differ by up to twice the tolerance. A group is cut only at the bands
-  that are like its widest, so closer boxes form an inner group.
-- A cut may pass through an overlap that's within the tolerance, so those boxes aren't a rigid group.
-- Hairlines that meet at a table's border may be cut apart.
+
+Cutting:
+- A cut may pass through an overlap that's within the tolerance, so hairlines that meet at a table's
+  border may be cut apart. But it never takes off a box's middle, or the middle of any box inside it,
+  so a thin box at an edge can make a rigid group of neighbors that overlap by less than that.
+- A group is cut only at the bands that are like its widest, so closer boxes form an inner group.
 - Where both axes can be cut, the one that keeps more boxes in grids wins, then the wider band, and
   then the column.
 - The next box in a list is the first that's after the last and lines up with it. A box that lies in
@@ -66,17 +53,11 @@ Nesting and cutting:
   columns.
 - Captions above the top row of four pictures and below the bottom row aren't among them, so they're
   kept out of their cells.
-- A rigid group is tidied as a whole. It keeps its drawn shape on an axis unless no moves within the
-  tolerance can clear a sloppy overlap, with a neighbor or a parent, while the keeps are met and the
-  groups that kept their shapes still do. Outer and earlier groups come first. Otherwise its edges
-  are kept in shape from the middle outward, so what gives way is its rim. What's nested in its
-  members is still tidied.
 
 Parked boxes:
 - A box whose middle is exactly on the frame's edge is on the inner side of it.
 - Whether an edge is clear goes by the lists and rigid groups of the whole sketch, at any depth.
-- The page, what's parked on its left and what's parked on its right each have their own usual
-  sizes, gaps and margins. A parked box isn't lined up with the frame's left or right edge.
+- A parked box isn't lined up with the frame's left or right edge.
 - A parked hairline that's tidied to wholly inside the frame counts toward the minimum width, so
   that it stays inside.
 
@@ -86,13 +67,20 @@ Titles:
 - If two boxes in one parent could be titles, which takes a tiny parent, the left one is.
 
 Tidying:
+- A rigid group is tidied as a whole. It keeps its drawn shape on an axis unless no moves within the
+  tolerance can clear a sloppy overlap, with a neighbor or a parent, while the keeps are met and the
+  groups that kept their shapes still do. Outer and earlier groups come first. Otherwise its edges
+  are kept in shape from the middle outward, so what gives way is its rim. What's nested in its
+  members is still tidied.
+- A hairline, which is no thicker than the tolerance, keeps its thickness if it can. Another box's
+  keep outranks that too.
 - A group's gaps are left uneven only if they can't be evened within the tolerance without changing
   a kept length, a rigid group's shape, a hairline's thickness, which box is outermost in a track, or
   the gaps of a group that's outside it or before it.
 - A margin within the tolerance of 0 becomes 0. Between neighbors, edges up to twice that apart are
   lined up.
-- Sizes, gaps and margins that recur across the sketch are drawn toward one value, even if each was
-  exact.
+- Sizes, gaps and margins that recur are drawn toward one usual value, even if each was exact. The
+  page, what's parked on its left and what's parked on its right each have their own.
 - Centering in an odd amount of room may leave one more unit after the box than before it.
 
 Refitting:
@@ -105,16 +93,12 @@ Refitting:
   Otherwise it goes to the tracks that are at least two thirds the size of the largest. A track
   that crosses the frame's edge counts at its full size here, so that equal cards stay equal.
 - Units that the gaps can't share evenly are left at the group's ends. If that would change a gap
-  next to the group, its tracks take them.
-- A box may grow in a smaller frame, to take the units that equal gaps can't share.
+  next to the group, its tracks take them, so a box may grow even in a smaller frame.
 - In a smaller frame, gaps that spread shrink to a tenth, growing tracks to a half, and then all
   tracks as far as they can, down to boxes of one unit. Padding, pinned margins and other gaps stay.
-- In a frame below the minimum size, the boxes keep their smallest arrangement, and may run past its
-  right or bottom edge. They never pile up.
 - Text isn't known about, so nothing wraps, and nothing keeps its proportions but a rigid group.
 
 Hints:
-- A keep outranks a rigid group's drawn shape, and the thickness of a hairline that isn't kept.
 - Where a kept box can't be lined up with both sides of its track, its moves are measured to the
   track's outermost drawn edges, in whole units. If the tolerance only allows the larger of the two,
   it makes that one. If neither side is nearer, the left or the top is first. It's centered after
