@@ -35,6 +35,20 @@ test "the README's example" {
 expect "{InvalidInput.box(3)}"
   == "box 3 has a negative size, or a number beyond 10,000,000,000,000,000"
 
+test "a bad tolerance is reported first, and then a bad frame" {
+  (tolerance, message) = each(
+    (-1, "the tolerance is negative, or beyond 10,000,000,000,000,000"),
+    (2, "the frame has a negative size, or a number beyond 10,000,000,000,000,000"),
+  )
+
+  _ = infer([Rect(0, 0, -1, 1)], Rect(0, 0, -1, 5), tolerance) catch problem {
+    expect "{problem}" == message
+    return
+  }
+
+  panic("the sketch is refused")
+}
+
 test "the first hint that names no box is refused, after the other checks" {
   hints: List<Hint> = [:keep(0, :width), :keep(each(-1, 1), :height), :keep(7, :width)]
   expect infer_with_hints([page], page, 2, hints) fails InvalidHint { hint: 1 }

@@ -36,6 +36,14 @@ test "pictures share their cells with their captions" {
   expect layout.refit(376, 600)[..4] == cards_at([16, 196], [16, 308], 164, 248)
 }
 
+test "captions above and below four pictures stay out of their grid" {
+  boxes = cards_at([16, 196], [44, 208], 164, 148) + cards_at([16, 196], [16, 364], 120, 20)
+  layout = infer(boxes, frame, 2)
+  expect group_of(layout, [0, 1, 2, 3])?.kind == :grid(2)
+  expect layout.refit(376, 600)
+    == cards_at([16, 196], [44, 308], 164, 248) + cards_at([16, 196], [16, 564], 120, 20)
+}
+
 // Up to two small boxes at this height, at the left and the right of a grid.
 fn labels(edit rng: random.Rng, grid: Rect, y: Int, count: Int) -> List<Rect> {
   var both = [Rect(grid.x, y, 10 + rng.below(30), 12), Rect(grid.x + grid.width - 20, y, 20, 12)]
