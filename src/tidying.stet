@@ -3,7 +3,7 @@
 import ./edges
 import ./geometry { Axis, Sides, Span, are_alike, are_all_alike, middle }
 import ./nesting { Zone }
-import ./scaffold { Part, Scaffold, are_placed_by }
+import ./scaffold { Ends, Part, Scaffold, are_placed_by }
 import ./solver { Arrangement, Measure }
 import ./twins { Family, Match, Matching }
 import ./usual { UsualLengths }
@@ -314,27 +314,33 @@ fn equalize_gaps_and_twins(edit scaffold: Scaffold, spaces: Habits, matches: [Ma
 
   var widths = Map<Int, Int>()
   if not matches.is_empty() and scaffold.parts.any(part => part.tracks.size > 2) {
+    // A gap that was drawn equal suits the twins in its zone. Other zones mustn't be affected.
+    zones = Set.of(matches.map(family => scaffold.zones[family.lines[0][0]]))
+    var as_drawn = even_gaps(scaffold, ends => ends.drawn)
+    as_drawn.retain((id, _) => zones.has(scaffold.zones[id]))
+
     var matched = copy scaffold
     twins.match_all(edit matched, matches)
-    if equalize_tied_gaps(edit matched, spaces, gaps_drawn_even(scaffold, matches)) {
+    if equalize_gaps(edit matched, spaces, as_drawn, in_batches: true) {
       scaffold = matched
       return
     }
 
-    widths = even_gaps(matched)
+    positions = matched.solver.positions[..]
+    widths =
+      even_gaps(matched, ends => Span { start: positions[ends.start], end: positions[ends.end] })
   }
 
-  equalize_gaps(edit scaffold, spaces, widths)
+  _ = equalize_gaps(edit scaffold, spaces, widths, in_batches: false)
   twins.match_all(edit scaffold, matches)
 }
 
-// The groups whose gaps were drawn exactly equal, in the zones of these twins, which that suits.
-fn gaps_drawn_even(scaffold: Scaffold, matches: [Match]) -> Map<Int, Int> {
-  zones = Set.of(matches.map(family => scaffold.zones[family.lines[0][0]]))
+// The gap of each group that has several, if they're equal with its tracks at these spans.
+fn even_gaps(scaffold: Scaffold, span_of: fn(Ends) -> Span) -> Map<Int, Int> {
   var widths = Map<Int, Int>()
   for id, part in scaffold.parts {
-    if part.tracks.size <= 2 or not zones.has(scaffold.zones[id]) { continue }
-    spans = part.tracks.map(track => track.ends.drawn)
+    if part.tracks.size <= 2 { continue }
+    spans = part.tracks.map(track => span_of(track.ends))
     gaps = List.filled_by(spans.size - 1, at => spans[at + 1].start - spans[at].end)
     if are_all_alike(gaps, 0) { widths[id] = gaps[0] }
   }
@@ -342,33 +348,44 @@ fn gaps_drawn_even(scaffold: Scaffold, matches: [Match]) -> Map<Int, Int> {
   widths
 }
 
-// The gap of each group that has several, if they're equal.
-fn even_gaps(scaffold: Scaffold) -> Map<Int, Int> {
-  var widths = Map<Int, Int>()
-  for id, part in scaffold.parts {
-    gaps = part.gaps().map(gap => scaffold.solver.length_now(gap))
-    if gaps.size > 1 and are_all_alike(gaps, 0) { widths[id] = gaps[0] }
-  }
-
-  widths
-}
-
 // A group was cut only where the gaps were alike, so all of its gaps are meant to be equal.
-fn equalize_gaps(edit scaffold: Scaffold, spaces: Habits, wanted: Map<Int, Int>) {
+// `widths` has the gap to aim for, where that isn't the usual one. Batches only pay once twins have
+// tied the groups together. Returns whether every group's gaps are equal.
+fn equalize_gaps(
+  edit scaffold: Scaffold,
+  spaces: Habits,
+  widths: Map<Int, Int>,
+  in_batches: Bool,
+) -> Bool {
   claim scaffold.narrows(old scaffold)
+  claim every way: Arrangement {
+    if result and scaffold.solver.allows(way) {
+      every part in scaffold.parts { has_equal_gaps(part, way) }
+    }
+  }
 
   claim every way: Arrangement {
-    if scaffold.solver.allows(way) { is_evened(way, old scaffold, scaffold.parts.size) }
+    if not in_batches and scaffold.solver.allows(way) {
+      is_evened(way, old scaffold, scaffold.parts.size)
+    }
   }
 
-  for id in 0..scaffold.parts.size {
+  sets = List.filled_by(scaffold.parts.size, id => {
+    measures = scaffold.parts[id].gaps()
+    usual = spaces.in_zone(scaffold.zones[id])
+    Alike { measures, length: widths.get(id) else best_length(scaffold, measures, usual) }
+  })
+
+  var are_all_even = true
+  for id, set in sets {
     invariant every way: Arrangement {
-      if scaffold.solver.allows(way) { is_evened(way, old scaffold, id) }
+      if not in_batches and scaffold.solver.allows(way) { is_evened(way, old scaffold, id) }
     }
 
     invariant every way: Arrangement {
       every other: Arrangement {
-        if scaffold.solver.allows(way)
+        if not in_batches
+            and scaffold.solver.allows(way)
             and (old scaffold).solver.allows(other)
             and have_same_gaps(way, other, scaffold.parts, id) {
           scaffold.solver.allows(other)
@@ -376,30 +393,11 @@ fn equalize_gaps(edit scaffold: Scaffold, spaces: Habits, wanted: Map<Int, Int>)
       }
     }
 
-    gaps = scaffold.parts[id].gaps()
-
-    prove every way: Arrangement { way.evens(gaps) == has_equal_gaps(scaffold.parts[id], way) }
-    _ = equalize(edit scaffold, gaps, best_gap(scaffold, id, spaces, wanted))
-  }
-}
-
-// Does the same in batches, since twins tie the groups together. Returns whether all are even.
-fn equalize_tied_gaps(edit scaffold: Scaffold, spaces: Habits, wanted: Map<Int, Int>) -> Bool {
-  claim scaffold.narrows(old scaffold)
-
-  claim every way: Arrangement {
-    if result and scaffold.solver.allows(way) {
-      every part in scaffold.parts { has_equal_gaps(part, way) }
+    prove every way: Arrangement {
+      way.evens(set.measures) == has_equal_gaps(scaffold.parts[id], way)
     }
-  }
 
-  sets = List.filled_by(scaffold.parts.size, id => {
-    Alike { measures: scaffold.parts[id].gaps(), length: best_gap(scaffold, id, spaces, wanted) }
-  })
-
-  var are_all_even = true
-  for id, set in sets {
-    equalize_ahead(edit scaffold, batch_at(sets, id))
+    if in_batches { equalize_ahead(edit scaffold, batch_at(sets, id)) }
     if not equalize(edit scaffold, set.measures, set.length) { are_all_even = false }
   }
 
@@ -414,7 +412,9 @@ fn align_flush(
 ) -> List<Seat> {
   claim scaffold.narrows(old scaffold)
 
-  var to_center = List<Seat>(), would_fill = List<Bool>()
+  // This takes a second tidying, so it's only worked out if a kept box doesn't fill its track.
+  var would_fill: List<Bool>? = none
+  var to_center = List<Seat>()
   for at, seat in seats {
     // Without this invariant, the proof is slow.
     invariant scaffold.narrows(old scaffold)
@@ -422,9 +422,9 @@ fn align_flush(
     align_ahead(edit scaffold, batch_at(seats, at))
     if seat.alignment is :flush_both and scaffold.kept.has(seat.part) {
       if align(edit scaffold, seat, Sides { start: true, end: true }) { continue }
-      if would_fill.is_empty() { would_fill = filling_unkept(scaffold.axis) }
+      if would_fill is none { would_fill = filling_unkept(scaffold.axis) }
 
-      if would_fill[at] {
+      if would_fill is some(fills) and fills[at] {
         is_at_side = prefers_side(scaffold, seat) and align_nearer(edit scaffold, seat)
         if not is_at_side { to_center.push(seat) }
         continue
@@ -572,6 +572,8 @@ fn equalize_tracks(edit scaffold: Scaffold, sizes: Habits, to_center: Map<Int, L
 
   groups = List.filled_by(scaffold.parts.size, id => alike_tracks(scaffold, id, sizes))
   for id, sets in groups {
+    // A batch would size later groups before an earlier one's kept box is centered, and so could
+    // change the answer.
     if to_center.is_empty() {
       equalize_ahead(edit scaffold, batch_at(groups, id).flatten())
     }
@@ -598,11 +600,6 @@ fn alike_tracks(scaffold: Scaffold, id: Int, habits: Habits) -> List<Alike> {
   }
 
   sets.map(measures => Alike { measures, length: best_length(scaffold, measures, usual) })
-}
-
-fn best_gap(scaffold: Scaffold, id: Int, spaces: Habits, wanted: Map<Int, Int>) -> Int {
-  usual = spaces.in_zone(scaffold.zones[id])
-  wanted.get(id) else best_length(scaffold, scaffold.parts[id].gaps(), usual)
 }
 
 // What's usual elsewhere only counts if it's in the range of these measures, and the differences
