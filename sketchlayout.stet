@@ -177,16 +177,10 @@ pub fn infer_with_hints(boxes: [Rect], frame: Rect, tolerance: Int, hints: [Hint
 
   (sketch, branches) = tree_of(boxes, frame, tolerance, floating_boxes(hints))
   (across, down) = tidying.tidy(
-    Scaffold(
-      sketch,
-      branches,
-      frame.along(:horizontal),
-      :horizontal,
-      kept_boxes(hints, :horizontal),
-    ),
-    Scaffold(sketch, branches, frame.along(:vertical), :vertical, kept_boxes(hints, :vertical)),
+    Scaffold(sketch, branches, :horizontal, kept_boxes(hints, :horizontal)),
+    Scaffold(sketch, branches, :vertical, kept_boxes(hints, :vertical)),
     twins.find(sketch, branches),
-    axis => Scaffold(sketch, branches, frame.along(axis), axis),
+    axis => Scaffold(sketch, branches, axis),
   )
 
   node_of_box = tree.locate_boxes(branches, boxes.size)
@@ -212,17 +206,18 @@ pub fn infer_with_hints(boxes: [Rect], frame: Rect, tolerance: Int, hints: [Hint
 // again with those boxes set apart.
 fn tree_of(boxes: [Rect], frame: Rect, tolerance: Int, floating: [Int]) -> (Sketch, List<Branch>) {
   proved require tolerance >= 0, every box in boxes { box.width >= 0 and box.height >= 0 }
+  proved require frame.width >= 0, frame.height >= 0
   claim result.0.drawn == boxes and result.0.tolerance == tolerance and result.0.frame == frame
   claim is_built_from(result.1, result.0)
 
   var zones = Map.of(floating, box => (box, Zone.floating_page))
-  whole = nesting.nest(boxes, tolerance, frame, zones)
+  whole = nesting.nest(boxes, frame, tolerance, zones)
   branches = tree.build(whole)
-  parked = parking.find(whole, branches, frame)
+  parked = parking.find(whole, branches)
   if parked.is_empty() { return (whole, branches) }
 
   for box, zone in parked { zones[box] = zone }
-  zoned = nesting.nest(boxes, tolerance, frame, zones)
+  zoned = nesting.nest(boxes, frame, tolerance, zones)
   (zoned, tree.build(zoned))
 }
 

@@ -3,8 +3,8 @@
 // then grows it around the cores inside it, or presses it into a box that it pokes out of.
 import ./geometry { Axis, Rect, Span, end_of, start_of }
 
-// Where a core may be: near its box, and no further out of any frame.
-pub data Limits { tolerance: Int, frame: Rect? }
+// Where a core may be: near its box, and no further out of the frame.
+pub data Limits { tolerance: Int, frame: Rect }
 
 pub spec fn is_core(core: Rect, drawn: Rect, limits: Limits) -> Bool {
   is_core_along(core, drawn, limits, :horizontal) and is_core_along(core, drawn, limits, :vertical)
@@ -15,12 +15,9 @@ spec fn is_core_along(core: Rect, drawn: Rect, limits: Limits, axis: Axis) -> Bo
   (end - start).sign() == (end_of(drawn, axis) - start_of(drawn, axis)).sign() >= 0
     and (start - start_of(drawn, axis)).abs() <= limits.tolerance
     and (end - end_of(drawn, axis)).abs() <= limits.tolerance
-    and if limits.frame is some(frame) {
-      (start_of(drawn, axis) < start_of(frame, axis) or start >= start_of(frame, axis))
-        and (end_of(drawn, axis) > end_of(frame, axis) or end <= end_of(frame, axis))
-    } else {
-      true
-    }
+    and (start_of(drawn, axis) < start_of(limits.frame, axis)
+      or start >= start_of(limits.frame, axis))
+    and (end_of(drawn, axis) > end_of(limits.frame, axis) or end <= end_of(limits.frame, axis))
 }
 
 pub spec fn are_cores(cores: [Rect], drawn: [Rect], limits: Limits) -> Bool {
@@ -34,11 +31,8 @@ pub fn Limits.allow(self, core: Rect, drawn: Rect) -> Bool {
 }
 
 fn Limits.allow_along(self, core: Rect, drawn: Rect, axis: Axis) -> Bool {
-  (now, was) = (core.along(axis), drawn.along(axis))
-  if @frame is some(frame) {
-    sides = frame.along(axis)
-    if now.start < sides.start <= was.start or was.end <= sides.end < now.end { return false }
-  }
+  (now, was, sides) = (core.along(axis), drawn.along(axis), @frame.along(axis))
+  if now.start < sides.start <= was.start or was.end <= sides.end < now.end { return false }
 
   now.size().sign() == was.size().sign()
     and max((now.start - was.start).abs(), (now.end - was.end).abs()) <= @tolerance

@@ -22,7 +22,7 @@ pub type Sketch {
   pub readonly drawn: List<Rect>,
   pub readonly tolerance: Int,
   pub readonly zones: List<Zone>,
-  pub readonly frame: ProofOnly<Rect?>,
+  pub readonly frame: Rect,
   // Each box's core is inside its parent's, and no cut goes through one. So however sloppy the
   // sketch, there's a way to make the tree true within the tolerance, which is to shrink every box
   // to its core.
@@ -34,7 +34,7 @@ pub type Sketch {
   pub readonly parents: ProofOnly<List<Int>>,
   pub readonly ranks: ProofOnly<List<Int>>,
 }
-  claim @tolerance >= 0
+  claim @tolerance >= 0 and @frame.width >= 0 and @frame.height >= 0
   claim @drawn.size == @zones.size == @cores.size == @contents.size == @parents.size == @ranks.size
   // Each box is listed just once, and no box is inside itself, however indirectly.
   claim every box: Int { @outermost.count_of(box) == Int(@parents.get(box) == -1) }
@@ -66,18 +66,15 @@ pub spec fn Sketch.is_before(self, first: Int, second: Int, axis: Axis) -> Bool 
     and end_of(a, axis) <= start_of(b, axis)
 }
 
-pub spec fn Sketch.has_frame(self, span: Span, axis: Axis) -> Bool {
-  @frame is some(frame) and span.start == start_of(frame, axis) and span.end == end_of(frame, axis)
-}
-
 // Gives each box a turn, from the inside out, to take in the earlier boxes that can go in it.
 pub fn nest(
   drawn: [Rect],
+  frame: Rect,
   tolerance: Int,
-  frame: Rect? = none,
   set_apart: Map<Int, Zone> = Map(),
 ) -> Sketch {
   proved require tolerance >= 0, every rect in drawn { rect.width >= 0 and rect.height >= 0 }
+  proved require frame.width >= 0, frame.height >= 0
   claim result.drawn == drawn and result.tolerance == tolerance and result.frame == frame
 
   all = List.filled_by(drawn.size, box => box)
@@ -162,7 +159,7 @@ pub fn nest(
     drawn,
     tolerance,
     zones,
-    frame: proof_only(frame),
+    frame,
     cores,
     contents,
     outermost,

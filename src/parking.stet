@@ -10,9 +10,9 @@ import ./tree { Branch }
 data Edge { x: Int, beyond: Zone }
 
 // Returns the zone of each parked box, given the tree of a sketch in which none is parked yet.
-pub fn find(sketch: Sketch, branches: [Branch], frame: Rect) -> Map<Int, Zone> {
+pub fn find(sketch: Sketch, branches: [Branch]) -> Map<Int, Zone> {
   var parked = Map<Int, Zone>()
-  sides = frame.along(:horizontal)
+  sides = sketch.frame.along(:horizontal)
   for beyond in Zone.all.filter(zone => zone.area is not :page) {
     edge = Edge { x: if beyond.area is :left { sides.start } else { sides.end }, beyond }
     past = sketch.outermost.filter(box => edge.is_passed_by(sketch, box))

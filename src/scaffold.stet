@@ -75,22 +75,22 @@ pub fn Part.gaps(self) -> List<Measure> {
 pub fn Scaffold.new(
   sketch: Sketch,
   branches: [Branch],
-  frame: Span,
   axis: Axis,
   to_keep: Set<Int> = Set(),
 ) -> Scaffold {
-  proved require is_cut_from(branches, sketch),
-    sketch.has_frame(frame, axis),
-    frame.start <= frame.end
+  proved require is_cut_from(branches, sketch)
 
   // Whatever tidying does, the tree is true, and each box is where it may be.
   claim every spans: List<Span> {
     if result.allows(spans) {
-      is_true_of(branches, spans, axis) and spans[0] == frame and every id, branch in branches {
-        if branch.kind is :box(box) {
-          may_be_at(sketch, box, frame, axis, spans[id].start, spans[id].end)
+      is_true_of(branches, spans, axis)
+        and spans[0].start == start_of(sketch.frame, axis)
+        and spans[0].end == end_of(sketch.frame, axis)
+        and every id, branch in branches {
+          if branch.kind is :box(box) {
+            may_be_at(sketch, box, axis, spans[id].start, spans[id].end)
+          }
         }
-      }
     }
   }
 
@@ -104,7 +104,7 @@ pub fn Scaffold.new(
   }
 
   var draft = Draft { solver: Solver(), loose: [], shrunk: proof_only([0]) }
-  parts = add_parts(edit draft, sketch, branches, frame, axis)
+  parts = add_parts(edit draft, sketch, branches, axis)
 
   prove every spans: List<Span> {
     if any way: Arrangement { draft.allows(way) and are_placed_by(parts, way, spans) } {
@@ -116,7 +116,7 @@ pub fn Scaffold.new(
         is_true_of(branches, spans, axis)
       }
     } by {
-      spans_are_true(sketch, branches, frame, axis, parts, way, spans)
+      spans_are_true(sketch, branches, axis, parts, way, spans)
     }
   }
 
@@ -138,39 +138,24 @@ pub fn Scaffold.new(
 
 // Whether a box may be tidied to this stretch of an axis. It doesn't go far, leave the frame or
 // vanish, and one with no size is a line, and stays one.
-pub spec fn may_be_at(
-  sketch: Sketch,
-  box: Int,
-  frame: Span,
-  axis: Axis,
-  start: Int,
-  end: Int,
-) -> Bool {
+pub spec fn may_be_at(sketch: Sketch, box: Int, axis: Axis, start: Int, end: Int) -> Bool {
   sketch.drawn.get(box) is some(drawn)
     and (start - start_of(drawn, axis)).abs() <= sketch.tolerance
     and (end - end_of(drawn, axis)).abs() <= sketch.tolerance
-    and (start_of(drawn, axis) < frame.start or start >= frame.start)
-    and (end_of(drawn, axis) > frame.end or end <= frame.end)
+    and (start_of(drawn, axis) < start_of(sketch.frame, axis)
+      or start >= start_of(sketch.frame, axis))
+    and (end_of(drawn, axis) > end_of(sketch.frame, axis) or end <= end_of(sketch.frame, axis))
     and (end - start).sign() == (end_of(drawn, axis) - start_of(drawn, axis)).sign()
 }
 
 // Returns a part for each branch, working from the inside out.
-fn add_parts(
-  edit draft: Draft,
-  sketch: Sketch,
-  branches: [Branch],
-  frame: Span,
-  axis: Axis,
-) -> List<Part> {
+fn add_parts(edit draft: Draft, sketch: Sketch, branches: [Branch], axis: Axis) -> List<Part> {
   proved require draft.is_sound(), draft.can_shrink()
-  proved require is_cut_from(branches, sketch),
-    sketch.has_frame(frame, axis),
-    frame.start <= frame.end
+  proved require is_cut_from(branches, sketch)
   claim draft.is_sound() and result.size == branches.size
-  claim every id, branch in branches {
-    draft.has_part(sketch, branch, frame, axis, result[id], result)
-  }
+  claim every id, branch in branches { draft.has_part(sketch, branch, axis, result[id], result) }
 
+  frame = sketch.frame.along(axis)
   (starts, ends) = (around(frame.start, 0), around(frame.end, 0))
   frame_ends = add_ends(edit draft, frame, frame, starts, ends, proof_only(frame))
 
@@ -183,7 +168,7 @@ fn add_parts(
       draft.extends(framed),
       parts.size == branches.size
     invariant every done in id..branches.size {
-      draft.has_part(sketch, branches[done], frame, axis, parts[done], parts)
+      draft.has_part(sketch, branches[done], axis, parts[done], parts)
     }
 
     spec (earlier, was) = (draft, parts)
@@ -193,19 +178,19 @@ fn add_parts(
         tracks = branch.tracks(axis).map(members => Track { ends: frame_ends, members })
         Part { kind: :frame, ends: frame_ends, tracks }
       }
-      :box(_) => add_box_part(edit draft, sketch, branches, id, parts, frame, axis)
+      :box(_) => add_box_part(edit draft, sketch, branches, id, parts, axis)
       :row | :column | :grid(_) | :rigid =>
-        add_group_part(edit draft, sketch, branches, id, parts, frame, axis)
+        add_group_part(edit draft, sketch, branches, id, parts, axis)
     }
 
     parts[id] = part
     prove every done in id + 1..branches.size {
-      draft.has_part(sketch, branches[done], frame, axis, parts[done], parts)
+      draft.has_part(sketch, branches[done], axis, parts[done], parts)
     } by {
-      part_stays(earlier, draft, sketch, branches[done], frame, axis, was[done], was, parts)
+      part_stays(earlier, draft, sketch, branches[done], axis, was[done], was, parts)
     }
 
-    proof part_stays(draft, draft, sketch, branch, frame, axis, parts[id], was, parts)
+    proof part_stays(draft, draft, sketch, branch, axis, parts[id], was, parts)
   }
 
   parts
@@ -218,13 +203,11 @@ fn add_box_part(
   branches: [Branch],
   id: Int,
   parts: [Part],
-  frame: Span,
   axis: Axis,
 ) -> Part {
-  proved require draft.is_ready_for(sketch, branches, id, frame, axis, parts),
-    branches[id].kind is :box(_)
+  proved require draft.is_ready_for(sketch, branches, id, axis, parts), branches[id].kind is :box(_)
   claim draft.is_sound() and draft.can_shrink() and draft.extends(old draft)
-  claim draft.has_part(sketch, branches[id], frame, axis, result, parts)
+  claim draft.has_part(sketch, branches[id], axis, result, parts)
 
   branch = branches[id]
   :box(box) = branch.kind else never
@@ -235,7 +218,7 @@ fn add_box_part(
       and draft.shrinks_within(parts[child].ends, sketch, branches[child].boxes, axis)
   }
 
-  ends = add_box(edit draft, sketch, box, frame, axis)
+  ends = add_box(edit draft, sketch, box, axis)
   spec boxed = draft
   for child in branch.children {
     invariant draft.is_sound(), draft.can_shrink(), draft.keeps_edges_of(boxed)
@@ -250,33 +233,31 @@ fn add_box_part(
   }
 }
 
-// Adds a group, around the parts of its children. Only the proof needs the frame.
+// Adds a group, around the parts of its children.
 fn add_group_part(
   edit draft: Draft,
   sketch: Sketch,
   branches: [Branch],
   id: Int,
   parts: [Part],
-  _frame: Span,
   axis: Axis,
 ) -> Part {
-  spec frame = _frame
-  proved require draft.is_ready_for(sketch, branches, id, frame, axis, parts),
+  proved require draft.is_ready_for(sketch, branches, id, axis, parts),
     branches[id].kind is not :frame | :box(_)
   claim draft.is_sound() and draft.can_shrink() and draft.extends(old draft)
-  claim draft.has_part(sketch, branches[id], frame, axis, result, parts)
+  claim draft.has_part(sketch, branches[id], axis, result, parts)
 
   branch = branches[id]
   lineups = branch.tracks(axis)
   proof group_is_cut_cleanly(sketch, branches, id, axis, lineups)
   prove every child in branch.children {
-    draft.has_part(sketch, branches[child], frame, axis, parts[child], parts)
+    draft.has_part(sketch, branches[child], axis, parts[child], parts)
   }
 
   part = add_group(edit draft, branch.kind, lineups, parts, sketch.tolerance)
   prove draft.shrinks_within(part.ends, sketch, branch.boxes, axis)
   prove every way: Arrangement {
-    if draft.allows(way) { is_true(sketch, branch, frame, axis, part, parts, way) }
+    if draft.allows(way) { is_true(sketch, branch, axis, part, parts, way) }
   }
 
   part
@@ -342,9 +323,8 @@ fn add_ends(
   Ends { start, end, drawn }
 }
 
-fn add_box(edit draft: Draft, sketch: Sketch, box: Int, frame: Span, axis: Axis) -> Ends {
+fn add_box(edit draft: Draft, sketch: Sketch, box: Int, axis: Axis) -> Ends {
   proved require draft.is_sound(), draft.can_shrink(), 0 <= box < sketch.drawn.size
-  proved require sketch.has_frame(frame, axis)
   claim draft.is_sound() and draft.can_shrink() and draft.extends(old draft)
   claim draft.knows(result, sketch.tolerance)
     and draft.is_firm(result.start)
@@ -353,11 +333,11 @@ fn add_box(edit draft: Draft, sketch: Sketch, box: Int, frame: Span, axis: Axis)
     and draft.core(result.end) == end_of(sketch.cores[box], axis)
   claim every way: Arrangement {
     if draft.allows(way) {
-      may_be_at(sketch, box, frame, axis, way.at(result.start), way.at(result.end))
+      may_be_at(sketch, box, axis, way.at(result.start), way.at(result.end))
     }
   }
 
-  drawn = sketch.drawn[box].along(axis)
+  (drawn, frame) = (sketch.drawn[box].along(axis), sketch.frame.along(axis))
   var starts = around(drawn.start, sketch.tolerance), ends = around(drawn.end, sketch.tolerance)
   if drawn.start >= frame.start { starts.start = max(starts.start, frame.start) }
   if drawn.end <= frame.end { ends.end = min(ends.end, frame.end) }

@@ -4,9 +4,9 @@ import ./tree
 
 // Where the boxes go from left to right, in reading order, with nothing guessed.
 fn placed(drawn: [Rect], tolerance: Int) -> List<(Int, Int)> {
-  sketch = nesting.nest(drawn, tolerance)
+  sketch = nesting.nest(drawn, Rect(0, 0, 200, 200), tolerance)
   branches = tree.build(sketch)
-  spans = Scaffold(sketch, branches, Span { start: 0, end: 200 }, :horizontal).finish()
+  spans = Scaffold(sketch, branches, :horizontal).finish()
   var boxes = List<(Int, Int)>()
   for id, span in spans {
     if branches[id].kind is :box(_) { boxes.push((span.start, span.end)) }

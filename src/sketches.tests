@@ -1,11 +1,16 @@
 // Helpers for the tests of several modules.
 import ./geometry { Rect }
-import ./nesting
+import ./nesting { Sketch }
 import ./tree { Branch }
+
+// The boxes in a frame that's too large to affect them.
+pub fn sketch_of(drawn: [Rect], tolerance: Int) -> Sketch {
+  nesting.nest(drawn, Rect(-5000, -5000, 10_000, 10_000), tolerance)
+}
 
 // The tree in one line, such as "row(0 1[2])" for a row of two boxes, with a third in the second.
 pub fn shape(drawn: [Rect], tolerance: Int) -> Text {
-  shape_of(tree.build(nesting.nest(drawn, tolerance)), 0)
+  shape_of(tree.build(sketch_of(drawn, tolerance)), 0)
 }
 
 fn shape_of(branches: [Branch], id: Int) -> Text {

@@ -2,7 +2,7 @@ import random
 
 import ../tests/rules { page_of_lists, trios_among }
 import ./geometry { Rect }
-import ./sketches { shape }
+import ./sketches { shape, sketch_of }
 
 expect shape([], 2) == ""
 expect shape([Rect(5, 5, 10, 10)], 2) == "0"
@@ -57,7 +57,7 @@ test "a pinwheel is rigid though nothing in it overlaps, and its neighbor stays 
 test "lists change nothing where the usual cut splits none" (seed: u64) {
   var rng = random.new(seed)
   drawn = page_of_lists(edit rng)
-  sketch = nesting.nest(drawn, rng.below(5))
+  sketch = sketch_of(drawn, rng.below(5))
   across = Slicing(sketch, sketch.outermost, :horizontal)
   down = Slicing(sketch, sketch.outermost, :vertical)
   if across.cuts.is_empty() and down.cuts.is_empty() { return }

@@ -63,7 +63,6 @@ spec fn is_just_around(ends: Ends, lineups: [List<Int>], parts: [Part], way: Arr
 spec fn is_true(
   sketch: Sketch,
   branch: Branch,
-  frame: Span,
   axis: Axis,
   part: Part,
   parts: [Part],
@@ -76,8 +75,8 @@ spec fn is_true(
       start <= start_at(parts, child, way) and end_at(parts, child, way) <= end
     })
     and match branch.kind {
-      :frame => start == frame.start and end == frame.end
-      :box(box) => may_be_at(sketch, box, frame, axis, start, end)
+      :frame => start == start_of(sketch.frame, axis) and end == end_of(sketch.frame, axis)
+      :box(box) => may_be_at(sketch, box, axis, start, end)
       :row | :column | :grid(_) | :rigid => (any child in branch.children {
         start_at(parts, child, way) == start
       })
@@ -95,16 +94,13 @@ spec fn is_true(
 proof fn spans_are_true(
   sketch: Sketch,
   branches: [Branch],
-  frame: Span,
   axis: Axis,
   parts: [Part],
   way: Arrangement,
   spans: [Span],
 ) {
   require is_tree(branches), parts.size == branches.size, are_placed_by(parts, way, spans)
-  require every id, branch in branches {
-    is_true(sketch, branch, frame, axis, parts[id], parts, way)
-  }
+  require every id, branch in branches { is_true(sketch, branch, axis, parts[id], parts, way) }
 
   claim is_true_of(branches, spans, axis)
 }
@@ -138,7 +134,6 @@ spec fn Draft.has_part(
   self,
   sketch: Sketch,
   branch: Branch,
-  frame: Span,
   axis: Axis,
   part: Part,
   parts: [Part],
@@ -152,7 +147,7 @@ spec fn Draft.has_part(
         and @shrinks_within(part.ends, sketch, branch.boxes, axis)))
     and @has_firm_boxes_in(part, parts)
     and every way: Arrangement {
-      if @allows(way) { is_true(sketch, branch, frame, axis, part, parts, way) }
+      if @allows(way) { is_true(sketch, branch, axis, part, parts, way) }
     }
 }
 
@@ -161,17 +156,15 @@ spec fn Draft.is_ready_for(
   sketch: Sketch,
   branches: [Branch],
   id: Int,
-  frame: Span,
   axis: Axis,
   parts: [Part],
 ) -> Bool {
   @is_sound()
     and @can_shrink()
     and is_cut_from(branches, sketch)
-    and sketch.has_frame(frame, axis)
     and 0 <= id < branches.size == parts.size
     and every done in id + 1..branches.size {
-      @has_part(sketch, branches[done], frame, axis, parts[done], parts)
+      @has_part(sketch, branches[done], axis, parts[done], parts)
     }
 }
 
@@ -181,16 +174,15 @@ proof fn part_stays(
   later: Draft,
   sketch: Sketch,
   branch: Branch,
-  frame: Span,
   axis: Axis,
   part: Part,
   was: [Part],
   now: [Part],
 ) {
-  require earlier.has_part(sketch, branch, frame, axis, part, was), later.extends(earlier)
+  require earlier.has_part(sketch, branch, axis, part, was), later.extends(earlier)
   require earlier.can_shrink(), later.is_sound(), was.size == now.size
   require every child in branch.children { was.get(child) == now.get(child) }
-  claim later.has_part(sketch, branch, frame, axis, part, now)
+  claim later.has_part(sketch, branch, axis, part, now)
 
   prove every at, track in part.tracks {
     part.tracks.map(each => each.members)[at] == track.members
@@ -199,7 +191,7 @@ proof fn part_stays(
 
   prove every way: Arrangement {
     if later.allows(way) {
-      earlier.allows(way) and is_true(sketch, branch, frame, axis, part, now, way)
+      earlier.allows(way) and is_true(sketch, branch, axis, part, now, way)
     }
   }
 }
