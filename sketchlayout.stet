@@ -22,7 +22,6 @@ import ./src/proofs/promises as proofs
 import ./src/scaffold { Scaffold }
 import ./src/tidying
 import ./src/tree { Branch, is_built_from }
-import ./src/twins
 
 pub type Rect = geometry.Rect
 pub type Axis = geometry.Axis
@@ -177,10 +176,10 @@ pub fn infer_with_hints(boxes: [Rect], frame: Rect, tolerance: Int, hints: [Hint
 
   (sketch, branches) = tree_of(boxes, frame, tolerance, floating_boxes(hints))
   (across, down) = tidying.tidy(
+    sketch,
+    branches,
     Scaffold(sketch, branches, :horizontal, kept_boxes(hints, :horizontal)),
     Scaffold(sketch, branches, :vertical, kept_boxes(hints, :vertical)),
-    twins.find(sketch, branches),
-    axis => Scaffold(sketch, branches, axis),
   )
 
   node_of_box = tree.locate_boxes(branches, boxes.size)

@@ -2,33 +2,79 @@
 // would move an edge too far is dropped, so the guesses that matter most come first.
 import ./edges
 import ./geometry { Axis, Sides, Span, are_alike, are_all_alike, middle }
-import ./nesting { Zone }
+import ./nesting { Sketch, Zone }
 import ./scaffold { Ends, Part, Scaffold, are_placed_by }
 import ./solver { Arrangement, Measure }
-import ./twins { Family, Match, Matching }
+import ./tree { Branch, is_cut_from }
+import ./twins { Matching }
 import ./usual { UsualLengths }
 
-// Returns where each branch ends up on each axis. `unkept` makes an axis's scaffold with no keeps.
+// Returns where each branch ends up on each axis.
 pub fn tidy(
+  sketch: Sketch,
+  branches: [Branch],
   take across: Scaffold,
   take down: Scaffold,
-  families: [Family],
-  unkept: fn(Axis) -> Scaffold,
 ) -> (List<Span>, List<Span>) {
+  proved require is_cut_from(branches, sketch)
   claim (old across).allows(result.0) and (old down).allows(result.1)
   claim are_evened(result.0, old across) and are_evened(result.1, old down)
+
+  (clues_across, clues_down) = gather(sketch, branches, across, down)
+  (tidy_axis(across, clues_across), tidy_axis(down, clues_down))
+}
+
+// What the guesses on one axis go by. It's the same with the keeps as without them.
+type Clues {
+  sketch: read Sketch,
+  branches: [Branch],
+  axis: Axis,
+  seats: List<Seat>,
+  sizes: Habits,
+  // The usual gaps and margins.
+  spaces: Habits,
+  twins: Matching,
+}
+  claim is_cut_from(@branches, @sketch)
+
+// Returns the clues for each axis.
+fn gather(sketch: Sketch, branches: [Branch], across: Scaffold, down: Scaffold) -> (Clues, Clues) {
+  from sketch, branches
+  proved require is_cut_from(branches, sketch)
 
   (seats_across, seats_down) = (seats_in(across, down), seats_in(down, across))
 
   // Both axes share their spaces, so that a padding is the same all round. They don't share their
   // sizes, since one box's width says nothing about another's height.
   spaces =
-    Habits(drawn_spaces(across, seats_across) + drawn_spaces(down, seats_down), across.tolerance)
+    Habits(drawn_spaces(across, seats_across) + drawn_spaces(down, seats_down), sketch.tolerance)
+  (widths, heights) =
+    (Habits(drawn_sizes(across), sketch.tolerance), Habits(drawn_sizes(down), sketch.tolerance))
+  matching = Matching { waiting: twins.find(sketch, branches) }
   (
-    tidy_axis(across, seats_across, spaces, families, unkept),
-    tidy_axis(down, seats_down, spaces, families, unkept),
+    Clues {
+      sketch,
+      branches,
+      axis: across.axis,
+      seats: seats_across,
+      sizes: widths,
+      spaces,
+      twins: matching,
+    },
+    Clues {
+      sketch,
+      branches,
+      axis: down.axis,
+      seats: seats_down,
+      sizes: heights,
+      spaces,
+      twins: matching,
+    },
   )
 }
+
+// A new scaffold with no keeps, to find out what tidying would do without them.
+fn Clues.unkept(self) -> Scaffold { Scaffold(@sketch, @branches, @axis) }
 
 // Each zone has its own usual lengths, so that what's parked or floats doesn't change the page.
 data Habits { by_zone: List<UsualLengths> }
@@ -78,71 +124,64 @@ spec fn have_same_gaps(way: Arrangement, other: Arrangement, parts: [Part], coun
 }
 
 // If the guesses leave some twins unalike, they're made again, with the twins matched first.
-fn tidy_axis(
-  take scaffold: Scaffold,
-  seats: [Seat],
-  spaces: Habits,
-  families: [Family],
-  unkept: fn(Axis) -> Scaffold,
-) -> List<Span> {
+fn tidy_axis(take scaffold: Scaffold, take clues: Clues) -> List<Span> {
   claim are_evened(result, old scaffold)
-
-  var matching = Matching { waiting: families }
 
   // The sketch with no keeps decides first, so that keeps which it meets anyway change nothing.
-  if not families.is_empty() and not scaffold.kept.is_empty() {
-    _ = matching.review(make_guesses(unkept(scaffold.axis), seats, spaces, [], unkept), scaffold)
+  if not clues.twins.waiting.is_empty() and not scaffold.kept.is_empty() {
+    spans = make_guesses(clues.unkept(), clues)
+    _ = clues.twins.review(spans, scaffold)
   }
 
-  if not matching.waiting.is_empty() {
-    spans = make_guesses(copy scaffold, seats, spaces, matching.matches, unkept)
-    if not matching.review(spans, scaffold) { return spans }
+  if not clues.twins.waiting.is_empty() {
+    spans = make_guesses(copy scaffold, clues)
+    if not clues.twins.review(spans, scaffold) { return spans }
   }
 
-  make_guesses(scaffold, seats, spaces, matching.matches, unkept)
+  make_guesses(scaffold, clues)
 }
 
-fn make_guesses(
-  take scaffold: Scaffold,
-  seats: [Seat],
-  spaces: Habits,
-  matches: [Match],
-  unkept: fn(Axis) -> Scaffold,
-) -> List<Span> {
+// The guesses, in order. None can undo one that's before it.
+fn make_guesses(take scaffold: Scaffold, clues: Clues) -> List<Span> {
   claim are_evened(result, old scaffold)
 
-  sizes = Habits(drawn_sizes(scaffold), scaffold.tolerance)
-  equalize_gaps_and_twins(edit scaffold, spaces, matches)
-  spec evened = scaffold
-  to_center = align_flush(
-    edit scaffold,
-    seats,
-    axis => find_filling(unkept(axis), seats, spaces, matches),
-  ).group_by(seat => seat.parent)
+  equalize_gaps_and_twins(edit scaffold, clues)
+  to_center = align_flush(edit scaffold, clues)
+  equalize_tracks(edit scaffold, clues, to_center)
+  snap_sizes(edit scaffold, clues)
+  center_parts(edit scaffold, clues)
+  snap_spaces(edit scaffold, clues)
+  scaffold.finish()
+}
 
-  equalize_tracks(edit scaffold, sizes, to_center)
+// Brings the boxes to their usual sizes, from the outside in. What fills its track takes its size
+// from the padding instead.
+fn snap_sizes(edit scaffold: Scaffold, clues: Clues) {
+  claim scaffold.narrows(old scaffold)
 
-  // From the outside in, what fills its track takes its size from the padding, and the rest keep
-  // their own sizes and are centered afterward.
-  for at, seat in seats {
-    invariant scaffold.narrows(evened)
+  for at, seat in clues.seats {
+    invariant scaffold.narrows(old scaffold)
 
-    snap_ahead(edit scaffold, batch_at(seats, at), sizes)
+    snap_ahead(edit scaffold, batch_at(clues.seats, at), clues.sizes)
     zone = scaffold.zones[seat.part]
     if seat.alignment is :padded {
-      _ = center(edit scaffold, seat, spaces.in_zone(zone).snap(seat.margin))
+      _ = center(edit scaffold, seat, clues.spaces.in_zone(zone).snap(seat.margin))
     }
 
     part = scaffold.parts[seat.part]
-    if part.kind is :box(_) { snap(edit scaffold, part.ends.size(), sizes.in_zone(zone)) }
+    if part.kind is :box(_) {
+      snap(edit scaffold, part.ends.size(), clues.sizes.in_zone(zone))
+    }
   }
+}
 
-  for seat in seats + title_seats(scaffold) {
+// Centers what seems meant to be centered, now that it has its size.
+fn center_parts(edit scaffold: Scaffold, clues: Clues) {
+  claim scaffold.narrows(old scaffold)
+
+  for seat in clues.seats + title_seats(scaffold) {
     if seat.alignment is :centered { _ = center(edit scaffold, seat, seat.margin) }
   }
-
-  snap_spaces(edit scaffold, seats, spaces)
-  scaffold.finish()
 }
 
 // How a part seems meant to sit in its track.
@@ -305,13 +344,14 @@ fn drawn_lengths(scaffold: Scaffold, measures: [Measure]) -> List<Int> {
 
 // Equal gaps outrank twins, but needn't have their usual width. So the twins are tried first, and
 // if any gaps are then uneven, it starts again with the gaps, at the widths that suited the twins.
-fn equalize_gaps_and_twins(edit scaffold: Scaffold, spaces: Habits, matches: [Match]) {
+fn equalize_gaps_and_twins(edit scaffold: Scaffold, clues: Clues) {
   claim scaffold.narrows(old scaffold)
 
   claim every way: Arrangement {
     if scaffold.solver.allows(way) { is_evened(way, old scaffold, scaffold.parts.size) }
   }
 
+  matches = clues.twins.matches
   var widths = Map<Int, Int>()
   if not matches.is_empty() and scaffold.parts.any(part => part.tracks.size > 2) {
     // A gap that was drawn equal suits the twins in its zone. Other zones mustn't be affected.
@@ -321,7 +361,7 @@ fn equalize_gaps_and_twins(edit scaffold: Scaffold, spaces: Habits, matches: [Ma
 
     var matched = copy scaffold
     twins.match_all(edit matched, matches)
-    if equalize_gaps(edit matched, spaces, as_drawn, in_batches: true) {
+    if equalize_gaps(edit matched, clues.spaces, as_drawn, in_batches: true) {
       scaffold = matched
       return
     }
@@ -331,7 +371,7 @@ fn equalize_gaps_and_twins(edit scaffold: Scaffold, spaces: Habits, matches: [Ma
       even_gaps(matched, ends => Span { start: positions[ends.start], end: positions[ends.end] })
   }
 
-  _ = equalize_gaps(edit scaffold, spaces, widths, in_batches: false)
+  _ = equalize_gaps(edit scaffold, clues.spaces, widths, in_batches: false)
   twins.match_all(edit scaffold, matches)
 }
 
@@ -404,25 +444,22 @@ fn equalize_gaps(
   are_all_even
 }
 
-// Returns the seats of the kept boxes that are to be centered instead.
-fn align_flush(
-  edit scaffold: Scaffold,
-  seats: [Seat],
-  filling_unkept: fn(Axis) -> List<Bool>,
-) -> List<Seat> {
+// Lines each part up with the sides of its track that it seems meant to touch. Returns the seats of
+// the kept boxes that are to be centered instead.
+fn align_flush(edit scaffold: Scaffold, clues: Clues) -> List<Seat> {
   claim scaffold.narrows(old scaffold)
 
   // This takes a second tidying, so it's only worked out if a kept box doesn't fill its track.
   var would_fill: List<Bool>? = none
   var to_center = List<Seat>()
-  for at, seat in seats {
+  for at, seat in clues.seats {
     // Without this invariant, the proof is slow.
     invariant scaffold.narrows(old scaffold)
 
-    align_ahead(edit scaffold, batch_at(seats, at))
+    align_ahead(edit scaffold, batch_at(clues.seats, at))
     if seat.alignment is :flush_both and scaffold.kept.has(seat.part) {
       if align(edit scaffold, seat, Sides { start: true, end: true }) { continue }
-      if would_fill is none { would_fill = filling_unkept(scaffold.axis) }
+      if would_fill is none { would_fill = find_filling(clues) }
 
       if would_fill is some(fills) and fills[at] {
         is_at_side = prefers_side(scaffold, seat) and align_nearer(edit scaffold, seat)
@@ -437,17 +474,14 @@ fn align_flush(
   to_center
 }
 
-// For each seat, whether tidying lines its part up with both sides of its track.
-fn find_filling(
-  take scaffold: Scaffold,
-  seats: [Seat],
-  spaces: Habits,
-  matches: [Match],
-) -> List<Bool> {
-  equalize_gaps_and_twins(edit scaffold, spaces, matches)
-  List.filled_by(seats.size, at => {
-    align_ahead(edit scaffold, batch_at(seats, at))
-    align_sides(edit scaffold, seats[at])
+// For each seat, whether tidying with no keeps lines its part up with both sides of its track. This
+// has to make the same guesses as `make_guesses`, up to that point.
+fn find_filling(clues: Clues) -> List<Bool> {
+  var scaffold = clues.unkept()
+  equalize_gaps_and_twins(edit scaffold, clues)
+  List.filled_by(clues.seats.size, at => {
+    align_ahead(edit scaffold, batch_at(clues.seats, at))
+    align_sides(edit scaffold, clues.seats[at])
   })
 }
 
@@ -567,10 +601,11 @@ fn drawn_margins(scaffold: Scaffold, seat: Seat) -> (Int, Int) {
 
 // Gives one size to the tracks of each group that are about the same size. Centering a box settles
 // its track's length, so the kept ones in `to_center` wait for their group's turn.
-fn equalize_tracks(edit scaffold: Scaffold, sizes: Habits, to_center: Map<Int, List<Seat>>) {
+fn equalize_tracks(edit scaffold: Scaffold, clues: Clues, to_center: [Seat]) {
   claim scaffold.narrows(old scaffold)
 
-  groups = List.filled_by(scaffold.parts.size, id => alike_tracks(scaffold, id, sizes))
+  waiting = to_center.group_by(seat => seat.parent)
+  groups = List.filled_by(scaffold.parts.size, id => alike_tracks(scaffold, id, clues.sizes))
   for id, sets in groups {
     // A batch would size later groups before an earlier one's kept box is centered, and so could
     // change the answer.
@@ -580,8 +615,8 @@ fn equalize_tracks(edit scaffold: Scaffold, sizes: Habits, to_center: Map<Int, L
 
     for set in sets { _ = equalize(edit scaffold, set.measures, set.length) }
 
-    usual = sizes.in_zone(scaffold.zones[id])
-    for seat in to_center.get(id) else [] { center_kept(edit scaffold, seat, usual) }
+    usual = clues.sizes.in_zone(scaffold.zones[id])
+    for seat in waiting.get(id) else [] { center_kept(edit scaffold, seat, usual) }
   }
 }
 
@@ -645,16 +680,16 @@ fn center(edit scaffold: Scaffold, seat: Seat, margin: Int) -> Bool {
 }
 
 // Brings the gaps and margins that are still free to their usual lengths.
-fn snap_spaces(edit scaffold: Scaffold, seats: [Seat], spaces: Habits) {
+fn snap_spaces(edit scaffold: Scaffold, clues: Clues) {
   claim scaffold.narrows(old scaffold)
 
   for id in 0..scaffold.parts.size {
-    usual = spaces.in_zone(scaffold.zones[id])
+    usual = clues.spaces.in_zone(scaffold.zones[id])
     for gap in scaffold.parts[id].gaps() { snap(edit scaffold, gap, usual) }
   }
 
-  for seat in seats {
-    usual = spaces.in_zone(scaffold.zones[seat.part])
+  for seat in clues.seats {
+    usual = clues.spaces.in_zone(scaffold.zones[seat.part])
     if seat.alignment is :near_start { snap(edit scaffold, seat.before, usual) }
     if seat.alignment is :near_end { snap(edit scaffold, seat.after, usual) }
   }
