@@ -225,6 +225,10 @@ pub fn Solver.drawn_length(self, measure: Measure) -> Int {
   @drawn[measure.to] - @drawn[measure.from] - measure.extra
 }
 
+pub fn Solver.drawn_lengths(self, measures: [Measure]) -> List<Int> {
+  measures.map(measure => @drawn_length(measure))
+}
+
 pub fn Solver.length_now(self, measure: Measure) -> Int {
   @positions[measure.to] - @positions[measure.from] - measure.extra
 }

@@ -1,12 +1,13 @@
 // Guesses what the sketch was meant to be, and asks the solver for each guess in turn. One that
 // would move an edge too far is dropped, so the guesses that matter most come first.
-import ./edges
-import ./geometry { Axis, Sides, Span, are_alike, are_all_alike, middle }
-import ./nesting { Sketch, Zone }
+import ./geometry { Sides, Span, are_all_alike, middle }
+import ./guesses/clues { Clues, Habits, gather }
+import ./guesses/seats { Alignment, Seat, title_seats }
+import ./nesting { Sketch }
 import ./scaffold { Ends, Part, Scaffold, are_placed_by }
 import ./solver { Arrangement, Measure }
 import ./tree { Branch, is_cut_from }
-import ./twins { Matching }
+import ./twins
 import ./usual { UsualLengths }
 
 // Returns where each branch ends up on each axis.
@@ -23,72 +24,6 @@ pub fn tidy(
   (clues_across, clues_down) = gather(sketch, branches, across, down)
   (tidy_axis(across, clues_across), tidy_axis(down, clues_down))
 }
-
-// What the guesses on one axis go by. It's the same with the keeps as without them.
-type Clues {
-  sketch: read Sketch,
-  branches: [Branch],
-  axis: Axis,
-  seats: List<Seat>,
-  sizes: Habits,
-  // The usual gaps and margins.
-  spaces: Habits,
-  twins: Matching,
-}
-  claim is_cut_from(@branches, @sketch)
-
-// Returns the clues for each axis.
-fn gather(sketch: Sketch, branches: [Branch], across: Scaffold, down: Scaffold) -> (Clues, Clues) {
-  from sketch, branches
-  proved require is_cut_from(branches, sketch)
-
-  (seats_across, seats_down) = (seats_in(across, down), seats_in(down, across))
-
-  // Both axes share their spaces, so that a padding is the same all round. They don't share their
-  // sizes, since one box's width says nothing about another's height.
-  spaces =
-    Habits(drawn_spaces(across, seats_across) + drawn_spaces(down, seats_down), sketch.tolerance)
-  (widths, heights) =
-    (Habits(drawn_sizes(across), sketch.tolerance), Habits(drawn_sizes(down), sketch.tolerance))
-  matching = Matching { waiting: twins.find(sketch, branches) }
-  (
-    Clues {
-      sketch,
-      branches,
-      axis: across.axis,
-      seats: seats_across,
-      sizes: widths,
-      spaces,
-      twins: matching,
-    },
-    Clues {
-      sketch,
-      branches,
-      axis: down.axis,
-      seats: seats_down,
-      sizes: heights,
-      spaces,
-      twins: matching,
-    },
-  )
-}
-
-// A new scaffold with no keeps, to find out what tidying would do without them.
-fn Clues.unkept(self) -> Scaffold { Scaffold(@sketch, @branches, @axis) }
-
-// Each zone has its own usual lengths, so that what's parked or floats doesn't change the page.
-data Habits { by_zone: List<UsualLengths> }
-
-fn Habits.new(drawn: [(Zone, Int)], tolerance: Int) -> Habits {
-  by_zone = Zone.all.map(zone => {
-    lengths = drawn.filter_map(((own, length)) => if own == zone { length } else { none })
-    UsualLengths(lengths, tolerance)
-  })
-
-  Habits { by_zone }
-}
-
-fn Habits.in_zone(self, zone: Zone) -> read UsualLengths { @by_zone[Int(zone)] }
 
 // Whether each group's gaps are equal, unless the scaffold doesn't allow that without changing the
 // gaps of a group before it.
@@ -182,164 +117,6 @@ fn center_parts(edit scaffold: Scaffold, clues: Clues) {
   for seat in clues.seats + title_seats(scaffold) {
     if seat.alignment is :centered { _ = center(edit scaffold, seat, seat.margin) }
   }
-}
-
-// How a part seems meant to sit in its track.
-type Alignment =
-  | flush_both
-  | flush_start
-  | flush_end
-  // It takes up most of the track, with the same margin on each side.
-  | padded
-  | centered
-  | near_start
-  | near_end
-
-// A part's place in its track. `track` is as it was drawn, and `margin` is the drawn one that its
-// alignment is about.
-data Seat {
-  part: Int,
-  parent: Int,
-  track: Span,
-  before: Measure,
-  after: Measure,
-  alignment: Alignment,
-  margin: Int,
-}
-
-// The seats from the outside in. The members of a rigid group have none, since they can't move.
-fn seats_in(scaffold: Scaffold, other_axis: Scaffold) -> List<Seat> {
-  var seats = List<Seat>()
-  for id, parent in scaffold.parts {
-    if parent.kind is :rigid { continue }
-
-    // A small padding inside a box is more likely meant than a small step between neighbors.
-    flush = if parent.kind is :frame | :box(_) {
-      scaffold.tolerance
-    } else {
-      2 * scaffold.tolerance
-    }
-
-    for track in parent.tracks {
-      for part in track.members {
-        if parent.kind is :frame and not has_seat_in_frame(scaffold, part) { continue }
-
-        before = track.margin_before(scaffold.parts[part])
-        after = track.margin_after(scaffold.parts[part])
-        (alignment, margin) = guess_alignment(
-          scaffold.solver.drawn_length(before),
-          scaffold.parts[part].ends.drawn.size(),
-          scaffold.solver.drawn_length(after),
-          flush,
-          scaffold.tolerance,
-        )
-
-        seats.push(Seat {
-          part,
-          parent: id,
-          track: track.ends.drawn,
-          before,
-          after,
-          alignment,
-          margin,
-        })
-      }
-    }
-
-    if parent.kind is :frame { seats.append(edge_seats(scaffold, other_axis)) }
-  }
-
-  seats
-}
-
-// What's at the frame's edge beside an overhang also has a seat in the frame, for that edge.
-fn edge_seats(scaffold: Scaffold, other_axis: Scaffold) -> List<Seat> {
-  track = scaffold.parts[0].tracks.first() else return []
-  track.members.filter(root => has_seat_in_frame(scaffold, root)).flat_map(root => {
-    [false, true].flat_map(is_end => {
-      edges.beside_overhangs(scaffold, other_axis, root, is_end).map(part => Seat {
-        part,
-        parent: 0,
-        track: track.ends.drawn,
-        before: track.margin_before(scaffold.parts[part]),
-        after: track.margin_after(scaffold.parts[part]),
-        alignment: if is_end { :flush_end } else { :flush_start },
-        margin: 0,
-      })
-    })
-  })
-}
-
-// What's parked isn't lined up with the frame's sides, which could pull it into view.
-fn has_seat_in_frame(scaffold: Scaffold, part: Int) -> Bool {
-  scaffold.zones[part].area is :page or scaffold.axis is :vertical
-}
-
-// A title also has a seat in its parent, as if it had no siblings.
-fn title_seats(scaffold: Scaffold) -> List<Seat> {
-  scaffold.bars.map(bar => {
-    (track, title) = (scaffold.parts[bar.parent].tracks[0], scaffold.parts[bar.title])
-    (before, after) = (track.margin_before(title), track.margin_after(title))
-    margin = drawn_lengths(scaffold, [before, after]).sum() / 2
-    Seat {
-      part: bar.title,
-      parent: bar.parent,
-      track: track.ends.drawn,
-      before,
-      after,
-      alignment: :centered,
-      margin,
-    }
-  })
-}
-
-// Margins of up to `flush` may be meant as none at all. Where a part could be either flush or
-// centered, it's whichever takes the smaller move.
-fn guess_alignment(
-  before: Int,
-  size: Int,
-  after: Int,
-  flush: Int,
-  tolerance: Int,
-) -> (Alignment, Int) {
-  near = min(before, after)
-  if max(before.abs(), after.abs()) <= flush { return (:flush_both, 0) }
-  if are_alike(before, after, tolerance) and (before - after).abs() < 2 * near.abs() {
-    return (if size >= 2 * (before + after) { :padded } else { :centered }, (before + after) / 2)
-  }
-
-  if before.abs() <= flush { return (:flush_start, 0) }
-  if after.abs() <= flush { return (:flush_end, 0) }
-  (if before <= after { :near_start } else { :near_end }, near)
-}
-
-fn drawn_sizes(scaffold: Scaffold) -> List<(Zone, Int)> {
-  var sizes = List<(Zone, Int)>()
-  for id, part in scaffold.parts {
-    if part.kind is :box(_) { sizes.push((scaffold.zones[id], part.ends.drawn.size())) }
-  }
-
-  sizes
-}
-
-// The gaps, and the margins that hold a part in place.
-fn drawn_spaces(scaffold: Scaffold, seats: [Seat]) -> List<(Zone, Int)> {
-  var spaces = List<(Zone, Int)>()
-  for id, part in scaffold.parts {
-    for gap in drawn_lengths(scaffold, part.gaps()) { spaces.push((scaffold.zones[id], gap)) }
-  }
-
-  for seat in seats {
-    if seat.alignment is :padded | :near_start | :near_end {
-      spaces.push((scaffold.zones[seat.part], seat.margin))
-    }
-  }
-
-  spaces
-}
-
-fn drawn_lengths(scaffold: Scaffold, measures: [Measure]) -> List<Int> {
-  measures.map(measure => scaffold.solver.drawn_length(measure))
 }
 
 // Equal gaps outrank twins, but needn't have their usual width. So the twins are tried first, and
@@ -628,7 +405,7 @@ fn alike_tracks(scaffold: Scaffold, id: Int, habits: Habits) -> List<Alike> {
   sizes = scaffold.parts[id].tracks.map(track => track.ends.size())
   if sizes.size < 2 { return [] }
 
-  sets = if are_all_alike(drawn_lengths(scaffold, sizes), scaffold.tolerance) {
+  sets = if are_all_alike(scaffold.solver.drawn_lengths(sizes), scaffold.tolerance) {
     [sizes]
   } else {
     sizes.group_by(size => usual.snap(scaffold.solver.drawn_length(size))).values()
@@ -642,7 +419,7 @@ fn alike_tracks(scaffold: Scaffold, id: Int, habits: Habits) -> List<Alike> {
 fn best_length(scaffold: Scaffold, measures: [Measure], usual: UsualLengths) -> Int {
   if measures.is_empty() { return 0 }
 
-  drawn = drawn_lengths(scaffold, measures)
+  drawn = scaffold.solver.drawn_lengths(measures)
   own = middle(drawn)
   common = usual.snap(own)
   is_in_range = drawn.any(length => length <= common) and drawn.any(length => length >= common)
