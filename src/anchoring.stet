@@ -151,11 +151,15 @@ fn place(
     :box(_) if placement.span.size() == 0 or placement.is_kept => false
     :box(_) =>
       open_box(edit placement, if roles[id].wish.never_shrinks { spans[id].size() } else { 1 })
-    :row | :column | :grid(_) if placement.pins.any() => {
-      freedoms = placement.tracks.map(track => roles[track.members[0]].wish.track)
-      open_pinned_group(edit placement, roles[id].borders_gap, freedoms, roles[id].wish.spread)
+    :row | :column | :grid(_) => {
+      opening = if placement.pins.any() {
+        pinned_opening(placement, id, roles)
+      } else {
+        usual_opening(placement, roles[id])
+      }
+
+      open_group(edit placement, roles[id].borders_gap, opening)
     }
-    :row | :column | :grid(_) => open_group(edit placement, roles[id].borders_gap, roles[id].given)
     :rigid => false
   }
 
@@ -482,67 +486,49 @@ fn open_box(edit placement: Placement, smallest: Int) -> Bool {
   true
 }
 
-// Decides where a group's extra room goes, and returns whether it can change size at all. It goes
-// to the large tracks, unless the gaps take up a quarter of the group or no large track can grow.
-fn open_group(edit placement: Placement, borders_gap: Bool, given: Given) -> Bool {
-  proved require fill(placement.tracks, placement.span), not placement.tracks.is_empty()
-  proved require placement.gap is none,
-    not placement.spreads,
-    placement.spread == Spread {},
-    placement.min_size == length_of(placement.span)
-  claim placement.span == old placement.span and are_opened(old placement.tracks, placement.tracks)
-  claim placement.has_its_gap() and 0 <= placement.min_size <= length_of(placement.span)
-  claim if result { can_shrink(placement) } else { placement.min_size == length_of(placement.span) }
-  claim if result and borders_gap { takes_any_extra(placement) }
-  claim every at, track in placement.tracks {
-    (old placement.tracks)[at].grows
-      or (not track.grows and track.min_size == length_of(track.span))
-  }
+// What each of a group's tracks may do, and how its gaps spread, if they do. A track whose ends no
+// member follows is held, whatever this says.
+data Opening { freedoms: List<Freedom>, spread: Spread? }
 
-  gaps = gaps_between(placement.tracks)
-  if are_all_alike(gaps, 0) { placement.gap = gaps.first() }
+// Extra room goes to the large tracks, unless the gaps take up a quarter of the group or no large
+// track can grow.
+fn usual_opening(group: Placement, role: Role) -> Opening {
+  tracks = group.tracks[..]
+  if tracks.size == 1 { return Opening { freedoms: [:grows], spread: none } }
 
-  spec measured = placement.tracks
-  prove placement.has_its_gap()
-  var largest = 0
-  for edit track in placement.tracks {
-    if not track.grows { track.min_size = track.span.size() }
+  var largest = 0, in_gaps = group.span.size()
+  for track in tracks {
     largest = max(largest, track.span.size())
+    in_gaps -= track.span.size()
   }
 
-  spreads = given.spreads
-    or 4 * gaps.sum() >= placement.span.size()
-    or not placement.tracks.any(track => track.grows and is_large(track, largest))
+  spreads = role.given.spreads
+    or 4 * in_gaps >= group.span.size()
+    or not tracks.any(track => track.grows and is_large(track, largest))
 
   // Several gaps can't share every amount evenly. What's left over stays empty, unless that would
   // widen a gap next to the group, and then the tracks have to take it.
-  must_absorb = spreads and borders_gap and gaps.size > 1
-  if (gaps.is_empty() or must_absorb) and not placement.tracks.any(track => track.grows) {
-    return false
+  must_absorb = spreads and role.borders_gap and tracks.size > 2
+  if must_absorb and not tracks.any(track => track.grows) {
+    return Opening { freedoms: List.filled(tracks.size, Freedom.held), spread: none }
   }
 
-  placement.spreads = spreads and not gaps.is_empty()
-  if not must_absorb and not gaps.is_empty() {
-    for at, edit track in placement.tracks {
-      if given.growing_track == at { continue }
-      if spreads or not is_large(track, largest) { track.grows = false }
-    }
-  }
+  freedoms = List.filled_by(tracks.size, at => {
+    takes_room = if spreads { must_absorb } else { is_large(tracks[at], largest) }
+    if takes_room or role.given.growing_track == at { Freedom.grows } else { Freedom.shrinks }
+  })
 
-  prove are_opened(measured, placement.tracks)
-  proof can_give(measured, placement.tracks, gaps)
-  give = if placement.spreads { gap_give(placement.tracks) * gaps.size } else { 0 }
-  placement.min_size = placement.tracks.sum(track => track.min_size) + gaps.sum() - give
-  true
+  Opening { freedoms, spread: if spreads { Spread {} } else { none } }
 }
 
-// The same for a group whose pins have decided what its tracks and gaps may do.
-fn open_pinned_group(
-  edit placement: Placement,
-  borders_gap: Bool,
-  freedoms: [Freedom],
-  spread: Spread?,
-) -> Bool {
+// In a group with pins, pinning.stet has already decided.
+fn pinned_opening(group: Placement, id: Int, roles: [Role]) -> Opening {
+  freedoms = group.tracks.map(track => roles[track.members[0]].wish.track)
+  Opening { freedoms, spread: roles[id].wish.spread }
+}
+
+// Gives a group its gap and its smallest size, and returns whether it can change size at all.
+fn open_group(edit placement: Placement, borders_gap: Bool, opening: Opening) -> Bool {
   proved require fill(placement.tracks, placement.span), not placement.tracks.is_empty()
   proved require placement.gap is none,
     not placement.spreads,
@@ -563,17 +549,17 @@ fn open_pinned_group(
   spec measured = placement.tracks
   prove placement.has_its_gap()
   for at, edit track in placement.tracks {
-    if not track.grows or freedoms[at] is :held { track.min_size = track.span.size() }
-    if freedoms[at] is not :grows { track.grows = false }
+    if not track.grows or opening.freedoms[at] is :held { track.min_size = track.span.size() }
+    if opening.freedoms[at] is not :grows { track.grows = false }
   }
 
   prove are_opened(measured, placement.tracks)
   proof can_give(measured, placement.tracks, gaps)
-  if spread is some(chosen) {
+  if opening.spread is some(chosen) {
     held = chosen.held_before + chosen.held_after
     if held >= gaps.size
         or (placement.gap is not none and (held > 0 or chosen.leftover is :first_gap)) {
-      panic("pins leave a gap to spread, and treat equal gaps alike")
+      panic("an opening leaves a gap to spread, and treats equal gaps alike")
     }
 
     (placement.spreads, placement.spread) = (true, chosen)
@@ -585,7 +571,7 @@ fn open_pinned_group(
     return false
   }
 
-  give = gap_give(placement.tracks) * placement.spreading_gaps()
+  give = if placement.spreads { gap_give(placement.tracks) * placement.spreading_gaps() } else { 0 }
   prove give == give_of(placement.tracks) * spreading_in(placement) and 0 <= give <= gaps.sum()
   placement.min_size = placement.tracks.sum(track => track.min_size) + gaps.sum() - give
   true
