@@ -28,7 +28,9 @@ pub fn find_unmet(
 }
 
 // What `settle` would find with the pins so far. It's kept up to date a branch at a time, since
-// settling a group again for each of its pins would take too long.
+// settling a group again for each of its pins would take too long. It has to agree with
+// `Pinning.seat` and `Pinning.share`, or a pin would be dropped needlessly, or admitted and not
+// met.
 data Ledger { pinning: Pinning, entries: List<Entry> }
 
 data Entry {

@@ -157,6 +157,10 @@ fn Pinning.free_tracks(self, id: Int) -> (Int, Int) {
 }
 
 // Anchors a track's members as their pins say, and then so that its ends are followed.
+//
+// `Ledger.tally_of` and `Tally.judge` predict from counts whether this finds the track rigid, to
+// tell which pins to drop. So a change here or in `send_to` needs one there. pinning.tests compares
+// them.
 fn Pinning.seat(self, id: Int, at: Int) -> Seating {
   track = @usual[id].tracks[at]
   anchors = track.members.map(member => @pinned_anchor(member))
@@ -208,6 +212,9 @@ fn Pinning.send_to(self, end: Anchor, members: [Int], edit anchors: List<Anchor>
 }
 
 // Chooses among the tracks from `first` to `last`, and the gaps between them.
+//
+// `Ledger.can_share` predicts whether this finds the group rigid, to tell which pins to drop. So a
+// change here needs one there. pinning.tests compares them.
 fn Pinning.share(self, id: Int, first: Int, last: Int, flexes: [Flex]) -> Sharing {
   (node, pins) = (@usual[id], @wishes[id].pins)
   able = List.filled_by(last + 1 - first, at => first + at).filter(at => flexes[at] is not :rigid)
