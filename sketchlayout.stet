@@ -4,6 +4,7 @@
 pub module
 
 import ./src/assurance { are_assured }
+import ./src/building
 import ./src/fitting
 import ./src/geometry
 import ./src/hinting
@@ -211,13 +212,13 @@ fn tree_of(boxes: [Rect], frame: Rect, tolerance: Int, floating: [Int]) -> (Sket
 
   var zones = Map.of(floating, box => (box, Zone.floating_page))
   whole = nesting.nest(boxes, frame, tolerance, zones)
-  branches = tree.build(whole)
+  branches = building.build(whole)
   parked = parking.find(whole, branches)
   if parked.is_empty() { return (whole, branches) }
 
   for box, zone in parked { zones[box] = zone }
   zoned = nesting.nest(boxes, frame, tolerance, zones)
-  (zoned, tree.build(zoned))
+  (zoned, building.build(zoned))
 }
 
 // The boxes at the original size, in the order that they were given.

@@ -13,7 +13,8 @@ import ./plan {
   has_room, is_cut_by, is_fixed, is_followed, is_held, is_snug, is_tight, loose_ends,
   node_cut_after, node_cut_before, seats_members, sits_in, takes_any_extra,
 }
-import ./tree { Bar, Branch, is_tree, is_true_of, lane_of, tracks_are_apart }
+import ./titles { Bar }
+import ./tree { Branch, is_tree, is_true_of, lane_of, tracks_are_apart }
 
 pub spec fn are_anchored(
   placements: [Placement],
@@ -94,7 +95,7 @@ fn find_givens(branches: [Branch], spans: [Span], axis: Axis, wishes: [Wish]) ->
     if axis is :horizontal { givens[child].area = branches[child].zone.area }
   }
 
-  for Bar { parent, row, pair, title } in tree.find_bars(branches, axis) {
+  for Bar { parent, row, pair, title } in titles.find_bars(branches, axis) {
     // A pin outranks the centering if it's on the title, or holds a gap next to it.
     holds_gap = [row, pair].any(id => wishes[id].pins.any() and wishes[id].spread is none)
     if holds_gap or wishes[title].pins.any() { continue }

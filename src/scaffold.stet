@@ -7,7 +7,8 @@ import ./nesting { Sketch, Zone }
 import ./refusals { Refusals }
 import ./slicing { all_come_before }
 import ./solver { Arrangement, Constraint, Measure, Solver, is_allowed_too }
-import ./tree { Bar, Branch, Kind, is_cut_from, is_tree, is_true_of, lane_of, parts_of }
+import ./titles { Bar }
+import ./tree { Branch, Kind, is_cut_from, is_tree, is_true_of, lane_of, parts_of }
 
 // The solver's two edges for a branch or a track, and where they were drawn.
 pub data Ends { start: Int, end: Int, drawn: Span }
@@ -124,7 +125,7 @@ pub fn Scaffold.new(
   freeze_rigid_groups(edit draft, parts)
   keep_hairlines(edit draft, parts, sketch.tolerance)
   zones = branches.map(branch => branch.zone)
-  bars = tree.find_bars(branches, axis)
+  bars = titles.find_bars(branches, axis)
   Scaffold {
     solver: tighten_tracks(draft),
     axis,

@@ -1,11 +1,11 @@
+import ./building
 import ./geometry { Rect }
 import ./nesting
-import ./tree
 
 // Where the boxes go from left to right, in reading order, with nothing guessed.
 fn placed(drawn: [Rect], tolerance: Int) -> List<(Int, Int)> {
   sketch = nesting.nest(drawn, Rect(0, 0, 200, 200), tolerance)
-  branches = tree.build(sketch)
+  branches = building.build(sketch)
   spans = Scaffold(sketch, branches, :horizontal).finish()
   var boxes = List<(Int, Int)>()
   for id, span in spans {

@@ -1,4 +1,5 @@
 // Helpers for the tests of several modules.
+import ./building
 import ./geometry { Rect }
 import ./nesting { Sketch }
 import ./tree { Branch }
@@ -10,7 +11,7 @@ pub fn sketch_of(drawn: [Rect], tolerance: Int) -> Sketch {
 
 // The tree in one line, such as "row(0 1[2])" for a row of two boxes, with a third in the second.
 pub fn shape(drawn: [Rect], tolerance: Int) -> Text {
-  shape_of(tree.build(sketch_of(drawn, tolerance)), 0)
+  shape_of(building.build(sketch_of(drawn, tolerance)), 0)
 }
 
 fn shape_of(branches: [Branch], id: Int) -> Text {

@@ -1,8 +1,9 @@
 // Finds titles, which stay centered across their parents whatever is beside them.
-import ./geometry { Span, are_alike, is_centered }
+import ./geometry { Axis, Span, are_alike, is_centered }
 import ./lists { Lists }
 import ./nesting { Sketch }
 import ./slicing { Slicing }
+import ./tree { Branch }
 
 // Returns whether each box is a title.
 pub fn find(sketch: Sketch, lists: Lists) -> List<Bool> {
@@ -48,4 +49,29 @@ fn stands_apart(across: Slicing, at: Int, parent: Span, tolerance: Int) -> Bool 
     [_] => at == 0 or at == across.boxes.size - 1
     else => false
   }
+}
+
+// The branches around a title. `row` is all that's in `parent`, and `pair` is the row of just the
+// title and what's on its nearer side. If nothing is on its other side, those are the same.
+pub data Bar { parent: Int, row: Int, pair: Int, title: Int }
+
+// The bars whose titles are centered on this axis.
+pub fn find_bars(branches: [Branch], axis: Axis) -> List<Bar> {
+  if axis is :vertical { return [] }
+
+  var bars = List<Bar>()
+  for parent, branch in branches {
+    if branch.kind is not :box(_) { continue }
+    row = child_with_title(branches, parent) else continue
+    inner = child_with_title(branches, row) else panic("a row's title is in one of its children")
+    pair = if branches[inner].kind is :row { inner } else { row }
+    title = child_with_title(branches, pair) else panic("a row's title is in one of its children")
+    bars.push(Bar { parent, row, pair, title })
+  }
+
+  bars
+}
+
+fn child_with_title(branches: [Branch], id: Int) -> Int? {
+  branches[id].children.first_where(child => branches[child].has_title)
 }

@@ -1,5 +1,5 @@
 // What's true of the tree while it's being built.
-part of tree
+part of building
 
 // Whether a box's turn has come, because it's outermost or its parent has a branch.
 spec fn is_due(sketch: Sketch, homes: [Int], box: Int) -> Bool {
@@ -22,18 +22,6 @@ proof fn has_a_home(sketch: Sketch, homes: [Int], box: Int) {
 
   if sketch.parents[box] >= 0 { has_a_home(sketch, homes, sketch.parents[box]) }
 }
-
-// Whether these are the same boxes on each axis, with a cut on at least one.
-spec fn can_be_cut(sketch: Sketch, across: Slicing, down: Slicing) -> Bool {
-  across.axis is :horizontal
-    and down.axis is :vertical
-    and across.is_clean(sketch)
-    and down.is_clean(sketch)
-    and is_permutation(across.boxes, down.boxes)
-    and not (across.cuts.is_empty() and down.cuts.is_empty())
-}
-
-proof fn singles_share_out(boxes: [Int]) { claim share_out(boxes.map(box => [box]), boxes) }
 
 // The parts that are still to be made into children of this branch, in their order.
 spec fn owed_to(pending: [(Int, List<Int>)], id: Int) -> [List<Int>] {
