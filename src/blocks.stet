@@ -111,7 +111,8 @@ fn Block.is_close_to(self, rect: Rect) -> Bool {
   not Axis.all.any(axis => rect.is_clear_of(@surroundings, axis))
 }
 
-// Leaves out the cuts that go through a block.
+// Leaves out the cuts that go through a block. cutting.stet says why `grids.around_grids` isn't
+// enough.
 pub fn Blocks.around(self, slicing: Slicing) -> Slicing {
   claim result.is_part_of(slicing)
 

@@ -1,11 +1,8 @@
 // Builds the tree from the frame down, dividing each branch as cutting.stet says.
 part proofs/building
 
-import ./blocks { Blocks }
-import ./cutting { Division, cut_beside_title, divide }
-import ./lists { Lists }
+import ./cutting { Division, Patterns, divide }
 import ./nesting { Sketch, Zone }
-import ./titles
 import ./tree { Branch, divides, is_built_from, is_tree, parts_of }
 
 // Returns the branches in reading order, with the frame first and each parent before its children.
@@ -14,8 +11,7 @@ pub fn build(sketch: Sketch) -> List<Branch> {
   claim is_built_from(result, sketch)
   claim terminates
 
-  (lists, blocks) = (Lists(sketch), Blocks(sketch))
-  is_title = titles.find(sketch, lists)
+  patterns = Patterns(sketch)
   var branches: List<Branch> = [Branch { kind: :frame }]
   var pending = List<(Int, List<Int>)>()
   spec var homes = sketch.drawn.map(_ => 0)
@@ -51,13 +47,7 @@ pub fn build(sketch: Sketch) -> List<Branch> {
         == if 1 <= id < branches.size { 1 } else { 0 }
     }
 
-    has_title = boxes.any(box => is_title[box])
-    Division { kind, parts, .. } = if has_title and boxes.size > 1 {
-      cut_beside_title(sketch, boxes, is_title)
-    } else {
-      divide(sketch, lists, blocks, boxes)
-    }
-
+    Division { kind, parts, has_title, .. } = divide(sketch, patterns, boxes)
     id = branches.size
     spec earlier = branches
     branches[parent].children.push(id)

@@ -1,9 +1,19 @@
-// Chooses how some siblings are divided.
+// Chooses how some siblings are divided. The usual cut is along their widest bands, and `divide`
+// has the patterns that overrule it, in order.
+//
+// Two things keep a cut out of a grid, and neither could do the other's job:
+// - `grids.around_grids` is part of the usual cut. It compares each strip with the next, so it
+//   finds any grid whose rows repeat, even if its cells differ in size or have several boxes. But a
+//   box that falls in one of the strips, as a close heading does in a column, hides the grid from
+//   it.
+// - `Blocks.around` corrects the usual cut. Blocks are found before any cut is made, so a box next
+//   to one can't hide it. But only boxes of one size make a block.
 import ./blocks { Blocks }
 import ./grids
-import ./lists { Lists }
+import ./lists { ListId, Lists }
 import ./nesting { Sketch }
 import ./slicing { Cut, Slicing, share_out }
+import ./titles
 import ./tree { Kind, divides }
 
 // A branch's kind, the boxes that make up each of its children, and the cuts between them.
@@ -12,16 +22,31 @@ pub data Division {
   parts: List<List<Int>>,
   across: List<Cut> = [],
   down: List<Cut> = [],
+  // Whether one of the boxes is a title.
+  has_title: Bool = false,
 }
 
-pub fn divide(sketch: Sketch, lists: Lists, blocks: Blocks, boxes: [Int]) -> Division {
+// What's found in the whole sketch before any cut is made.
+pub type Patterns { is_title: List<Bool>, lists: Lists, blocks: Blocks }
+
+pub fn Patterns.new(sketch: Sketch) -> Patterns {
+  found = Lists(sketch)
+  Patterns { is_title: titles.find(sketch, found), lists: found, blocks: Blocks(sketch) }
+}
+
+pub fn divide(sketch: Sketch, patterns: Patterns, boxes: [Int]) -> Division {
   proved require not boxes.is_empty()
   claim divides(result.kind, sketch, boxes, result.parts)
 
+  Patterns { is_title, lists, blocks } = patterns
   if boxes is [box] {
     contents = sketch.contents[box]
-    return Division { kind: :box(box), parts: if contents.is_empty() { [] } else { [contents] } }
+    parts: List<List<Int>> = if contents.is_empty() { [] } else { [contents] }
+    return Division { kind: :box(box), parts, has_title: is_title[box] }
   }
+
+  // A title comes first, however wide the other bands are.
+  if boxes.any(box => is_title[box]) { return cut_beside_title(sketch, boxes, is_title) }
 
   across = Slicing(sketch, boxes, :horizontal)
   down = Slicing(sketch, boxes, :vertical)
@@ -30,20 +55,21 @@ pub fn divide(sketch: Sketch, lists: Lists, blocks: Blocks, boxes: [Int]) -> Div
     return Division { kind: :rigid, parts: boxes.sorted().map(box => [box]) }
   }
 
-  usual = cut_around_lists(sketch, lists, across, down)
-  if not blocks.are_mixed_by(sketch, usual.parts, usual.kind is :grid(_)) { return usual }
-  cut_around_blocks(sketch, lists, blocks, across, down) else usual
+  // Lists are next, so a cut is only moved out of a block if the new one splits no list.
+  cut = cut_around_lists(sketch, lists, across, down)
+  if not blocks.are_mixed_by(sketch, cut.parts, cut.kind is :grid(_)) { return cut }
+  cut_around_blocks(sketch, lists, blocks, across, down) else cut
 }
 
 // The gaps next to a title aren't alike, so each gets a row of its own, and the wider is first.
-pub fn cut_beside_title(sketch: Sketch, boxes: [Int], is_title: [Bool]) -> Division {
+fn cut_beside_title(sketch: Sketch, boxes: [Int], is_title: [Bool]) -> Division {
   claim result.kind is :row and divides(result.kind, sketch, boxes, result.parts)
 
   across = Slicing(sketch, boxes, :horizontal)
   at = across.boxes.find_where(box => is_title[box]) else panic("one of the boxes is a title")
   wider = across.cuts_beside(at).max_by(cut => cut.gap) else panic("a title has a gap next to it")
   row = Slicing { ..across, cuts: [wider] }
-  Division { kind: :row, parts: row.strips(), across: row.cuts }
+  Division { kind: :row, parts: row.strips(), across: row.cuts, has_title: true }
 }
 
 // Makes the usual cut, unless it would go through only some of a list's gaps. Then it chooses again
@@ -59,8 +85,8 @@ fn cut_around_lists(
     and divides(result.kind, sketch, across.boxes, result.parts)
   claim terminates
 
-  usual = choose_cut(sketch, across, down)
-  var to_close = lists.split_by(across, usual.across).union(lists.split_by(down, usual.down))
+  usual = usual_cut(sketch, across, down)
+  var to_close = usual.split_lists(lists, across, down)
   if to_close.is_empty() { return usual }
 
   loop {
@@ -76,8 +102,8 @@ fn cut_around_lists(
     lists.close(edit down, to_close)
     if across.cuts.is_empty() and down.cuts.is_empty() { return usual }
 
-    other = choose_cut(sketch, across, down)
-    split = lists.split_by(across, other.across).union(lists.split_by(down, other.down))
+    other = usual_cut(sketch, across, down)
+    split = other.split_lists(lists, across, down)
     if split.is_empty() { return other }
 
     // Lists that can't be cut at every gap go first. Met one at a time, each would cost another
@@ -104,11 +130,19 @@ fn cut_around_blocks(
   if columns.cuts.is_empty() and rows.cuts.is_empty() { return none }
 
   other = cut_around_lists(sketch, lists, columns, rows)
-  split = lists.split_by(across, other.across).union(lists.split_by(down, other.down))
-  if split.is_empty() { other } else { none }
+  if other.split_lists(lists, across, down).is_empty() { other } else { none }
 }
 
-fn choose_cut(sketch: Sketch, across: Slicing, down: Slicing) -> Division {
+// The lists that it cuts at only some of their gaps.
+fn Division.split_lists(self, lists: Lists, across: Slicing, down: Slicing) -> Set<ListId> {
+  claim if across.offers(@across) and down.offers(@down) {
+    every list in result { lists.is_cut_in(across, list) or lists.is_cut_in(down, list) }
+  }
+
+  lists.split_by(across, @across).union(lists.split_by(down, @down))
+}
+
+fn usual_cut(sketch: Sketch, across: Slicing, down: Slicing) -> Division {
   proved require can_be_cut(sketch, across, down)
   claim result.kind is :row | :column | :grid(_)
     and divides(result.kind, sketch, across.boxes, result.parts)

@@ -62,7 +62,7 @@ test "lists change nothing where the usual cut splits none" (seed: u64) {
   down = Slicing(sketch, sketch.outermost, :vertical)
   if across.cuts.is_empty() and down.cuts.is_empty() { return }
 
-  usual = choose_cut(sketch, across, down)
+  usual = usual_cut(sketch, across, down)
   columns = Slicing { ..across, cuts: usual.across }.strips()
   rows = Slicing { ..down, cuts: usual.down }.strips()
   for trio in trios_among(sketch.outermost, drawn, sketch.tolerance) {

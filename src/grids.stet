@@ -170,7 +170,8 @@ pub fn repeats(sketch: Sketch, slicing: Slicing) -> List<Bool> {
 }
 
 // Leaves out the cuts that would go through a grid, so that it stays in one piece while a title or
-// a sidebar is cut from it. If that would leave no cut, they all stay.
+// a sidebar is cut from it. If that would leave no cut, they all stay. cutting.stet says why
+// `Blocks.around` is needed too.
 pub fn around_grids(sketch: Sketch, take slicing: Slicing) -> Slicing {
   claim result.is_part_of(slicing) and result.cuts.is_empty() == slicing.cuts.is_empty()
 
