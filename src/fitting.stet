@@ -1,7 +1,7 @@
 // Lays the tree out again on one axis, for a frame of another size.
 part proofs/fitting
 
-import ./assurance { member_ties, track_ties }
+import ./assurance { steady_for_member, steady_for_track }
 import ./geometry { Axis, Sides, Span, length_of }
 import ./nodes {
   Node, Placement, Title, Track, gap_before, gap_give, gaps_between, give_of, kept_by, spreading_in,

@@ -149,7 +149,7 @@ pub spec fn responds(
 
   track = parent.tracks.get(lane) else return false
   growth = length_of(own) - length_of(parent.span)
-  (outer, inner) = (track_ties(parent, lane), member_ties(member, track))
+  (outer, inner) = (steady_for_track(parent, lane), steady_for_member(member, track))
   passed_on(Motion { resizes: growth != 0, grows: growth > 0 }, parent, track, member)
       .allows(member.span, span)
     and (not (outer.start and inner.start)

@@ -2,7 +2,7 @@
 // proofs, apart from a Role.
 part following
 
-import ./assurance { member_ties, track_ties }
+import ./assurance { steady_for_member, steady_for_track }
 import ./geometry { Axis, Sides, Span, length_of }
 import ./hints { Wish }
 import ./motion { Motion, passed_on }

@@ -1,9 +1,10 @@
 // Keeps twins alike. They're siblings that were drawn exactly the same size, at the same x or y.
+import graph { UnionFind }
+
 import ./geometry { Axis, Span }
 import ./nesting { Sketch, Zone }
 import ./scaffold { Scaffold }
 import ./solver { Measure }
-import ./ties { Ties }
 import ./tree { Branch }
 
 // The branches of some twins, and of their twins, and so on.
@@ -14,9 +15,8 @@ pub data Match { lines: List<List<Int>>, length: Int }
 
 pub fn find(sketch: Sketch, branches: [Branch]) -> List<Family> {
   parents = tree.parents_of(branches)
-  var ties = Ties(), firsts = Map<(Int, Int, Axis, Span, Int), Int>(), twins = Set<Int>()
+  var families = UnionFind(), firsts = Map<(Int, Int, Axis, Span, Int), Int>(), twins = Set<Int>()
   for id, branch in branches {
-    ties.add_edge()
     :box(box) = branch.kind else continue
     rect = sketch.drawn[box]
     for axis in Axis.all {
@@ -24,12 +24,12 @@ pub fn find(sketch: Sketch, branches: [Branch]) -> List<Family> {
         (parents[id], Int(branch.zone), axis, rect.along(axis), rect.along(axis.other()).size())
       first = firsts.get_or_insert(line, id)
       if first == id { continue }
-      ties.join(first, id)
+      _ = families.union(first, id)
       twins.extend([first, id])
     }
   }
 
-  twins.keys().sorted().group_by(id => ties.bundle_of[id]).values()
+  twins.keys().sorted().group_by(id => families.find(id)).values()
 }
 
 // The families that are to be matched on one axis, and those that haven't needed it so far.

@@ -73,17 +73,17 @@ spec fn is_seated(node: Placement, track: Track, laid: Span, span: Span) -> Bool
       or (span.start >= start + min(node.before, 0) and span.end <= end - min(node.after, 0)))
     and (not follows_start(node, growth > 0) or span.start == start)
     and (not follows_end(node, growth > 0) or span.end == end)
-    and keeps_ties(node, track, laid, span)
+    and keeps_steady(node, track, laid, span)
 }
 
-spec fn keeps_ties(node: Placement, track: Track, laid: Span, span: Span) -> Bool {
+spec fn keeps_steady(node: Placement, track: Track, laid: Span, span: Span) -> Bool {
   opaque
 
   has_grown = length_of(laid) > length_of(track.span)
-  ties = if track.grows or not has_grown { member_ties(node, track) } else { Sides {} }
+  steady = if track.grows or not has_grown { steady_for_member(node, track) } else { Sides {} }
   (has_grown or node.title is not none or length_of(span) <= length_of(node.span))
-    and (not ties.start or span.start - node.span.start == laid.start - track.span.start)
-    and (not ties.end or span.end - node.span.end == laid.end - track.span.end)
+    and (not steady.start or span.start - node.span.start == laid.start - track.span.start)
+    and (not steady.end or span.end - node.span.end == laid.end - track.span.end)
 }
 
 spec fn can_be_seated(node: Placement, track: Track, laid: Span) -> Bool {
@@ -254,7 +254,7 @@ proof fn members_reach_track(track: Track, loose: Sides, laid: Span, plan: Plan,
 // A track moves with a side of its node if all between them is held, by induction from that side.
 proof fn keeps_start(node: Placement, room: Span, laid: [Span], lane: Int) {
   require fill(node.tracks, node.span), are_fitted(node, room, laid), 0 <= lane < laid.size
-  require track_ties(node, lane).start
+  require steady_for_track(node, lane).start
   decreases lane
   claim laid[lane].start - node.tracks[lane].span.start == room.start - node.span.start
 
@@ -264,7 +264,7 @@ proof fn keeps_start(node: Placement, room: Span, laid: [Span], lane: Int) {
 // The same from the other side. The prover could do without it, but the argument has two halves.
 proof fn keeps_end(node: Placement, room: Span, laid: [Span], lane: Int) {
   require fill(node.tracks, node.span), are_fitted(node, room, laid), 0 <= lane < laid.size
-  require track_ties(node, lane).end
+  require steady_for_track(node, lane).end
   decreases laid.size - lane
   claim laid[lane].end - node.tracks[lane].span.end == room.end - node.span.end
 
@@ -283,8 +283,8 @@ proof fn member_responds(
   require is_seated(member, node.tracks[lane], laid[lane], span)
   claim responds(node, lane, member, room, span)
 
-  if track_ties(node, lane).start { keeps_start(node, room, laid, lane) }
-  if track_ties(node, lane).end { keeps_end(node, room, laid, lane) }
+  if steady_for_track(node, lane).start { keeps_start(node, room, laid, lane) }
+  if steady_for_track(node, lane).end { keeps_end(node, room, laid, lane) }
 }
 
 proof fn children_respond(plan: Plan, nodes: [Node], spans: [Span], id: Int, laid: [Span]) {

@@ -1,5 +1,5 @@
 // What's assured of a tree holds of every refit, by induction down the tree.
-import ../assurance { Assurance, are_assured, is_tied }
+import ../assurance { Assurance, are_assured, is_steady }
 import ../geometry { Axis, Rect, Span, length_of }
 import ../hints { Hint }
 import ../motion { passed_on }
@@ -16,7 +16,7 @@ spec fn Trial.is_valid(self) -> Bool {
   @refit.is_valid()
     and @refit.spans[0].start == @refit.plan.placements[0].span.start
     and @assurance.axis == @refit.plan.axis
-    and @assurance.motions.size == @assurance.ties.size == @refit.nodes.size
+    and @assurance.motions.size == @assurance.steady.size == @refit.nodes.size
     and @assurance.is_true_of(@refit.nodes)
 }
 
@@ -27,8 +27,8 @@ spec fn Trial.shift(self, id: Int, is_start: Bool) -> Int {
   if is_start { now.start - was.span.start } else { now.end - was.span.end }
 }
 
-spec fn Trial.has_tie(self, id: Int, is_start: Bool) -> Bool {
-  @assurance.ties.get(id) is some(ties) and if is_start { ties.start } else { ties.end }
+spec fn Trial.is_steady_at(self, id: Int, is_start: Bool) -> Bool {
+  @assurance.steady.get(id) is some(steady) and if is_start { steady.start } else { steady.end }
 }
 
 spec fn Trial.keeps_to_motion(self, id: Int) -> Bool {
@@ -46,13 +46,13 @@ spec fn Trial.change(self) -> Change {
 proof fn child_keeps_to_it(trial: Trial, id: Int, child: Int, is_start: Bool) {
   require trial.is_valid(), trial.keeps_to_motion(id), trial.refit.nodes[id].children.has(child)
   claim trial.keeps_to_motion(child)
-  claim if trial.has_tie(child, is_start) {
+  claim if trial.is_steady_at(child, is_start) {
     trial.shift(child, is_start) == trial.shift(id, is_start)
-      and (trial.refit.nodes[id].kind is :frame | :box(_) or trial.has_tie(id, is_start))
+      and (trial.refit.nodes[id].kind is :frame | :box(_) or trial.is_steady_at(id, is_start))
   }
 
   Refit { plan, nodes, spans, .. } = trial.refit
-  Assurance { motions, ties, .. } = trial.assurance
+  Assurance { motions, steady, .. } = trial.assurance
   look_at(trial.refit, id)
   at = nodes[id].children.find(child) else return
   (parent, lane) = (plan.placements[id], lane_of(nodes[id].kind, plan.axis, at))
@@ -60,7 +60,7 @@ proof fn child_keeps_to_it(trial: Trial, id: Int, child: Int, is_start: Bool) {
     unfold plan.is_sound_at(id)
   }
 
-  prove is_tied(ties, motions, nodes, plan.axis, id, lane, child)
+  prove is_steady(steady, motions, nodes, plan.axis, id, lane, child)
   prove motions[child].covers(
     passed_on(motions[id], parent, parent.tracks[lane], plan.placements[child])
   )
@@ -91,11 +91,11 @@ proof fn moves_with(trial: Trial, id: Int, box: Int, home: Int, is_start: Bool) 
   require trial.is_valid(),
     has_directly(nodes, id, box),
     is_home(nodes, home, box),
-    trial.has_tie(home, is_start)
+    trial.is_steady_at(home, is_start)
   decreases nodes.size - id
 
   claim trial.shift(home, is_start) == trial.shift(id, is_start)
-  claim nodes[id].kind is :frame | :box(_) or trial.has_tie(id, is_start)
+  claim nodes[id].kind is :frame | :box(_) or trial.is_steady_at(id, is_start)
 
   keeps_to_its_motion(trial, id)
   if nodes[id].children.has(home) {
@@ -112,7 +112,7 @@ proof fn moves_with(trial: Trial, id: Int, box: Int, home: Int, is_start: Bool) 
 proof fn pin_is_met(trial: Trial, box: Int, home: Int, is_start: Bool) {
   spec nodes = trial.refit.nodes
 
-  require trial.is_valid(), is_home(nodes, home, box), trial.has_tie(home, is_start)
+  require trial.is_valid(), is_home(nodes, home, box), trial.is_steady_at(home, is_start)
 
   claim trial.change().keeps_margin(nodes, box, is_start)
 
