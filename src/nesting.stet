@@ -131,8 +131,8 @@ pub fn nest(
 
         can_go_out = limits.allow(cores[parent].hull(cores[box]), outer)
           and not index.any_in_the_way(outer, cores[box], drawn, tolerance, other => {
-            is_loose = needs_parent[other] or turns[other] > turns[parent]
-            is_loose and other != box and zones[other] == zones[box]
+            is_unnested = needs_parent[other] or turns[other] > turns[parent]
+            is_unnested and other != box and zones[other] == zones[box]
           })
 
         if not can_go_out

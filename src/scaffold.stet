@@ -35,13 +35,13 @@ pub data Scaffold {
 data Draft {
   solver: Solver,
   // The tracks that have edges of their own, with the inner ones first.
-  loose: List<Loose>,
+  untied: List<UntiedTrack>,
   // Where each edge would be if every box were shrunk to its core.
   shrunk: ProofOnly<List<Int>>,
 }
 
 // A track whose ends aren't tied to any of its members yet.
-data Loose { ends: Ends, members: List<Ends> }
+data UntiedTrack { ends: Ends, members: List<Ends> }
 
 pub fn Ends.size(self) -> Measure { Measure { from: @start, to: @end } }
 
@@ -104,7 +104,7 @@ pub fn Scaffold.new(
     branch.has_tracks(axis, result.parts[id].tracks.map(track => track.members))
   }
 
-  var draft = Draft { solver: Solver(), loose: [], shrunk: proof_only([0]) }
+  var draft = Draft { solver: Solver(), untied: [], shrunk: proof_only([0]) }
   parts = add_parts(edit draft, sketch, branches, axis)
 
   prove every spans: List<Span> {
@@ -127,7 +127,7 @@ pub fn Scaffold.new(
   zones = branches.map(branch => branch.zone)
   bars = titles.find_bars(branches, axis)
   Scaffold {
-    solver: tighten_tracks(draft),
+    solver: tie_tracks(draft),
     axis,
     parts,
     zones,
@@ -303,7 +303,8 @@ fn add_ends(
   claim draft.is_sound() and draft.can_shrink() and draft.extends(old draft)
   claim result.start == count and result.end == count + 1 and result.drawn == drawn
   claim draft.solver.ranges == old draft.solver.ranges + [starts, ends]
-  claim draft.shrunk == old draft.shrunk + [core.start, core.end] and draft.loose == old draft.loose
+  claim draft.shrunk == old draft.shrunk + [core.start, core.end]
+    and draft.untied == old draft.untied
   claim every rule: Constraint {
     if draft.solver.has(rule) { rule.from < count and rule.to < count }
   }
@@ -456,8 +457,8 @@ fn add_track(edit draft: Draft, members: [Ends], tolerance: Int) -> Ends {
   spec added = draft
   for at, member in members {
     invariant draft.is_sound(), draft.can_shrink(), draft.keeps_edges_of(added)
-    invariant Loose { ends, members }.start_is_free(draft.solver),
-      Loose { ends, members }.end_is_free(draft.solver)
+    invariant UntiedTrack { ends, members }.start_is_free(draft.solver),
+      UntiedTrack { ends, members }.end_is_free(draft.solver)
     invariant every way: Arrangement {
       if draft.solver.allows(way) {
         every done in 0..at { encloses(ends, members[done], way) }
@@ -467,7 +468,7 @@ fn add_track(edit draft: Draft, members: [Ends], tolerance: Int) -> Ends {
     keep_inside(edit draft, ends, member)
   }
 
-  draft.loose.push(Loose { ends, members })
+  draft.untied.push(UntiedTrack { ends, members })
   ends
 }
 
@@ -600,24 +601,24 @@ fn keep_hairlines(edit draft: Draft, parts: [Part], tolerance: Int) {
 
 // Ties each end of a track to one of its members, so that a gap between tracks is one that can be
 // seen between boxes. With the inner tracks done first, whichever member is outermost now would do.
-fn tighten_tracks(take draft: Draft) -> Solver {
+fn tie_tracks(take draft: Draft) -> Solver {
   proved require draft.is_sound()
   claim every way: Arrangement {
     if result.allows(way) { draft.allows(way) }
   }
 
   spec was = draft
-  Draft { solver: untied, loose, shrunk: _ } = take draft
-  var solver = untied
-  for at, track in loose {
+  Draft { solver: drafted, untied, shrunk: _ } = take draft
+  var solver = drafted
+  for at, track in untied {
     invariant solver.narrows(was.solver), solver.ranges == was.solver.ranges
-    invariant every later in at..loose.size {
-      loose[later].start_is_free(solver) and loose[later].end_is_free(solver)
+    invariant every later in at..untied.size {
+      untied[later].start_is_free(solver) and untied[later].end_is_free(solver)
     }
 
     invariant every way: Arrangement {
       if solver.allows(way) {
-        every done in 0..at { touches(loose[done].ends, loose[done].members, way) }
+        every done in 0..at { touches(untied[done].ends, untied[done].members, way) }
       }
     }
 

@@ -36,16 +36,16 @@ pub fn Ties.add_edge(edit self) {
 }
 
 // Joins the bundles of two edges, of which the first's has no more room than the second's.
-pub fn Ties.join(edit self, tighter: Int, looser: Int) {
+pub fn Ties.join(edit self, tighter: Int, roomier: Int) {
   spec was = old @bundle_of
   claim @bundle_of.size == was.size
-  claim @bundle_of[tighter] == was[tighter] or @bundle_of[tighter] == was[looser]
+  claim @bundle_of[tighter] == was[tighter] or @bundle_of[tighter] == was[roomier]
   claim every edge, bundle in was {
     @bundle_of[edge]
-      == if bundle == was[tighter] or bundle == was[looser] { @bundle_of[tighter] } else { bundle }
+      == if bundle == was[tighter] or bundle == was[roomier] { @bundle_of[tighter] } else { bundle }
   }
 
-  (first, second) = (@bundle_of[tighter], @bundle_of[looser])
+  (first, second) = (@bundle_of[tighter], @bundle_of[roomier])
   if first == second { return }
 
   // The smaller bundle is the one that's moved, so that no edge is moved often.

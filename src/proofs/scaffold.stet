@@ -105,9 +105,9 @@ proof fn spans_are_true(
   claim is_true_of(branches, spans, axis)
 }
 
-// Whether an arrangement keeps the rules so far, and will once the loose tracks are tied.
+// Whether an arrangement keeps the rules so far, and will once the untied tracks are tied.
 spec fn Draft.allows(self, way: Arrangement) -> Bool {
-  @solver.allows(way) and every track in @loose { touches(track.ends, track.members, way) }
+  @solver.allows(way) and every track in @untied { touches(track.ends, track.members, way) }
 }
 
 // Whether it has only gained edges and rules, and what was firm still is.
@@ -115,9 +115,9 @@ spec fn Draft.extends(self, earlier: Draft) -> Bool {
   @solver.narrows(earlier.solver)
     and earlier.solver.ranges.is_prefix_of(@solver.ranges)
     and earlier.shrunk.is_prefix_of(@shrunk)
-    and earlier.loose.is_prefix_of(@loose)
-    and every at in earlier.loose.size..@loose.size {
-      @loose[at].ends.start >= earlier.solver.ranges.size
+    and earlier.untied.is_prefix_of(@untied)
+    and every at in earlier.untied.size..@untied.size {
+      @untied[at].ends.start >= earlier.solver.ranges.size
     }
 }
 
@@ -126,7 +126,7 @@ spec fn Draft.keeps_edges_of(self, earlier: Draft) -> Bool {
   @solver.narrows(earlier.solver)
     and @solver.ranges == earlier.solver.ranges
     and @shrunk == earlier.shrunk
-    and @loose == earlier.loose
+    and @untied == earlier.untied
 }
 
 // Whether a branch has been given this part, and the rules that make it true.
@@ -289,13 +289,13 @@ proof fn group_is_cut_cleanly(
   prove branch.children.size >= 2 and lineups.get(lane_of(branch.kind, axis, 0)) is not none
 }
 
-// A loose track's end can always be moved in to its outermost member, since no other rule holds it
-// out.
+// An untied track's end can always be moved in to its outermost member, since no other rule holds
+// it out.
 
 // Edges are added in pairs after the solver's own first one, so starts are odd and ends are even.
 spec fn Ends.face_outward(self) -> Bool { @start % 2 == 1 and @end % 2 == 0 }
 
-spec fn Loose.start_is_free(self, solver: Solver) -> Bool {
+spec fn UntiedTrack.start_is_free(self, solver: Solver) -> Bool {
   every rule: Constraint {
     if solver.has(rule) and rule.from == @ends.start {
       rule.distance == 0 and any member in @members { member.start == rule.to }
@@ -303,7 +303,7 @@ spec fn Loose.start_is_free(self, solver: Solver) -> Bool {
   }
 }
 
-spec fn Loose.end_is_free(self, solver: Solver) -> Bool {
+spec fn UntiedTrack.end_is_free(self, solver: Solver) -> Bool {
   every rule: Constraint {
     if solver.has(rule) and rule.to == @ends.end {
       rule.distance == 0 and any member in @members { member.end == rule.from }
@@ -312,7 +312,7 @@ spec fn Loose.end_is_free(self, solver: Solver) -> Bool {
 }
 
 // Whether it's around its members, and has the range to come in as far as they can.
-spec fn Loose.surrounds(self, solver: Solver) -> Bool {
+spec fn UntiedTrack.surrounds(self, solver: Solver) -> Bool {
   @ends.face_outward()
     and @ends.end == @ends.start + 1 < solver.ranges.size
     and (every member in @members {
@@ -332,22 +332,22 @@ spec fn Loose.surrounds(self, solver: Solver) -> Bool {
 }
 
 spec fn Draft.is_sound(self) -> Bool {
-  @solver.ranges.size % 2 == 1 and every at, track in @loose {
+  @solver.ranges.size % 2 == 1 and every at, track in @untied {
     track.surrounds(@solver)
       and track.start_is_free(@solver)
       and track.end_is_free(@solver)
-      and every earlier in 0..at { @loose[earlier].ends.end < track.ends.start }
+      and every earlier in 0..at { @untied[earlier].ends.end < track.ends.start }
   }
 }
 
 spec fn Draft.may_have(self, rule: Constraint) -> Bool {
-  every track in @loose { rule.from != track.ends.start and rule.to != track.ends.end }
+  every track in @untied { rule.from != track.ends.start and rule.to != track.ends.end }
 }
 
-// Whether an edge isn't a loose track's, so that any rule may be about it.
+// Whether an edge isn't an untied track's, so that any rule may be about it.
 spec fn Draft.is_firm(self, edge: Int) -> Bool {
   edge < @solver.ranges.size
-    and every track in @loose { edge != track.ends.start and edge != track.ends.end }
+    and every track in @untied { edge != track.ends.start and edge != track.ends.end }
 }
 
 spec fn Draft.are_firm(self, measures: [Measure]) -> Bool {
@@ -375,7 +375,7 @@ spec fn Draft.has_firm_boxes_in(self, part: Part, parts: [Part]) -> Bool {
   }
 }
 
-proof fn start_can_be_tied(solver: Solver, track: Loose) {
+proof fn start_can_be_tied(solver: Solver, track: UntiedTrack) {
   require track.surrounds(solver), track.start_is_free(solver)
   claim any way: Arrangement {
     solver.allows(way)
@@ -389,7 +389,7 @@ proof fn start_can_be_tied(solver: Solver, track: Loose) {
   }
 }
 
-proof fn end_can_be_tied(solver: Solver, track: Loose) {
+proof fn end_can_be_tied(solver: Solver, track: UntiedTrack) {
   require track.surrounds(solver), track.end_is_free(solver)
   claim any way: Arrangement {
     solver.allows(way)
