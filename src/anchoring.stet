@@ -14,7 +14,7 @@ import ./plan {
   node_cut_after, node_cut_before, seats_members, sits_in, takes_any_extra,
 }
 import ./titles { Bar }
-import ./tree { Branch, is_tree, is_true_of, lane_of, tracks_are_apart }
+import ./tree { Branch, is_tree, is_true_of, track_index, tracks_are_apart }
 
 pub spec fn are_anchored(
   placements: [Placement],
@@ -227,20 +227,25 @@ fn measure_tracks(
   }
 
   branch = branches[id]
-  lineups = branch.tracks(axis)
-  proof tracks_are_apart(branches, id, axis, lineups)
+  members_by_track = branch.tracks(axis)
+  proof tracks_are_apart(branches, id, axis, members_by_track)
   spec due = Plan { axis, branches, placements, roles }
   var tracks = List<Track>()
-  for at, members in lineups {
+  for at, members in members_by_track {
     invariant only_seats(old placements, placements, branch.children), tracks.size == at
     invariant every done, track in tracks {
-      track.members == lineups[done]
+      track.members == members_by_track[done]
         and is_measured(track.span, track.room, track.members, branch, roles[id], spans, id)
         and has_its_min_size(track)
         and seats_members(track, placements, roles, id == 0)
         and (not is_snug(branch, roles[id].borders_gap, axis)
           or not track.grows
-          or is_followed(track, loose_ends(roles[id], done, lineups.size), placements, roles))
+          or is_followed(
+            track,
+            loose_ends(roles[id], done, members_by_track.size),
+            placements,
+            roles,
+          ))
     }
 
     span = if branch.kind is :frame | :box(_) { spans[id] } else { hull_of(members, spans) }
@@ -252,7 +257,7 @@ fn measure_tracks(
       every member in track.members { placements[member] == earlier[member] }
     }
 
-    loose = roles[id].wish.loose.of_track(at, lineups.size)
+    loose = roles[id].wish.loose.of_track(at, members_by_track.size)
     tracks.push(track_of(span, room, members, loose, placements, roles))
   }
 

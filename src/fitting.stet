@@ -11,7 +11,7 @@ import ./plan {
   has_bands, has_its_shape, has_room, is_followed, is_plan_of, have_a_plan, is_snug, is_tight,
   loose_ends, may_grow, node_cut_after, node_cut_before, responds, sits_in, takes_any_extra,
 }
-import ./tree { Branch, is_tree, lane_of, tracks_are_apart }
+import ./tree { Branch, is_tree, track_index, tracks_are_apart }
 
 // Returns each node's span. A frame that's too small is treated as the smallest that works.
 pub fn fit(nodes: [Node], axis: Axis, frame_size: Int) -> List<Span> {

@@ -66,7 +66,7 @@ pub spec fn Plan.keeps_order(self, id: Int, spans: [Span]) -> Bool {
   branch = @branches[id]
   every a, first in branch.children {
     every b, second in branch.children {
-      if lane_of(branch.kind, @axis, a) < lane_of(branch.kind, @axis, b) {
+      if track_index(branch.kind, @axis, a) < track_index(branch.kind, @axis, b) {
         spans[first].end <= spans[second].start
           and node_cut_after(@placements[first]) == 0
           and node_cut_before(@placements[second]) == 0
@@ -129,7 +129,7 @@ pub spec fn Plan.moves_children(self, id: Int, spans: [Span]) -> Bool {
   every at, child in @branches[id].children {
     responds(
       @placements[id],
-      lane_of(@branches[id].kind, @axis, at),
+      track_index(@branches[id].kind, @axis, at),
       @placements[child],
       spans[id],
       spans[child],
@@ -140,16 +140,16 @@ pub spec fn Plan.moves_children(self, id: Int, spans: [Span]) -> Bool {
 // Whether `span` is a proper place for a member of a parent's track, when the parent is at `own`.
 pub spec fn responds(
   parent: Placement,
-  lane: Int,
+  index: Int,
   member: Placement,
   own: Span,
   span: Span,
 ) -> Bool {
   opaque
 
-  track = parent.tracks.get(lane) else return false
+  track = parent.tracks.get(index) else return false
   growth = length_of(own) - length_of(parent.span)
-  (outer, inner) = (steady_for_track(parent, lane), steady_for_member(member, track))
+  (outer, inner) = (steady_for_track(parent, index), steady_for_member(member, track))
   passed_on(Motion { resizes: growth != 0, grows: growth > 0 }, parent, track, member)
       .allows(member.span, span)
     and (not (outer.start and inner.start)
@@ -161,27 +161,28 @@ pub spec data Band { width: Int }
 
 pub spec fn has_bands(branch: Branch, plan: Plan, spans: [Span], band: Band) -> Bool {
   every at in 0..branch.children.size {
-    lane = lane_of(branch.kind, plan.axis, at)
-    lane <= 0 or has_band(branch, plan, spans, lane, band.width)
+    index = track_index(branch.kind, plan.axis, at)
+    index <= 0 or has_band(branch, plan, spans, index, band.width)
   }
 }
 
-// Whether the children in this lane are no nearer than this to those in the one before, and some
+// Whether the children in this track are no nearer than this to those in the one before, and some
 // are just this near.
-pub spec fn has_band(branch: Branch, plan: Plan, spans: [Span], lane: Int, width: Int) -> Bool {
+pub spec fn has_band(branch: Branch, plan: Plan, spans: [Span], index: Int, width: Int) -> Bool {
   axis = plan.axis
   (every child in branch.children { 0 <= child < spans.size })
     and (every a, first in branch.children {
       every b, second in branch.children {
-        if lane_of(branch.kind, axis, a) == lane - 1 and lane_of(branch.kind, axis, b) == lane {
+        if track_index(branch.kind, axis, a) == index - 1
+            and track_index(branch.kind, axis, b) == index {
           spans[second].start - spans[first].end >= width
         }
       }
     })
     and any a, first in branch.children {
       any b, second in branch.children {
-        lane_of(branch.kind, axis, a) == lane - 1
-          and lane_of(branch.kind, axis, b) == lane
+        track_index(branch.kind, axis, a) == index - 1
+          and track_index(branch.kind, axis, b) == index
           and spans[second].start - spans[first].end == width
           and plan.has_firm_end(first, spans)
           and plan.has_firm_start(second, spans)

@@ -1,6 +1,6 @@
 // Finds what runs past the frame's edge on one axis, and what goes with it.
 import ./geometry { Axis, Span }
-import ./tree { Branch, is_tree, is_true_of, lane_of }
+import ./tree { Branch, is_tree, is_true_of, track_index }
 
 // How much of a branch overhangs, or goes with a box that does.
 pub type Overhang =
@@ -22,7 +22,7 @@ pub spec fn takes_all(branches: [Branch], spans: [Span], axis: Axis, id: Int) ->
       (id < child < branches.size and takes_all(branches, spans, axis, child))
         or any other_at, other in branch.children {
           crosses(spans, other)
-            and lane_of(branch.kind, axis, other_at) != lane_of(branch.kind, axis, at)
+            and track_index(branch.kind, axis, other_at) != track_index(branch.kind, axis, at)
         }
     })
 }
@@ -36,7 +36,7 @@ pub spec fn crosses_in_one_track(branch: Branch, spans: [Span], axis: Axis) -> B
   branch.kind is :row | :column | :grid(_) and every a, first in branch.children {
     every b, second in branch.children {
       if crosses(spans, first) and crosses(spans, second) {
-        lane_of(branch.kind, axis, a) == lane_of(branch.kind, axis, b)
+        track_index(branch.kind, axis, a) == track_index(branch.kind, axis, b)
       }
     }
   }
@@ -130,7 +130,7 @@ fn is_partial(branch: Branch, overhangs: [Overhang], axis: Axis) -> Bool {
     kind is not :box(_) | :rigid and every a, first in children {
       every b, second in children {
         if overhangs[first] is not :clear and overhangs[second] is not :clear {
-          lane_of(kind, axis, a) == lane_of(kind, axis, b)
+          track_index(kind, axis, a) == track_index(kind, axis, b)
         }
       }
     }
@@ -141,7 +141,8 @@ fn is_partial(branch: Branch, overhangs: [Overhang], axis: Axis) -> Bool {
       and any child in children { overhangs[child] is not :clear } {
     every at, child in children {
       overhangs[child] is :whole or any other_at, other in children {
-        overhangs[other] is not :clear and lane_of(kind, axis, other_at) != lane_of(kind, axis, at)
+        overhangs[other] is not :clear
+          and track_index(kind, axis, other_at) != track_index(kind, axis, at)
       }
     }
   }

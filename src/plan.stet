@@ -9,7 +9,7 @@ import ./motion { Motion, passed_on }
 import ./nesting { Area }
 import ./nodes { Anchor, Node, Placement, Title, Track, give_of, kept_by, spreading_in }
 import ./overhang { Overhang, are_overhangs }
-import ./tree { Branch, is_tree, is_true_of, lane_of }
+import ./tree { Branch, is_tree, is_true_of, track_index }
 
 // What's known about a node while it's being anchored, and isn't kept.
 pub data Role {

@@ -4,7 +4,7 @@ import ./geometry { Axis, Rect, end_of, start_of }
 import ./hints { Hint }
 import ./nodes { Node }
 import ./plan { Band }
-import ./tree { lane_of }
+import ./tree { track_index }
 
 // Whether a box is this node, or is anywhere under it.
 pub spec fn holds(nodes: [Node], id: Int, box: Int) -> Bool {
@@ -16,9 +16,9 @@ pub spec fn holds(nodes: [Node], id: Int, box: Int) -> Bool {
 }
 
 // Whether a box is in this one of a node's tracks, which are counted along the axis.
-pub spec fn is_in_lane(nodes: [Node], id: Int, axis: Axis, lane: Int, box: Int) -> Bool {
+pub spec fn is_in_track(nodes: [Node], id: Int, axis: Axis, index: Int, box: Int) -> Bool {
   nodes.get(id) is some(node) and any at, child in node.children {
-    lane_of(node.kind, axis, at) == lane and holds(nodes, child, box)
+    track_index(node.kind, axis, at) == index and holds(nodes, child, box)
   }
 }
 
@@ -26,7 +26,7 @@ pub spec fn is_in_lane(nodes: [Node], id: Int, axis: Axis, lane: Int, box: Int) 
 pub spec fn is_cut_between(nodes: [Node], id: Int, axis: Axis, first: Int, second: Int) -> Bool {
   nodes.get(id) is some(node) and any a, left in node.children {
     any b, right in node.children {
-      lane_of(node.kind, axis, a) < lane_of(node.kind, axis, b)
+      track_index(node.kind, axis, a) < track_index(node.kind, axis, b)
         and holds(nodes, left, first)
         and holds(nodes, right, second)
     }
@@ -74,31 +74,31 @@ pub spec fn show_equal_gaps(nodes: [Node], rects: [Rect], axis: Axis, is_resized
 
 pub spec fn show_bands(nodes: [Node], id: Int, rects: [Rect], axis: Axis, band: Band) -> Bool {
   nodes.get(id) is some(node) and every at in 0..node.children.size {
-    lane = lane_of(node.kind, axis, at)
-    lane <= 0 or show_band(nodes, id, rects, axis, lane, band.width)
+    index = track_index(node.kind, axis, at)
+    index <= 0 or show_band(nodes, id, rects, axis, index, band.width)
   }
 }
 
-// Whether no box in a lane is nearer than this to one in the lane before, and some are this near.
+// Whether no box in a track is nearer than this to one in the track before, and some are this near.
 pub spec fn show_band(
   nodes: [Node],
   id: Int,
   rects: [Rect],
   axis: Axis,
-  lane: Int,
+  index: Int,
   width: Int,
 ) -> Bool {
   (every a, first in rects {
     every b, second in rects {
-      if is_in_lane(nodes, id, axis, lane - 1, a) and is_in_lane(nodes, id, axis, lane, b) {
+      if is_in_track(nodes, id, axis, index - 1, a) and is_in_track(nodes, id, axis, index, b) {
         start_of(second, axis) - end_of(first, axis) >= width
       }
     }
   })
     and any a, first in rects {
       any b, second in rects {
-        is_in_lane(nodes, id, axis, lane - 1, a)
-          and is_in_lane(nodes, id, axis, lane, b)
+        is_in_track(nodes, id, axis, index - 1, a)
+          and is_in_track(nodes, id, axis, index, b)
           and start_of(second, axis) - end_of(first, axis) == width
       }
     }

@@ -8,15 +8,16 @@ import ./refusals { Refusals }
 import ./slicing { all_come_before }
 import ./solver { Arrangement, Constraint, Measure, Solver, is_allowed_too }
 import ./titles { Bar }
-import ./tree { Branch, Kind, is_cut_from, is_tree, is_true_of, lane_of, parts_of }
+import ./tree { Branch, Kind, is_cut_from, is_tree, is_true_of, track_index, parts_of }
 
 // The solver's two edges for a branch or a track, and where they were drawn.
 pub data Ends { start: Int, end: Int, drawn: Span }
 
-pub data Track { ends: Ends, members: List<Int> }
+// A track on one axis, as a Part is a branch. Its members are positions in `parts`.
+pub data TrackPart { ends: Ends, members: List<Int> }
 
 // A branch on one axis. The frame and a box are their own track, if they have a child.
-pub data Part { kind: Kind, ends: Ends, tracks: List<Track> }
+pub data Part { kind: Kind, ends: Ends, tracks: List<TrackPart> }
 
 // There's a part and a zone for each branch, in the same order.
 pub data Scaffold {
@@ -45,11 +46,11 @@ data UntiedTrack { ends: Ends, members: List<Ends> }
 
 pub fn Ends.size(self) -> Measure { Measure { from: @start, to: @end } }
 
-pub fn Track.margin_before(self, member: Part) -> Measure {
+pub fn TrackPart.margin_before(self, member: Part) -> Measure {
   Measure { from: @ends.start, to: member.ends.start }
 }
 
-pub fn Track.margin_after(self, member: Part) -> Measure {
+pub fn TrackPart.margin_after(self, member: Part) -> Measure {
   Measure { from: member.ends.end, to: @ends.end }
 }
 
@@ -176,7 +177,7 @@ fn add_parts(edit draft: Draft, sketch: Sketch, branches: [Branch], axis: Axis) 
     part = match branch.kind {
       // Nothing has to be inside the frame, since a picture may bleed over its edge.
       :frame => {
-        tracks = branch.tracks(axis).map(members => Track { ends: frame_ends, members })
+        tracks = branch.tracks(axis).map(members => TrackPart { ends: frame_ends, members })
         Part { kind: :frame, ends: frame_ends, tracks }
       }
       :box(_) => add_box_part(edit draft, sketch, branches, id, parts, axis)
@@ -230,7 +231,7 @@ fn add_box_part(
   Part {
     kind: branch.kind,
     ends,
-    tracks: branch.tracks(axis).map(members => Track { ends, members }),
+    tracks: branch.tracks(axis).map(members => TrackPart { ends, members }),
   }
 }
 
@@ -249,13 +250,13 @@ fn add_group_part(
   claim draft.has_part(sketch, branches[id], axis, result, parts)
 
   branch = branches[id]
-  lineups = branch.tracks(axis)
-  proof group_is_cut_cleanly(sketch, branches, id, axis, lineups)
+  members_by_track = branch.tracks(axis)
+  proof group_is_cut_cleanly(sketch, branches, id, axis, members_by_track)
   prove every child in branch.children {
     draft.has_part(sketch, branches[child], axis, parts[child], parts)
   }
 
-  part = add_group(edit draft, branch.kind, lineups, parts, sketch.tolerance)
+  part = add_group(edit draft, branch.kind, members_by_track, parts, sketch.tolerance)
   prove draft.shrinks_within(part.ends, sketch, branch.boxes, axis)
   prove every way: Arrangement {
     if draft.allows(way) { is_true(sketch, branch, axis, part, parts, way) }
@@ -358,44 +359,47 @@ fn add_box(edit draft: Draft, sketch: Sketch, box: Int, axis: Axis) -> Ends {
 fn add_group(
   edit draft: Draft,
   kind: Kind,
-  lineups: [List<Int>],
+  members_by_track: [List<Int>],
   parts: [Part],
   tolerance: Int,
 ) -> Part {
-  proved require draft.is_sound(), draft.can_shrink(), tolerance >= 0, not lineups.is_empty()
-  proved require every members in lineups {
+  proved require draft.is_sound(),
+    draft.can_shrink(),
+    tolerance >= 0,
+    not members_by_track.is_empty()
+  proved require every members in members_by_track {
     not members.is_empty() and every member in members {
       0 <= member < parts.size and draft.knows(parts[member].ends, tolerance)
     }
   }
 
-  proved require come_in_turn(lineups, parts, draft.cores())
+  proved require come_in_turn(members_by_track, parts, draft.cores())
   claim draft.is_sound() and draft.can_shrink() and draft.extends(old draft)
   claim result.kind == kind
-    and result.tracks.size == lineups.size
-    and result.tracks[0].members == lineups[0]
+    and result.tracks.size == members_by_track.size
+    and result.tracks[0].members == members_by_track[0]
   claim draft.knows(result.ends, tolerance)
-    and is_just_around(result.ends, lineups, parts, draft.cores())
+    and is_just_around(result.ends, members_by_track, parts, draft.cores())
   claim every way: Arrangement {
     if draft.allows(way) {
-      is_just_around(result.ends, lineups, parts, way)
-        and come_in_turn(lineups, parts, way)
-        and every members in lineups {
+      is_just_around(result.ends, members_by_track, parts, way)
+        and come_in_turn(members_by_track, parts, way)
+        and every members in members_by_track {
           every member in members { encloses(result.ends, parts[member].ends, way) }
         }
     }
   }
 
-  claim result.tracks.map(track => track.members) == lineups
+  claim result.tracks.map(track => track.members) == members_by_track
   claim every way: Arrangement {
     if draft.allows(way) { are_true(result.tracks, parts, way) }
   }
 
-  var tracks = List<Track>()
-  for at, members in lineups {
+  var tracks = List<TrackPart>()
+  for at, members in members_by_track {
     invariant draft.is_sound(), draft.can_shrink(), draft.extends(old draft), tracks.size == at
     invariant every done, track in tracks {
-      track.members == lineups[done]
+      track.members == members_by_track[done]
         and draft.knows(track.ends, tolerance)
         and track.hugs(parts, draft.cores())
     }
@@ -408,7 +412,7 @@ fn add_group(
     ends = add_track(edit draft, members.map(member => parts[member].ends), tolerance)
     if tracks.last() is some(last) { insist(edit draft, last.ends.end, ends.start, 0) }
     prove draft.extends(earlier)
-    tracks.push(Track { ends, members })
+    tracks.push(TrackPart { ends, members })
   }
 
   first = tracks[0].ends

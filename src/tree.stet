@@ -32,7 +32,7 @@ pub data Branch {
 }
 
 // Which track the child at this position is in. Tracks lie one after another on the axis.
-pub spec fn lane_of(kind: Kind, axis: Axis, at: Int) -> Int {
+pub spec fn track_index(kind: Kind, axis: Axis, at: Int) -> Int {
   match (kind, axis) {
     (:row, :horizontal) | (:column, :vertical) => at
     (:grid(columns), :horizontal) if columns > 0 => at % columns
@@ -61,7 +61,7 @@ pub spec fn divides(kind: Kind, sketch: Sketch, boxes: [Int], parts: [List<Int>]
 pub spec fn miss_the_cores(kind: Kind, sketch: Sketch, parts: [List<Int>], axis: Axis) -> Bool {
   every a, first in parts {
     every b, second in parts {
-      if lane_of(kind, axis, a) < lane_of(kind, axis, b) {
+      if track_index(kind, axis, a) < track_index(kind, axis, b) {
         all_come_before(sketch, first, second, axis)
       }
     }
@@ -155,17 +155,17 @@ pub fn parents_of(branches: [Branch]) -> List<Int> {
 // Whether these are a branch's children, by the track that each is in.
 pub spec fn Branch.has_tracks(self, axis: Axis, tracks: [List<Int>]) -> Bool {
   (every at, child in @children {
-    tracks.get(lane_of(@kind, axis, at)) is some(track) and track.has(child)
+    tracks.get(track_index(@kind, axis, at)) is some(track) and track.has(child)
   })
-    and every lane, track in tracks {
+    and every index, track in tracks {
       not track.is_empty() and every member in track {
-        any at, child in @children { child == member and lane_of(@kind, axis, at) == lane }
+        any at, child in @children { child == member and track_index(@kind, axis, at) == index }
       }
     }
 }
 
 pub spec fn Branch.has_gaps(self, axis: Axis) -> Bool {
-  any at in 0..@children.size { lane_of(@kind, axis, at) > 0 }
+  any at in 0..@children.size { track_index(@kind, axis, at) > 0 }
 }
 
 // No child is in two tracks, and there are gaps only if there are several.
@@ -191,9 +191,9 @@ pub fn Branch.tracks(self, axis: Axis) -> List<List<Int>> {
       is_across = axis is :horizontal
       var tracks = List<List<Int>>()
       for at, child in @children {
-        lane = if is_across { at % columns } else { at / columns }
-        if lane == tracks.size { tracks.push([]) }
-        tracks[lane].push(child)
+        index = if is_across { at % columns } else { at / columns }
+        if index == tracks.size { tracks.push([]) }
+        tracks[index].push(child)
       }
 
       tracks
@@ -211,7 +211,7 @@ pub spec fn Branch.is_true_of(self, own: Span, spans: [Span], axis: Axis) -> Boo
     })
     and (every a, first in @children {
       every b, second in @children {
-        if lane_of(@kind, axis, a) < lane_of(@kind, axis, b) {
+        if track_index(@kind, axis, a) < track_index(@kind, axis, b) {
           spans[first].end <= spans[second].start
         }
       }

@@ -3,7 +3,7 @@
 import random
 import sketchlayout { Dimension, Hint, Layout, Rect, infer_with_hints }
 
-import ./rules { boxes_under, check_refits, lanes_of, members_of, sloppy_page, span }
+import ./rules { boxes_under, check_refits, tracks_of, members_of, sloppy_page, span }
 
 // Box n has the edges 2n and 2n + 1.
 data Rule { from: Int, to: Int, at_least: Int }
@@ -41,8 +41,8 @@ fn edges_of(rects: [Rect], is_vertical: Bool) -> List<Int> {
 }
 
 // A node's boxes, without what's nested in them, in the sets that lie one after another.
-fn boxes_by_lane(layout: Layout, id: Int, is_vertical: Bool) -> List<List<Int>> {
-  lanes_of(layout, id, is_vertical).map(ids => ids.flat_map(child => members_of(layout, child)))
+fn boxes_by_track(layout: Layout, id: Int, is_vertical: Bool) -> List<List<Int>> {
+  tracks_of(layout, id, is_vertical).map(ids => ids.flat_map(child => members_of(layout, child)))
 }
 
 data Sketch { drawn: List<Rect>, frame: Rect, tolerance: Int, keeps: List<Hint> = [] }
@@ -99,10 +99,10 @@ fn leeway_of(sketch: Sketch, layout: Layout, is_vertical: Bool) -> Leeway {
   }
 
   for id in 0..layout.nodes.size {
-    lanes = boxes_by_lane(layout, id, is_vertical)
-    for at in 1..lanes.size {
-      for before in lanes[at - 1] {
-        for after in lanes[at] { leeway.keep_apart(2 * before + 1, 2 * after, 0) }
+    tracks = boxes_by_track(layout, id, is_vertical)
+    for at in 1..tracks.size {
+      for before in tracks[at - 1] {
+        for after in tracks[at] { leeway.keep_apart(2 * before + 1, 2 * after, 0) }
       }
     }
   }
@@ -226,11 +226,11 @@ test "a rigid group in a sloppy page keeps its drawn shape unless it can't" (see
   check_shapes(sketch.with_keeps(edit rng))
 }
 
-// One edge for each end of a lane. The boxes that were tidied to that end are kept at it.
-fn Leeway.keep_ends(edit self, lane: [Int], tidied: [Int]) -> (Int, Int) {
-  (starts, ends) = (lane.map(box => 2 * box), lane.map(box => 2 * box + 1))
-  first = starts.min_by(edge => tidied[edge]) else panic("a lane has a box")
-  last = ends.max_by(edge => tidied[edge]) else panic("a lane has a box")
+// One edge for each end of a track. The boxes that were tidied to that end are kept at it.
+fn Leeway.keep_ends(edit self, track: [Int], tidied: [Int]) -> (Int, Int) {
+  (starts, ends) = (track.map(box => 2 * box), track.map(box => 2 * box + 1))
+  first = starts.min_by(edge => tidied[edge]) else panic("a track has a box")
+  last = ends.max_by(edge => tidied[edge]) else panic("a track has a box")
   for edge in starts {
     if tidied[edge] == tidied[first] { @fix(first, edge, 0) } else { @keep_apart(first, edge, 0) }
   }
@@ -260,12 +260,12 @@ fn check_gaps(sketch: Sketch) {
 
     var groups = List<List<(Int, Int)>>()
     for id in 0..layout.nodes.size {
-      var lanes = List<(Int, Int)>()
-      for lane in boxes_by_lane(layout, id, is_vertical) {
-        lanes.push(leeway.keep_ends(lane, tidied))
+      var tracks = List<(Int, Int)>()
+      for track in boxes_by_track(layout, id, is_vertical) {
+        tracks.push(leeway.keep_ends(track, tidied))
       }
 
-      groups.push(List.filled_by(max(lanes.size - 1, 0), at => (lanes[at].1, lanes[at + 1].0)))
+      groups.push(List.filled_by(max(tracks.size - 1, 0), at => (tracks[at].1, tracks[at + 1].0)))
     }
 
     for id, gaps in groups {

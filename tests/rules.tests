@@ -20,26 +20,26 @@ fn cover(layout: Layout, rects: [Rect], ids: [Int], is_vertical: Bool) -> (Int, 
 }
 
 // A node's children, in the sets that the tree puts one after another on an axis.
-pub fn lanes_of(layout: Layout, id: Int, is_vertical: Bool) -> List<List<Int>> {
+pub fn tracks_of(layout: Layout, id: Int, is_vertical: Bool) -> List<List<Int>> {
   node = layout.nodes[id]
-  var lanes = Map<Int, List<Int>>()
+  var tracks = Map<Int, List<Int>>()
   for at, child in node.children {
-    lane = match node.kind {
+    track = match node.kind {
       :row => if is_vertical { 0 } else { at }
       :column => if is_vertical { at } else { 0 }
       :grid(columns) => if is_vertical { at / columns } else { at % columns }
       else => 0
     }
 
-    lanes.get_or_insert(lane, []).push(child)
+    tracks.get_or_insert(track, []).push(child)
   }
 
-  lanes.values()
+  tracks.values()
 }
 
 // The bands that can be seen between a node's children.
 pub fn visible_gaps(layout: Layout, rects: [Rect], id: Int, is_vertical: Bool) -> List<Int> {
-  covers = lanes_of(layout, id, is_vertical).map(ids => cover(layout, rects, ids, is_vertical))
+  covers = tracks_of(layout, id, is_vertical).map(ids => cover(layout, rects, ids, is_vertical))
   List.filled_by(max(covers.size - 1, 0), at => covers[at + 1].0 - covers[at].1)
 }
 
@@ -175,9 +175,9 @@ pub fn members_of(layout: Layout, id: Int) -> List<Int> {
 }
 
 fn cuts_just_one_gap(layout: Layout, id: Int, trio: Trio) -> Bool {
-  lanes = lanes_of(layout, id, trio.is_vertical)
+  tracks = tracks_of(layout, id, trio.is_vertical)
     .map(ids => ids.flat_map(child => members_of(layout, child)))
-  places = trio.boxes.filter_map(box => lanes.find_where(lane => lane.has(box)))
+  places = trio.boxes.filter_map(box => tracks.find_where(track => track.has(box)))
   places is [first, second, third] and (first == second) != (second == third)
 }
 
@@ -263,10 +263,10 @@ pub fn may_cross_edge(layout: Layout, frame: Rect, is_vertical: Bool) -> Set<Int
     under = boxes_under(layout, id)
     if not under.any(box => overhangs[box]) { continue }
     if node.kind is :box(_) | :rigid { boxes.extend(under) }
-    for lane in lanes_of(layout, id, is_vertical) {
-      in_lane = lane.flat_map(child => boxes_under(layout, child))
-      if in_lane.any(box => overhangs[box]) {
-        boxes.extend(under.filter(box => not in_lane.has(box)))
+    for track in tracks_of(layout, id, is_vertical) {
+      in_track = track.flat_map(child => boxes_under(layout, child))
+      if in_track.any(box => overhangs[box]) {
+        boxes.extend(under.filter(box => not in_track.has(box)))
       }
     }
   }

@@ -136,11 +136,11 @@ proof fn can_be_fitted(plan: Plan, nodes: [Node], axis: Axis, id: Int, own: Span
   tracks_are_apart(plan.branches, id, axis, node.tracks.map(track => track.members))
 }
 
-// How a child is placed in terms of its track, whose position among its parent's is `lane`.
-spec fn keeps_to(plan: Plan, spans: [Span], id: Int, laid: [Span], child: Int, lane: Int) -> Bool {
+// How a child is placed in terms of its track, whose position among its parent's is `index`.
+spec fn keeps_to(plan: Plan, spans: [Span], id: Int, laid: [Span], child: Int, index: Int) -> Bool {
   plan.placements.get(id) is some(parent)
-    and parent.tracks.get(lane) is some(track)
-    and laid.get(lane) is some(given)
+    and parent.tracks.get(index) is some(track)
+    and laid.get(index) is some(given)
     and plan.placements.get(child) is some(node)
     and plan.roles.get(child) is some(role)
     and spans.get(child) is some(span)
@@ -156,19 +156,19 @@ spec fn keeps_to(plan: Plan, spans: [Span], id: Int, laid: [Span], child: Int, l
         and span.end - node_cut_after(node) <= given.end - cut_after(track)))
 }
 
-// Whether a child in this lane is at this edge.
-spec fn starts_at(branch: Branch, plan: Plan, spans: [Span], lane: Int, edge: Int) -> Bool {
+// Whether a child in this track is at this edge.
+spec fn starts_at(branch: Branch, plan: Plan, spans: [Span], index: Int, edge: Int) -> Bool {
   any at, child in branch.children {
-    lane_of(branch.kind, plan.axis, at) == lane
+    track_index(branch.kind, plan.axis, at) == index
       and spans.get(child) is some(span)
       and span.start == edge
       and plan.has_firm_start(child, spans)
   }
 }
 
-spec fn ends_at(branch: Branch, plan: Plan, spans: [Span], lane: Int, edge: Int) -> Bool {
+spec fn ends_at(branch: Branch, plan: Plan, spans: [Span], index: Int, edge: Int) -> Bool {
   any at, child in branch.children {
-    lane_of(branch.kind, plan.axis, at) == lane
+    track_index(branch.kind, plan.axis, at) == index
       and spans.get(child) is some(span)
       and span.end == edge
       and plan.has_firm_end(child, spans)
@@ -188,13 +188,13 @@ proof fn children_keep_to_tracks(plan: Plan, nodes: [Node], spans: [Span], id: I
 
   spec branch = plan.branches[id]
   claim every at, child in branch.children {
-    keeps_to(plan, spans, id, laid, child, lane_of(branch.kind, plan.axis, at))
+    keeps_to(plan, spans, id, laid, child, track_index(branch.kind, plan.axis, at))
   }
 
   unfold plan.is_sound_at(id)
   tracks = plan.placements[id].tracks
-  prove every lane, track in tracks {
-    every member in track.members { keeps_to(plan, spans, id, laid, member, lane) }
+  prove every index, track in tracks {
+    every member in track.members { keeps_to(plan, spans, id, laid, member, index) }
   }
 }
 
@@ -205,24 +205,24 @@ proof fn children_reach_tracks(plan: Plan, nodes: [Node], spans: [Span], id: Int
 
   require is_snug(branch, plan.roles.get(id) is some(role) and role.borders_gap, plan.axis)
 
-  claim every lane, track in plan.placements[id].tracks {
+  claim every index, track in plan.placements[id].tracks {
     (cut_before(track) > 0
-        or (lane == 0 and not plan.has_firm_start(id, spans))
-        or starts_at(branch, plan, spans, lane, laid[lane].start))
+        or (index == 0 and not plan.has_firm_start(id, spans))
+        or starts_at(branch, plan, spans, index, laid[index].start))
       and (cut_after(track) > 0
-        or (lane == laid.size - 1 and not plan.has_firm_end(id, spans))
-        or ends_at(branch, plan, spans, lane, laid[lane].end))
+        or (index == laid.size - 1 and not plan.has_firm_end(id, spans))
+        or ends_at(branch, plan, spans, index, laid[index].end))
   }
 
   unfold plan.is_sound_at(id)
   tracks = plan.placements[id].tracks
-  prove every lane, track in tracks { tracks.map(each => each.members)[lane] == track.members }
+  prove every index, track in tracks { tracks.map(each => each.members)[index] == track.members }
 
   role = plan.roles[id]
-  prove every lane, track in tracks {
-    is_reached(track, loose_ends(role, lane, tracks.size), laid[lane], plan, spans)
+  prove every index, track in tracks {
+    is_reached(track, loose_ends(role, index, tracks.size), laid[index], plan, spans)
   } by {
-    members_reach_track(track, loose_ends(role, lane, tracks.size), laid[lane], plan, spans)
+    members_reach_track(track, loose_ends(role, index, tracks.size), laid[index], plan, spans)
   }
 }
 
@@ -252,39 +252,39 @@ proof fn members_reach_track(track: Track, loose: Sides, laid: Span, plan: Plan,
 }
 
 // A track moves with a side of its node if all between them is held, by induction from that side.
-proof fn keeps_start(node: Placement, room: Span, laid: [Span], lane: Int) {
-  require fill(node.tracks, node.span), are_fitted(node, room, laid), 0 <= lane < laid.size
-  require steady_for_track(node, lane).start
-  decreases lane
-  claim laid[lane].start - node.tracks[lane].span.start == room.start - node.span.start
+proof fn keeps_start(node: Placement, room: Span, laid: [Span], index: Int) {
+  require fill(node.tracks, node.span), are_fitted(node, room, laid), 0 <= index < laid.size
+  require steady_for_track(node, index).start
+  decreases index
+  claim laid[index].start - node.tracks[index].span.start == room.start - node.span.start
 
-  if lane > 0 { keeps_start(node, room, laid, lane - 1) }
+  if index > 0 { keeps_start(node, room, laid, index - 1) }
 }
 
 // The same from the other side. The prover could do without it, but the argument has two halves.
-proof fn keeps_end(node: Placement, room: Span, laid: [Span], lane: Int) {
-  require fill(node.tracks, node.span), are_fitted(node, room, laid), 0 <= lane < laid.size
-  require steady_for_track(node, lane).end
-  decreases laid.size - lane
-  claim laid[lane].end - node.tracks[lane].span.end == room.end - node.span.end
+proof fn keeps_end(node: Placement, room: Span, laid: [Span], index: Int) {
+  require fill(node.tracks, node.span), are_fitted(node, room, laid), 0 <= index < laid.size
+  require steady_for_track(node, index).end
+  decreases laid.size - index
+  claim laid[index].end - node.tracks[index].span.end == room.end - node.span.end
 
-  if lane < laid.size - 1 { keeps_end(node, room, laid, lane + 1) }
+  if index < laid.size - 1 { keeps_end(node, room, laid, index + 1) }
 }
 
 proof fn member_responds(
   node: Placement,
   room: Span,
   laid: [Span],
-  lane: Int,
+  index: Int,
   member: Placement,
   span: Span,
 ) {
-  require fill(node.tracks, node.span), are_fitted(node, room, laid), 0 <= lane < laid.size
-  require is_seated(member, node.tracks[lane], laid[lane], span)
-  claim responds(node, lane, member, room, span)
+  require fill(node.tracks, node.span), are_fitted(node, room, laid), 0 <= index < laid.size
+  require is_seated(member, node.tracks[index], laid[index], span)
+  claim responds(node, index, member, room, span)
 
-  if steady_for_track(node, lane).start { keeps_start(node, room, laid, lane) }
-  if steady_for_track(node, lane).end { keeps_end(node, room, laid, lane) }
+  if steady_for_track(node, index).start { keeps_start(node, room, laid, index) }
+  if steady_for_track(node, index).end { keeps_end(node, room, laid, index) }
 }
 
 proof fn children_respond(plan: Plan, nodes: [Node], spans: [Span], id: Int, laid: [Span]) {
@@ -293,12 +293,12 @@ proof fn children_respond(plan: Plan, nodes: [Node], spans: [Span], id: Int, lai
 
   unfold plan.is_sound_at(id)
   node = plan.placements[id]
-  prove every lane, track in node.tracks {
+  prove every index, track in node.tracks {
     every member in track.members {
-      responds(node, lane, plan.placements[member], spans[id], spans[member])
+      responds(node, index, plan.placements[member], spans[id], spans[member])
     }
   } by {
-    member_responds(node, spans[id], laid, lane, plan.placements[member], spans[member])
+    member_responds(node, spans[id], laid, index, plan.placements[member], spans[member])
   }
 }
 
@@ -330,8 +330,8 @@ proof fn children_follow(plan: Plan, nodes: [Node], spans: [Span], id: Int, laid
   prove plan.is_reached(id, spans)
   if node.gap is not none {
     band = Band { width: gap_in(laid, 1) }
-    prove every lane in 1..laid.size {
-      gap_in(laid, lane) == band.width and has_band(branch, plan, spans, lane, band.width)
+    prove every index in 1..laid.size {
+      gap_in(laid, index) == band.width and has_band(branch, plan, spans, index, band.width)
     }
   }
 }

@@ -6,7 +6,7 @@ import ../motion { passed_on }
 import ../nodes { Node }
 import ../plan { Plan, is_plan_of, responds }
 import ../promises { Change, has_directly }
-import ../tree { lane_of }
+import ../tree { track_index }
 import ./promises as proofs { Refit, look_at, show }
 
 // A refit whose frame starts where it did, and what's assured of its tree.
@@ -55,16 +55,16 @@ proof fn child_keeps_to_it(trial: Trial, id: Int, child: Int, is_start: Bool) {
   Assurance { motions, steady, .. } = trial.assurance
   look_at(trial.refit, id)
   at = nodes[id].children.find(child) else return
-  (parent, lane) = (plan.placements[id], lane_of(nodes[id].kind, plan.axis, at))
-  prove 0 <= lane < parent.tracks.size and parent.tracks[lane].members.has(child) by {
+  (parent, index) = (plan.placements[id], track_index(nodes[id].kind, plan.axis, at))
+  prove 0 <= index < parent.tracks.size and parent.tracks[index].members.has(child) by {
     unfold plan.is_sound_at(id)
   }
 
-  prove is_steady(steady, motions, nodes, plan.axis, id, lane, child)
+  prove is_steady(steady, motions, nodes, plan.axis, id, index, child)
   prove motions[child].covers(
-    passed_on(motions[id], parent, parent.tracks[lane], plan.placements[child])
+    passed_on(motions[id], parent, parent.tracks[index], plan.placements[child])
   )
-  prove responds(parent, lane, plan.placements[child], spans[id], spans[child])
+  prove responds(parent, index, plan.placements[child], spans[id], spans[child])
   look_at(trial.refit, child)
 }
 

@@ -7,10 +7,10 @@ import ../plan {
   node_cut_before,
 }
 import ../promises {
-  are_in_order, are_nested, holds, is_cut_between, is_in_lane, keep_their_substance, lies_in,
+  are_in_order, are_nested, holds, is_cut_between, is_in_track, keep_their_substance, lies_in,
   may_overhang, only_move_rigid_groups, show_band, show_bands, show_equal_gaps, stay_in_frame,
 }
-import ../tree { is_tree, lane_of }
+import ../tree { is_tree, track_index }
 
 // Whether the rectangles are where these spans put the nodes that are boxes.
 pub spec fn show(rects: [Rect], nodes: [Node], spans: [Span], axis: Axis) -> Bool {
@@ -195,10 +195,10 @@ spec fn Refit.keeps_in(self, id: Int) -> Bool {
   }
 }
 
-proof fn band_is_seen(refit: Refit, id: Int, lane: Int, width: Int) {
-  require refit.is_valid(), 0 <= id < refit.nodes.size, lane > 0
-  require has_band(refit.plan.branches[id], refit.plan, refit.spans, lane, width)
-  claim show_band(refit.nodes, id, refit.rects, refit.plan.axis, lane, width)
+proof fn band_is_seen(refit: Refit, id: Int, index: Int, width: Int) {
+  require refit.is_valid(), 0 <= id < refit.nodes.size, index > 0
+  require has_band(refit.plan.branches[id], refit.plan, refit.spans, index, width)
+  claim show_band(refit.nodes, id, refit.rects, refit.plan.axis, index, width)
 
   look_at(refit, id)
   cuts_are_clear(refit, id)
@@ -206,12 +206,12 @@ proof fn band_is_seen(refit: Refit, id: Int, lane: Int, width: Int) {
   prove refit.plan.branches[id].has_gaps(axis) and node.kind is not :frame | :box(_)
   prove every a, first in node.children {
     every b, second in node.children {
-      if lane_of(node.kind, axis, a) == lane - 1
-          and lane_of(node.kind, axis, b) == lane
+      if track_index(node.kind, axis, a) == index - 1
+          and track_index(node.kind, axis, b) == index
           and refit.spans[second].start - refit.spans[first].end == width
           and refit.plan.has_firm_end(first, refit.spans)
           and refit.plan.has_firm_start(second, refit.spans) {
-        refit.are_this_near(id, lane, width)
+        refit.are_this_near(id, index, width)
       }
     }
   } by {
@@ -219,14 +219,14 @@ proof fn band_is_seen(refit: Refit, id: Int, lane: Int, width: Int) {
     is_reached(refit, second)
   }
 
-  prove refit.are_this_near(id, lane, width)
+  prove refit.are_this_near(id, index, width)
 }
 
-spec fn Refit.are_this_near(self, id: Int, lane: Int, width: Int) -> Bool {
+spec fn Refit.are_this_near(self, id: Int, index: Int, width: Int) -> Bool {
   any a in 0..@rects.size {
     any b in 0..@rects.size {
-      is_in_lane(@nodes, id, @plan.axis, lane - 1, a)
-        and is_in_lane(@nodes, id, @plan.axis, lane, b)
+      is_in_track(@nodes, id, @plan.axis, index - 1, a)
+        and is_in_track(@nodes, id, @plan.axis, index, b)
         and @start(b) - @end(a) == width
     }
   }
@@ -239,11 +239,11 @@ proof fn bands_are_seen(refit: Refit, id: Int, band: Band) {
 
   (node, axis) = (refit.nodes[id], refit.plan.axis)
   prove every at in 0..node.children.size {
-    if lane_of(node.kind, axis, at) > 0 {
-      show_band(refit.nodes, id, refit.rects, axis, lane_of(node.kind, axis, at), band.width)
+    if track_index(node.kind, axis, at) > 0 {
+      show_band(refit.nodes, id, refit.rects, axis, track_index(node.kind, axis, at), band.width)
     }
   } by {
-    band_is_seen(refit, id, lane_of(node.kind, axis, at), band.width)
+    band_is_seen(refit, id, track_index(node.kind, axis, at), band.width)
   }
 }
 
@@ -386,7 +386,7 @@ proof fn is_taken_along(refit: Refit, frame: Rect, id: Int, box: Int) {
 
     prove every other_at, other in node.children {
       if crosses(spans, other)
-          and lane_of(node.kind, axis, other_at) != lane_of(node.kind, axis, at) {
+          and track_index(node.kind, axis, other_at) != track_index(node.kind, axis, at) {
         may_overhang(refit.nodes, refit.tidied, frame, axis, box)
       }
     } by {

@@ -19,13 +19,13 @@ spec fn end_at(parts: [Part], id: Int, way: Arrangement) -> Int {
   if parts.get(id) is some(part) { way.at(part.ends.end) } else { 0 }
 }
 
-spec fn Track.hugs(self, parts: [Part], way: Arrangement) -> Bool {
+spec fn TrackPart.hugs(self, parts: [Part], way: Arrangement) -> Bool {
   (any member in @members { start_at(parts, member, way) == way.at(@ends.start) })
     and any member in @members { end_at(parts, member, way) == way.at(@ends.end) }
 }
 
 // Whether the tracks are in order, and each is just around its members.
-spec fn are_true(tracks: [Track], parts: [Part], way: Arrangement) -> Bool {
+spec fn are_true(tracks: [TrackPart], parts: [Part], way: Arrangement) -> Bool {
   every at, track in tracks {
     track.hugs(parts, way)
       and way.at(track.ends.start) <= way.at(track.ends.end)
@@ -43,20 +43,27 @@ spec fn have_true_tracks(parts: [Part], way: Arrangement) -> Bool {
   }
 }
 
-spec fn come_in_turn(lineups: [List<Int>], parts: [Part], way: Arrangement) -> Bool {
-  every later, seconds in lineups {
+spec fn come_in_turn(members_by_track: [List<Int>], parts: [Part], way: Arrangement) -> Bool {
+  every later, seconds in members_by_track {
     every earlier in 0..later {
-      every first in lineups[earlier] {
+      every first in members_by_track[earlier] {
         every second in seconds { end_at(parts, first, way) <= start_at(parts, second, way) }
       }
     }
   }
 }
 
-spec fn is_just_around(ends: Ends, lineups: [List<Int>], parts: [Part], way: Arrangement) -> Bool {
-  not lineups.is_empty()
-    and (any member in lineups[0] { start_at(parts, member, way) == way.at(ends.start) })
-    and any member in lineups[lineups.size - 1] { end_at(parts, member, way) == way.at(ends.end) }
+spec fn is_just_around(
+  ends: Ends,
+  members_by_track: [List<Int>],
+  parts: [Part],
+  way: Arrangement,
+) -> Bool {
+  not members_by_track.is_empty()
+    and (any member in members_by_track[0] { start_at(parts, member, way) == way.at(ends.start) })
+    and any member in members_by_track[members_by_track.size - 1] {
+      end_at(parts, member, way) == way.at(ends.end)
+    }
 }
 
 // What `Scaffold.new` claims of one branch, in terms of edges.
@@ -83,7 +90,7 @@ spec fn is_true(
         and (any child in branch.children { end_at(parts, child, way) == end })
         and every a, first in branch.children {
           every b, second in branch.children {
-            if lane_of(branch.kind, axis, a) < lane_of(branch.kind, axis, b) {
+            if track_index(branch.kind, axis, a) < track_index(branch.kind, axis, b) {
               end_at(parts, first, way) <= start_at(parts, second, way)
             }
           }
@@ -258,23 +265,23 @@ proof fn group_is_cut_cleanly(
   branches: [Branch],
   id: Int,
   axis: Axis,
-  lineups: [List<Int>],
+  members_by_track: [List<Int>],
 ) {
   require is_cut_from(branches, sketch), 0 <= id < branches.size
 
   spec branch = branches[id]
 
-  require branch.kind is not :frame | :box(_), branch.has_tracks(axis, lineups)
+  require branch.kind is not :frame | :box(_), branch.has_tracks(axis, members_by_track)
 
-  claim not lineups.is_empty()
+  claim not members_by_track.is_empty()
   claim every child in branch.children {
     (every box in branches[child].boxes { branch.boxes.has(box) })
       and (branch.kind is not :rigid or branches[child].kind is :box(_))
   }
 
-  claim every later, seconds in lineups {
+  claim every later, seconds in members_by_track {
     every earlier in 0..later {
-      every first in lineups[earlier] {
+      every first in members_by_track[earlier] {
         every second in seconds {
           all_come_before(sketch, branches[first].boxes, branches[second].boxes, axis)
         }
@@ -286,7 +293,8 @@ proof fn group_is_cut_cleanly(
     parts_of(branches, branch)[at] == branches[child].boxes
   }
 
-  prove branch.children.size >= 2 and lineups.get(lane_of(branch.kind, axis, 0)) is not none
+  prove branch.children.size >= 2
+    and members_by_track.get(track_index(branch.kind, axis, 0)) is not none
 }
 
 // An untied track's end can always be moved in to its outermost member, since no other rule holds
