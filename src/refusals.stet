@@ -23,10 +23,16 @@ pub fn Refusals.align(
   require sides.any()
   claim solver.narrows(old solver)
 
-  both = [before, after]
-  margins = both[Int(not sides.start)..1 + Int(sides.end)]
-  of_track = squeeze_of(solver, before, after, sides)
-  of_margins = margins.filter_map(margin => Squeeze.of(solver, margin.from, margin.to, 0))
+  margins: [Measure] = if sides.both() {
+    [before, after]
+  } else if sides.start {
+    [before]
+  } else {
+    [after]
+  }
+
+  of_track = Squeeze.of_track(solver, before, after, sides)
+  of_margins = margins.filter_map(margin => Squeeze.between(solver, margin.from, margin.to, 0))
   if (of_track is some(squeeze) and @has(squeeze)) or of_margins.any(each => @has(each)) {
     return false
   }
@@ -69,13 +75,27 @@ fn Refusals.suspect(edit self, solver: Solver, squeeze: Squeeze) {
 // Two edges that would have to come closer, and how close.
 data Squeeze { from: Int, to: Int, distance: Int }
 
-fn Squeeze.of(solver: Solver, first: Int, second: Int, distance: Int) -> Squeeze? {
+// Returns none if the two edges are already as close as this.
+fn Squeeze.between(solver: Solver, first: Int, second: Int, distance: Int) -> Squeeze? {
   closer = solver.positions[second] - solver.positions[first] - distance
   if closer <= 0 { return none }
 
   // A bundle is named for one of its edges, so edges that are tied together share their refusals.
   (from, to) = (solver.ties.bundle_of[first], solver.ties.bundle_of[second])
   Squeeze { from, to, distance: solver.positions[to] - solver.positions[from] - closer }
+}
+
+// What lining a member up would ask of its track.
+fn Squeeze.of_track(solver: Solver, before: Measure, after: Measure, sides: Sides) -> Squeeze? {
+  start = if sides.start { before.to } else { before.from }
+  end = if sides.end { after.from } else { after.to }
+  if solver.ties.are_tied(start, end) {
+    Squeeze.between(solver, before.from, after.to, solver.positions[end] - solver.positions[start])
+  } else if not sides.end and not solver.ties.are_tied(after.from, after.to) {
+    Squeeze.between(solver, before.from, origin, -solver.positions[start])
+  } else {
+    none
+  }
 }
 
 fn Squeeze.longest_refused(self, solver: Solver) -> Int {
@@ -88,17 +108,4 @@ fn Squeeze.longest_refused(self, solver: Solver) -> Int {
   }
 
   refused
-}
-
-// What lining a member up would ask of its track.
-fn squeeze_of(solver: Solver, before: Measure, after: Measure, sides: Sides) -> Squeeze? {
-  start = if sides.start { before.to } else { before.from }
-  end = if sides.end { after.from } else { after.to }
-  if solver.ties.are_tied(start, end) {
-    Squeeze.of(solver, before.from, after.to, solver.positions[end] - solver.positions[start])
-  } else if not sides.end and not solver.ties.are_tied(after.from, after.to) {
-    Squeeze.of(solver, before.from, origin, -solver.positions[start])
-  } else {
-    none
-  }
 }
