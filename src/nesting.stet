@@ -1,4 +1,6 @@
 // Finds which box is inside which.
+part poking
+
 import ./cores { Limits, are_cores, core_of, is_core, is_pressed, pressed_into }
 import ./geometry { Axis, Rect, Span, end_of, is_inside, start_of }
 
@@ -79,80 +81,31 @@ pub fn nest(
 
   all = List.filled_by(drawn.size, box => box)
   zones = all.map(box => set_apart.get(box) else Zone.page)
-  index = Index {
-    by_left: all.sorted_by(box => drawn[box].x),
-    by_top: all.sorted_by(box => drawn[box].y),
-    by_right: all.sorted_by(box => drawn[box].x + drawn[box].width),
-    by_bottom: all.sorted_by(box => drawn[box].y + drawn[box].height),
-  }
-
-  limits = Limits { tolerance, frame }
+  index = Index(drawn)
   shaved = drawn.map(rect => core_of(rect, tolerance))
-  var cores = copy shaved
-
-  // What each box covers as it was drawn, with all that's nested in it.
-  var reaches = copy drawn
-  var contents = List.filled(drawn.size, List<Int>())
-  var needs_parent = List.filled(drawn.size, false)
   turns = turns_of(drawn, shaved, zones, index, tolerance)
   in_turn = all.sorted_by(box => turns[box])
   spec ranks = all.map(box => in_turn.find(box) else 0)
   prove every box, rank in ranks { 0 <= rank < drawn.size and in_turn[rank] == box }
   prove every rank, box in in_turn { 0 <= box < drawn.size and ranks[box] == rank }
-  spec var parents = all.map(_ => -1)
-  for rank, parent in in_turn {
-    invariant is_nested_up_to(rank, ranks, parents, needs_parent),
-      lists_each_once(contents, parents)
-    invariant are_cores(cores, drawn, limits), nest_in(cores, parents)
-    invariant every later in 0..drawn.size {
-      ranks[later] < rank or is_inside(shaved[later], cores[later])
-    }
 
-    outer = drawn[parent]
-    for box in index.candidates(outer, drawn, tolerance) {
-      invariant is_nested_up_to(rank, ranks, parents, needs_parent),
-        lists_each_once(contents, parents)
-      invariant are_cores(cores, drawn, limits), nest_in(cores, parents)
-      invariant every later in 0..drawn.size {
-        ranks[later] < rank or is_inside(shaved[later], cores[later])
-      }
-
-      if not needs_parent[box] or zones[box] != zones[parent] { continue }
-      if not outer.contains(shaved[box]) { continue }
-      if runs_across(reaches[box], outer)
-          and with_contents([box], contents).any(each => runs_across(drawn[each], outer)) {
-        continue
-      }
-
-      // Something in the box is outside the parent. If that's just a thin box, either the parent's
-      // edge goes out to it, or it's brought in.
-      if not outer.contains(cores[box]) {
-        if not outer.widened(tolerance).contains(reaches[box]) { continue }
-
-        can_go_out = limits.allow(cores[parent].hull(cores[box]), outer)
-          and not index.any_in_the_way(outer, cores[box], drawn, tolerance, other => {
-            is_unnested = needs_parent[other] or turns[other] > turns[parent]
-            is_unnested and other != box and zones[other] == zones[box]
-          })
-
-        if not can_go_out
-            and not bring_in(box, outer, drawn, contents, limits, proof_only(parents), edit cores) {
-          continue
-        }
-      }
-
-      prove is_core(cores[parent], outer, limits) and is_inside(shaved[parent], cores[parent])
-      prove is_core(cores[parent].hull(cores[box]), outer, limits)
-      needs_parent[box] = false
-      contents[parent].push(box)
-      spec parents = parents.with_item_at(box, parent)
-      cores[parent] = cores[parent].hull(cores[box])
-      reaches[parent] = reaches[parent].hull(reaches[box])
-    }
-
-    needs_parent[parent] = true
+  limits = Limits { tolerance, frame }
+  survey = Survey { drawn, zones, limits, index, shaved, turns, ranks: proof_only(ranks) }
+  var nests = Nests {
+    cores: copy shaved,
+    reaches: drawn,
+    contents: List.filled(drawn.size, List<Int>()),
+    needs_parent: List.filled(drawn.size, false),
+    parents: proof_only(all.map(_ => -1)),
   }
 
+  for rank, parent in in_turn {
+    invariant nests.are_sound(survey, rank)
+
+    nests.take_turn(survey, parent)
+  }
+
+  Nests { cores, contents, needs_parent, parents, .. } = take nests
   outermost = all.filter(box => needs_parent[box])
   prove every box: Int { all.count_of(box) == Int(0 <= box < drawn.size) }
   Sketch {
@@ -163,77 +116,80 @@ pub fn nest(
     cores,
     contents,
     outermost,
-    parents: proof_only(parents),
+    parents,
     ranks: proof_only(ranks),
   }
 }
 
-// Presses the cores of a box and all that's in it into the bounds. It returns false, and changes
-// nothing, if one can't go that far, or would close a band that was drawn between two siblings.
-fn bring_in(
-  box: Int,
-  bounds: Rect,
+// What's known about the boxes before any has had its turn.
+data Survey {
   drawn: [Rect],
-  contents: [List<Int>],
+  zones: [Zone],
   limits: Limits,
-  parents: ProofOnly<List<Int>>,
-  edit cores: List<Rect>,
-) -> Bool {
-  proved require are_cores(cores, drawn, limits), nest_in(cores, parents)
-  proved require lists_each_once(contents, parents),
-    contents.size == parents.size,
-    parents.get(box) == -1
-  proved require bounds.width >= 0, bounds.height >= 0
-  claim are_cores(cores, drawn, limits) and nest_in(cores, parents)
-  claim if result { is_inside(cores[box], bounds) }
-  claim every other, core in cores {
-    other == box or parents[other] != -1 or core == (old cores)[other]
-  }
-
-  family = with_contents([box], contents)
-  pressed = Map.of(family, each => (each, pressed_into(bounds, cores[each])))
-  if not family.all(each => limits.allow(pressed[each], drawn[each])) { return false }
-  if family.any(each => closes_a_band(contents[each], drawn, cores, pressed)) { return false }
-
-  prove every inner, outer in parents {
-    if 0 <= outer < parents.size { family.has(inner) == family.has(outer) }
-  }
-
-  prove every each in family {
-    pressed.get(each) is some(core) and is_pressed(core, bounds, cores[each])
-  }
-
-  for done, each in family {
-    invariant cores.size == drawn.size and every other, core in cores {
-      if family[..done].has(other) {
-        pressed.get(other) == core
-      } else {
-        core == (old cores)[other]
-      }
-    }
-
-    cores[each] = pressed[each]
-  }
-
-  prove every other, core in cores {
-    if family.has(other) {
-      is_pressed(core, bounds, (old cores)[other]) and is_core(core, drawn[other], limits)
-    } else {
-      core == (old cores)[other]
-    }
-  }
-
-  true
+  index: read Index,
+  // Each box's core, before anything is nested in it.
+  shaved: [Rect],
+  turns: [Int],
+  ranks: ProofOnly<List<Int>>,
 }
 
-// Whether some siblings that were drawn clear of each other no longer are, once they're pressed.
-fn closes_a_band(siblings: [Int], drawn: [Rect], cores: [Rect], pressed: Map<Int, Rect>) -> Bool {
-  siblings.filter(box => not cores[box].contains(pressed[box])).any(moved => {
-    siblings.any(other => Axis.all.any(axis => {
-      drawn[moved].is_clear_of(drawn[other], axis)
-        and not pressed[moved].is_clear_of(pressed[other], axis)
-    }))
-  })
+// What's nested in what so far. The fields that a Sketch also has mean the same.
+data Nests {
+  cores: List<Rect>,
+  // What each box covers as it was drawn, with all that's nested in it.
+  reaches: List<Rect>,
+  contents: List<List<Int>>,
+  // Whether each box has had its turn, and hasn't been taken in.
+  needs_parent: List<Bool>,
+  parents: ProofOnly<List<Int>>,
+}
+
+// Whether they're as they should be once this many boxes have had their turns.
+spec fn Nests.are_sound(self, survey: Survey, count: Int) -> Bool {
+  survey.drawn.size == survey.shaved.size == @contents.size
+    and is_nested_up_to(count, survey.ranks, @parents, @needs_parent)
+    and lists_each_once(@contents, @parents)
+    and are_cores(@cores, survey.drawn, survey.limits)
+    and nest_in(@cores, @parents)
+    and every later in 0..survey.drawn.size {
+      survey.ranks[later] < count or is_inside(survey.shaved[later], @cores[later])
+    }
+}
+
+fn Nests.take_turn(edit self, survey: Survey, parent: Int) {
+  proved require 0 <= parent < survey.ranks.size, @are_sound(survey, survey.ranks[parent])
+  proved require every box, rank in survey.ranks { box == parent or rank != survey.ranks[parent] }
+  proved require is_core(survey.shaved[parent], survey.drawn[parent], survey.limits),
+    is_inside(survey.shaved[parent], survey.drawn[parent])
+  claim @are_sound(survey, survey.ranks[parent] + 1)
+
+  outer = survey.drawn[parent]
+  for box in survey.index.candidates(outer, survey.drawn, survey.limits.tolerance) {
+    invariant @are_sound(survey, survey.ranks[parent])
+
+    if not @needs_parent[box] or survey.zones[box] != survey.zones[parent] { continue }
+    if not outer.contains(survey.shaved[box]) or @has_one_across(survey, box, outer) { continue }
+
+    // The box's own middle is in the parent, but a thin box that it holds may still poke out.
+    if not outer.contains(@cores[box]) and not @make_room(survey, box, parent) { continue }
+
+    prove is_core(@cores[parent], outer, survey.limits)
+      and is_inside(survey.shaved[parent], @cores[parent])
+    prove is_core(@cores[parent].hull(@cores[box]), outer, survey.limits)
+    @needs_parent[box] = false
+    @contents[parent].push(box)
+    @parents = proof_only(@parents.with_item_at(box, parent))
+    @cores[parent] = @cores[parent].hull(@cores[box])
+    @reaches[parent] = @reaches[parent].hull(@reaches[box])
+  }
+
+  @needs_parent[parent] = true
+}
+
+// Whether a box, or one that's nested in it, runs across `outer`.
+fn Nests.has_one_across(self, survey: Survey, box: Int, outer: Rect) -> Bool {
+  runs_across(@reaches[box], outer)
+    and with_contents([box], @contents).any(each => runs_across(survey.drawn[each], outer))
 }
 
 // Whether each of the first boxes is in a later one or still needs a parent.
@@ -309,6 +265,16 @@ fn runs_across(box: Rect, other: Rect) -> Bool {
 
 // All the boxes, in the order of their edges on each side.
 data Index { by_left: List<Int>, by_top: List<Int>, by_right: List<Int>, by_bottom: List<Int> }
+
+fn Index.new(drawn: [Rect]) -> Index {
+  all = List.filled_by(drawn.size, box => box)
+  Index {
+    by_left: all.sorted_by(box => drawn[box].x),
+    by_top: all.sorted_by(box => drawn[box].y),
+    by_right: all.sorted_by(box => drawn[box].x + drawn[box].width),
+    by_bottom: all.sorted_by(box => drawn[box].y + drawn[box].height),
+  }
+}
 
 // Whether a box that counts could lose its cut from `outer`, if that went out as far as `core`. A
 // cut runs right through a group, so it doesn't matter where the box is on the other axis.
