@@ -1,6 +1,7 @@
 import random
 
-import ../tests/rules { page_of_lists, trios_among }
+import ../tests/support/checks { trios_among }
+import ../tests/support/samples { page_of_lists }
 import ./geometry { Rect }
 import ./sketches { shape, sketch_of }
 

@@ -1,7 +1,6 @@
 import random
 
-import ../tests/dropping { stiff_sample }
-import ../tests/hints as hint_tests { Sample }
+import ../tests/support/samples { Sample, stiff_sample }
 
 // The slow way, which settles every branch again.
 fn can_meet(branches: [Branch], usual: [Placement], wishes: [Wish]) -> Bool {

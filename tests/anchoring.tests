@@ -1,6 +1,6 @@
 import sketchlayout { Anchor, Rect, infer }
 
-import ./samples { dashboard, page }
+import ./support/samples { dashboard, page }
 
 fn anchors(box: Rect) -> (Anchor, Anchor) {
   node = infer([box], page, 2).nodes[1]

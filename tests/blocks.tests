@@ -1,9 +1,9 @@
 import random
 import sketchlayout { Rect, infer }
 
-import ./lists { group_of }
-import ./rules { check_rules, members_of, trios_among }
-import ./samples { jittered }
+import ./support/checks { check_rules, trios_among }
+import ./support/reading { group_of, members_of }
+import ./support/samples { jittered }
 
 const frame = Rect(0, 0, 376, 400)
 

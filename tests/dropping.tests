@@ -1,10 +1,10 @@
 import random
 import sketchlayout { Hint, Layout, Rect, Side, infer_with_hints }
 
-import ./hints { Sample, parents_in, random_sample, without_dropped }
-import ./pins { across, row_of, strip }
-import ./rules { members_of }
-import ./samples { page }
+import ./support/reading { across, members_of, parents_in }
+import ./support/samples {
+  Sample, page, random_sample, row_of, stiff_sample, strip, without_dropped,
+}
 
 const cards = row_of([(20, 112), (144, 112), (268, 112)])
 const kept: List<Hint> = [:keep(0, :width), :keep(1, :width), :keep(2, :width)]
@@ -163,40 +163,6 @@ test "a layout is as if its dropped hints hadn't been given" (seed: u64) {
   layout = sample.layout()
   again = without_dropped(sample, layout).layout()
   expect again.dropped == [] and again.nodes == layout.nodes
-}
-
-// Cuts an area into rows and columns of boxes, some of which don't reach its sides.
-fn cut_up(edit rng: random.Rng, area: Rect, depth: Int, edit boxes: List<Rect>) {
-  if depth == 0 {
-    (left, right) = (rng.below(4) / 3 * area.width / 3, rng.below(4) / 3 * area.width / 4)
-    boxes.push(Rect { ..area, x: area.x + left, width: area.width - left - right })
-    return
-  }
-
-  (count, gap, is_row) = (2 + rng.below(2), 3 * depth, rng.below(2) == 0)
-  step = ((if is_row { area.width } else { area.height }) + gap) / count
-  for at in 0..count {
-    part = if is_row {
-      Rect { ..area, x: area.x + at * step, width: step - gap }
-    } else {
-      Rect { ..area, y: area.y + at * step, height: step - gap }
-    }
-
-    cut_up(edit rng, part, max(depth - 1 - rng.below(2), 0), edit boxes)
-  }
-}
-
-// Most widths are kept, so the right pins contend with a left pin or two for what can still grow.
-pub fn stiff_sample(edit rng: random.Rng) -> Sample {
-  var drawn = List<Rect>()
-  cut_up(edit rng, page, 3, edit drawn)
-  var hints = List.filled_by(1 + rng.below(2), _ => Hint.pin(rng.below(drawn.size) / 2, :left))
-  for box in 0..drawn.size {
-    if rng.below(8) > 0 { hints.push(:keep(box, :width)) }
-    if rng.below(2) > 0 { hints.push(:pin(box, :right)) }
-  }
-
-  Sample { drawn, tolerance: 0, hints }
 }
 
 // Puts a few of the dropped hints back, one at a time.

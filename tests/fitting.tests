@@ -1,8 +1,8 @@
 import random
-import sketchlayout { Axis, Layout, Rect, infer }
+import sketchlayout { Axis, Rect, infer }
 
-import ./rules { sloppy_page }
-import ./samples { dashboard, page }
+import ./support/checks { check_anchors }
+import ./support/samples { dashboard, page, sloppy_page }
 
 fn refit(boxes: [Rect], width: Int, height: Int) -> List<Rect> {
   infer(boxes, page, 2).refit(width, height)
@@ -73,43 +73,6 @@ test "dragging the frame's edge never makes a box jump" {
     }
 
     last = rects
-  }
-}
-
-// A box's anchor and margins say where the ends of its room must be. All the boxes in a track have
-// to agree on that, with one another and with the box or the frame that they're in.
-pub fn check_anchors(layout: Layout, frame: Rect, axis: Axis) {
-  rects = layout.refit(frame.width, frame.height)
-  has_grown = frame.along(axis).size() > page.along(axis).size()
-  for node in layout.nodes {
-    for track in node.along(axis).tracks {
-      var starts = Set<Int>(), ends = Set<Int>(), centered = List<Rect>()
-      if node.kind is :frame | :box(_) {
-        outer = (if node.kind is :box(box) { rects[box] } else { frame }).along(axis)
-        starts.add(outer.start)
-        ends.add(outer.end)
-      }
-
-      for member in track.members {
-        :box(box) = layout.nodes[member].kind else continue
-        (was, now) = (layout.nodes[member].along(axis), rects[box].along(axis))
-
-        // An overhang that can't shrink any more runs further past the edge that cuts its track.
-        overhangs = track.room != track.span and min(was.before, was.after) < 0
-        if overhangs and not has_grown and now.size() == was.min_size { continue }
-        if was.anchor is :start | :stretch | :fixed { starts.add(now.start - was.before) }
-        if was.anchor is :end | :stretch | :fixed { ends.add(now.end + was.after) }
-        if was.anchor is :center { centered.push(rects[box]) }
-        if has_grown and was.anchor is not :stretch { expect now.size() == was.span.size() }
-      }
-
-      expect starts.size <= 1 and ends.size <= 1
-      if starts.keys() is [start] and ends.keys() is [end] and end - start != track.room.size() {
-        for rect in centered {
-          expect (end - rect.along(axis).end) - (rect.along(axis).start - start) is 0 | 1
-        }
-      }
-    }
   }
 }
 

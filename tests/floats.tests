@@ -1,8 +1,9 @@
 import random
 import sketchlayout { Hint, Layout, Rect, infer, infer_with_hints }
 
-import ./hints { Sample, check_hints, frames_for, random_sample }
-import ./samples { page }
+import ./support/checks { check_hints }
+import ./support/reading { frames_for }
+import ./support/samples { Sample, page, random_sample }
 
 test "a floating button doesn't freeze the rows under it" {
   rows = List.filled_by(8, at => Rect(16, 72 + 88 * at, 343, 80))

@@ -1,6 +1,6 @@
 import sketchlayout { Hint, Rect, infer, infer_with_hints }
 
-import ./samples { page }
+import ./support/samples { page }
 
 test "a sidebar keeps its width" {
   (boxes, frame) = ([Rect(0, 0, 400, 600), Rect(416, 0, 584, 600)], Rect(0, 0, 1000, 600))

@@ -3,7 +3,9 @@
 import random
 import sketchlayout { Dimension, Hint, Layout, Rect, infer_with_hints }
 
-import ./rules { boxes_under, check_refits, tracks_of, members_of, sloppy_page, span }
+import ./support/checks { check_refits }
+import ./support/reading { boxes_under, members_of, span, tracks_of }
+import ./support/samples { sloppy_page }
 
 // Box n has the edges 2n and 2n + 1.
 data Rule { from: Int, to: Int, at_least: Int }

@@ -1,7 +1,7 @@
 // The limits that README.md names, and their cures.
-import sketchlayout { Hint, Rect, infer, infer_with_hints }
+import sketchlayout { Rect, infer, infer_with_hints }
 
-import ./lists { group_of }
+import ./support/reading { group_of }
 
 const phone = Rect(0, 0, 376, 812)
 

@@ -1,12 +1,8 @@
-import sketchlayout { Kind, Layout, Node, Rect, infer }
+import sketchlayout { Rect, infer }
+
+import ./support/reading { group_of }
 
 const phone = Rect(0, 0, 375, 812)
-
-// The node whose children are just these boxes, in this order.
-pub fn group_of(layout: Layout, boxes: [Int]) -> Node? {
-  kinds = boxes.map(box => Kind.box(box))
-  layout.nodes.first_where(node => node.children.map(id => layout.nodes[id].kind) == kinds)
-}
 
 test "a feed that runs past its sidebar and the frame is one column" {
   others: List<Rect> = [Rect(0, 0, 800, 56), Rect(0, 56, 200, 544)]

@@ -1,8 +1,9 @@
 import random
 import sketchlayout { Kind, Rect, infer }
 
-import ./rules { boxes_under, check_rules, members_of }
-import ./samples { jittered, page }
+import ./support/checks { check_rules }
+import ./support/reading { boxes_under, members_of }
+import ./support/samples { jittered, page }
 
 test "a picture that pokes out of its card is brought in, though that made it the larger" {
   (card, picture) = (Rect(20, 20, 360, 100), Rect(19, 19, 363, 98))

@@ -1,8 +1,8 @@
 import random
 import sketchlayout { Anchor, Axis, Layout, Rect, infer }
 
-import ./rules { may_cross_edge }
-import ./samples { page }
+import ./support/reading { may_cross_edge }
+import ./support/samples { page }
 
 // The horizontal anchors of the first few boxes.
 fn anchors(layout: Layout, count: Int) -> List<Anchor> {

@@ -1,7 +1,9 @@
 import random
 import sketchlayout { Layout, Rect, infer }
 
-import ./rules { boxes_under, check_rules, members_of, sloppy_page, trios_among }
+import ./support/checks { check_rules, trios_among }
+import ./support/reading { boxes_under, members_of }
+import ./support/samples { sloppy_page }
 
 const phone = Rect(0, 0, 375, 812)
 

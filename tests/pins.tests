@@ -1,11 +1,7 @@
-import sketchlayout { Hint, Layout, Rect, infer, infer_with_hints }
+import sketchlayout { Hint, Rect, infer }
 
-// A layout that drops none of its hints.
-fn met(boxes: [Rect], frame: Rect, hints: [Hint]) -> Layout {
-  layout = infer_with_hints(boxes, frame, 2, hints)
-  expect layout.dropped == []
-  layout
-}
+import ./support/reading { across, met }
+import ./support/samples { row_of, strip }
 
 test "a kept button is pinned to either side" {
   boxes = [Rect(0, 0, 376, 56), Rect(24, 96, 328, 48), Rect(24, 160, 328, 48)]
@@ -39,18 +35,6 @@ test "a carousel that's pinned runs further past the edge of a narrower frame" {
   layout = met(boxes, Rect(0, 0, 375, 812), [:keep(4, :width), :pin(4, :left)])
   (width, button) = each((768, 736), (320, 288))
   expect layout.refit(width, 812) == [Rect(0, 0, width, 56)] + cards + [Rect(16, 268, button, 48)]
-}
-
-// Boxes side by side, each given as a left edge and a width.
-pub fn row_of(spans: [(Int, Int)]) -> List<Rect> {
-  spans.map(((x, width)) => Rect(x, 20, width, 60))
-}
-
-pub const strip = Rect(0, 0, 400, 100)
-
-// The left edge and the width of each box, in a strip of another width.
-pub fn across(boxes: [Rect], hints: [Hint], width: Int) -> List<(Int, Int)> {
-  met(boxes, strip, hints).refit(width, 100).map(rect => (rect.x, rect.width))
 }
 
 test "a row whose large track is held is pinned, and can still shrink" {

@@ -1,6 +1,6 @@
 import sketchlayout { Rect, infer }
 
-import ./samples { dashboard, jittered, page }
+import ./support/samples { dashboard, jittered, page }
 
 fn tidied(boxes: [Rect], tolerance: Int) -> List<Rect> { infer(boxes, page, tolerance).tidied() }
 

@@ -1,9 +1,9 @@
 import random
 import sketchlayout { Axis, Dimension, Hint, Layout, Rect, infer, infer_with_hints }
 
-import ./hints { parents_in }
-import ./rules { check_rules, visible_gaps }
-import ./samples { page }
+import ./support/checks { check_rules }
+import ./support/reading { parents_in, visible_gaps }
+import ./support/samples { page }
 
 test "a badge on one of four icons leaves them identical" {
   icons = [32, 128, 224, 320].map(x => Rect(x, 16, 24, 24))
