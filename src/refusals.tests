@@ -1,10 +1,6 @@
 import random
 
-import ./geometry { Span }
-
-fn add_near(edit solver: Solver, drawn: Int, slack: Int) -> Int {
-  solver.add_edge(drawn, Span { start: drawn - slack, end: drawn + slack })
-}
+import ./sketches { add_near }
 
 test "it answers just as the solver would" (seed: u64, is_frame: Bool) {
   var rng = random.new(seed), solver = Solver(), margins = List<(Measure, Measure)>()

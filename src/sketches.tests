@@ -1,7 +1,8 @@
 // Helpers for the tests of several modules.
 import ./building
-import ./geometry { Rect }
+import ./geometry { Rect, Span }
 import ./nesting { Sketch }
+import ./solver { Solver }
 import ./tree { Branch }
 
 // The boxes in a frame that's too large to affect them.
@@ -29,4 +30,9 @@ fn shape_of(branches: [Branch], id: Int) -> Text {
 // Tiles of 40 by 30 with gaps of 10, a row at a time, starting from the corner at x and y.
 pub fn tiles(count: Int, columns: Int, x: Int = 0, y: Int = 0) -> List<Rect> {
   List.filled_by(count, i => Rect(x + 50 * (i % columns), y + 40 * (i / columns), 40, 30))
+}
+
+// Adds an edge that may go up to `slack` from where it was drawn.
+pub fn add_near(edit solver: Solver, drawn: Int, slack: Int) -> Int {
+  solver.add_edge(drawn, Span { start: drawn - slack, end: drawn + slack })
 }

@@ -1,25 +1,23 @@
 import random
 
-fn Solver.add_loose(edit self, drawn: Int, slack: Int) -> Int {
-  @add_edge(drawn, Span { start: drawn - slack, end: drawn + slack })
-}
+import ./sketches { add_near }
 
 test "edges with no rules stay where they were drawn" {
   var solver = Solver()
-  for drawn in [7, -3] { _ = solver.add_loose(drawn, 5) }
+  for drawn in [7, -3] { _ = add_near(edit solver, drawn, 5) }
   expect solver.finish() == [0, 7, -3]
 }
 
 test "edges that are tied go where most of them were drawn" {
   var solver = Solver()
-  edges = [10, 12, 12].map(drawn => solver.add_loose(drawn, 3))
+  edges = [10, 12, 12].map(drawn => add_near(edit solver, drawn, 3))
   expect edges.all(to => solver.fix(Measure { from: edges[0], to }, 0))
   expect solver.finish() == [0, 12, 12, 12]
 }
 
 test "steps that are alike aren't made equal if the drift would be too large" {
   var solver = Solver()
-  edges = [0, 10, 20, 30, 40, 52, 64, 76, 88].map(drawn => solver.add_loose(drawn, 1))
+  edges = [0, 10, 20, 30, 40, 52, 64, 76, 88].map(drawn => add_near(edit solver, drawn, 1))
   steps = List.filled_by(8, i => Measure { from: edges[i], to: edges[i + 1] })
   expect not solver.equalize(steps, 10)
   expect solver.equalize(steps[..4], 10)
@@ -27,15 +25,15 @@ test "steps that are alike aren't made equal if the drift would be too large" {
 
 test "a distant length is found in a few trials, however fine the unit" {
   var solver = Solver()
-  from = solver.add_loose(0, 1_000_000_000)
-  to = solver.add_loose(5_000_000_000, 1_000_000_000)
+  from = add_near(edit solver, 0, 1_000_000_000)
+  to = add_near(edit solver, 5_000_000_000, 1_000_000_000)
   solver.settle(Measure { from, to }, 0)
   expect solver.finish() == [0, 1_000_000_000, 4_000_000_000]
 }
 
 test "a long chain gets the nearest length that it can have" (seed: u64) {
   var rng = random.new(seed), solver = Solver()
-  edges = List.filled_by(60, at => solver.add_loose(100_000 * at + rng.below(2000), 5000))
+  edges = List.filled_by(60, at => add_near(edit solver, 100_000 * at + rng.below(2000), 5000))
   steps = List.filled_by(59, at => Measure { from: edges[at], to: edges[at + 1] })
   side = each(-1, 1)
   var before = copy solver
@@ -52,7 +50,7 @@ type Rule = apart(Pick, Pick, Length) | exactly(Pick, Pick, Length) | equal(Pair
 test "it agrees with trying every placement" (rules: List<Rule>) {
   var solver = Solver(), allowed: List<List<Int>> = [[0]]
   for drawn in [0, 2, 3, 6] {
-    _ = solver.add_loose(drawn, 2)
+    _ = add_near(edit solver, drawn, 2)
     allowed = allowed.flat_map(places => [-2, -1, 0, 1, 2].map(shift => places + [drawn + shift]))
   }
 

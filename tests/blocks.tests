@@ -3,7 +3,7 @@ import sketchlayout { Rect, infer }
 
 import ./support/checks { check_rules, trios_among }
 import ./support/reading { group_of, members_of }
-import ./support/samples { jittered }
+import ./support/samples { jittered, transposed }
 
 const frame = Rect(0, 0, 376, 400)
 
@@ -82,7 +82,7 @@ test "no box that's outside a grid shares a cell with its cards, however close i
   var rng = random.new(seed)
   (grids, others) = sections(edit rng)
   upright = jittered(grids.flatten() + others, rng.below(2), seed)
-  drawn = each(upright, upright.map(box => Rect(box.y, box.x, box.height, box.width)))
+  drawn = each(upright, upright.map(transposed))
   check_rules(drawn, Rect(0, 0, 1200, 1200), 2)
 
   // A list that reaches outside one grid may have to be left whole instead.

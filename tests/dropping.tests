@@ -1,7 +1,7 @@
 import random
 import sketchlayout { Hint, Layout, Rect, Side, infer_with_hints }
 
-import ./support/reading { across, members_of, parents_in }
+import ./support/reading { across, members_of, met, parents_in }
 import ./support/samples {
   Sample, page, random_sample, row_of, stiff_sample, strip, without_dropped,
 }
@@ -85,7 +85,7 @@ test "a column's widest box needn't follow its end if there's no gap there, or a
 test "no pin is dropped in a parent that never grows" {
   boxes = [Rect(10, 10, 100, 80), Rect(20, 20, 60, 40)]
   hints: List<Hint> = [:keep(1, :width), :pin(1, :left), :pin(1, :right)]
-  expect across(boxes, hints, each(0, 700)) == [(10, 100), (20, 60)]
+  expect across(met(boxes, strip, hints), each(0, 700)) == [(10, 100), (20, 60)]
 
   stretched = infer_with_hints(boxes, strip, 2, hints + [:pin(0, :left), :pin(0, :right)])
   expect stretched.dropped == [2]

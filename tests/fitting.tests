@@ -2,15 +2,11 @@ import random
 import sketchlayout { Axis, Rect, infer }
 
 import ./support/checks { check_anchors }
+import ./support/reading { across }
 import ./support/samples { dashboard, page, sloppy_page }
 
 fn refit(boxes: [Rect], width: Int, height: Int) -> List<Rect> {
   infer(boxes, page, 2).refit(width, height)
-}
-
-// The left edge and the width of each box.
-fn across(boxes: [Rect], width: Int) -> List<(Int, Int)> {
-  refit(boxes, width, 300).map(rect => (rect.x, rect.width))
 }
 
 expect refit([], 10, 10) == []
@@ -26,34 +22,34 @@ test "the frame's corner stays where it is" {
 }
 
 test "a centered box keeps its size until its margins are gone" {
-  expect across([Rect(100, 20, 200, 50)], 220) == [(10, 200)]
-  expect across([Rect(100, 20, 200, 50)], 150) == [(0, 150)]
+  expect across(infer([Rect(100, 20, 200, 50)], page, 2), 220) == [(10, 200)]
+  expect across(infer([Rect(100, 20, 200, 50)], page, 2), 150) == [(0, 150)]
 }
 
 test "a sidebar keeps its width until the main panel has lost half of its own" {
   panels = [Rect(0, 0, 90, 300), Rect(100, 0, 300, 300)]
-  expect across(panels, 1000) == [(0, 90), (100, 900)]
-  expect across(panels, 250) == [(0, 90), (100, 150)]
-  expect across(panels, 130) == [(0, 45), (55, 75)]
+  expect across(infer(panels, page, 2), 1000) == [(0, 90), (100, 900)]
+  expect across(infer(panels, page, 2), 250) == [(0, 90), (100, 150)]
+  expect across(infer(panels, page, 2), 130) == [(0, 45), (55, 75)]
 }
 
 test "equal cards shrink together, though only one has padding to keep" {
   boxes = [Rect(0, 0, 195, 300), Rect(205, 0, 195, 300), Rect(20, 20, 155, 260)]
-  expect across(boxes, 110) == [(0, 50), (60, 50), (20, 10)]
-  expect across(boxes, 70) == [(0, 41), (51, 19), (20, 1)]
+  expect across(infer(boxes, page, 2), 110) == [(0, 50), (60, 50), (20, 10)]
+  expect across(infer(boxes, page, 2), 70) == [(0, 41), (51, 19), (20, 1)]
 }
 
 test "icons that are spread along a bar stay spread, and keep their size" {
   icons = [20, 132, 244, 356].map(x => Rect(x, 260, 24, 24))
-  expect across(icons, 700) == [(20, 24), (232, 24), (444, 24), (656, 24)]
-  expect across(icons, 702) == [(21, 24), (233, 24), (445, 24), (657, 24)]
-  expect across(icons, 250) == [(20, 24), (82, 24), (144, 24), (206, 24)]
+  expect across(infer(icons, page, 2), 700) == [(20, 24), (232, 24), (444, 24), (656, 24)]
+  expect across(infer(icons, page, 2), 702) == [(21, 24), (233, 24), (445, 24), (657, 24)]
+  expect across(infer(icons, page, 2), 250) == [(20, 24), (82, 24), (144, 24), (206, 24)]
 }
 
 test "a frame that's too small is overrun, and nothing piles up" {
   boxes = [Rect(10, 10, 200, 40), Rect(150, 30, 100, 40), Rect(260, 10, 130, 60)]
   expect infer(boxes, page, 2).minimum_size() == (262, 70)
-  expect across(boxes, 100) == [(10, 200), (150, 100), (251, 1)]
+  expect across(infer(boxes, page, 2), 100) == [(10, 200), (150, 100), (251, 1)]
 }
 
 test "a dashboard grows where it should" {

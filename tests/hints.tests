@@ -1,10 +1,10 @@
 // The rules on hints, checked on random sketches with random hints.
 import random
-import sketchlayout { Axis, Hint, Rect, infer, infer_with_hints, max_magnitude }
+import sketchlayout { Axis, Hint, infer, infer_with_hints }
 
 import ./support/checks { check_hints, check_refits }
 import ./support/reading { parents_in }
-import ./support/samples { Sample, page, random_hint, random_sample }
+import ./support/samples { Sample, extreme_rect, extremes, page, random_hint, random_sample }
 
 test "hints are met, and the other rules still hold" (seed: u64) {
   var rng = random.new(seed)
@@ -53,14 +53,9 @@ test "a pin never stops its parent from growing" (seed: u64) {
 
 test "the rules hold with hints at the largest numbers" (seed: u64) {
   var rng = random.new(seed)
-  sizes = [0, 1, max_magnitude / 3, max_magnitude - 1, max_magnitude]
-  rects = List.filled_by(7, _ => {
-    (x, y) = (sizes[rng.below(5)] - sizes[rng.below(5)], sizes[rng.below(5)] - sizes[rng.below(5)])
-    Rect(x, y, sizes[rng.below(5)], sizes[rng.below(5)])
-  })
-
+  rects = List.filled_by(7, _ => extreme_rect(edit rng))
   hints = List.filled_by(rng.below(12), _ => random_hint(edit rng, 6)) + [Hint.float(0)]
-  layout = infer_with_hints(rects[1..], rects[0], sizes[rng.below(5)], hints)
+  layout = infer_with_hints(rects[1..], rects[0], extremes[rng.below(5)], hints)
   check_refits(layout, rects[1..], rects[0])
 }
 

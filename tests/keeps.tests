@@ -1,5 +1,6 @@
 import sketchlayout { Hint, Rect, infer, infer_with_hints }
 
+import ./support/reading { met }
 import ./support/samples { page }
 
 test "a sidebar keeps its width" {
@@ -40,11 +41,7 @@ fn widths(boxes: [Int]) -> List<Hint> { boxes.map(box => Hint.keep(box, :width))
 
 fn heights(boxes: [Int]) -> List<Hint> { boxes.map(box => Hint.keep(box, :height)) }
 
-fn tidied(boxes: [Rect], hints: [Hint]) -> List<Rect> {
-  layout = infer_with_hints(boxes, page, 2, hints)
-  expect layout.dropped == []
-  layout.tidied()
-}
+fn tidied(boxes: [Rect], hints: [Hint]) -> List<Rect> { met(boxes, page, hints).tidied() }
 
 test "a kept box is moved as a whole" {
   layout = infer_with_hints([Rect(2, 2, 100, 40)], page, 2, widths([0]) + heights([0]))

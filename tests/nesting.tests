@@ -60,9 +60,9 @@ test "a row that pokes out of its panel is nested, with the divider on its edge"
 }
 
 // Turns a rectangle about the origin, by quarters.
-fn turned(rect: Rect, quarters: Int) -> Rect {
+fn rotated(rect: Rect, quarters: Int) -> Rect {
   if quarters == 0 { return rect }
-  turned(Rect(-rect.y - rect.height, rect.x, rect.height, rect.width), quarters - 1)
+  rotated(Rect(-rect.y - rect.height, rect.x, rect.height, rect.width), quarters - 1)
 }
 
 // A divider along the bottom of a row, and perhaps a label, two cells or a second box around it.
@@ -87,8 +87,8 @@ test "a row that pokes out within the tolerance is nested, whatever it holds" (s
   next: List<Rect> = [Rect(0, 120 - rng.below(tolerance + 1), 400, 150)]
   (others, height) = each((next[..0], 300), (next[..0], 120), (next[..], 300))
   quarters = rng.below(4)
-  drawn = (panel + others).map(box => turned(box, quarters))
-  frame = turned(Rect(0, 0, 400, height), quarters)
+  drawn = (panel + others).map(box => rotated(box, quarters))
+  frame = rotated(Rect(0, 0, 400, height), quarters)
 
   layout = infer(drawn, frame, tolerance)
   expect boxes_under(layout, layout.node_of_box[0]).size == panel.size
@@ -106,7 +106,7 @@ test "the rules hold for thin boxes that are packed around a panel's edge" (seed
     }
 
     frame = Rect(0, each(0, 38 + rng.below(5)), 80, 38 + rng.below(10))
-    check_rules(drawn.map(box => turned(box, quarters)), turned(frame, quarters), rng.below(4))
+    check_rules(drawn.map(box => rotated(box, quarters)), rotated(frame, quarters), rng.below(4))
   }
 }
 

@@ -1,8 +1,8 @@
 import random
 import sketchlayout { Anchor, Axis, Layout, Rect, infer }
 
-import ./support/reading { may_cross_edge }
-import ./support/samples { page }
+import ./support/reading { across, may_cross_edge }
+import ./support/samples { page, transposed }
 
 // The horizontal anchors of the first few boxes.
 fn anchors(layout: Layout, count: Int) -> List<Anchor> {
@@ -54,48 +54,46 @@ test "a screen refits around a banner, or slides that overhang both sides" {
   expect anchors(layout, 3) == [:stretch, :center, :end]
 }
 
-// The left edge and the width of each box.
-fn across(boxes: [Rect], width: Int) -> List<(Int, Int)> {
-  infer(boxes, page, 0).refit(width, 300).map(rect => (rect.x, rect.width))
-}
-
 test "a header refits between a sidebar and the edge that a banner crosses" {
   boxes = [Rect(0, 0, 80, 300), Rect(100, 0, 300, 40), Rect(100, 50, 500, 100)]
-  expect across(boxes, 300) == [(0, 80), (100, 200), (100, 400)]
-  expect across(boxes, 800) == [(0, 80), (100, 700), (100, 900)]
+  expect across(infer(boxes, page, 0), 300) == [(0, 80), (100, 200), (100, 400)]
+  expect across(infer(boxes, page, 0), 800) == [(0, 80), (100, 700), (100, 900)]
 
   mirrored = boxes.map(box => Rect { ..box, x: 400 - box.x - box.width })
-  expect across(mirrored, 300) == [(220, 80), (0, 200), (-200, 400)]
-  expect across(mirrored, 800) == [(720, 80), (0, 700), (-200, 900)]
+  expect across(infer(mirrored, page, 0), 300) == [(220, 80), (0, 200), (-200, 400)]
+  expect across(infer(mirrored, page, 0), 800) == [(720, 80), (0, 700), (-200, 900)]
 }
 
 test "indented content keeps to both of its sides, however far its banner runs" {
   boxes = [Rect(60, 0, 100, 30), Rect(330, 40, 60, 30), Rect(60, 80, each(341, 2000), 100)]
-  expect across(boxes, 300)[..2] == [(60, 100), (230, 60)]
-  expect across(boxes, 800)[..2] == [(60, 100), (730, 60)]
+  expect across(infer(boxes, page, 0), 300)[..2] == [(60, 100), (230, 60)]
+  expect across(infer(boxes, page, 0), 800)[..2] == [(60, 100), (730, 60)]
 }
 
 test "a narrow drawer's button follows the edge, however far the drawer runs" {
   width = each(101, 2000)
-  expect across([Rect(300, 0, 40, 30), Rect(300, 40, width, 200)], 800)[0] == (700, 40)
-  expect across([Rect(60, 0, 40, 30), Rect(100 - width, 40, width, 200)], 800)[0] == (60, 40)
+  expect across(infer([Rect(300, 0, 40, 30), Rect(300, 40, width, 200)], page, 0), 800)[0]
+    == (700, 40)
+  expect across(infer([Rect(60, 0, 40, 30), Rect(100 - width, 40, width, 200)], page, 0), 800)[0]
+    == (60, 40)
 }
 
 test "a rigid header that fills the frame is centered above a banner" {
   boxes = [Rect(0, 0, 300, 40), Rect(100, 20, 300, 40), Rect(16, 70, 600, 100)]
-  expect across(boxes, 800) == [(200, 300), (300, 300), (16, 1000)]
+  expect across(infer(boxes, page, 0), 800) == [(200, 300), (300, 300), (16, 1000)]
 }
 
 test "an overhang that can't shrink runs further past the edge that it crosses" {
   (left, right, moved) = each((16, 600, 0), (-200, 384, -100), (-100, 500, -50), (-200, 410, -100))
   width = right - left - 10
   boxes = [Rect(0, 0, 400, 40), Rect(left, 50, width, 60), Rect(left + 10, 90, width, 60)]
-  expect across(boxes, 300) == [(0, 300), (left + moved, width), (left + 10 + moved, width)]
+  expect across(infer(boxes, page, 0), 300)
+    == [(0, 300), (left + moved, width), (left + 10 + moved, width)]
 }
 
 test "what's nested in a picture that bleeds over the edges is still refitted" {
   boxes = [Rect(-30, -30, 460, 360), Rect(0, 0, 400, 40)]
-  expect across(boxes, 800) == [(-30, 860), (0, 800)]
+  expect across(infer(boxes, page, 0), 800) == [(-30, 860), (0, 800)]
 }
 
 // One box, a box with another inside, a rigid pair, some cards, or cards with rigid badges.
@@ -117,7 +115,7 @@ fn strip(edit rng: random.Rng, left: Int, right: Int, y: Int) -> List<Rect> {
 }
 
 fn turned(rect: Rect, is_turned: Bool) -> Rect {
-  if is_turned { Rect(rect.y, rect.x, rect.height, rect.width) } else { rect }
+  if is_turned { transposed(rect) } else { rect }
 }
 
 test "beside an overhang, boxes refit just as they do beside a box that fits" (seed: u64) {

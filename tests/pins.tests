@@ -39,33 +39,33 @@ test "a carousel that's pinned runs further past the edge of a narrower frame" {
 
 test "a row whose large track is held is pinned, and can still shrink" {
   boxes = row_of([(0, 300), (310, 90)])
-  expect across(boxes, [:pin(1, :left)], 700) == [(0, 300), (310, 90)]
-  expect across(boxes, [:pin(1, :left)], 350) == [(0, 300), (310, 40)]
-  expect across(boxes, [:pin(0, :left)], 700) == [(0, 600), (610, 90)]
+  expect across(met(boxes, strip, [:pin(1, :left)]), 700) == [(0, 300), (310, 90)]
+  expect across(met(boxes, strip, [:pin(1, :left)]), 350) == [(0, 300), (310, 40)]
+  expect across(met(boxes, strip, [:pin(0, :left)]), 700) == [(0, 600), (610, 90)]
 }
 
 test "units that gaps can't share are left at the end that isn't pinned" {
   icons = row_of([20, 132, 244, 356].map(x => (x, 24)))
-  expect across(icons, [:pin(0, :left)], 702) == [20, 232, 444, 656].map(x => (x, 24))
-  expect across(icons, [:pin(3, :right)], 702) == [22, 234, 446, 658].map(x => (x, 24))
+  expect across(met(icons, strip, [:pin(0, :left)]), 702) == [20, 232, 444, 656].map(x => (x, 24))
+  expect across(met(icons, strip, [:pin(3, :right)]), 702) == [22, 234, 446, 658].map(x => (x, 24))
 }
 
 test "a track with no pin takes the room, if nothing between two pins usually would" {
   boxes = row_of([(0, 250), (260, 40), (310, 40), (360, 40)])
-  expect across(boxes, [:pin(1, :left), :pin(3, :right)], 500)
+  expect across(met(boxes, strip, [:pin(1, :left), :pin(3, :right)]), 500)
     == [(0, 250), (260, 40), (310, 140), (460, 40)]
 }
 
 test "a title stays centered unless a pin says otherwise" {
   bar = row_of([(16, 24), (150, 100), (340, 44)]) + [strip]
   harmless: List<Hint> = [:pin(0, :left), :pin(2, :right), :keep(1, :width)]
-  expect across(bar, harmless, 600)[..3] == [(16, 24), (250, 100), (540, 44)]
-  expect across(bar, [:pin(1, :left)], 600)[..3] == [(16, 24), (150, 100), (540, 44)]
-  expect across(bar, [:pin(1, :right)], 600)[..3] == [(16, 24), (350, 100), (540, 44)]
-  expect across(bar, [:pin(2, :left)], 600)[..3] == [(16, 24), (150, 100), (340, 44)]
+  expect across(met(bar, strip, harmless), 600)[..3] == [(16, 24), (250, 100), (540, 44)]
+  expect across(met(bar, strip, [:pin(1, :left)]), 600)[..3] == [(16, 24), (150, 100), (540, 44)]
+  expect across(met(bar, strip, [:pin(1, :right)]), 600)[..3] == [(16, 24), (350, 100), (540, 44)]
+  expect across(met(bar, strip, [:pin(2, :left)]), 600)[..3] == [(16, 24), (150, 100), (340, 44)]
 }
 
 test "a back arrow stays where it is when its title is pinned to the other side" {
   bar = row_of([(16, 24), (150, 100)]) + [strip]
-  expect across(bar, [:pin(1, :right)], 600)[..2] == [(16, 24), (350, 100)]
+  expect across(met(bar, strip, [:pin(1, :right)]), 600)[..2] == [(16, 24), (350, 100)]
 }

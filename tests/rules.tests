@@ -3,7 +3,7 @@ import random
 import sketchlayout { Rect, max_magnitude }
 
 import ./support/checks { check_rules }
-import ./support/samples { page_of_lists, sloppy_page }
+import ./support/samples { extreme_rect, extremes, page_of_lists, sloppy_page, transposed }
 
 type Small = Int where 0 <= it <= 24
 type Jumble = List<(Small, Small, Small, Small)> where it.size <= 12
@@ -16,8 +16,7 @@ test "the rules hold for a jumble of small boxes" (jumble: Jumble, tolerance: Sm
 test "the rules hold for thin boxes that lie across one another" (seed: u64) {
   var rng = random.new(seed)
   drawn = List.filled_by(5, at => Rect(10 * at, rng.below(4), 100 - 20 * at, 1 + rng.below(6)))
-  turned = drawn.map(box => Rect(box.y, box.x, box.height, box.width))
-  check_rules(each(drawn, turned), Rect(0, 0, 100, 100), 1 + rng.below(3))
+  check_rules(each(drawn, drawn.map(transposed)), Rect(0, 0, 100, 100), 1 + rng.below(3))
 }
 
 test "the rules hold for a sloppy page" (seed: u64) {
@@ -44,13 +43,8 @@ test "the rules hold for lists among boxes that close or narrow their gaps" (see
 
 test "the rules hold at the largest numbers" (seed: u64) {
   var rng = random.new(seed)
-  sizes = [0, 1, max_magnitude / 3, max_magnitude - 1, max_magnitude]
-  rects = List.filled_by(7, _ => {
-    (x, y) = (sizes[rng.below(5)] - sizes[rng.below(5)], sizes[rng.below(5)] - sizes[rng.below(5)])
-    Rect(x, y, sizes[rng.below(5)], sizes[rng.below(5)])
-  })
-
-  check_rules(rects[1..], rects[0], sizes[rng.below(5)])
+  rects = List.filled_by(7, _ => extreme_rect(edit rng))
+  check_rules(rects[1..], rects[0], extremes[rng.below(5)])
 }
 
 test "the rules hold for a sloppy page that's as large as can be" (seed: u64) {

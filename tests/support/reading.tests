@@ -1,8 +1,6 @@
 // Reads a layout through the package's public names, and shares no code with it.
 import sketchlayout { Hint, Kind, Layout, Node, Rect, infer_with_hints }
 
-import ./samples { strip }
-
 // Start and end, from left to right or from top to bottom.
 pub fn span(rect: Rect, is_vertical: Bool) -> (Int, Int) {
   if is_vertical { (rect.y, rect.y + rect.height) } else { (rect.x, rect.x + rect.width) }
@@ -106,7 +104,7 @@ pub fn met(boxes: [Rect], frame: Rect, hints: [Hint]) -> Layout {
   layout
 }
 
-// The left edge and the width of each box, in a strip of another width.
-pub fn across(boxes: [Rect], hints: [Hint], width: Int) -> List<(Int, Int)> {
-  met(boxes, strip, hints).refit(width, 100).map(rect => (rect.x, rect.width))
+// The left edge and the width of each box, in a frame of another width.
+pub fn across(layout: Layout, width: Int) -> List<(Int, Int)> {
+  layout.refit(width, layout.nodes[0].rect().height).map(rect => (rect.x, rect.width))
 }

@@ -1,8 +1,11 @@
 // Sketches that several tests use.
 import random
-import sketchlayout { Dimension, Hint, Layout, Rect, Side, infer_with_hints }
+import sketchlayout { Dimension, Hint, Layout, Rect, Side, infer_with_hints, max_magnitude }
 
 pub const page = Rect(0, 0, 400, 300)
+
+// The same box with its axes swapped.
+pub fn transposed(box: Rect) -> Rect { Rect(box.y, box.x, box.height, box.width) }
 
 // A header with a logo and three buttons, a sidebar, and six cards with a picture and a caption.
 pub fn dashboard() -> List<Rect> {
@@ -107,8 +110,7 @@ pub fn page_of_lists(edit rng: random.Rng) -> List<Rect> {
   }
 
   rng.shuffle(edit drawn)
-  turned = drawn.map(box => Rect(box.y, box.x, box.height, box.width))
-  each(drawn, turned)
+  each(drawn, drawn.map(transposed))
 }
 
 pub data Sample { drawn: List<Rect>, tolerance: Int, hints: List<Hint> }
@@ -192,4 +194,12 @@ pub fn stiff_sample(edit rng: random.Rng) -> Sample {
   }
 
   Sample { drawn, tolerance: 0, hints }
+}
+
+// The numbers at and near the ends of what's allowed.
+pub const extremes = [0, 1, max_magnitude / 3, max_magnitude - 1, max_magnitude]
+
+pub fn extreme_rect(edit rng: random.Rng) -> Rect {
+  at = List.filled_by(6, _ => extremes[rng.below(5)])
+  Rect(at[0] - at[1], at[2] - at[3], at[4], at[5])
 }
