@@ -1,6 +1,7 @@
 import random
 
-import ../tests/support/samples { Sample, stiff_sample }
+import ../tests/support/inputs { Sample }
+import ../tests/support/samples { stiff_sample }
 
 // The slow way, which settles every branch again.
 fn can_meet(branches: [Branch], usual: [Placement], wishes: [Wish]) -> Bool {

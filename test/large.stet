@@ -4,16 +4,10 @@
 import random
 import sketchlayout { Dimension, Hint, Rect, Side }
 
+import ../tests/support/inputs { Sample, jittered }
+
 const count = 20_000
 const frame = Rect(0, 0, 10_000_000, 10_000_000)
-
-fn jittered(boxes: [Rect], noise: Int) -> List<Rect> {
-  var rng = random.new(1)
-  boxes.map(box => {
-    off = List.filled_by(4, _ => rng.below(2 * noise + 1) - noise)
-    Rect(box.x + off[0], box.y + off[1], box.width - off[0] + off[2], box.height - off[1] + off[3])
-  })
-}
 
 fn card(at: Int) -> List<Rect> {
   (x, y) = (120 * (at % 80), 140 * (at / 80))
@@ -99,13 +93,16 @@ fn run(name: Str, boxes: [Rect], tolerance: Int) {
   if rects.size != boxes.size { panic("{name}: a box was lost") }
   Console.print("{name}: infer {inferred - started}, refit {Clock.monotonic() - inferred}")
 
-  limit = (inferred - started) * 2 + time_to_infer(plain_list(count), 2) * 8
-  times = hint_lists(boxes.size).map(hints => time_to_infer(boxes, tolerance, hints))
+  limit = (inferred - started) * 2 + plain_list(count).time_to_infer() * 8
+  times = hint_lists(boxes.size)
+    .map(hints => Sample { drawn: boxes, frame, tolerance, hints }.time_to_infer())
   Console.print("  with hints: infer {times}")
   if times.any(time => time > limit) { panic("{name}: hints are too slow") }
 }
 
-fn plain_list(size: Int) -> List<Rect> { List.filled_by(size, at => Rect(0, 30 * at, 200, 20)) }
+fn plain_list(size: Int) -> Sample {
+  Sample { drawn: List.filled_by(size, at => Rect(0, 30 * at, 200, 20)), frame, tolerance: 2 }
+}
 
 // Each list has a hint on every box. The last has them all, so that most of its end pins are
 // dropped.
@@ -120,20 +117,13 @@ fn hint_lists(size: Int) -> List<List<Hint>> {
   [choices.map(hints => hints[rng.below(hints.size)]), choices.flatten()]
 }
 
-fn time_to_infer(boxes: [Rect], tolerance: Int, hints: [Hint] = []) -> Duration {
-  started = Clock.monotonic()
-  layout = sketchlayout.infer_with_hints(boxes, frame, tolerance, hints)
-  if layout.node_of_box.size != boxes.size { panic("a box was lost") }
-  Clock.monotonic() - started
-}
-
 // A plain list sets the limit, so that it's the same on a slow machine. Rows take two or three
 // times as long, and up to 200 times if the guesses about each row have to visit all the others.
 fn check_time(name: Str, pages: [List<Rect>], tolerance: Int) {
   var for_lists = 0s, for_pages = 0s
   for page in pages {
-    for_lists += time_to_infer(plain_list(page.size), 2)
-    for_pages += time_to_infer(page, tolerance)
+    for_lists += plain_list(page.size).time_to_infer()
+    for_pages += Sample { drawn: page, frame, tolerance }.time_to_infer()
   }
 
   Console.print("{name}: infer {for_pages}, and {for_lists} for plain lists")

@@ -3,10 +3,10 @@
 import random
 import sketchlayout { Dimension, Hint, Rect }
 
-data Page { boxes: List<Rect>, frame: Rect, hints: List<Hint> = [] }
+import ../tests/support/inputs { Sample }
 
 // Each edge is up to half a pixel off.
-fn sloppy_list(unit: Int) -> Page {
+fn sloppy_list(unit: Int) -> Sample {
   var boxes = List<Rect>(), seed = 1
   for row in 0..20_000 {
     var off = List<Int>()
@@ -19,18 +19,19 @@ fn sloppy_list(unit: Int) -> Page {
     boxes.push(Rect(x, y, 344 * unit - off[0] + off[2], 28 * unit - off[1] + off[3]))
   }
 
-  Page { boxes, frame: Rect(0, 0, 376 * unit, 800_020 * unit) }
+  Sample { drawn: boxes, frame: Rect(0, 0, 376 * unit, 800_020 * unit), tolerance: 2 * unit }
 }
 
-fn rows_with_kept_icons(unit: Int) -> Page {
+fn rows_with_kept_icons(unit: Int) -> Sample {
   rows = List.filled_by(10_000, row => {
     icon = Rect(0, (56 * row + 1) * unit, 24 * unit, 30 * unit)
     [icon, Rect(32 * unit, (56 * row + 4) * unit, 264 * unit, 24 * unit)]
   })
 
-  Page {
-    boxes: rows.flat_map(row => row),
+  Sample {
+    drawn: rows.flat_map(row => row),
     frame: Rect(0, 0, 296 * unit, 560_000 * unit),
+    tolerance: 2 * unit,
     hints: List.filled_by(rows.size, row => Hint.keep(2 * row, :height)),
   }
 }
@@ -39,7 +40,7 @@ fn rows_with_kept_icons(unit: Int) -> Page {
 type Stray = sloppy | skewed | widening
 
 // A random row of one to three cells, over and over. It's the same page in any unit.
-fn random_page(seed: u64, stray: Stray, has_keeps: Bool, unit: Int) -> Page {
+fn random_page(seed: u64, stray: Stray, has_keeps: Bool, unit: Int) -> Sample {
   var rng = random.new(seed), boxes = List<Rect>(), hints = List<Hint>()
   heights = List.filled_by(1 + rng.below(3), _ => [28, 28, 16][rng.below(3)])
   (rows, step) = (20_000 / heights.size, 36 + rng.below(20))
@@ -61,21 +62,19 @@ fn random_page(seed: u64, stray: Stray, has_keeps: Bool, unit: Int) -> Page {
     }
   }
 
-  Page { boxes, frame: Rect(0, 0, 376 * unit, (step * rows + 20) * unit), hints }
-}
-
-fn time_to_infer(page: Page, unit: Int) -> Duration {
-  started = Clock.monotonic()
-  layout = sketchlayout.infer_with_hints(page.boxes, page.frame, 2 * unit, page.hints)
-  if layout.node_of_box.size != page.boxes.size { panic("a box was lost") }
-  Clock.monotonic() - started
+  Sample {
+    drawn: boxes,
+    frame: Rect(0, 0, 376 * unit, (step * rows + 20) * unit),
+    tolerance: 2 * unit,
+    hints,
+  }
 }
 
 // The page itself sets the limit, so that it's the same on a slow machine.
-fn check_time(name: Str, units: [Int], draw: fn(Int) -> Page) {
-  coarse = time_to_infer(draw(100), 100)
+fn check_time(name: Str, units: [Int], draw: fn(Int) -> Sample) {
+  coarse = draw(100).time_to_infer()
   for unit in units {
-    fine = time_to_infer(draw(unit), unit)
+    fine = draw(unit).time_to_infer()
     Console.print("{name}: {fine} in a unit of {unit}, and {coarse} in hundredths")
     if fine > coarse * 8 { panic("a fine unit is too slow") }
   }

@@ -1,6 +1,7 @@
 import sketchlayout { Anchor, Rect, infer }
 
-import ./support/samples { dashboard, page }
+import ./support/inputs { page }
+import ./support/samples { dashboard }
 
 fn anchors(box: Rect) -> (Anchor, Anchor) {
   node = infer([box], page, 2).nodes[1]

@@ -2,8 +2,9 @@ import random
 import sketchlayout { Rect, infer }
 
 import ./support/checks { check_rules, trios_among }
+import ./support/inputs { jittered }
 import ./support/reading { group_of, members_of }
-import ./support/samples { jittered, transposed }
+import ./support/samples { transposed }
 
 const frame = Rect(0, 0, 376, 400)
 

@@ -1,10 +1,9 @@
 import random
 import sketchlayout { Hint, Layout, Rect, Side, infer_with_hints }
 
+import ./support/inputs { Sample, page }
 import ./support/reading { across, members_of, met, parents_in }
-import ./support/samples {
-  Sample, page, random_sample, row_of, stiff_sample, strip, without_dropped,
-}
+import ./support/samples { random_sample, row_of, stiff_sample, strip, without_dropped }
 
 const cards = row_of([(20, 112), (144, 112), (268, 112)])
 const kept: List<Hint> = [:keep(0, :width), :keep(1, :width), :keep(2, :width)]

@@ -2,8 +2,9 @@ import random
 import sketchlayout { Axis, Rect, infer }
 
 import ./support/checks { check_anchors }
+import ./support/inputs { page }
 import ./support/reading { across }
-import ./support/samples { dashboard, page, sloppy_page }
+import ./support/samples { dashboard, sloppy_page }
 
 fn refit(boxes: [Rect], width: Int, height: Int) -> List<Rect> {
   infer(boxes, page, 2).refit(width, height)

@@ -2,8 +2,9 @@ import random
 import sketchlayout { Hint, Layout, Rect, infer, infer_with_hints }
 
 import ./support/checks { check_hints }
+import ./support/inputs { Sample, page }
 import ./support/reading { frames_for }
-import ./support/samples { Sample, page, random_sample }
+import ./support/samples { random_sample }
 
 test "a floating button doesn't freeze the rows under it" {
   rows = List.filled_by(8, at => Rect(16, 72 + 88 * at, 343, 80))

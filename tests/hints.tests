@@ -3,8 +3,9 @@ import random
 import sketchlayout { Axis, Hint, infer, infer_with_hints }
 
 import ./support/checks { check_hints, check_refits }
+import ./support/inputs { Sample, page }
 import ./support/reading { parents_in }
-import ./support/samples { Sample, extreme_rect, extremes, page, random_hint, random_sample }
+import ./support/samples { extreme_rect, extremes, random_hint, random_sample }
 
 test "hints are met, and the other rules still hold" (seed: u64) {
   var rng = random.new(seed)

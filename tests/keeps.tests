@@ -1,7 +1,7 @@
 import sketchlayout { Hint, Rect, infer, infer_with_hints }
 
+import ./support/inputs { page }
 import ./support/reading { met }
-import ./support/samples { page }
 
 test "a sidebar keeps its width" {
   (boxes, frame) = ([Rect(0, 0, 400, 600), Rect(416, 0, 584, 600)], Rect(0, 0, 1000, 600))

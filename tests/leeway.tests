@@ -1,9 +1,10 @@
 // What tidying gives up on, it has to give up on: a slow model that shares no code with the package
 // looks for an arrangement that would have done better.
 import random
-import sketchlayout { Dimension, Hint, Layout, Rect, infer_with_hints }
+import sketchlayout { Dimension, Hint, Layout, Rect }
 
 import ./support/checks { check_refits }
+import ./support/inputs { Sample }
 import ./support/reading { boxes_under, members_of, span, tracks_of }
 import ./support/samples { sloppy_page }
 
@@ -47,26 +48,22 @@ fn boxes_by_track(layout: Layout, id: Int, is_vertical: Bool) -> List<List<Int>>
   tracks_of(layout, id, is_vertical).map(ids => ids.flat_map(child => members_of(layout, child)))
 }
 
-data Sketch { drawn: List<Rect>, frame: Rect, tolerance: Int, keeps: List<Hint> = [] }
-
-fn Sketch.layout(self) -> Layout { infer_with_hints(@drawn, @frame, @tolerance, @keeps) }
-
 // Keeps some or all of the lengths, in any order.
-fn Sketch.with_keeps(self, edit rng: random.Rng) -> Sketch {
-  var keeps = List.filled_by(2 * @drawn.size, at => Hint.keep(at / 2, Dimension.all[at % 2]))
+fn with_keeps(sample: Sample, edit rng: random.Rng) -> Sample {
+  var keeps = List.filled_by(2 * sample.drawn.size, at => Hint.keep(at / 2, Dimension.all[at % 2]))
   rng.shuffle(edit keeps)
-  Sketch { ..self, keeps: keeps[..keeps.size / (1 + rng.below(4))] }
+  Sample { ..sample, hints: keeps[..keeps.size / (1 + rng.below(4))] }
 }
 
 // The boxes whose keeps on an axis were dropped, or those whose keeps weren't.
-fn Sketch.kept_boxes(
-  self,
+fn kept_boxes(
+  sample: Sample,
   layout: Layout,
   is_vertical: Bool,
   is_dropped: Bool = false,
 ) -> List<Int> {
   var boxes = List<Int>()
-  for at, hint in @keeps {
+  for at, hint in sample.hints {
     if (hint is :keep(_, :height)) == is_vertical and layout.dropped.has(at) == is_dropped {
       boxes.push(hint.box())
     }
@@ -76,15 +73,15 @@ fn Sketch.kept_boxes(
 }
 
 // Every arrangement that makes the tree true within the tolerance.
-fn leeway_of(sketch: Sketch, layout: Layout, is_vertical: Bool) -> Leeway {
-  edges = edges_of(sketch.drawn, is_vertical)
-  (first, last) = span(sketch.frame, is_vertical)
+fn leeway_of(sample: Sample, layout: Layout, is_vertical: Bool) -> Leeway {
+  edges = edges_of(sample.drawn, is_vertical)
+  (first, last) = span(sample.frame, is_vertical)
   var leeway = Leeway {
-    lows: edges.map(edge => edge - sketch.tolerance),
-    highs: edges.map(edge => edge + sketch.tolerance),
+    lows: edges.map(edge => edge - sample.tolerance),
+    highs: edges.map(edge => edge + sample.tolerance),
   }
 
-  for box in 0..sketch.drawn.size {
+  for box in 0..sample.drawn.size {
     (start, end) = (2 * box, 2 * box + 1)
     if edges[start] >= first { leeway.lows[start] = max(leeway.lows[start], first) }
     if edges[end] <= last { leeway.highs[end] = min(leeway.highs[end], last) }
@@ -130,17 +127,17 @@ fn Leeway.keep_shape(edit self, boxes: [Int], edges: [Int]) {
 }
 
 // A keep is dropped only if it can't be met along with those that are before it in the tree.
-fn check_keeps(sketch: Sketch) {
-  layout = sketch.layout()
-  check_refits(layout, sketch.drawn, sketch.frame)
+fn check_keeps(sample: Sample) {
+  layout = sample.layout()
+  check_refits(layout, sample.drawn, sample.frame)
   for is_vertical in [false, true] {
-    drawn = edges_of(sketch.drawn, is_vertical)
+    drawn = edges_of(sample.drawn, is_vertical)
     tidied = edges_of(layout.tidied(), is_vertical)
-    kept = sketch.kept_boxes(layout, is_vertical)
+    kept = kept_boxes(sample, layout, is_vertical)
     for box in kept { expect shape_of([box], tidied) == shape_of([box], drawn) }
 
-    for dropped in sketch.kept_boxes(layout, is_vertical, is_dropped: true) {
-      var better = leeway_of(sketch, layout, is_vertical)
+    for dropped in kept_boxes(sample, layout, is_vertical, is_dropped: true) {
+      var better = leeway_of(sample, layout, is_vertical)
       earlier = kept.filter(box => layout.node_of_box[box] < layout.node_of_box[dropped])
       for box in earlier + [dropped] { better.keep_shape([box], drawn) }
       expect not better.is_possible()
@@ -150,16 +147,16 @@ fn check_keeps(sketch: Sketch) {
 
 // A group loses its drawn shape only if it can't have it while the keeps are met, and the groups
 // that kept their shapes do.
-fn check_shapes(sketch: Sketch) {
-  layout = sketch.layout()
+fn check_shapes(sample: Sample) {
+  layout = sample.layout()
   for is_vertical in [false, true] {
-    drawn = edges_of(sketch.drawn, is_vertical)
+    drawn = edges_of(sample.drawn, is_vertical)
     tidied = edges_of(layout.tidied(), is_vertical)
     groups = rigid_groups(layout)
     kept = groups.filter(boxes => shape_of(boxes, tidied) == shape_of(boxes, drawn))
 
-    var leeway = leeway_of(sketch, layout, is_vertical)
-    for box in sketch.kept_boxes(layout, is_vertical) { leeway.keep_shape([box], drawn) }
+    var leeway = leeway_of(sample, layout, is_vertical)
+    for box in kept_boxes(sample, layout, is_vertical) { leeway.keep_shape([box], drawn) }
     for boxes in kept { leeway.keep_shape(boxes, drawn) }
     expect leeway.is_possible()
 
@@ -194,38 +191,38 @@ fn crowd(edit rng: random.Rng, area: Rect, depth: Int, edit boxes: List<Rect>) {
   }
 }
 
-fn crowded_sketch(edit rng: random.Rng) -> Sketch {
+fn crowded_sample(edit rng: random.Rng) -> Sample {
   var drawn = List<Rect>()
   crowd(edit rng, Rect(0, 0, 900, 300), 2, edit drawn)
   margin = rng.below(2) * 20
   frame = Rect(-margin, -margin, 900 + 2 * margin, 300 + 2 * margin)
-  Sketch { drawn, frame, tolerance: rng.below(5) }
+  Sample { drawn, frame, tolerance: rng.below(5) }
 }
 
-fn sloppy_sketch(edit rng: random.Rng) -> Sketch {
+fn sloppy_sample(edit rng: random.Rng) -> Sample {
   noise = rng.below(4)
   drawn = sloppy_page(edit rng, noise)
-  Sketch { drawn, frame: Rect(0, 0, 400, 300), tolerance: rng.below(7) }
+  Sample { drawn, tolerance: rng.below(7) }
 }
 
 test "a kept box has its drawn length unless it can't" (seed: u64) {
   var rng = random.new(seed)
-  sketch = each(crowded_sketch(edit rng), sloppy_sketch(edit rng))
-  check_keeps(sketch.with_keeps(edit rng))
+  sample = each(crowded_sample(edit rng), sloppy_sample(edit rng))
+  check_keeps(with_keeps(sample, edit rng))
 }
 
 test "a rigid group in a crowd keeps its drawn shape unless it can't" (seed: u64) {
   var rng = random.new(seed)
-  sketch = crowded_sketch(edit rng)
-  check_shapes(sketch)
-  check_shapes(sketch.with_keeps(edit rng))
+  sample = crowded_sample(edit rng)
+  check_shapes(sample)
+  check_shapes(with_keeps(sample, edit rng))
 }
 
 test "a rigid group in a sloppy page keeps its drawn shape unless it can't" (seed: u64) {
   var rng = random.new(seed)
-  sketch = sloppy_sketch(edit rng)
-  check_shapes(sketch)
-  check_shapes(sketch.with_keeps(edit rng))
+  sample = sloppy_sample(edit rng)
+  check_shapes(sample)
+  check_shapes(with_keeps(sample, edit rng))
 }
 
 // One edge for each end of a track. The boxes that were tidied to that end are kept at it.
@@ -246,16 +243,16 @@ fn Leeway.keep_ends(edit self, track: [Int], tidied: [Int]) -> (Int, Int) {
 
 // A group's gaps are left uneven only if they can't be evened without undoing what comes first:
 // keeps, rigid shapes, hairlines, which boxes are outermost, and the gaps of the groups before it.
-fn check_gaps(sketch: Sketch) {
-  layout = sketch.layout()
+fn check_gaps(sample: Sample) {
+  layout = sample.layout()
   for is_vertical in [false, true] {
-    drawn = edges_of(sketch.drawn, is_vertical)
+    drawn = edges_of(sample.drawn, is_vertical)
     tidied = edges_of(layout.tidied(), is_vertical)
-    var leeway = leeway_of(sketch, layout, is_vertical)
-    for box in sketch.kept_boxes(layout, is_vertical) { leeway.keep_shape([box], drawn) }
+    var leeway = leeway_of(sample, layout, is_vertical)
+    for box in kept_boxes(sample, layout, is_vertical) { leeway.keep_shape([box], drawn) }
     for boxes in rigid_groups(layout) { leeway.keep_shape(boxes, tidied) }
-    for box in 0..sketch.drawn.size {
-      if drawn[2 * box + 1] - drawn[2 * box] <= sketch.tolerance {
+    for box in 0..sample.drawn.size {
+      if drawn[2 * box + 1] - drawn[2 * box] <= sample.tolerance {
         leeway.keep_shape([box], tidied)
       }
     }
@@ -283,7 +280,7 @@ fn check_gaps(sketch: Sketch) {
         continue
       }
 
-      for width in widths[0] - 4 * sketch.tolerance..=widths[0] + 4 * sketch.tolerance {
+      for width in widths[0] - 4 * sample.tolerance..=widths[0] + 4 * sample.tolerance {
         var better = copy leeway
         for (from, to) in gaps { better.fix(from, to, width) }
         expect not better.is_possible()
@@ -318,14 +315,14 @@ fn stiff_row(edit rng: random.Rng, left: Int, gap: Int, edit boxes: List<Rect>) 
 test "a stiff row's gaps are evened unless they can't be" (seed: u64) {
   var rng = random.new(seed), drawn = List<Rect>()
   right = stiff_row(edit rng, 0, 20, edit drawn)
-  sketch = Sketch { drawn, frame: Rect(0, 0, right, 60), tolerance: 1 + rng.below(2) }
-  check_gaps(sketch)
-  check_gaps(sketch.with_keeps(edit rng))
+  sample = Sample { drawn, frame: Rect(0, 0, right, 60), tolerance: 1 + rng.below(2) }
+  check_gaps(sample)
+  check_gaps(with_keeps(sample, edit rng))
 }
 
 test "a sloppy page's gaps are evened unless they can't be" (seed: u64) {
   var rng = random.new(seed)
-  sketch = sloppy_sketch(edit rng)
-  check_gaps(sketch)
-  check_gaps(sketch.with_keeps(edit rng))
+  sample = sloppy_sample(edit rng)
+  check_gaps(sample)
+  check_gaps(with_keeps(sample, edit rng))
 }

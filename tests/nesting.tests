@@ -2,8 +2,8 @@ import random
 import sketchlayout { Kind, Rect, infer }
 
 import ./support/checks { check_rules }
+import ./support/inputs { jittered, page }
 import ./support/reading { boxes_under, members_of }
-import ./support/samples { jittered, page }
 
 test "a picture that pokes out of its card is brought in, though that made it the larger" {
   (card, picture) = (Rect(20, 20, 360, 100), Rect(19, 19, 363, 98))

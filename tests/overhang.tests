@@ -1,8 +1,9 @@
 import random
 import sketchlayout { Anchor, Axis, Layout, Rect, infer }
 
+import ./support/inputs { page }
 import ./support/reading { across, may_cross_edge }
-import ./support/samples { page, transposed }
+import ./support/samples { transposed }
 
 // The horizontal anchors of the first few boxes.
 fn anchors(layout: Layout, count: Int) -> List<Anchor> {

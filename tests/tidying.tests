@@ -1,6 +1,7 @@
 import sketchlayout { Rect, infer }
 
-import ./support/samples { dashboard, jittered, page }
+import ./support/inputs { jittered, page }
+import ./support/samples { dashboard }
 
 fn tidied(boxes: [Rect], tolerance: Int) -> List<Rect> { infer(boxes, page, tolerance).tidied() }
 

@@ -2,7 +2,7 @@ import random
 import sketchlayout { Rect, infer }
 
 import ./support/checks { check_anchors, check_rules }
-import ./support/samples { jittered, page }
+import ./support/inputs { jittered, page }
 
 test "a title stays centered between an icon and a button" {
   boxes = [Rect(0, 0, 800, 56), Rect(16, 16, 24, 24), Rect(340, 16, 120, 24), Rect(700, 16, 84, 24)]

@@ -2,8 +2,8 @@ import random
 import sketchlayout { Axis, Dimension, Hint, Layout, Rect, infer, infer_with_hints }
 
 import ./support/checks { check_rules }
+import ./support/inputs { page }
 import ./support/reading { parents_in, visible_gaps }
-import ./support/samples { page }
 
 test "a badge on one of four icons leaves them identical" {
   icons = [32, 128, 224, 320].map(x => Rect(x, 16, 24, 24))

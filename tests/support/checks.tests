@@ -2,11 +2,12 @@
 // slow and plain, and share no code with the package.
 import sketchlayout { Axis, Layout, Rect, Side, infer, max_magnitude }
 
+import ./inputs { Sample }
 import ./reading {
   boxes_under, cover, frames_for, is_inside, may_cross_edge, members_of, parents_in, span,
   tracks_of, visible_gaps,
 }
-import ./samples { Sample, page, without_dropped }
+import ./samples { without_dropped }
 
 // The rules that hold at every size.
 fn check_arrangement(layout: Layout, drawn: [Rect], rects: [Rect]) {
@@ -235,7 +236,7 @@ fn check_refit(layout: Layout, drawn: [Rect], frame: Rect, new_frame: Rect) {
 // to agree on that, with one another and with the box or the frame that they're in.
 pub fn check_anchors(layout: Layout, frame: Rect, axis: Axis) {
   rects = layout.refit(frame.width, frame.height)
-  has_grown = frame.along(axis).size() > page.along(axis).size()
+  has_grown = frame.along(axis).size() > layout.nodes[0].along(axis).span.size()
   for node in layout.nodes {
     for track in node.along(axis).tracks {
       var starts = Set<Int>(), ends = Set<Int>(), centered = List<Rect>()
@@ -286,8 +287,8 @@ fn check_met(sample: Sample, layout: Layout, frame: Rect) {
     match hint {
       :keep(box, :width) => expect rects[box].width == sample.drawn[box].width
       :keep(box, :height) => expect rects[box].height == sample.drawn[box].height
-      :pin(box, side) =>
-        expect margin(rects, frame, parents, box, side) == margin(tidied, page, parents, box, side)
+      :pin(box, side) => expect margin(rects, frame, parents, box, side)
+        == margin(tidied, sample.frame, parents, box, side)
       :float(box) => expect layout.nodes[layout.node_of_box[box]].floats
     }
   }
@@ -295,8 +296,8 @@ fn check_met(sample: Sample, layout: Layout, frame: Rect) {
 
 pub fn check_hints(sample: Sample) {
   layout = sample.layout()
-  check_refits(layout, sample.drawn, page)
-  check_met(sample, layout, page)
+  check_refits(layout, sample.drawn, sample.frame)
+  check_met(sample, layout, sample.frame)
   for frame in frames_for(layout) {
     check_met(sample, layout, frame)
     for axis in Axis.all { check_anchors(layout, frame, axis) }

@@ -1,8 +1,8 @@
-// Sketches that several tests use.
+// The sketches that several tests use, and the ways to draw them at random.
 import random
-import sketchlayout { Dimension, Hint, Layout, Rect, Side, infer_with_hints, max_magnitude }
+import sketchlayout { Dimension, Hint, Layout, Rect, Side, max_magnitude }
 
-pub const page = Rect(0, 0, 400, 300)
+import ./inputs { Sample, jittered, page }
 
 // The same box with its axes swapped.
 pub fn transposed(box: Rect) -> Rect { Rect(box.y, box.x, box.height, box.width) }
@@ -17,15 +17,6 @@ pub fn dashboard() -> List<Rect> {
   }
 
   boxes
-}
-
-// Moves each edge by up to `noise`.
-pub fn jittered(boxes: [Rect], noise: Int, seed: u64) -> List<Rect> {
-  var rng = random.new(seed)
-  boxes.map(box => {
-    off = List.filled_by(4, _ => rng.below(2 * noise + 1) - noise)
-    Rect(box.x + off[0], box.y + off[1], box.width - off[0] + off[2], box.height - off[1] + off[3])
-  })
 }
 
 pub const strip = Rect(0, 0, 400, 100)
@@ -112,10 +103,6 @@ pub fn page_of_lists(edit rng: random.Rng) -> List<Rect> {
   rng.shuffle(edit drawn)
   each(drawn, drawn.map(transposed))
 }
-
-pub data Sample { drawn: List<Rect>, tolerance: Int, hints: List<Hint> }
-
-pub fn Sample.layout(self) -> Layout { infer_with_hints(@drawn, page, @tolerance, @hints) }
 
 pub fn without_dropped(sample: Sample, layout: Layout) -> Sample {
   positions = List.filled_by(sample.hints.size, at => at).filter(at => not layout.dropped.has(at))
