@@ -29,7 +29,8 @@ test "the README's example" {
   layout = infer(boxes, page, 2)
   expect layout.tidied()
     == [20, 144, 268].map(x => Rect(x, 20, 112, 100)) + [Rect(160, 140, 80, 30)]
-  expect layout.refit(700, 300)[3] == Rect(310, 140, 80, 30)
+  expect layout.refit(700, 300)
+    == [20, 244, 468].map(x => Rect(x, 20, 212, 100)) + [Rect(310, 140, 80, 30)]
 }
 
 expect "{InvalidInput.box(3)}"
