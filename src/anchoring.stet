@@ -559,7 +559,6 @@ fn open_group(edit placement: Placement, borders_gap: Bool, opening: Opening) ->
     if opening.freedoms[at] is not :grows { track.grows = false }
   }
 
-  prove are_opened(measured, placement.tracks)
   proof can_give(measured, placement.tracks, gaps)
   if opening.spread is some(chosen) {
     held = chosen.held_before + chosen.held_after

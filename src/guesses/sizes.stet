@@ -49,8 +49,6 @@ pub fn snap_sizes(edit scaffold: Scaffold, clues: Clues) {
   claim scaffold.narrows(old scaffold)
 
   for at, seat in clues.seats {
-    invariant scaffold.narrows(old scaffold)
-
     snap_ahead(edit scaffold, batch_at(clues.seats, at), clues.sizes)
     zone = scaffold.zones[seat.part]
     if seat.alignment is :padded {

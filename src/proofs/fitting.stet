@@ -284,6 +284,8 @@ proof fn member_responds(
   claim responds(node, index, member, room, span)
 
   if steady_for_track(node, index).start { keeps_start(node, room, laid, index) }
+
+  // The other half of the argument.
   if steady_for_track(node, index).end { keeps_end(node, room, laid, index) }
 }
 
