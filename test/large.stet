@@ -95,7 +95,7 @@ fn run(name: Str, boxes: [Rect], tolerance: Int) {
 
   limit = (inferred - started) * 2 + plain_list(count).time_to_infer() * 8
   times = hint_lists(boxes.size)
-    .map(hints => Sample { drawn: boxes, frame, tolerance, hints }.time_to_infer())
+    .map(hints => Sample { drawn: copy boxes, frame, tolerance, hints }.time_to_infer())
   Console.print("  with hints: infer {times}")
   if times.any(time => time > limit) { panic("{name}: hints are too slow") }
 }
