@@ -214,7 +214,8 @@ the tree and at every size. It changes nothing on the other axis.
 
 **`:pin(box, :left)`, or `:right`, `:top` or `:bottom`, keeps its tidied distance from that side of
 its parent,** which is the box that it's nested in, or the frame.
-- The tracks and gaps between it and that side keep their lengths. So do gaps that are equal to those.
+- The tracks and gaps between it and that side keep their lengths. So do gaps that are equal to
+  those.
 - A box or a group with pins to opposite sides stretches. NOTES.md says what takes the room if
   nothing between the pins usually would.
 - With pins to just one side, it still stretches if it would have, and something in it that would
@@ -255,7 +256,8 @@ Hints have these limits:
 1. Each box goes in the smallest box that contains it. Boxes that are [parked](#parked-boxes) beside
    the frame are set apart from the page.
 2. Siblings are cut along their widest bands, which is the *usual cut*. That makes a row, a column,
-   or a grid if the cells line up and repeat. A title, a list or a box next to a grid can overrule it.
+   or a grid if the cells line up and repeat. A title, a list or a box next to a grid can overrule
+   it.
 3. Gaps, edges, sizes and margins that are nearly equal are made equal, in that order. A guess that
    would move any edge too far is dropped, and a group whose gaps can't be evened has no `gap`.
    Boxes that you drew identical and in line stay so.
